@@ -1,0 +1,29 @@
+// The stored data, and the rules that every change to it has to pass.
+import server/saved_state { Tx }
+import server/store
+import ./terms { Code }
+
+// A member who has no post is a student.
+pub type Post = registrar | dean | faculty(Code)
+
+pub type State {
+  pub posts: store.Table<Text, Post> = store.Table(),  // by member
+}
+
+pub State is store.Tables
+
+pub const database = saved_state.Database<State>.new()
+
+pub State is saved_state.Stored {
+  keeps_members = true
+
+  fn rules(before: State, after: State, edit tx: Tx) {
+    // A new table won't compile until it's listed here.
+    State { posts } = after
+
+    // Only the operator can give a member a role, which the first registrar has.
+    is_registrar = before.posts.get(tx.user_id) is some(:registrar)
+    appointed = is_registrar or tx.role >= 1 or posts.all_changes(before.posts, (_, _, _) => false)
+    tx.guard_rule("only a registrar appoints staff", appointed)
+  }
+}
