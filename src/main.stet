@@ -10,10 +10,12 @@ import server/http
 import server/members
 import server/saved_state
 import ./accounts
+import ./catalog_routes
 import ./state { database }
 
 fn add_routes(edit router: http.Router<Text>) {
   accounts.add_routes(edit router)
+  catalog_routes.add_routes(edit router)
   router.health("/healthz", () => true)
 }
 
@@ -27,7 +29,7 @@ fn main() {
   host = settings.host("HOST") else "127.0.0.1"
   port = settings.port("PORT") else 8080
 
-  http_config = http.Config { max_body: 65_536 }
+  http_config = http.Config {}
 
   // Check the settings first, since opening the data may upgrade it, and that can't be undone.
   http_config.validate(host)

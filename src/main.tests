@@ -70,3 +70,66 @@ test "a member changes their password" {
     expect anonymous().post("/login", "name=rita&password=something+longer", :form).status() == 200
   })
 }
+
+// A small college, with a member in each post.
+data College { registrar: TestClient, dean: TestClient, math: TestClient, english: TestClient }
+
+fn hire(registrar: TestClient, name: Str, post: Str) -> TestClient {
+  member = sign_up(name)
+  expect appoint(registrar, member, post) == 200
+  member
+}
+
+const calculus = `{"title":"Calculus","department":"MATH","credits":5,"topics":["limits","derivatives","integrals","series"]}`
+
+const statistics =
+  `{"title":"Statistics","department":"MATH","credits":3,"topics":["sampling","regression"]}`
+
+const writing = `{"title":"Writing","department":"ENGL","credits":3,"topics":["essays","citation"]}`
+
+const science_degree = `{"title":"Science","requirements":[`
+  + `{"name":"Calculus","credits":5,"courses":["MATH-110"]},`
+  + `{"name":"Writing","credits":3,"courses":["ENGL-100"]}]}`
+
+fn open_college() -> College {
+  registrar = log_in("rita")
+  for (code, course) in [("MATH-110", calculus), ("MATH-150", statistics), ("ENGL-100", writing)] {
+    expect registrar.put("/courses/{code}", course).status() == 200
+  }
+
+  expect registrar.put("/programs/BSC", science_degree).status() == 200
+  College {
+    registrar,
+    dean: hire(registrar, "dora", `{"role":"dean"}`),
+    math: hire(registrar, "max", `{"role":"faculty","department":"MATH"}`),
+    english: hire(registrar, "eve", `{"role":"faculty","department":"ENGL"}`),
+  }
+}
+
+test "the registrar keeps a catalog and programs that any member can read" {
+  with_server(() => {
+    (college, ann) = (open_college(), sign_up("ann"))
+    expect ann.get("/courses/MATH-110").json_at("credits") == "5.00"
+    expect ann.get("/programs/BSC").text_at("requirements.1.name") == "Writing"
+    expect ann.get("/programs").text_at("items.0.code") == "BSC"
+
+    next = ann.get("/courses?limit=2").text_at("next")
+    expect ann.get("/courses?from={next}").text_at("items.0.code") == "MATH-150"
+
+    expect college.math.put("/courses/MATH-110", calculus).status() == 403
+    expect college.dean.put("/programs/BSC", science_degree).status() == 403
+  })
+}
+
+test "a course or a program that makes no sense is refused" {
+  with_server(() => {
+    rita = open_college().registrar
+    for credits in ["0", "-1", "100.01", "1.234"] {
+      expect rita.put("/courses/X", calculus.replace(":5", ":{credits}")).status() == 400
+    }
+
+    unknown = rita.put("/programs/BSC", science_degree.replace("ENGL-100", "ENGL-999"))
+    expect unknown.status() == 400 and unknown.text_at("field") == "requirements[1].courses[0]"
+    expect rita.put("/programs/BSC", science_degree.replace("Writing", "Calculus")).status() == 400
+  })
+}

@@ -1,13 +1,16 @@
 // The stored data, and the rules that every change to it has to pass.
 import server/saved_state { Tx }
 import server/store
+import ./catalog { Course, Program }
 import ./terms { Code }
 
 // A member who has no post is a student.
 pub type Post = registrar | dean | faculty(Code)
 
 pub type State {
-  pub posts: store.Table<Text, Post> = store.Table(),  // by member
+  pub posts: store.Table<Text, Post> = store.Table(),        // by member
+  pub catalog: store.Table<Text, Course> = store.Table(),    // by code
+  pub programs: store.Table<Text, Program> = store.Table(),  // by code
 }
 
 pub State is store.Tables
@@ -19,11 +22,20 @@ pub State is saved_state.Stored {
 
   fn rules(before: State, after: State, edit tx: Tx) {
     // A new table won't compile until it's listed here.
-    State { posts } = after
+    State { posts, catalog, programs } = after
 
     // Only the operator can give a member a role, which the first registrar has.
     is_registrar = before.posts.get(tx.user_id) is some(:registrar)
     appointed = is_registrar or tx.role >= 1 or posts.all_changes(before.posts, (_, _, _) => false)
     tx.guard_rule("only a registrar appoints staff", appointed)
+
+    same_offer = catalog.all_changes(before.catalog, (_, _, _) => false)
+      and programs.all_changes(before.programs, (_, _, _) => false)
+    tx.guard_rule("only a registrar edits the catalog or a program", is_registrar or same_offer)
+
+    // Rulings and cases refer to these by their codes.
+    still_there = catalog.all_changes(before.catalog, (_, _, course) => course is not none)
+      and programs.all_changes(before.programs, (_, _, program) => program is not none)
+    tx.guard_rule("no course or program is removed", still_there)
   }
 }

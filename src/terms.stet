@@ -1,4 +1,5 @@
 // The values that the catalog, transcripts and rulings have in common.
+import unicode
 
 // Names a course, a department, a program or an institution, as in MATH-101. A code has only one
 // spelling, so a ruling can't be missed because of a space or a lower-case letter.
@@ -10,3 +11,16 @@ fn is_code(text: Str) -> Bool {
 
 expect is_code("MATH-101")
 expect not is_code("") and not is_code("math-101") and not is_code("MATH 101")
+
+// All credits are in this college's units.
+pub type Credits = Decimal(2)
+pub type CourseCredits = Credits where 0 < it <= 100
+
+pub type Title = Text where is_label(it), "must be 1 to 120 characters, and not blank"
+pub type Topics = List<Title> where it.size <= 50, "can have at most 50 topics"
+
+fn is_label(text: Str) -> Bool {
+  text.char_count() <= 120 and not unicode.trim(text).is_empty()
+}
+
+pub fn are_distinct<T: Key + Copy>(items: [T]) -> Bool { Set.of(items).size == items.size }
