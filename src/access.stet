@@ -1,7 +1,9 @@
 // Who may do what. Handlers don't test the caller themselves.
 import error
 import server/http
+import server/private_rows
 import server/saved_state { Tx }
+import ./cases { Case }
 import ./state { Post, State }
 
 // Who is asking. Their post is looked up for each request, so losing it takes effect at once.
@@ -20,8 +22,28 @@ pub fn Viewer.must_be_registrar(self) {
   if @post is not some(:registrar) { fail error.forbidden("only a registrar may do that") }
 }
 
-// Registrars can't change their own posts, so there's always one left.
+// Registrars can't change their own cases. Nor can they change their own posts, so there's always
+// one left.
 pub fn Viewer.must_manage(self, member: Str) {
   @must_be_registrar()
-  if member == @id { fail error.forbidden("you can't change your own post") }
+  if member == @id {
+    fail error.forbidden("you can't change your own post or case")
+  }
+}
+
+fn Viewer.oversees(self) -> Bool { @post is some(:registrar | :dean) }
+
+pub fn Viewer.must_oversee(self) {
+  if not @oversees() {
+    fail error.forbidden("only a registrar or a dean may do that")
+  }
+}
+
+// A case that the viewer may not see gets 404, as if it didn't exist.
+pub fn Viewer.case_of(self, state: State, student: Str) -> Case {
+  claim if succeeds { @id == student or @post is not none }
+
+  if @id != student and not @oversees() { fail error.not_found() }
+  stored = error.found(state.cases.get(student))
+  stored.read(private_rows.read_as(student)) else panic("a case belongs to its student")
 }

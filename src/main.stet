@@ -8,14 +8,21 @@ import server/auth
 import server/config
 import server/http
 import server/members
+import server/private_rows
 import server/saved_state
 import ./accounts
+import ./access
+import ./case_routes
 import ./catalog_routes
 import ./state { database }
+
+// A saved case can only be read through these.
+claim never uses private_rows.read_as except [access.Viewer.case_of]
 
 fn add_routes(edit router: http.Router<Text>) {
   accounts.add_routes(edit router)
   catalog_routes.add_routes(edit router)
+  case_routes.add_routes(edit router)
   router.health("/healthz", () => true)
 }
 

@@ -1,6 +1,7 @@
 // These tests run the real server on a simulated network, disk and clock.
+import json
 import tasks
-import server/scenarios { TestClient, anonymous, as_user, kill, start }
+import server/scenarios { Reply, TestClient, anonymous, as_user, kill, start }
 
 with scenarios
 
@@ -131,5 +132,67 @@ test "a course or a program that makes no sense is refused" {
     unknown = rita.put("/programs/BSC", science_degree.replace("ENGL-100", "ENGL-999"))
     expect unknown.status() == 400 and unknown.text_at("field") == "requirements[1].courses[0]"
     expect rita.put("/programs/BSC", science_degree.replace("Writing", "Calculus")).status() == 400
+  })
+}
+
+// A course of 3 credits from STATE.
+fn old_course(code: Str, topics: Str = "", year: Int = 2024, grade: Str = "B") -> Text {
+  json.object()
+    .put("institution", "STATE")
+    .put("code", code)
+    .put("title", "About {code}")
+    .put("credits", 3)
+    .put("year", year)
+    .put("grade", grade)
+    .put("topics", topics.words().map(topic => Text(topic)))
+    .finish()
+}
+
+fn application(courses: [Text]) -> Text {
+  `{"program":"BSC","transcript":[` + courses.join(",") + "]}"
+}
+
+data Student { client: TestClient, path: Text }
+
+fn Student.case(self) -> Reply { @client.get(@path) }
+
+fn College.admit(self, name: Str, courses: [Text]) -> Student {
+  client = sign_up(name)
+  path = "/cases/{id_of(client)}"
+  expect @registrar.put(path, application(courses)).status() == 201
+  Student { client, path }
+}
+
+test "the registrar enters a transcript, which other students can't see" {
+  with_server(() => {
+    college = open_college()
+    ann = college.admit("ann", [old_course("M1", grade: "B+")])
+    expect ann.case().text_at("transcript.0.grade") == "B+"
+    expect college.dean.get(ann.path).status() == 200
+    expect college.dean.get("/cases").int_at("items.size") == 1
+    expect sign_up("bo").get(ann.path).status() == 404 and ann.client.get("/cases").status() == 403
+
+    better = application([old_course("M1", grade: "A")])
+    expect ann.client.put(ann.path, better).status() == 403
+    expect college.registrar.put("/cases/{id_of(college.registrar)}", better).status() == 403
+    expect college.registrar.put(ann.path, better).status() == 200
+    expect ann.case().text_at("transcript.0.grade") == "A"
+  })
+}
+
+test "a transcript that makes no sense is refused" {
+  with_server(() => {
+    (rita, path) = (open_college().registrar, "/cases/{id_of(sign_up("ann"))}")
+    bad_applications = [
+      application([]),
+      application([old_course("M1"), old_course("M1", year: 2025)]),
+      application([old_course("m1")]),
+      application([old_course("M1", year: 2028)]),
+      application([old_course("M1", grade: "E")]),
+      application([old_course("M1")]).replace("BSC", "BA"),
+    ]
+
+    for bad in bad_applications { expect rita.put(path, bad).status() == 400 }
+    expect rita.put("/cases/nobody", application([old_course("M1")])).status() == 404
   })
 }

@@ -1,6 +1,8 @@
 // The stored data, and the rules that every change to it has to pass.
+import server/private_rows { Private }
 import server/saved_state { Tx }
 import server/store
+import ./cases { Case }
 import ./catalog { Course, Program }
 import ./terms { Code }
 
@@ -8,9 +10,10 @@ import ./terms { Code }
 pub type Post = registrar | dean | faculty(Code)
 
 pub type State {
-  pub posts: store.Table<Text, Post> = store.Table(),        // by member
-  pub catalog: store.Table<Text, Course> = store.Table(),    // by code
-  pub programs: store.Table<Text, Program> = store.Table(),  // by code
+  pub posts: store.Table<Text, Post> = store.Table(),           // by member
+  pub catalog: store.Table<Text, Course> = store.Table(),       // by code
+  pub programs: store.Table<Text, Program> = store.Table(),     // by code
+  pub cases: store.Table<Text, Private<Case>> = store.Table(),  // by student
 }
 
 pub State is store.Tables
@@ -22,7 +25,7 @@ pub State is saved_state.Stored {
 
   fn rules(before: State, after: State, edit tx: Tx) {
     // A new table won't compile until it's listed here.
-    State { posts, catalog, programs } = after
+    State { posts, catalog, programs, cases } = after
 
     // Only the operator can give a member a role, which the first registrar has.
     is_registrar = before.posts.get(tx.user_id) is some(:registrar)
@@ -37,5 +40,11 @@ pub State is saved_state.Stored {
     still_there = catalog.all_changes(before.catalog, (_, _, course) => course is not none)
       and programs.all_changes(before.programs, (_, _, program) => program is not none)
     tx.guard_rule("no course or program is removed", still_there)
+
+    own_case = cases.all_changes(before.cases, (student, _, case) => {
+      case is some(saved) and saved.owner == student
+    })
+
+    tx.guard_rule("a case belongs to its student, and is never removed", own_case)
   }
 }

@@ -1,0 +1,63 @@
+// The registrar opens a case from a student's official transcript. It's found by the student's id.
+import error
+import json { Json }
+import time
+import server/http { Request, Response, SignedIn }
+import server/private_rows { Private }
+import server/verbs { Verbs }
+import ./access
+import ./cases { Case }
+import ./paging { Page, Wanted }
+import ./state { database }
+import ./terms { Code }
+import ./transcript { OldCourse, Transcript }
+
+pub fn add_routes(edit router: http.Router<Text>) {
+  router.read("GET /cases", list)
+  router.read("GET /cases/:student", show)
+  router.write("PUT /cases/:student", put)
+}
+
+data Listed is Json { student: Text }
+
+fn list(caller: SignedIn<Text>, request: Request, wanted: Wanted) -> Page<Listed> {
+  database.read(request, state => {
+    access.viewer_for(state, caller).must_oversee()
+    paging.reply(state.cases.all()
+      .page(wanted.from, wanted.limit, (student, _) => { Listed { student } }))
+  })
+}
+
+data CaseReply is Json { student: Text, program: Code, transcript: List<OldCourse> }
+
+fn describe(student: Str, case: Case) -> CaseReply {
+  CaseReply { student, program: case.program, transcript: case.transcript }
+}
+
+fn show(caller: SignedIn<Text>, request: Request, student: Str) -> CaseReply {
+  database.read(request, state => {
+    describe(student, access.viewer_for(state, caller).case_of(state, student))
+  })
+}
+
+data Application is Json { program: Code, transcript: Transcript }
+
+fn put(caller: SignedIn<Text>, request: Request, student: Str, sent: Application) -> Response {
+  database.write(request, caller, (state, tx) => {
+    viewer = access.writer_for(state, tx)
+    viewer.must_manage(student)
+    _ = error.found(tx.members.get(student))
+    if not state.programs.has(sent.program) {
+      fail error.bad_request("there's no such program", code: "unknown_program")
+    }
+
+    if sent.transcript.any(course => course.year > time.date(tx.now).year) {
+      fail error.bad_request("a course can't have been taken in a future year", code: "future_year")
+    }
+
+    is_new = not state.cases.has(student)
+    case = Case { program: sent.program, transcript: sent.transcript }
+    state.cases.put(student, Private(student, case))
+    http.json_of(if is_new { 201 } else { 200 }, describe(student, case))
+  })
+}
