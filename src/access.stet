@@ -31,6 +31,16 @@ pub fn Viewer.must_manage(self, member: Str) {
   }
 }
 
+fn Viewer.teaches(self, state: State, course: Str) -> Bool {
+  @post is some(:faculty(department)) and state.catalog.get(course)?.department == department
+}
+
+pub fn Viewer.must_teach(self, state: State, course: Str) {
+  if not @teaches(state, course) {
+    fail error.forbidden("only the faculty of that course's department may do that")
+  }
+}
+
 fn Viewer.oversees(self) -> Bool { @post is some(:registrar | :dean) }
 
 pub fn Viewer.must_oversee(self) {

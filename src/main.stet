@@ -14,6 +14,7 @@ import ./accounts
 import ./access
 import ./case_routes
 import ./catalog_routes
+import ./precedent_routes
 import ./state { database }
 
 // A saved case can only be read through these.
@@ -23,6 +24,7 @@ fn add_routes(edit router: http.Router<Text>) {
   accounts.add_routes(edit router)
   catalog_routes.add_routes(edit router)
   case_routes.add_routes(edit router)
+  precedent_routes.add_routes(edit router)
   router.health("/healthz", () => true)
 }
 

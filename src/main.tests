@@ -196,3 +196,43 @@ test "a transcript that makes no sense is refused" {
     expect rita.put("/cases/nobody", application([old_course("M1")])).status() == 404
   })
 }
+
+// `courses` has spaces between its codes.
+fn about(courses: Str, target: Str) -> json.Writer {
+  codes = courses.words().map(code => Text(code))
+  json
+    .object()
+    .object(
+      "combination",
+      json.object().put("institution", "STATE").put("courses", codes).put("target", target),
+    )
+}
+
+// It covers a C or better, from 2020 to 2024.
+fn ruling(courses: Str, target: Str, verdict: Str = "equivalent") -> Text {
+  about(courses, target)
+    .put("verdict", verdict)
+    .put("first_year", 2020)
+    .put("last_year", 2024)
+    .put("minimum_grade", "C")
+    .finish()
+}
+
+test "only a course's department makes or retires a precedent for it" {
+  with_server(() => {
+    (college, ann) = (open_college(), sign_up("ann"))
+    pair = ruling("M2 M1", "MATH-110")
+    id = college.math.post("/precedents", pair).text_at("id")
+    for outsider in [ann, college.english, college.dean, college.registrar] {
+      expect outsider.post("/precedents", pair).status() == 403
+      expect outsider.post("/precedents/{id}/retire", "").status() == 403
+    }
+
+    expect college.math.post("/precedents", pair.replace("2020", "2025")).status() == 400
+    expect college.math.post("/precedents", ruling("M1 M1", "MATH-110")).status() == 400
+    expect ann.get("/precedents").int_at("items.size") == 1
+    expect ann.get("/precedents/{id}").json_at("combination.courses") == `["M1","M2"]`
+
+    expect college.math.post("/precedents/{id}/retire", "").json_at("is_retired") == "true"
+  })
+}

@@ -4,16 +4,18 @@ import server/saved_state { Tx }
 import server/store
 import ./cases { Case }
 import ./catalog { Course, Program }
+import ./precedents { Precedent }
 import ./terms { Code }
 
 // A member who has no post is a student.
 pub type Post = registrar | dean | faculty(Code)
 
 pub type State {
-  pub posts: store.Table<Text, Post> = store.Table(),           // by member
-  pub catalog: store.Table<Text, Course> = store.Table(),       // by code
-  pub programs: store.Table<Text, Program> = store.Table(),     // by code
-  pub cases: store.Table<Text, Private<Case>> = store.Table(),  // by student
+  pub posts: store.Table<Text, Post> = store.Table(),            // by member
+  pub catalog: store.Table<Text, Course> = store.Table(),        // by code
+  pub programs: store.Table<Text, Program> = store.Table(),      // by code
+  pub cases: store.Table<Text, Private<Case>> = store.Table(),   // by student
+  pub precedents: store.Table<Text, Precedent> = store.Table(),  // by id, oldest first
 }
 
 pub State is store.Tables
@@ -25,7 +27,7 @@ pub State is saved_state.Stored {
 
   fn rules(before: State, after: State, edit tx: Tx) {
     // A new table won't compile until it's listed here.
-    State { posts, catalog, programs, cases } = after
+    State { posts, catalog, programs, cases, precedents } = after
 
     // Only the operator can give a member a role, which the first registrar has.
     is_registrar = before.posts.get(tx.user_id) is some(:registrar)
@@ -46,5 +48,22 @@ pub State is saved_state.Stored {
     })
 
     tx.guard_rule("a case belongs to its student, and is never removed", own_case)
+
+    by_department = precedents.all_changes(before.precedents, (_, _, precedent) => {
+      precedent is some(saved)
+        and before.posts.get(tx.user_id) is some(:faculty(department))
+        and before.catalog.get(saved.combination.target)?.department == department
+    })
+
+    kept_by_department =
+      tx.keeps_rule("only its department makes or retires a precedent", by_department)
+    proved require kept_by_department
+
+    as_stated = precedents.all_changes(before.precedents, (_, earlier, later) => {
+      earlier is not some(stated) or later == Precedent { ..stated, is_retired: true }
+    })
+
+    kept_as_stated = tx.keeps_rule("a precedent can be retired, but not reworded", as_stated)
+    proved require kept_as_stated
   }
 }

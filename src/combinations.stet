@@ -1,0 +1,39 @@
+// What a ruling is about: some courses from one institution, in place of one of this college's.
+import json { Json }
+import ./terms { Code, are_distinct }
+import ./transcript { OldCourse }
+
+pub type CourseCodes = List<Code>
+  where 1 <= it.size <= 4 and are_distinct(it), "must have 1 to 4 different courses"
+
+// The courses are sorted, so that a combination can be compared and used as a key.
+pub data Combination is Json { institution: Code, courses: CourseCodes, target: Code }
+  where courses.is_sorted()
+
+pub Combination is Ordered
+
+// A combination as a client writes it, with its courses in any order.
+pub data SentCombination is Json { institution: Code, courses: CourseCodes, target: Code }
+
+pub fn SentCombination.sorted(self) -> Combination {
+  Combination { institution: @institution, courses: @courses.sorted(), target: @target }
+}
+
+pub fn Combination.includes(self, course: OldCourse) -> Bool {
+  course.institution == @institution and @courses.has(course.code)
+}
+
+// Returns where its courses are in the transcript, or none unless the student passed them all.
+pub fn Combination.locate(self, transcript: [OldCourse]) -> List<Size>? {
+  var places = List<Size>()
+  for code in @courses {
+    place = try transcript.find_where(course => {
+      course.institution == @institution and course.code == code
+    })
+
+    if transcript[place].earned() == 0 { return none }
+    places.push(place)
+  }
+
+  places
+}

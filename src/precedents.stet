@@ -1,0 +1,41 @@
+// A department's standing ruling, which is reused for each student that it covers.
+import ./combinations { Combination }
+import ./transcript { Grade, OldCourse, Year }
+
+pub type Verdict = equivalent | not_equivalent
+
+// The years are those in which the old courses were taken.
+pub data Scope { first_year: Year, last_year: Year, minimum_grade: Grade }
+  where first_year <= last_year
+
+pub data Precedent {
+  combination: Combination,
+  verdict: Verdict,
+  scope: Scope,
+  author: Text,
+  is_retired: Bool = false,
+}
+
+fn Scope.covers(self, course: OldCourse) -> Bool {
+  @first_year <= course.year <= @last_year and course.grade.rank >= @minimum_grade.rank
+}
+
+pub fn Precedent.applies_to(self, transcript: [OldCourse]) -> Bool {
+  claim result
+    == (not @is_retired and every code in @combination.courses {
+      any course in transcript {
+        course.institution == @combination.institution
+          and course.code == code
+          and course.grade is not :f
+          and @scope.first_year <= course.year <= @scope.last_year
+          and course.grade.rank >= @scope.minimum_grade.rank
+      }
+    })
+
+  not @is_retired and @combination.courses.all(code => transcript.any(course => {
+    course.institution == @combination.institution
+      and course.code == code
+      and course.earned() > 0
+      and @scope.covers(course)
+  }))
+}
