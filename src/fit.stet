@@ -1,0 +1,193 @@
+// Chooses among a student's accepted combinations, which may compete for the same old course, the
+// same new course or the same requirement.
+//
+// The search decides one offer at a time. Two partial plans that leave the same possibilities for
+// the offers to come are merged, keeping the better one, so offers that have nothing to do with
+// each other don't multiply the work.
+import ./catalog { Requirement }
+import ./terms { Code, Credits }
+
+// An accepted combination: the old courses' places in the transcript, and what they would earn.
+pub data Offer { places: List<Size>, target: Code, credits: Credits }
+
+// An offer to take, and the one requirement that it counts toward, if any. Both are positions.
+pub data Pick { offer: Size, requirement: Size? }
+
+// `is_best` is false if the search had to drop some partial plans, so a better fit may exist.
+pub data Fit { picks: List<Pick>, is_best: Bool }
+
+// About how many partial plans a search may try. The problem is NP-hard, so it needs a limit.
+const usual_effort = 100_000
+
+// Returns the picks that count the most credits toward requirements, and of those, the ones that
+// award the most credits and then use the fewest old courses. No two share an old or a new course.
+pub fn choose(offers: [Offer], requirements: [Requirement], effort: Int = usual_effort) -> Fit {
+  steps = plan_steps(offers, requirements)
+  var supply = List<Credits>.filled(requirements.size, 0)  // what the steps to come could add
+  for step in steps {
+    for requirement in step.requirements { supply[requirement] += step.credits }
+  }
+
+  room = List.filled_by(requirements.size, at => min(requirements[at].credits, supply[at]))
+  var plans: List<(Outlook, Partial)> = [(Outlook { taken: [], room }, Partial {})]
+  var trail = List<Link>(), is_best = true
+  var effort_left = effort, moves_left = steps.sum(step => step.most_moves())
+  for step in steps {
+    width = max(effort_left / moves_left, 1)
+    if plans.size > width {
+      plans.sort_with((a, b) => a.1.score > b.1.score)
+      plans.truncate(width)
+      is_best = false
+    }
+
+    effort_left -= plans.size * step.most_moves()
+    moves_left -= step.most_moves()
+    for requirement in step.requirements { supply[requirement] -= step.credits }
+    plans = step.advance(plans, supply, edit trail)
+  }
+
+  [(_, best)] = plans else panic("plans that have no offers left are merged into one")
+  var picks = List<Pick>(), link = best.last_link
+  while link is some(at) {
+    picks.push(trail[at].pick)
+    link = trail[at].previous
+  }
+
+  Fit { picks: picks.sorted_by(pick => pick.offer), is_best }
+}
+
+// What only one pick can have.
+type Resource = old_course(Size) | new_course(Text)
+
+// All that a partial plan means for the offers to come: the resources that it took and they want,
+// in order, and the room that they could still fill in each requirement.
+data Outlook { taken: List<Size>, room: List<Credits> }
+
+data Score { counted: Credits = 0, awarded: Credits = 0, minus_courses_used: Int = 0 }
+Score is Ordered
+
+// Plans share their earlier picks, which are linked from last to first.
+data Link { pick: Pick, previous: Size? }
+data Partial { score: Score = Score {}, last_link: Size? = none }
+
+// An offer in the order of the search. Resources are numbered here, and `contested` are those of
+// its own that a later step also needs.
+data Step {
+  offer: Size,
+  credits: Credits,
+  course_count: Size,
+  requirements: List<Size>,
+  needs: List<Size>,
+  contested: List<Size>,
+}
+
+fn Step.most_moves(self) -> Int { max(@requirements.size, 1) + 1 }
+
+// Extends each plan in each way that might be best. `supply` is what the later steps could add.
+fn Step.advance(
+  self,
+  plans: [(Outlook, Partial)],
+  supply: [Credits],
+  edit trail: List<Link>,
+) -> List<(Outlook, Partial)> {
+  var next = Map<Outlook, Partial>()
+  for (outlook, partial) in plans {
+    is_free = not @needs.any(need => outlook.taken.has(need))
+    var passed = copy outlook
+    passed.taken.retain(held => not @needs.has(held) or @contested.has(held))
+    for at in @requirements { passed.room[at] = min(passed.room[at], supply[at]) }
+
+    // It never pays to pass over an offer that's free and that's in nobody's way.
+    if not is_free or not @contested.is_empty() { keep_better(edit next, passed, partial) }
+    if not is_free { continue }
+
+    for requirement in @homes(outlook) {
+      var after = Outlook { taken: (passed.taken + @contested).sorted(), room: passed.room }
+      var score = partial.score
+      score.awarded += @credits
+      score.minus_courses_used -= @course_count
+      if requirement is some(at) {
+        counted = min(@credits, outlook.room[at])
+        score.counted += counted
+        after.room[at] = min(outlook.room[at] - counted, supply[at])
+      }
+
+      keep_better(edit next, after, Partial { score, last_link: trail.size })
+      trail.push(Link { pick: Pick { offer: @offer, requirement }, previous: partial.last_link })
+    }
+  }
+
+  next.map((outlook, partial) => (outlook, partial))
+}
+
+// The requirements that it could count toward. It's left as an elective only if they're all met,
+// since whatever it fills now is worth as much as anything that it displaces later.
+fn Step.homes(self, outlook: Outlook) -> List<Size?> {
+  unmet = @requirements.filter(at => outlook.room[at] > 0)
+  if unmet.is_empty() { [none] } else { unmet.map(at => some(at)) }
+}
+
+fn keep_better(edit plans: Map<Outlook, Partial>, outlook: Outlook, partial: Partial) {
+  edit kept = plans.get_or_insert(outlook, partial)
+  if partial.score > kept.score { kept = partial }
+}
+
+// Puts offers that compete next to each other, so that few resources or requirements are undecided
+// at once. The order only affects how much effort the best fit takes.
+fn plan_steps(offers: [Offer], requirements: [Requirement]) -> List<Step> {
+  var numbers = Map<Resource, Size>(), steps = List<Step>()
+  for at, offer in offers {
+    var needs: List<Size> = [number_of(edit numbers, :new_course(offer.target))]
+    for place in offer.places { needs.push(number_of(edit numbers, :old_course(place))) }
+    steps.push(Step {
+      offer: at,
+      credits: offer.credits,
+      course_count: offer.places.size,
+      requirements: accepting(requirements, offer.target),
+      needs,
+      contested: [],
+    })
+  }
+
+  steps.sort_by(step => (step.requirements, -step.credits))
+  var ordered = rivals_together(steps, numbers.size), wanted_later = Set<Size>()
+  for at in reverse 0..ordered.size {
+    ordered[at].contested = ordered[at].needs.filter(need => wanted_later.has(need))
+    wanted_later.extend(ordered[at].needs)
+  }
+
+  ordered
+}
+
+fn number_of(edit numbers: Map<Resource, Size>, resource: Resource) -> Size {
+  next = numbers.size
+  numbers.get_or_insert(resource, next)
+}
+
+// The positions of the requirements that a course can count toward.
+pub fn accepting(requirements: [Requirement], course: Str) -> List<Size> {
+  var found = List<Size>()
+  for at, requirement in requirements {
+    if requirement.courses.has(course) { found.push(at) }
+  }
+
+  found
+}
+
+// Walks depth first from each step to those that need one of the same resources.
+fn rivals_together(steps: [Step], resource_count: Size) -> List<Step> {
+  var waiting = List.filled(resource_count, List<Size>())  // by resource
+  for at, step in steps {
+    for need in step.needs { waiting[need].push(at) }
+  }
+
+  var ordered = List<Step>(), seen = Set<Size>()
+  var stack = List.filled_by(steps.size, at => Size(at)).reversed()
+  while stack.pop() is some(at) {
+    if not seen.add(at) { continue }
+    ordered.push(steps[at])
+    for need in steps[at].needs { stack.append(replace(edit waiting[need], []).reversed()) }
+  }
+
+  ordered
+}

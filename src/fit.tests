@@ -1,0 +1,133 @@
+import random
+
+fn offer(places: [Size], target: Str, credits: Credits = 3) -> Offer {
+  Offer { places: copy places, target, credits }
+}
+
+fn requirement(credits: Credits, courses: Str) -> Requirement {
+  Requirement { name: "any", credits, courses: courses.words().map(code => Code(code)) }
+}
+
+test "a required course beats two electives that would earn more" {
+  offers = [offer([0], "X"), offer([1], "Y"), offer([0, 1], "Z", 5)]
+  expect choose(offers, [requirement(5, "Z")]).picks == [Pick { offer: 2, requirement: 0 }]
+  expect choose(offers, []).picks.map(pick => pick.offer) == [0, 1]
+}
+
+test "a course that suits two requirements goes to the one that needs it" {
+  fit = choose([offer([0], "X"), offer([1], "Y")], [requirement(3, "X Y"), requirement(3, "X")])
+  expect fit.picks == [Pick { offer: 0, requirement: 1 }, Pick { offer: 1, requirement: 0 }]
+}
+
+expect choose([], [requirement(3, "X")]) == Fit { picks: [], is_best: true }
+
+// What some picks are worth, in order of importance, or none if they aren't allowed.
+fn worth(picks: [Pick], offers: [Offer], wanted: [Requirement]) -> (Credits, Credits, Int)? {
+  var places = Set<Size>(), targets = Set<Text>(), sent = List<Credits>.filled(wanted.size, 0)
+  for pick in picks {
+    Offer { places: used, target, credits } = offers[pick.offer]
+    if not targets.add(target) { return none }
+    for place in used {
+      if not places.add(place) { return none }
+    }
+
+    if pick.requirement is some(at) {
+      if not wanted[at].courses.has(target) { return none }
+      sent[at] += credits
+    }
+  }
+
+  counted = List.filled_by(wanted.size, at => min(sent[at], wanted[at].credits)).sum()
+  (counted, picks.sum(pick => offers[pick.offer].credits), -places.size)
+}
+
+// Tries everything that could be done with the offers from `next` on.
+fn most_worth(
+  picks: [Pick],
+  next: Size,
+  offers: [Offer],
+  wanted: [Requirement],
+) -> (Credits, Credits, Int)? {
+  so_far = try worth(picks, offers, wanted)
+  if next == offers.size { return so_far }
+
+  var best = try most_worth(picks, next + 1, offers, wanted)
+  for at in -1..wanted.size {
+    more = picks + [Pick { offer: next, requirement: Size.of(at) }]
+    if most_worth(more, next + 1, offers, wanted) is some(found) and found > best { best = found }
+  }
+
+  best
+}
+
+// Draws offers of one or two old courses, and requirements that each accept about a third of the
+// new courses.
+fn draw(
+  seed: u64,
+  count: Size,
+  courses: Size,
+  requirements: Size,
+) -> (List<Offer>, List<Requirement>) {
+  var rng = random.new(seed), offers = List<Offer>(), wanted = List<Requirement>()
+  for _ in 0..count {
+    places = Set.of([Size(rng.below(courses)), Size(rng.below(courses))][..1 + rng.below(2)]).keys()
+    offers.push(offer(places, "T{rng.below(courses)}", Credits.units(50 + 50 * rng.below(8))))
+  }
+
+  for _ in 0..requirements {
+    var codes = "NONE"
+    for at in 0..courses {
+      if rng.below(3) == 0 { codes.add(" T{at}") }
+    }
+
+    wanted.push(requirement(Credits.units(100 + 100 * rng.below(7)), codes))
+  }
+
+  (offers, wanted)
+}
+
+test "the fit is as good as the best of all possible picks" (seed: u64) {
+  (offers, wanted) = draw(seed, count: 8, courses: 6, requirements: 3)
+  fit = choose(offers, wanted)
+  expect fit.is_best
+  expect worth(fit.picks, offers, wanted) == most_worth([], 0, offers, wanted)
+}
+
+test "a search that runs short of effort still picks what's allowed, and says so" (
+  seed: u64,
+  effort: u8,
+) {
+  (offers, wanted) = draw(seed, count: 12, courses: 8, requirements: 3)
+  hurried = choose(offers, wanted, effort)
+  found = worth(hurried.picks, offers, wanted)
+  expect found is not none
+  if hurried.is_best {
+    expect found == worth(choose(offers, wanted).picks, offers, wanted)
+  }
+}
+
+// Each course has a match in its own subject, a third have a second one, and a fifth are also half
+// of a pair. Each of ten subjects has a requirement, and two more requirements cut across them.
+fn typical(seed: u64) -> (List<Offer>, List<Requirement>) {
+  var rng = random.new(seed), offers = List<Offer>()
+  for place in 0..40 {
+    subject = place / 4
+    offers.push(offer([place], "S{subject}-{place % 4}", Credits.units(300 + 100 * rng.below(2))))
+    if rng.below(3) == 0 { offers.push(offer([place], "S{subject}-{rng.below(6)}")) }
+    if place % 4 > 0 and rng.below(4) == 0 {
+      offers.push(offer([place - 1, place], "S{subject}-5", 5))
+    }
+  }
+
+  var wanted = List.filled_by(10, at => requirement(9, "S{at}-0 S{at}-1 S{at}-2 S{at}-4 S{at}-5"))
+  for level in [0, 3] {
+    wanted.push(requirement(12, List.filled_by(10, at => "S{at}-{level}").join(" ")))
+  }
+
+  (offers, wanted)
+}
+
+test "a typical transcript of 40 courses gets its best fit" {
+  (offers, wanted) = typical(u64(each(0..20)))
+  expect choose(offers, wanted).is_best
+}

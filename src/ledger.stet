@@ -1,0 +1,80 @@
+// The account of a student's incoming credit. Every award that's shown or posted is made here, so
+// these claims hold whatever the search in fit.stet proposes.
+import ./terms { CourseCredits, Credits }
+import ./transcript { EarnedCredits, OldCourse }
+
+// `places` are the positions in the transcript of the courses that paid for it.
+pub data Award { places: List<Size>, credits: Credits }
+
+pub type Ledger {
+  pub readonly transcript: List<OldCourse>,
+  pub readonly awards: List<Award>,
+  unspent: List<EarnedCredits>,  // by place
+}
+  // No incoming credit is spent twice.
+  claim every place in 0..@transcript.size { times_spent(@awards, place) <= 1 }
+
+  // Awarded credits never exceed those earned, for one award or in all.
+  claim every award in @awards { award.credits <= earned_at(@transcript, award.places) }
+  claim @awards.sum(award => award.credits) + @unspent.sum()
+    <= @transcript.sum(course => course.earned())
+
+  claim @unspent.size == @transcript.size
+  claim every place in 0..@transcript.size {
+    @unspent[place]
+      == if times_spent(@awards, place) == 0 { @transcript[place].earned() } else { 0 }
+  }
+
+spec fn times_spent(awards: [Award], place: Int) -> Int {
+  claim result >= 0
+
+  awards.sum(award => award.places.count(spent => spent == place))
+}
+
+spec fn earned_at(transcript: [OldCourse], places: [Size]) -> Credits {
+  places.sum(place => transcript.get(place)?.earned() else 0)
+}
+
+pub fn Ledger.new(transcript: [OldCourse]) -> Ledger {
+  claim result.transcript == transcript and result.awards.is_empty()
+
+  Ledger {
+    transcript: copy transcript,
+    awards: [],
+    unspent: transcript.map(course => course.earned()),
+  }
+}
+
+pub fn Ledger.can_spend(self, place: Size) -> Bool { @unspent[place] > 0 }
+
+// Uses up the courses at `places` for a course that's worth `worth`, and returns what that earns.
+// It panics if one of them was failed or is already spent.
+pub fn Ledger.award(edit self, places: [Size], worth: CourseCredits) -> Credits {
+  claim result == min(worth, earned_at(@transcript, places))
+  claim @awards == old @awards + [Award { places: copy places, credits: result }]
+  claim @transcript == old @transcript
+
+  var paid: Credits = 0
+  for done, place in places {
+    invariant paid == earned_at(@transcript, places[..done])
+    invariant paid + @unspent.sum() == (old @unspent).sum()
+    invariant @unspent.size == @transcript.size
+    invariant every other in 0..@unspent.size {
+      if places[..done].has(other) {
+        @unspent[other] == 0
+          and (old @unspent)[other] > 0
+          and places[..done].count(spent => spent == other) == 1
+      } else {
+        @unspent[other] == (old @unspent)[other]
+      }
+    }
+
+    if @unspent[place] == 0 { panic("an award spends only credit that's left") }
+    paid += @unspent[place]
+    @unspent[place] = 0
+  }
+
+  credits = min(worth, paid)
+  @awards.push(Award { places: copy places, credits })
+  credits
+}
