@@ -6,9 +6,11 @@ import server/http { Request, Response, SignedIn }
 import server/private_rows { Private }
 import server/verbs { Verbs }
 import ./access
+import ./assessment { Assessment, Match }
 import ./cases { Case }
+import ./credit { Credit }
 import ./paging { Page, Wanted }
-import ./state { database }
+import ./state { database, State }
 import ./terms { Code }
 import ./transcript { OldCourse, Transcript }
 
@@ -28,15 +30,22 @@ fn list(caller: SignedIn<Text>, request: Request, wanted: Wanted) -> Page<Listed
   })
 }
 
-data CaseReply is Json { student: Text, program: Code, transcript: List<OldCourse> }
+data CaseReply is Json {
+  student: Text,
+  program: Code,
+  transcript: List<OldCourse>,
+  matches: List<Match>,
+  credit: Credit,
+}
 
-fn describe(student: Str, case: Case) -> CaseReply {
-  CaseReply { student, program: case.program, transcript: case.transcript }
+fn describe(state: State, student: Str, case: Case) -> CaseReply {
+  Assessment { matches, credit } = assessment.assess(state, case)
+  CaseReply { student, program: case.program, transcript: case.transcript, matches, credit }
 }
 
 fn show(caller: SignedIn<Text>, request: Request, student: Str) -> CaseReply {
   database.read(request, state => {
-    describe(student, access.viewer_for(state, caller).case_of(state, student))
+    describe(state, student, access.viewer_for(state, caller).case_of(state, student))
   })
 }
 
@@ -58,6 +67,6 @@ fn put(caller: SignedIn<Text>, request: Request, student: Str, sent: Application
     is_new = not state.cases.has(student)
     case = Case { program: sent.program, transcript: sent.transcript }
     state.cases.put(student, Private(student, case))
-    http.json_of(if is_new { 201 } else { 200 }, describe(student, case))
+    http.json_of(if is_new { 201 } else { 200 }, describe(state, student, case))
   })
 }

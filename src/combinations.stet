@@ -1,7 +1,7 @@
 // What a ruling is about: some courses from one institution, in place of one of this college's.
 import json { Json }
 import ./terms { Code, are_distinct }
-import ./transcript { OldCourse }
+import ./transcript { OldCourse, Transcript }
 
 pub type CourseCodes = List<Code>
   where 1 <= it.size <= 4 and are_distinct(it), "must have 1 to 4 different courses"
@@ -24,16 +24,17 @@ pub fn Combination.includes(self, course: OldCourse) -> Bool {
 }
 
 // Returns where its courses are in the transcript, or none unless the student passed them all.
-pub fn Combination.locate(self, transcript: [OldCourse]) -> List<Size>? {
-  var places = List<Size>()
-  for code in @courses {
-    place = try transcript.find_where(course => {
-      course.institution == @institution and course.code == code
-    })
+pub fn Combination.locate(self, transcript: Transcript) -> List<Size>? {
+  claim if result is some(places) {
+    every place, course in transcript { places.has(place) == @includes(course) }
+  }
 
-    if transcript[place].earned() == 0 { return none }
+  var places = List<Size>()
+  for place, course in transcript {
+    if not @includes(course) { continue }
+    if course.earned() == 0 { return none }
     places.push(place)
   }
 
-  places
+  if places.size == @courses.size { places } else { none }
 }

@@ -236,3 +236,51 @@ test "only a course's department makes or retires a precedent for it" {
     expect college.math.post("/precedents/{id}/retire", "").json_at("is_retired") == "true"
   })
 }
+
+fn Student.awarded(self) -> Text { @case().json_at("credit.awarded") }
+
+test "two old courses equal one new one, and aren't spent again" {
+  with_server(() => {
+    college = open_college()
+    id = college.math.post("/precedents", ruling("M1 M2", "MATH-110")).text_at("id")
+    expect college.math.post("/precedents", ruling("M1", "MATH-150")).status() == 201
+
+    ann = college.admit("ann", [old_course("M1"), old_course("M2"), old_course("X", grade: "F")])
+    case = ann.case()
+    expect case.int_at("matches.size") == 2 and case.int_at("credit.awards.size") == 1
+    expect case.json_at("credit.earned") == "6.00" and case.json_at("credit.awarded") == "5.00"
+    expect case.text_at("credit.awards.0.precedent") == id
+    expect case.text_at("credit.awards.0.requirement") == "Calculus"
+    expect case.json_at("credit.requirements.0.counted") == "5.00"
+    expect case.json_at("credit.unused") == `[{"institution":"STATE","code":"X"}]`
+
+    // Without the pair's precedent, M1 is free for the other.
+    expect college.math.post("/precedents/{id}/retire", "").status() == 200
+    expect ann.case().text_at("credit.awards.0.combination.target") == "MATH-150"
+  })
+}
+
+test "a precedent gives nothing outside its years and grades, and no more than was earned" {
+  with_server(() => {
+    college = open_college()
+    expect college.math.post("/precedents", ruling("M1", "MATH-110")).status() == 201
+    expect college.admit("ann", [old_course("M1", year: 2020, grade: "C")]).awarded() == "3.00"
+    expect college.admit("bo", [old_course("M1", year: 2019)]).awarded() == "0.00"
+    expect college.admit("cy", [old_course("M1", year: 2025)]).awarded() == "0.00"
+    expect college.admit("di", [old_course("M1", grade: "C-")]).awarded() == "0.00"
+  })
+}
+
+test "the newest precedent that applies wins" {
+  with_server(() => {
+    college = open_college()
+    ann = college.admit("ann", [old_course("M1", year: 2020)])
+    bo = college.admit("bo", [old_course("M1", year: 2024)])
+    expect college.math.post("/precedents", ruling("M1", "MATH-150")).status() == 201
+
+    since_2023 = ruling("M1", "MATH-150", "not_equivalent").replace("2020", "2023")
+    expect college.math.post("/precedents", since_2023).status() == 201
+    expect ann.awarded() == "3.00" and bo.awarded() == "0.00"
+    expect bo.case().text_at("matches.0.status") == "refused"
+  })
+}

@@ -10,17 +10,33 @@ import ./terms { Code }
 // A member who has no post is a student.
 pub type Post = registrar | dean | faculty(Code)
 
+// The precedents in force, by their institution and their first course.
+pub data PrecedentIndexes { first_course: store.Index<(Text, Text)> }
+
+pub PrecedentIndexes is store.Indexes<Text, Precedent> {
+  fn add_keys(edit self, _id: Text, precedent: Precedent) {
+    if precedent.is_retired { return }
+    @first_course.add((precedent.combination.institution, precedent.combination.courses[0]))
+  }
+}
+
 pub type State {
-  pub posts: store.Table<Text, Post> = store.Table(),            // by member
-  pub catalog: store.Table<Text, Course> = store.Table(),        // by code
-  pub programs: store.Table<Text, Program> = store.Table(),      // by code
-  pub cases: store.Table<Text, Private<Case>> = store.Table(),   // by student
-  pub precedents: store.Table<Text, Precedent> = store.Table(),  // by id, oldest first
+  pub posts: store.Table<Text, Post> = store.Table(),           // by member
+  pub catalog: store.Table<Text, Course> = store.Table(),       // by code
+  pub programs: store.Table<Text, Program> = store.Table(),     // by code
+  pub cases: store.Table<Text, Private<Case>> = store.Table(),  // by student
+  // by id, oldest first
+  pub precedents: store.Table<Text, Precedent, store.InMemory, PrecedentIndexes> = store.Table(),
 }
 
 pub State is store.Tables
 
 pub const database = saved_state.Database<State>.new()
+
+// The catalog's entry for a code that was saved in a case or a ruling.
+pub fn State.course(self, code: Str) -> Course {
+  @catalog.get(code) else panic("no course is removed from the catalog")
+}
 
 pub State is saved_state.Stored {
   keeps_members = true

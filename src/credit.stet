@@ -1,0 +1,92 @@
+// What a student's accepted combinations come to, as it's shown in their case and then posted.
+import json { Json }
+import ./catalog { Course, Requirement }
+import ./combinations { Combination }
+import ./fit { Offer }
+import ./ledger { Ledger }
+import ./terms { Code, Credits }
+import ./transcript { Transcript }
+
+// `precedent` is none if it was accepted for this student alone.
+pub data Accepted { combination: Combination, course: Course, precedent: Text? }
+
+// `requirement` is none for an elective.
+pub data Line is Json {
+  combination: Combination,
+  title: Text,
+  credits: Credits,
+  requirement: Text?,
+  precedent: Text?,
+}
+
+pub data Progress is Json { name: Text, required: Credits, counted: Credits }
+pub data Unused is Json { institution: Code, code: Code }
+
+pub data Credit is Json {
+  earned: Credits,
+  awarded: Credits,
+  awards: List<Line>,
+  requirements: List<Progress>,
+  unused: List<Unused>,
+  is_best_fit: Bool,
+}
+
+pub fn tally(transcript: Transcript, accepted: [Accepted], requirements: [Requirement]) -> Credit {
+  claim every course in transcript {
+    result.awards.count(line => line.combination.includes(course)) <= 1
+  }
+
+  claim result.earned == transcript.sum(course => course.earned())
+  claim result.awarded == result.awards.sum(line => line.credits)
+  claim result.awarded <= result.earned
+
+  chosen = fit.choose(accepted.map(each => each.offer(transcript)), requirements)
+  var account = Ledger(transcript), awards = List<Line>()
+  for pick in chosen.picks {
+    Accepted { combination, course, precedent } = accepted[pick.offer]
+    awards.push(Line {
+      combination,
+      title: course.title,
+      credits: account.award(places_of(combination, transcript), course.credits),
+      requirement: pick.requirement.map(at => Text(requirements[at].name)),
+      precedent,
+    })
+  }
+
+  Credit {
+    earned: transcript.sum(course => course.earned()),
+    awarded: awards.sum(line => line.credits),
+    requirements: requirements.map(requirement => progress(requirement, awards)),
+    unused: transcript
+      .filter(course => not awards.any(line => line.combination.includes(course)))
+      .map(course => Unused { institution: course.institution, code: course.code }),
+    awards,
+    is_best_fit: chosen.is_best,
+  }
+}
+
+fn places_of(combination: Combination, transcript: Transcript) -> List<Size> {
+  combination.locate(transcript) else panic("a match is only made of courses that were passed")
+}
+
+// What a combination would earn, if it were accepted and its courses were free.
+pub fn worth(combination: Combination, course: Course, transcript: Transcript) -> Credits {
+  min(course.credits, places_of(combination, transcript).sum(place => transcript[place].earned()))
+}
+
+fn Accepted.offer(self, transcript: Transcript) -> Offer {
+  Offer {
+    places: places_of(@combination, transcript),
+    target: @combination.target,
+    credits: worth(@combination, @course, transcript),
+  }
+}
+
+fn progress(requirement: Requirement, awards: [Line]) -> Progress {
+  sent = awards.sum(line => if line.requirement == requirement.name { line.credits } else { 0 })
+  Progress {
+    name: requirement.name,
+    required: requirement.credits,
+    counted: min(sent, requirement.credits),
+  }
+}
