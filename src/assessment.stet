@@ -5,47 +5,61 @@ import ./cases { Case }
 import ./combinations { Combination }
 import ./credit { Accepted, Credit }
 import ./precedents { Precedent }
+import ./questions { Gaps, Priority }
 import ./state { State }
 import ./terms { Code }
 import ./transcript { Transcript }
 
-pub type Status = approved | refused
+pub type Status = asked | approved | refused
 
-// A combination in a case, and the id of the precedent that settled it, if one did.
+// A combination in a case. It has a `precedent` if one settled it, and a `priority` if it's a
+// question that the department has yet to settle.
 pub data Match is Json {
   combination: Combination,
   department: Code,
   status: Status,
   precedent: Text? = none,
+  priority: Priority? = none,
+}
+
+fn Match.new(state: State, combination: Combination, status: Status) -> Match {
+  Match { combination, department: state.course(combination.target).department, status }
 }
 
 pub data Assessment { matches: List<Match>, credit: Credit }
 
 pub fn assess(state: State, case: Case) -> Assessment {
-  var matches = Map<Combination, Match>()
+  var matches = Map<Combination, Match>(), near_misses = Set<Combination>()
   for (id, precedent) in relevant_precedents(state, case.transcript) {
-    if not precedent.applies_to(case.transcript) { continue }
-
-    // A newer precedent comes later, and replaces an older one.
-    matches[precedent.combination] = Match {
-      combination: precedent.combination,
-      department: state.course(precedent.combination.target).department,
-      status: if precedent.verdict is :equivalent { :approved } else { :refused },
-      precedent: id,
+    Precedent { combination, verdict, .. } = precedent
+    if precedent.applies_to(case.transcript) {
+      // A newer precedent comes later, and replaces an older one.
+      status: Status = if verdict is :equivalent { :approved } else { :refused }
+      matches[combination] = Match { ..Match(state, combination, status), precedent: id }
+    } else if verdict is :equivalent {
+      near_misses.add(combination)
     }
   }
 
   program = state.programs.get(case.program) else panic("no program is removed")
-  accepted = matches.values().filter(each => each.status is :approved).map(each => Accepted {
+  so_far = credit.tally(case.transcript, accepted(state, matches.values()), program.requirements)
+
+  gaps = Gaps(case.transcript, so_far, program.requirements)
+  suggestions = gaps.suggestions(state, near_misses, combination => matches.has(combination))
+  for question in suggestions {
+    asked = Match(state, question.combination, :asked)
+    matches[question.combination] = Match { ..asked, priority: question.priority }
+  }
+
+  Assessment { matches: matches.values(), credit: so_far }
+}
+
+fn accepted(state: State, matches: [Match]) -> List<Accepted> {
+  matches.filter(each => each.status is :approved).map(each => Accepted {
     combination: each.combination,
     course: state.course(each.combination.target),
     precedent: each.precedent,
   })
-
-  Assessment {
-    matches: matches.values(),
-    credit: credit.tally(case.transcript, accepted, program.requirements),
-  }
 }
 
 // The precedents in force about courses that the student passed, whatever their years and grades.

@@ -284,3 +284,62 @@ test "the newest precedent that applies wins" {
     expect bo.case().text_at("matches.0.status") == "refused"
   })
 }
+
+// Each item of the list at `list`, as its courses, its target and then its `field`.
+fn summary(reply: Reply, list: Str, field: Str) -> List<Text> {
+  List.filled_by(reply.int_at("{list}.size"), at => {
+    courses = json.decode<List<Text>>(reply.json_at("{list}.{at}.combination.courses"))
+    target = reply.text_at("{list}.{at}.combination.target")
+    "{courses.join("+")} {target} {reply.text_at("{list}.{at}.{field}")}"
+  })
+}
+
+fn Student.matches(self) -> List<Text> { summary(@case(), "matches", "status") }
+
+const first_half = "limits derivatives"
+const second_half = "integrals series"
+
+test "courses without a ruling go to the right departments, with the most useful first" {
+  with_server(() => {
+    ann = open_college().admit("ann", [
+      old_course("S1", "Sampling regression"),
+      old_course("M1", first_half),
+      old_course("M2", second_half),
+      old_course("W1", "essays citation"),
+      old_course("W2", "essays citation", grade: "F"),
+      old_course("P1", "pottery"),
+    ])
+
+    expect summary(ann.case(), "matches", "department") == [
+      "M1+M2 MATH-110 MATH",
+      "W1 ENGL-100 ENGL",
+      "M1 MATH-110 MATH",
+      "M2 MATH-110 MATH",
+      "S1 MATH-150 MATH",
+    ]
+
+    expect ann.awarded() == "0.00"
+  })
+}
+
+test "nobody is asked about what a precedent settles, but they are about a near miss" {
+  with_server(() => {
+    college = open_college()
+    expect college.math.post("/precedents", ruling("M1", "MATH-150")).status() == 201
+    ann = college.admit("ann", [old_course("M1", first_half), old_course("S1", "sampling")])
+    expect ann.matches() == ["M1 MATH-150 approved"]
+    expect college.admit("bo", [old_course("M1", grade: "D")]).matches() == ["M1 MATH-150 asked"]
+  })
+}
+
+test "an old course is in at most three suggestions at a time" {
+  with_server(() => {
+    college = open_college()
+    for n in 1..=4 {
+      expect college.registrar.put("/courses/CALC-{n}", calculus).status() == 200
+    }
+
+    expect college.admit("ann", [old_course("M1", first_half)]).matches()
+      == ["M1 MATH-110 asked", "M1 CALC-1 asked", "M1 CALC-2 asked"]
+  })
+}

@@ -6,9 +6,18 @@ import ./cases { Case }
 import ./catalog { Course, Program }
 import ./precedents { Precedent }
 import ./terms { Code }
+import ./topics
 
 // A member who has no post is a student.
 pub type Post = registrar | dean | faculty(Code)
+
+pub data CourseIndexes { topic: store.Index<Text> }
+
+pub CourseIndexes is store.Indexes<Text, Course> {
+  fn add_keys(edit self, _code: Text, course: Course) {
+    for topic in topics.keys(course.topics) { @topic.add(topic) }
+  }
+}
 
 // The precedents in force, by their institution and their first course.
 pub data PrecedentIndexes { first_course: store.Index<(Text, Text)> }
@@ -21,9 +30,9 @@ pub PrecedentIndexes is store.Indexes<Text, Precedent> {
 }
 
 pub type State {
-  pub posts: store.Table<Text, Post> = store.Table(),           // by member
-  pub catalog: store.Table<Text, Course> = store.Table(),       // by code
-  pub programs: store.Table<Text, Program> = store.Table(),     // by code
+  pub posts: store.Table<Text, Post> = store.Table(),  // by member
+  pub catalog: store.Table<Text, Course, store.InMemory, CourseIndexes> = store.Table(),  // by code
+  pub programs: store.Table<Text, Program> = store.Table(),  // by code
   pub cases: store.Table<Text, Private<Case>> = store.Table(),  // by student
   // by id, oldest first
   pub precedents: store.Table<Text, Precedent, store.InMemory, PrecedentIndexes> = store.Table(),
