@@ -1,9 +1,11 @@
 // Who may do what. Handlers don't test the caller themselves.
 import error
 import server/http
-import server/private_rows
+import server/private_rows { Private, Reader }
 import server/saved_state { Tx }
+import ./assessment { Assessment }
 import ./cases { Case }
+import ./reviews { Party }
 import ./state { Post, State }
 
 // Who is asking. Their post is looked up for each request, so losing it takes effect at once.
@@ -49,11 +51,37 @@ pub fn Viewer.must_oversee(self) {
   }
 }
 
-// A case that the viewer may not see gets 404, as if it didn't exist.
-pub fn Viewer.case_of(self, state: State, student: Str) -> Case {
-  claim if succeeds { @id == student or @post is not none }
+pub fn Viewer.must_act_as(self, party: Party, state: State, student: Str, target: Str) {
+  is_party = match party {
+    :applicant => @id == student or @post is some(:registrar)
+    :department => @id != student and @teaches(state, target)
+    :service => false
+  }
 
-  if @id != student and not @oversees() { fail error.not_found() }
-  stored = error.found(state.cases.get(student))
-  stored.read(private_rows.read_as(student)) else panic("a case belongs to its student")
+  if not is_party { fail error.forbidden("that action isn't yours to take") }
+}
+
+// A student's case, and the right to read their other rows.
+pub check File { reader: Reader, pub readonly case: Case, pub readonly assessment: Assessment }
+
+// Faculty see a case if it has a match in their department. A case that the viewer may not see gets
+// 404, as if it didn't exist.
+pub fn Viewer.file_of(self, state: State, student: Str) -> File {
+  claim if succeeds {
+    result.reader.owner == student and (@id == student or @post is not none)
+  }
+
+  if @id != student and @post is none { fail error.not_found() }
+  reader = private_rows.read_as(student)
+  case = error.found(state.cases.get(student)).read(reader) else panic("a case is its student's")
+  standing = assessment.assess(state, case)
+  if @id != student and @post is some(:faculty(department)) {
+    if not standing.matches.any(each => each.department == department) { fail error.not_found() }
+  }
+
+  File { reader, case, assessment: standing }
+}
+
+pub fn File.read<T: Copy>(self, stored: Private<T>) -> T {
+  stored.read(@reader) else panic("a row is kept under its student's id")
 }

@@ -6,11 +6,10 @@ import ./combinations { Combination }
 import ./credit { Accepted, Credit }
 import ./precedents { Precedent }
 import ./questions { Gaps, Priority }
+import ./reviews { Status }
 import ./state { State }
 import ./terms { Code }
 import ./transcript { Transcript }
-
-pub type Status = asked | approved | refused
 
 // A combination in a case. It has a `precedent` if one settled it, and a `priority` if it's a
 // question that the department has yet to settle.
@@ -41,10 +40,23 @@ pub fn assess(state: State, case: Case) -> Assessment {
     }
   }
 
+  // A ruling on this student outranks a precedent, but a precedent answers an open question.
+  for combination, status in case.reviews {
+    if status.is_open and matches.has(combination) { continue }
+    matches[combination] = Match(state, combination, status)
+  }
+
   program = state.programs.get(case.program) else panic("no program is removed")
   so_far = credit.tally(case.transcript, accepted(state, matches.values()), program.requirements)
 
   gaps = Gaps(case.transcript, so_far, program.requirements)
+  for combination in case.reviews.keys() {
+    edit reviewed = matches[combination]
+    if reviewed.status.is_open {
+      reviewed.priority = gaps.question(state, combination).priority
+    }
+  }
+
   suggestions = gaps.suggestions(state, near_misses, combination => matches.has(combination))
   for question in suggestions {
     asked = Match(state, question.combination, :asked)
@@ -55,7 +67,7 @@ pub fn assess(state: State, case: Case) -> Assessment {
 }
 
 fn accepted(state: State, matches: [Match]) -> List<Accepted> {
-  matches.filter(each => each.status is :approved).map(each => Accepted {
+  matches.filter(each => each.status.is_accepted).map(each => Accepted {
     combination: each.combination,
     course: state.course(each.combination.target),
     precedent: each.precedent,

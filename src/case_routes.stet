@@ -5,12 +5,12 @@ import time
 import server/http { Request, Response, SignedIn }
 import server/private_rows { Private }
 import server/verbs { Verbs }
-import ./access
+import ./access { File }
 import ./assessment { Assessment, Match }
 import ./cases { Case }
 import ./credit { Credit }
 import ./paging { Page, Wanted }
-import ./state { database, State }
+import ./state { database }
 import ./terms { Code }
 import ./transcript { OldCourse, Transcript }
 
@@ -38,14 +38,15 @@ data CaseReply is Json {
   credit: Credit,
 }
 
-fn describe(state: State, student: Str, case: Case) -> CaseReply {
-  Assessment { matches, credit } = assessment.assess(state, case)
-  CaseReply { student, program: case.program, transcript: case.transcript, matches, credit }
+fn describe(student: Str, file: File) -> CaseReply {
+  Case { program, transcript, .. } = file.case
+  Assessment { matches, credit } = file.assessment
+  CaseReply { student, program, transcript, matches, credit }
 }
 
 fn show(caller: SignedIn<Text>, request: Request, student: Str) -> CaseReply {
   database.read(request, state => {
-    describe(state, student, access.viewer_for(state, caller).case_of(state, student))
+    describe(student, access.viewer_for(state, caller).file_of(state, student))
   })
 }
 
@@ -65,8 +66,15 @@ fn put(caller: SignedIn<Text>, request: Request, student: Str, sent: Application
     }
 
     is_new = not state.cases.has(student)
-    case = Case { program: sent.program, transcript: sent.transcript }
+    var case = Case { program: sent.program, transcript: sent.transcript }
+    if not is_new {
+      case = Case { ..viewer.file_of(state, student).case, program: sent.program }
+      for outdated in case.correct(sent.transcript) {
+        state.record(edit tx, student, outdated, :set_aside, "")
+      }
+    }
+
     state.cases.put(student, Private(student, case))
-    http.json_of(if is_new { 201 } else { 200 }, describe(state, student, case))
+    http.json_of(if is_new { 201 } else { 200 }, describe(student, viewer.file_of(state, student)))
   })
 }

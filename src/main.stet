@@ -15,16 +15,18 @@ import ./access
 import ./case_routes
 import ./catalog_routes
 import ./precedent_routes
+import ./review_routes
 import ./state { database }
 
 // A saved case can only be read through these.
-claim never uses private_rows.read_as except [access.Viewer.case_of]
+claim never uses private_rows.read_as except [access.Viewer.file_of, state.State.rules]
 
 fn add_routes(edit router: http.Router<Text>) {
   accounts.add_routes(edit router)
   catalog_routes.add_routes(edit router)
   case_routes.add_routes(edit router)
   precedent_routes.add_routes(edit router)
+  review_routes.add_routes(edit router)
   router.health("/healthz", () => true)
 }
 

@@ -343,3 +343,124 @@ test "an old course is in at most three suggestions at a time" {
       == ["M1 MATH-110 asked", "M1 CALC-1 asked", "M1 CALC-2 asked"]
   })
 }
+
+// Has `member` act on this student's case, and returns the HTTP status.
+fn Student.act(
+  self,
+  member: TestClient,
+  action: Str,
+  courses: Str = "M1",
+  target: Str = "MATH-110",
+  note: Str = "Because.",
+) -> Int {
+  body = about(courses, target).put("action", action).put("note", note).finish()
+  member.post("{@path}/actions", body).status()
+}
+
+fn Student.history(self) -> Reply { @client.get("{@path}/history") }
+
+test "faculty ask for a syllabus, read it and approve" {
+  with_server(() => {
+    college = open_college()
+    ann = college.admit("ann", [old_course("M1", first_half)])
+    expect ann.act(ann.client, "send_syllabus") == 409
+    expect ann.act(college.math, "request_syllabus") == 200
+    expect ann.matches() == ["M1 MATH-110 needs_syllabus"]
+
+    expect ann.act(ann.client, "send_syllabus", note: " ") == 400
+    expect ann.act(ann.client, "send_syllabus", note: "Week 1: limits") == 200
+    expect college.math.get("{ann.path}/history").text_at("items.1.note") == "Week 1: limits"
+    expect ann.act(college.math, "approve") == 200 and ann.awarded() == "3.00"
+
+    expect ann.act(college.math, "refuse") == 409
+    expect ann.act(college.math, "revoke") == 200 and ann.awarded() == "0.00"
+  })
+}
+
+test "only the department rules, and nobody rules on their own case" {
+  with_server(() => {
+    college = open_college()
+    ann = college.admit("ann", [old_course("M1", first_half)])
+    expect college.english.get(ann.path).status() == 404
+    expect ann.act(ann.client, "refer", target: "ENGL-100") == 200
+    expect college.english.get(ann.path).status() == 200
+
+    for outsider in [ann.client, college.english, college.dean, college.registrar] {
+      expect ann.act(outsider, "approve") == 403 and ann.act(outsider, "set_aside") == 403
+    }
+
+    expect appoint(college.registrar, ann.client, `{"role":"faculty","department":"MATH"}`) == 200
+    expect ann.act(ann.client, "approve") == 403
+    expect appoint(college.registrar, college.math, `{"role":"student"}`) == 200
+    expect ann.act(college.math, "approve") == 404
+  })
+}
+
+test "a student refers courses that they passed, up to a quota" {
+  with_server(() => {
+    codes = List.filled_by(21, n => "C{n}")
+    ann = open_college()
+      .admit("ann", codes.map(code => old_course(code)) + [old_course("X", grade: "F")])
+    for bad in ["X", "C1 X", "C1 NONE"] { expect ann.act(ann.client, "refer", bad) == 400 }
+    expect ann.act(ann.client, "refer", "C1", "NONE") == 400
+
+    var statuses = List<Int>()
+    for i, first in codes {
+      for second in codes[..i] {
+        statuses.push(ann.act(ann.client, "refer", "{first} {second}"))
+      }
+    }
+
+    expect statuses == List.filled(200, 200) + List.filled(10, 409)
+  })
+}
+
+test "an exception is for one student, until the department makes a precedent of it" {
+  with_server(() => {
+    college = open_college()
+    courses = [old_course("M1", first_half)]
+    (ann, bo) = (college.admit("ann", courses), college.admit("bo", courses))
+    expect ann.act(college.math, "approve") == 200
+    expect bo.act(college.math, "request_syllabus") == 200
+    expect bo.awarded() == "0.00" and college.admit("cy", courses).awarded() == "0.00"
+    expect college.math.get("/precedents").int_at("items.size") == 0
+
+    expect college.math.post("/precedents", ruling("M1", "MATH-110")).status() == 201
+    expect bo.matches() == ["M1 MATH-110 approved"]
+
+    // A ruling on one student outlasts a later precedent.
+    refusal = ruling("M1", "MATH-110", "not_equivalent")
+    expect college.math.post("/precedents", refusal).status() == 201
+    expect ann.awarded() == "3.00" and bo.awarded() == "0.00"
+    expect bo.act(college.math, "reconsider") == 200 and bo.awarded() == "3.00"
+  })
+}
+
+test "correcting a course sets aside the rulings on it, and keeps the others" {
+  with_server(() => {
+    college = open_college()
+    essays = old_course("W1", "essays")
+    ann = college.admit("ann", [old_course("M1", first_half), essays])
+    expect ann.act(college.math, "approve") == 200
+    expect ann.act(college.english, "approve", "W1", "ENGL-100") == 200
+
+    corrected = application([essays, old_course("M1", first_half, grade: "D")])
+    expect college.registrar.put(ann.path, corrected).status() == 200
+    expect ann.matches() == ["W1 ENGL-100 approved", "M1 MATH-110 asked"]
+    expect summary(ann.history(), "items", "action")[2] == "M1 MATH-110 set_aside"
+  })
+}
+
+test "when two professors rule at once, only one is heard" {
+  with_server(() => {
+    college = open_college()
+    mia = hire(college.registrar, "mia", `{"role":"faculty","department":"MATH"}`)
+    ann = college.admit("ann", [old_course("M1", first_half)])
+    statuses = simulate(only: [], () => tasks.map_index(2, i => {
+      if i == 0 { ann.act(college.math, "approve") } else { ann.act(mia, "refuse") }
+    }))
+
+    expect statuses.sorted() == [200, 409] and ann.history().int_at("items.size") == 1
+    expect ann.awarded() == if statuses[0] == 200 { "3.00" } else { "0.00" }
+  })
+}

@@ -4,7 +4,9 @@ import server/saved_state { Tx }
 import server/store
 import ./cases { Case }
 import ./catalog { Course, Program }
+import ./combinations { Combination }
 import ./precedents { Precedent }
+import ./reviews { Action, Entry, Note, Status }
 import ./terms { Code }
 import ./topics
 
@@ -36,6 +38,7 @@ pub type State {
   pub cases: store.Table<Text, Private<Case>> = store.Table(),  // by student
   // by id, oldest first
   pub precedents: store.Table<Text, Precedent, store.InMemory, PrecedentIndexes> = store.Table(),
+  pub history: store.Table<(Text, Text), Private<Entry>> = store.Table(),  // by student and id
 }
 
 pub State is store.Tables
@@ -47,12 +50,36 @@ pub fn State.course(self, code: Str) -> Course {
   @catalog.get(code) else panic("no course is removed from the catalog")
 }
 
+pub fn State.record(
+  edit self,
+  edit tx: Tx,
+  student: Str,
+  combination: Combination,
+  action: Action,
+  note: Note,
+) {
+  entry = Entry { by: tx.user_id, at: tx.now, combination, action, note }
+  @history.insert((student, tx.new_id()), Private(student, entry))
+}
+
+// Whether `member` may give a review of `student`'s that status. This is apart from the routes' own
+// checks in access.stet, so that one slip can't get past both.
+fn State.may_set(self, member: Str, student: Str, target: Str, status: Status) -> Bool {
+  post = @posts.get(member)
+  match status {
+    :asked => member == student or post is some(:registrar)
+    :needs_syllabus | :approved | :refused => member != student
+      and post is some(:faculty(department))
+      and @catalog.get(target)?.department == department
+  }
+}
+
 pub State is saved_state.Stored {
   keeps_members = true
 
   fn rules(before: State, after: State, edit tx: Tx) {
     // A new table won't compile until it's listed here.
-    State { posts, catalog, programs, cases, precedents } = after
+    State { posts, catalog, programs, cases, precedents, history } = after
 
     // Only the operator can give a member a role, which the first registrar has.
     is_registrar = before.posts.get(tx.user_id) is some(:registrar)
@@ -73,6 +100,21 @@ pub State is saved_state.Stored {
     })
 
     tx.guard_rule("a case belongs to its student, and is never removed", own_case)
+
+    right_people = cases.all_changes(before.cases, (student, earlier, later) => {
+      reader = private_rows.read_as(student)
+      case = later?.read(reader) else return true
+      was = earlier?.read(reader)
+      (is_registrar or was?.transcript == case.transcript)
+        and case.reviews.all((combination, status) => {
+          was?.reviews.get(combination) == status
+            or before.may_set(tx.user_id, student, combination.target, status)
+        })
+    })
+
+    tx.guard_rule("each part of a case is changed only by those whose job it is", right_people)
+
+    tx.guard_rule("history is never rewritten", history.all_old_rows(before.history, _ => false))
 
     by_department = precedents.all_changes(before.precedents, (_, _, precedent) => {
       precedent is some(saved)

@@ -1,0 +1,83 @@
+// People act on a combination in a case, and each action is kept in its history.
+import error
+import json { Json }
+import unicode
+import server/http { Request, Response, SignedIn }
+import server/private_rows { Private }
+import server/verbs { Verbs }
+import ./access { File }
+import ./combinations { Combination, SentCombination }
+import ./paging { Page, Wanted }
+import ./reviews { Action, Entry, Note, Status }
+import ./state { database }
+
+// Nothing can be referred once a case has this many reviews, which limits what a student can store.
+const most_reviews = 200
+
+pub fn add_routes(edit router: http.Router<Text>) {
+  router.write("POST /cases/:student/actions", act)
+  router.read("GET /cases/:student/history", history)
+}
+
+data SentAction is Json { combination: SentCombination, action: Action, note: Note = "" }
+data Outcome is Json { combination: Combination, status: Status }
+
+fn act(caller: SignedIn<Text>, request: Request, student: Str, sent: SentAction) -> Response {
+  (combination, action, note) = (sent.combination.sorted(), sent.action, sent.note)
+  if action.needs_note and unicode.trim(note).is_empty() {
+    fail error.bad_request("that action needs a note", code: "needs_note")
+  }
+
+  database.write(request, caller, (state, tx) => {
+    viewer = access.writer_for(state, tx)
+    file = viewer.file_of(state, student)
+    viewer.must_act_as(action.party, state, student, combination.target)
+    if not state.catalog.has(combination.target) {
+      fail error.bad_request("that course isn't in the catalog", code: "unknown_course")
+    }
+
+    status = status_after(file, combination, action)
+    var case = file.case
+    case.reviews[combination] = status
+    state.cases.put(student, Private(student, case))
+    state.record(edit tx, student, combination, action, note)
+    http.json_of(200, Outcome { combination, status })
+  })
+}
+
+fn status_after(file: File, combination: Combination, action: Action) -> Status {
+  if combination.locate(file.case.transcript) is none {
+    fail error.bad_request("the student hasn't passed those courses", code: "not_passed")
+  }
+
+  if action is :refer and file.case.reviews.size >= most_reviews {
+    fail error.conflict("this case has too many reviews", code: "too_many_reviews")
+  }
+
+  current = file.assessment.matches.first_where(each => each.combination == combination)
+  reviews.next_status(current?.status, action)
+    else fail error.conflict("that action isn't open for this match", code: "wrong_status")
+}
+
+data EntryReply is Json {
+  by: Text,
+  at: Moment,
+  combination: Combination,
+  action: Action,
+  note: Text,
+}
+
+fn history(
+  caller: SignedIn<Text>,
+  request: Request,
+  student: Str,
+  wanted: Wanted,
+) -> Page<EntryReply> {
+  database.read(request, state => {
+    file = access.viewer_for(state, caller).file_of(state, student)
+    paging.reply(state.history.all().under(student).page(wanted.from, wanted.limit, (_, stored) => {
+      Entry { by, at, combination, action, note } = file.read(stored)
+      EntryReply { by, at, combination, action, note }
+    }))
+  })
+}

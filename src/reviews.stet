@@ -1,0 +1,50 @@
+// The steps by which a combination is decided for one student.
+import ./combinations { Combination }
+
+pub table Status | is_open: Bool | is_accepted: Bool {
+  asked          | true          | false
+  needs_syllabus | true          | false
+  approved       | false         | true
+  refused        | false         | false
+}
+
+// Who takes an action. An applicant is the student, or a registrar on their behalf.
+pub type Party = applicant | department | service
+
+pub table Action   | party: Party | needs_note: Bool {
+  refer            | :applicant   | false
+  send_syllabus    | :applicant   | true
+  request_syllabus | :department  | false
+  approve          | :department  | false
+  refuse           | :department  | false
+  reconsider       | :department  | false
+  revoke           | :department  | true
+  set_aside        | :service     | false  // when a transcript is corrected
+}
+
+// Returns none if the action isn't open from there. `status` is none for a combination that isn't
+// in the case. Reversing a ruling has its own actions, so that nobody overrules a colleague
+// unawares.
+pub table next_status(status: Status?, action: Action) -> Status? {
+  none                                  | :refer            => :asked
+  some(:asked)                          | :request_syllabus => :needs_syllabus
+  some(:needs_syllabus)                 | :send_syllabus    => :asked
+  some(:asked) or some(:needs_syllabus) | :approve          => :approved
+  some(:asked) or some(:needs_syllabus) | :refuse           => :refused
+  some(:refused)                        | :reconsider       => :approved
+  some(:approved)                       | :revoke           => :refused
+  _                                     | _                 => none
+}
+
+// Nothing that a student does gets their own courses accepted.
+claim every status: Status?, action: Action {
+  if next_status(status, action) is some(next) and next.is_accepted {
+    action.party is not :applicant
+  }
+}
+
+// A reason, a request or the text of a syllabus.
+pub type Note = Text where it.char_count() <= 20_000, "can have at most 20,000 characters"
+
+// A line in a case's history.
+pub data Entry { by: Text, at: Moment, combination: Combination, action: Action, note: Note }
