@@ -55,6 +55,7 @@ pub fn Viewer.must_act_as(self, party: Party, state: State, student: Str, target
   is_party = match party {
     :applicant => @id == student or @post is some(:registrar)
     :department => @id != student and @teaches(state, target)
+    :dean => @id != student and @post is some(:dean)
     :service => false
   }
 

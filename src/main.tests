@@ -464,3 +464,37 @@ test "when two professors rule at once, only one is heard" {
     expect ann.awarded() == if statuses[0] == 200 { "3.00" } else { "0.00" }
   })
 }
+
+test "a dean hears an appeal once, and granting it sets no precedent" {
+  (decision, credits) = each(("grant", "3.00"), ("deny", "0.00"))
+  with_server(() => {
+    college = open_college()
+    courses = [old_course("M1", first_half)]
+    ann = college.admit("ann", courses)
+    expect ann.act(ann.client, "appeal") == 409
+    expect ann.act(college.math, "refuse") == 200 and ann.act(college.dean, decision) == 409
+    expect ann.act(ann.client, "appeal") == 200
+    for outsider in [ann.client, college.math, college.registrar] {
+      expect ann.act(outsider, decision) == 403
+    }
+
+    expect ann.act(college.dean, decision) == 200 and ann.awarded() == credits
+    expect ann.act(ann.client, "appeal") == 409 and ann.act(college.math, "revoke") == 409
+    expect college.admit("bo", courses).matches() == ["M1 MATH-110 asked"]
+    expect college.dean.get("/precedents").int_at("items.size") == 0
+  })
+}
+
+test "a precedent's refusal can be appealed, but not to oneself" {
+  with_server(() => {
+    college = open_college()
+    refusal = ruling("M1", "MATH-110", "not_equivalent")
+    expect college.math.post("/precedents", refusal).status() == 201
+    ann = college.admit("ann", [old_course("M1")])
+    expect ann.act(ann.client, "appeal") == 200
+
+    expect appoint(college.registrar, ann.client, `{"role":"dean"}`) == 200
+    expect ann.act(ann.client, "grant") == 403
+    expect ann.act(college.dean, "grant") == 200 and ann.matches() == ["M1 MATH-110 granted"]
+  })
+}

@@ -6,19 +6,25 @@ pub table Status | is_open: Bool | is_accepted: Bool {
   needs_syllabus | true          | false
   approved       | false         | true
   refused        | false         | false
+  appealed       | false         | false
+  granted        | false         | true
+  denied         | false         | false
 }
 
 // Who takes an action. An applicant is the student, or a registrar on their behalf.
-pub type Party = applicant | department | service
+pub type Party = applicant | department | dean | service
 
 pub table Action   | party: Party | needs_note: Bool {
   refer            | :applicant   | false
   send_syllabus    | :applicant   | true
+  appeal           | :applicant   | true
   request_syllabus | :department  | false
   approve          | :department  | false
   refuse           | :department  | false
   reconsider       | :department  | false
   revoke           | :department  | true
+  grant            | :dean        | false
+  deny             | :dean        | false
   set_aside        | :service     | false  // when a transcript is corrected
 }
 
@@ -33,6 +39,9 @@ pub table next_status(status: Status?, action: Action) -> Status? {
   some(:asked) or some(:needs_syllabus) | :refuse           => :refused
   some(:refused)                        | :reconsider       => :approved
   some(:approved)                       | :revoke           => :refused
+  some(:refused)                        | :appeal           => :appealed
+  some(:appealed)                       | :grant            => :granted
+  some(:appealed)                       | :deny             => :denied
   _                                     | _                 => none
 }
 
@@ -41,6 +50,17 @@ claim every status: Status?, action: Action {
   if next_status(status, action) is some(next) and next.is_accepted {
     action.party is not :applicant
   }
+}
+
+// Every refusal can be appealed, only a dean ends an appeal, and the dean's word is final.
+claim next_status(:refused, :appeal) == :appealed
+
+claim every action: Action {
+  next_status(:appealed, action) is none or action.party is :dean
+}
+
+claim every action: Action {
+  next_status(:granted, action) is none and next_status(:denied, action) is none
 }
 
 // A reason, a request or the text of a syllabus.

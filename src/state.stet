@@ -67,7 +67,8 @@ pub fn State.record(
 fn State.may_set(self, member: Str, student: Str, target: Str, status: Status) -> Bool {
   post = @posts.get(member)
   match status {
-    :asked => member == student or post is some(:registrar)
+    :granted | :denied => member != student and post is some(:dean)
+    :asked | :appealed => member == student or post is some(:registrar)
     :needs_syllabus | :approved | :refused => member != student
       and post is some(:faculty(department))
       and @catalog.get(target)?.department == department
