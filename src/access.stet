@@ -6,7 +6,8 @@ import server/saved_state { Tx }
 import ./assessment { Assessment }
 import ./cases { Case }
 import ./reviews { Party }
-import ./state { Post, State }
+import ./state { Post, State, Waiting }
+import ./terms { Code }
 
 // Who is asking. Their post is looked up for each request, so losing it takes effect at once.
 pub check Viewer { id: Text, post: Post? }
@@ -85,4 +86,28 @@ pub fn Viewer.file_of(self, state: State, student: Str) -> File {
 
 pub fn File.read<T: Copy>(self, stored: Private<T>) -> T {
   stored.read(@reader) else panic("a row is kept under its student's id")
+}
+
+// The right to read one queue. A department's rows are owned by its code, and appeals by `deans`,
+// which can't be a code.
+pub check Desk { reader: Reader }
+pub const deans = "deans"
+
+pub fn Viewer.department_desk(self, department: Code) -> Desk {
+  if @post != :faculty(department) and not @oversees() {
+    fail error.forbidden("that isn't your department")
+  }
+
+  Desk { reader: private_rows.read_as(department) }
+}
+
+pub fn Viewer.deans_desk(self) -> Desk {
+  @must_oversee()
+  Desk { reader: private_rows.read_as(deans) }
+}
+
+pub fn Desk.name(self) -> Str { @reader.owner }
+
+pub fn Desk.read(self, stored: Private<Waiting>) -> Waiting {
+  stored.read(@reader) else panic("a queue is indexed by its rows' owner")
 }

@@ -10,6 +10,7 @@ import ./assessment { Assessment, Match }
 import ./cases { Case }
 import ./credit { Credit }
 import ./paging { Page, Wanted }
+import ./queues
 import ./state { database }
 import ./terms { Code }
 import ./transcript { OldCourse, Transcript }
@@ -75,6 +76,8 @@ fn put(caller: SignedIn<Text>, request: Request, student: Str, sent: Application
     }
 
     state.cases.put(student, Private(student, case))
-    http.json_of(if is_new { 201 } else { 200 }, describe(student, viewer.file_of(state, student)))
+    file = viewer.file_of(state, student)
+    queues.update(edit state, student, file.assessment.matches)
+    http.json_of(if is_new { 201 } else { 200 }, describe(student, file))
   })
 }

@@ -6,6 +6,7 @@ import server/verbs { Verbs }
 import ./access
 import ./catalog { Course, Program }
 import ./paging { Page, Wanted }
+import ./queues
 import ./state { database }
 import ./terms { Code }
 
@@ -39,6 +40,7 @@ fn put_course(caller: SignedIn<Text>, request: Request, code: Code, course: Cour
   database.write(request, caller, (state, tx) => {
     access.writer_for(state, tx).must_be_registrar()
     state.catalog.put(code, course)
+    queues.mark_stale(edit state, tx, state.cases.all_by(it => it.program).keys())
     http.json_of(200, course)
   })
 }
@@ -66,6 +68,7 @@ fn put_program(caller: SignedIn<Text>, request: Request, code: Code, program: Pr
     }
 
     state.programs.put(code, program)
+    queues.mark_stale(edit state, tx, state.cases.all_with_key(it => it.program, code).keys())
     http.json_of(200, program)
   })
 }

@@ -15,11 +15,18 @@ import ./access
 import ./case_routes
 import ./catalog_routes
 import ./precedent_routes
+import ./queues
 import ./review_routes
 import ./state { database }
 
-// A saved case can only be read through these.
-claim never uses private_rows.read_as except [access.Viewer.file_of, state.State.rules]
+// A student's rows can only be read through these. The last two return nothing of what they read.
+claim never uses private_rows.read_as except [
+  access.Viewer.file_of,
+  access.Viewer.department_desk,
+  access.Viewer.deans_desk,
+  queues.refresh,
+  state.State.rules,
+]
 
 fn add_routes(edit router: http.Router<Text>) {
   accounts.add_routes(edit router)
@@ -27,6 +34,7 @@ fn add_routes(edit router: http.Router<Text>) {
   case_routes.add_routes(edit router)
   precedent_routes.add_routes(edit router)
   review_routes.add_routes(edit router)
+  queues.add_routes(edit router)
   router.health("/healthz", () => true)
 }
 

@@ -1,7 +1,7 @@
 // These tests run the real server on a simulated network, disk and clock.
 import json
 import tasks
-import server/scenarios { Reply, TestClient, anonymous, as_user, kill, start }
+import server/scenarios { Reply, TestClient, anonymous, as_user, becomes_true, kill, start }
 
 with scenarios
 
@@ -496,5 +496,67 @@ test "a precedent's refusal can be appealed, but not to oneself" {
     expect appoint(college.registrar, ann.client, `{"role":"dean"}`) == 200
     expect ann.act(ann.client, "grant") == 403
     expect ann.act(college.dean, "grant") == 200 and ann.matches() == ["M1 MATH-110 granted"]
+  })
+}
+
+fn College.queue(self, department: Str = "MATH") -> List<Text> {
+  summary(@registrar.get("/departments/{department}/questions"), "items", "status")
+}
+
+test "a department's queue has every student's questions, with the most useful first" {
+  with_server(() => {
+    college = open_college()
+    _ = college.admit("ann", [old_course("S1", "sampling regression"), old_course("W1", "essays")])
+    bo = college.admit("bo", [old_course("M1", first_half), old_course("M2", second_half)])
+    expect college.queue()
+      == ["M1+M2 MATH-110 asked", "M1 MATH-110 asked", "M2 MATH-110 asked", "S1 MATH-150 asked"]
+
+    path = "/departments/MATH/questions"
+    next = college.math.get("{path}?limit=3").text_at("next")
+    expect college.math.get("{path}?from={next}").text_at("items.0.combination.target")
+      == "MATH-150"
+    expect college.english.get(path).status() == 403 and bo.client.get(path).status() == 403
+    expect college.queue("ENGL") == ["W1 ENGL-100 asked"]
+
+    expect bo.act(college.math, "request_syllabus", "M1 M2") == 200
+    expect college.queue()[3] == "M1+M2 MATH-110 needs_syllabus"
+    expect bo.act(college.math, "approve", "M1 M2") == 200
+    expect college.queue() == ["S1 MATH-150 asked"]
+  })
+}
+
+test "the queues follow a change to a precedent, a program or the catalog" {
+  with_server(() => {
+    college = open_college()
+    _ = college.admit("ann", [old_course("M1", first_half), old_course("S1", "sampling")])
+    id = college.math.post("/precedents", ruling("M1", "MATH-110")).text_at("id")
+    expect becomes_true(5s, () => college.queue() == ["S1 MATH-150 asked"])
+
+    expect college.math.post("/precedents/{id}/retire", "").status() == 200
+    expect becomes_true(5s, () => college.queue() == ["M1 MATH-110 asked", "S1 MATH-150 asked"])
+
+    needs_statistics = science_degree.replace("MATH-110", "MATH-150")
+    expect college.registrar.put("/programs/BSC", needs_statistics).status() == 200
+    expect becomes_true(5s, () => college.queue() == ["S1 MATH-150 asked", "M1 MATH-110 asked"])
+
+    moved = statistics.replace("MATH", "STAT")
+    expect college.registrar.put("/courses/MATH-150", moved).status() == 200
+    kill()
+    start([])
+    expect becomes_true(5s, () => college.queue("STAT") == ["S1 MATH-150 asked"])
+    expect college.queue() == ["M1 MATH-110 asked"]
+  })
+}
+
+test "an appeal waits in the deans' queue" {
+  with_server(() => {
+    college = open_college()
+    ann = college.admit("ann", [old_course("M1", first_half)])
+    expect ann.act(college.math, "refuse") == 200 and ann.act(ann.client, "appeal") == 200
+    expect summary(college.dean.get("/appeals"), "items", "status") == ["M1 MATH-110 appealed"]
+    expect college.math.get("/appeals").status() == 403 and college.queue().is_empty()
+
+    expect ann.act(college.dean, "deny") == 200
+    expect college.dean.get("/appeals").int_at("items.size") == 0
   })
 }

@@ -2,12 +2,14 @@
 import error
 import json { Json }
 import server/http { Created, Reply, Request, Response, SignedIn }
+import server/saved_state { Tx }
 import server/verbs { Verbs }
 import ./access
 import ./combinations { Combination, SentCombination }
 import ./paging { Page, Wanted }
 import ./precedents { Precedent, Scope, Verdict }
-import ./state { database }
+import ./queues
+import ./state { database, State }
 import ./transcript { Grade, Year }
 
 pub fn add_routes(edit router: http.Router<Text>) {
@@ -78,6 +80,7 @@ fn create(caller: SignedIn<Text>, request: Request, sent: NewPrecedent) -> Respo
 
     id = tx.new_id()
     state.precedents.insert(id, precedent)
+    reassess(edit state, tx, precedent.combination)
     Created(describe(id, precedent)).respond()
   })
 }
@@ -88,6 +91,13 @@ fn retire(caller: SignedIn<Text>, request: Request, id: Str) -> Response {
     precedent = Precedent { ..error.found(state.precedents.get(id)), is_retired: true }
     access.writer_for(state, tx).must_teach(state, precedent.combination.target)
     state.precedents.put(id, precedent)
+    reassess(edit state, tx, precedent.combination)
     http.json_of(200, describe(id, precedent))
   })
+}
+
+// Only a student who took the combination's first course can be affected by a precedent about it.
+fn reassess(edit state: State, tx: Tx, combination: Combination) {
+  first = (combination.institution, combination.courses[0])
+  queues.mark_stale(edit state, tx, state.cases.all_with_key(it => it.old_course, first).keys())
 }

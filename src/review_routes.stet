@@ -6,8 +6,10 @@ import server/http { Request, Response, SignedIn }
 import server/private_rows { Private }
 import server/verbs { Verbs }
 import ./access { File }
+import ./assessment
 import ./combinations { Combination, SentCombination }
 import ./paging { Page, Wanted }
+import ./queues
 import ./reviews { Action, Entry, Note, Status }
 import ./state { database }
 
@@ -41,6 +43,7 @@ fn act(caller: SignedIn<Text>, request: Request, student: Str, sent: SentAction)
     case.reviews[combination] = status
     state.cases.put(student, Private(student, case))
     state.record(edit tx, student, combination, action, note)
+    queues.update(edit state, student, assessment.assess(state, case).matches)
     http.json_of(200, Outcome { combination, status })
   })
 }

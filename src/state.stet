@@ -6,6 +6,7 @@ import ./cases { Case }
 import ./catalog { Course, Program }
 import ./combinations { Combination }
 import ./precedents { Precedent }
+import ./questions { Priority }
 import ./reviews { Action, Entry, Note, Status }
 import ./terms { Code }
 import ./topics
@@ -31,14 +32,52 @@ pub PrecedentIndexes is store.Indexes<Text, Precedent> {
   }
 }
 
+// The cases that a change to a program, the catalog or a precedent may affect.
+pub data CaseIndexes { program: store.Index<Text>, old_course: store.Index<(Text, Text)> }
+
+pub CaseIndexes is store.Indexes<Text, Private<Case>> {
+  fn add_keys(edit self, _student: Text, stored: Private<Case>) {
+    case = stored.read_for_index(@program)
+    @program.add(case.program)
+    for course in case.transcript { @old_course.add((course.institution, course.code)) }
+  }
+}
+
+// A row in a queue (queues.stet). An appeal has no priority.
+pub data Waiting { combination: Combination, status: Status, priority: Priority? }
+
+// Each queue has its most useful rows first, and those that wait for a syllabus last.
+pub data WaitingIndexes { turn: store.Index<(Text, Int, Int, Int, Int)> }
+
+pub WaitingIndexes is store.Indexes<(Text, Int), Private<Waiting>> {
+  fn add_keys(edit self, _key: (Text, Int), stored: Private<Waiting>) {
+    row = stored.read_for_index(@turn)
+    priority = row.priority else Priority { degree_credits: 0, coverage: 0, credits: 0 }
+    Priority { degree_credits, coverage, credits } = priority
+    is_held_up = row.status is :needs_syllabus
+    @turn.add((stored.owner, Int(is_held_up), -degree_credits.units, -coverage, -credits.units))
+  }
+}
+
+pub data StaleIndexes { due: store.Due }
+
+pub StaleIndexes is store.Indexes<Text, Moment> {
+  fn add_keys(edit self, _student: Text, since: Moment) { @due.add(since) }
+}
+
 pub type State {
   pub posts: store.Table<Text, Post> = store.Table(),  // by member
   pub catalog: store.Table<Text, Course, store.InMemory, CourseIndexes> = store.Table(),  // by code
   pub programs: store.Table<Text, Program> = store.Table(),  // by code
-  pub cases: store.Table<Text, Private<Case>> = store.Table(),  // by student
+  // by student
+  pub cases: store.Table<Text, Private<Case>, store.InMemory, CaseIndexes> = store.Table(),
   // by id, oldest first
   pub precedents: store.Table<Text, Precedent, store.InMemory, PrecedentIndexes> = store.Table(),
   pub history: store.Table<(Text, Text), Private<Entry>> = store.Table(),  // by student and id
+  // by student
+  pub waiting: store.Table<(Text, Int), Private<Waiting>, store.InMemory, WaitingIndexes> =
+    store.Table(),
+  pub stale: store.Table<Text, Moment, store.InMemory, StaleIndexes> = store.Table(),  // by student
 }
 
 pub State is store.Tables
@@ -80,7 +119,7 @@ pub State is saved_state.Stored {
 
   fn rules(before: State, after: State, edit tx: Tx) {
     // A new table won't compile until it's listed here.
-    State { posts, catalog, programs, cases, precedents, history } = after
+    State { posts, catalog, programs, cases, precedents, history, waiting: _, stale: _ } = after
 
     // Only the operator can give a member a role, which the first registrar has.
     is_registrar = before.posts.get(tx.user_id) is some(:registrar)

@@ -1,0 +1,84 @@
+// What's waiting for each department, and for the deans.
+//
+// The queues are only a copy of what each case's assessment says, and no decision rests on them. A
+// change to a case updates its rows at once. A change that may affect many cases marks them as
+// stale, and they're updated in the background.
+import json { Json }
+import server/http { Request, SignedIn }
+import server/jobs
+import server/private_rows { Private }
+import server/saved_state { Tx }
+import server/verbs { Verbs }
+import ./access { Desk }
+import ./assessment { Match }
+import ./combinations { Combination }
+import ./paging { Page, Wanted }
+import ./questions { Priority }
+import ./reviews { Status }
+import ./state { database, State, Waiting }
+import ./terms { Code }
+
+pub fn add_routes(edit router: http.Router<Text>) {
+  router.read("GET /departments/:department/questions", list_questions)
+  router.read("GET /appeals", list_appeals)
+  router.background(() => jobs.when_due(database, s => s.stale.times(it => it.due), refresh))
+}
+
+data Listed is Json { student: Text, combination: Combination, status: Status, priority: Priority? }
+
+fn list_questions(
+  caller: SignedIn<Text>,
+  request: Request,
+  department: Code,
+  wanted: Wanted,
+) -> Page<Listed> {
+  database.read(request, state => {
+    list(state, access.viewer_for(state, caller).department_desk(department), wanted)
+  })
+}
+
+fn list_appeals(caller: SignedIn<Text>, request: Request, wanted: Wanted) -> Page<Listed> {
+  database.read(
+    request,
+    state => list(state, access.viewer_for(state, caller).deans_desk(), wanted),
+  )
+}
+
+fn list(state: State, desk: Desk, wanted: Wanted) -> Page<Listed> {
+  rows = state.waiting.all_by(it => it.turn).under(desk.name())
+  paging.reply(rows.page(wanted.from, wanted.limit, ((student, _), stored) => {
+    Waiting { combination, status, priority } = desk.read(stored)
+    Listed { student, combination, status, priority }
+  }))
+}
+
+// Replaces a student's rows with those of `matches` that are waiting for someone.
+pub fn update(edit state: State, student: Str, matches: [Match]) {
+  _ = state.waiting.remove_range(:under(student))
+  for at, Match { combination, department, status, priority, .. } in matches {
+    desk: Str = if status.is_open {
+      department
+    } else if status is :appealed {
+      access.deans
+    } else {
+      continue
+    }
+
+    state.waiting.insert((student, at), Private(desk, Waiting { combination, status, priority }))
+  }
+
+  state.stale.remove(student)
+}
+
+// A case that's already stale keeps its turn, so a run of changes can't hold it back.
+pub fn mark_stale(edit state: State, tx: Tx, students: [Text]) {
+  for student in students {
+    if not state.stale.has(student) { state.stale.insert(student, tx.now) }
+  }
+}
+
+fn refresh(edit state: State, edit _tx: Tx, student: Str) {
+  stored = state.cases.get(student) else panic("no case is removed")
+  case = stored.read(private_rows.read_as(student)) else panic("a case is its student's")
+  update(edit state, student, assessment.assess(state, case).matches)
+}
