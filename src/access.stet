@@ -84,6 +84,15 @@ pub fn Viewer.file_of(self, state: State, student: Str) -> File {
   File { reader, case, assessment: standing }
 }
 
+// Returns the case for a change to it.
+pub fn File.open_case(self) -> Case {
+  if @case.statement is not none {
+    fail error.conflict("the statement has been posted, and is final", code: "posted")
+  }
+
+  @case
+}
+
 pub fn File.read<T: Copy>(self, stored: Private<T>) -> T {
   stored.read(@reader) else panic("a row is kept under its student's id")
 }

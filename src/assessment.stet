@@ -1,40 +1,32 @@
 // Works out where a case stands. Nothing here is saved before the statement is posted, so an open
 // case always follows today's catalog and precedents.
-import json { Json }
-import ./cases { Case }
+import ./cases { Case, Match }
 import ./combinations { Combination }
 import ./credit { Accepted, Credit }
 import ./precedents { Precedent }
-import ./questions { Gaps, Priority }
+import ./questions { Gaps }
 import ./reviews { Status }
 import ./state { State }
-import ./terms { Code }
 import ./transcript { Transcript }
 
-// A combination in a case. It has a `precedent` if one settled it, and a `priority` if it's a
-// question that the department has yet to settle.
-pub data Match is Json {
-  combination: Combination,
-  department: Code,
-  status: Status,
-  precedent: Text? = none,
-  priority: Priority? = none,
-}
-
-fn Match.new(state: State, combination: Combination, status: Status) -> Match {
+fn new_match(state: State, combination: Combination, status: Status) -> Match {
   Match { combination, department: state.course(combination.target).department, status }
 }
 
 pub data Assessment { matches: List<Match>, credit: Credit }
 
 pub fn assess(state: State, case: Case) -> Assessment {
+  if case.statement is some(posted) {
+    return Assessment { matches: posted.matches, credit: posted.credit }
+  }
+
   var matches = Map<Combination, Match>(), near_misses = Set<Combination>()
   for (id, precedent) in relevant_precedents(state, case.transcript) {
     Precedent { combination, verdict, .. } = precedent
     if precedent.applies_to(case.transcript) {
       // A newer precedent comes later, and replaces an older one.
       status: Status = if verdict is :equivalent { :approved } else { :refused }
-      matches[combination] = Match { ..Match(state, combination, status), precedent: id }
+      matches[combination] = Match { ..new_match(state, combination, status), precedent: id }
     } else if verdict is :equivalent {
       near_misses.add(combination)
     }
@@ -43,7 +35,7 @@ pub fn assess(state: State, case: Case) -> Assessment {
   // A ruling on this student outranks a precedent, but a precedent answers an open question.
   for combination, status in case.reviews {
     if status.is_open and matches.has(combination) { continue }
-    matches[combination] = Match(state, combination, status)
+    matches[combination] = new_match(state, combination, status)
   }
 
   program = state.programs.get(case.program) else panic("no program is removed")
@@ -59,7 +51,7 @@ pub fn assess(state: State, case: Case) -> Assessment {
 
   suggestions = gaps.suggestions(state, near_misses, combination => matches.has(combination))
   for question in suggestions {
-    asked = Match(state, question.combination, :asked)
+    asked = new_match(state, question.combination, :asked)
     matches[question.combination] = Match { ..asked, priority: question.priority }
   }
 

@@ -6,8 +6,8 @@ import server/http { Request, Response, SignedIn }
 import server/private_rows { Private }
 import server/verbs { Verbs }
 import ./access { File }
-import ./assessment { Assessment, Match }
-import ./cases { Case }
+import ./assessment { Assessment }
+import ./cases { Case, Match, Stage }
 import ./credit { Credit }
 import ./paging { Page, Wanted }
 import ./queues
@@ -21,18 +21,20 @@ pub fn add_routes(edit router: http.Router<Text>) {
   router.write("PUT /cases/:student", put)
 }
 
+data Filter is http.Query { stage: Stage = :open }
 data Listed is Json { student: Text }
 
-fn list(caller: SignedIn<Text>, request: Request, wanted: Wanted) -> Page<Listed> {
+fn list(caller: SignedIn<Text>, request: Request, filter: Filter, wanted: Wanted) -> Page<Listed> {
   database.read(request, state => {
     access.viewer_for(state, caller).must_oversee()
-    paging.reply(state.cases.all()
-      .page(wanted.from, wanted.limit, (student, _) => { Listed { student } }))
+    rows = state.cases.all_with_key(it => it.stage, filter.stage.name)
+    paging.reply(rows.page(wanted.from, wanted.limit, (student, _) => Listed { student }))
   })
 }
 
 data CaseReply is Json {
   student: Text,
+  stage: Stage,
   program: Code,
   transcript: List<OldCourse>,
   matches: List<Match>,
@@ -42,7 +44,7 @@ data CaseReply is Json {
 fn describe(student: Str, file: File) -> CaseReply {
   Case { program, transcript, .. } = file.case
   Assessment { matches, credit } = file.assessment
-  CaseReply { student, program, transcript, matches, credit }
+  CaseReply { student, stage: file.case.stage(), program, transcript, matches, credit }
 }
 
 fn show(caller: SignedIn<Text>, request: Request, student: Str) -> CaseReply {
@@ -69,7 +71,7 @@ fn put(caller: SignedIn<Text>, request: Request, student: Str, sent: Application
     is_new = not state.cases.has(student)
     var case = Case { program: sent.program, transcript: sent.transcript }
     if not is_new {
-      case = Case { ..viewer.file_of(state, student).case, program: sent.program }
+      case = Case { ..viewer.file_of(state, student).open_case(), program: sent.program }
       for outdated in case.correct(sent.transcript) {
         state.record(edit tx, student, outdated, :set_aside, "")
       }

@@ -1,11 +1,38 @@
 // A student's case, as it's stored.
+import json { Json }
 import ./combinations { Combination }
+import ./credit { Credit }
+import ./questions { Priority }
 import ./reviews { Status }
 import ./terms { Code }
 import ./transcript { Transcript }
 
 // `reviews` has what people have done about this student's combinations. It's no precedent.
-pub data Case { program: Code, transcript: Transcript, reviews: Map<Combination, Status> = Map() }
+pub data Case {
+  program: Code,
+  transcript: Transcript,
+  reviews: Map<Combination, Status> = Map(),
+  statement: Statement? = none,
+}
+
+// A combination in a case. It has a `precedent` if one settled it, and a `priority` if it's a
+// question that the department has yet to settle.
+pub data Match is Json {
+  combination: Combination,
+  department: Code,
+  status: Status,
+  precedent: Text? = none,
+  priority: Priority? = none,
+}
+
+// The settled matches and their credit, as they stood when the registrar posted them.
+pub data Statement { posted_by: Text, posted_at: Moment, matches: List<Match>, credit: Credit }
+
+pub type Stage = open | posted
+
+pub fn Case.stage(self) -> Stage {
+  if @statement is none { :open } else { :posted }
+}
 
 // Replaces the transcript, and removes and returns the reviews that were about a course that's now
 // gone or different, since they were made on the wrong facts.

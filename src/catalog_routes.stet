@@ -4,6 +4,7 @@ import json { Json }
 import server/http { Request, Response, SignedIn }
 import server/verbs { Verbs }
 import ./access
+import ./cases { Stage }
 import ./catalog { Course, Program }
 import ./paging { Page, Wanted }
 import ./queues
@@ -40,7 +41,8 @@ fn put_course(caller: SignedIn<Text>, request: Request, code: Code, course: Cour
   database.write(request, caller, (state, tx) => {
     access.writer_for(state, tx).must_be_registrar()
     state.catalog.put(code, course)
-    queues.mark_stale(edit state, tx, state.cases.all_by(it => it.program).keys())
+    open_cases = state.cases.all_with_key(it => it.stage, Stage.open.name).keys()
+    queues.mark_stale(edit state, tx, open_cases)
     http.json_of(200, course)
   })
 }

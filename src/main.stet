@@ -18,6 +18,7 @@ import ./precedent_routes
 import ./queues
 import ./review_routes
 import ./state { database }
+import ./statement_routes
 
 // A student's rows can only be read through these. The last two return nothing of what they read.
 claim never uses private_rows.read_as except [
@@ -35,6 +36,7 @@ fn add_routes(edit router: http.Router<Text>) {
   precedent_routes.add_routes(edit router)
   review_routes.add_routes(edit router)
   queues.add_routes(edit router)
+  statement_routes.add_routes(edit router)
   router.health("/healthz", () => true)
 }
 

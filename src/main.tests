@@ -560,3 +560,67 @@ test "an appeal waits in the deans' queue" {
     expect college.dean.get("/appeals").int_at("items.size") == 0
   })
 }
+
+const without_waiting = `{"drop_open_questions":true}`
+
+fn Student.post(self, member: TestClient, body: Str = `{}`) -> Reply {
+  member.post("{@path}/statement", body)
+}
+
+test "a statement waits for appeals, and for questions unless the registrar drops them" {
+  with_server(() => {
+    college = open_college()
+    rita = college.registrar
+    ann = college.admit("ann", [old_course("M1", first_half), old_course("W1", "essays")])
+    expect ann.client.get("{ann.path}/statement").status() == 404
+    expect ann.act(college.math, "refuse") == 200 and ann.act(ann.client, "appeal") == 200
+    expect ann.post(rita, without_waiting).text_at("error") == "appeal_pending"
+    expect ann.act(college.dean, "grant") == 200
+    expect ann.post(rita).text_at("error") == "questions_open"
+    for outsider in [ann.client, college.math, college.dean] {
+      expect ann.post(outsider, without_waiting).status() == 403
+    }
+
+    expect ann.post(rita, without_waiting).json_at("credit.awarded") == "3.00"
+    expect ann.matches() == ["M1 MATH-110 granted"] and college.queue("ENGL").is_empty()
+    expect rita.get("/cases").int_at("items.size") == 0
+    expect rita.get("/cases?stage=posted").int_at("items.size") == 1
+  })
+}
+
+test "nothing changes a posted statement" {
+  with_server(() => {
+    college = open_college()
+    rita = college.registrar
+    id = college.math.post("/precedents", ruling("M1", "MATH-150")).text_at("id")
+    ann = college.admit("ann", [old_course("M1"), old_course("M2")])
+    posted = ann.post(rita)
+    expect posted.status() == 201 and posted.json_at("credit.awarded") == "3.00"
+
+    expect ann.post(rita).text_at("error") == "posted"
+    expect rita.put(ann.path, application([old_course("M3")])).text_at("error") == "posted"
+    expect ann.act(ann.client, "refer", "M2") == 409
+    expect ann.act(college.math, "revoke", target: "MATH-150") == 409
+
+    expect college.math.post("/precedents/{id}/retire", "").status() == 200
+    expect college.math.post("/precedents", ruling("M2", "MATH-110")).status() == 201
+    expect rita.put("/courses/MATH-150", statistics.replace(":3", ":1")).status() == 200
+    kill()
+    start([])
+    expect ann.client.get("{ann.path}/statement").body == posted.body
+    expect ann.case().json_at("credit") == posted.json_at("credit")
+  })
+}
+
+test "an appeal that races the statement either stops it or is refused" {
+  with_server(() => {
+    college = open_college()
+    ann = college.admit("ann", [old_course("M1", first_half)])
+    expect ann.act(college.math, "refuse") == 200
+    statuses = simulate(only: [], () => tasks.map_index(2, i => {
+      if i == 0 { ann.act(ann.client, "appeal") } else { ann.post(college.registrar).status() }
+    }))
+
+    expect statuses == [200, 409] or statuses == [409, 201]
+  })
+}

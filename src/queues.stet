@@ -10,7 +10,8 @@ import server/private_rows { Private }
 import server/saved_state { Tx }
 import server/verbs { Verbs }
 import ./access { Desk }
-import ./assessment { Match }
+import ./assessment
+import ./cases { Match }
 import ./combinations { Combination }
 import ./paging { Page, Wanted }
 import ./questions { Priority }

@@ -38,8 +38,8 @@ fn act(caller: SignedIn<Text>, request: Request, student: Str, sent: SentAction)
       fail error.bad_request("that course isn't in the catalog", code: "unknown_course")
     }
 
+    var case = file.open_case()
     status = status_after(file, combination, action)
-    var case = file.case
     case.reviews[combination] = status
     state.cases.put(student, Private(student, case))
     state.record(edit tx, student, combination, action, note)

@@ -2,7 +2,7 @@
 import server/private_rows { Private }
 import server/saved_state { Tx }
 import server/store
-import ./cases { Case }
+import ./cases { Case, Statement }
 import ./catalog { Course, Program }
 import ./combinations { Combination }
 import ./precedents { Precedent }
@@ -32,12 +32,18 @@ pub PrecedentIndexes is store.Indexes<Text, Precedent> {
   }
 }
 
-// The cases that a change to a program, the catalog or a precedent may affect.
-pub data CaseIndexes { program: store.Index<Text>, old_course: store.Index<(Text, Text)> }
+// `program` and `old_course` have only open cases, and find those that a change may affect.
+pub data CaseIndexes {
+  stage: store.Index<Text>,
+  program: store.Index<Text>,
+  old_course: store.Index<(Text, Text)>,
+}
 
 pub CaseIndexes is store.Indexes<Text, Private<Case>> {
   fn add_keys(edit self, _student: Text, stored: Private<Case>) {
     case = stored.read_for_index(@program)
+    @stage.add(case.stage().name)
+    if case.stage() is :posted { return }
     @program.add(case.program)
     for course in case.transcript { @old_course.add((course.institution, course.code)) }
   }
@@ -114,6 +120,17 @@ fn State.may_set(self, member: Str, student: Str, target: Str, status: Status) -
   }
 }
 
+// Whether each award rests on a ruling for this student, or on a precedent that covers them.
+fn State.backs(self, case: Case, statement: Statement) -> Bool {
+  statement.credit.awards.all(line => match line.precedent {
+    none => case.reviews.get(line.combination)?.is_accepted == true
+    some(id) => @precedents.get(id) is some(cited)
+      and cited.combination == line.combination
+      and cited.verdict is :equivalent
+      and cited.applies_to(case.transcript)
+  })
+}
+
 pub State is saved_state.Stored {
   keeps_members = true
 
@@ -153,6 +170,21 @@ pub State is saved_state.Stored {
     })
 
     tx.guard_rule("each part of a case is changed only by those whose job it is", right_people)
+
+    is_final = cases.all_old_rows(before.cases, stored => {
+      stored.read(private_rows.read_as(stored.owner))?.statement is none
+    })
+
+    kept_is_final = tx.keeps_rule("a case never changes once its statement is posted", is_final)
+    proved require kept_is_final
+
+    is_backed = cases.all_changes(before.cases, (student, _, later) => {
+      case = later?.read(private_rows.read_as(student)) else return true
+      statement = case.statement else return true
+      is_registrar and tx.user_id != student and before.backs(case, statement)
+    })
+
+    tx.guard_rule("a registrar posts a statement, and a ruling backs each award", is_backed)
 
     tx.guard_rule("history is never rewritten", history.all_old_rows(before.history, _ => false))
 
