@@ -43,11 +43,26 @@ pub fn tally(transcript: Transcript, accepted: [Accepted], requirements: [Requir
   chosen = fit.choose(accepted.map(each => each.offer(transcript)), requirements)
   var account = Ledger(transcript), awards = List<Line>()
   for pick in chosen.picks {
+    invariant account.transcript == transcript
+    invariant awards.sum(line => line.credits) == account.awards.sum(award => award.credits)
+    invariant every place, course in transcript {
+      awards.count(line => line.combination.includes(course))
+        <= ledger.times_spent(account.awards, place)
+    }
+
     Accepted { combination, course, precedent } = accepted[pick.offer]
+    places = places_of(combination, transcript)
+    spec earlier = account.awards
+    credits = account.award(places, course.credits)
+    prove every place, old_course in transcript {
+      ledger.times_spent(account.awards, place)
+        >= ledger.times_spent(earlier, place) + if combination.includes(old_course) { 1 } else { 0 }
+    }
+
     awards.push(Line {
       combination,
       title: course.title,
-      credits: account.award(places_of(combination, transcript), course.credits),
+      credits,
       requirement: pick.requirement.map(at => Text(requirements[at].name)),
       precedent,
     })

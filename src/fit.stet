@@ -165,7 +165,7 @@ fn number_of(edit numbers: Map<Resource, Size>, resource: Resource) -> Size {
 }
 
 // The positions of the requirements that a course can count toward.
-pub fn accepting(requirements: [Requirement], course: Str) -> List<Size> {
+fn accepting(requirements: [Requirement], course: Code) -> List<Size> {
   var found = List<Size>()
   for at, requirement in requirements {
     if requirement.courses.has(course) { found.push(at) }

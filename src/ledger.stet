@@ -25,7 +25,7 @@ pub type Ledger {
       == if times_spent(@awards, place) == 0 { @transcript[place].earned() } else { 0 }
   }
 
-spec fn times_spent(awards: [Award], place: Int) -> Int {
+pub spec fn times_spent(awards: [Award], place: Int) -> Int {
   claim result >= 0
 
   awards.sum(award => award.places.count(spent => spent == place))
