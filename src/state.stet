@@ -72,18 +72,22 @@ pub StaleIndexes is store.Indexes<Text, Moment> {
 }
 
 pub type State {
-  pub posts: store.Table<Text, Post> = store.Table(),  // by member
-  pub catalog: store.Table<Text, Course, store.InMemory, CourseIndexes> = store.Table(),  // by code
-  pub programs: store.Table<Text, Program> = store.Table(),  // by code
-  // by student
-  pub cases: store.Table<Text, Private<Case>, store.InMemory, CaseIndexes> = store.Table(),
-  // by id, oldest first
+  // By member.
+  pub posts: store.Table<Text, Post> = store.Table(),
+
+  // By code.
+  pub catalog: store.Table<Text, Course, store.InMemory, CourseIndexes> = store.Table(),
+  pub programs: store.Table<Text, Program> = store.Table(),
+
+  // By id, which is from oldest to newest.
   pub precedents: store.Table<Text, Precedent, store.InMemory, PrecedentIndexes> = store.Table(),
-  pub history: store.Table<(Text, Text), Private<Entry>> = store.Table(),  // by student and id
-  // by student
+
+  // By student.
+  pub cases: store.Table<Text, Private<Case>, store.InMemory, CaseIndexes> = store.Table(),
+  pub history: store.Table<(Text, Text), Private<Entry>> = store.Table(),
+  pub stale: store.Table<Text, Moment, store.InMemory, StaleIndexes> = store.Table(),
   pub waiting: store.Table<(Text, Int), Private<Waiting>, store.InMemory, WaitingIndexes> =
     store.Table(),
-  pub stale: store.Table<Text, Moment, store.InMemory, StaleIndexes> = store.Table(),  // by student
 }
 
 pub State is store.Tables
@@ -138,9 +142,12 @@ pub State is saved_state.Stored {
     // A new table won't compile until it's listed here.
     State { posts, catalog, programs, cases, precedents, history, waiting: _, stale: _ } = after
 
-    // Only the operator can give a member a role, which the first registrar has.
+    // A registrar whom the operator names has a role, and is added by a change that has no caller.
     is_registrar = before.posts.get(tx.user_id) is some(:registrar)
-    appointed = is_registrar or tx.role >= 1 or posts.all_changes(before.posts, (_, _, _) => false)
+    appointed = posts.all_changes(before.posts, (member, _, _) => {
+      is_registrar or (member == tx.user_id and tx.role >= 1 and tx.caller_id.is_empty())
+    })
+
     tx.guard_rule("only a registrar appoints staff", appointed)
 
     same_offer = catalog.all_changes(before.catalog, (_, _, _) => false)

@@ -1,0 +1,105 @@
+// These tests break each rule in `State.rules` on purpose. The routes never do, so nothing else
+// would notice if a rule were weakened or removed.
+import ./credit { Accepted }
+import ./precedents { Scope }
+import ./samples { combination, old_course }
+
+const everyone: List<Text> = ["", "ann", "bo", "dora", "eve", "max", "rita"]
+
+fn statistics() -> Course {
+  Course { title: "Statistics", department: "MATH", credits: 3, topics: [] }
+}
+
+fn precedent(last_year: Int = 2024) -> Precedent {
+  Precedent {
+    combination: combination("M1", "STAT"),
+    verdict: :equivalent,
+    scope: Scope { first_year: 2020, last_year, minimum_grade: :c },
+    author: "max",
+  }
+}
+
+fn open_case() -> Case { Case { program: "BSC", transcript: [old_course("M1")] } }
+
+fn posted_case(precedent_id: Text?) -> Case {
+  accepted = Accepted {
+    combination: combination("M1", "STAT"),
+    course: statistics(),
+    precedent: precedent_id,
+  }
+
+  total = credit.tally(open_case().transcript, [accepted], [])
+  statement = Statement { posted_by: "rita", posted_at: Moment.epoch(), matches: [], credit: total }
+  Case { ..open_case(), statement }
+}
+
+fn State.save(edit self, student: Str, take case: Case) {
+  @cases.put(student, Private(student, case))
+}
+
+// Returns who the rules let make this edit. Ann, Dora and Max have open cases, and Bo's is posted.
+fn allowed(make_edit: fn(edit State)) -> List<Text> {
+  var before = State {}, setting_up = saved_state.fake_tx("ann", Moment.epoch())
+  before.posts.put("rita", :registrar)
+  before.posts.put("dora", :dean)
+  before.posts.put("max", :faculty("MATH"))
+  before.posts.put("eve", :faculty("ENGL"))
+  before.catalog.put("STAT", statistics())
+  before.precedents.put("current", precedent())
+  before.precedents.put("lapsed", precedent(last_year: 2023))
+  for student in ["ann", "dora", "max"] { before.save(student, open_case()) }
+  before.save("bo", posted_case("current"))
+  before.record(edit setting_up, "ann", combination("M1", "STAT"), :refer, "")
+
+  var after = copy before
+  make_edit(edit after)
+  everyone.filter(member => {
+    var tx = saved_state.fake_tx(member, Moment.epoch())
+    saved_state.run_rules(before, after, edit tx)
+    tx.broken_rule is none
+  })
+}
+
+test "only a registrar appoints staff, or edits the catalog or a transcript" {
+  expect allowed(state => state.posts.put("ann", :registrar)) == ["rita"]
+  expect allowed(state => state.catalog.put("NEW", statistics())) == ["rita"]
+  expect allowed(state => state.save("ann", Case { ..open_case(), transcript: [old_course("M2")] }))
+    == ["rita"]
+}
+
+test "nobody removes a course, a case, a precedent or history, or gives a case away" {
+  expect allowed(state => state.catalog.remove("STAT")) == []
+  expect allowed(state => state.cases.remove("ann")) == []
+  expect allowed(state => state.precedents.remove("lapsed")) == []
+  expect allowed(state => { _ = state.history.remove_range(:under("ann")) }) == []
+  expect allowed(state => state.cases.put("ann", Private("bo", open_case()))) == []
+}
+
+test "only its department makes or retires a precedent, and nobody widens one" {
+  expect allowed(state => state.precedents.put("new", precedent())) == ["max"]
+  expect allowed(state => state.precedents.put("current", Precedent {
+    ..precedent(),
+    is_retired: true,
+  })) == ["max"]
+
+  expect allowed(state => state.precedents.put("lapsed", precedent())) == []
+}
+
+fn may_review(student: Str, status: Status) -> List<Text> {
+  reviews = Map.of_pairs([(combination("M1", "STAT"), status)])
+  allowed(state => state.save(student, Case { ..open_case(), reviews }))
+}
+
+test "each ruling comes from the right person, and never from the student" {
+  expect may_review("ann", each(:approved, :refused, :needs_syllabus)) == ["max"]
+  expect may_review("ann", each(:granted, :denied)) == ["dora"]
+  expect may_review("ann", each(:asked, :appealed)) == ["ann", "rita"]
+  expect may_review("max", :approved) == [] and may_review("dora", :granted) == []
+}
+
+test "a statement is posted by a registrar, rests on rulings that apply, and is final" {
+  expect allowed(state => state.save("ann", posted_case("current"))) == ["rita"]
+  expect allowed(state => state.save("ann", posted_case("lapsed"))) == []
+  expect allowed(state => state.save("ann", posted_case(none))) == []
+  expect allowed(state => state.save("bo", open_case())) == []
+}
