@@ -1,6 +1,8 @@
 // These tests run the real server on a simulated network, disk and clock.
 import json
 import tasks
+import server/access_test { Customer }
+import server/request_search
 import server/scenarios { Reply, TestClient, anonymous, as_user, becomes_true, kill, start }
 
 with scenarios
@@ -623,4 +625,112 @@ test "an appeal that races the statement either stops it or is refused" {
 
     expect statuses == [200, 409] or statuses == [409, 201]
   })
+}
+
+// This runs many times, each with a different crash, power loss or disk fault.
+test "whatever fails, an acknowledged ruling is kept, and a retry doesn't repeat it" {
+  with_server(() => {
+    college = open_college()
+    ann = college.admit("ann", [old_course("M1", first_half), old_course("W1", "essays")])
+    (math, english) = (
+      college.math.with_header("idempotency-key", "k"),
+      college.english.with_header("idempotency-key", "k"),
+    )
+    approval = about("M1", "MATH-110").put("action", "approve").finish()
+    (approved, _) = simulate(
+      () => (
+        math.post("{ann.path}/actions", approval),
+        english.post("/precedents", ruling("W1", "ENGL-100")),
+      )
+    )
+
+    if approved.end is :status(200) { expect ann.matches().has("M1 MATH-110 approved") }
+
+    expect math.post("{ann.path}/actions", approval).status() == 200
+    expect english.post("/precedents", ruling("W1", "ENGL-100")).status() == 201
+    expect ann.awarded() == "6.00" and ann.history().int_at("items.size") == 1
+    expect ann.client.get("/precedents").int_at("items.size") == 1
+    expect becomes_true(5m, () => college.queue().is_empty() and college.queue("ENGL").is_empty())
+  })
+}
+
+fn with_college(scene: fn()) {
+  with_server(() => {
+    expect open_college().english.post("/precedents", ruling("W1", "ENGL-100")).status() == 201
+    scene()
+  })
+}
+
+// A student whose case has been through each kind of step, and is still open. The next tests find
+// every route by themselves. If one can't make a request work, send that route one here.
+fn set_up_student(name: Str) -> Customer {
+  college = College {
+    registrar: log_in("rita"),
+    dean: log_in("dora"),
+    math: log_in("max"),
+    english: log_in("eve"),
+  }
+
+  own_course = old_course("S1", "sampling").replace("About", name)
+  student = college.admit(name, [old_course("M1", first_half), old_course("W1"), own_course])
+  expect student.act(college.math, "request_syllabus") == 200
+  expect student.act(student.client, "send_syllabus", note: "{name}'s syllabus") == 200
+  expect student.act(college.math, "refuse") == 200
+  expect student.act(student.client, "appeal") == 200
+  expect student.act(college.dean, "grant") == 200
+
+  expect college.math.post("/precedents", ruling("OTHER", "MATH-150")).status() == 201
+
+  _ = hire(college.registrar, "{name}3", `{"role":"faculty","department":"ART"}`)
+
+  change = "\{\"old_password\":\"{name} password\",\"new_password\":\"{name} password\"}"
+  expect student.client.put("/me/password", change).status() == 200
+  spare = log_in(name)
+  Customer {
+    people: [log_in(name)],
+    staff: [college.registrar, college.dean, college.math, college.english],
+    staff_only: [
+      "GET /staff",
+      "/members/*",
+      "PUT /courses/*",
+      "PUT /programs/*",
+      "POST /precedents/*",
+      "GET /cases",
+      "PUT /cases/:student",
+      "POST /cases/:student/statement",
+      "/departments/*",
+      "/appeals",
+    ],
+    leavers: [(spare, spare.new_request("POST", "/logout", ""))],
+  }
+}
+
+// The set-up posts no statement, so the scene after this one tests who can read it.
+test "each route keeps students apart" {
+  set_time_limit(5m)
+  access_test.run(with_college, set_up_student, [
+    :shared("GET /courses/*"),
+    :shared("GET /programs/*"),
+    :shared("GET /precedents/*"),
+    :untested("GET /cases/:student/statement"),
+  ])
+}
+
+test "another student can't tell a posted statement from none" {
+  with_server(() => {
+    college = open_college()
+    (ann, bo) = (college.admit("ann", [old_course("M1")]), college.admit("bo", [old_course("M1")]))
+    expect ann.post(college.registrar).status() == 201
+    for part in ["", "/history", "/statement"] {
+      expect ann.client.get("{ann.path}{part}").status() == 200
+      peek = bo.client.get("{ann.path}{part}")
+      expect peek.status() == 404 and peek.body == bo.client.get("/cases/nobody{part}").body
+    }
+  })
+}
+
+// This fails if a generated request breaks a rule in state.stet, causes a panic or gets a 500.
+test "no sequence of requests breaks a rule" (seed: request_search.Seed) {
+  set_time_limit(5m)
+  request_search.run(with_college, seed, set_up_student)
 }
