@@ -22,7 +22,22 @@ const usual_effort = 100_000
 // Returns the picks that count the most credits toward requirements, and of those, the ones that
 // award the most credits and then use the fewest old courses. No two share an old or a new course.
 pub fn choose(offers: [Offer], requirements: [Requirement], effort: Int = usual_effort) -> Fit {
-  steps = plan_steps(offers, requirements)
+  steps = steps_for(offers, requirements)
+  (fit, score) = search(rivals_together(steps), requirements, effort)
+  if fit.is_best { return fit }
+
+  // A search that drops plans favors the offers that it meets first, which may waste old courses.
+  // So try again with those first that count toward the degree and earn most for each old course.
+  thrifty = steps.sorted_by(step => {
+    (step.requirements.is_empty(), -F64(step.credits.units) / F64(step.course_count))
+  })
+
+  (other_fit, other_score) = search(thrifty, requirements, effort)
+  if other_score >= score { other_fit } else { fit }
+}
+
+fn search(take steps: List<Step>, requirements: [Requirement], effort: Int) -> (Fit, Score) {
+  mark_contested(edit steps)
   var supply = List<Credits>.filled(requirements.size, 0)  // what the steps to come could add
   for step in steps {
     for requirement in step.requirements { supply[requirement] += step.credits }
@@ -53,7 +68,7 @@ pub fn choose(offers: [Offer], requirements: [Requirement], effort: Int = usual_
     link = trail[at].previous
   }
 
-  Fit { picks: picks.sorted_by(pick => pick.offer), is_best }
+  (Fit { picks: picks.sorted_by(pick => pick.offer), is_best }, best.score)
 }
 
 // What only one pick can have.
@@ -132,9 +147,7 @@ fn keep_better(edit plans: Map<Outlook, Partial>, outlook: Outlook, partial: Par
   if partial.score > kept.score { kept = partial }
 }
 
-// Puts offers that compete next to each other, so that few resources or requirements are undecided
-// at once. The order only affects how much effort the best fit takes.
-fn plan_steps(offers: [Offer], requirements: [Requirement]) -> List<Step> {
+fn steps_for(offers: [Offer], requirements: [Requirement]) -> List<Step> {
   var numbers = Map<Resource, Size>(), steps = List<Step>()
   for at, offer in offers {
     var needs: List<Size> = [number_of(edit numbers, :new_course(offer.target))]
@@ -150,13 +163,15 @@ fn plan_steps(offers: [Offer], requirements: [Requirement]) -> List<Step> {
   }
 
   steps.sort_by(step => (step.requirements, -step.credits))
-  var ordered = rivals_together(steps, numbers.size), wanted_later = Set<Size>()
-  for at in reverse 0..ordered.size {
-    ordered[at].contested = ordered[at].needs.filter(need => wanted_later.has(need))
-    wanted_later.extend(ordered[at].needs)
-  }
+  steps
+}
 
-  ordered
+fn mark_contested(edit steps: List<Step>) {
+  var wanted_later = Set<Size>()
+  for at in reverse 0..steps.size {
+    steps[at].contested = steps[at].needs.filter(need => wanted_later.has(need))
+    wanted_later.extend(steps[at].needs)
+  }
 }
 
 fn number_of(edit numbers: Map<Resource, Size>, resource: Resource) -> Size {
@@ -174,11 +189,12 @@ fn accepting(requirements: [Requirement], course: Code) -> List<Size> {
   found
 }
 
-// Walks depth first from each step to those that need one of the same resources.
-fn rivals_together(steps: [Step], resource_count: Size) -> List<Step> {
-  var waiting = List.filled(resource_count, List<Size>())  // by resource
+// Walks depth first from each step to those that need one of the same resources, so that few
+// resources are undecided at once. The order only affects how much effort the best fit takes.
+fn rivals_together(steps: [Step]) -> List<Step> {
+  var waiting = Map<Size, List<Size>>()  // by resource
   for at, step in steps {
-    for need in step.needs { waiting[need].push(at) }
+    for need in step.needs { waiting.get_or_insert(need, []).push(at) }
   }
 
   var ordered = List<Step>(), seen = Set<Size>()
@@ -186,7 +202,9 @@ fn rivals_together(steps: [Step], resource_count: Size) -> List<Step> {
   while stack.pop() is some(at) {
     if not seen.add(at) { continue }
     ordered.push(steps[at])
-    for need in steps[at].needs { stack.append(replace(edit waiting[need], []).reversed()) }
+    for need in steps[at].needs {
+      if waiting.swap_remove(need) is some(rivals) { stack.append(rivals.reversed()) }
+    }
   }
 
   ordered

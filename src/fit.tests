@@ -131,3 +131,14 @@ test "a typical transcript of 40 courses gets its best fit" {
   (offers, wanted) = typical(u64(each(0..20)))
   expect choose(offers, wanted).is_best
 }
+
+// Each course earns 3 credits alone, and only 5 with any of many others.
+test "a tangle that's too large to search still doesn't waste courses on pairs" {
+  var rng = random.new(1), offers = List<Offer>()
+  for place in 0..100 { offers.push(offer([place], "S{place}")) }
+  for n in 0..300 {
+    offers.push(offer([Size(rng.below(50)), Size(50 + rng.below(50))], "P{n}", 5))
+  }
+
+  expect choose(offers, []).picks.sum(pick => offers[pick.offer].credits) == 300
+}
