@@ -1,34 +1,140 @@
-// Runs the built server, on real sockets and files.
+// Takes the largest case that the limits allow through the built server, from its transcript to its
+// statement, and checks that the statement outlasts a kill.
 import exec
 import json { Json }
+import random
 import settings
 import unix
 import web
 
-data Login is Json { name: Text, password: Text }
-data Joined is Json { token: Text }
-data Person is Json { role: Text }
+const catalog_size = 2_000
+const password = "a long password"
+
+data Member is Json { id: Text, token: Text }
 
 // Starts the server, and waits until it says that it's ready.
 fn start() -> exec.Child {
   program = settings.program("PROGRAM") else panic("PROGRAM isn't set")
-  options = exec.Start { output: :pipe, error: :inherit, overrides: exec.any_environment() }
+  options = exec.Start {
+    output: :pipe,
+    error: :inherit,
+    overrides: exec.any_environment(),
+    settings: [
+      exec.EnvVar { name: "REGISTRAR_NAME", value: "rita" },
+      exec.EnvVar { name: "REGISTRAR_PASSWORD", value: password },
+    ],
+  }
+
   :started(server) = exec.start(program, options) else panic("the server didn't start")
   if Exec.stream(server, :output)?.next() is none { panic("the server didn't start") }
   server
 }
 
-fn main() {
+// Returns the member's id, and a client that's signed in as them.
+fn enter(path: Url, name: Str) -> (Text, web.Client) {
   url = settings.url("URL") else panic("URL isn't set")
-  var api = web.Client { site: web.site(url) }, server = start()
-  login = Login { name: "ann", password: "a long password" }
-  token = api.post_json<Joined>("/join", json.encode(login)).token
-  api.auth = web.bearer_from_secret(copy token, url)
+  var client = web.Client { site: web.site(url) }
+  login = json.object().put("name", name).put("password", password).finish()
+  Member { id, token } = client.post_json<Member>(path, login)
+  client.auth = web.bearer_from_secret(token, url)
+  (id, client)
+}
 
-  // The account is really on the disk.
+fn send(client: web.Client, method: Str, path: Url, body: json.Writer) {
+  _ = client.request(path, web.Request { method, body: :json(body.finish()) })
+}
+
+// Any two of these lists share about half of their topics, which gives the most to compare.
+fn topics(edit rng: random.Rng) -> List<Text> {
+  var all = List.filled_by(100, n => "topic {n}")
+  rng.shuffle(edit all)
+  all.truncate(50)
+  all
+}
+
+data Requirement is Json { name: Text, credits: Int, courses: List<Text> }
+
+fn fill_catalog(registrar: web.Client, edit rng: random.Rng) {
+  for n in 0..catalog_size {
+    course = json.object().put("title", "New").put("department", "ALL").put("credits", 5)
+    send(registrar, "PUT", "/courses/NEW-{n}", course.put("topics", topics(edit rng)))
+  }
+
+  var requirements = List<Requirement>()
+  for n in 0..50 {
+    courses = List.filled_by(500, _ => "NEW-{rng.below(catalog_size)}")
+    requirements.push(Requirement { name: "Part {n}", credits: 9, courses })
+  }
+
+  program = json.object().put("title", "Everything").put("requirements", requirements)
+  send(registrar, "PUT", "/programs/ALL", program)
+}
+
+data OldCourse is Json {
+  institution: Text,
+  code: Text,
+  title: Text,
+  credits: Int,
+  year: Int,
+  grade: Text,
+  topics: List<Text>,
+}
+
+fn application(edit rng: random.Rng) -> json.Writer {
+  var transcript = List<OldCourse>()
+  for n in 0..100 {
+    transcript.push(OldCourse {
+      institution: "STATE",
+      code: "OLD-{n}",
+      title: "Old",
+      credits: 3,
+      year: 2024,
+      grade: "B",
+      topics: topics(edit rng),
+    })
+  }
+
+  json.object().put("program", "ALL").put("transcript", transcript)
+}
+
+fn about(courses: List<Text>, target: Int) -> json.Writer {
+  combination = json.object().put("institution", "STATE").put("courses", courses)
+  json.object().object("combination", combination.put("target", "NEW-{target}"))
+}
+
+// Each old course is worth its 3 credits alone, and is also in several wasteful groups of four.
+fn add_precedents(professor: web.Client) {
+  for n in 0..400 {
+    courses = List.filled_by(if n < 100 { 1 } else { 4 }, i => "OLD-{(n + i * (n / 100)) % 100}")
+    precedent = about(courses, n).put("verdict", "equivalent").put("minimum_grade", "C")
+    send(professor, "POST", "/precedents", precedent.put("first_year", 2020).put("last_year", 2024))
+  }
+}
+
+data Credit is Json { awarded: F64 }
+data Statement is Json { credit: Credit }
+
+fn main() {
+  var server = start(), rng = random.new(1)
+  (_, registrar) = enter("/login", "rita")
+  (professor_id, professor) = enter("/join", "max")
+  (id, student) = enter("/join", "ann")
+  post = json.object().put("role", "faculty").put("department", "ALL")
+  send(registrar, "PUT", "/members/{professor_id}/post", post)
+  fill_catalog(registrar, edit rng)
+
+  send(registrar, "PUT", "/cases/{id}", application(edit rng))
+  _ = professor.get("/departments/ALL/questions?limit=200")
+  add_precedents(professor)
+
+  referral = about(["OLD-0", "OLD-50"], 0).put("action", "refer").put("note", "é".repeat(20_000))
+  send(student, "POST", "/cases/{id}/actions", referral)
+  send(registrar, "POST", "/cases/{id}/statement", json.object().put("drop_open_questions", true))
+
   _ = exec.stop(server, :kill, 0s)
   server = start()
-  if api.get_json<Person>("/me").role != "student" { panic("the account is lost") }
+  awarded = student.get_json<Statement>("/cases/{id}/statement").credit.awarded
+  if awarded != 300 { panic("the statement has {awarded} credits, and not 300") }
 
   // On Windows, :term is a kill.
   stopped = exec.stop(server, :term, 10s)
