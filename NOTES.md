@@ -22,3 +22,54 @@
    own case.
 6. Once my statement is posted, it never changes.
 7. No other student sees my case.
+
+## Other rules
+
+Transcripts
+
+- A student has one case. The registrar enters its transcript, with credits already converted to this
+  college's units, and lists a repeated course once. A course can't be from a future year.
+- An F earns nothing and is never matched. A P earns its credits, but meets only a minimum grade of P
+  or F.
+- Changing or removing a course in a transcript sets aside that student's rulings, referrals and
+  appeals about it. The history says so.
+- Registrars can't change their own case or post. They're trusted to appoint the right people.
+- Nothing is deleted: no account, course, program, case or precedent.
+
+Rulings
+
+- A combination is one to four courses from one institution, for one new course. Each of them has to
+  meet a precedent's years, which include both ends, and its grade.
+- If several precedents apply to one combination, the newest wins.
+- A ruling or an appeal for one student outranks any precedent, but a precedent answers a question
+  that's still open.
+- An open case follows the current catalog, program and precedents. A course that moves to another
+  department keeps its rulings, and that department takes them over.
+- Faculty who have a match in a case can read all of it, including its history.
+
+Questions
+
+- Suggestions are only about old courses that aren't spent, and new ones that aren't awarded. A single
+  course or a pair is suggested if it covers half of the new course's topics, or more. Topics have to
+  be the same, apart from case and spaces at their ends.
+- A combination that a precedent accepts only for other years or grades is suggested too.
+- An old course is in at most three suggestions at a time, and a refusal brings up the next best.
+- Questions are ordered by the credits that they'd add to an unmet requirement, then by topic
+  coverage, and then by credits. Those that wait for a syllabus come last.
+- After a change to the catalog, a program or a precedent, the queues take a moment to catch up.
+- Questions that are dropped when a statement is posted earn nothing, and can't be appealed.
+
+The fit
+
+- A new course is awarded once, and counts toward at most one requirement, even in part.
+- The fit prefers the most credits toward requirements, then the most credits in all, and then the
+  fewest old courses.
+- Its search has a limit. If a case is too tangled for it, the case gets the best fit that was found,
+  with `is_best_fit` false, and the registrar may still post it.
+
+Limits
+
+- A transcript has at most 100 courses, and a course 50 topics and 100 credits, to two decimal places.
+- A program has at most 50 requirements, each of up to 500 courses and 1,000 credits.
+- A note or a syllabus is text, of at most 20,000 characters.
+- Nothing more can be referred once people have acted on 200 combinations in a case.
