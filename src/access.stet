@@ -13,11 +13,15 @@ import ./terms { Code }
 pub check Viewer { id: Text, post: Post? }
 
 pub fn viewer_for(state: State, caller: http.SignedIn<Text>) -> Viewer {
+  claim result.id == caller.id and result.post == state.posts.row(caller.id)
+
   Viewer { id: caller.id, post: state.posts.get(caller.id) }
 }
 
 // Who a change is for. Use this inside a change, so that a proof of the rules knows it too.
 pub fn writer_for(state: State, tx: Tx) -> Viewer {
+  claim result.id == tx.user_id and result.post == state.posts.row(tx.user_id)
+
   Viewer { id: tx.user_id, post: state.posts.get(tx.user_id) }
 }
 

@@ -40,7 +40,7 @@ fn enter(path: Url, name: Str) -> (Text, web.Client) {
   (id, client)
 }
 
-fn send(client: web.Client, method: Str, path: Url, body: json.Writer) {
+fn send(client: web.Client, method: Str, path: Url, take body: json.Writer) {
   _ = client.request(path, web.Request { method, body: :json(body.finish()) })
 }
 
