@@ -1,9 +1,12 @@
 // These tests run the real server on a simulated network, disk and clock.
-import json
+import json { Json }
 import tasks
 import server/access_test { Customer }
 import server/request_search
 import server/scenarios { Reply, TestClient, anonymous, as_user, becomes_true, kill, start }
+import ./combinations { Combination }
+import ./questions { Priority }
+import ./terms { Credits }
 
 with scenarios
 
@@ -137,13 +140,19 @@ test "a course or a program that makes no sense is refused" {
   })
 }
 
-// A course of 3 credits from STATE.
-fn old_course(code: Str, topics: Str = "", year: Int = 2024, grade: Str = "B") -> Text {
+// A course from STATE.
+fn old_course(
+  code: Str,
+  topics: Str = "",
+  year: Int = 2024,
+  grade: Str = "B",
+  credits: Credits = 3,
+) -> Text {
   json.object()
     .put("institution", "STATE")
     .put("code", code)
     .put("title", "About {code}")
-    .put("credits", 3)
+    .put("credits", credits)
     .put("year", year)
     .put("grade", grade)
     .put("topics", topics.words().map(topic => Text(topic)))
@@ -624,6 +633,60 @@ test "an appeal that races the statement either stops it or is refused" {
     }))
 
     expect statuses == [200, 409] or statuses == [409, 201]
+  })
+}
+
+const all_chemistry = "atoms bonds gases acids"
+
+// CHEM is worth 4 credits, and alone meets the degree's requirement.
+fn open_chemistry() -> College {
+  college = open_college()
+  course = `{"title":"Chemistry","department":"MATH","credits":4,`
+    + `"topics":["atoms","bonds","gases","acids"]}`
+  degree = `{"title":"Science","requirements":[{"name":"Lab","credits":4,"courses":["CHEM"]}]}`
+  expect college.registrar.put("/courses/CHEM", course).status() == 200
+  expect college.registrar.put("/programs/BSC", degree).status() == 200
+  college
+}
+
+data Queued is Json { combination: Combination, priority: Priority }
+
+fn brief(credits: Credits) -> Text { credits.text().without_trailing_zeros() }
+
+// Each question in the queue, as its courses, its degree credits, its coverage and its credits.
+fn College.priorities(self) -> List<Text> {
+  json.decode<List<Queued>>(@math.get("/departments/MATH/questions").json_at("items")).map(item => {
+    Priority { degree_credits, coverage, credits } = item.priority
+    "{item.combination.courses.join("+")} ({brief(degree_credits)}, {coverage}, {brief(credits)})"
+  })
+}
+
+test "a lecture is suggested with its lab, and earns nothing until it's approved" {
+  with_server(() => {
+    college = open_chemistry()
+    lab = old_course("C1L", "atoms bonds", credits: 1)
+    ann = college.admit("ann", [old_course("C1", all_chemistry), lab])
+    expect college.priorities() == ["C1+C1L (4, 100, 4)", "C1 (3, 100, 3)", "C1L (1, 50, 1)"]
+    expect ann.awarded() == "0.00"
+
+    expect ann.act(college.math, "approve", "C1 C1L", "CHEM") == 200
+    expect college.queue().is_empty()
+    posted = ann.post(college.registrar)
+    expect posted.json_at("credit.awarded") == "4.00" and posted.json_at("credit.earned") == "4.00"
+  })
+}
+
+test "a lab that adds no topic isn't paired if it has too many credits, or none of the topics" {
+  (topics, credits, expected) = each(
+    ("atoms bonds", Credits(2), "C1 (3, 100, 3); C1L (2, 50, 2)"),
+    ("safety", Credits(1), "C1 (3, 100, 3)"),
+  )
+
+  with_server(() => {
+    college = open_chemistry()
+    lab = old_course("C1L", topics, credits: credits)
+    _ = college.admit("ann", [old_course("C1", all_chemistry), lab])
+    expect college.priorities().join("; ") == expected
   })
 }
 
