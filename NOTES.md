@@ -49,10 +49,15 @@ Rulings
 
 Questions
 
-- Suggestions are only about old courses that aren't spent, and new ones that aren't awarded. A single
-  course or a pair is suggested if it covers half of the new course's topics, or more. Topics have to
-  be the same, apart from case and spaces at their ends.
-- A combination that a precedent accepts only for other years or grades is suggested too.
+- Suggestions are only about old courses that aren't spent, and new ones that aren't awarded. Among
+  those, the candidates are:
+  - a single course that covers at least half of the new course's topics;
+  - a pair from one institution that covers at least half, if each adds one of those topics that the
+    other lacks, or if each has at least one of them and their credits together are no more than the
+    new course's;
+  - a combination that a precedent accepts only for other years or grades.
+- A combination that a precedent or a person's action has already put in the case is no candidate.
+- Topics have to be the same, apart from case and spaces at their ends.
 - An old course is in at most three suggestions at a time, and a refusal brings up the next best.
 - Questions are ordered by the credits that they'd add to an unmet requirement, then by topic
   coverage, and then by credits. Those that wait for a syllabus come last.

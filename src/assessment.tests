@@ -1,7 +1,6 @@
 // Checks a case's suggestions against a slow, plain reading of the rules in NOTES.md.
 import random
 import ./catalog { Course, Program, Requirement }
-import ./precedents { Scope }
 import ./questions { Priority }
 import ./samples { old_course }
 import ./terms { Code, Credits, Title, Topics }

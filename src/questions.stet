@@ -89,7 +89,7 @@ pub fn Gaps.suggestions(
 
   for target in targets {
     if @awarded.has(target) { continue }
-    proposals = @free.proposals(target, state.course(target).topics, combination => {
+    proposals = @free.proposals(target, state.course(target), combination => {
       is_known(combination) or near_misses.has(combination)
     })
 

@@ -1,5 +1,6 @@
 // Compares topic lists, to find old courses that may be worth asking a department about.
 import unicode
+import ./catalog { Course }
 import ./combinations { Combination }
 import ./terms { Code, Topics }
 import ./transcript { OldCourse }
@@ -58,15 +59,21 @@ pub fn Pool.coverage(self, combination: Combination, topics: Topics) -> Int {
 
 pub data Proposal { combination: Combination, coverage: Int }
 
+// Whether each of two courses adds something to the other: a topic, or else credits, if the new
+// course `has_room` for those of both. That's how a lab goes with its lecture.
+fn complement(first: u64, second: u64, has_room: Bool) -> Bool {
+  if has_room { first != 0 and second != 0 } else { first & ~second != 0 and second & ~first != 0 }
+}
+
 // Returns the single courses that cover most of a new course's topics, and then the pair that does,
 // if each of its halves adds something. It passes over what `is_known`, and proposes the next best.
 pub fn Pool.proposals(
   self,
   target: Code,
-  topics: Topics,
+  course: Course,
   is_known: fn(Combination) -> Bool,
 ) -> List<Proposal> {
-  wanted = keys(topics)
+  wanted = keys(course.topics)
   var related = List<(Size, u64)>()
   for at, mask in @masks(wanted) {
     if mask != 0 { related.push((at, mask)) }
@@ -85,7 +92,9 @@ pub fn Pool.proposals(
   for i, (first, first_mask) in related {
     for (second, second_mask) in related[i + 1..] {
       both = first_mask | second_mask
-      if both == first_mask or both == second_mask or percent(both, wanted) <= to_beat { continue }
+      has_room = @courses[first].credits + @courses[second].credits <= course.credits
+      if not complement(first_mask, second_mask, has_room) { continue }
+      if percent(both, wanted) <= to_beat { continue }
       if @courses[first].institution != @courses[second].institution { continue }
       combination = @combine([first, second], target)
       if is_known(combination) { continue }

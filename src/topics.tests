@@ -2,8 +2,9 @@ import ./samples { combination, old_course }
 
 // Each proposal for a course about a, b, c and d, as its courses and their coverage.
 fn proposed(courses: [OldCourse], known: Str = "NONE") -> List<Text> {
+  new = Course { title: "New", department: "ANY", credits: 4, topics: ["a", "B ", "c", "d", "D"] }
   Pool(copy courses)
-    .proposals("T", ["a", "B ", "c", "d", "D"], each => each == combination(known, "T"))
+    .proposals("T", new, each => each == combination(known, "T"))
     .map(each => "{each.combination.courses.join("+")} {each.coverage}")
 }
 
