@@ -690,6 +690,66 @@ test "a lab that adds no topic isn't paired if it has too many credits, or none 
   })
 }
 
+fn lectures_and_labs() -> List<Text> {
+  [
+    old_course("C1L", "atoms bonds", credits: 1),
+    old_course("C1", "atoms bonds"),
+    old_course("C2L", "gases acids", credits: 1),
+    old_course("C2", "gases acids"),
+  ]
+}
+
+fn every_order(courses: [Text]) -> List<List<Text>> {
+  if courses.is_empty() { return [[]] }
+  courses.flat_map(last => {
+    every_order(courses.filter(course => course != last)).map(others => others + [last])
+  })
+}
+
+test "the most useful pair is asked about first, in any order of the transcript" {
+  with_server(() => {
+    college = open_chemistry()
+    ann = college.admit("ann", lectures_and_labs())
+    orders = every_order(lectures_and_labs())
+    expect orders.size == 24
+    for courses in orders {
+      expect college.registrar.put(ann.path, application(courses)).status() == 200
+      expect college.priorities()
+        == ["C1+C2 (4, 100, 4)", "C1+C2L (4, 100, 4)", "C1L+C2 (4, 100, 4)", "C1+C1L (4, 50, 4)"]
+    }
+  })
+}
+
+test "a refusal brings up the next most useful pair" {
+  with_server(() => {
+    college = open_chemistry()
+    ann = college.admit("ann", lectures_and_labs())
+    expect ann.act(college.math, "refuse", "C1 C2", "CHEM") == 200
+    expect college.priorities()
+      == ["C1+C2L (4, 100, 4)", "C1L+C2 (4, 100, 4)", "C1+C1L (4, 50, 4)", "C2+C2L (4, 50, 4)"]
+  })
+}
+
+test "a pair that earns more comes before one that covers more" {
+  with_server(() => {
+    college = open_chemistry()
+    workshop = old_course("W", "gases acids", credits: 0.5)
+    _ = college.admit("ann", [old_course("C1", "atoms bonds"), old_course("C2", "gases"), workshop])
+    expect college.priorities()
+      == ["C1+C2 (4, 75, 4)", "C1+W (3.5, 100, 3.5)", "C2+W (3.5, 50, 3.5)", "C1 (3, 50, 3)"]
+  })
+}
+
+test "labs that cover everything don't crowd out the lecture" {
+  with_server(() => {
+    college = open_chemistry()
+    labs = ["L1", "L2", "L3"].map(code => old_course(code, all_chemistry, credits: 1))
+    _ = college.admit("ann", labs + [old_course("C1", "atoms bonds gases", credits: 4)])
+    expect college.priorities()
+      == ["C1 (4, 75, 4)", "L1+L2 (2, 100, 2)", "L1+L3 (2, 100, 2)", "L2+L3 (2, 100, 2)"]
+  })
+}
+
 // This runs many times, each with a different crash, power loss or disk fault.
 test "whatever fails, an acknowledged ruling is kept, and a retry doesn't repeat it" {
   with_server(() => {
