@@ -1,6 +1,7 @@
 // Checks a case's suggestions against a slow, plain reading of the rules in NOTES.md.
 import random
 import ./catalog { Course, Program, Requirement }
+import ./precedents { Scope, Verdict }
 import ./questions { Priority }
 import ./samples { old_course }
 import ./terms { Code, Credits, Title, Topics }
@@ -45,6 +46,33 @@ fn draw(edit rng: random.Rng, old_count: Size, new_count: Size) -> World {
   World { state, case: Case { program: "BSC", transcript: courses } }
 }
 
+// Adds precedents and people's actions, each about one to four of the courses that were passed.
+fn World.draw_rulings(edit self, edit rng: random.Rng, count: Size) {
+  targets = @state.catalog.all().keys()
+  for n in 0..count {
+    var passed = @case.transcript.filter(course => course.grade is not :f)
+    rng.shuffle(edit passed)
+    institution = passed.first()?.institution else return
+    courses = passed.filter(course => course.institution == institution)
+    size = [1, 1, 2, 2, 3, 4][rng.below(6)]
+    combination = combine(courses.first_items(size), targets[rng.below(targets.size)])
+    if rng.below(3) == 0 {
+      @case.reviews[combination] = Status.all[rng.below(Status.all.size)]
+      continue
+    }
+
+    scope = Scope {
+      first_year: 2020,
+      last_year: 2023 + rng.below(2),
+      minimum_grade: if rng.below(3) == 0 { :a } else { :c },
+    }
+
+    verdict: Verdict = if rng.below(3) == 0 { :not_equivalent } else { :equivalent }
+    is_retired = rng.below(8) == 0
+    @state.precedents.put("P{n}", Precedent { combination, verdict, scope, author: "", is_retired })
+  }
+}
+
 fn combine(courses: [OldCourse], target: Str) -> Combination {
   codes = courses.map(course => course.code).sorted()
   Combination { institution: courses[0].institution, courses: codes, target }
@@ -65,6 +93,11 @@ fn topics_suggest(courses: [OldCourse], new: Course) -> Bool {
       or (alone.all(count => count > 0) and first.credits + second.credits <= new.credits))
 }
 
+// Every drawn course is from 2024, and has a B or an F.
+fn is_for_this_student(precedent: Precedent) -> Bool {
+  precedent.scope.last_year == 2024 and precedent.scope.minimum_grade is :c
+}
+
 // Every candidate, most useful first. The fit, which gave `so_far`, has tests of its own.
 fn World.candidates(self, so_far: Credit) -> List<(Combination, Priority)> {
   unspent = @case.transcript.filter(course => {
@@ -76,16 +109,29 @@ fn World.candidates(self, so_far: Credit) -> List<(Combination, Priority)> {
     for second in unspent[..at] { groups.push([first, second]) }
   }
 
-  var found = List<(Combination, Priority)>()
+  var found = Set<Combination>()
   for (target, new) in @state.catalog.all().to_list() {
-    if so_far.awards.any(line => line.combination.target == target) { continue }
     for courses in groups {
-      if not topics_suggest(courses, new) { continue }
-      found.push((combine(courses, target), @priority(courses, target, so_far)))
+      if topics_suggest(courses, new) { found.add(combine(courses, target)) }
     }
   }
 
-  found.sorted_by(
+  in_force = @state.precedents.all().values().filter(precedent => not precedent.is_retired)
+  for precedent in in_force {
+    if precedent.verdict is :equivalent { found.add(precedent.combination) }
+  }
+
+  var ranked = List<(Combination, Priority)>()
+  for combination in found {
+    courses = unspent.filter(course => combination.includes(course))
+    is_in_case = @case.reviews.has(combination)
+      or in_force.any(each => each.combination == combination and is_for_this_student(each))
+    is_awarded = so_far.awards.any(line => line.combination.target == combination.target)
+    if is_in_case or is_awarded or courses.size < combination.courses.size { continue }
+    ranked.push((combination, @priority(courses, combination.target, so_far)))
+  }
+
+  ranked.sorted_by(
     ((combination, priority)) => (
       (-priority.degree_credits, -priority.coverage, -priority.credits),
       (combination.institution, combination.courses.join(" "), combination.target),
@@ -118,4 +164,43 @@ test "every candidate is suggested when there are too few to reach a limit" (see
   world = draw(edit rng, old_count: 2, new_count: 1)
   Assessment { matches, credit } = assess(world.state, world.case)
   expect world.suggested(matches) == world.candidates(credit)
+}
+
+// Whether the suggestions `ahead` of a candidate have filled one of its limits.
+fn is_crowded_out(candidate: Combination, ahead: [Combination]) -> Bool {
+  ahead.count(other => other.target == candidate.target) >= 4 or candidate.courses.any(code => {
+    ahead.count(other => other.institution == candidate.institution and other.courses.has(code))
+      >= 3
+  })
+}
+
+fn World.expect_most_useful(self) {
+  Assessment { matches, credit } = assess(@state, @case)
+  var ahead = List<Combination>(), expected = List<(Combination, Priority)>()
+  for (candidate, priority) in @candidates(credit) {
+    if is_crowded_out(candidate, ahead) { continue }
+    ahead.push(candidate)
+    expected.push((candidate, priority))
+  }
+
+  expect @suggested(matches) == expected
+}
+
+test "a candidate is left out only when better suggestions have filled a limit" (seed: u64) {
+  var rng = random.new(seed)
+  (old_count, new_count, rulings) = (1 + rng.below(12), 1 + rng.below(20), rng.below(16))
+  var world = draw(edit rng, old_count, new_count)
+  world.draw_rulings(edit rng, rulings)
+  world.expect_most_useful()
+}
+
+// They all want the same new courses, so the last of them has to look a long way down the catalog.
+test "old courses that are all alike each get their share of suggestions" {
+  (old_count, new_credits) = (each(1, 2, 3, 4, 5, 6, 7, 8, 9, 24), Credits(each(3, 6)))
+  var state = State {}
+  state.programs.put("BSC", Program { title: "Science", requirements: [] })
+  new = Course { title: "New", department: "ANY", credits: new_credits, topics: ["a"] }
+  for n in 0..old_count + 8 { state.catalog.put("T{n}", new) }
+  transcript = List.filled_by(old_count, n => old_course("C{n}", topics: "a"))
+  World { state, case: Case { program: "BSC", transcript } }.expect_most_useful()
 }
