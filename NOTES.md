@@ -22,6 +22,8 @@
    own case.
 6. Once my statement is posted, it never changes.
 7. No other student sees my case.
+8. A candidate is left out only because suggestions ranked ahead of it have filled one of the two
+   limits: three for an old course, or four for a new one.
 
 ## Other rules
 
@@ -58,9 +60,12 @@ Questions
   - a combination that a precedent accepts only for other years or grades.
 - A combination that a precedent or a person's action has already put in the case is no candidate.
 - Topics have to be the same, apart from case and spaces at their ends.
-- An old course is in at most three suggestions at a time, and a refusal brings up the next best.
-- Questions are ordered by the credits that they'd add to an unmet requirement, then by topic
-  coverage, and then by credits. Those that wait for a syllabus come last.
+- The most useful match is the one that would add the most credits to an unmet requirement, then the
+  one with the most topic coverage, and then the one that would earn the most credits.
+- The candidates are gone through most useful first. Ties go by institution, then by the sorted old
+  course codes, and then by the new course's code. Each is suggested, unless one of its old courses
+  is already in three suggestions, or its new course in four. So a refusal brings up the next best.
+- A department's queue has the most useful questions first, and those that wait for a syllabus last.
 - After a change to the catalog, a program or a precedent, the queues take a moment to catch up.
 - Questions that are dropped when a statement is posted earn nothing, and can't be appealed.
 

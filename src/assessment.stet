@@ -49,7 +49,7 @@ pub fn assess(state: State, case: Case) -> Assessment {
     }
   }
 
-  suggestions = gaps.suggestions(state, near_misses, combination => matches.has(combination))
+  suggestions = gaps.suggestions(state, near_misses, matches.keys())
   for question in suggestions {
     asked = new_match(state, question.combination, :asked)
     matches[question.combination] = Match { ..asked, priority: question.priority }

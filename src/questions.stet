@@ -4,19 +4,34 @@ import json { Json }
 import ./catalog { Requirement }
 import ./combinations { Combination }
 import ./credit { Credit, Unused }
+import ./shortlists { Group, Lead, Shortlists }
 import ./state { State }
 import ./terms { Credits }
-import ./topics { Pool, Proposal }
+import ./topics { Pool }
 import ./transcript { Transcript }
-
-// How many suggestions one old course can be part of at a time.
-const most_suggestions = 3
 
 // How useful an approval would be, with the weightiest reason first: the credits that it would add
 // to an unmet requirement, the percentage of the new course's topics that were covered, and the
 // credits that it would earn.
 pub data Priority is Json { degree_credits: Credits, coverage: Int, credits: Credits }
 pub Priority is Ordered
+
+// `room` is what an unmet requirement still wants of the new course.
+fn Priority.of(credits: Credits, coverage: Int, room: Credits) -> Priority {
+  Priority { degree_credits: min(credits, room), coverage, credits }
+}
+
+// One number that has the same order, and is quicker to compare and smaller to keep.
+fn Priority.score(self) -> Int {
+  require 0 <= @coverage <= 100 and 0 <= @credits <= 100
+
+  (@degree_credits.units * 101 + @coverage) * 10_001 + @credits.units
+}
+
+pub proof fn scores_keep_the_order(a: Priority, b: Priority) {
+  require every each in [a, b] { 0 <= each.coverage <= 100 and 0 <= each.credits <= 100 }
+  claim (a.score() < b.score()) == (a < b)
+}
 
 pub data Question { combination: Combination, priority: Priority }
 
@@ -56,58 +71,56 @@ fn Gaps.has_place_for(self, combination: Combination) -> Bool {
 
 // Ranks any combination in the case. Only the topics of courses that are still free count.
 pub fn Gaps.question(self, state: State, combination: Combination) -> Question {
-  coverage = @free.coverage(combination, state.course(combination.target).topics)
-  @rank(state, Proposal { combination, coverage })
+  course = state.course(combination.target)
+  credits = credit.worth(combination, course, @transcript)
+  coverage = @free.coverage(combination, course.topics)
+  room = if @has_place_for(combination) { @room_for(combination.target) } else { 0 }
+  Question { combination, priority: Priority.of(credits, coverage, room) }
 }
 
-fn Gaps.rank(self, state: State, proposal: Proposal) -> Question {
-  Proposal { combination, coverage } = proposal
-  credits = credit.worth(combination, state.course(combination.target), @transcript)
-  room = if @has_place_for(combination) { @room.get(combination.target) else 0 } else { 0 }
-  Question {
-    combination,
-    priority: Priority { degree_credits: min(credits, room), coverage, credits },
-  }
-}
+fn Gaps.room_for(self, target: Str) -> Credits { @room.get(target) else 0 }
 
 // Returns new questions, most useful first. They come from topic lists, and from `near_misses`,
-// which a precedent accepts for other years or grades. `is_known` says what's already in the case.
+// which a precedent accepts for other years or grades. `known` is what's already in the case.
 pub fn Gaps.suggestions(
   self,
   state: State,
   near_misses: Set<Combination>,
-  is_known: fn(Combination) -> Bool,
+  known: [Combination],
 ) -> List<Question> {
-  var candidates = near_misses
-    .filter(combination => @has_place_for(combination) and not is_known(combination))
-    .map(combination => @question(state, combination))
-
-  var targets = Set<Text>()
+  open_misses = near_misses.filter(combination => @has_place_for(combination))
+  var related = Set.of(open_misses.map(combination => Text(combination.target)))
   for topic in @free.topics() {
-    for row in state.catalog.all_with_key(it => it.topic, topic) { targets.add(row.key()) }
+    for row in state.catalog.all_with_key(it => it.topic, topic) { related.add(row.key()) }
   }
 
-  for target in targets {
-    if @awarded.has(target) { continue }
-    proposals = @free.proposals(target, state.course(target), combination => {
-      is_known(combination) or near_misses.has(combination)
-    })
-
-    for proposal in proposals { candidates.push(@rank(state, proposal)) }
+  targets = related.difference(@awarded).keys().sorted()
+  var lists = Shortlists(targets, @free.courses.size, known)
+  @add_topic_matches(edit lists, state, targets)
+  for combination in open_misses {
+    score = @question(state, combination).priority.score()
+    target = targets.partition_point(code => code < combination.target)
+    lists.add(Group.of(combination), [Lead { score, target }])
   }
 
-  candidates.sort_with((a, b) => (a.priority, b.combination) > (b.priority, a.combination))
-  within_quota(candidates)
+  lists.choose().map(combination => @question(state, combination))
 }
 
-fn within_quota(candidates: [Question]) -> List<Question> {
-  var asked = List<Question>(), counts = Map<(Text, Text), Int>()
-  for question in candidates {
-    Combination { institution, courses, .. } = question.combination
-    if courses.any(code => counts.get((institution, code)) == most_suggestions) { continue }
-    for code in courses { counts.increment((institution, code)) }
-    asked.push(question)
-  }
+// Adds the candidates of each free course, and of each pair of them from one institution.
+fn Gaps.add_topic_matches(self, edit lists: Shortlists, state: State, targets: [Text]) {
+  comparison = @free.compare(targets.map(target => state.course(target)))
+  rooms = targets.map(target => @room_for(target))
+  var leads = List<Lead>()
+  for second, later in @free.courses {
+    for first, earlier in @free.courses[..=second] {
+      if earlier.institution != later.institution { continue }
+      leads.clear()
+      comparison.each_proposal(first, second, (target, credits, coverage) => {
+        leads.push(Lead { score: Priority.of(credits, coverage, rooms[target]).score(), target })
+      })
 
-  asked
+      courses = Set.of([earlier.code, later.code]).keys().sorted()
+      lists.add(Group { institution: later.institution, courses }, leads)
+    }
+  }
 }

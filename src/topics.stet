@@ -2,20 +2,17 @@
 import unicode
 import ./catalog { Course }
 import ./combinations { Combination }
-import ./terms { Code, Topics }
+import ./terms { Credits, Topics }
 import ./transcript { OldCourse }
 
 // How much of a new course's topics has to be covered, in percent.
 const least_coverage = 50
 
-// How many single courses are proposed for one new course at a time.
-const most_singles = 3
-
 // Topics are the same if they differ only in case, or in spaces at their ends.
 pub fn keys(topics: Topics) -> Set<Text> { Set.of(topics.map(topic => unicode.name_key(topic))) }
 
 // Some old courses, and for each topic, the positions of those that taught it.
-pub type Pool { courses: List<OldCourse>, teachers: Map<Text, List<Size>> }
+pub type Pool { pub readonly courses: List<OldCourse>, teachers: Map<Text, List<Size>> }
 
 pub fn Pool.new(take courses: List<OldCourse>) -> Pool {
   var teachers = Map<Text, List<Size>>()
@@ -42,8 +39,8 @@ fn Pool.masks(self, wanted: Set<Text>) -> List<u64> {
   masks
 }
 
-fn percent(mask: u64, wanted: Set<Text>) -> Int {
-  if wanted.is_empty() { 0 } else { 100 * mask.count_ones() / wanted.size }
+fn percent(mask: u64, topic_count: Size) -> Int {
+  if topic_count == 0 { 0 } else { 100 * mask.count_ones() / topic_count }
 }
 
 // The percentage of `topics` that a combination's courses taught between them, rounded down.
@@ -54,63 +51,45 @@ pub fn Pool.coverage(self, combination: Combination, topics: Topics) -> Int {
     if combination.includes(@courses[at]) { covered |= mask }
   }
 
-  percent(covered, wanted)
+  percent(covered, wanted.size)
 }
 
-pub data Proposal { combination: Combination, coverage: Int }
+// Which topics of each of some new courses each course of a pool taught.
+pub type Comparison {
+  new_courses: List<NewCourse>,
+  old_credits: List<Credits>,
+  masks: List<List<u64>>,  // by old course, and then by new course
+}
+
+data NewCourse { credits: Credits, topic_count: Size }
+
+pub fn Pool.compare(self, courses: [Course]) -> Comparison {
+  var new_courses = List<NewCourse>(), masks = List.filled(@courses.size, List<u64>())
+  for course in courses {
+    wanted = keys(course.topics)
+    new_courses.push(NewCourse { credits: course.credits, topic_count: wanted.size })
+    for at, mask in @masks(wanted) { masks[at].push(mask) }
+  }
+
+  Comparison { new_courses, old_credits: @courses.map(course => course.credits), masks }
+}
+
+// Calls `propose` for each new course that the old ones at `first` and `second` are a candidate
+// for, with its position, the credits that they'd earn and their coverage. For a single course,
+// `first` and `second` are the same.
+pub fn Comparison.each_proposal(self, first: Size, second: Size, propose: fn(Size, Credits, Int)) {
+  (ones, others) = (@masks[first], @masks[second])
+  together = @old_credits[first] + if first == second { 0 } else { @old_credits[second] }
+  for at, new in @new_courses {
+    (one, other) = (ones[at], others[at])
+    if first != second and not complement(one, other, together <= new.credits) { continue }
+    coverage = percent(one | other, new.topic_count)
+    if coverage >= least_coverage { propose(at, min(together, new.credits), coverage) }
+  }
+}
 
 // Whether each of two courses adds something to the other: a topic, or else credits, if the new
 // course `has_room` for those of both. That's how a lab goes with its lecture.
 fn complement(first: u64, second: u64, has_room: Bool) -> Bool {
   if has_room { first != 0 and second != 0 } else { first & ~second != 0 and second & ~first != 0 }
-}
-
-// Returns the single courses that cover most of a new course's topics, and then the pair that does,
-// if each of its halves adds something. It passes over what `is_known`, and proposes the next best.
-pub fn Pool.proposals(
-  self,
-  target: Code,
-  course: Course,
-  is_known: fn(Combination) -> Bool,
-) -> List<Proposal> {
-  wanted = keys(course.topics)
-  var related = List<(Size, u64)>()
-  for at, mask in @masks(wanted) {
-    if mask != 0 { related.push((at, mask)) }
-  }
-
-  related.sort_by(((_, mask)) => -mask.count_ones())
-  var found = List<Proposal>()
-  for (at, mask) in related {
-    coverage = percent(mask, wanted)
-    if coverage < least_coverage or found.size == most_singles { break }
-    combination = @combine([at], target)
-    if not is_known(combination) { found.push(Proposal { combination, coverage }) }
-  }
-
-  var best_pair: Proposal? = none, to_beat = least_coverage - 1
-  for i, (first, first_mask) in related {
-    for (second, second_mask) in related[i + 1..] {
-      both = first_mask | second_mask
-      has_room = @courses[first].credits + @courses[second].credits <= course.credits
-      if not complement(first_mask, second_mask, has_room) { continue }
-      if percent(both, wanted) <= to_beat { continue }
-      if @courses[first].institution != @courses[second].institution { continue }
-      combination = @combine([first, second], target)
-      if is_known(combination) { continue }
-      to_beat = percent(both, wanted)
-      best_pair = Proposal { combination, coverage: to_beat }
-    }
-  }
-
-  if best_pair is some(pair) { found.push(pair) }
-  found
-}
-
-fn Pool.combine(self, positions: [Size], target: Code) -> Combination {
-  Combination {
-    institution: @courses[positions[0]].institution,
-    courses: positions.map(at => @courses[at].code).sorted(),
-    target,
-  }
 }
