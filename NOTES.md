@@ -66,7 +66,8 @@ Questions
   course codes, and then by the new course's code. Each is suggested, unless one of its old courses
   is already in three suggestions, or its new course in four. So a refusal brings up the next best.
 - A department's queue has the most useful questions first, and those that wait for a syllabus last.
-- After a change to the catalog, a program or a precedent, the queues take a moment to catch up.
+- After a change to the catalog, a program or a precedent, or an upgrade that changes these rules, the
+  queues take a moment to catch up.
 - Questions that are dropped when a statement is posted earn nothing, and can't be appealed.
 
 The fit

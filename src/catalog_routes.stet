@@ -4,7 +4,6 @@ import json { Json }
 import server/http { Request, Response, SignedIn }
 import server/verbs { Verbs }
 import ./access
-import ./cases { Stage }
 import ./catalog { Course, Program }
 import ./paging { Page, Wanted }
 import ./queues
@@ -41,8 +40,7 @@ fn put_course(caller: SignedIn<Text>, request: Request, code: Code, course: Cour
   database.write(request, caller, (state, tx) => {
     access.writer_for(state, tx).must_be_registrar()
     state.catalog.put(code, course)
-    open_cases = state.cases.all_with_key(it => it.stage, Stage.open.name).keys()
-    queues.mark_stale(edit state, tx, open_cases)
+    queues.mark_all_stale(edit state, tx)
     http.json_of(200, course)
   })
 }

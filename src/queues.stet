@@ -7,11 +7,12 @@ import json { Json }
 import server/http { Request, SignedIn }
 import server/jobs
 import server/private_rows { Private }
+import server/rules
 import server/saved_state { Tx }
 import server/verbs { Verbs }
 import ./access { Desk }
 import ./assessment
-import ./cases { Match }
+import ./cases { Match, Stage }
 import ./combinations { Combination }
 import ./paging { Page, Wanted }
 import ./questions { Priority }
@@ -19,10 +20,17 @@ import ./reviews { Status }
 import ./state { database, State, Waiting }
 import ./terms { Code }
 
+// Raise this when a release changes which questions a case has, or their order, so that the rows
+// that were saved before it are worked out again.
+const edition = 1
+
 pub fn add_routes(edit router: http.Router<Text>) {
   router.read("GET /departments/:department/questions", list_questions)
   router.read("GET /appeals", list_appeals)
   router.background(() => jobs.when_due(database, s => s.stale.times(it => it.due), refresh))
+  router.background(() => if database.state().queues_edition != edition {
+    database.change(rules.no_caller(), (state, tx) => adopt_edition(edit state, tx))
+  })
 }
 
 data Listed is Json { student: Text, combination: Combination, status: Status, priority: Priority? }
@@ -76,6 +84,15 @@ pub fn mark_stale(edit state: State, tx: Tx, students: [Text]) {
   for student in students {
     if not state.stale.has(student) { state.stale.insert(student, tx.now) }
   }
+}
+
+pub fn mark_all_stale(edit state: State, tx: Tx) {
+  mark_stale(edit state, tx, state.cases.all_with_key(it => it.stage, Stage.open.name).keys())
+}
+
+fn adopt_edition(edit state: State, tx: Tx) {
+  mark_all_stale(edit state, tx)
+  state.queues_edition = edition
 }
 
 fn refresh(edit state: State, edit _tx: Tx, student: Str) {

@@ -88,6 +88,9 @@ pub type State {
   pub stale: store.Table<Text, Moment, store.InMemory, StaleIndexes> = store.Table(),
   pub waiting: store.Table<(Text, Int), Private<Waiting>, store.InMemory, WaitingIndexes> =
     store.Table(),
+
+  // The edition of the rules for questions that `waiting` follows (queues.stet).
+  pub queues_edition: Int = 0,
 }
 
 pub State is store.Tables
@@ -140,7 +143,17 @@ pub State is saved_state.Stored {
 
   fn rules(before: State, after: State, edit tx: Tx) {
     // A new table won't compile until it's listed here.
-    State { posts, catalog, programs, cases, precedents, history, waiting: _, stale: _ } = after
+    State {
+      posts,
+      catalog,
+      programs,
+      cases,
+      precedents,
+      history,
+      waiting: _,
+      stale: _,
+      queues_edition: _,
+    } = after
 
     // A registrar whom the operator names has a role, and is added by a change that has no caller.
     is_registrar = before.posts.get(tx.user_id) is some(:registrar)

@@ -1,0 +1,20 @@
+import ./cases { Case }
+import ./catalog { Course, Program }
+import ./samples { combination, old_course }
+import ./transcript { Transcript }
+
+test "questions that an earlier release saved are worked out again" {
+  var state = State {}, tx = saved_state.fake_tx("", Moment.epoch())
+  state.catalog.put("T", Course { title: "New", department: "ANY", credits: 4, topics: ["a"] })
+  state.programs.put("BSC", Program { title: "Science", requirements: [] })
+  transcript: Transcript = [old_course("C1", topics: "a"), old_course("C1L", 1, topics: "a")]
+  state.cases.put("ann", Private("ann", Case { program: "BSC", transcript }))
+  lecture_alone = Match { combination: combination("C1", "T"), department: "ANY", status: :asked }
+  update(edit state, "ann", [lecture_alone])
+  expect state.queues_edition != edition
+
+  adopt_edition(edit state, tx)
+  for student in state.stale.all().keys() { refresh(edit state, edit tx, student) }
+  first = state.waiting.get(("ann", 0))?.read(private_rows.read_as("ANY"))
+  expect first?.combination == combination("C1 C1L", "T") and state.queues_edition == edition
+}
