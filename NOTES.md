@@ -24,6 +24,7 @@
 7. No other student sees my case.
 8. A candidate is left out only because suggestions ranked ahead of it have filled one of the two
    limits: three for an old course, or four for a new one.
+9. A suggestion earns me nothing until it's approved.
 
 ## Other rules
 

@@ -91,6 +91,9 @@ Proved:
 - The credit that's worked out for a case never has an old course in two awards, and its awards never
   add up to more than the student earned. Part of that is checked on every call: if the search chose
   a course twice, the request would fail.
+- A suggestion earns nothing until it's approved: each award in an open case was either approved or
+  granted for that student, or cites a precedent. That the cited precedent accepts it is tested, and
+  checked when the statement is posted.
 - The test of whether a precedent applies passes exactly when it's in force, and the student passed
   each of its courses within its years and with its minimum grade. The order of the grades, finding
   the precedents and choosing the newest are only tested.
@@ -108,5 +111,7 @@ Checked at every write, which is refused if it breaks one:
 - Rulings come only from the department, and appeals are decided only by a dean, and never on their
   own case. Only a registrar changes a transcript, the catalog or a post. History isn't rewritten.
 
-Only tested: that the fit is the best one (against trying every choice, on small cases), the topic
-comparison, the order of the queues and their catching up, and recovery from crashes and disk faults.
+Only tested: that the fit is the best one (against trying every choice, on small cases), that only the
+two limits leave a candidate out of the suggestions (against ranking every candidate, on small cases),
+the topic comparison, the order of the queues and their catching up, and recovery from crashes and disk
+faults.

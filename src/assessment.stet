@@ -16,12 +16,21 @@ fn new_match(state: State, combination: Combination, status: Status) -> Match {
 pub data Assessment { matches: List<Match>, credit: Credit }
 
 pub fn assess(state: State, case: Case) -> Assessment {
+  // A suggestion earns nothing until it's approved.
+  claim if case.statement is none {
+    every line in result.credit.awards {
+      line.precedent is not none or case.reviews.get(line.combination)?.is_accepted == true
+    }
+  }
+
   if case.statement is some(posted) {
     return Assessment { matches: posted.matches, credit: posted.credit }
   }
 
   var matches = Map<Combination, Match>(), near_misses = Set<Combination>()
   for (id, precedent) in relevant_precedents(state, case.transcript) {
+    invariant every _, each in matches { each.precedent is not none }
+
     Precedent { combination, verdict, .. } = precedent
     if precedent.applies_to(case.transcript) {
       // A newer precedent comes later, and replaces an older one.
@@ -34,6 +43,10 @@ pub fn assess(state: State, case: Case) -> Assessment {
 
   // A ruling on this student outranks a precedent, but a precedent answers an open question.
   for combination, status in case.reviews {
+    invariant every _, each in matches {
+      each.precedent is not none or case.reviews.get(each.combination) == each.status
+    }
+
     if status.is_open and matches.has(combination) { continue }
     matches[combination] = new_match(state, combination, status)
   }
@@ -59,6 +72,14 @@ pub fn assess(state: State, case: Case) -> Assessment {
 }
 
 fn accepted(state: State, matches: [Match]) -> List<Accepted> {
+  claim every each in result {
+    any ruled in matches {
+      ruled.status.is_accepted
+        and ruled.combination == each.combination
+        and ruled.precedent == each.precedent
+    }
+  }
+
   matches.filter(each => each.status.is_accepted).map(each => Accepted {
     combination: each.combination,
     course: state.course(each.combination.target),

@@ -36,6 +36,12 @@ pub fn tally(transcript: Transcript, accepted: [Accepted], requirements: [Requir
     result.awards.count(line => line.combination.includes(course)) <= 1
   }
 
+  claim every line in result.awards {
+    any each in accepted {
+      each.combination == line.combination and each.precedent == line.precedent
+    }
+  }
+
   claim result.earned == transcript.sum(course => course.earned())
   claim result.awarded == result.awards.sum(line => line.credits)
   claim result.awarded <= result.earned
@@ -44,6 +50,12 @@ pub fn tally(transcript: Transcript, accepted: [Accepted], requirements: [Requir
   var account = Ledger(transcript), awards = List<Line>()
   for pick in chosen.picks {
     invariant account.transcript == transcript
+    invariant every line in awards {
+      any each in accepted {
+        each.combination == line.combination and each.precedent == line.precedent
+      }
+    }
+
     invariant awards.sum(line => line.credits) == account.awards.sum(award => award.credits)
     invariant every place, course in transcript {
       awards.count(line => line.combination.includes(course))
