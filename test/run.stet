@@ -111,6 +111,8 @@ fn add_precedents(professor: web.Client) {
   }
 }
 
+data Question is Json { status: Text }
+data Queue is Json { items: List<Question> }
 data Credit is Json { awarded: F64 }
 data Statement is Json { credit: Credit }
 
@@ -123,8 +125,19 @@ fn main() {
   send(registrar, "PUT", "/members/{professor_id}/post", post)
   fill_catalog(registrar, edit rng)
 
-  send(registrar, "PUT", "/cases/{id}", application(edit rng))
-  _ = professor.get("/departments/ALL/questions?limit=200")
+  // A correction and an action each assess the case twice, here with every course still unspent.
+  for _ in 0..2 { send(registrar, "PUT", "/cases/{id}", application(edit rng)) }
+  send(
+    student,
+    "POST",
+    "/cases/{id}/actions",
+    about(["OLD-1", "OLD-2", "OLD-3"], 0).put("action", "refer"),
+  )
+
+  // Pairs earn the most, so besides that referral, each old course is in three pairs.
+  asked = professor.get_json<Queue>("/departments/ALL/questions?limit=200").items.size
+  if asked != 151 { panic("the queue has {asked} questions, and not 151") }
+
   add_precedents(professor)
 
   referral = about(["OLD-0", "OLD-50"], 0).put("action", "refer").put("note", "é".repeat(20_000))
