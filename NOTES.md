@@ -2,15 +2,7 @@
 
 ## Open questions about the spec
 
-- **What happens to credit that's left over?** A match earns the lesser of what its old courses
-  earned and what the new course is worth, and it uses those old courses up. Nothing is carried over
-  as elective credit, and one old course is never split between two new ones.
-- **Which years does a precedent mean?** The calendar years in which the old courses were taken, and
-  not the year of the transfer.
-- **Is a refusal reused too?** Yes, if the department makes a precedent of it. It has years and a
-  minimum grade like any other, and the student may appeal it.
-- **Can a posted statement be corrected?** No. The spec calls it final, so a late transcript or a
-  late appeal is refused. There's no deadline for appeals either: the registrar chooses when to post.
+None.
 
 ## Rules that must always hold
 
@@ -43,6 +35,10 @@ Rulings
 
 - A combination is one to four courses from one institution, for one new course. Each of them has to
   meet a precedent's years, which include both ends, and its grade.
+- A precedent's years are the calendar years in which the old courses were taken, and not the year of
+  the transfer.
+- A refusal is reused too, if the department makes a precedent of it. It has years and a minimum grade
+  like any other, and the student may appeal it.
 - If several precedents apply to one combination, the newest wins.
 - A ruling or an appeal for one student outranks any precedent, but a precedent answers a question
   that's still open.
@@ -73,11 +69,19 @@ Questions
 
 The fit
 
+- A match earns the lesser of what its old courses earned and what the new course is worth, and it
+  uses those old courses up. Nothing is carried over as elective credit, and one old course is never
+  split between two new ones.
 - A new course is awarded once, and counts toward at most one requirement, even in part.
 - The fit prefers the most credits toward requirements, then the most credits in all, and then the
   fewest old courses.
 - Its search has a limit. If a case is too tangled for it, the case gets the best fit that was found,
   with `is_best_fit` false, and the registrar may still post it.
+
+Statements
+
+- A posted statement can't be corrected, so a late transcript or a late appeal is refused. There's no
+  deadline for appeals: the registrar chooses when to post.
 
 Limits
 
