@@ -29,8 +29,6 @@ pub fn assess(state: State, case: Case) -> Assessment {
 
   var matches = Map<Combination, Match>(), near_misses = Set<Combination>()
   for (id, precedent) in relevant_precedents(state, case.transcript) {
-    invariant every _, each in matches { each.precedent is not none }
-
     Precedent { combination, verdict, .. } = precedent
     if precedent.applies_to(case.transcript) {
       // A newer precedent comes later, and replaces an older one.
