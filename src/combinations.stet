@@ -1,6 +1,7 @@
 // What a ruling is about: some courses from one institution, in place of one of this college's.
 import json { Json }
-import ./terms { Code, are_distinct }
+import ./ledger
+import ./terms { Code, Credits, are_distinct }
 import ./transcript { OldCourse, Transcript }
 
 pub type CourseCodes = List<Code>
@@ -23,18 +24,58 @@ pub fn Combination.includes(self, course: OldCourse) -> Bool {
   course.institution == @institution and @courses.has(course.code)
 }
 
+// The credits that a student earned in its old courses.
+pub spec fn Combination.earned_in(self, transcript: [OldCourse]) -> Credits {
+  transcript.sum(course => {
+    is_named = course.institution == @institution and @courses.has(course.code)
+    if is_named and course.grade is not :f { course.credits } else { 0 }
+  })
+}
+
+// Whether a student passed every one of its old courses.
+pub spec fn Combination.is_passed_in(self, transcript: [OldCourse]) -> Bool {
+  every code in @courses {
+    any course in transcript {
+      course.institution == @institution and course.code == code and course.grade is not :f
+    }
+  }
+}
+
 // Returns where its courses are in the transcript, or none unless the student passed them all.
 pub fn Combination.locate(self, transcript: Transcript) -> List<Size>? {
+  claim (result is not none) == @is_passed_in(transcript)
   claim if result is some(places) {
     every place, course in transcript { places.has(place) == @includes(course) }
   }
 
+  claim if result is some(places) {
+    ledger.earned_at(transcript, places) == @earned_in(transcript)
+  }
+
   var places = List<Size>()
   for place, course in transcript {
+    invariant ledger.earned_at(transcript, places) == @earned_in(transcript[..place])
+    invariant every at in places { at < place and @includes(transcript[at]) }
+    invariant places.all_distinct(at => at)
+
     if not @includes(course) { continue }
     if course.earned() == 0 { return none }
     places.push(place)
   }
 
+  spec found = places.map(at => transcript[at].code)
+  prove are_distinct(@courses)
+  prove @courses.all_distinct(code => code)
+  prove found.all_distinct(code => code)
+  proof all_found_if_as_many(found, @courses)
   if places.size == @courses.size { places } else { none }
+}
+
+proof fn all_found_if_as_many<T: Exact>(found: [T], wanted: [T]) {
+  require found.all_distinct(code => code), wanted.all_distinct(code => code)
+  require every code in found { wanted.has(code) }
+  claim (found.size == wanted.size) == every code in wanted { found.has(code) }
+
+  pigeonhole(found, code => code, wanted)
+  if wanted.all(code => found.has(code)) { pigeonhole(wanted, code => code, found) }
 }

@@ -31,15 +31,23 @@ pub data Credit is Json {
   is_best_fit: Bool,
 }
 
+// A line is made of courses that were passed, and earns the lesser of what they earned and what its
+// new course is worth.
+pub spec fn Line.is_award_of(self, accepted: Accepted, transcript: Transcript) -> Bool {
+  @combination == accepted.combination
+    and @precedent == accepted.precedent
+    and @combination.is_passed_in(transcript)
+    and @credits == min(accepted.course.credits, @combination.earned_in(transcript))
+}
+
 pub fn tally(transcript: Transcript, accepted: [Accepted], requirements: [Requirement]) -> Credit {
   claim every course in transcript {
     result.awards.count(line => line.combination.includes(course)) <= 1
   }
 
+  claim result.awards.all_distinct(line => line.combination.target)
   claim every line in result.awards {
-    any each in accepted {
-      each.combination == line.combination and each.precedent == line.precedent
-    }
+    any each in accepted { line.is_award_of(each, transcript) }
   }
 
   claim result.earned == transcript.sum(course => course.earned())
@@ -51,11 +59,11 @@ pub fn tally(transcript: Transcript, accepted: [Accepted], requirements: [Requir
   for pick in chosen.picks {
     invariant account.transcript == transcript
     invariant every line in awards {
-      any each in accepted {
-        each.combination == line.combination and each.precedent == line.precedent
-      }
+      any each in accepted { line.is_award_of(each, transcript) }
     }
 
+    invariant awards.size == account.awards.size
+    invariant every at, line in awards { line.combination.target == account.awards[at].target }
     invariant awards.sum(line => line.credits) == account.awards.sum(award => award.credits)
     invariant every place, course in transcript {
       awards.count(line => line.combination.includes(course))
@@ -65,7 +73,12 @@ pub fn tally(transcript: Transcript, accepted: [Accepted], requirements: [Requir
     Accepted { combination, course, precedent } = accepted[pick.offer]
     places = places_of(combination, transcript)
     spec earlier = account.awards
-    credits = account.award(places, course.credits)
+    credits = account.award(places, combination.target, course.credits)
+    prove every place in 0..transcript.size {
+      ledger.times_spent(account.awards, place)
+        == ledger.times_spent(earlier, place) + places.count(spent => spent == place)
+    }
+
     prove every place, old_course in transcript {
       ledger.times_spent(account.awards, place)
         >= ledger.times_spent(earlier, place) + if combination.includes(old_course) { 1 } else { 0 }

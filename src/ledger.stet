@@ -1,10 +1,10 @@
 // The account of a student's incoming credit. Every award that's shown or posted is made here, so
 // these claims hold whatever the search in fit.stet proposes.
-import ./terms { CourseCredits, Credits }
+import ./terms { Code, CourseCredits, Credits }
 import ./transcript { EarnedCredits, OldCourse }
 
 // `places` are the positions in the transcript of the courses that paid for it.
-pub data Award { places: List<Size>, credits: Credits }
+pub data Award { places: List<Size>, target: Code, credits: Credits }
 
 pub type Ledger {
   pub readonly transcript: List<OldCourse>,
@@ -13,6 +13,9 @@ pub type Ledger {
 }
   // No incoming credit is spent twice.
   claim every place in 0..@transcript.size { times_spent(@awards, place) <= 1 }
+
+  // No new course is awarded twice.
+  claim @awards.all_distinct(award => award.target)
 
   // Awarded credits never exceed those earned, for one award or in all.
   claim every award in @awards { award.credits <= earned_at(@transcript, award.places) }
@@ -31,7 +34,7 @@ pub spec fn times_spent(awards: [Award], place: Int) -> Int {
   awards.sum(award => award.places.count(spent => spent == place))
 }
 
-spec fn earned_at(transcript: [OldCourse], places: [Size]) -> Credits {
+pub spec fn earned_at(transcript: [OldCourse], places: [Size]) -> Credits {
   places.sum(place => transcript.get(place)?.earned() else 0)
 }
 
@@ -47,12 +50,15 @@ pub fn Ledger.new(transcript: [OldCourse]) -> Ledger {
 
 pub fn Ledger.can_spend(self, place: Size) -> Bool { @unspent[place] > 0 }
 
-// Uses up the courses at `places` for a course that's worth `worth`, and returns what that earns.
-// It panics if one of them was failed or is already spent.
-pub fn Ledger.award(edit self, places: [Size], worth: CourseCredits) -> Credits {
+// Uses up the courses at `places` for `target`, which is worth `worth`, and returns what that
+// earns. It panics if one of them was failed or is already spent, or if `target` is already
+// awarded.
+pub fn Ledger.award(edit self, places: [Size], target: Code, worth: CourseCredits) -> Credits {
   claim result == min(worth, earned_at(@transcript, places))
-  claim @awards == old @awards + [Award { places: copy places, credits: result }]
+  claim @awards == old @awards + [Award { places: copy places, target, credits: result }]
   claim @transcript == old @transcript
+
+  if @awards.any(award => award.target == target) { panic("a new course is awarded only once") }
 
   var paid: Credits = 0
   for done, place in places {
@@ -75,6 +81,6 @@ pub fn Ledger.award(edit self, places: [Size], worth: CourseCredits) -> Credits 
   }
 
   credits = min(worth, paid)
-  @awards.push(Award { places: copy places, credits })
+  @awards.push(Award { places: copy places, target, credits })
   credits
 }

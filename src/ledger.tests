@@ -9,19 +9,32 @@ fn three_courses() -> Ledger {
 test "an award is the lesser of what was earned and what the new course is worth" {
   (worth, expected): (CourseCredits, Credits) = each((5, 5), (5.5, 5.5), (6, 5.5))
   var ledger = three_courses()
-  expect ledger.award([0, 1], worth) == expected
+  expect ledger.award([0, 1], "T", worth) == expected
   expect not ledger.can_spend(0) and not ledger.can_spend(1)
 }
 
 test "a course can't be spent twice, and a failed one can't be spent at all" {
   var ledger = three_courses()
-  _ = ledger.award([0], 1)
+  _ = ledger.award([0], "T", 1)
   expect ledger.can_spend(1) and not ledger.can_spend(2)
 
   sim.allow_panics(1)
   places: List<Size> = each([0], [1, 0], [1, 1], [2])
   expect tasks.isolated(() => {
     var next = copy ledger
-    next.award(places, 3)
+    next.award(places, "U", 3)
   }) fails tasks.StopReport { .. }
+}
+
+test "a new course can't be awarded twice" {
+  var ledger = three_courses()
+  _ = ledger.award([0], "T", 1)
+
+  sim.allow_panics(1)
+  expect tasks.isolated(() => {
+    var next = copy ledger
+    next.award([1], "T", 3)
+  }) fails tasks.StopReport { .. }
+
+  expect ledger.award([1], "U", 3) == 3
 }

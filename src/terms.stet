@@ -23,4 +23,8 @@ fn is_label(text: Str) -> Bool {
   text.char_count() <= 120 and not unicode.trim(text).is_empty()
 }
 
-pub fn are_distinct<T: Key + Copy>(items: [T]) -> Bool { Set.of(items).size == items.size }
+pub fn are_distinct<T: Key + Copy>(items: [T]) -> Bool {
+  claim result == items.all_distinct(item => item)
+
+  Set.of(items).size == items.size
+}
