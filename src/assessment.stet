@@ -13,45 +13,81 @@ fn new_match(state: State, combination: Combination, status: Status) -> Match {
   Match { combination, department: state.course(combination.target).department, status }
 }
 
+// Whether `id` is the newest of the precedents about a combination that apply to this transcript.
+spec fn governs(state: State, id: Text, combination: Combination, transcript: Transcript) -> Bool {
+  is_applicable(state, id, combination, transcript) and every other: Text {
+    if is_applicable(state, other, combination, transcript) { other <= id }
+  }
+}
+
+spec fn is_applicable(
+  state: State,
+  id: Text,
+  combination: Combination,
+  transcript: Transcript,
+) -> Bool {
+  state.precedents.row(id) is some(precedent)
+    and precedent.combination == combination
+    and precedent.applies_to(transcript)
+}
+
+// Whether a combination is accepted for this student by the precedent that's cited, or by their own
+// ruling if none is.
+spec fn is_accepted(state: State, case: Case, combination: Combination, cited: Text?) -> Bool {
+  match cited {
+    none => case.reviews.get(combination) is some(:approved | :granted)
+    some(id) => case.reviews.get(combination) is none | some(:asked | :needs_syllabus)
+      and governs(state, id, combination, case.transcript)
+      and state.precedents.row(id)?.verdict is some(:equivalent)
+  }
+}
+
+// Whether a match has the verdict of the precedent that governs it.
+spec fn follows_precedent(state: State, transcript: Transcript, settled: Match) -> Bool {
+  settled.precedent is some(id)
+    and governs(state, id, settled.combination, transcript)
+    and (state.precedents.row(id)?.verdict, settled.status) is (some(:equivalent), :approved)
+      | (some(:not_equivalent), :refused)
+}
+
 pub data Assessment { matches: List<Match>, credit: Credit }
 
 pub fn assess(state: State, case: Case) -> Assessment {
-  // A suggestion earns nothing until it's approved.
+  // A suggestion earns nothing until it's approved, and a precedent only within its scope.
   claim if case.statement is none {
     every line in result.credit.awards {
-      line.precedent is not none or case.reviews.get(line.combination)?.is_accepted == true
+      is_accepted(state, case, line.combination, line.precedent)
     }
   }
+
+  // An award earns the lesser of what its old courses earned and what the catalog's course is
+  // worth.
+  claim if case.statement is none {
+    every line in result.credit.awards {
+      line.combination.is_passed_in(case.transcript)
+        and state.catalog.row(line.combination.target) is some(course)
+        and line.credits == min(course.credits, line.combination.earned_in(case.transcript))
+    }
+  }
+
+  claim if case.statement is some(posted) { result.credit == posted.credit }
 
   if case.statement is some(posted) {
     return Assessment { matches: posted.matches, credit: posted.credit }
   }
 
-  var matches = Map<Combination, Match>(), near_misses = Set<Combination>()
-  for (id, precedent) in relevant_precedents(state, case.transcript) {
-    Precedent { combination, verdict, .. } = precedent
-    if precedent.applies_to(case.transcript) {
-      // A newer precedent comes later, and replaces an older one.
-      status: Status = if verdict is :equivalent { :approved } else { :refused }
-      matches[combination] = Match { ..new_match(state, combination, status), precedent: id }
-    } else if verdict is :equivalent {
-      near_misses.add(combination)
-    }
-  }
+  var near_misses = Set<Combination>()
+  var matches = apply_precedents(state, case.transcript, edit near_misses)
+  apply_reviews(state, case, edit matches)
 
-  // A ruling on this student outranks a precedent, but a precedent answers an open question.
-  for combination, status in case.reviews {
-    invariant every _, each in matches {
-      each.precedent is not none or case.reviews.get(each.combination) == each.status
-    }
-
-    if status.is_open and matches.has(combination) { continue }
-    matches[combination] = new_match(state, combination, status)
+  prove every _, each in matches {
+    if each.status.is_accepted { is_accepted(state, case, each.combination, each.precedent) }
   }
 
   program = state.programs.get(case.program) else panic("no program is removed")
   so_far = credit.tally(case.transcript, accepted(state, matches.values()), program.requirements)
 
+  prove every line in so_far.awards { is_accepted(state, case, line.combination, line.precedent) }
   gaps = Gaps(case.transcript, so_far, program.requirements)
   for combination in case.reviews.keys() {
     edit reviewed = matches[combination]
@@ -69,7 +105,75 @@ pub fn assess(state: State, case: Case) -> Assessment {
   Assessment { matches: matches.values(), credit: so_far }
 }
 
+// Returns the matches that precedents settle, and adds to `near_misses` the combinations that one
+// accepts for other years or grades.
+fn apply_precedents(
+  state: State,
+  transcript: Transcript,
+  edit near_misses: Set<Combination>,
+) -> Map<Combination, Match> {
+  claim every combination, each in result {
+    each.combination == combination and follows_precedent(state, transcript, each)
+  }
+
+  // No precedent that applies is overlooked.
+  claim every id: Text, combination: Combination {
+    if is_applicable(state, id, combination, transcript) { result.has(combination) }
+  }
+
+  relevant = relevant_precedents(state, transcript)
+  var matches = Map<Combination, Match>()
+  for done, (id, precedent) in relevant {
+    invariant every combination, each in matches {
+      each.combination == combination
+        and each.precedent is some(cited)
+        and is_applicable(state, cited, combination, transcript)
+        and (state.precedents.row(cited)?.verdict, each.status) is (some(:equivalent), :approved)
+          | (some(:not_equivalent), :refused)
+    }
+
+    invariant every (other, seen) in relevant[..done] {
+      if seen.applies_to(transcript) {
+        matches.get(seen.combination)?.precedent is some(cited) and other <= cited
+      }
+    }
+
+    Precedent { combination, verdict, .. } = precedent
+    if precedent.applies_to(transcript) {
+      // A newer precedent has a greater id, and replaces an older one.
+      if matches.get(combination)?.precedent is some(cited) and cited > id { continue }
+      status: Status = if verdict is :equivalent { :approved } else { :refused }
+      matches[combination] = Match { ..new_match(state, combination, status), precedent: id }
+    } else if verdict is :equivalent {
+      near_misses.add(combination)
+    }
+  }
+
+  matches
+}
+
+// A ruling on this student outranks a precedent, but a precedent answers an open question.
+fn apply_reviews(state: State, case: Case, edit matches: Map<Combination, Match>) {
+  claim every combination: Combination {
+    if case.reviews.get(combination) is some(status)
+        and not (status.is_open and (old matches).has(combination)) {
+      matches.get(combination) is some(own)
+        and own.combination == combination
+        and own.status == status
+        and own.precedent is none
+    } else {
+      matches.get(combination) == (old matches).get(combination)
+    }
+  }
+
+  for combination, status in case.reviews {
+    if status.is_open and matches.has(combination) { continue }
+    matches[combination] = new_match(state, combination, status)
+  }
+}
+
 fn accepted(state: State, matches: [Match]) -> List<Accepted> {
+  claim every each in result { state.catalog.row(each.combination.target) == each.course }
   claim every each in result {
     any ruled in matches {
       ruled.status.is_accepted
@@ -86,12 +190,32 @@ fn accepted(state: State, matches: [Match]) -> List<Accepted> {
 }
 
 // The precedents in force about courses that the student passed, whatever their years and grades.
-// Those about the same combination are in the order that they were made.
 fn relevant_precedents(state: State, transcript: Transcript) -> List<(Text, Precedent)> {
-  transcript.flat_map(course => {
-    state.precedents
-      .all_with_key(it => it.first_course, (course.institution, course.code))
-      .to_list()
-      .filter(((_, precedent)) => precedent.combination.locate(transcript) is not none)
-  })
+  claim every (id, precedent) in result { state.precedents.row(id) == precedent }
+  claim every id: Text {
+    if state.precedents.row(id) is some(precedent)
+        and not precedent.is_retired
+        and precedent.combination.is_passed_in(transcript) {
+      result.has((id, precedent))
+    }
+  }
+
+  var relevant = List<(Text, Precedent)>()
+  for done, course in transcript {
+    invariant every (id, precedent) in relevant { state.precedents.row(id) == precedent }
+    invariant every id: Text {
+      if state.precedents.row(id) is some(precedent)
+          and precedent.combination.is_passed_in(transcript)
+          and transcript[..done].any(
+            seen => precedent.is_filed_under(seen.institution, seen.code)
+          ) {
+        relevant.has((id, precedent))
+      }
+    }
+
+    filed = state.precedents_under(course.institution, course.code)
+    relevant.append(filed.filter(((_, each)) => each.combination.locate(transcript) is not none))
+  }
+
+  relevant
 }

@@ -1,4 +1,4 @@
-// Checks a case's suggestions against a slow, plain reading of the rules in NOTES.md.
+// Checks a case's matches and suggestions against a slow, plain reading of the rules in NOTES.md.
 import random
 import ./catalog { Course, Program, Requirement }
 import ./precedents { Scope, Verdict }
@@ -203,4 +203,39 @@ test "old courses that are all alike each get their share of suggestions" {
   for n in 0..old_count + 8 { state.catalog.put("T{n}", new) }
   transcript = List.filled_by(old_count, n => old_course("C{n}", topics: "a"))
   World { state, case: Case { program: "BSC", transcript } }.expect_most_useful()
+}
+
+// Where a combination stands by precedents and people's actions alone.
+fn World.ruled_status(self, combination: Combination) -> Status? {
+  own = @case.reviews.get(combination)
+  if own is some(status) and status is not :asked | :needs_syllabus { return status }
+  oldest_first = @state.precedents.all().values()
+  newest = oldest_first.last_where(each => {
+    each.combination == combination and not each.is_retired and is_for_this_student(each)
+  })
+
+  match newest?.verdict {
+    some(:equivalent) => :approved
+    some(:not_equivalent) => :refused
+    none => own
+  }
+}
+
+// The claims only limit what's awarded, so this also looks for credit that was wrongly withheld.
+test "what's accepted is awarded, unless another award has one of its courses" (seed: u64) {
+  var rng = random.new(seed)
+  var world = draw(edit rng, old_count: 3, new_count: 2)
+  world.draw_rulings(edit rng, 10)
+  Assessment { matches, credit } = assess(world.state, world.case)
+  precedents = world.state.precedents.all().values()
+  for combination in world.case.reviews.keys() + precedents.map(each => each.combination) {
+    status = world.ruled_status(combination) else continue
+    expect matches.filter(each => each.combination == combination).map(each => each.status)
+      == [status]
+    if status is not :approved | :granted { continue }
+    expect credit.awards.any(line => {
+      line.combination.target == combination.target
+        or combination.courses.any(code => line.combination.courses.has(code))
+    })
+  }
 }

@@ -39,3 +39,8 @@ pub fn Precedent.applies_to(self, transcript: [OldCourse]) -> Bool {
       and @scope.covers(course)
   }))
 }
+
+// Those in force are looked up by the first of their old courses.
+pub spec fn Precedent.is_filed_under(self, institution: Text, code: Text) -> Bool {
+  not @is_retired and @combination.institution == institution and @combination.courses[0] == code
+}

@@ -102,6 +102,17 @@ pub fn State.course(self, code: Str) -> Course {
   @catalog.get(code) else panic("no course is removed from the catalog")
 }
 
+pub fn State.precedents_under(self, institution: Text, code: Text) -> List<(Text, Precedent)> {
+  claim every (id, precedent) in result { @precedents.row(id) == precedent }
+  claim every id: Text {
+    if @precedents.row(id) is some(precedent) and precedent.is_filed_under(institution, code) {
+      result.has((id, precedent))
+    }
+  }
+
+  @precedents.all_with_key(it => it.first_course, (institution, code)).to_list()
+}
+
 pub fn State.record(
   edit self,
   edit tx: Tx,
