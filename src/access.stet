@@ -4,6 +4,7 @@ import server/http
 import server/private_rows { Private, Reader }
 import server/saved_state { Tx }
 import ./assessment { Assessment }
+import ./audit
 import ./cases { Case }
 import ./reviews { Party }
 import ./state { Post, State, Waiting }
@@ -75,6 +76,14 @@ pub check File { reader: Reader, pub readonly case: Case, pub readonly assessmen
 pub fn Viewer.file_of(self, state: State, student: Str) -> File {
   claim if succeeds {
     result.reader.owner == student and (@id == student or @post is not none)
+  }
+
+  claim if succeeds {
+    state.cases.row(student)?.read(result.reader) is some(saved) and identical(saved, result.case)
+  }
+
+  claim if succeeds and result.case.statement is none {
+    audit.holds(state, result.case.transcript, result.case.reviews, result.assessment.credit)
   }
 
   if @id != student and @post is none { fail error.not_found() }

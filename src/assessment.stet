@@ -1,11 +1,12 @@
 // Works out where a case stands. Nothing here is saved before the statement is posted, so an open
 // case always follows today's catalog and precedents.
+import ./audit
 import ./cases { Case, Match }
 import ./combinations { Combination }
 import ./credit { Accepted, Credit }
 import ./precedents { Precedent }
 import ./questions { Gaps }
-import ./reviews { Status }
+import ./reviews { Reviews, Status }
 import ./state { State }
 import ./transcript { Transcript }
 
@@ -33,11 +34,17 @@ spec fn is_applicable(
 
 // Whether a combination is accepted for this student by the precedent that's cited, or by their own
 // ruling if none is.
-spec fn is_accepted(state: State, case: Case, combination: Combination, cited: Text?) -> Bool {
+pub spec fn is_accepted(
+  state: State,
+  transcript: Transcript,
+  reviews: Reviews,
+  combination: Combination,
+  cited: Text?,
+) -> Bool {
   match cited {
-    none => case.reviews.get(combination) is some(:approved | :granted)
-    some(id) => case.reviews.get(combination) is none | some(:asked | :needs_syllabus)
-      and governs(state, id, combination, case.transcript)
+    none => reviews.get(combination) is some(:approved | :granted)
+    some(id) => reviews.get(combination) is none | some(:asked | :needs_syllabus)
+      and governs(state, id, combination, transcript)
       and state.precedents.row(id)?.verdict is some(:equivalent)
   }
 }
@@ -53,21 +60,8 @@ spec fn follows_precedent(state: State, transcript: Transcript, settled: Match) 
 pub data Assessment { matches: List<Match>, credit: Credit }
 
 pub fn assess(state: State, case: Case) -> Assessment {
-  // A suggestion earns nothing until it's approved, and a precedent only within its scope.
   claim if case.statement is none {
-    every line in result.credit.awards {
-      is_accepted(state, case, line.combination, line.precedent)
-    }
-  }
-
-  // An award earns the lesser of what its old courses earned and what the catalog's course is
-  // worth.
-  claim if case.statement is none {
-    every line in result.credit.awards {
-      line.combination.is_passed_in(case.transcript)
-        and state.catalog.row(line.combination.target) is some(course)
-        and line.credits == min(course.credits, line.combination.earned_in(case.transcript))
-    }
+    audit.holds(state, case.transcript, case.reviews, result.credit)
   }
 
   claim if case.statement is some(posted) { result.credit == posted.credit }
@@ -81,13 +75,18 @@ pub fn assess(state: State, case: Case) -> Assessment {
   apply_reviews(state, case, edit matches)
 
   prove every _, each in matches {
-    if each.status.is_accepted { is_accepted(state, case, each.combination, each.precedent) }
+    if each.status.is_accepted {
+      is_accepted(state, case.transcript, case.reviews, each.combination, each.precedent)
+    }
   }
 
   program = state.programs.get(case.program) else panic("no program is removed")
   so_far = credit.tally(case.transcript, accepted(state, matches.values()), program.requirements)
 
-  prove every line in so_far.awards { is_accepted(state, case, line.combination, line.precedent) }
+  prove every line in so_far.awards {
+    is_accepted(state, case.transcript, case.reviews, line.combination, line.precedent)
+  }
+
   gaps = Gaps(case.transcript, so_far, program.requirements)
   for combination in case.reviews.keys() {
     edit reviewed = matches[combination]

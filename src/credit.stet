@@ -40,6 +40,11 @@ pub spec fn Line.is_award_of(self, accepted: Accepted, transcript: Transcript) -
     and @credits == min(accepted.course.credits, @combination.earned_in(transcript))
 }
 
+// A requirement counts no more than the awards that were sent to it.
+pub spec fn Progress.is_within(self, awards: [Line]) -> Bool {
+  @counted <= awards.sum(line => if line.requirement == @name { line.credits } else { 0 })
+}
+
 pub fn tally(transcript: Transcript, accepted: [Accepted], requirements: [Requirement]) -> Credit {
   claim every course in transcript {
     result.awards.count(line => line.combination.includes(course)) <= 1
@@ -53,6 +58,7 @@ pub fn tally(transcript: Transcript, accepted: [Accepted], requirements: [Requir
   claim result.earned == transcript.sum(course => course.earned())
   claim result.awarded == result.awards.sum(line => line.credits)
   claim result.awarded <= result.earned
+  claim every each in result.requirements { each.is_within(result.awards) }
 
   chosen = fit.choose(accepted.map(each => each.offer(transcript)), requirements)
   var account = Ledger(transcript), awards = List<Line>()
@@ -123,6 +129,8 @@ fn Accepted.offer(self, transcript: Transcript) -> Offer {
 }
 
 fn progress(requirement: Requirement, awards: [Line]) -> Progress {
+  claim result.is_within(awards)
+
   sent = awards.sum(line => if line.requirement == requirement.name { line.credits } else { 0 })
   Progress {
     name: requirement.name,

@@ -11,6 +11,9 @@ pub table Status | is_open: Bool | is_accepted: Bool {
   denied         | false         | false
 }
 
+// What people have done about one student's combinations.
+pub type Reviews = Map<Combination, Status>
+
 // Who takes an action. An applicant is the student, or a registrar on their behalf.
 pub type Party = applicant | department | dean | service
 

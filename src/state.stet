@@ -2,7 +2,8 @@
 import server/private_rows { Private }
 import server/saved_state { Tx }
 import server/store
-import ./cases { Case, Statement }
+import ./audit
+import ./cases { Case }
 import ./catalog { Course, Program }
 import ./combinations { Combination }
 import ./precedents { Precedent }
@@ -138,17 +139,6 @@ fn State.may_set(self, member: Str, student: Str, target: Str, status: Status) -
   }
 }
 
-// Whether each award rests on a ruling for this student, or on a precedent that covers them.
-fn State.backs(self, case: Case, statement: Statement) -> Bool {
-  statement.credit.awards.all(line => match line.precedent {
-    none => case.reviews.get(line.combination)?.is_accepted == true
-    some(id) => @precedents.get(id) is some(cited)
-      and cited.combination == line.combination
-      and cited.verdict is :equivalent
-      and cited.applies_to(case.transcript)
-  })
-}
-
 pub State is saved_state.Stored {
   keeps_members = true
 
@@ -209,13 +199,17 @@ pub State is saved_state.Stored {
     kept_is_final = tx.keeps_rule("a case never changes once its statement is posted", is_final)
     proved require kept_is_final
 
-    is_backed = cases.all_changes(before.cases, (student, _, later) => {
+    is_audited = cases.all_changes(before.cases, (student, _, later) => {
       case = later?.read(private_rows.read_as(student)) else return true
       statement = case.statement else return true
-      is_registrar and tx.user_id != student and before.backs(case, statement)
+      is_registrar
+        and tx.user_id != student
+        and audit.passes(before, case.transcript, case.reviews, statement.credit)
     })
 
-    tx.guard_rule("a registrar posts a statement, and a ruling backs each award", is_backed)
+    kept_is_audited =
+      tx.keeps_rule("a registrar posts a statement, which passes its audit", is_audited)
+    proved require kept_is_audited
 
     tx.guard_rule("history is never rewritten", history.all_old_rows(before.history, _ => false))
 

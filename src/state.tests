@@ -1,5 +1,6 @@
 // These tests break each rule in `State.rules` on purpose. The routes never do, so nothing else
 // would notice if a rule were weakened or removed.
+import ./cases { Statement }
 import ./credit { Accepted }
 import ./precedents { Scope }
 import ./samples { combination, old_course }
@@ -30,6 +31,7 @@ fn posted_case(precedent_id: Text?) -> Case {
 
   total = credit.tally(open_case().transcript, [accepted], [])
   statement = Statement { posted_by: "rita", posted_at: Moment.epoch(), matches: [], credit: total }
+
   Case { ..open_case(), statement }
 }
 
@@ -101,5 +103,6 @@ test "a statement is posted by a registrar, rests on rulings that apply, and is 
   expect allowed(state => state.save("ann", posted_case("current"))) == ["rita"]
   expect allowed(state => state.save("ann", posted_case("lapsed"))) == []
   expect allowed(state => state.save("ann", posted_case(none))) == []
+  expect allowed(state => state.save("rita", posted_case("current"))) == []
   expect allowed(state => state.save("bo", open_case())) == []
 }
