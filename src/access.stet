@@ -84,6 +84,7 @@ pub fn Viewer.file_of(self, state: State, student: Str) -> File {
 
   claim if succeeds and result.case.statement is none {
     audit.holds(state, result.case.transcript, result.case.reviews, result.assessment.credit)
+      and assessment.shows_reviews(result.assessment.matches, result.case.reviews)
   }
 
   if @id != student and @post is none { fail error.not_found() }
@@ -99,6 +100,8 @@ pub fn Viewer.file_of(self, state: State, student: Str) -> File {
 
 // Returns the case for a change to it.
 pub fn File.open_case(self) -> Case {
+  claim if succeeds { identical(result, @case) and result.statement is none }
+
   if @case.statement is not none {
     fail error.conflict("the statement has been posted, and is final", code: "posted")
   }

@@ -59,11 +59,29 @@ spec fn follows_precedent(state: State, transcript: Transcript, settled: Match) 
 
 pub data Assessment { matches: List<Match>, credit: Credit }
 
+// A case shows each ruling and appeal as it's stored, and no appeal that wasn't made.
+pub spec fn shows_reviews(matches: [Match], reviews: Reviews) -> Bool {
+  opaque
+  none_is_missing = every combination, _ in reviews {
+    any each in matches { each.combination == combination }
+  }
+
+  none_is_missing and every each in matches { follows_review(each, reviews) }
+}
+
+spec fn follows_review(shown: Match, reviews: Reviews) -> Bool {
+  match reviews.get(shown.combination) {
+    none | some(:asked | :needs_syllabus) => shown.status is not :appealed | :granted | :denied
+    some(settled) => shown.status == settled
+  }
+}
+
 pub fn assess(state: State, case: Case) -> Assessment {
   claim if case.statement is none {
     audit.holds(state, case.transcript, case.reviews, result.credit)
   }
 
+  claim if case.statement is none { shows_reviews(result.matches, case.reviews) }
   claim if case.statement is some(posted) { result.credit == posted.credit }
 
   if case.statement is some(posted) {
@@ -89,6 +107,12 @@ pub fn assess(state: State, case: Case) -> Assessment {
 
   gaps = Gaps(case.transcript, so_far, program.requirements)
   for combination in case.reviews.keys() {
+    invariant every key, each in matches {
+      each.combination == key and follows_review(each, case.reviews)
+    }
+
+    invariant every key, _ in case.reviews { matches.has(key) }
+
     edit reviewed = matches[combination]
     if reviewed.status.is_open {
       reviewed.priority = gaps.question(state, combination).priority
@@ -97,6 +121,13 @@ pub fn assess(state: State, case: Case) -> Assessment {
 
   suggestions = gaps.suggestions(state, near_misses, matches.keys())
   for question in suggestions {
+    invariant every key, each in matches {
+      each.combination == key and follows_review(each, case.reviews)
+    }
+
+    invariant every key, _ in case.reviews { matches.has(key) }
+
+    if matches.has(question.combination) { panic("what's already in the case isn't suggested") }
     asked = new_match(state, question.combination, :asked)
     matches[question.combination] = Match { ..asked, priority: question.priority }
   }

@@ -20,7 +20,7 @@ fn draw_credits(edit rng: random.Rng, most: Int) -> Credits {
 
 // A student who has no rulings yet. There are few topics and credits, so that ties are common.
 fn draw(edit rng: random.Rng, old_count: Size, new_count: Size) -> World {
-  var state = State {}, requirements = List<Requirement>(), courses = List<OldCourse>()
+  var state = State(), requirements = List<Requirement>(), courses = List<OldCourse>()
   for n in 0..new_count {
     (credits, topics) = (draw_credits(edit rng, 5), draw_topics(edit rng))
     state.catalog.put("T{n}", Course { title: "New", department: "ANY", credits, topics })
@@ -197,7 +197,7 @@ test "a candidate is left out only when better suggestions have filled a limit" 
 // They all want the same new courses, so the last of them has to look a long way down the catalog.
 test "old courses that are all alike each get their share of suggestions" {
   (old_count, new_credits) = (each(1, 2, 3, 4, 5, 6, 7, 8, 9, 24), Credits(each(3, 6)))
-  var state = State {}
+  var state = State()
   state.programs.put("BSC", Program { title: "Science", requirements: [] })
   new = Course { title: "New", department: "ANY", credits: new_credits, topics: ["a"] }
   for n in 0..old_count + 8 { state.catalog.put("T{n}", new) }

@@ -9,6 +9,7 @@ import ./transcript { Transcript }
 
 // What has to be true of any credit that's shown or posted.
 pub spec fn holds(state: State, transcript: Transcript, reviews: Reviews, credit: Credit) -> Bool {
+  opaque
   no_course_is_spent_twice = every course in transcript {
     credit.awards.count(line => line.combination.includes(course)) <= 1
   }

@@ -8,7 +8,7 @@ import ./terms { Credits }
 import ./transcript { Grade, Year }
 
 fn college() -> State {
-  var state = State {}
+  var state = State()
   state.catalog.put("BIG", Course { title: "Big", department: "MATH", credits: 5, topics: [] })
   state.catalog.put("SMALL", Course { title: "Small", department: "MATH", credits: 2, topics: [] })
   state

@@ -3,11 +3,11 @@ import error
 import json { Json }
 import time
 import server/http { Request, Response, SignedIn }
-import server/private_rows { Private }
 import server/verbs { Verbs }
 import ./access { File }
 import ./assessment { Assessment }
 import ./cases { Case, Match, Stage }
+import ./combinations { Combination }
 import ./credit { Credit }
 import ./paging { Page, Wanted }
 import ./queues
@@ -70,14 +70,14 @@ fn put(caller: SignedIn<Text>, request: Request, student: Str, sent: Application
 
     is_new = not state.cases.has(student)
     var case = Case { program: sent.program, transcript: sent.transcript }
+    var outdated = List<Combination>()
     if not is_new {
       case = Case { ..viewer.file_of(state, student).open_case(), program: sent.program }
-      for outdated in case.correct(sent.transcript) {
-        state.record(edit tx, student, outdated, :set_aside, "")
-      }
+      outdated = case.correct(sent.transcript)
     }
 
-    state.cases.put(student, Private(student, case))
+    state.save_case(tx, student, case)
+    for combination in outdated { state.record(edit tx, student, combination, :set_aside, "") }
     file = viewer.file_of(state, student)
     queues.update(edit state, student, file.assessment.matches)
     http.json_of(if is_new { 201 } else { 200 }, describe(student, file))

@@ -37,6 +37,13 @@ pub fn Case.stage(self) -> Stage {
 // Replaces the transcript, and removes and returns the reviews that were about a course that's now
 // gone or different, since they were made on the wrong facts.
 pub fn Case.correct(edit self, take transcript: Transcript) -> List<Combination> {
+  claim @transcript == old transcript and @program == old @program
+  claim identical(@statement, old @statement)
+  claim every combination: Combination {
+    is_intact = combination.is_unchanged(old @transcript, @transcript)
+    @reviews.get(combination) == if is_intact { (old @reviews).get(combination) } else { none }
+  }
+
   changed = @transcript.filter(course => not transcript.has(course))
   outdated = @reviews.keys().filter(each => changed.any(course => each.includes(course)))
   @reviews.retain((combination, _) => not outdated.has(combination))

@@ -21,7 +21,15 @@ pub fn SentCombination.sorted(self) -> Combination {
 }
 
 pub fn Combination.includes(self, course: OldCourse) -> Bool {
+  claim result
+    == (course.institution == @institution and any code in @courses { code == course.code })
+
   course.institution == @institution and @courses.has(course.code)
+}
+
+// Whether a correction to a transcript leaves each of its old courses as it was.
+pub fn Combination.is_unchanged(self, was: Transcript, now: Transcript) -> Bool {
+  was.all(course => not @includes(course) or now.has(course))
 }
 
 // The credits that a student earned in its old courses.

@@ -59,7 +59,10 @@ fn main() {
       "REGISTRAR_NAME",
       "REGISTRAR_PASSWORD",
       database,
-      (draft, registrar) => draft.state.posts.insert(registrar.id, :registrar),
+      (draft, registrar) => {
+        if not draft.tx.caller_id.is_empty() { panic("no request adds the operator's registrar") }
+        draft.state.posts.insert(registrar.id, :registrar)
+      },
     )
 
     cores.each(config.core_count(port), _ => {

@@ -4,7 +4,7 @@ import ./transcript { OldCourse }
 
 // Each suggestion for a course of 4 credits about a, b, c and d, as its courses and their coverage.
 fn suggested(transcript: Transcript, known: Str = "NONE") -> List<Text> {
-  var state = State {}
+  var state = State()
   new = Course { title: "New", department: "ANY", credits: 4, topics: ["a", "b", "c", "d"] }
   state.catalog.put("T", new)
   Gaps(transcript, credit.tally(transcript, [], []), [])

@@ -3,11 +3,11 @@ import error
 import json { Json }
 import unicode
 import server/http { Request, Response, SignedIn }
-import server/private_rows { Private }
 import server/verbs { Verbs }
 import ./access { File }
 import ./assessment
 import ./combinations { Combination, SentCombination }
+import ./duties
 import ./paging { Page, Wanted }
 import ./queues
 import ./reviews { Action, Entry, Note, Status }
@@ -41,7 +41,7 @@ fn act(caller: SignedIn<Text>, request: Request, student: Str, sent: SentAction)
     var case = file.open_case()
     status = status_after(file, combination, action)
     case.reviews[combination] = status
-    state.cases.put(student, Private(student, case))
+    state.save_case(tx, student, case)
     state.record(edit tx, student, combination, action, note)
     queues.update(edit state, student, assessment.assess(state, case).matches)
     http.json_of(200, Outcome { combination, status })
@@ -49,6 +49,11 @@ fn act(caller: SignedIn<Text>, request: Request, student: Str, sent: SentAction)
 }
 
 fn status_after(file: File, combination: Combination, action: Action) -> Status {
+  proved require assessment.shows_reviews(file.assessment.matches, file.case.reviews)
+  claim if succeeds {
+    duties.changed_by(file.case.reviews.get(combination), result) == action.party
+  }
+
   if combination.locate(file.case.transcript) is none {
     fail error.bad_request("the student hasn't passed those courses", code: "not_passed")
   }

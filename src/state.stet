@@ -6,6 +6,7 @@ import ./audit
 import ./cases { Case }
 import ./catalog { Course, Program }
 import ./combinations { Combination }
+import ./duties
 import ./precedents { Precedent }
 import ./questions { Priority }
 import ./reviews { Action, Entry, Note, Status }
@@ -83,8 +84,8 @@ pub type State {
   // By id, which is from oldest to newest.
   pub precedents: store.Table<Text, Precedent, store.InMemory, PrecedentIndexes> = store.Table(),
 
-  // By student.
-  pub cases: store.Table<Text, Private<Case>, store.InMemory, CaseIndexes> = store.Table(),
+  // By student. Only `save_case` changes a case.
+  pub readonly cases: store.Table<Text, Private<Case>, store.InMemory, CaseIndexes> = store.Table(),
   pub history: store.Table<(Text, Text), Private<Entry>> = store.Table(),
   pub stale: store.Table<Text, Moment, store.InMemory, StaleIndexes> = store.Table(),
   pub waiting: store.Table<(Text, Int), Private<Waiting>, store.InMemory, WaitingIndexes> =
@@ -95,6 +96,8 @@ pub type State {
 }
 
 pub State is store.Tables
+
+pub fn State.new() -> State { State {} }
 
 pub const database = saved_state.Database<State>.new()
 
@@ -126,17 +129,17 @@ pub fn State.record(
   @history.insert((student, tx.new_id()), Private(student, entry))
 }
 
-// Whether `member` may give a review of `student`'s that status. This is apart from the routes' own
-// checks in access.stet, so that one slip can't get past both.
-fn State.may_set(self, member: Str, student: Str, target: Str, status: Status) -> Bool {
-  post = @posts.get(member)
-  match status {
-    :granted | :denied => member != student and post is some(:dean)
-    :asked | :appealed => member == student or post is some(:registrar)
-    :needs_syllabus | :approved | :refused => member != student
-      and post is some(:faculty(department))
-      and @catalog.get(target)?.department == department
-  }
+// Each caller has to prove that what it changes is its user's to change.
+pub fn State.save_case(edit self, tx: Tx, student: Str, take case: Case) {
+  proved require duties.allow(
+    self,
+    tx.user_id,
+    student,
+    @cases.row(student)?.read(private_rows.read_as(student)),
+    case,
+  )
+
+  @cases.put(student, Private(student, case))
 }
 
 pub State is saved_state.Stored {
@@ -159,37 +162,38 @@ pub State is saved_state.Stored {
     // A registrar whom the operator names has a role, and is added by a change that has no caller.
     is_registrar = before.posts.get(tx.user_id) is some(:registrar)
     appointed = posts.all_changes(before.posts, (member, _, _) => {
-      is_registrar or (member == tx.user_id and tx.role >= 1 and tx.caller_id.is_empty())
+      if member == tx.user_id { tx.role >= 1 and tx.caller_id.is_empty() } else { is_registrar }
     })
 
-    tx.guard_rule("only a registrar appoints staff", appointed)
+    kept_appointed = tx.keeps_rule("only a registrar appoints staff", appointed)
+    proved require kept_appointed
 
     same_offer = catalog.all_changes(before.catalog, (_, _, _) => false)
       and programs.all_changes(before.programs, (_, _, _) => false)
-    tx.guard_rule("only a registrar edits the catalog or a program", is_registrar or same_offer)
+    kept_offer =
+      tx.keeps_rule("only a registrar edits the catalog or a program", is_registrar or same_offer)
+    proved require kept_offer
 
     // Rulings and cases refer to these by their codes.
     still_there = catalog.all_changes(before.catalog, (_, _, course) => course is not none)
       and programs.all_changes(before.programs, (_, _, program) => program is not none)
-    tx.guard_rule("no course or program is removed", still_there)
+    kept_still_there = tx.keeps_rule("no course or program is removed", still_there)
+    proved require kept_still_there
 
     own_case = cases.all_changes(before.cases, (student, _, case) => {
       case is some(saved) and saved.owner == student
     })
 
-    tx.guard_rule("a case belongs to its student, and is never removed", own_case)
+    kept_own_case = tx.keeps_rule("a case belongs to its student, and is never removed", own_case)
+    proved require kept_own_case
 
     right_people = cases.all_changes(before.cases, (student, earlier, later) => {
       reader = private_rows.read_as(student)
       case = later?.read(reader) else return true
-      was = earlier?.read(reader)
-      (is_registrar or was?.transcript == case.transcript)
-        and case.reviews.all((combination, status) => {
-          was?.reviews.get(combination) == status
-            or before.may_set(tx.user_id, student, combination.target, status)
-        })
+      duties.allow(before, tx.user_id, student, earlier?.read(reader), case)
     })
 
+    // This one is proved where a case is saved, in `save_case`.
     tx.guard_rule("each part of a case is changed only by those whose job it is", right_people)
 
     is_final = cases.all_old_rows(before.cases, stored => {
@@ -211,7 +215,9 @@ pub State is saved_state.Stored {
       tx.keeps_rule("a registrar posts a statement, which passes its audit", is_audited)
     proved require kept_is_audited
 
-    tx.guard_rule("history is never rewritten", history.all_old_rows(before.history, _ => false))
+    only_added = history.all_old_rows(before.history, _ => false)
+    kept_only_added = tx.keeps_rule("history is never rewritten", only_added)
+    proved require kept_only_added
 
     by_department = precedents.all_changes(before.precedents, (_, _, precedent) => {
       precedent is some(saved)

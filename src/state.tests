@@ -4,6 +4,7 @@ import ./cases { Statement }
 import ./credit { Accepted }
 import ./precedents { Scope }
 import ./samples { combination, old_course }
+import ./transcript { Transcript }
 
 const everyone: List<Text> = ["", "ann", "bo", "dora", "eve", "max", "rita"]
 
@@ -40,8 +41,10 @@ fn State.save(edit self, student: Str, take case: Case) {
 }
 
 // Returns who the rules let make this edit. Ann, Dora and Max have open cases, and Bo's is posted.
-fn allowed(make_edit: fn(edit State)) -> List<Text> {
-  var before = State {}, setting_up = saved_state.fake_tx("ann", Moment.epoch())
+fn allowed(make_edit: fn(edit State)) -> List<Text> { allowed_from(open_case(), make_edit) }
+
+fn allowed_from(open: Case, make_edit: fn(edit State)) -> List<Text> {
+  var before = State(), setting_up = saved_state.fake_tx("ann", Moment.epoch())
   before.posts.put("rita", :registrar)
   before.posts.put("dora", :dean)
   before.posts.put("max", :faculty("MATH"))
@@ -49,7 +52,7 @@ fn allowed(make_edit: fn(edit State)) -> List<Text> {
   before.catalog.put("STAT", statistics())
   before.precedents.put("current", precedent())
   before.precedents.put("lapsed", precedent(last_year: 2023))
-  for student in ["ann", "dora", "max"] { before.save(student, open_case()) }
+  for student in ["ann", "dora", "max"] { before.save(student, open) }
   before.save("bo", posted_case("current"))
   before.record(edit setting_up, "ann", combination("M1", "STAT"), :refer, "")
 
@@ -67,6 +70,12 @@ test "only a registrar appoints staff, or edits the catalog or a transcript" {
   expect allowed(state => state.catalog.put("NEW", statistics())) == ["rita"]
   expect allowed(state => state.save("ann", Case { ..open_case(), transcript: [old_course("M2")] }))
     == ["rita"]
+  expect allowed(state => state.save("ann", Case { ..open_case(), program: "BA" })) == ["rita"]
+}
+
+test "a registrar can't change their own post, or open their own case" {
+  expect allowed(state => state.posts.put("rita", :dean)) == []
+  expect allowed(state => state.save("rita", open_case())) == []
 }
 
 test "nobody removes a course, a case, a precedent or history, or gives a case away" {
@@ -87,16 +96,47 @@ test "only its department makes or retires a precedent, and nobody widens one" {
   expect allowed(state => state.precedents.put("lapsed", precedent())) == []
 }
 
-fn may_review(student: Str, status: Status) -> List<Text> {
-  reviews = Map.of_pairs([(combination("M1", "STAT"), status)])
-  allowed(state => state.save(student, Case { ..open_case(), reviews }))
+fn reviewed_case(status: Status) -> Case {
+  Case { ..open_case(), reviews: Map.of_pairs([(combination("M1", "STAT"), status)]) }
+}
+
+fn may_review(student: Str, status: Status, was: Status? = none) -> List<Text> {
+  open = if was is some(earlier) { reviewed_case(earlier) } else { open_case() }
+  allowed_from(open, state => state.save(student, reviewed_case(status)))
 }
 
 test "each ruling comes from the right person, and never from the student" {
   expect may_review("ann", each(:approved, :refused, :needs_syllabus)) == ["max"]
-  expect may_review("ann", each(:granted, :denied)) == ["dora"]
+  expect may_review("ann", each(:granted, :denied), was: :appealed) == ["dora"]
   expect may_review("ann", each(:asked, :appealed)) == ["ann", "rita"]
-  expect may_review("max", :approved) == [] and may_review("dora", :granted) == []
+  expect may_review("max", :approved) == [] and may_review("dora", :granted, was: :appealed) == []
+}
+
+test "a dean decides only an appeal, nobody else ends one, and the decision is final" {
+  (was, now) = (each(Status.all), each(Status.all))
+  if was == now { return }
+  is_decision = now is :granted | :denied
+  if was is :appealed and is_decision {
+    expect may_review("ann", now, was) == ["dora"] and may_review("ann", now) == []
+  } else if is_decision or was is :appealed | :granted | :denied {
+    expect may_review("ann", now, was) == []
+  }
+}
+
+test "only the department reverses its ruling, and nobody turns it back into a question" {
+  expect may_review("ann", :approved, was: :refused) == ["max"]
+  expect may_review("ann", :refused, was: :approved) == ["max"]
+  expect may_review("ann", each(:asked, :needs_syllabus), was: each(Status.approved, :refused))
+    == []
+}
+
+test "a ruling is removed when its course is corrected, and only then" {
+  ruled = reviewed_case(each(:approved, :refused, :denied))
+  transcript: Transcript = [old_course("M1", grade: :d)]
+  expect allowed_from(ruled, state => state.save("ann", Case { ..open_case(), transcript }))
+    == ["rita"]
+  expect allowed_from(ruled, state => state.save("ann", Case { ..ruled, transcript })) == []
+  expect allowed_from(ruled, state => state.save("ann", open_case())) == []
 }
 
 test "a statement is posted by a registrar, rests on rulings that apply, and is final" {

@@ -2,7 +2,6 @@
 import error
 import json { Json }
 import server/http { Created, Reply, Request, Response, SignedIn }
-import server/private_rows { Private }
 import server/verbs { Verbs }
 import ./access
 import ./assessment { Assessment }
@@ -62,7 +61,7 @@ fn post(caller: SignedIn<Text>, request: Request, student: Str, posting: Posting
       credit,
     }
 
-    state.cases.put(student, Private(student, case))
+    state.save_case(tx, student, case)
     queues.update(edit state, student, settled)
     Created(describe(student, case)).respond()
   })

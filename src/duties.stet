@@ -1,0 +1,103 @@
+// Who may change each part of a stored case. This is apart from the routes' own checks in
+// access.stet, so that one slip can't get past both.
+import ./cases { Case }
+import ./combinations { Combination }
+import ./reviews { Party, Reviews, Status }
+import ./state { State }
+
+// Whether `member` may save `student`'s case as it is `now`. `earlier` is none for a new case.
+pub fn allow(state: State, member: Str, student: Str, earlier: Case?, now: Case) -> Bool {
+  manages = member != student and state.posts.get(member) is some(:registrar)
+  was = earlier else return manages and now.reviews.is_empty()
+  (manages or (was.transcript == now.transcript and was.program == now.program))
+    and may_review(state, member, student, was.reviews, now.reviews)
+    and keeps_reviews(was, now)
+}
+
+fn may_review(state: State, member: Str, student: Str, was: Reviews, now: Reviews) -> Bool {
+  claim result == every combination: Combination {
+    if now.get(combination) is some(status) and was.get(combination) != status {
+      is_party(state, changed_by(was.get(combination), status), member, student, combination.target)
+    }
+  }
+
+  now.all((combination, status) => {
+    earlier = was.get(combination)
+    earlier == status
+      or is_party(state, changed_by(earlier, status), member, student, combination.target)
+  })
+}
+
+// Whose job it is to change a stored review from one status to another, if it's anyone's. A
+// suggestion isn't stored, and nor is a precedent's answer to an open question, so a stored review
+// may skip a step of reviews.next_status.
+pub table changed_by(was: Status?, now: Status) -> Party? {
+  some(:appealed) | :granted or :denied                  => :dean
+  some(:appealed) or some(:granted) or some(:denied) | _ => none
+  _               | :granted or :denied                  => none
+  _               | :approved or :refused                => :department
+  some(:approved) | _                                    => none
+  _               | :appealed                            => :applicant
+  some(:refused)  | _                                    => none
+  _               | :needs_syllabus                      => :department
+  _               | :asked                               => :applicant
+}
+
+fn is_party(state: State, party: Party?, member: Str, student: Str, target: Str) -> Bool {
+  post = state.posts.get(member)
+  match party {
+    some(:dean) => member != student and post is some(:dean)
+    some(:applicant) => member == student or post is some(:registrar)
+    some(:department) => member != student
+      and post is some(:faculty(department))
+      and state.catalog.get(target)?.department == department
+    some(:service) | none => false
+  }
+}
+
+// Whether the reviews that remain are just those whose courses haven't changed. Removing any other
+// refusal would let a precedent overrule it.
+fn keeps_reviews(was: Case, now: Case) -> Bool {
+  claim result == every combination: Combination {
+    if was.reviews.has(combination) {
+      now.reviews.has(combination) == combination.is_unchanged(was.transcript, now.transcript)
+    }
+  }
+
+  was.reviews.all((combination, _) => {
+    now.reviews.has(combination) == combination.is_unchanged(was.transcript, now.transcript)
+  })
+}
+
+// Whatever my post, all that I can do to my own case is to ask or to appeal. I can't erase a
+// ruling.
+pub proof fn nobody_judges_their_own_case(
+  state: State,
+  me: Str,
+  was: Case,
+  now: Case,
+  about: Combination,
+) {
+  require allow(state, me, me, was, now)
+  claim now.transcript == was.transcript
+  claim now.reviews.get(about) == was.reviews.get(about)
+    or (was.reviews.get(about), now.reviews.get(about)) is (
+      none | some(:asked | :needs_syllabus),
+      some(:asked | :appealed),
+    ) | (some(:refused), some(:appealed))
+}
+
+// The department that refused me has no say in my appeal, and can't undo the dean's decision.
+pub proof fn only_a_dean_ends_an_appeal(
+  state: State,
+  member: Str,
+  me: Str,
+  was: Case,
+  now: Case,
+  about: Combination,
+) {
+  require allow(state, member, me, was, now), now.transcript == was.transcript
+  require was.reviews.get(about) is some(:appealed | :granted | :denied)
+  claim now.reviews.get(about) == was.reviews.get(about)
+    or (was.reviews.get(about) is some(:appealed) and state.posts.row(member) is some(:dean))
+}
