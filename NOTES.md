@@ -2,7 +2,9 @@
 
 ## Open questions about the spec
 
-None.
+- Should a precedent apply to the professor who wrote it? Nobody can make or retire one that applies
+  to their own open case. But one that they made before their case was opened or corrected applies to
+  them as it does to anyone, since it's the department's standing ruling.
 
 ## Rules that must always hold
 
@@ -39,6 +41,8 @@ Rulings
   the transfer.
 - A refusal is reused too, if the department makes a precedent of it. It has years and a minimum grade
   like any other, and the student may appeal it.
+- Making or retiring a precedent that applies to your own open case counts as judging it, and gets 403.
+  A colleague has to do it, or it waits until your statement is posted.
 - If several precedents apply to one combination, the newest wins.
 - A ruling or an appeal for one student outranks any precedent, but a precedent answers a question
   that's still open.

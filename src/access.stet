@@ -6,6 +6,7 @@ import server/saved_state { Tx }
 import ./assessment { Assessment }
 import ./audit
 import ./cases { Case }
+import ./precedents { Precedent }
 import ./reviews { Party }
 import ./state { Post, State, Waiting }
 import ./terms { Code }
@@ -46,6 +47,15 @@ fn Viewer.teaches(self, state: State, course: Str) -> Bool {
 pub fn Viewer.must_teach(self, state: State, course: Str) {
   if not @teaches(state, course) {
     fail error.forbidden("only the faculty of that course's department may do that")
+  }
+}
+
+// Making or retiring a precedent that applies to one's own open case would be a way to judge it.
+pub fn Viewer.must_have_no_stake_in(self, state: State, precedent: Precedent) {
+  if not state.cases.has(@id) { return }
+  own = @file_of(state, @id).case
+  if own.statement is none and precedent.applies_to(own.transcript) {
+    fail error.forbidden("that precedent applies to your own case")
   }
 }
 

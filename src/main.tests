@@ -407,6 +407,26 @@ test "only the department rules, and nobody rules on their own case" {
   })
 }
 
+test "a professor can't decide their own case by making or retiring a precedent" {
+  with_server(() => {
+    college = open_college()
+    ann = college.admit("ann", [old_course("M1", first_half)])
+    expect appoint(college.registrar, ann.client, `{"role":"faculty","department":"MATH"}`) == 200
+    acceptance = ruling("M1", "MATH-110")
+    expect ann.client.post("/precedents", acceptance).status() == 403
+
+    expect college.math.post("/precedents", acceptance).status() == 201
+    id = college.math.post("/precedents", ruling("M1", "MATH-110", "not_equivalent")).text_at("id")
+    expect ann.client.post("/precedents/{id}/retire", "").status() == 403
+    expect ann.awarded() == "0.00"
+
+    // She may rule on other years, and on any once her own statement is posted.
+    expect ann.client.post("/precedents", acceptance.replace("2024", "2023")).status() == 201
+    expect ann.post(college.registrar).json_at("credit.awarded") == "0.00"
+    expect ann.client.post("/precedents/{id}/retire", "").status() == 200
+  })
+}
+
 test "a student refers courses that they passed, up to a quota" {
   with_server(() => {
     codes = List.filled_by(21, n => "C{n}")

@@ -70,7 +70,8 @@ fn create(caller: SignedIn<Text>, request: Request, sent: NewPrecedent) -> Respo
   if first_year > last_year { fail error.bad_request("the first year is after the last") }
 
   database.write(request, caller, (state, tx) => {
-    access.writer_for(state, tx).must_teach(state, combination.target)
+    viewer = access.writer_for(state, tx)
+    viewer.must_teach(state, combination.target)
     precedent = Precedent {
       combination: combination.sorted(),
       verdict,
@@ -78,6 +79,7 @@ fn create(caller: SignedIn<Text>, request: Request, sent: NewPrecedent) -> Respo
       author: tx.user_id,
     }
 
+    viewer.must_have_no_stake_in(state, precedent)
     id = tx.new_id()
     state.precedents.insert(id, precedent)
     reassess(edit state, tx, precedent.combination)
@@ -88,8 +90,11 @@ fn create(caller: SignedIn<Text>, request: Request, sent: NewPrecedent) -> Respo
 // The row is kept, since posted statements may cite it.
 fn retire(caller: SignedIn<Text>, request: Request, id: Str) -> Response {
   database.write(request, caller, (state, tx) => {
-    precedent = Precedent { ..error.found(state.precedents.get(id)), is_retired: true }
-    access.writer_for(state, tx).must_teach(state, precedent.combination.target)
+    stated = error.found(state.precedents.get(id))
+    viewer = access.writer_for(state, tx)
+    viewer.must_teach(state, stated.combination.target)
+    viewer.must_have_no_stake_in(state, stated)
+    precedent = Precedent { ..stated, is_retired: true }
     state.precedents.put(id, precedent)
     reassess(edit state, tx, precedent.combination)
     http.json_of(200, describe(id, precedent))

@@ -229,6 +229,17 @@ pub State is saved_state.Stored {
       tx.keeps_rule("only its department makes or retires a precedent", by_department)
     proved require kept_by_department
 
+    impartial = precedents.all_changes(before.precedents, (_, earlier, later) => {
+      precedent = (earlier else later) else return true
+      stored = before.cases.get(tx.user_id) else return true
+      own = stored.read(private_rows.read_as(tx.user_id)) else return true
+      own.statement is not none or not precedent.applies_to(own.transcript)
+    })
+
+    kept_impartial =
+      tx.keeps_rule("nobody makes or retires a precedent for their own case", impartial)
+    proved require kept_impartial
+
     as_stated = precedents.all_changes(before.precedents, (_, earlier, later) => {
       earlier is not some(stated) or later == Precedent { ..stated, is_retired: true }
     })

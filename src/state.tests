@@ -6,7 +6,7 @@ import ./precedents { Scope }
 import ./samples { combination, old_course }
 import ./transcript { Transcript }
 
-const everyone: List<Text> = ["", "ann", "bo", "dora", "eve", "max", "rita"]
+const everyone: List<Text> = ["", "ann", "bo", "dora", "eve", "max", "mia", "rita"]
 
 fn statistics() -> Course {
   Course { title: "Statistics", department: "MATH", credits: 3, topics: [] }
@@ -40,7 +40,7 @@ fn State.save(edit self, student: Str, take case: Case) {
   @cases.put(student, Private(student, case))
 }
 
-// Returns who the rules let make this edit. Ann, Dora and Max have open cases, and Bo's is posted.
+// Returns who the rules let make this edit. Ann, Dora and Mia have open cases, and Bo's is posted.
 fn allowed(make_edit: fn(edit State)) -> List<Text> { allowed_from(open_case(), make_edit) }
 
 fn allowed_from(open: Case, make_edit: fn(edit State)) -> List<Text> {
@@ -48,11 +48,12 @@ fn allowed_from(open: Case, make_edit: fn(edit State)) -> List<Text> {
   before.posts.put("rita", :registrar)
   before.posts.put("dora", :dean)
   before.posts.put("max", :faculty("MATH"))
+  before.posts.put("mia", :faculty("MATH"))
   before.posts.put("eve", :faculty("ENGL"))
   before.catalog.put("STAT", statistics())
   before.precedents.put("current", precedent())
   before.precedents.put("lapsed", precedent(last_year: 2023))
-  for student in ["ann", "dora", "max"] { before.save(student, open) }
+  for student in ["ann", "dora", "mia"] { before.save(student, open) }
   before.save("bo", posted_case("current"))
   before.record(edit setting_up, "ann", combination("M1", "STAT"), :refer, "")
 
@@ -86,7 +87,9 @@ test "nobody removes a course, a case, a precedent or history, or gives a case a
   expect allowed(state => state.cases.put("ann", Private("bo", open_case()))) == []
 }
 
+// Mia is in the department too, but a precedent for 2024 would apply to her own case.
 test "only its department makes or retires a precedent, and nobody widens one" {
+  expect allowed(state => state.precedents.put("new", precedent(last_year: 2023))) == ["max", "mia"]
   expect allowed(state => state.precedents.put("new", precedent())) == ["max"]
   expect allowed(state => state.precedents.put("current", Precedent {
     ..precedent(),
@@ -106,10 +109,11 @@ fn may_review(student: Str, status: Status, was: Status? = none) -> List<Text> {
 }
 
 test "each ruling comes from the right person, and never from the student" {
-  expect may_review("ann", each(:approved, :refused, :needs_syllabus)) == ["max"]
+  expect may_review("ann", each(:approved, :refused, :needs_syllabus)) == ["max", "mia"]
   expect may_review("ann", each(:granted, :denied), was: :appealed) == ["dora"]
   expect may_review("ann", each(:asked, :appealed)) == ["ann", "rita"]
-  expect may_review("max", :approved) == [] and may_review("dora", :granted, was: :appealed) == []
+  expect may_review("mia", :approved) == ["max"]
+    and may_review("dora", :granted, was: :appealed) == []
 }
 
 test "a dean decides only an appeal, nobody else ends one, and the decision is final" {
@@ -124,8 +128,8 @@ test "a dean decides only an appeal, nobody else ends one, and the decision is f
 }
 
 test "only the department reverses its ruling, and nobody turns it back into a question" {
-  expect may_review("ann", :approved, was: :refused) == ["max"]
-  expect may_review("ann", :refused, was: :approved) == ["max"]
+  expect may_review("ann", :approved, was: :refused) == ["max", "mia"]
+  expect may_review("ann", :refused, was: :approved) == ["max", "mia"]
   expect may_review("ann", each(:asked, :needs_syllabus), was: each(Status.approved, :refused))
     == []
 }
