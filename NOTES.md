@@ -5,6 +5,8 @@
 - Should a precedent apply to the professor who wrote it? Nobody can make or retire one that applies
   to their own open case. But one that they made before their case was opened or corrected applies to
   them as it does to anyone, since it's the department's standing ruling.
+- Should a precedent alone let a department read a case? A precedent about one of my courses gives its
+  department a match, and so my whole case, even if nobody there has anything to decide.
 
 ## Rules that must always hold
 

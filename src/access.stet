@@ -88,6 +88,16 @@ pub fn Viewer.file_of(self, state: State, student: Str) -> File {
     result.reader.owner == student and (@id == student or @post is not none)
   }
 
+  claim if succeeds and @id != student and @post is some(:faculty(department)) {
+    any each in result.assessment.matches { each.department == department }
+  }
+
+  // The refusal is always the same, so it says nothing of the case, or of whether there is one.
+  claim if fails refusal { identical(refusal, error.not_found()) }
+  claim if @id == student or @post is some(:registrar | :dean) {
+    succeeds == (state.cases.row(student) is not none)
+  }
+
   claim if succeeds {
     state.cases.row(student)?.read(result.reader) is some(saved) and identical(saved, result.case)
   }
@@ -128,7 +138,12 @@ pub fn File.read<T: Copy>(self, stored: Private<T>) -> T {
 pub check Desk { reader: Reader }
 pub const deans = "deans"
 
+claim every department: Code { department != deans }
+
 pub fn Viewer.department_desk(self, department: Code) -> Desk {
+  claim succeeds == (@post is some(:registrar | :dean) or @post == :faculty(department))
+  claim if succeeds { result.reader.owner == department }
+
   if @post != :faculty(department) and not @oversees() {
     fail error.forbidden("that isn't your department")
   }
@@ -137,6 +152,9 @@ pub fn Viewer.department_desk(self, department: Code) -> Desk {
 }
 
 pub fn Viewer.deans_desk(self) -> Desk {
+  claim succeeds == (@post is some(:registrar | :dean))
+  claim if succeeds { result.reader.owner == deans }
+
   @must_oversee()
   Desk { reader: private_rows.read_as(deans) }
 }

@@ -10,7 +10,14 @@ import ./reviews { Reviews, Status }
 import ./state { State }
 import ./transcript { Transcript }
 
+// A match goes to the department that has its new course today.
+pub spec fn is_routed(state: State, routed: Match) -> Bool {
+  state.catalog.row(routed.combination.target)?.department == routed.department
+}
+
 fn new_match(state: State, combination: Combination, status: Status) -> Match {
+  claim is_routed(state, result)
+
   Match { combination, department: state.course(combination.target).department, status }
 }
 
@@ -82,6 +89,10 @@ pub fn assess(state: State, case: Case) -> Assessment {
   }
 
   claim if case.statement is none { shows_reviews(result.matches, case.reviews) }
+  claim if case.statement is none {
+    every each in result.matches { is_routed(state, each) }
+  }
+
   claim if case.statement is some(posted) { result.credit == posted.credit }
 
   if case.statement is some(posted) {
@@ -111,6 +122,7 @@ pub fn assess(state: State, case: Case) -> Assessment {
       each.combination == key and follows_review(each, case.reviews)
     }
 
+    invariant every _, each in matches { is_routed(state, each) }
     invariant every key, _ in case.reviews { matches.has(key) }
 
     edit reviewed = matches[combination]
@@ -125,6 +137,7 @@ pub fn assess(state: State, case: Case) -> Assessment {
       each.combination == key and follows_review(each, case.reviews)
     }
 
+    invariant every _, each in matches { is_routed(state, each) }
     invariant every key, _ in case.reviews { matches.has(key) }
 
     if matches.has(question.combination) { panic("what's already in the case isn't suggested") }
@@ -146,6 +159,8 @@ fn apply_precedents(
     each.combination == combination and follows_precedent(state, transcript, each)
   }
 
+  claim every _, each in result { is_routed(state, each) }
+
   // No precedent that applies is overlooked.
   claim every id: Text, combination: Combination {
     if is_applicable(state, id, combination, transcript) { result.has(combination) }
@@ -162,6 +177,7 @@ fn apply_precedents(
           | (some(:not_equivalent), :refused)
     }
 
+    invariant every _, each in matches { is_routed(state, each) }
     invariant every (other, seen) in relevant[..done] {
       if seen.applies_to(transcript) {
         matches.get(seen.combination)?.precedent is some(cited) and other <= cited
@@ -191,6 +207,7 @@ fn apply_reviews(state: State, case: Case, edit matches: Map<Combination, Match>
         and own.combination == combination
         and own.status == status
         and own.precedent is none
+        and is_routed(state, own)
     } else {
       matches.get(combination) == (old matches).get(combination)
     }

@@ -4,6 +4,7 @@ import tasks
 import server/access_test { Customer }
 import server/request_search
 import server/scenarios { Reply, TestClient, anonymous, as_user, becomes_true, kill, start }
+import server/two_worlds
 import ./combinations { Combination }
 import ./questions { Priority }
 import ./terms { Credits }
@@ -848,15 +849,132 @@ fn set_up_student(name: Str) -> Customer {
   }
 }
 
-// The set-up posts no statement, so the scene after this one tests who can read it.
 test "each route keeps students apart" {
   set_time_limit(5m)
   access_test.run(with_college, set_up_student, [
     :shared("GET /courses/*"),
     :shared("GET /programs/*"),
     :shared("GET /precedents/*"),
-    :untested("GET /cases/:student/statement"),
+    :untested("GET /cases/:student/statement"),  // The next test has it.
   ])
+}
+
+fn set_up_posted_student(name: Str) -> Customer {
+  customer = set_up_student(name)
+  path = "/cases/{id_of(customer.people[0])}"
+  refusal = about("S1", "MATH-150").put("action", "refuse").finish()
+  expect log_in("max").post("{path}/actions", refusal).status() == 200
+  expect log_in("rita").post("{path}/statement", `{"drop_open_questions":false}`).status() == 201
+  customer
+}
+
+test "each route keeps students apart once their statements are posted" {
+  set_time_limit(5m)
+  access_test.run(with_college, set_up_posted_student, [
+    :shared("GET /courses/*"),
+    :shared("GET /programs/*"),
+    :shared("GET /precedents/*"),
+  ])
+}
+
+// Ann has a case with MATH in one world, and none in the other. Nothing that the outsiders are sent
+// may differ, not even a refusal, a count or an id.
+fn College.admit_secretly(
+  self,
+  edit worlds: two_worlds.Worlds,
+  outsiders: [TestClient],
+  is_posted: Bool,
+) -> Student {
+  client = sign_up("ann")
+  ann = Student { client, path: "/cases/{id_of(client)}" }
+  _ = worlds.secretly(client, outsiders, () => {
+    courses = [old_course("M1", first_half), old_course("S1", "sampling")]
+    expect @registrar.put(ann.path, application(courses)).status() == 201
+    expect ann.act(@math, "refuse") == 200 and ann.act(client, "appeal") == 200
+    if is_posted {
+      expect ann.act(@dean, "grant") == 200
+      expect ann.post(@registrar, without_waiting).status() == 201
+    }
+
+    ann.case()
+  })
+
+  worlds.also_get(["", "/history", "/statement"].map(part => "{ann.path}{part}"))
+  worlds.also_get(["/departments/MATH/questions", "/departments/ENGL/questions?limit=1"])
+  ann
+}
+
+test "another student can't tell that I have a case" {
+  set_time_limit(5m)
+  is_posted = each(false, true)
+  two_worlds.run(with_server, worlds => {
+    college = open_college()
+    bo = college.admit("bo", [old_course("M1", first_half)])
+    ann = college.admit_secretly(edit worlds, [bo.client, anonymous()], is_posted)
+    expect ann.act(bo.client, "refer", "M1", "ENGL-100") == 404
+    expect bo.act(bo.client, "refer", "M1", "ENGL-100") == 200
+    expect college.english.post("/precedents", ruling("W2", "ENGL-100")).status() == 201
+  })
+}
+
+// A precedent about one of my courses would give the department a match, and so my case.
+test "a department with no match in my case can't tell that I have one" {
+  set_time_limit(5m)
+  is_posted = each(false, true)
+  two_worlds.run(
+    with_server,
+    worlds => {
+      college = open_college()
+      _ = college.admit("bo", [old_course("W1", "essays"), old_course("W2", "citation")])
+      ann = college.admit_secretly(edit worlds, [college.english], is_posted)
+      expect ann.act(college.english, "approve", "M1", "ENGL-100") == 404
+      expect college.english.post("/precedents", ruling("W3", "ENGL-100")).status() == 201
+    },
+    except: ["POST /precedents"],
+  )
+}
+
+test "each part of a case, and each queue, is shown to just the right people" {
+  with_server(() => {
+    college = open_college()
+    ann = college.admit("ann", [old_course("M1", first_half)])
+    members = [
+      ("ann", ann.client),
+      ("bo", sign_up("bo")),
+      ("math", college.math),
+      ("english", college.english),
+      ("dean", college.dean),
+      ("registrar", college.registrar),
+    ]
+
+    expect readers(members, "/departments/MATH/questions") == "math dean registrar"
+    expect readers(members, "/departments/ENGL/questions") == "english dean registrar"
+    expect readers(members, "/departments/deans/questions") == ""
+    for path in ["/appeals", "/cases"] { expect readers(members, path) == "dean registrar" }
+
+    expect ann.act(college.math, "approve") == 200 and ann.post(college.registrar).status() == 201
+    for part in ["", "/history", "/statement"] {
+      expect readers(members, "{ann.path}{part}") == "ann math dean registrar"
+    }
+  })
+}
+
+fn readers(members: [(Str, TestClient)], path: Str) -> Text {
+  members
+    .filter(((_, member)) => member.get(path).status() == 200)
+    .map(((name, _)) => name)
+    .join(" ")
+}
+
+test "a dismissed registrar can't see a case again by repeating a request" {
+  with_server(() => {
+    college = open_college()
+    rex = hire(college.registrar, "rex", `{"role":"registrar"}`).with_header("idempotency-key", "k")
+    (path, body) = ("/cases/{id_of(sign_up("ann"))}", application([old_course("M1")]))
+    for _ in 0..2 { expect rex.put(path, body).contains("About M1") }
+    expect appoint(college.registrar, rex, `{"role":"student"}`) == 200
+    expect not rex.put(path, body).contains("About M1")
+  })
 }
 
 test "another student can't tell a posted statement from none" {

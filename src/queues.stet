@@ -61,10 +61,43 @@ fn list(state: State, desk: Desk, wanted: Wanted) -> Page<Listed> {
   }))
 }
 
+// A row is a question that only its department's desk can read, or an appeal that only the deans'
+// can.
+spec fn is_filed(stored: Private<Waiting>, matches: [Match]) -> Bool {
+  any each in matches {
+    row = Waiting { combination: each.combination, status: each.status, priority: each.priority }
+    match each.status {
+      :asked | :needs_syllabus => stored == Private(each.department, row)
+      :appealed => stored == Private(access.deans, row)
+      :approved | :refused | :granted | :denied => false
+    }
+  }
+}
+
 // Replaces a student's rows with those of `matches` that are waiting for someone.
 pub fn update(edit state: State, student: Str, matches: [Match]) {
+  claim every key: (Text, Int) {
+    if state.waiting.row(key) is some(stored) {
+      if key.0 == student {
+        is_filed(stored, matches)
+      } else {
+        (old state).waiting.row(key) == stored
+      }
+    }
+  }
+
   _ = state.waiting.remove_range(:under(student))
   for at, Match { combination, department, status, priority, .. } in matches {
+    invariant every key: (Text, Int) {
+      if state.waiting.row(key) is some(stored) {
+        if key.0 == student {
+          is_filed(stored, matches)
+        } else {
+          (old state).waiting.row(key) == stored
+        }
+      }
+    }
+
     desk: Str = if status.is_open {
       department
     } else if status is :appealed {
