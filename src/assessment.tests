@@ -195,14 +195,31 @@ test "a candidate is left out only when better suggestions have filled a limit" 
 }
 
 // They all want the same new courses, so the last of them has to look a long way down the catalog.
-test "old courses that are all alike each get their share of suggestions" {
-  (old_count, new_credits) = (each(1, 2, 3, 4, 5, 6, 7, 8, 9, 24), Credits(each(3, 6)))
+fn all_alike(old_count: Size, new_credits: Credits) -> World {
   var state = State()
   state.programs.put("BSC", Program { title: "Science", requirements: [] })
   new = Course { title: "New", department: "ANY", credits: new_credits, topics: ["a"] }
   for n in 0..old_count + 8 { state.catalog.put("T{n}", new) }
   transcript = List.filled_by(old_count, n => old_course("C{n}", topics: "a"))
-  World { state, case: Case { program: "BSC", transcript } }.expect_most_useful()
+  World { state, case: Case { program: "BSC", transcript } }
+}
+
+test "old courses that are all alike each get their share of suggestions" {
+  all_alike(each(1, 2, 3, 4, 5, 6, 7, 8, 9, 24), Credits(each(3, 6))).expect_most_useful()
+}
+
+test "each course of the longest transcript gets its share too" {
+  set_time_limit(120s)
+  all_alike(100, 3).expect_most_useful()
+}
+
+test "cutting the shortlists changes nothing when the catalog is much longer than they are" {
+  set_time_limit(120s)
+  (old_count, new_count) = each((2, 1_000), (7, 400), (30, 120))
+  var rng = random.new(u64(each(1, 2)))
+  var world = draw(edit rng, old_count, new_count)
+  world.draw_rulings(edit rng, old_count / 2)
+  world.expect_most_useful()
 }
 
 // Where a combination stands by precedents and people's actions alone.

@@ -4,7 +4,8 @@ import json { Json }
 import ./catalog { Requirement }
 import ./combinations { Combination }
 import ./credit { Credit, Unused }
-import ./shortlists { Group, Lead, Shortlists }
+import ./rankings { Lead }
+import ./shortlists { Group, Shortlists, Source }
 import ./state { State }
 import ./terms { Credits }
 import ./topics { Pool }
@@ -95,7 +96,8 @@ pub fn Gaps.suggestions(
   }
 
   targets = related.difference(@awarded).keys().sorted()
-  var lists = Shortlists(targets, @free.courses.size, known)
+  sources = @free.courses.map(each => Source { institution: each.institution, code: each.code })
+  var lists = Shortlists(targets, sources, known)
   @add_topic_matches(edit lists, state, targets)
   for combination in open_misses {
     score = @question(state, combination).priority.score()
@@ -103,7 +105,10 @@ pub fn Gaps.suggestions(
     lists.add(Group.of(combination), [Lead { score, target }])
   }
 
-  lists.choose().map(combination => @question(state, combination))
+  lists.choose().map(chosen => {
+    Group { institution, courses } = chosen.group
+    @question(state, Combination { institution, courses, target: targets[chosen.lead.target] })
+  })
 }
 
 // Adds the candidates of each free course, and of each pair of them from one institution.

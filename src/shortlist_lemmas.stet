@@ -1,0 +1,137 @@
+// Why choosing from shortlists settles every candidate, even one that was cut from its list.
+part of shortlists
+
+// Whether a candidate is no more useful than those chosen so far, and the limits have room for it.
+spec fn may_follow(candidate: Candidate, chosen: [Candidate]) -> Bool {
+  (every each in chosen { each.lead.score >= candidate.lead.score })
+    and chosen.count(each => each.lead.target == candidate.lead.target) < 4
+    and every source: Source {
+      if candidate.group.uses(source) { times_used(chosen, source) < 3 }
+    }
+}
+
+proof fn choosing_one_more(chosen: [Candidate], best: Candidate) {
+  require keeps_limits(chosen), may_follow(best, chosen)
+
+  spec more = chosen + [best]
+  claim keeps_limits(more)
+  claim is_settled(best, more)
+  claim every each: Candidate {
+    if is_settled(each, chosen) { is_settled(each, more) }
+  }
+
+  claim every each: Candidate {
+    if may_follow(each, chosen) and each.lead.score <= best.lead.score {
+      if is_crowded_out(each, more, best) { is_settled(each, more) } else { may_follow(each, more) }
+    }
+  }
+
+  prove every each: Candidate {
+    if is_settled(each, chosen) { is_settled(each, more) }
+  } by {
+    stays_settled(each, chosen, best)
+  }
+
+  prove every each: Candidate {
+    if may_follow(each, chosen) and each.lead.score <= best.lead.score {
+      scoring(more, each.lead.score) == more
+    }
+  }
+}
+
+proof fn stays_settled(candidate: Candidate, chosen: [Candidate], best: Candidate) {
+  claim if is_settled(candidate, chosen) { is_settled(candidate, chosen + [best]) }
+}
+
+// A candidate that was cut is behind a full list, all of which is settled. Too few new courses can
+// be full to account for that, so one of the group's own courses is.
+proof fn shortlist_is_long_enough(
+  candidate: Candidate,
+  list: Ranking,
+  length: Int,
+  sources: [Source],
+  chosen: [Candidate],
+) {
+  require list.covers(candidate.lead, length), length >= sources.size * 3 / 4 + 3
+  require every lead in list.leads {
+    is_settled(Candidate { group: candidate.group, lead }, chosen)
+  }
+
+  require every each in chosen { sources.has(each.group.source(each.group.courses[0])) }
+  require keeps_limits(chosen)
+  claim is_settled(candidate, chosen)
+
+  (group, score) = (candidate.group, candidate.lead.score)
+  ahead = scoring(chosen, score)
+  better = list.leads.filter(each => each.score >= score)
+  has_room = every code in group.courses { times_used(ahead, group.source(code)) < 3 }
+  if has_room and not list.leads.has(candidate.lead) {
+    prove every lead in better { is_blocked(group, lead.target, ahead) } by {
+      prove is_settled(Candidate { group, lead }, chosen)
+      blocked_by_more(group, lead, score, chosen)
+    }
+
+    prove every source in sources { times_used(ahead, source) <= times_used(chosen, source) }
+    suggestions_are_few(ahead, sources)
+    prove every each in ahead { is_from(each, sources) }
+    prove ahead.size <= 3 * sources.size
+    blocking_takes_many(group, better, ahead)
+    prove ahead.count(each => each.group == group and is_for(each, better))
+      <= times_used(ahead, group.source(group.courses[0]))
+    prove better.size >= length
+  }
+}
+
+proof fn blocked_by_more(group: Group, lead: Lead, score: Int, chosen: [Candidate]) {
+  require score <= lead.score, is_blocked(group, lead.target, scoring(chosen, lead.score))
+  claim is_blocked(group, lead.target, scoring(chosen, score))
+
+  prove every code in group.courses {
+    source = group.source(code)
+    times_used(scoring(chosen, lead.score), source) <= times_used(scoring(chosen, score), source)
+  }
+}
+
+spec fn is_from(candidate: Candidate, sources: [Source]) -> Bool {
+  any source in sources { candidate.group.uses(source) }
+}
+
+proof fn suggestions_are_few(ahead: [Candidate], sources: [Source]) {
+  require every source in sources { times_used(ahead, source) <= 3 }
+  claim ahead.count(each => is_from(each, sources)) <= 3 * sources.size
+
+  if sources.size > 0 {
+    rest = sources[1..]
+    suggestions_are_few(ahead, rest)
+    prove every each in ahead {
+      is_from(each, sources) == (each.group.uses(sources[0]) or is_from(each, rest))
+    }
+
+    prove ahead.count(each => is_from(each, sources))
+      <= ahead.count(each => is_from(each, rest)) + ahead.count(each => each.group.uses(sources[0]))
+  }
+}
+
+spec fn is_for(candidate: Candidate, leads: [Lead]) -> Bool {
+  any lead in leads { lead.target == candidate.lead.target }
+}
+
+// Each lead is blocked by four suggestions for its new course, or by the group's own one.
+proof fn blocking_takes_many(group: Group, leads: [Lead], ahead: [Candidate]) {
+  require leads.all_distinct(lead => lead.target)
+  require every code in group.courses { times_used(ahead, group.source(code)) < 3 }
+  require every lead in leads { is_blocked(group, lead.target, ahead) }
+  claim 4 * leads.size
+    <= ahead.count(each => is_for(each, leads))
+      + 3 * ahead.count(each => each.group == group and is_for(each, leads))
+
+  if leads.size > 0 {
+    (target, rest) = (leads[0].target, leads[1..])
+    blocking_takes_many(group, rest, ahead)
+    prove ahead.count(each => is_for(each, leads))
+      == ahead.count(each => is_for(each, rest)) + ahead.count(each => each.lead.target == target)
+    prove ahead.count(each => each.group == group and is_for(each, leads))
+      == ahead.count(each => each.group == group and is_for(each, rest))
+        + ahead.count(each => each.group == group and each.lead.target == target)
+  }
+}
