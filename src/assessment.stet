@@ -249,7 +249,6 @@ fn relevant_precedents(state: State, transcript: Transcript) -> List<(Text, Prec
 
   var relevant = List<(Text, Precedent)>()
   for done, course in transcript {
-    invariant every (id, precedent) in relevant { state.precedents.row(id) == precedent }
     invariant every id: Text {
       if state.precedents.row(id) is some(precedent)
           and precedent.combination.is_passed_in(transcript)

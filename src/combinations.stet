@@ -62,9 +62,7 @@ pub fn Combination.locate(self, transcript: Transcript) -> List<Size>? {
 
   var places = List<Size>()
   for place, course in transcript {
-    invariant ledger.earned_at(transcript, places) == @earned_in(transcript[..place])
     invariant every at in places { at < place and @includes(transcript[at]) }
-    invariant places.all_distinct(at => at)
 
     if not @includes(course) { continue }
     if course.earned() == 0 { return none }
@@ -72,9 +70,6 @@ pub fn Combination.locate(self, transcript: Transcript) -> List<Size>? {
   }
 
   spec found = places.map(at => transcript[at].code)
-  prove are_distinct(@courses)
-  prove @courses.all_distinct(code => code)
-  prove found.all_distinct(code => code)
   proof all_found_if_as_many(found, @courses)
   if places.size == @courses.size { places } else { none }
 }

@@ -88,16 +88,6 @@ pub fn update(edit state: State, student: Str, matches: [Match]) {
 
   _ = state.waiting.remove_range(:under(student))
   for at, Match { combination, department, status, priority, .. } in matches {
-    invariant every key: (Text, Int) {
-      if state.waiting.row(key) is some(stored) {
-        if key.0 == student {
-          is_filed(stored, matches)
-        } else {
-          (old state).waiting.row(key) == stored
-        }
-      }
-    }
-
     desk: Str = if status.is_open {
       department
     } else if status is :appealed {

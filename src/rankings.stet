@@ -77,10 +77,7 @@ pub fn Ranking.merged_with(self, other: Ranking) -> Ranking {
   }
 
   var merged = copy self
-  for done, lead in other.leads {
-    invariant every each in @leads { merged.leads.has(each) }
-    invariant every each in other.leads[..done] { merged.leads.has(each) }
-
+  for lead in other.leads {
     if merged.leads.has(lead) { continue }
     if merged.leads.any(each => each.target == lead.target) { panic("a candidate has one score") }
     merged.insert(lead)

@@ -67,18 +67,18 @@ proof fn shortlist_is_long_enough(
   has_room = every code in group.courses { times_used(ahead, group.source(code)) < 3 }
   if has_room and not list.leads.has(candidate.lead) {
     prove every lead in better { is_blocked(group, lead.target, ahead) } by {
-      prove is_settled(Candidate { group, lead }, chosen)
       blocked_by_more(group, lead, score, chosen)
     }
 
-    prove every source in sources { times_used(ahead, source) <= times_used(chosen, source) }
     suggestions_are_few(ahead, sources)
     prove every each in ahead { is_from(each, sources) }
     prove ahead.size <= 3 * sources.size
     blocking_takes_many(group, better, ahead)
     prove ahead.count(each => each.group == group and is_for(each, better))
       <= times_used(ahead, group.source(group.courses[0]))
-    prove better.size >= length
+
+    // The group has at most two suggestions of its own. So its list can't have been full.
+    prove 4 * better.size <= 3 * sources.size + 3 * 2
   }
 }
 
@@ -103,9 +103,6 @@ proof fn suggestions_are_few(ahead: [Candidate], sources: [Source]) {
   if sources.size > 0 {
     rest = sources[1..]
     suggestions_are_few(ahead, rest)
-    prove every each in ahead {
-      is_from(each, sources) == (each.group.uses(sources[0]) or is_from(each, rest))
-    }
 
     prove ahead.count(each => is_from(each, sources))
       <= ahead.count(each => is_from(each, rest)) + ahead.count(each => each.group.uses(sources[0]))

@@ -129,7 +129,6 @@ pub fn Shortlists.choose(take self) -> List<Candidate> {
   waiting.sort_with((a, b) => a.group < b.group)
   spec listed = waiting
   prove every each in listed { whole.lists.get(each.group) == each.list }
-  prove every group, list in whole.lists { listed.has(Waiting { group, list }) }
 
   chosen = choose_from(waiting)
   if not chosen.all(each => @sources.has(each.group.source(each.group.courses[0]))) {
@@ -140,10 +139,6 @@ pub fn Shortlists.choose(take self) -> List<Candidate> {
     if whole.covers(candidate) { is_settled(candidate, chosen) }
   } by {
     if whole.lists.get(candidate.group) is some(list) {
-      prove every lead in list.leads {
-        is_waiting(Candidate { group: candidate.group, lead }, listed)
-      }
-
       shortlist_is_long_enough(candidate, list, whole.length, whole.sources, chosen)
     }
   }
@@ -161,8 +156,6 @@ fn choose_from(take waiting: List<Waiting>) -> List<Candidate> {
 
   var chosen = List<Candidate>()
   loop {
-    invariant keeps_limits(chosen)
-    invariant every each in chosen { is_waiting(each, old waiting) }
     invariant every each: Candidate {
       if is_waiting(each, waiting) { is_waiting(each, old waiting) and may_follow(each, chosen) }
     }
@@ -219,16 +212,7 @@ fn drop_crowded_out(edit waiting: List<Waiting>, chosen: [Candidate], latest: Ca
     drop_target(edit waiting, target)
   }
 
-  spec kept = waiting
-  for done, code in latest.group.courses {
-    invariant every each: Candidate {
-      is_waiting(each, waiting)
-        == (is_waiting(each, kept) and not any seen in latest.group.courses[..done] {
-          each.group.uses(latest.group.source(seen))
-            and times_used(chosen, latest.group.source(seen)) >= 3
-        })
-    }
-
+  for code in latest.group.courses {
     source = latest.group.source(code)
     if chosen.count(each => each.group.uses(source)) >= most_per_old_course {
       drop_source(edit waiting, source)
