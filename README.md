@@ -86,32 +86,58 @@ finer rules and the limits.
 
 ## What's proved, and what isn't
 
-Proved:
+The proofs trust sign-in and the store's own code. Those about saving cover every route and job, but
+not data that was saved before them. The store also checks those rules at each write, and refuses one
+that breaks them.
 
-- The credit that's worked out for a case never has an old course in two awards, and its awards never
-  add up to more than the student earned. Part of that is checked on every call: if the search chose
-  a course twice, the request would fail.
-- A suggestion earns nothing until it's approved: each award in an open case was either approved or
-  granted for that student, or cites a precedent. That the cited precedent accepts it is tested, and
-  checked when the statement is posted.
-- The test of whether a precedent applies passes exactly when it's in force, and the student passed
-  each of its courses within its years and with its minimum grade. The order of the grades, finding
-  the precedents and choosing the newest are only tested.
-- No route or job adds or retires a precedent unless it's acting for the faculty of the new course's
-  department. So no exception becomes one by itself. A precedent is never reworded.
-- A stored case never changes once its statement is posted.
-- In the table of actions, nothing that's the student's to do accepts a combination, a refusal can be
-  appealed, only a dean's action ends an appeal, and no action follows the dean's.
-- A member who has no post can't read another student's saved case. Which staff may, and what the
-  queues show to whom, are only tested.
+**Credit.** This is proved of the credit that's worked out for an open case, and of each statement
+that's posted:
 
-Checked at every write, which is refused if it breaks one:
+- Each award is for courses that the student passed, and earns the lesser of what they earned and what
+  the new course is worth. The awards never add up to more than the student earned, and a requirement
+  counts no more than the awards that go to it.
+- No old course is in two awards, and no new course is awarded twice. Those two are checked on every
+  call: if the search chose a course twice, the request would fail. That it never does is only tested.
+- A suggestion earns nothing until it's approved. An award was either approved or granted for that
+  student, or cites a precedent that accepts its combination. That precedent is in force, the student's
+  courses are within its years and have its minimum grade, no newer one applies, and the student has no
+  ruling or appeal of their own that outranks it.
 
-- Each award in a posted statement rests on a ruling for that student, or on a precedent that applies.
-- Rulings come only from the department, and appeals are decided only by a dean, and never on their
-  own case. Only a registrar changes a transcript, the catalog or a post. History isn't rewritten.
+The order of the grades is only tested. So is that what's accepted gets awarded, and that the fit is the
+best one (against trying every choice, on small cases).
 
-Only tested: that the fit is the best one (against trying every choice, on small cases), that only the
-two limits leave a candidate out of the suggestions (against ranking every candidate, on small cases),
-the topic comparison, the order of the queues and their catching up, and recovery from crashes and disk
-faults.
+**Who decides.** This is proved of whatever is saved:
+
+- Only a course's department approves it, refuses it or asks for a syllabus. Only a dean decides an
+  appeal, and nobody changes that decision. A ruling or an appeal is set aside when a registrar corrects
+  one of its courses, and only then.
+- Nobody rules on their own case, changes their own transcript, posts their own statement, or makes or
+  retires a precedent that applies to their own open case.
+- Only the faculty of the new course's department add or retire a precedent, so no exception becomes one
+  by itself. A precedent is never reworded.
+- Only a registrar opens or corrects a case, posts a statement, or changes the catalog, a program or a
+  post. The operator names the first one.
+- A case never changes once its statement is posted, history is never rewritten, and no course, program,
+  case or precedent is removed.
+
+That the right person's request is accepted, and does what it asked, is only tested.
+
+**Who sees what.** It's proved that:
+
+- A saved case is opened only for its student, a registrar, a dean, or faculty with a match in it. Anyone
+  else is refused just as they would be if there were no such case.
+- A department's queue is opened only for its faculty, a registrar or a dean, and the appeals only for a
+  registrar or a dean. When a case's rows are updated, each question is filed for its match's department
+  and each appeal for the deans. An open case's match has the department of its new course.
+
+That the routes pass on the real caller, and give nothing away by a count, an id or the list of cases, is
+only tested. The tests compare what outsiders are sent with and without a student's case.
+
+**Suggestions.** Once the candidates have been found and scored, it's proved for any number of them that
+neither limit is exceeded, and that one is left out only if suggestions that are at least as useful have
+filled a limit. What that rests on is checked on every call, such as that only a full shortlist is cut.
+Finding and scoring the candidates, leaving out what's already in the case and the order of ties are only
+tested, against ranking every candidate, with up to 100 old courses or 1,000 new ones.
+
+Also only tested: the topic comparison, the order of the queues and their catching up, and recovery from
+crashes and disk faults.
