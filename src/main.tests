@@ -5,9 +5,10 @@ import server/access_test { Customer }
 import server/request_search
 import server/scenarios { Reply, TestClient, anonymous, as_user, becomes_true, kill, start }
 import server/two_worlds
+import ./catalog { Program, Requirement }
 import ./combinations { Combination }
 import ./questions { Priority }
-import ./terms { Credits }
+import ./terms { Code, Credits }
 
 with scenarios
 
@@ -654,6 +655,32 @@ test "an appeal that races the statement either stops it or is refused" {
     }))
 
     expect statuses == [200, 409] or statuses == [409, 201]
+  })
+}
+
+// The first 30 courses meet the ten subjects between them, which leaves the last 10 as electives.
+test "a degree with free electives is met by 40 courses that are enough for it" {
+  with_server(() => {
+    college = open_college()
+    codes = List.filled_by(40, n => Code("C{n}"))
+    var subjects = List.filled_by(10, at => {
+      Requirement { name: "Subject {at}", credits: 9, courses: [codes[at]] }
+    })
+
+    for n, code in codes {
+      expect college.registrar.put("/courses/{code}", statistics).status() == 200
+      expect college.math.post("/precedents", ruling(code, code)).status() == 201
+      if n < 30 { subjects[n % 10].courses.push_unique(code) }
+      subjects[n / 2 % 10].courses.push_unique(code)
+    }
+
+    electives = Requirement { name: "Electives", credits: 30, courses: codes }
+    degree = Program { title: "Arts", requirements: [electives] + subjects }
+    expect college.registrar.put("/programs/BSC", json.encode(degree)).status() == 200
+
+    posted = college.admit("ann", codes.map(code => old_course(code))).post(college.registrar)
+    counted = List.filled_by(11, at => posted.json_at("credit.requirements.{at}.counted"))
+    expect counted.join(" ") == "30.00" + " 9.00".repeat(10)
   })
 }
 
