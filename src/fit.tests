@@ -132,6 +132,40 @@ test "a typical transcript of 40 courses gets its best fit" {
   expect choose(offers, wanted).is_best
 }
 
+// A degree that 40 courses can meet exactly: 30 of them in twelve subjects, and the rest as free
+// electives. A course suits about one other subject too. With `has_decoys`, a third of them also
+// have a match that suits other subjects and not their own.
+fn just_enough(seed: u64, credits: [Credits], has_decoys: Bool) -> (List<Offer>, List<Requirement>) {
+  var rng = random.new(seed), offers = List<Offer>(), needs = List<Credits>.filled(13, 0)
+  var codes = List<Text>.filled(13, "")
+  for place in 0..40 {
+    (home, earned) = (if place < 30 { place % 12 } else { 12 }, credits[rng.below(credits.size)])
+    needs[home] += earned
+    codes[home].add(" T{place}")
+    has_decoy = has_decoys and rng.below(3) == 0
+    for target in ["T{place}", "D{place}"].first_items(if has_decoy { 2 } else { 1 }) {
+      offers.push(offer([place], target, earned))
+      for at in 0..13 {
+        if at == 12 or rng.below(10) == 0 { codes[at].add(" {target}") }
+      }
+    }
+  }
+
+  var wanted = List.filled_by(13, at => requirement(needs[at], codes[at]))
+  rng.shuffle(edit offers)
+  rng.shuffle(edit wanted)
+  (offers, wanted)
+}
+
+// These are too large to try every choice, but it's known that nothing need be left unmet.
+test "40 courses that are just enough for a degree meet all of its requirements" {
+  set_time_limit(120s)
+  credits: List<Credits> = if each(false, true) { [3, 3, 4] } else { [3] }
+  (offers, wanted) = just_enough(u64(each(0..25)), credits, has_decoys: each(false, true))
+  required = wanted.sum(each => each.credits)
+  expect worth(choose(offers, wanted).picks, offers, wanted) == (required, required, -40)
+}
+
 // Each course earns 3 credits alone, and only 5 with any of many others.
 test "a tangle that's too large to search still doesn't waste courses on pairs" {
   var rng = random.new(1), offers = List<Offer>()
