@@ -81,8 +81,9 @@ The fit
 - A new course is awarded once, and counts toward at most one requirement, even in part.
 - The fit prefers the most credits toward requirements, then the most credits in all, and then the
   fewest old courses.
-- Its search has a limit. If a case is too tangled for it, the case gets the best fit that was found,
-  with `is_best_fit` false, and the registrar may still post it.
+- Its search has a limit, which 20 courses can reach if the degree's requirements overlap. The case
+  then gets the best fit that was found, with `is_best_fit` false, and the registrar may still post it.
+  That fit is usually the best too, but may not be.
 
 Statements
 

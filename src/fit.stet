@@ -4,6 +4,9 @@
 // The search decides one offer at a time. Two partial plans that leave the same possibilities for
 // the offers to come are merged, keeping the better one, so offers that have nothing to do with
 // each other don't multiply the work.
+part fit_trades
+
+import random
 import ./catalog { Requirement }
 import ./terms { Code, Credits }
 
@@ -22,7 +25,8 @@ const usual_effort = 100_000
 // Returns the picks that count the most credits toward requirements, and of those, the ones that
 // award the most credits and then use the fewest old courses. No two share an old or a new course.
 pub fn choose(offers: [Offer], requirements: [Requirement], effort: Int = usual_effort) -> Fit {
-  steps = steps_for(offers, requirements)
+  by_offer = steps_for(offers, requirements)
+  steps = by_offer.sorted_by(step => (step.requirements, -step.credits))
   (fit, score) = search(rivals_together(steps), requirements, effort)
   if fit.is_best { return fit }
 
@@ -33,7 +37,10 @@ pub fn choose(offers: [Offer], requirements: [Requirement], effort: Int = usual_
   })
 
   (other_fit, other_score) = search(thrifty, requirements, effort)
-  if other_score >= score { other_fit } else { fit }
+  if other_fit.is_best { return other_fit }
+
+  better = if other_score >= score { other_fit } else { fit }
+  Fit { picks: improve(better.picks, by_offer, requirements, effort), is_best: false }
 }
 
 fn search(take steps: List<Step>, requirements: [Requirement], effort: Int) -> (Fit, Score) {
@@ -162,7 +169,6 @@ fn steps_for(offers: [Offer], requirements: [Requirement]) -> List<Step> {
     })
   }
 
-  steps.sort_by(step => (step.requirements, -step.credits))
   steps
 }
 

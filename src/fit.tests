@@ -106,6 +106,32 @@ test "a search that runs short of effort still picks what's allowed, and says so
   }
 }
 
+test "trades never make a fit worse, and leave nothing idle that could count" (
+  seed: u64,
+  tries: u8,
+) {
+  (offers, wanted) = draw(seed, count: 12, courses: 8, requirements: 3)
+  steps = steps_for(offers, wanted)
+  start = search(steps, wanted, effort: 1).0.picks
+  picks = improve(start, steps, wanted, tries)
+  expect worth(picks, offers, wanted) is some(now)
+    and worth(start, offers, wanted) is some(before)
+    and now >= before
+
+  for at in 0..offers.size {
+    added = picks + [Pick { offer: at, requirement: none }]
+    expect worth(added, offers, wanted) is none
+  }
+
+  for at, each in wanted {
+    sent = picks.sum(pick => if pick.requirement == at { offers[pick.offer].credits } else { 0 })
+    expect sent >= each.credits
+      or not picks.any(
+        pick => pick.requirement is none and each.courses.has(offers[pick.offer].target)
+      )
+  }
+}
+
 // Each course has a match in its own subject, a third have a second one, and a fifth are also half
 // of a pair. Each of ten subjects has a requirement, and two more requirements cut across them.
 fn typical(seed: u64) -> (List<Offer>, List<Requirement>) {
@@ -135,7 +161,11 @@ test "a typical transcript of 40 courses gets its best fit" {
 // A degree that 40 courses can meet exactly: 30 of them in twelve subjects, and the rest as free
 // electives. A course suits about one other subject too. With `has_decoys`, a third of them also
 // have a match that suits other subjects and not their own.
-fn just_enough(seed: u64, credits: [Credits], has_decoys: Bool) -> (List<Offer>, List<Requirement>) {
+fn just_enough(
+  seed: u64,
+  credits: [Credits],
+  has_decoys: Bool,
+) -> (List<Offer>, List<Requirement>) {
   var rng = random.new(seed), offers = List<Offer>(), needs = List<Credits>.filled(13, 0)
   var codes = List<Text>.filled(13, "")
   for place in 0..40 {

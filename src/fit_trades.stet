@@ -1,0 +1,124 @@
+// Improves a fit that the search had to cut short.
+//
+// The search ranks its partial plans by what they count so far, so it can fill a requirement with
+// courses that another turns out to need. This trades picks at random, and keeps the best plan that
+// it passes through. It allows a trade that loses a little, since a gain may take several.
+part of fit
+
+// Returns picks that are at least as good as `picks`. The same input always gives the same ones.
+// `steps` are in the order of their offers.
+fn improve(picks: [Pick], steps: [Step], requirements: [Requirement], tries: Int) -> List<Pick> {
+  var plan = Plan(steps, requirements), rng = random.new(0)
+  for pick in picks { plan.add(pick) }
+
+  // A twelfth of an average offer did best on the degrees that fit.tests draws.
+  usual_loss = F64(steps.sum(step => step.credits).units) / F64(steps.size) / 12
+  var best = copy picks, best_score = plan.score
+  for _ in 0..tries {
+    trade = plan.draw_trade(edit rng)
+    plan.try_trade(trade, most_loss: -usual_loss * rng.float().ln())
+    if plan.score > best_score { (best, best_score) = (plan.picks(), plan.score) }
+  }
+
+  tidy(best, steps, requirements)
+}
+
+// Trades can leave a pick in a requirement that's met without it, or leave out an offer that's
+// free. This gives each of those a requirement that still has room, or else makes it an elective.
+fn tidy(picks: [Pick], steps: [Step], requirements: [Requirement]) -> List<Pick> {
+  var plan = Plan(steps, requirements), spare = List<Size>()
+  for pick in picks {
+    if pick.requirement is some(at) and plan.room[at] > 0 {
+      plan.add(pick)
+    } else {
+      spare.push(pick.offer)
+    }
+  }
+
+  for offer in spare + steps.map(step => step.offer) {
+    if plan.rival_of(offer) is not none { continue }
+    requirement = steps[offer].requirements.filter(at => plan.room[at] > 0).first()
+    plan.add(Pick { offer, requirement })
+  }
+
+  plan.picks()
+}
+
+type Plan {
+  steps: [Step],              // by offer
+  suiting: List<List<Size>>,  // by requirement, the offers that could count toward it
+  holders: List<Pick?>,       // by resource
+  room: List<Credits>,        // by requirement, and below 0 if it has more than it needs
+  score: Score = Score {},
+}
+
+fn Plan.new(steps: [Step], requirements: [Requirement]) -> Plan {
+  resources = Set.of(steps.flat_map(step => step.needs))
+  Plan {
+    steps,
+    suiting: List.filled_by(requirements.size, at => {
+      steps.filter(step => step.requirements.has(at)).map(step => step.offer)
+    }),
+    holders: List<Pick?>.filled(resources.size, none),
+    room: requirements.map(requirement => Credits(requirement.credits)),
+  }
+}
+
+fn Plan.picks(self) -> List<Pick> {
+  Set.of(@holders.filter_map(holder => holder)).keys().sorted_by(pick => pick.offer)
+}
+
+// Sends an offer to one of its requirements, and another to the requirement that loses a pick by
+// that. The two never need the same resource.
+fn Plan.draw_trade(self, edit rng: random.Rng) -> List<Pick> {
+  first = @steps[rng.below(@steps.size)]
+  moved = Pick { offer: first.offer, requirement: rng.choice(first.requirements) }
+  vacated = @holders[first.needs[0]]?.requirement else return [moved]
+  second = @steps[@suiting[vacated][rng.below(@suiting[vacated].size)]]
+  if second.needs.any(need => first.needs.has(need)) { return [moved] }
+  [moved, Pick { offer: second.offer, requirement: vacated }]
+}
+
+// Takes these picks in place of those that are in their way, unless that loses too much.
+fn Plan.try_trade(edit self, trade: [Pick], most_loss: F64) {
+  before = @score
+  var rivals = List<Pick>()
+  for pick in trade {
+    while @rival_of(pick.offer) is some(rival) {
+      @remove(rival)
+      rivals.push(rival)
+    }
+
+    @add(pick)
+  }
+
+  if before.weight() - @score.weight() <= most_loss { return }
+  for pick in trade { @remove(pick) }
+  for rival in rivals { @add(rival) }
+}
+
+// A pick that holds something that this offer needs.
+fn Plan.rival_of(self, offer: Size) -> Pick? {
+  for need in @steps[offer].needs {
+    if @holders[need] is some(holder) { return holder }
+  }
+
+  none
+}
+
+// This only steers the trades. The best plan is still chosen by its whole score.
+fn Score.weight(self) -> F64 { F64(@counted.units) + F64(@awarded.units) / 4 }
+
+fn Plan.add(edit self, pick: Pick) { @change(pick, holder: pick, times: 1) }
+fn Plan.remove(edit self, pick: Pick) { @change(pick, holder: none, times: -1) }
+
+fn Plan.change(edit self, pick: Pick, holder: Pick?, times: Int) {
+  step = @steps[pick.offer]
+  for need in step.needs { @holders[need] = holder }
+  @score.awarded += step.credits * times
+  @score.minus_courses_used -= step.course_count * times
+  at = pick.requirement else return
+  missing = max(@room[at], 0)
+  @room[at] -= step.credits * times
+  @score.counted += missing - max(@room[at], 0)
+}
