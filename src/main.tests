@@ -798,6 +798,19 @@ test "labs that cover everything don't crowd out the lecture" {
   })
 }
 
+test "a referral that would meet a requirement comes first, though an elective has its course" {
+  with_server(() => {
+    college = open_chemistry()
+    expect college.math.post("/precedents", ruling("C1", "MATH-150")).status() == 201
+    ann = college.admit("ann", [old_course("C1", "atoms bonds"), old_course("C2", "gases acids")])
+    expect ann.act(ann.client, "refer", "C1 C2", "CHEM") == 200
+    expect college.priorities() == ["C1+C2 (4, 100, 4)", "C2 (3, 50, 3)"]
+
+    expect ann.act(college.math, "approve", "C1 C2", "CHEM") == 200
+    expect ann.case().json_at("credit.requirements.0.counted") == "4.00"
+  })
+}
+
 // This runs many times, each with a different crash, power loss or disk fault.
 test "whatever fails, an acknowledged ruling is kept, and a retry doesn't repeat it" {
   with_server(() => {
