@@ -256,3 +256,48 @@ test "what's accepted is awarded, unless another award has one of its courses" (
     })
   }
 }
+
+// The questions that people have acted on, which may be about courses that an award already has.
+fn World.open_reviews(self, matches: [Match]) -> List<(Combination, Priority)> {
+  matches
+    .filter(each => each.status.is_open and @case.reviews.has(each.combination))
+    .map(each => (each.combination, each.priority else panic("a question has a priority")))
+}
+
+fn World.gain_from_approving(self, combination: Combination) -> Credits {
+  var approved = copy @case
+  approved.reviews[combination] = :approved
+  assess(@state, approved).credit.requirements.sum(each => each.counted)
+    - assess(@state, @case).credit.requirements.sum(each => each.counted)
+}
+
+// Whether no award could move to another requirement, and no accepted match waits to replace one.
+fn World.is_rigid(self, standing: Assessment) -> Bool {
+  requirements = (@state.programs.get("BSC") else panic("it was drawn")).requirements
+  awards = standing.credit.awards
+  standing.matches.count(each => each.status.is_accepted) == awards.size and awards.all(line => {
+    requirements.all(each => {
+      not each.courses.has(line.combination.target) or line.requirement == each.name
+    })
+  })
+}
+
+test "a referred question is ranked by its topics and by what approving it would add" (seed: u64) {
+  var rng = random.new(seed)
+  var world = draw(edit rng, old_count: 4, new_count: 5)
+  world.draw_rulings(edit rng, 12)
+  for _, edit status in world.case.reviews {
+    if not status.is_accepted { status = :asked }
+  }
+
+  standing = assess(world.state, world.case)
+  for (combination, priority) in world.open_reviews(standing.matches) {
+    courses = world.case.transcript.filter(course => combination.includes(course))
+    plain = world.priority(courses, combination.target, standing.credit)
+    expect priority.coverage == plain.coverage and priority.credits == plain.credits
+
+    gain = world.gain_from_approving(combination)
+    expect 0 <= priority.degree_credits <= gain
+    if world.is_rigid(standing) { expect priority.degree_credits == gain }
+  }
+}
