@@ -65,6 +65,8 @@ Questions
 - Topics have to be the same, apart from case and spaces at their ends.
 - The most useful match is the one that would add the most credits to an unmet requirement, then the
   one with the most topic coverage, and then the one that would earn the most credits.
+- What a match would add is reckoned with the other awards left where they are. If it would replace
+  some, as a referral may, what they count toward the degree is taken off.
 - The candidates are gone through most useful first. Ties go by institution, then by the sorted old
   course codes, and then by the new course's code. Each is suggested, unless one of its old courses
   is already in three suggestions, or its new course in four. So a refusal brings up the next best.

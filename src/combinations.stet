@@ -27,6 +27,12 @@ pub fn Combination.includes(self, course: OldCourse) -> Bool {
   course.institution == @institution and @courses.has(course.code)
 }
 
+// Whether they share an old course or the new one, so that only one of them can be awarded.
+pub fn Combination.competes_with(self, other: Combination) -> Bool {
+  @target == other.target
+    or (@institution == other.institution and @courses.any(code => other.courses.has(code)))
+}
+
 // Whether a correction to a transcript leaves each of its old courses as it was.
 pub fn Combination.is_unchanged(self, was: Transcript, now: Transcript) -> Bool {
   was.all(course => not @includes(course) or now.has(course))

@@ -128,7 +128,7 @@ fn Accepted.offer(self, transcript: Transcript) -> Offer {
   }
 }
 
-fn progress(requirement: Requirement, awards: [Line]) -> Progress {
+pub fn progress(requirement: Requirement, awards: [Line]) -> Progress {
   claim result.is_within(awards)
 
   sent = awards.sum(line => if line.requirement == requirement.name { line.credits } else { 0 })

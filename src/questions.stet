@@ -39,6 +39,9 @@ pub data Question { combination: Combination, priority: Priority }
 // What a student still has to spend, and still needs.
 pub type Gaps {
   transcript: Transcript,
+  so_far: Credit,
+  requirements: [Requirement],
+  all_courses: Pool,
   free: Pool,
   unused: Set<Unused>,
   awarded: Set<Text>,
@@ -59,7 +62,16 @@ pub fn Gaps.new(transcript: Transcript, so_far: Credit, requirements: [Requireme
   }
 
   awarded = Set.of(so_far.awards.map(line => Text(line.combination.target)))
-  Gaps { transcript, free: Pool(free), unused, awarded, room }
+  Gaps {
+    transcript,
+    so_far,
+    requirements,
+    all_courses: Pool(transcript),
+    free: Pool(free),
+    unused,
+    awarded,
+    room,
+  }
 }
 
 // Whether it could be awarded without giving up another award.
@@ -70,16 +82,37 @@ fn Gaps.has_place_for(self, combination: Combination) -> Bool {
   }))
 }
 
-// Ranks any combination in the case. Only the topics of courses that are still free count.
+// Ranks any combination in the case.
 pub fn Gaps.question(self, state: State, combination: Combination) -> Question {
   course = state.course(combination.target)
   credits = credit.worth(combination, course, @transcript)
-  coverage = @free.coverage(combination, course.topics)
-  room = if @has_place_for(combination) { @room_for(combination.target) } else { 0 }
+  coverage = @all_courses.coverage(combination, course.topics)
+  room = if @has_place_for(combination) {
+    @room_for(combination.target)
+  } else {
+    @gain_over_rivals(combination, credits)
+  }
+
   Question { combination, priority: Priority.of(credits, coverage, room) }
 }
 
 fn Gaps.room_for(self, target: Str) -> Credits { @room.get(target) else 0 }
+
+// How many more credits would count toward the degree if it replaced the awards that are in its
+// way, and the others stayed where they are.
+fn Gaps.gain_over_rivals(self, combination: Combination, credits: Credits) -> Credits {
+  kept = @so_far.awards.filter(line => not line.combination.competes_with(combination))
+  var lost: Credits = 0, room: Credits = 0
+  for at, requirement in @requirements {
+    counted = credit.progress(requirement, kept).counted
+    lost += @so_far.requirements[at].counted - counted
+    if requirement.courses.has(combination.target) {
+      room = max(room, requirement.credits - counted)
+    }
+  }
+
+  max(min(credits, room) - lost, 0)
+}
 
 // Returns new questions, most useful first. They come from topic lists, and from `near_misses`,
 // which a precedent accepts for other years or grades. `known` is what's already in the case.
