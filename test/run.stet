@@ -1,5 +1,6 @@
 // Takes the largest case that the limits allow through the built server, from its transcript to its
-// statement, and checks that the statement outlasts a kill.
+// statement, and checks that the statement outlasts a kill. It also opens cases whose courses have
+// thousands of precedents.
 import exec
 import json { Json }
 import random
@@ -80,12 +81,12 @@ data OldCourse is Json {
   topics: List<Text>,
 }
 
-fn application(edit rng: random.Rng) -> json.Writer {
+fn application(edit rng: random.Rng, prefix: Str = "OLD", count: Size = 100) -> json.Writer {
   var transcript = List<OldCourse>()
-  for n in 0..100 {
+  for n in 0..count {
     transcript.push(OldCourse {
       institution: "STATE",
-      code: "OLD-{n}",
+      code: "{prefix}-{n}",
       title: "Old",
       credits: 3,
       year: 2024,
@@ -108,6 +109,31 @@ fn add_precedents(professor: web.Client) {
     courses = List.filled_by(if n < 100 { 1 } else { 4 }, i => "OLD-{(n + i * (n / 100)) % 100}")
     precedent = about(courses, n).put("verdict", "equivalent").put("minimum_grade", "C")
     send(professor, "POST", "/precedents", precedent.put("first_year", 2020).put("last_year", 2024))
+  }
+}
+
+// Gives each of three old courses a precedent for every new one, and opens a case that has them.
+fn pile_up(
+  registrar: web.Client,
+  professor: web.Client,
+  prefix: Str,
+  verdict: Str,
+  last_year: Int,
+) {
+  for n in 0..3 * catalog_size {
+    precedent = about(["{prefix}-{n % 3}"], n / 3).put("verdict", verdict).put("minimum_grade", "C")
+    send(
+      professor,
+      "POST",
+      "/precedents",
+      precedent.put("first_year", 2020).put("last_year", last_year),
+    )
+  }
+
+  (id, _) = enter("/join", prefix.lower_ascii())
+  var rng = random.new(2)
+  for _ in 0..2 {
+    send(registrar, "PUT", "/cases/{id}", application(edit rng, prefix, count: 3))
   }
 }
 
@@ -143,6 +169,8 @@ fn main() {
   referral = about(["OLD-0", "OLD-50"], 0).put("action", "refer").put("note", "é".repeat(20_000))
   send(student, "POST", "/cases/{id}/actions", referral)
   send(registrar, "POST", "/cases/{id}/statement", json.object().put("drop_open_questions", true))
+
+  pile_up(registrar, professor, "LAPSED", "equivalent", last_year: 2023)
 
   _ = exec.stop(server, :kill, 0s)
   server = start()
