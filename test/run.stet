@@ -170,6 +170,8 @@ fn main() {
   send(student, "POST", "/cases/{id}/actions", referral)
   send(registrar, "POST", "/cases/{id}/statement", json.object().put("drop_open_questions", true))
 
+  pile_up(registrar, professor, "ACCEPTED", "equivalent", last_year: 2024)
+  pile_up(registrar, professor, "REFUSED", "not_equivalent", last_year: 2024)
   pile_up(registrar, professor, "LAPSED", "equivalent", last_year: 2023)
 
   _ = exec.stop(server, :kill, 0s)
