@@ -155,6 +155,7 @@ fn keep_better(edit plans: Map<Outlook, Partial>, outlook: Outlook, partial: Par
 }
 
 fn steps_for(offers: [Offer], requirements: [Requirement]) -> List<Step> {
+  homes = accepting(offers, requirements)
   var numbers = Map<Resource, Size>(), steps = List<Step>()
   for at, offer in offers {
     var needs: List<Size> = [number_of(edit numbers, :new_course(offer.target))]
@@ -163,7 +164,7 @@ fn steps_for(offers: [Offer], requirements: [Requirement]) -> List<Step> {
       offer: at,
       credits: offer.credits,
       course_count: offer.places.size,
-      requirements: accepting(requirements, offer.target),
+      requirements: homes[offer.target],
       needs,
       contested: [],
     })
@@ -185,11 +186,13 @@ fn number_of(edit numbers: Map<Resource, Size>, resource: Resource) -> Size {
   numbers.get_or_insert(resource, next)
 }
 
-// The positions of the requirements that a course can count toward.
-fn accepting(requirements: [Requirement], course: Code) -> List<Size> {
-  var found = List<Size>()
+// For each offer's new course, the positions of the requirements that it can count toward.
+fn accepting(offers: [Offer], requirements: [Requirement]) -> Map<Text, List<Size>> {
+  var found = Map.of(offers, offer => (Text(offer.target), List<Size>()))
   for at, requirement in requirements {
-    if requirement.courses.has(course) { found.push(at) }
+    for course in requirement.courses {
+      if edit found.get(course) is some(homes) { homes.push_unique(at) }
+    }
   }
 
   found

@@ -71,6 +71,7 @@ fn Ranking.insert(edit self, lead: Lead) {
   @leads.insert(@leads.partition_point(each => each.is_ahead_of(lead)), lead)
 }
 
+// Each lead of `other` is inserted by itself, so that should be the shorter one.
 pub fn Ranking.merged_with(self, other: Ranking) -> Ranking {
   claim every lead: Lead, length: Size {
     if @covers(lead, length) or other.covers(lead, length) { result.covers(lead, length) }

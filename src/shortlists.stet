@@ -80,7 +80,7 @@ pub fn Shortlists.add(edit self, group: Group, leads: [Lead]) {
   nothing = Set<Text>()
   best = Ranking.best_of(leads, @length, @targets, @known.get(group) else nothing)
   if best.leads.is_empty() { return }
-  merged = if @lists.get(group) is some(earlier) { best.merged_with(earlier) } else { best }
+  merged = if @lists.get(group) is some(earlier) { earlier.merged_with(best) } else { best }
   @lists[group] = merged
 }
 
