@@ -111,6 +111,7 @@ best one (against trying every choice, on small cases).
 - Only a course's department approves it, refuses it or asks for a syllabus. Only a dean decides an
   appeal, and nobody changes that decision. A ruling or an appeal is set aside when a registrar corrects
   one of its courses, and only then.
+- No statement is posted while an appeal waits.
 - Nobody rules on their own case, changes their own transcript, posts their own statement, or makes or
   retires a precedent that applies to their own open case.
 - Only the faculty of the new course's department add or retire a precedent, so no exception becomes one

@@ -215,6 +215,15 @@ pub State is saved_state.Stored {
       tx.keeps_rule("a registrar posts a statement, which passes its audit", is_audited)
     proved require kept_is_audited
 
+    // A posted case is final, so posting it would end an appeal without a dean.
+    appeals_heard = cases.all_changes(before.cases, (student, _, later) => {
+      case = later?.read(private_rows.read_as(student)) else return true
+      case.statement is none or case.reviews.all((_, status) => status is not :appealed)
+    })
+
+    kept_appeals_heard = tx.keeps_rule("no statement is posted during an appeal", appeals_heard)
+    proved require kept_appeals_heard
+
     only_added = history.all_old_rows(before.history, _ => false)
     kept_only_added = tx.keeps_rule("history is never rewritten", only_added)
     proved require kept_only_added

@@ -150,3 +150,11 @@ test "a statement is posted by a registrar, rests on rulings that apply, and is 
   expect allowed(state => state.save("rita", posted_case("current"))) == []
   expect allowed(state => state.save("bo", open_case())) == []
 }
+
+test "nobody posts a statement while an appeal waits" {
+  status = each(Status.all)
+  open = Case { ..open_case(), reviews: Map.of_pairs([(combination("M1", "OTHER"), status)]) }
+  posted = Case { ..open, statement: posted_case("current").statement }
+  expect allowed_from(open, state => state.save("ann", posted)).join(" ")
+    == if status is :appealed { "" } else { "rita" }
+}

@@ -45,7 +45,7 @@ fn post(caller: SignedIn<Text>, request: Request, student: Str, posting: Posting
     file = viewer.file_of(state, student)
     var case = file.open_case()
     Assessment { matches, credit } = file.assessment
-    if matches.any(each => each.status is :appealed) {
+    if case.reviews.any((_, status) => status is :appealed) {
       fail error.conflict("a dean has yet to decide an appeal", code: "appeal_pending")
     }
 
