@@ -4,9 +4,22 @@
 
 - Should a precedent apply to the professor who wrote it? Nobody can make or retire one that applies
   to their own open case. But one that they made before their case was opened or corrected applies to
-  them as it does to anyone, since it's the department's standing ruling.
+  them as it does to anyone, since it's the department's standing ruling. The alternative is to leave it
+  as a question for a colleague.
 - Should a precedent alone let a department read a case? A precedent about one of my courses gives its
-  department a match, and so my whole case, even if nobody there has anything to decide.
+  department a match, and so my whole case, even if nobody there has anything to decide. One for other
+  years also puts me in its queue, so it needn't know my id. The alternative is to show a department only
+  the courses in its own matches.
+- May a registrar with an open case edit the catalog or their own program? They may, and raising a
+  course's credits can raise their own award, though never above what they earned. The alternative is to
+  refuse edits that touch their case, as for a professor's precedent.
+- May a dean hear an appeal against a refusal that they made as a professor? They may. The alternative
+  is to wait for another dean.
+- Should a ruling or a posting be refused if the case changed after its sender read it? It isn't, so an
+  approval that arrives just after a correction is about the corrected course. The alternative is for
+  clients to send the version that they saw.
+- Should a statement whose fit may not be the best need the registrar's say-so, since it's final? It's
+  posted like any other. The alternative is a flag like `drop_open_questions`.
 
 ## Rules that must always hold
 
@@ -97,4 +110,7 @@ Limits
 - A transcript has at most 100 courses, and a course 50 topics and 100 credits, to two decimal places.
 - A program has at most 50 requirements, each of up to 500 courses and 1,000 credits.
 - A note or a syllabus is text, of at most 20,000 characters.
+- A request has at most 2 MB, which the longest transcript can exceed if its topics aren't in ASCII.
+- A change has about a second, or it gets 422 and isn't saved. A correction or an action reaches that if
+  100 unspent courses each share half of their topics with about 10,000 new ones.
 - Nothing more can be referred once people have acted on 200 combinations in a case.

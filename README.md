@@ -10,8 +10,9 @@ degree's requirements, and the registrar posts the result as a final statement.
     stet build
     REGISTRAR_NAME=rita REGISTRAR_PASSWORD='a long password' tmp/main
 
-Those two settings add the first registrar. It listens on `HOST` and `PORT` (127.0.0.1:8080), and
-saves its data in the folder `DATA` (data/). To serve it under a host name, list that in `HOSTS`.
+Those two settings add a registrar, unless that name has been used. It listens on `HOST` and `PORT`
+(127.0.0.1:8080), and saves its data in the folder `DATA` (data/). To serve it under a host name, list
+that in `HOSTS`.
 
 In another shell, this takes two old courses through to one new one:
 
@@ -103,8 +104,10 @@ that's posted:
   courses are within its years and have its minimum grade, no newer one applies, and the student has no
   ruling or appeal of their own that outranks it.
 
-The order of the grades is only tested. So is that what's accepted gets awarded, and that the fit is the
-best one (against trying every choice, on small cases).
+The order of the grades is only tested. So is that a later precedent counts as newer, that what's
+accepted gets awarded, and that an award counts only toward a requirement that lists its course. That the
+fit is the best one is tested against trying every choice on small cases, and on degrees that 40 courses
+are known to meet. A large case can still miss its best fit, and `is_best_fit` is false if it may have.
 
 **Who decides.** This is proved of whatever is saved:
 
@@ -117,7 +120,7 @@ best one (against trying every choice, on small cases).
 - Only the faculty of the new course's department add or retire a precedent, so no exception becomes one
   by itself. A precedent is never reworded.
 - Only a registrar opens or corrects a case, posts a statement, or changes the catalog, a program or a
-  post. The operator names the first one.
+  post. The operator can add a registrar too, at any start.
 - A case never changes once its statement is posted, history is never rewritten, and no course, program,
   case or precedent is removed.
 
@@ -140,5 +143,5 @@ filled a limit. What that rests on is checked on every call, such as that only a
 Finding and scoring the candidates, leaving out what's already in the case and the order of ties are only
 tested, against ranking every candidate, with up to 100 old courses or 1,000 new ones.
 
-Also only tested: the topic comparison, the order of the queues and their catching up, and recovery from
-crashes and disk faults.
+Also only tested: the topic comparison, a question's priority, the order of the queues and their catching
+up, and recovery from crashes and disk faults.
