@@ -2,24 +2,13 @@
 
 ## Open questions about the spec
 
-- Should a precedent apply to the professor who wrote it? Nobody can make or retire one that applies
-  to their own open case. But one that they made before their case was opened or corrected applies to
-  them as it does to anyone, since it's the department's standing ruling. The alternative is to leave it
-  as a question for a colleague.
-- Should a precedent alone let a department read a case? A precedent about one of my courses gives its
-  department a match, and so my whole case, even if nobody there has anything to decide. One for other
-  years also puts me in its queue, so it needn't know my id. The alternative is to show a department only
-  the courses in its own matches.
-- May a registrar with an open case edit the catalog or their own program? They may, and raising a
-  course's credits can raise their own award, though never above what they earned. The alternative is to
-  refuse edits that touch their case, as for a professor's precedent.
-- May a dean hear an appeal against a refusal that they made as a professor? They may. The alternative
-  is to wait for another dean.
-- Should a ruling or a posting be refused if the case changed after its sender read it? It isn't, so an
-  approval that arrives just after a correction is about the corrected course. The alternative is for
-  clients to send the version that they saw.
-- Should a statement whose fit may not be the best need the registrar's say-so, since it's final? It's
-  posted like any other. The alternative is a flag like `drop_open_questions`.
+- Should a refused action tell faculty anything about a course that they aren't shown? A professor who
+  has a match in a case can name any course in an action, and gets `wrong_status` if the student passed
+  it and `not_passed` if not, as before. A failed course looks like one that was never taken. The
+  alternative is `wrong_status` for both.
+- Should a department's queue hide a question while it catches up? For that moment it can still list one
+  that has just stopped being the department's, though the case no longer shows it. The alternative is to
+  leave a student out of the queues until their rows have been worked out again.
 
 ## Rules that must always hold
 
@@ -34,6 +23,10 @@
 8. A candidate is left out only because suggestions ranked ahead of it have filled one of the two
    limits: three for an old course, or four for a new one.
 9. A suggestion earns me nothing until it's approved.
+10. Faculty are never shown an old course, a match or a note of mine that's in none of their
+    department's matches.
+11. A decision that names a version is saved only if its sender would still be shown that version.
+12. Nobody decides my appeal against their own refusal.
 
 ## Other rules
 
@@ -46,6 +39,7 @@ Transcripts
 - Changing or removing a course in a transcript sets aside that student's rulings, referrals and
   appeals about it. The history says so.
 - Registrars can't change their own case or post. They're trusted to appoint the right people.
+- A registrar with an open case may edit the catalog and programs. Another registrar posts that case.
 - Nothing is deleted: no account, course, program, case or precedent.
 
 Rulings
@@ -58,12 +52,37 @@ Rulings
   like any other, and the student may appeal it.
 - Making or retiring a precedent that applies to your own open case counts as judging it, and gets 403.
   A colleague has to do it, or it waits until your statement is posted.
+- A precedent applies to its author if they made it before it touched their case. It's public, and is
+  the same for everyone.
 - If several precedents apply to one combination, the newest wins.
 - A ruling or an appeal for one student outranks any precedent, but a precedent answers a question
   that's still open.
 - An open case follows the current catalog, program and precedents. A course that moves to another
   department keeps its rulings, and that department takes them over.
-- Faculty who have a match in a case can read all of it, including its history.
+- A dean's `grant` or `deny` gets 403 if they ever refused or revoked that combination for that student,
+  even if a correction has since set that aside. So it does if they wrote a `not_equivalent` precedent
+  about it whose years and grade cover the student's courses, even one that's retired or replaced. The
+  appeal stays in the queue for another dean, and still holds up the statement.
+
+What faculty see
+
+- In someone else's case, open or posted, faculty are shown `student`, `stage`, `program`, their
+  department's matches, and the old courses in those matches, in the transcript's order. They get no
+  `credit`.
+- Its history has only the entries about those matches' combinations, in full pages.
+- Its statement gets 403, posted or not. Faculty with no match get 404 for all three.
+- A professor sees all of their own case.
+
+Versions
+
+- Two replies to one reader about one case have the same `version` exactly when the rest of them is the
+  same. So a precedent or the catalog can change it, but a restart can't, and nor can anything that the
+  reader isn't shown. The history isn't part of it.
+- An action or a posting whose `version` isn't the one that its sender would be shown now gets 409
+  `case_changed`, and nothing is saved. Without a `version`, or with null, there's no such check.
+- Refusals of access, `needs_note`, `unknown_course` and `posted` come before that check. `not_passed`,
+  `too_many_reviews`, `wrong_status`, `appeal_pending` and `questions_open` come after it. A repeated
+  `Idempotency-Key` still gets the first reply.
 
 Questions
 
@@ -97,11 +116,12 @@ The fit
 - The fit prefers the most credits toward requirements, then the most credits in all, and then the
   fewest old courses.
 - Its search has a limit, which 20 courses can reach if the degree's requirements overlap. The case
-  then gets the best fit that was found, with `is_best_fit` false, and the registrar may still post it.
-  That fit is usually the best too, but may not be.
+  then gets the best fit that was found, with `is_best_fit` false. That fit is usually the best too, but
+  may not be.
 
 Statements
 
+- A fit with `is_best_fit` false is posted like any other.
 - A posted statement can't be corrected, so a late transcript or a late appeal is refused. There's no
   deadline for appeals: the registrar chooses when to post.
 
