@@ -10,6 +10,7 @@ import ./precedents { Precedent }
 import ./reviews { Party }
 import ./state { Post, State, Waiting }
 import ./terms { Code }
+import ./views { View }
 
 // Who is asking. Their post is looked up for each request, so losing it takes effect at once.
 pub check Viewer { id: Text, post: Post? }
@@ -78,8 +79,14 @@ pub fn Viewer.must_act_as(self, party: Party, state: State, student: Str, target
   if not is_party { fail error.forbidden("that action isn't yours to take") }
 }
 
-// A student's case, and the right to read their other rows.
-pub check File { reader: Reader, pub readonly case: Case, pub readonly assessment: Assessment }
+// A student's case, and the right to read their other rows. `case` and `assessment` are whole, for
+// deciding a request, so build a reply from the methods below, which keep to `only_for`.
+pub check File {
+  reader: Reader,
+  only_for: Code?,  // the viewer's department, if they see only its part
+  pub readonly case: Case,
+  pub readonly assessment: Assessment,
+}
 
 // Faculty see a case if it has a match in their department. A case that the viewer may not see gets
 // 404, as if it didn't exist.
@@ -111,11 +118,26 @@ pub fn Viewer.file_of(self, state: State, student: Str) -> File {
   reader = private_rows.read_as(student)
   case = error.found(state.cases.get(student)).read(reader) else panic("a case is its student's")
   standing = assessment.assess(state, case)
+  var only_for: Code? = none
   if @id != student and @post is some(:faculty(department)) {
     if not standing.matches.any(each => each.department == department) { fail error.not_found() }
+    only_for = department
   }
 
-  File { reader, case, assessment: standing }
+  File { reader, only_for, case, assessment: standing }
+}
+
+pub fn File.view(self) -> View {
+  whole = View {
+    student: @reader.owner,
+    stage: @case.stage(),
+    program: @case.program,
+    transcript: @case.transcript,
+    matches: @assessment.matches,
+    credit: @assessment.credit,
+  }
+
+  if @only_for is some(department) { whole.part_for(department) } else { whole }
 }
 
 // Returns the case for a change to it.

@@ -4,16 +4,15 @@ import json { Json }
 import time
 import server/http { Request, Response, SignedIn }
 import server/verbs { Verbs }
-import ./access { File }
-import ./assessment { Assessment }
-import ./cases { Case, Match, Stage }
+import ./access
+import ./cases { Case, Stage }
 import ./combinations { Combination }
-import ./credit { Credit }
 import ./paging { Page, Wanted }
 import ./queues
 import ./state { database }
 import ./terms { Code }
-import ./transcript { OldCourse, Transcript }
+import ./transcript { Transcript }
+import ./views { View }
 
 pub fn add_routes(edit router: http.Router<Text>) {
   router.read("GET /cases", list)
@@ -32,25 +31,8 @@ fn list(caller: SignedIn<Text>, request: Request, filter: Filter, wanted: Wanted
   })
 }
 
-data CaseReply is Json {
-  student: Text,
-  stage: Stage,
-  program: Code,
-  transcript: List<OldCourse>,
-  matches: List<Match>,
-  credit: Credit,
-}
-
-fn describe(student: Str, file: File) -> CaseReply {
-  Case { program, transcript, .. } = file.case
-  Assessment { matches, credit } = file.assessment
-  CaseReply { student, stage: file.case.stage(), program, transcript, matches, credit }
-}
-
-fn show(caller: SignedIn<Text>, request: Request, student: Str) -> CaseReply {
-  database.read(request, state => {
-    describe(student, access.viewer_for(state, caller).file_of(state, student))
-  })
+fn show(caller: SignedIn<Text>, request: Request, student: Str) -> View {
+  database.read(request, state => access.viewer_for(state, caller).file_of(state, student).view())
 }
 
 data Application is Json { program: Code, transcript: Transcript }
@@ -80,6 +62,6 @@ fn put(caller: SignedIn<Text>, request: Request, student: Str, sent: Application
     for combination in outdated { state.record(edit tx, student, combination, :set_aside, "") }
     file = viewer.file_of(state, student)
     queues.update(edit state, student, file.assessment.matches)
-    http.json_of(if is_new { 201 } else { 200 }, describe(student, file))
+    http.json_of(if is_new { 201 } else { 200 }, file.view())
   })
 }

@@ -811,6 +811,103 @@ test "a referral that would meet a requirement comes first, though an elective h
   })
 }
 
+// Ann's only match is M1 for CALC, which is a question for Max in MATH. Ada teaches in ART.
+data Campus { college: College, max: TestClient, ada: TestClient, ann: Student }
+
+fn three_courses(m1_grade: Str = "B") -> Text {
+  application([
+    old_course("M1", "limits", grade: m1_grade),
+    old_course("A1"),
+    old_course("H1", grade: "F"),
+  ])
+}
+
+fn open_campus() -> Campus {
+  college = open_college()
+  (rita, client) = (college.registrar, sign_up("ann"))
+  ann = Student { client, path: "/cases/{id_of(client)}" }
+  calc = `{"title":"Calculus","department":"MATH","credits":3,"topics":["limits"]}`
+  draw = `{"title":"Drawing","department":"ART","credits":3,"topics":["line"]}`
+  degree = `{"title":"Science","requirements":[{"name":"Math","credits":3,"courses":["CALC"]}]}`
+  expect rita.put("/courses/CALC", calc).status() == 200
+  expect rita.put("/courses/DRAW", draw).status() == 200
+  expect rita.put("/programs/BSC", degree).status() == 200
+  expect rita.put(ann.path, three_courses()).status() == 201
+  expect ann.matches() == ["M1 CALC asked"]
+
+  ada = hire(rita, "ada", `{"role":"faculty","department":"ART"}`)
+  Campus { college, max: college.math, ada, ann }
+}
+
+// Has `member` act on M1 for CALC.
+fn Student.act_on_m1(self, member: TestClient, action: Str) -> Int {
+  @act(member, action, "M1", "CALC")
+}
+
+// Returns the new precedent's id.
+fn make_precedent(author: TestClient, body: Str) -> Text {
+  made = author.post("/precedents", body)
+  expect made.status() == 201
+  made.text_at("id")
+}
+
+// It's for 2000 to 2001, and so doesn't apply to Ann.
+fn lapsed(precedent: Str) -> Text { precedent.replace("2020", "2000").replace("2024", "2001") }
+
+fn course_codes(case: Reply) -> List<Text> {
+  List.filled_by(case.int_at("transcript.size"), at => case.text_at("transcript.{at}.code"))
+}
+
+fn has_credit(case: Reply) -> Bool { case.body.contains(`"credit":`) }
+
+test "a department is shown only its own matches, and their old courses" {
+  with_server(() => {
+    Campus { college, max, ada, ann } = open_campus()
+    expect ann.act_on_m1(max, "refuse") == 200 and ann.act_on_m1(ann.client, "appeal") == 200
+    expect ada.get(ann.path).status() == 404
+
+    _ = make_precedent(ada, lapsed(ruling("A1", "DRAW")))
+    art = ada.get(ann.path)
+    expect course_codes(art) == ["A1"] and summary(art, "matches", "status") == ["A1 DRAW asked"]
+    expect art.json_at("matches.0") == ann.case().json_at("matches.1") and not has_credit(art)
+    expect art.text_at("student") == id_of(ann.client)
+    expect art.text_at("stage") == "open" and art.text_at("program") == "BSC"
+
+    expect ann.act(ada, "approve", "A1", "DRAW") == 200
+    math = max.get(ann.path)
+    expect course_codes(math) == ["M1"] and not has_credit(math)
+    expect summary(math, "matches", "status") == ["M1 CALC appealed"]
+
+    for reader in [ann.client, college.registrar, college.dean] {
+      whole = reader.get(ann.path)
+      expect course_codes(whole) == ["M1", "A1", "H1"] and whole.int_at("matches.size") == 2
+      expect whole.json_at("credit.awarded") == "3.00"
+    }
+  })
+}
+
+test "a department's courses keep the transcript's order, and a namesake from elsewhere is hidden" {
+  with_server(() => {
+    Campus { college, ada, ann, .. } = open_campus()
+    namesake = old_course("A1").replace("STATE", "CITY")
+    courses = application([old_course("Z1"), namesake, old_course("M1"), old_course("A1")])
+    expect college.registrar.put(ann.path, courses).status() == 200
+    for referred in ["A1", "A1 Z1"] { expect ann.act(ann.client, "refer", referred, "DRAW") == 200 }
+
+    art = ada.get(ann.path)
+    expect course_codes(art) == ["Z1", "A1"] and not art.contains("CITY")
+  })
+}
+
+test "a professor sees all of their own case" {
+  with_server(() => {
+    Campus { college, max, ann, .. } = open_campus()
+    expect appoint(college.registrar, ann.client, `{"role":"faculty","department":"ART"}`) == 200
+    expect ann.act_on_m1(max, "approve") == 200
+    expect ann.case().body == college.registrar.get(ann.path).body and ann.awarded() == "3.00"
+  })
+}
+
 // This runs many times, each with a different crash, power loss or disk fault.
 test "whatever fails, an acknowledged ruling is kept, and a retry doesn't repeat it" {
   with_server(() => {

@@ -1,0 +1,23 @@
+// What a reader is shown of a case.
+import json { Json }
+import ./cases { Match, Stage }
+import ./credit { Credit }
+import ./terms { Code }
+import ./transcript { OldCourse }
+
+// `credit` is none in a department's part.
+pub data View is Json {
+  student: Text,
+  stage: Stage,
+  program: Code,
+  transcript: List<OldCourse>,
+  matches: List<Match>,
+  credit: Credit?,
+}
+
+// What a department needs to rule on its own matches.
+pub fn View.part_for(self, department: Code) -> View {
+  matches = @matches.filter(each => each.department == department)
+  transcript = @transcript.filter(course => matches.any(each => each.combination.includes(course)))
+  View { student: @student, stage: @stage, program: @program, transcript, matches, credit: none }
+}
