@@ -3,11 +3,13 @@ import error
 import server/http
 import server/private_rows { Private, Reader }
 import server/saved_state { Tx }
+import server/store
 import ./assessment { Assessment }
 import ./audit
-import ./cases { Case }
+import ./cases { Case, Statement }
+import ./paging { Wanted }
 import ./precedents { Precedent }
-import ./reviews { Party }
+import ./reviews { Entry, Party }
 import ./state { Post, State, Waiting }
 import ./terms { Code }
 import ./views { View }
@@ -151,8 +153,23 @@ pub fn File.open_case(self) -> Case {
   @case
 }
 
-pub fn File.read<T: Copy>(self, stored: Private<T>) -> T {
-  stored.read(@reader) else panic("a row is kept under its student's id")
+// The other entries are left out before a page is counted, so neither its size nor its cursor tells
+// of them.
+pub fn File.history(self, state: State, wanted: Wanted) -> store.Page<Entry> {
+  shown = Set.of(@view().matches.map(each => each.combination))
+  state.history.all().under(@reader.owner).page<Entry>(wanted.from, wanted.limit, (_, stored) => {
+    entry = stored.read(@reader) else panic("a row is kept under its student's id")
+    if @only_for is none or shown.has(entry.combination) { entry } else { none }
+  })
+}
+
+// A department is refused whether or not there is one.
+pub fn File.statement(self) -> Statement {
+  if @only_for is not none {
+    fail error.forbidden("faculty aren't shown a student's statement")
+  }
+
+  error.found(@case.statement)
 }
 
 // The right to read one queue. A department's rows are owned by its code, and appeals by `deans`,

@@ -860,7 +860,18 @@ fn course_codes(case: Reply) -> List<Text> {
 
 fn has_credit(case: Reply) -> Bool { case.body.contains(`"credit":`) }
 
-test "a department is shown only its own matches, and their old courses" {
+// The actions on each page of Ann's history, when `reader` asks for one at a time.
+fn Student.pages(self, reader: TestClient) -> List<Text> {
+  var pages = List<Text>(), from = ""
+  loop {
+    page = reader.get("{@path}/history?limit=1&from={from}")
+    pages.push(summary(page, "items", "action").join("; "))
+    if not page.body.contains(`"next":`) { return pages }
+    from = page.text_at("next")
+  }
+}
+
+test "a department is shown only its own matches, with their old courses and their history" {
   with_server(() => {
     Campus { college, max, ada, ann } = open_campus()
     expect ann.act_on_m1(max, "refuse") == 200 and ann.act_on_m1(ann.client, "appeal") == 200
@@ -872,16 +883,19 @@ test "a department is shown only its own matches, and their old courses" {
     expect art.json_at("matches.0") == ann.case().json_at("matches.1") and not has_credit(art)
     expect art.text_at("student") == id_of(ann.client)
     expect art.text_at("stage") == "open" and art.text_at("program") == "BSC"
+    expect ann.pages(ada) == [""]
 
     expect ann.act(ada, "approve", "A1", "DRAW") == 200
     math = max.get(ann.path)
     expect course_codes(math) == ["M1"] and not has_credit(math)
     expect summary(math, "matches", "status") == ["M1 CALC appealed"]
+    expect ann.pages(max) == ["M1 CALC refuse", "M1 CALC appeal"]
+    expect ann.pages(ada) == ["A1 DRAW approve"]
 
     for reader in [ann.client, college.registrar, college.dean] {
       whole = reader.get(ann.path)
       expect course_codes(whole) == ["M1", "A1", "H1"] and whole.int_at("matches.size") == 2
-      expect whole.json_at("credit.awarded") == "3.00"
+      expect whole.json_at("credit.awarded") == "3.00" and ann.pages(reader).size == 3
     }
   })
 }
@@ -899,12 +913,51 @@ test "a department's courses keep the transcript's order, and a namesake from el
   })
 }
 
+test "a department isn't shown a note to another about a course that they both have" {
+  with_server(() => {
+    Campus { max, ada, ann, .. } = open_campus()
+    expect ann.act(ann.client, "refer", "M1", "DRAW") == 200 and ann.act_on_m1(max, "refuse") == 200
+    expect ann.pages(ada) == ["M1 DRAW refer"] and ann.pages(max) == ["M1 CALC refuse"]
+  })
+}
+
+test "the history of a match that's gone is shown only to those who see everything" {
+  with_server(() => {
+    Campus { college, max, ann, .. } = open_campus()
+    expect ann.act(ann.client, "refer", "A1", "CALC") == 200
+    expect college.registrar.put(ann.path, application([old_course("M1", "limits")])).status()
+      == 200
+    expect ann.pages(max) == [""]
+    expect ann.pages(college.dean) == ["A1 CALC refer", "A1 CALC set_aside"]
+  })
+}
+
+test "faculty aren't shown a statement, or any more of a case once it's posted" {
+  with_server(() => {
+    Campus { college, max, ada, ann } = open_campus()
+    statement = "{ann.path}/statement"
+    expect max.get(statement).status() == 403
+    expect ann.act_on_m1(max, "approve") == 200 and ann.post(college.registrar).status() == 201
+
+    math = max.get(ann.path)
+    expect math.text_at("stage") == "posted" and course_codes(math) == ["M1"]
+    expect not has_credit(math) and max.get(statement).status() == 403
+    for part in ["", "/history", "/statement"] {
+      expect ada.get("{ann.path}{part}").status() == 404
+    }
+
+    expect ann.client.get(statement).json_at("credit.awarded") == "3.00"
+  })
+}
+
 test "a professor sees all of their own case" {
   with_server(() => {
     Campus { college, max, ann, .. } = open_campus()
     expect appoint(college.registrar, ann.client, `{"role":"faculty","department":"ART"}`) == 200
     expect ann.act_on_m1(max, "approve") == 200
     expect ann.case().body == college.registrar.get(ann.path).body and ann.awarded() == "3.00"
+    expect ann.pages(ann.client) == ["M1 CALC approve"]
+    expect ann.post(college.registrar).body == ann.client.get("{ann.path}/statement").body
   })
 }
 
@@ -1054,7 +1107,7 @@ test "another student can't tell that I have a case" {
   })
 }
 
-// A precedent about one of my courses would give the department a match, and so my case.
+// A precedent about one of my courses would give the department a match, and so that course.
 test "a department with no match in my case can't tell that I have one" {
   set_time_limit(5m)
   is_posted = each(false, true)
@@ -1066,6 +1119,38 @@ test "a department with no match in my case can't tell that I have one" {
       ann = college.admit_secretly(edit worlds, [college.english], is_posted)
       expect ann.act(college.english, "approve", "M1", "ENGL-100") == 404
       expect college.english.post("/precedents", ruling("W3", "ENGL-100")).status() == 201
+    },
+    except: ["POST /precedents"],
+  )
+}
+
+// Ann has the same question for ART in both worlds, and the rest of her case differs. She passed
+// the same courses in both, since `not_passed` can tell a professor that (NOTES.md).
+test "a department with a match in my case can't tell what else is in it" {
+  set_time_limit(5m)
+  two_worlds.run(
+    with_server,
+    worlds => {
+      Campus { college, max, ada, ann } = open_campus()
+      _ = worlds.secretly_either(
+        ann.client,
+        [ada],
+        () => {
+          expect ann.act_on_m1(max, "refuse") == 200 and ann.act_on_m1(ann.client, "appeal") == 200
+          ann.case()
+        },
+        () => {
+          corrected = three_courses(m1_grade: "D").replace("H1", "H2")
+          expect college.registrar.put(ann.path, corrected).status() == 200
+          expect ann.act_on_m1(max, "approve") == 200
+          ann.case()
+        },
+      )
+
+      expect ann.act(ann.client, "refer", "A1", "DRAW") == 200
+      expect ann.act(ada, "request_syllabus", "A1", "DRAW") == 200
+      worlds.also_get(["", "/history?limit=1", "/statement"].map(part => "{ann.path}{part}"))
+      worlds.also_get(["/departments/ART/questions"])
     },
     except: ["POST /precedents"],
   )
@@ -1090,9 +1175,11 @@ test "each part of a case, and each queue, is shown to just the right people" {
     for path in ["/appeals", "/cases"] { expect readers(members, path) == "dean registrar" }
 
     expect ann.act(college.math, "approve") == 200 and ann.post(college.registrar).status() == 201
-    for part in ["", "/history", "/statement"] {
+    for part in ["", "/history"] {
       expect readers(members, "{ann.path}{part}") == "ann math dean registrar"
     }
+
+    expect readers(members, "{ann.path}/statement") == "ann dean registrar"
   })
 }
 

@@ -82,10 +82,12 @@ fn history(
   wanted: Wanted,
 ) -> Page<EntryReply> {
   database.read(request, state => {
-    file = access.viewer_for(state, caller).file_of(state, student)
-    paging.reply(state.history.all().under(student).page(wanted.from, wanted.limit, (_, stored) => {
-      Entry { by, at, combination, action, note } = file.read(stored)
+    page = access.viewer_for(state, caller).file_of(state, student).history(state, wanted)
+    items = page.items.map(entry => {
+      Entry { by, at, combination, action, note } = entry
       EntryReply { by, at, combination, action, note }
-    }))
+    })
+
+    Page { items, next: page.next }
   })
 }

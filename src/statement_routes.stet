@@ -5,7 +5,7 @@ import server/http { Created, Reply, Request, Response, SignedIn }
 import server/verbs { Verbs }
 import ./access
 import ./assessment { Assessment }
-import ./cases { Case, Statement }
+import ./cases { Statement }
 import ./credit { Credit }
 import ./queues
 import ./state { database }
@@ -24,14 +24,15 @@ data StatementReply is Json {
   credit: Credit,
 }
 
-fn describe(student: Str, case: Case) -> StatementReply {
-  Statement { posted_by, posted_at, credit, .. } = error.found(case.statement)
-  StatementReply { student, program: case.program, posted_by, posted_at, credit }
+fn describe(student: Str, program: Code, statement: Statement) -> StatementReply {
+  Statement { posted_by, posted_at, credit, .. } = statement
+  StatementReply { student, program, posted_by, posted_at, credit }
 }
 
 fn show(caller: SignedIn<Text>, request: Request, student: Str) -> StatementReply {
   database.read(request, state => {
-    describe(student, access.viewer_for(state, caller).file_of(state, student).case)
+    file = access.viewer_for(state, caller).file_of(state, student)
+    describe(student, file.case.program, file.statement())
   })
 }
 
@@ -54,15 +55,10 @@ fn post(caller: SignedIn<Text>, request: Request, student: Str, posting: Posting
     }
 
     settled = matches.filter(each => not each.status.is_open)
-    case.statement = Statement {
-      posted_by: tx.user_id,
-      posted_at: tx.now,
-      matches: settled,
-      credit,
-    }
-
+    statement = Statement { posted_by: tx.user_id, posted_at: tx.now, matches: settled, credit }
+    case.statement = statement
     state.save_case(tx, student, case)
     queues.update(edit state, student, settled)
-    Created(describe(student, case)).respond()
+    Created(describe(student, case.program, statement)).respond()
   })
 }
