@@ -60,7 +60,7 @@ student's id, which they get from `GET /me`.
 | `POST /precedents/:id/retire` | the department | Stops it applying to open cases |
 | `PUT /cases/:student` | registrar | Opens a case, or corrects its `program` and `transcript` |
 | `GET /cases?stage=open` or `posted` | registrar, dean | |
-| `GET /cases/:student`, and its `/history` | the student, registrar, dean, and faculty with a match in it | A case shows its `matches`, and its `credit` so far. Faculty see only their department's part |
+| `GET /cases/:student`, and its `/history` | the student, registrar, dean, and faculty with a match in it | A case shows its `matches`, its `credit` so far and a `version`. Faculty see only their department's part |
 | `GET /cases/:student/statement` | the student, registrar, dean | |
 | `POST /cases/:student/actions` | see below | Takes a `combination`, an `action` and a `note` |
 | `GET /departments/:code/questions` | the department, registrar, dean | Most useful first |

@@ -1,10 +1,11 @@
 // The registrar opens a case from a student's official transcript. It's found by the student's id.
 import error
+import format { Flat }
 import json { Json }
 import time
 import server/http { Request, Response, SignedIn }
 import server/verbs { Verbs }
-import ./access
+import ./access { File }
 import ./cases { Case, Stage }
 import ./combinations { Combination }
 import ./paging { Page, Wanted }
@@ -31,8 +32,18 @@ fn list(caller: SignedIn<Text>, request: Request, filter: Filter, wanted: Wanted
   })
 }
 
-fn show(caller: SignedIn<Text>, request: Request, student: Str) -> View {
-  database.read(request, state => access.viewer_for(state, caller).file_of(state, student).view())
+data CaseReply is Json { view: Flat<View>, version: Text }
+
+fn describe(file: File) -> CaseReply {
+  view = file.view()
+  version = view.version()
+  CaseReply { view: Flat(view), version }
+}
+
+fn show(caller: SignedIn<Text>, request: Request, student: Str) -> CaseReply {
+  database.read(request, state => {
+    describe(access.viewer_for(state, caller).file_of(state, student))
+  })
 }
 
 data Application is Json { program: Code, transcript: Transcript }
@@ -62,6 +73,6 @@ fn put(caller: SignedIn<Text>, request: Request, student: Str, sent: Application
     for combination in outdated { state.record(edit tx, student, combination, :set_aside, "") }
     file = viewer.file_of(state, student)
     queues.update(edit state, student, file.assessment.matches)
-    http.json_of(if is_new { 201 } else { 200 }, file.view())
+    http.json_of(if is_new { 201 } else { 200 }, describe(file))
   })
 }

@@ -1,5 +1,6 @@
 // These tests run the real server on a simulated network, disk and clock.
 import json { Json }
+import random
 import tasks
 import server/access_test { Customer }
 import server/request_search
@@ -958,6 +959,71 @@ test "a professor sees all of their own case" {
     expect ann.case().body == college.registrar.get(ann.path).body and ann.awarded() == "3.00"
     expect ann.pages(ann.client) == ["M1 CALC approve"]
     expect ann.post(college.registrar).body == ann.client.get("{ann.path}/statement").body
+  })
+}
+
+fn Student.version(self, reader: TestClient) -> Text { reader.get(@path).text_at("version") }
+
+test "a correction's reply has the version that the registrar would read" {
+  with_server(() => {
+    Campus { college, ann, .. } = open_campus()
+    rita = college.registrar
+    first = ann.version(rita)
+    second = rita.put(ann.path, three_courses(m1_grade: "A")).text_at("version")
+    expect second != first and second == ann.version(rita)
+    expect rita.put(ann.path, three_courses()).text_at("version") == first
+  })
+}
+
+// Makes a change that may or may not affect what someone is shown of Ann's case, or may be refused.
+fn Campus.disturb(self, edit rng: random.Rng) {
+  (rita, ann) = (@college.registrar, @ann)
+  (teacher, target) = if rng.below(2) == 0 { (@max, "CALC") } else { (@ada, "DRAW") }
+  courses = ["M1", "A1", "A1 M1"][rng.below(3)]
+  match rng.below(8) {
+    0 => {
+      _ = ann.act(ann.client, ["refer", "appeal"][rng.below(2)], courses, target)
+    }
+    1 | 2 => {
+      _ = ann.act(teacher, ["approve", "refuse", "revoke"][rng.below(3)], courses, target)
+    }
+    3 => { _ = make_precedent(teacher, ruling(courses, target)) }
+    4 => { _ = make_precedent(teacher, lapsed(ruling(courses, target))) }
+    5 => {
+      retitled = three_courses().replace("About {["M1", "A1", "H1"][rng.below(3)]}", "Other")
+      expect rita.put(ann.path, retitled).status() == 200
+    }
+    6 => {
+      course = rita.get("/courses/{target}")
+      changed = course.body.replace(course.json_at("credits"), "{2 + rng.below(3)}")
+      expect rita.put("/courses/{target}", changed).status() == 200
+    }
+    else => {
+      kill()
+      start([])
+    }
+  }
+}
+
+test "two replies have the same version exactly when the rest of them is the same" {
+  var rng = random.new(each(1, 2, 3))
+  with_server(() => {
+    campus = open_campus()
+    var (rests, versions) = (Map<Text, Text>(), Map<Text, Text>())
+    for _ in 0..30 {
+      for reader in [campus.ann.client, campus.max, campus.ada] {
+        case = reader.get(campus.ann.path)
+        if case.status() == 404 { continue }
+        version = case.text_at("version")
+        rest = case.body.replace(version, "")
+        expect rests.get_or_insert("{reader.name} {version}", rest) == rest
+        expect versions.get_or_insert("{reader.name} {rest}", version) == version
+      }
+
+      campus.disturb(edit rng)
+    }
+
+    expect versions.size > 10
   })
 }
 

@@ -1,5 +1,7 @@
 // What a reader is shown of a case.
+import codec
 import json { Json }
+import sha256
 import ./cases { Match, Stage }
 import ./credit { Credit }
 import ./terms { Code }
@@ -21,3 +23,7 @@ pub fn View.part_for(self, department: Code) -> View {
   transcript = @transcript.filter(course => matches.any(each => each.combination.includes(course)))
   View { student: @student, stage: @stage, program: @program, transcript, matches, credit: none }
 }
+
+// A hash of just what's shown. A counter would have to be saved, and would tell a department when
+// the rest of the case changed.
+pub fn View.version(self) -> Text { codec.hex(sha256.sha256(json.encode(self))) }
