@@ -78,6 +78,9 @@ student's id, which they get from `GET /me`.
 | `appeal`, with a note | student or registrar | `refused` | `appealed` |
 | `grant`, `deny` | dean | `appealed` | `granted`, `denied` |
 
+An action or a posting may also send the `version` of the case that its sender read. If they'd now be
+shown anything different, it gets 409 `case_changed`, and nothing is saved.
+
 An action is about one student. To make a precedent of it, the department sends the same combination
 to `POST /precedents`, with its years and grade.
 

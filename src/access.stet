@@ -142,12 +142,16 @@ pub fn File.view(self) -> View {
   if @only_for is some(department) { whole.part_for(department) } else { whole }
 }
 
-// Returns the case for a change to it.
-pub fn File.open_case(self) -> Case {
+// Returns the case for a change to it. `version` is the one that its sender read, if they say.
+pub fn File.open_case(self, version: Text?) -> Case {
   claim if succeeds { identical(result, @case) and result.statement is none }
 
   if @case.statement is not none {
     fail error.conflict("the statement has been posted, and is final", code: "posted")
+  }
+
+  if version is some(named) and named != @view().version() {
+    fail error.conflict("the case has changed since you read it", code: "case_changed")
   }
 
   @case

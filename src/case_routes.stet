@@ -65,7 +65,11 @@ fn put(caller: SignedIn<Text>, request: Request, student: Str, sent: Application
     var case = Case { program: sent.program, transcript: sent.transcript }
     var outdated = List<Combination>()
     if not is_new {
-      case = Case { ..viewer.file_of(state, student).open_case(), program: sent.program }
+      case = Case {
+        ..viewer.file_of(state, student).open_case(version: none),
+        program: sent.program,
+      }
+
       outdated = case.correct(sent.transcript)
     }
 

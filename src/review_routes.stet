@@ -21,7 +21,13 @@ pub fn add_routes(edit router: http.Router<Text>) {
   router.read("GET /cases/:student/history", history)
 }
 
-data SentAction is Json { combination: SentCombination, action: Action, note: Note = "" }
+data SentAction is Json {
+  combination: SentCombination,
+  action: Action,
+  note: Note = "",
+  version: Text?,
+}
+
 data Outcome is Json { combination: Combination, status: Status }
 
 fn act(caller: SignedIn<Text>, request: Request, student: Str, sent: SentAction) -> Response {
@@ -38,7 +44,7 @@ fn act(caller: SignedIn<Text>, request: Request, student: Str, sent: SentAction)
       fail error.bad_request("that course isn't in the catalog", code: "unknown_course")
     }
 
-    var case = file.open_case()
+    var case = file.open_case(sent.version)
     status = status_after(file, combination, action)
     case.reviews[combination] = status
     state.save_case(tx, student, case)

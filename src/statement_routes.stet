@@ -37,14 +37,14 @@ fn show(caller: SignedIn<Text>, request: Request, student: Str) -> StatementRepl
 }
 
 // Without `drop_open_questions`, a syllabus that never comes would hold a case up for ever.
-data Posting is Json { drop_open_questions: Bool = false }
+data Posting is Json { drop_open_questions: Bool = false, version: Text? }
 
 fn post(caller: SignedIn<Text>, request: Request, student: Str, posting: Posting) -> Response {
   database.write(request, caller, (state, tx) => {
     viewer = access.writer_for(state, tx)
     viewer.must_manage(student)
     file = viewer.file_of(state, student)
-    var case = file.open_case()
+    var case = file.open_case(posting.version)
     Assessment { matches, credit } = file.assessment
     if case.reviews.any((_, status) => status is :appealed) {
       fail error.conflict("a dean has yet to decide an appeal", code: "appeal_pending")
