@@ -78,6 +78,9 @@ student's id, which they get from `GET /me`.
 | `appeal`, with a note | student or registrar | `refused` | `appealed` |
 | `grant`, `deny` | dean | `appealed` | `granted`, `denied` |
 
+A dean can't decide an appeal against their own refusal, whether that was an action or a precedent. The
+appeal waits for another dean, so a college with one dean then has to appoint a second.
+
 An action or a posting may also send the `version` of the case that its sender read. If they'd now be
 shown anything different, it gets 409 `case_changed`, and nothing is saved.
 

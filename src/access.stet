@@ -7,8 +7,10 @@ import server/store
 import ./assessment { Assessment }
 import ./audit
 import ./cases { Case, Statement }
+import ./combinations { Combination }
 import ./paging { Wanted }
 import ./precedents { Precedent }
+import ./refusals
 import ./reviews { Entry, Party }
 import ./state { Post, State, Waiting }
 import ./terms { Code }
@@ -79,6 +81,13 @@ pub fn Viewer.must_act_as(self, party: Party, state: State, student: Str, target
   }
 
   if not is_party { fail error.forbidden("that action isn't yours to take") }
+}
+
+// An appeal is for a second opinion.
+pub fn Viewer.must_not_have_refused(self, state: State, file: File, combination: Combination) {
+  if refusals.has_refused(state, @id, file.reader, file.case.transcript, combination) {
+    fail error.forbidden("that was your own refusal, so another dean has to hear its appeal")
+  }
 }
 
 // A student's case, and the right to read their other rows. `case` and `assessment` are whole, for

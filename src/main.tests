@@ -1153,6 +1153,99 @@ test "two replies have the same version exactly when the rest of them is the sam
   })
 }
 
+const as_dean = `{"role":"dean"}`
+
+test "a dean doesn't hear an appeal against their own refusal, which waits for another" {
+  rulings = each("refuse", "approve revoke")
+  with_server(() => {
+    Campus { college, max, ann, .. } = open_campus()
+    for action in rulings.words() { expect ann.act_on_m1(max, action) == 200 }
+    expect ann.act_on_m1(ann.client, "appeal") == 200
+    expect appoint(college.registrar, max, as_dean) == 200
+    for decision in ["grant", "deny"] {
+      expect ann.act_on_m1(max, decision) == 403
+      expect ann.act_at("old", max, decision) == "403 forbidden"
+    }
+
+    expect summary(max.get("/appeals"), "items", "status") == ["M1 CALC appealed"]
+    expect outcome(ann.post(college.registrar)) == "409 appeal_pending"
+    expect ann.act_on_m1(college.dean, "grant") == 200 and ann.awarded() == "3.00"
+  })
+}
+
+// It refuses M1 for CALC from 2020 to 2026, at any grade.
+fn standing_refusal() -> Text {
+  ruling("M1", "CALC", "not_equivalent").replace("2024", "2026").replace(`"C"`, `"F"`)
+}
+
+test "a dean doesn't hear an appeal against their own precedent, even once it's retired" {
+  is_retired = each(false, true)
+  with_server(() => {
+    Campus { college, max, ann, .. } = open_campus()
+    id = make_precedent(max, standing_refusal())
+    expect ann.act_on_m1(ann.client, "appeal") == 200
+    if is_retired {
+      expect max.post("/precedents/{id}/retire", "").status() == 200
+    }
+
+    expect appoint(college.registrar, max, as_dean) == 200
+    kill()
+    start([])
+    expect ann.act_on_m1(max, "deny") == 403
+  })
+}
+
+test "a refusal still counts once it has been reconsidered or set aside" {
+  is_corrected = each(false, true)
+  with_server(() => {
+    Campus { college, max, ann, .. } = open_campus()
+    rita = college.registrar
+    mia = hire(rita, "mia", `{"role":"faculty","department":"MATH"}`)
+    expect ann.act_on_m1(max, "refuse") == 200
+    if is_corrected {
+      expect rita.put(ann.path, three_courses(m1_grade: "A")).status() == 200
+      expect ann.act_on_m1(mia, "refuse") == 200
+    } else {
+      expect ann.act_on_m1(max, "reconsider") == 200 and ann.act_on_m1(mia, "revoke") == 200
+    }
+
+    expect ann.act_on_m1(ann.client, "appeal") == 200 and appoint(rita, max, as_dean) == 200
+    expect ann.act_on_m1(max, "deny") == 403
+  })
+}
+
+test "a dean hears an appeal if all that they refused was for other courses, grades or students" {
+  with_server(() => {
+    Campus { college, max, ann, .. } = open_campus()
+    rita = college.registrar
+    mia = hire(rita, "mia", `{"role":"faculty","department":"MATH"}`)
+    expect college.admit("bo", [old_course("M1", "limits")]).act_on_m1(max, "refuse") == 200
+    expect ann.act(ann.client, "refer", "A1 M1", "CALC") == 200
+    expect ann.act(max, "refuse", "A1 M1", "CALC") == 200
+    expect ann.act_on_m1(max, "approve") == 200 and ann.act_on_m1(mia, "revoke") == 200
+
+    refusal = standing_refusal()
+    _ = make_precedent(mia, refusal)
+    _ = make_precedent(max, refusal.replace(`"F"`, `"B+"`))
+    _ = make_precedent(max, refusal.replace("M1", "A1"))
+    _ = make_precedent(max, refusal.replace("CALC", "MATH-110"))
+    _ = make_precedent(max, ruling("M1", "CALC"))
+    expect ann.act_on_m1(ann.client, "appeal") == 200 and appoint(rita, max, as_dean) == 200
+    expect ann.act_on_m1(max, "deny") == 200
+  })
+}
+
+test "a dean hears an appeal against a colleague's refusal, though they refused other years" {
+  with_server(() => {
+    Campus { college, max, ann, .. } = open_campus()
+    mia = hire(college.registrar, "mia", `{"role":"faculty","department":"MATH"}`)
+    _ = make_precedent(max, standing_refusal().replace("2020", "2000").replace("2026", "2001"))
+    expect ann.act_on_m1(mia, "refuse") == 200 and ann.act_on_m1(ann.client, "appeal") == 200
+    expect appoint(college.registrar, max, as_dean) == 200
+    expect ann.act_on_m1(max, "deny") == 200
+  })
+}
+
 // This runs many times, each with a different crash, power loss or disk fault.
 test "whatever fails, an acknowledged ruling is kept, and a retry doesn't repeat it" {
   with_server(() => {

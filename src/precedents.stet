@@ -32,7 +32,12 @@ pub fn Precedent.applies_to(self, transcript: [OldCourse]) -> Bool {
       }
     })
 
-  not @is_retired and @combination.courses.all(code => transcript.any(course => {
+  not @is_retired and @covers(transcript)
+}
+
+// Whether a student's courses are within its years and have its grade, even if it's retired.
+pub fn Precedent.covers(self, transcript: [OldCourse]) -> Bool {
+  @combination.courses.all(code => transcript.any(course => {
     course.institution == @combination.institution
       and course.code == code
       and course.earned() > 0

@@ -40,6 +40,7 @@ fn act(caller: SignedIn<Text>, request: Request, student: Str, sent: SentAction)
     viewer = access.writer_for(state, tx)
     file = viewer.file_of(state, student)
     viewer.must_act_as(action.party, state, student, combination.target)
+    if action.party is :dean { viewer.must_not_have_refused(state, file, combination) }
     if not state.catalog.has(combination.target) {
       fail error.bad_request("that course isn't in the catalog", code: "unknown_course")
     }

@@ -24,11 +24,19 @@ pub CourseIndexes is store.Indexes<Text, Course> {
   }
 }
 
-// The precedents in force, by their institution and their first course.
-pub data PrecedentIndexes { first_course: store.Index<(Text, Text)> }
+// `first_course` has the precedents in force, by their institution and their first course.
+// `refusal` has each one that refuses, even if it's retired, by its author and its new course.
+pub data PrecedentIndexes {
+  first_course: store.Index<(Text, Text)>,
+  refusal: store.Index<(Text, Text)>,
+}
 
 pub PrecedentIndexes is store.Indexes<Text, Precedent> {
   fn add_keys(edit self, _id: Text, precedent: Precedent) {
+    if precedent.verdict is :not_equivalent {
+      @refusal.add((precedent.author, precedent.combination.target))
+    }
+
     if precedent.is_retired { return }
     @first_course.add((precedent.combination.institution, precedent.combination.courses[0]))
   }
