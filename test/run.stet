@@ -1,6 +1,6 @@
 // Takes the largest case that the limits allow through the built server, from its transcript to its
 // statement, and checks that the statement outlasts a kill. It also opens cases whose courses have
-// thousands of precedents.
+// thousands of precedents, and has a department read and rule on its part of them.
 import exec
 import json { Json }
 import random
@@ -112,13 +112,19 @@ fn add_precedents(professor: web.Client) {
   }
 }
 
+data Match is Json { combination: json.RawJson }
+data Case is Json { matches: List<Match>, version: Text }
+data History is Json { items: List<json.RawJson> }
+
 // Gives each of three old courses a precedent for every new one, and opens a case that has them.
+// The department then rules on one, naming the version that it read.
 fn pile_up(
   registrar: web.Client,
   professor: web.Client,
   prefix: Str,
   verdict: Str,
   last_year: Int,
+  action: Str,
 ) {
   for n in 0..3 * catalog_size {
     precedent = about(["{prefix}-{n % 3}"], n / 3).put("verdict", verdict).put("minimum_grade", "C")
@@ -135,6 +141,12 @@ fn pile_up(
   for _ in 0..2 {
     send(registrar, "PUT", "/cases/{id}", application(edit rng, prefix, count: 3))
   }
+
+  Case { matches, version } = professor.get_json<Case>("/cases/{id}")
+  ruling = json.object().put("combination", matches[0].combination).put("action", action)
+  send(professor, "POST", "/cases/{id}/actions", ruling.put("note", "No.").put("version", version))
+  entries = professor.get_json<History>("/cases/{id}/history").items.size
+  if entries != 1 { panic("the history has {entries} entries, and not 1") }
 }
 
 data Question is Json { status: Text }
@@ -168,11 +180,12 @@ fn main() {
 
   referral = about(["OLD-0", "OLD-50"], 0).put("action", "refer").put("note", "é".repeat(20_000))
   send(student, "POST", "/cases/{id}/actions", referral)
-  send(registrar, "POST", "/cases/{id}/statement", json.object().put("drop_open_questions", true))
+  posting = json.object().put("version", registrar.get_json<Case>("/cases/{id}").version)
+  send(registrar, "POST", "/cases/{id}/statement", posting.put("drop_open_questions", true))
 
-  pile_up(registrar, professor, "ACCEPTED", "equivalent", last_year: 2024)
-  pile_up(registrar, professor, "REFUSED", "not_equivalent", last_year: 2024)
-  pile_up(registrar, professor, "LAPSED", "equivalent", last_year: 2023)
+  pile_up(registrar, professor, "ACCEPTED", "equivalent", last_year: 2024, action: "revoke")
+  pile_up(registrar, professor, "REFUSED", "not_equivalent", last_year: 2024, action: "reconsider")
+  pile_up(registrar, professor, "LAPSED", "equivalent", last_year: 2023, action: "refuse")
 
   _ = exec.stop(server, :kill, 0s)
   server = start()
