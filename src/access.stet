@@ -110,6 +110,13 @@ pub fn Viewer.file_of(self, state: State, student: Str) -> File {
     any each in result.assessment.matches { each.department == department }
   }
 
+  claim if succeeds {
+    match @post {
+      some(:faculty(department)) if @id != student => result.only_for == department
+      else => result.only_for is none
+    }
+  }
+
   // The refusal is always the same, so it says nothing of the case, or of whether there is one.
   claim if fails refusal { identical(refusal, error.not_found()) }
   claim if @id == student or @post is some(:registrar | :dean) {
@@ -139,6 +146,14 @@ pub fn Viewer.file_of(self, state: State, student: Str) -> File {
 }
 
 pub fn File.view(self) -> View {
+  claim match @only_for {
+    some(department) => result.is_only_for(department)
+      and result.matches == @assessment.matches.filter(each => each.department == department)
+    none => result.transcript == @case.transcript
+      and result.matches == @assessment.matches
+      and result.credit == @assessment.credit
+  }
+
   whole = View {
     student: @reader.owner,
     stage: @case.stage(),
@@ -154,6 +169,7 @@ pub fn File.view(self) -> View {
 // Returns the case for a change to it. `version` is the one that its sender read, if they say.
 pub fn File.open_case(self, version: Text?) -> Case {
   claim if succeeds { identical(result, @case) and result.statement is none }
+  claim succeeds == (@case.statement is none and (version is none or version == @view().version()))
 
   if @case.statement is not none {
     fail error.conflict("the statement has been posted, and is final", code: "posted")
@@ -169,15 +185,25 @@ pub fn File.open_case(self, version: Text?) -> Case {
 // The other entries are left out before a page is counted, so neither its size nor its cursor tells
 // of them.
 pub fn File.history(self, state: State, wanted: Wanted) -> store.Page<Entry> {
+  claim if succeeds and @only_for is not none {
+    every entry in result.items {
+      any each in @view().matches { each.combination == entry.combination }
+    }
+  }
+
   shown = Set.of(@view().matches.map(each => each.combination))
   state.history.all().under(@reader.owner).page<Entry>(wanted.from, wanted.limit, (_, stored) => {
-    entry = stored.read(@reader) else panic("a row is kept under its student's id")
+    // This ends the request as a panic would, but `page` promises nothing of a function that
+    // panics.
+    entry = stored.read(@reader) else fail error.new(500, "a row isn't under its student's id")
     if @only_for is none or shown.has(entry.combination) { entry } else { none }
   })
 }
 
 // A department is refused whether or not there is one.
 pub fn File.statement(self) -> Statement {
+  claim succeeds == (@only_for is none and @case.statement is not none)
+
   if @only_for is not none {
     fail error.forbidden("faculty aren't shown a student's statement")
   }
