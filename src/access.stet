@@ -85,6 +85,8 @@ pub fn Viewer.must_act_as(self, party: Party, state: State, student: Str, target
 
 // An appeal is for a second opinion.
 pub fn Viewer.must_not_have_refused(self, state: State, file: File, combination: Combination) {
+  claim fails == refusals.is_refuser(state, @id, file.reader, file.case.transcript, combination)
+
   if refusals.has_refused(state, @id, file.reader, file.case.transcript, combination) {
     fail error.forbidden("that was your own refusal, so another dean has to hear its appeal")
   }

@@ -21,22 +21,23 @@ fn Scope.covers(self, course: OldCourse) -> Bool {
 }
 
 pub fn Precedent.applies_to(self, transcript: [OldCourse]) -> Bool {
-  claim result
-    == (not @is_retired and every code in @combination.courses {
-      any course in transcript {
-        course.institution == @combination.institution
-          and course.code == code
-          and course.grade is not :f
-          and @scope.first_year <= course.year <= @scope.last_year
-          and course.grade.rank >= @scope.minimum_grade.rank
-      }
-    })
+  claim result == (not @is_retired and @covers(transcript))
 
   not @is_retired and @covers(transcript)
 }
 
 // Whether a student's courses are within its years and have its grade, even if it's retired.
 pub fn Precedent.covers(self, transcript: [OldCourse]) -> Bool {
+  claim result == every code in @combination.courses {
+    any course in transcript {
+      course.institution == @combination.institution
+        and course.code == code
+        and course.grade is not :f
+        and @scope.first_year <= course.year <= @scope.last_year
+        and course.grade.rank >= @scope.minimum_grade.rank
+    }
+  }
+
   @combination.courses.all(code => transcript.any(course => {
     course.institution == @combination.institution
       and course.code == code

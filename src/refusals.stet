@@ -1,9 +1,38 @@
 // Whose refusal an appeal is against, since they may be a dean by the time that it's heard. This
 // goes by the history and the precedents, from which nothing is ever removed.
 import server/private_rows { Reader }
+import ./cases { Case }
 import ./combinations { Combination }
 import ./state { State }
 import ./transcript { Transcript }
+
+// Whether each appeal that `member` ends by this change is against someone else's refusal. A
+// correction that sets one aside doesn't decide it.
+pub spec fn gives_second_opinions(
+  state: State,
+  member: Text,
+  reader: Reader,
+  was: Case,
+  now: Case,
+) -> Bool {
+  opaque
+  every combination: Combination {
+    if was.reviews.get(combination) is some(:appealed)
+        and now.reviews.get(combination) is some(status)
+        and status is not :appealed {
+      not is_refuser(state, member, reader, was.transcript, combination)
+    }
+  }
+}
+
+pub fn is_impartial(state: State, member: Text, reader: Reader, was: Case, now: Case) -> Bool {
+  claim result == gives_second_opinions(state, member, reader, was, now)
+
+  now.reviews.all((combination, status) => {
+    is_decided = was.reviews.get(combination) is some(:appealed) and status is not :appealed
+    not (is_decided and has_refused(state, member, reader, was.transcript, combination))
+  })
+}
 
 // Whether `member` ever refused a combination to the student whose rows `reader` reads.
 pub fn has_refused(
@@ -13,17 +42,63 @@ pub fn has_refused(
   transcript: Transcript,
   combination: Combination,
 ) -> Bool {
+  claim result == is_refuser(state, member, reader, transcript, combination)
+
   by_ruling(state, member, reader, combination)
     or by_precedent(state, member, transcript, combination)
 }
 
+pub spec fn is_refuser(
+  state: State,
+  member: Text,
+  reader: Reader,
+  transcript: Transcript,
+  combination: Combination,
+) -> Bool {
+  opaque
+  is_in_history(state, member, reader, combination)
+    or is_in_precedent(state, member, transcript, combination)
+}
+
+spec fn is_in_history(
+  state: State,
+  member: Text,
+  reader: Reader,
+  combination: Combination,
+) -> Bool {
+  any id: Text {
+    state.history.row((reader.owner, id))?.read(reader) is some(entry)
+      and entry.by == member
+      and entry.combination == combination
+      and entry.action is :refuse | :revoke
+  }
+}
+
+spec fn is_in_precedent(
+  state: State,
+  member: Text,
+  transcript: Transcript,
+  combination: Combination,
+) -> Bool {
+  any id: Text {
+    state.precedents.row(id) is some(precedent)
+      and precedent.author == member
+      and precedent.combination == combination
+      and precedent.verdict is :not_equivalent
+      and precedent.covers(transcript)
+  }
+}
+
 fn by_ruling(state: State, member: Text, reader: Reader, combination: Combination) -> Bool {
+  claim result == is_in_history(state, member, reader, combination)
+
   for row in state.history.all().under(reader.owner) {
     stored = row.value()
     entry = stored.read(reader) else panic("a row is kept under its student's id")
     if entry.by == member
         and entry.combination == combination
         and entry.action is :refuse | :revoke {
+      prove state.history.row((reader.owner, row.key().1)) == stored
       return true
     }
   }
@@ -37,6 +112,8 @@ fn by_precedent(
   transcript: Transcript,
   combination: Combination,
 ) -> Bool {
+  claim result == is_in_precedent(state, member, transcript, combination)
+
   written = state.precedents.all_with_key(it => it.refusal, (member, combination.target)).to_list()
   written.any(((_, each)) => each.combination == combination and each.covers(transcript))
 }

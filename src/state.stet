@@ -9,6 +9,7 @@ import ./combinations { Combination }
 import ./duties
 import ./precedents { Precedent }
 import ./questions { Priority }
+import ./refusals
 import ./reviews { Action, Entry, Note, Status }
 import ./terms { Code }
 import ./topics
@@ -147,6 +148,10 @@ pub fn State.save_case(edit self, tx: Tx, student: Str, take case: Case) {
     case,
   )
 
+  proved require if @cases.row(student)?.read(private_rows.read_as(student)) is some(was) {
+    refusals.gives_second_opinions(self, tx.user_id, private_rows.read_as(student), was, case)
+  }
+
   @cases.put(student, Private(student, case))
 }
 
@@ -231,6 +236,16 @@ pub State is saved_state.Stored {
 
     kept_appeals_heard = tx.keeps_rule("no statement is posted during an appeal", appeals_heard)
     proved require kept_appeals_heard
+
+    second_opinion = cases.all_changes(before.cases, (student, earlier, later) => {
+      reader = private_rows.read_as(student)
+      was = earlier?.read(reader) else return true
+      now = later?.read(reader) else return true
+      refusals.is_impartial(before, tx.user_id, reader, was, now)
+    })
+
+    // This one is proved in `save_case` too.
+    tx.guard_rule("nobody decides an appeal against their own refusal", second_opinion)
 
     only_added = history.all_old_rows(before.history, _ => false)
     kept_only_added = tx.keeps_rule("history is never rewritten", only_added)

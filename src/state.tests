@@ -2,7 +2,7 @@
 // would notice if a rule were weakened or removed.
 import ./cases { Statement }
 import ./credit { Accepted }
-import ./precedents { Scope }
+import ./precedents { Scope, Verdict }
 import ./samples { combination, old_course }
 import ./transcript { Transcript }
 
@@ -44,6 +44,10 @@ fn State.save(edit self, student: Str, take case: Case) {
 fn allowed(make_edit: fn(edit State)) -> List<Text> { allowed_from(open_case(), make_edit) }
 
 fn allowed_from(open: Case, make_edit: fn(edit State)) -> List<Text> {
+  allowed_in(college(open), make_edit)
+}
+
+fn college(open: Case) -> State {
   var before = State(), setting_up = saved_state.fake_tx("ann", Moment.epoch())
   before.posts.put("rita", :registrar)
   before.posts.put("dora", :dean)
@@ -56,7 +60,10 @@ fn allowed_from(open: Case, make_edit: fn(edit State)) -> List<Text> {
   for student in ["ann", "dora", "mia"] { before.save(student, open) }
   before.save("bo", posted_case("current"))
   before.record(edit setting_up, "ann", combination("M1", "STAT"), :refer, "")
+  before
+}
 
+fn allowed_in(before: State, make_edit: fn(edit State)) -> List<Text> {
   var after = copy before
   make_edit(edit after)
   everyone.filter(member => {
@@ -125,6 +132,29 @@ test "a dean decides only an appeal, nobody else ends one, and the decision is f
   } else if is_decision or was is :appealed | :granted | :denied {
     expect may_review("ann", now, was) == []
   }
+}
+
+// Dora is the only dean.
+fn may_decide(before: State) -> Text {
+  allowed_in(before, state => state.save("ann", reviewed_case(each(:granted, :denied)))).join(" ")
+}
+
+test "a dean can't decide an appeal if the history has their refusal of it" {
+  (member, student, action) = (each("dora", "max"), each("ann", "mia"), each(Action.all))
+  var before = college(reviewed_case(:appealed))
+  var tx = saved_state.fake_tx(member, Moment.epoch() + 1h)
+  before.record(edit tx, student, combination("M1", "STAT"), action, "")
+  is_own = member == "dora" and student == "ann" and action is :refuse | :revoke
+  expect may_decide(before) == if is_own { "" } else { "dora" }
+}
+
+test "a dean can't decide an appeal if they wrote a precedent that refuses it" {
+  (author, last_year) = (each("dora", "max"), each(2023, 2024))
+  (verdict, is_retired) = (each(Verdict.all), each(false, true))
+  var before = college(reviewed_case(:appealed))
+  before.precedents.put("new", Precedent { ..precedent(last_year), author, verdict, is_retired })
+  is_own = author == "dora" and last_year == 2024 and verdict is :not_equivalent
+  expect may_decide(before) == if is_own { "" } else { "dora" }
 }
 
 test "only the department reverses its ruling, and nobody turns it back into a question" {
