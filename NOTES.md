@@ -130,6 +130,7 @@ Limits
 - A transcript has at most 100 courses, and a course 50 topics and 100 credits, to two decimal places.
 - A program has at most 50 requirements, each of up to 500 courses and 1,000 credits.
 - A note or a syllabus is text, of at most 20,000 characters.
+- A page ends early once it has about 1 MB, as a history with long notes may.
 - A request has at most 2 MB, which the longest transcript can exceed if its topics aren't in ASCII.
 - A change has about a second, or it gets 422 and isn't saved. A correction or an action reaches that if
   100 unspent courses each share half of their topics with about 10,000 new ones.

@@ -121,6 +121,10 @@ are known to meet. A large case can still miss its best fit, and `is_best_fit` i
 - Only a course's department approves it, refuses it or asks for a syllabus. Only a dean decides an
   appeal, and nobody changes that decision. A ruling or an appeal is set aside when a registrar corrects
   one of its courses, and only then.
+- Nobody decides an appeal if that student's history has them refusing or revoking its combination, or if
+  they wrote a precedent that refuses it for the student's years and grades, even a retired one. That
+  covers refusals that were saved before the rule. That the history has every refusal, and that an entry or
+  a precedent names its real author, is only tested.
 - No statement is posted while an appeal waits.
 - Nobody rules on their own case, changes their own transcript, posts their own statement, or makes or
   retires a precedent that applies to their own open case.
@@ -137,12 +141,24 @@ That the right person's request is accepted, and does what it asked, is only tes
 
 - A saved case is opened only for its student, a registrar, a dean, or faculty with a match in it. Anyone
   else is refused just as they would be if there were no such case.
+- The part of someone else's case that's worked out for faculty has just their department's matches, no
+  old course that isn't in one of them, and no credit. Its history has only entries about those matches,
+  and its statement is refused. Everyone else who may open a case gets all of its courses, matches and
+  credit.
 - A department's queue is opened only for its faculty, a registrar or a dean, and the appeals only for a
   registrar or a dean. When a case's rows are updated, each question is filed for its match's department
   and each appeal for the deans. An open case's match has the department of its new course.
 
-That the routes pass on the real caller, and give nothing away by a count, an id or the list of cases, is
-only tested. The tests compare what outsiders are sent with and without a student's case.
+That the routes pass on the real caller, send faculty only their part, and give nothing away by a count,
+an id, a version or the list of cases, is only tested. So is that the history's pages are full and miss
+nothing. The tests compare what outsiders are sent with and without a student's case, and what a
+department is sent when the rest of the case differs. NOTES.md has two things that faculty can still
+learn.
+
+**Versions.** It's proved that the check before a decision passes exactly when the case is open, and any
+version that it's given is that of what the sender would be shown now. That each action and posting gives
+it the version that was sent is only tested. So is that a version, which is a SHA-256 hash, changes exactly
+when the rest of the reply does.
 
 **Suggestions.** Once the candidates have been found and scored, it's proved for any number of them that
 neither limit is exceeded, and that one is left out only if suggestions that are at least as useful have
