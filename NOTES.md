@@ -2,31 +2,29 @@
 
 ## Open questions about the spec
 
-- Should a refused action tell faculty anything about a course that they aren't shown? A professor who
-  has a match in a case can name any course in an action, and gets `wrong_status` if the student passed
-  it and `not_passed` if not, as before. A failed course looks like one that was never taken. The
-  alternative is `wrong_status` for both.
-- Should a department's queue hide a question while it catches up? For that moment it can still list one
-  that has just stopped being the department's, though the case no longer shows it. The alternative is to
-  leave a student out of the queues until their rows have been worked out again.
+None.
 
 ## Rules that must always hold
 
-1. None of my old courses is spent twice.
+1. None of my old courses is in two awards.
 2. I'm never awarded more credits than I earned.
 3. A precedent applies to me only within its stated years and minimum grade.
 4. An exception for one student never becomes a precedent without the department's approval.
-5. Only the department rules on its courses, only a dean decides an appeal, and nobody judges their
-   own case.
+5. Only the department rules on its courses, only a registrar withholds one, only a dean decides an
+   appeal, and nobody judges their own case.
 6. Once my statement is posted, it never changes.
 7. No other student sees my case.
 8. A candidate is left out only because suggestions ranked ahead of it have filled one of the two
    limits: three for an old course, or four for a new one.
 9. A suggestion earns me nothing until it's approved.
 10. Faculty are never shown an old course, a match or a note of mine that's in none of their
-    department's matches.
+    department's matches, apart from the moment that a queue takes to catch up.
 11. A decision that names a version is saved only if its sender would still be shown that version.
-12. Nobody decides my appeal against their own refusal.
+12. Nobody decides my appeal against their own refusal or withholding.
+13. Each credit that I earned is accounted for exactly once: in an award, as elective credit, or as lost
+    with a reason.
+14. I get no elective credit for a course that's withheld or below the minimum grade, and none that takes
+    me past `up_to`.
 
 ## Other rules
 
@@ -36,8 +34,8 @@ Transcripts
   college's units, and lists a repeated course once. A course can't be from a future year.
 - An F earns nothing and is never matched. A P earns its credits, but meets only a minimum grade of P
   or F.
-- Changing or removing a course in a transcript sets aside that student's rulings, referrals and
-  appeals about it. The history says so.
+- Changing or removing a course in a transcript sets aside that student's rulings, referrals,
+  withholding and appeals about it. The history says so.
 - Registrars can't change their own case or post. They're trusted to appoint the right people.
 - A registrar with an open case may edit the catalog and programs. Another registrar posts that case.
 - Nothing is deleted: no account, course, program, case or precedent.
@@ -71,6 +69,9 @@ What faculty see
   `credit`.
 - Its history has only the entries about those matches' combinations, in full pages.
 - Its statement gets 403, posted or not. Faculty with no match get 404 for all three.
+- They see nothing of elective credit or withholding, not even for a course in one of their matches.
+- A department's action on courses that the student didn't pass gets the same 409 `wrong_status` as one
+  on courses that are in no match, so it tells them nothing. Other actions get 400 `not_passed`.
 - A professor sees all of their own case.
 
 Versions
@@ -104,14 +105,14 @@ Questions
   is already in three suggestions, or its new course in four. So a refusal brings up the next best.
 - A department's queue has the most useful questions first, and those that wait for a syllabus last.
 - After a change to the catalog, a program or a precedent, or an upgrade that changes these rules, the
-  queues take a moment to catch up.
-- Questions that are dropped when a statement is posted earn nothing, and can't be appealed.
+  queues take a moment to catch up. Meanwhile one may still list a question that has just stopped being
+  its department's. The case and its history never lag.
+- Questions that are dropped when a statement is posted get no award, and can't be appealed.
 
 The fit
 
-- A match earns the lesser of what its old courses earned and what the new course is worth, and it
-  uses those old courses up. Nothing is carried over as elective credit, and one old course is never
-  split between two new ones.
+- A match earns the lesser of what its old courses earned and what the new course is worth. One old
+  course is never split between two new ones, and what's left of it can only be elective credit.
 - A new course is awarded once, and counts toward at most one requirement, even in part.
 - The fit prefers the most credits toward requirements, then the most credits in all, and then the
   fewest old courses.
@@ -119,8 +120,33 @@ The fit
   then gets the best fit that was found, with `is_best_fit` false. That fit is usually the best too, but
   may not be.
 
+Elective credit
+
+- Awards, requirements, `unused`, suggestions and priorities take no account of electives or of
+  withholding. Elective credit counts toward no requirement.
+- An award draws first on those of its courses that are withheld or below the program's minimum grade,
+  and then on the others. Each group goes in the transcript's order. Grades compare as for precedents.
+- What's left of a course is elective credit, unless the course is withheld or below that grade. An open,
+  refused or dropped question doesn't stop it.
+- Electives are given in the transcript's order until `awarded`, which includes them, reaches `up_to`.
+  The last may be given in part. Awards are never cut, even above `up_to`.
+- A program without `electives`, or with null, gives none and has no minimum grade.
+- A course that loses credit has the first reason that applies: `no_electives`, `low_grade`, `withheld`
+  or `over_limit`.
+
+Withholding
+
+- Any passed course can be withheld, under any program, and stays so while it's `appealed` or `denied`.
+  That stops only its elective credit, so a department can still accept it.
+- A grant lifts neither the minimum grade nor `up_to`.
+- A dean's `grant` or `deny` gets 403 if they ever withheld that course from that student, even if it
+  has since been restored or set aside.
+- These actions have the other actions' errors, in the same order. An action that belongs to the other
+  route gets 400, like one that doesn't exist.
+
 Statements
 
+- One that was posted before there was elective credit has no `elective` or `courses`.
 - A fit with `is_best_fit` false is posted like any other.
 - A posted statement can't be corrected, so a late transcript or a late appeal is refused. There's no
   deadline for appeals: the registrar chooses when to post.
