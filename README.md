@@ -152,8 +152,7 @@ That the right person's request is accepted, and does what it asked, is only tes
 That the routes pass on the real caller, send faculty only their part, and give nothing away by a count,
 an id, a version or the list of cases, is only tested. So is that the history's pages are full and miss
 nothing. The tests compare what outsiders are sent with and without a student's case, and what a
-department is sent when the rest of the case differs. NOTES.md has two things that faculty can still
-learn.
+department is sent when the rest of the case differs. A queue can lag for a moment, as NOTES.md says.
 
 **Versions.** It's proved that the check before a decision passes exactly when the case is open, and any
 version that it's given is that of what the sender would be shown now. That each action and posting gives

@@ -1005,6 +1005,24 @@ fn Student.post_at(self, version: Str, member: TestClient, drops_questions: Bool
   outcome(@post(member, body.finish()))
 }
 
+test "a department's action doesn't tell it whether a course was passed, failed or never taken" {
+  with_server(() => {
+    Campus { max, ann, .. } = open_campus()
+    for action in ["request_syllabus", "approve", "refuse", "reconsider", "revoke"] {
+      replies = ["H1", "A1", "NONE", "H1 M1"].map(courses => {
+        body = about(courses, "CALC").put("action", action).put("note", "Because.")
+        max.post("{ann.path}/actions", body.finish())
+      })
+
+      expect replies.all(reply => outcome(reply) == "409 wrong_status")
+      expect replies.all(reply => reply.body == replies[0].body)
+    }
+
+    expect ann.act_at(none, ann.client, "refer", "H1") == "400 not_passed"
+    expect ann.act_at(none, log_in("dora"), "grant", "H1") == "400 not_passed"
+  })
+}
+
 test "an approval of a grade that has since been corrected isn't saved" {
   with_server(() => {
     Campus { college, max, ann, .. } = open_campus()
@@ -1409,8 +1427,8 @@ test "a department with no match in my case can't tell that I have one" {
   )
 }
 
-// Ann has the same question for ART in both worlds, and the rest of her case differs. She passed
-// the same courses in both, since `not_passed` can tell a professor that (NOTES.md).
+// Ann has the same question for ART in both worlds, and the rest of her case differs, down to which
+// courses she passed.
 test "a department with a match in my case can't tell what else is in it" {
   set_time_limit(5m)
   two_worlds.run(
@@ -1425,7 +1443,7 @@ test "a department with a match in my case can't tell what else is in it" {
           ann.case()
         },
         () => {
-          corrected = three_courses(m1_grade: "D").replace("H1", "H2")
+          corrected = three_courses(m1_grade: "D").replace("H1", "H2").replace(`"F"`, `"A"`)
           expect college.registrar.put(ann.path, corrected).status() == 200
           expect ann.act_on_m1(max, "approve") == 200
           ann.case()
@@ -1434,6 +1452,7 @@ test "a department with a match in my case can't tell what else is in it" {
 
       expect ann.act(ann.client, "refer", "A1", "DRAW") == 200
       expect ann.act(ada, "request_syllabus", "A1", "DRAW") == 200
+      expect ann.act(ada, "approve", "H2", "DRAW") == 409
       worlds.also_get(["", "/history?limit=1", "/statement"].map(part => "{ann.path}{part}"))
       worlds.also_get(["/departments/ART/questions"])
     },

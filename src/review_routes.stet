@@ -61,7 +61,8 @@ fn status_after(file: File, combination: Combination, action: Action) -> Status 
     duties.changed_by(file.case.reviews.get(combination), result) == action.party
   }
 
-  if combination.locate(file.case.transcript) is none {
+  // Faculty aren't told what was passed. A course that wasn't is in no match, so is refused below.
+  if action.party is not :department and combination.locate(file.case.transcript) is none {
     fail error.bad_request("the student hasn't passed those courses", code: "not_passed")
   }
 
