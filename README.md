@@ -54,7 +54,7 @@ student's id, which they get from `GET /me`.
 | `POST /join`, `POST /login` | anyone | Takes `name` and `password`, and returns a bearer `token` |
 | `GET /me`, `POST /logout`, `PUT /me/password` | members | The last takes `old_password` and `new_password` |
 | `PUT /members/:id/post`, `GET /staff` | registrar | `role` is `student`, `dean`, `registrar`, or `faculty` with a `department` |
-| `PUT /courses/:code`, `PUT /programs/:code` | registrar | Adds or replaces one |
+| `PUT /courses/:code`, `PUT /programs/:code` | registrar | Adds or replaces one. A program may have `electives`, with a `minimum_grade` and `up_to` |
 | `GET /courses`, `/programs`, `/precedents`, or one by its code or id | members | |
 | `POST /precedents` | the department | Takes a `combination`, a `verdict` (`equivalent` or `not_equivalent`), `first_year`, `last_year` and `minimum_grade` |
 | `POST /precedents/:id/retire` | the department | Stops it applying to open cases |

@@ -143,6 +143,41 @@ test "a course or a program that makes no sense is refused" {
   })
 }
 
+fn with_electives(program: Str, electives: Str) -> Text {
+  program.trim_suffix("}") + `,"electives":` + electives + "}"
+}
+
+test "a program may have electives, which need a minimum grade and a limit" {
+  with_server(() => {
+    rita = open_college().registrar
+    expect not rita.get("/programs/BSC").contains("electives")
+    for limit in ["0.01", "64.00", "1000.00"] {
+      electives = `{"minimum_grade":"C","up_to":` + limit + "}"
+      expect rita.put("/programs/BSC", with_electives(science_degree, electives)).status() == 200
+      expect rita.get("/programs/BSC").json_at("electives") == electives
+    }
+
+    bad_electives = [
+      `{"minimum_grade":"C","up_to":0}`,
+      `{"minimum_grade":"C","up_to":-1}`,
+      `{"minimum_grade":"C","up_to":1000.01}`,
+      `{"minimum_grade":"C","up_to":1.234}`,
+      `{"minimum_grade":"E","up_to":64}`,
+      `{"minimum_grade":"C"}`,
+      `{"up_to":64}`,
+      `{}`,
+      `true`,
+    ]
+
+    for bad in bad_electives {
+      expect rita.put("/programs/BSC", with_electives(science_degree, bad)).status() == 400
+    }
+
+    expect rita.put("/programs/BSC", with_electives(science_degree, "null")).status() == 200
+    expect not rita.get("/programs/BSC").contains("electives")
+  })
+}
+
 // A course from STATE.
 fn old_course(
   code: Str,
