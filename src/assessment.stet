@@ -4,6 +4,7 @@ import ./audit
 import ./cases { Case, Match }
 import ./combinations { Combination }
 import ./credit { Accepted, Credit }
+import ./elective_credit { Policy }
 import ./precedents { Precedent }
 import ./questions { Gaps }
 import ./reviews { Reviews, Status }
@@ -110,7 +111,9 @@ pub fn assess(state: State, case: Case) -> Assessment {
   }
 
   program = state.programs.get(case.program) else panic("no program is removed")
-  so_far = credit.tally(case.transcript, accepted(state, matches.values()), program.requirements)
+  policy = Policy { electives: program.electives }
+  so_far =
+    credit.tally(case.transcript, accepted(state, matches.values()), program.requirements, policy)
 
   prove every line in so_far.awards {
     is_accepted(state, case.transcript, case.reviews, line.combination, line.precedent)

@@ -29,7 +29,7 @@ pub spec fn holds(state: State, transcript: Transcript, reviews: Reviews, credit
     and each_award_was_earned
     and credit.awards.all_distinct(line => line.combination.target)
     and credit.earned == transcript.sum(course => course.earned())
-    and credit.awarded == credit.awards.sum(line => line.credits)
+    and credit.elective == credit.awarded - credit.awards.sum(line => line.credits)
     and credit.awarded <= credit.earned
     and every each in credit.requirements { each.is_within(credit.awards) }
 }
@@ -50,7 +50,7 @@ fn uses_courses_once(transcript: Transcript, awards: [Line]) -> Bool {
 
 fn adds_up(transcript: Transcript, credit: Credit) -> Bool {
   credit.earned == transcript.sum(course => course.earned())
-    and credit.awarded == credit.awards.sum(line => line.credits)
+    and credit.elective == credit.awarded - credit.awards.sum(line => line.credits)
     and credit.awarded <= credit.earned
     and credit.requirements.all(each => {
       each.counted

@@ -31,7 +31,16 @@ fn award(courses: Str, target: Str, credits: Credits, precedent: Text? = none) -
 
 fn credit_of(take awards: List<Line>) -> Credit {
   awarded = awards.sum(line => line.credits)
-  Credit { earned: 9, awarded, awards, requirements: [], unused: [], is_best_fit: true }
+  Credit {
+    earned: 9,
+    awarded,
+    elective: 0,
+    awards,
+    requirements: [],
+    unused: [],
+    courses: none,
+    is_best_fit: true,
+  }
 }
 
 fn passes_if_approved(claimed: Credit) -> Bool {

@@ -2,6 +2,7 @@
 import json { Json }
 import ./catalog { Course, Requirement }
 import ./combinations { Combination }
+import ./elective_credit { CourseLine, Policy }
 import ./fit { Offer }
 import ./ledger { Ledger }
 import ./terms { Code, Credits }
@@ -10,7 +11,7 @@ import ./transcript { Transcript }
 // `precedent` is none if it was accepted for this student alone.
 pub data Accepted { combination: Combination, course: Course, precedent: Text? }
 
-// `requirement` is none for an elective.
+// `requirement` is none if it counts toward none.
 pub data Line is Json {
   combination: Combination,
   title: Text,
@@ -22,12 +23,16 @@ pub data Line is Json {
 pub data Progress is Json { name: Text, required: Credits, counted: Credits }
 pub data Unused is Json { institution: Code, code: Code }
 
+// `awarded` includes `elective`. That and `courses` are none only in a statement that was posted
+// before there was elective credit.
 pub data Credit is Json {
   earned: Credits,
   awarded: Credits,
+  elective: Credits?,
   awards: List<Line>,
   requirements: List<Progress>,
   unused: List<Unused>,
+  courses: List<CourseLine>?,
   is_best_fit: Bool,
 }
 
@@ -45,7 +50,12 @@ pub spec fn Progress.is_within(self, awards: [Line]) -> Bool {
   @counted <= awards.sum(line => if line.requirement == @name { line.credits } else { 0 })
 }
 
-pub fn tally(transcript: Transcript, accepted: [Accepted], requirements: [Requirement]) -> Credit {
+pub fn tally(
+  transcript: Transcript,
+  accepted: [Accepted],
+  requirements: [Requirement],
+  policy: Policy,
+) -> Credit {
   claim every course in transcript {
     result.awards.count(line => line.combination.includes(course)) <= 1
   }
@@ -56,7 +66,7 @@ pub fn tally(transcript: Transcript, accepted: [Accepted], requirements: [Requir
   }
 
   claim result.earned == transcript.sum(course => course.earned())
-  claim result.awarded == result.awards.sum(line => line.credits)
+  claim result.elective == result.awarded - result.awards.sum(line => line.credits)
   claim result.awarded <= result.earned
   claim every each in result.requirements { each.is_within(result.awards) }
 
@@ -78,6 +88,7 @@ pub fn tally(transcript: Transcript, accepted: [Accepted], requirements: [Requir
 
     Accepted { combination, course, precedent } = accepted[pick.offer]
     places = places_of(combination, transcript)
+      .sorted_by(place => not policy.is_drawn_first(transcript[place]))
     spec earlier = account.awards
     credits = account.award(places, combination.target, course.credits)
     prove every place in 0..transcript.size {
@@ -99,14 +110,18 @@ pub fn tally(transcript: Transcript, accepted: [Accepted], requirements: [Requir
     })
   }
 
+  courses = policy.account(transcript, account.drawn)
+  elective = courses.sum(line => line.elective)
   Credit {
     earned: transcript.sum(course => course.earned()),
-    awarded: awards.sum(line => line.credits),
+    awarded: awards.sum(line => line.credits) + elective,
+    elective,
     requirements: requirements.map(requirement => progress(requirement, awards)),
     unused: transcript
       .filter(course => not awards.any(line => line.combination.includes(course)))
       .map(course => Unused { institution: course.institution, code: course.code }),
     awards,
+    courses,
     is_best_fit: chosen.is_best,
   }
 }

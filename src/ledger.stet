@@ -9,7 +9,8 @@ pub data Award { places: List<Size>, target: Code, credits: Credits }
 pub type Ledger {
   pub readonly transcript: List<OldCourse>,
   pub readonly awards: List<Award>,
-  unspent: List<EarnedCredits>,  // by place
+  pub readonly drawn: List<Credits>,  // by place, what an award took
+  unspent: List<EarnedCredits>,       // by place
 }
   // No incoming credit is spent twice.
   claim every place in 0..@transcript.size { times_spent(@awards, place) <= 1 }
@@ -44,6 +45,7 @@ pub fn Ledger.new(transcript: [OldCourse]) -> Ledger {
   Ledger {
     transcript: copy transcript,
     awards: [],
+    drawn: transcript.map(_ => Credits(0)),
     unspent: transcript.map(course => course.earned()),
   }
 }
@@ -51,8 +53,8 @@ pub fn Ledger.new(transcript: [OldCourse]) -> Ledger {
 pub fn Ledger.can_spend(self, place: Size) -> Bool { @unspent[place] > 0 }
 
 // Uses up the courses at `places` for `target`, which is worth `worth`, and returns what that
-// earns. It panics if one of them was failed or is already spent, or if `target` is already
-// awarded.
+// earns, which it draws from them in that order. It panics if one of them was failed or is already
+// spent, or if `target` is already awarded.
 pub fn Ledger.award(edit self, places: [Size], target: Code, worth: CourseCredits) -> Credits {
   claim result == min(worth, earned_at(@transcript, places))
   claim @awards == old @awards + [Award { places: copy places, target, credits: result }]
@@ -76,6 +78,7 @@ pub fn Ledger.award(edit self, places: [Size], target: Code, worth: CourseCredit
     }
 
     if @unspent[place] == 0 { panic("an award spends only credit that's left") }
+    @drawn[place] = min(@unspent[place], max(worth - paid, 0))
     paid += @unspent[place]
     @unspent[place] = 0
   }

@@ -13,6 +13,12 @@ test "an award is the lesser of what was earned and what the new course is worth
   expect not ledger.can_spend(0) and not ledger.can_spend(1)
 }
 
+test "an award draws on its courses in the order that it's given them" {
+  var ledger = three_courses()
+  _ = ledger.award([1, 0], "T", 4)
+  expect ledger.drawn == [1, 3, 0]
+}
+
 test "a course can't be spent twice, and a failed one can't be spent at all" {
   var ledger = three_courses()
   _ = ledger.award([0], "T", 1)

@@ -8,6 +8,7 @@ import server/scenarios { Reply, TestClient, anonymous, as_user, becomes_true, k
 import server/two_worlds
 import ./catalog { Program, Requirement }
 import ./combinations { Combination }
+import ./elective_credit { CourseLine }
 import ./questions { Priority }
 import ./terms { Code, Credits }
 
@@ -1296,6 +1297,128 @@ test "a dean hears an appeal against a colleague's refusal, though they refused 
     expect ann.act_on_m1(mia, "refuse") == 200 and ann.act_on_m1(ann.client, "appeal") == 200
     expect appoint(college.registrar, max, as_dean) == 200
     expect ann.act_on_m1(max, "deny") == 200
+  })
+}
+
+// Ann earned 15 credits, and her only match is M1 for CALC, which is a question for Max.
+fn five_courses() -> Text {
+  application([
+    old_course("M1", "limits", credits: 5),
+    old_course("ASL", grade: "A", credits: 4),
+    old_course("REM", grade: "C"),
+    old_course("FILM", grade: "C-"),
+    old_course("H1", grade: "F"),
+  ])
+}
+
+// The degree needs 4 credits of CALC, and has electives at C unless `up_to` is none.
+fn College.offer_electives(self, up_to: Str?) {
+  var degree = `{"title":"Science","requirements":[{"name":"Math","credits":4,"courses":["CALC"]}]}`
+  if up_to is some(limit) {
+    degree = with_electives(degree, `{"minimum_grade":"C","up_to":` + limit + "}")
+  }
+
+  expect @registrar.put("/programs/BSC", degree).status() == 200
+}
+
+fn open_with_electives() -> Campus {
+  campus = open_campus()
+  rita = campus.college.registrar
+  calc = `{"title":"Calculus","department":"MATH","credits":4,"topics":["limits"]}`
+  logic = `{"title":"Logic","department":"MATH","credits":5,"topics":[]}`
+  expect rita.put("/courses/CALC", calc).status() == 200
+  expect rita.put("/courses/LOGIC", logic).status() == 200
+  campus.college.offer_electives("12")
+  expect rita.put(campus.ann.path, five_courses()).status() == 200
+  campus
+}
+
+// Each old course's line, as its code, in_award/elective/lost, and any reason.
+fn Student.lines(self) -> List<Text> {
+  json.decode<List<CourseLine>>(@case().json_at("credit.courses")).map(line => {
+    var text = "{line.code} {brief(line.in_award)}/{brief(line.elective)}/{brief(line.lost)}"
+    if line.reason is some(reason) { text += " {reason.name}" }
+    text
+  })
+}
+
+fn totals(reply: Reply) -> Text {
+  "{reply.json_at("credit.elective")} of {reply.json_at("credit.awarded")}"
+}
+
+test "what no award takes is elective credit, which counts toward no requirement" {
+  with_server(() => {
+    Campus { max, ann, .. } = open_with_electives()
+    expect ann.matches() == ["M1 CALC asked"]
+    expect ann.case().json_at("matches.0.priority.degree_credits") == "4.00"
+    expect ann.lines() == ["M1 0/5/0", "ASL 0/4/0", "REM 0/3/0", "FILM 0/0/3 low_grade", "H1 0/0/0"]
+    expect ann.case().json_at("credit.courses.4")
+      == `{"institution":"STATE","code":"H1","in_award":0.00,"elective":0.00,"lost":0.00}`
+    expect totals(ann.case()) == "12.00 of 12.00"
+    expect ann.case().json_at("credit.requirements.0.counted") == "0.00"
+
+    expect ann.act_on_m1(max, "approve") == 200
+    case = ann.case()
+    expect ann.lines()[0] == "M1 4/1/0" and totals(case) == "8.00 of 12.00"
+    expect case.json_at("credit.requirements.0.counted") == "4.00"
+    expect List.filled_by(case.int_at("credit.unused.size"), at => {
+      case.text_at("credit.unused.{at}.code")
+    }) == ["ASL", "REM", "FILM", "H1"]
+  })
+}
+
+test "a refused question doesn't stop elective credit" {
+  with_server(() => {
+    Campus { max, ann, .. } = open_with_electives()
+    expect ann.act_on_m1(max, "refuse") == 200 and ann.lines()[0] == "M1 0/5/0"
+  })
+}
+
+test "electives stop at the program's limit, which never cuts an award" {
+  with_server(() => {
+    Campus { college, max, ann, .. } = open_with_electives()
+    expect ann.act_on_m1(max, "approve") == 200
+    college.offer_electives("7.5")
+    expect ann.lines()[..4]
+      == ["M1 4/1/0", "ASL 0/2.5/1.5 over_limit", "REM 0/0/3 over_limit", "FILM 0/0/3 low_grade"]
+    expect totals(ann.case()) == "3.50 of 7.50"
+
+    college.offer_electives("3")
+    expect ann.lines()[0] == "M1 4/0/1 over_limit" and totals(ann.case()) == "0.00 of 4.00"
+
+    college.offer_electives(none)
+    expect totals(ann.case()) == "0.00 of 4.00"
+    expect ann.lines() == [
+      "M1 4/0/1 no_electives",
+      "ASL 0/0/4 no_electives",
+      "REM 0/0/3 no_electives",
+      "FILM 0/0/3 no_electives",
+      "H1 0/0/0",
+    ]
+  })
+}
+
+test "an award draws first on a course that could have no elective credit" {
+  with_server(() => {
+    Campus { max, ann, .. } = open_with_electives()
+    expect ann.act(ann.client, "refer", "ASL FILM", "LOGIC") == 200
+    expect ann.act(max, "approve", "ASL FILM", "LOGIC") == 200
+    expect ann.lines()[..4] == ["M1 0/5/0", "ASL 2/2/0", "REM 0/0/3 over_limit", "FILM 3/0/0"]
+    expect totals(ann.case()) == "7.00 of 12.00"
+  })
+}
+
+test "a statement keeps its elective credit, whatever becomes of the program" {
+  with_server(() => {
+    Campus { college, ann, .. } = open_with_electives()
+    posted = ann.post(college.registrar, without_waiting)
+    expect totals(posted) == "12.00 of 12.00" and posted.int_at("credit.courses.size") == 5
+
+    college.offer_electives(none)
+    kill()
+    start([])
+    expect ann.client.get("{ann.path}/statement").body == posted.body
+    expect ann.case().json_at("credit") == posted.json_at("credit")
   })
 }
 

@@ -1,4 +1,5 @@
 import ./catalog { Course }
+import ./elective_credit { Policy }
 import ./samples { combination, old_course }
 import ./transcript { OldCourse }
 
@@ -7,7 +8,7 @@ fn suggested(transcript: Transcript, known: Str = "NONE") -> List<Text> {
   var state = State()
   new = Course { title: "New", department: "ANY", credits: 4, topics: ["a", "b", "c", "d"] }
   state.catalog.put("T", new)
-  Gaps(transcript, credit.tally(transcript, [], []), [])
+  Gaps(transcript, credit.tally(transcript, [], [], Policy { electives: none }), [])
     .suggestions(state, Set(), [combination(known, "T")])
     .map(each => "{each.combination.courses.join("+")} {each.priority.coverage}")
 }

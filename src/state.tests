@@ -2,6 +2,7 @@
 // would notice if a rule were weakened or removed.
 import ./cases { Statement }
 import ./credit { Accepted }
+import ./elective_credit { Policy }
 import ./precedents { Scope, Verdict }
 import ./samples { combination, old_course }
 import ./transcript { Transcript }
@@ -30,7 +31,7 @@ fn posted_case(precedent_id: Text?) -> Case {
     precedent: precedent_id,
   }
 
-  total = credit.tally(open_case().transcript, [accepted], [])
+  total = credit.tally(open_case().transcript, [accepted], [], Policy { electives: none })
   statement = Statement { posted_by: "rita", posted_at: Moment.epoch(), matches: [], credit: total }
 
   Case { ..open_case(), statement }
