@@ -5,8 +5,8 @@ import ./combinations { Combination }
 import ./elective_credit { CourseLine, Policy }
 import ./fit { Offer }
 import ./ledger { Ledger }
-import ./terms { Code, Credits }
-import ./transcript { Transcript }
+import ./terms { Credits }
+import ./transcript { CourseId, Transcript }
 
 // `precedent` is none if it was accepted for this student alone.
 pub data Accepted { combination: Combination, course: Course, precedent: Text? }
@@ -21,7 +21,6 @@ pub data Line is Json {
 }
 
 pub data Progress is Json { name: Text, required: Credits, counted: Credits }
-pub data Unused is Json { institution: Code, code: Code }
 
 // `awarded` includes `elective`. That and `courses` are none only in a statement that was posted
 // before there was elective credit.
@@ -31,7 +30,7 @@ pub data Credit is Json {
   elective: Credits?,
   awards: List<Line>,
   requirements: List<Progress>,
-  unused: List<Unused>,
+  unused: List<CourseId>,
   courses: List<CourseLine>?,
   is_best_fit: Bool,
 }
@@ -119,7 +118,7 @@ pub fn tally(
     requirements: requirements.map(requirement => progress(requirement, awards)),
     unused: transcript
       .filter(course => not awards.any(line => line.combination.includes(course)))
-      .map(course => Unused { institution: course.institution, code: course.code }),
+      .map(course => course.id()),
     awards,
     courses,
     is_best_fit: chosen.is_best,

@@ -3,13 +3,13 @@
 import json { Json }
 import ./catalog { Requirement }
 import ./combinations { Combination }
-import ./credit { Credit, Unused }
+import ./credit { Credit }
 import ./rankings { Lead }
 import ./shortlists { Group, Shortlists, Source }
 import ./state { State }
 import ./terms { Credits }
 import ./topics { Pool }
-import ./transcript { Transcript }
+import ./transcript { CourseId, Transcript }
 
 // How useful an approval would be, with the weightiest reason first: the credits that it would add
 // to an unmet requirement, the percentage of the new course's topics that were covered, and the
@@ -43,17 +43,14 @@ pub type Gaps {
   requirements: [Requirement],
   all_courses: Pool,
   free: Pool,
-  unused: Set<Unused>,
+  unused: Set<CourseId>,
   awarded: Set<Text>,
   room: Map<Text, Credits>,  // by new course, the most that a requirement still wants of it
 }
 
 pub fn Gaps.new(transcript: Transcript, so_far: Credit, requirements: [Requirement]) -> Gaps {
   unused = Set.of(so_far.unused)
-  free = transcript.filter(course => {
-    course.earned() > 0
-      and unused.has(Unused { institution: course.institution, code: course.code })
-  })
+  free = transcript.filter(course => course.earned() > 0 and unused.has(course.id()))
 
   var room = Map<Text, Credits>()
   for at, requirement in requirements {
@@ -76,7 +73,7 @@ pub fn Gaps.new(transcript: Transcript, so_far: Credit, requirements: [Requireme
 
 // Whether it could be awarded without giving up another award.
 fn Gaps.has_place_for(self, combination: Combination) -> Bool {
-  not @awarded.has(combination.target) and combination.courses.all(code => @unused.has(Unused {
+  not @awarded.has(combination.target) and combination.courses.all(code => @unused.has(CourseId {
     institution: combination.institution,
     code,
   }))

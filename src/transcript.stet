@@ -49,6 +49,11 @@ pub data OldCourse is Json {
   topics: Topics = [],
 }
 
+// Names an old course. A transcript has each only once.
+pub data CourseId is Json { institution: Code, code: Code }
+
+pub fn OldCourse.id(self) -> CourseId { CourseId { institution: @institution, code: @code } }
+
 pub type EarnedCredits = Credits where 0 <= it <= 100
 
 pub fn OldCourse.earned(self) -> EarnedCredits {
