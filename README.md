@@ -63,6 +63,7 @@ student's id, which they get from `GET /me`.
 | `GET /cases/:student`, and its `/history` | the student, registrar, dean, and faculty with a match in it | A case shows its `matches`, its `credit` so far and a `version`. Faculty see only their department's part |
 | `GET /cases/:student/statement` | the student, registrar, dean | |
 | `POST /cases/:student/actions` | see below | Takes a `combination`, an `action` and a `note` |
+| `POST /cases/:student/electives` | see below | Takes an old course's `institution` and `code`, an `action` and a `note` |
 | `GET /departments/:code/questions` | the department, registrar, dean | Most useful first |
 | `GET /appeals` | dean, registrar | |
 | `POST /cases/:student/statement` | registrar | Waits for appeals, and for questions unless `drop_open_questions` is true |
@@ -77,6 +78,15 @@ student's id, which they get from `GET /me`.
 | `revoke`, with a note | the department | `approved` | `refused` |
 | `appeal`, with a note | student or registrar | `refused` | `appealed` |
 | `grant`, `deny` | dean | `appealed` | `granted`, `denied` |
+
+A program's `electives` turn what the awards leave into elective credit. A case's `credit` has that total
+in `elective`, and in `courses` it has a line for each old course, with what's `in_award`, `elective` and
+`lost`, and the `reason` for any loss. These actions keep a course from being elective credit:
+
+| Action on an old course | Who | From | To |
+|-|-|-|-|
+| `withhold`, with a note | registrar | no status | `withheld` |
+| `restore` | registrar | `withheld` | no status |
 
 A dean can't decide an appeal against their own refusal, whether that was an action or a precedent. The
 appeal waits for another dean, so a college with one dean then has to appoint a second.

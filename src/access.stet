@@ -8,10 +8,11 @@ import ./assessment { Assessment }
 import ./audit
 import ./cases { Case, Statement }
 import ./combinations { Combination }
+import ./entries { Entry, Subject }
 import ./paging { Wanted }
 import ./precedents { Precedent }
 import ./refusals
-import ./reviews { Entry, Party }
+import ./reviews { Party }
 import ./state { Post, State, Waiting }
 import ./terms { Code }
 import ./views { View }
@@ -72,11 +73,14 @@ pub fn Viewer.must_oversee(self) {
   }
 }
 
-pub fn Viewer.must_act_as(self, party: Party, state: State, student: Str, target: Str) {
+pub fn Viewer.must_act_as(self, party: Party, state: State, student: Str, subject: Subject) {
   is_party = match party {
     :applicant => @id == student or @post is some(:registrar)
-    :department => @id != student and @teaches(state, target)
+    :department => @id != student
+      and subject is :combination(combination)
+      and @teaches(state, combination.target)
     :dean => @id != student and @post is some(:dean)
+    :registrar => @id != student and @post is some(:registrar)
     :service => false
   }
 
@@ -189,7 +193,7 @@ pub fn File.open_case(self, version: Text?) -> Case {
 pub fn File.history(self, state: State, wanted: Wanted) -> store.Page<Entry> {
   claim if succeeds and @only_for is not none {
     every entry in result.items {
-      any each in @view().matches { each.combination == entry.combination }
+      any each in @view().matches { entry.step.subject() == :combination(each.combination) }
     }
   }
 
@@ -198,7 +202,8 @@ pub fn File.history(self, state: State, wanted: Wanted) -> store.Page<Entry> {
     // This ends the request as a panic would, but `page` promises nothing of a function that
     // panics.
     entry = stored.read(@reader) else fail error.new(500, "a row isn't under its student's id")
-    if @only_for is none or shown.has(entry.combination) { entry } else { none }
+    is_shown = entry.step is :review(combination, _) and shown.has(combination)
+    if @only_for is none or is_shown { entry } else { none }
   })
 }
 

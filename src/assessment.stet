@@ -111,7 +111,7 @@ pub fn assess(state: State, case: Case) -> Assessment {
   }
 
   program = state.programs.get(case.program) else panic("no program is removed")
-  policy = Policy { electives: program.electives }
+  policy = Policy { electives: program.electives, withholdings: case.withholdings }
   so_far =
     credit.tally(case.transcript, accepted(state, matches.values()), program.requirements, policy)
 

@@ -7,7 +7,7 @@ import server/http { Request, Response, SignedIn }
 import server/verbs { Verbs }
 import ./access { File }
 import ./cases { Case, Stage }
-import ./combinations { Combination }
+import ./entries { Step }
 import ./paging { Page, Wanted }
 import ./queues
 import ./state { database }
@@ -63,18 +63,18 @@ fn put(caller: SignedIn<Text>, request: Request, student: Str, sent: Application
 
     is_new = not state.cases.has(student)
     var case = Case { program: sent.program, transcript: sent.transcript }
-    var outdated = List<Combination>()
+    var set_aside = List<Step>()
     if not is_new {
       case = Case {
         ..viewer.file_of(state, student).open_case(version: none),
         program: sent.program,
       }
 
-      outdated = case.correct(sent.transcript)
+      set_aside = case.correct(sent.transcript)
     }
 
     state.save_case(tx, student, case)
-    for combination in outdated { state.record(edit tx, student, combination, :set_aside, "") }
+    for step in set_aside { state.record(edit tx, student, step, "") }
     file = viewer.file_of(state, student)
     queues.update(edit state, student, file.assessment.matches)
     http.json_of(if is_new { 201 } else { 200 }, describe(file))

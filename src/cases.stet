@@ -2,16 +2,19 @@
 import json { Json }
 import ./combinations { Combination }
 import ./credit { Credit }
+import ./entries { Step }
 import ./questions { Priority }
 import ./reviews { Status }
 import ./terms { Code }
-import ./transcript { Transcript }
+import ./transcript { CourseId, Transcript }
+import ./withholdings { Withholdings }
 
 // `reviews` has what people have done about this student's combinations. It's no precedent.
 pub data Case {
   program: Code,
   transcript: Transcript,
   reviews: Map<Combination, Status> = Map(),
+  withholdings: Withholdings = Map(),
   statement: Statement? = none,
 }
 
@@ -34,9 +37,9 @@ pub fn Case.stage(self) -> Stage {
   if @statement is none { :open } else { :posted }
 }
 
-// Replaces the transcript, and removes and returns the reviews that were about a course that's now
-// gone or different, since they were made on the wrong facts.
-pub fn Case.correct(edit self, take transcript: Transcript) -> List<Combination> {
+// Replaces the transcript, and sets aside the reviews and withholdings that were about a course
+// that's now gone or different, since they were made on the wrong facts. Returns those steps.
+pub fn Case.correct(edit self, take transcript: Transcript) -> List<Step> {
   claim @transcript == old transcript and @program == old @program
   claim identical(@statement, old @statement)
   claim every combination: Combination {
@@ -44,9 +47,17 @@ pub fn Case.correct(edit self, take transcript: Transcript) -> List<Combination>
     @reviews.get(combination) == if is_intact { (old @reviews).get(combination) } else { none }
   }
 
+  claim every course: CourseId {
+    is_intact = course.is_unchanged(old @transcript, @transcript)
+    @withholdings.get(course) == if is_intact { (old @withholdings).get(course) } else { none }
+  }
+
   changed = @transcript.filter(course => not transcript.has(course))
   outdated = @reviews.keys().filter(each => changed.any(course => each.includes(course)))
   @reviews.retain((combination, _) => not outdated.has(combination))
+  lifted = changed.map(course => course.id()).filter(course => @withholdings.has(course))
+  @withholdings.retain((course, _) => not lifted.has(course))
   @transcript = transcript
-  outdated
+  outdated.map(combination => Step.review(combination, :set_aside))
+    + lifted.map(course => Step.withholding(course, :set_aside))
 }

@@ -47,6 +47,7 @@ fn is_party(state: State, party: Party?, member: Str, student: Str, target: Str)
   post = state.posts.get(member)
   match party {
     some(:dean) => member != student and post is some(:dean)
+    some(:registrar) => member != student and post is some(:registrar)
     some(:applicant) => member == student or post is some(:registrar)
     some(:department) => member != student
       and post is some(:faculty(department))

@@ -4,10 +4,12 @@ import json { Json }
 import ./catalog { Electives }
 import ./terms { Code, Credits }
 import ./transcript { OldCourse }
+import ./withholdings { Status, Withholdings }
 
-pub type Reason = no_electives | low_grade | over_limit
+pub type Reason = no_electives | low_grade | withheld | over_limit
 
-// Where an old course's credits went. It has a `reason` if any were lost.
+// Where an old course's credits went. It has a `reason` if any were lost, and a `status` if a
+// registrar has withheld it.
 pub data CourseLine is Json {
   institution: Code,
   code: Code,
@@ -15,17 +17,24 @@ pub data CourseLine is Json {
   elective: Credits,
   lost: Credits,
   reason: Reason?,
+  status: Status?,
 }
 
 // What decides one student's elective credit.
-pub data Policy { electives: Electives? }
+pub data Policy { electives: Electives?, withholdings: Withholdings }
 
 fn Policy.is_below_minimum(self, course: OldCourse) -> Bool {
   @electives is some(offered) and course.grade.rank < offered.minimum_grade.rank
 }
 
+fn Policy.withholds(self, course: OldCourse) -> Bool {
+  @withholdings.get(course.id()) is some(status) and status.is_withheld
+}
+
 // An award draws first on the courses whose remainder would be lost anyway.
-pub fn Policy.is_drawn_first(self, course: OldCourse) -> Bool { @is_below_minimum(course) }
+pub fn Policy.is_drawn_first(self, course: OldCourse) -> Bool {
+  @is_below_minimum(course) or @withholds(course)
+}
 
 // The first reason why a course can have no elective credit at all.
 fn Policy.bar(self, course: OldCourse) -> Reason? {
@@ -33,6 +42,8 @@ fn Policy.bar(self, course: OldCourse) -> Reason? {
     :no_electives
   } else if @is_below_minimum(course) {
     :low_grade
+  } else if @withholds(course) {
+    :withheld
   } else {
     none
   }
@@ -59,6 +70,7 @@ pub fn Policy.account(self, transcript: [OldCourse], drawn: [Credits]) -> List<C
       elective,
       lost: left - elective,
       reason: if elective == left { none } else { bar else :over_limit },
+      status: @withholdings.get(course.id()),
     })
   }
 

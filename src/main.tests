@@ -1333,11 +1333,12 @@ fn open_with_electives() -> Campus {
   campus
 }
 
-// Each old course's line, as its code, in_award/elective/lost, and any reason.
+// Each old course's line, as its code, in_award/elective/lost, any reason, and any status.
 fn Student.lines(self) -> List<Text> {
   json.decode<List<CourseLine>>(@case().json_at("credit.courses")).map(line => {
     var text = "{line.code} {brief(line.in_award)}/{brief(line.elective)}/{brief(line.lost)}"
     if line.reason is some(reason) { text += " {reason.name}" }
+    if line.status is some(status) { text += " ({status.name})" }
     text
   })
 }
@@ -1398,12 +1399,34 @@ test "electives stop at the program's limit, which never cuts an award" {
   })
 }
 
+fn about_course(code: Str, action: Str, note: Str = "Because.") -> json.Writer {
+  json.object()
+    .put("institution", "STATE")
+    .put("code", code)
+    .put("action", action)
+    .put("note", note)
+}
+
+fn Student.send(self, member: TestClient, take body: json.Writer) -> Reply {
+  member.post("{@path}/electives", body.finish())
+}
+
+// Has `member` act on an old course, and returns the outcome.
+fn Student.act_on(self, code: Str, member: TestClient, action: Str) -> Text {
+  outcome(@send(member, about_course(code, action)))
+}
+
 test "an award draws first on a course that could have no elective credit" {
   with_server(() => {
-    Campus { max, ann, .. } = open_with_electives()
+    Campus { college, max, ann, .. } = open_with_electives()
     expect ann.act(ann.client, "refer", "ASL FILM", "LOGIC") == 200
     expect ann.act(max, "approve", "ASL FILM", "LOGIC") == 200
     expect ann.lines()[..4] == ["M1 0/5/0", "ASL 2/2/0", "REM 0/0/3 over_limit", "FILM 3/0/0"]
+    expect totals(ann.case()) == "7.00 of 12.00"
+
+    expect ann.act_on("ASL", college.registrar, "withhold") == "200"
+    expect ann.lines()[..4]
+      == ["M1 0/5/0", "ASL 4/0/0 (withheld)", "REM 0/2/1 over_limit", "FILM 1/0/2 low_grade"]
     expect totals(ann.case()) == "7.00 of 12.00"
   })
 }
@@ -1415,10 +1438,125 @@ test "a statement keeps its elective credit, whatever becomes of the program" {
     expect totals(posted) == "12.00 of 12.00" and posted.int_at("credit.courses.size") == 5
 
     college.offer_electives(none)
+    expect ann.act_on("REM", college.registrar, "withhold") == "409 posted"
     kill()
     start([])
     expect ann.client.get("{ann.path}/statement").body == posted.body
     expect ann.case().json_at("credit") == posted.json_at("credit")
+  })
+}
+
+test "a registrar withholds a course, and restores it" {
+  with_server(() => {
+    Campus { college, ann, .. } = open_with_electives()
+    rita = college.registrar
+    expect outcome(ann.send(rita, about_course("REM", "withhold", " "))) == "400 needs_note"
+    expect ann.act_on("REM", rita, "restore") == "409 wrong_status"
+    expect ann.send(rita, about_course("REM", "withhold")).body
+      == `{"institution":"STATE","code":"REM","status":"withheld"}`
+    expect ann.lines()[2] == "REM 0/0/3 withheld (withheld)" and ann.awarded() == "9.00"
+    expect ann.act_on("REM", rita, "withhold") == "409 wrong_status"
+    for code in ["H1", "NONE"] {
+      expect ann.act_on(code, rita, "withhold") == "400 not_passed"
+    }
+
+    expect outcome(
+      rita.post(
+        "{ann.path}/electives",
+        about_course("ASL", "withhold").finish().replace("STATE", "CITY"),
+      )
+    ) == "400 not_passed"
+
+    expect ann.act_on("REM", ann.client, "restore") == "403 forbidden"
+    expect ann.send(rita, about_course("REM", "restore", "")).body
+      == `{"institution":"STATE","code":"REM"}`
+    expect ann.lines()[2] == "REM 0/3/0" and ann.awarded() == "12.00"
+
+    history = ann.history()
+    expect history.int_at("items.size") == 2 and not history.contains("combination")
+    for at, action in ["withhold", "restore"] {
+      expect history.json_at("items.{at}.course") == `{"institution":"STATE","code":"REM"}`
+      expect history.text_at("items.{at}.action") == action
+      expect history.text_at("items.{at}.by") == id_of(rita)
+    }
+  })
+}
+
+test "a withheld course has the first reason that applies, under any program" {
+  with_server(() => {
+    Campus { college, ann, .. } = open_with_electives()
+    for code in ["REM", "FILM"] {
+      expect ann.act_on(code, college.registrar, "withhold") == "200"
+    }
+
+    college.offer_electives("1")
+    expect ann.lines()[2..4] == ["REM 0/0/3 withheld (withheld)", "FILM 0/0/3 low_grade (withheld)"]
+
+    college.offer_electives(none)
+    expect ann.act_on("ASL", college.registrar, "withhold") == "200"
+    expect ann.lines()[1] == "ASL 0/0/4 no_electives (withheld)"
+  })
+}
+
+test "only a registrar withholds or restores, and never in their own case" {
+  with_server(() => {
+    Campus { college, max, ada, ann } = open_with_electives()
+    rita = college.registrar
+    expect ann.act_on("M1", rita, "withhold") == "200"
+    expect ann.act_on("M1", rita, "set_aside") == "403 forbidden"
+    for post in [`{"role":"student"}`, `{"role":"registrar"}`] {
+      expect appoint(rita, ann.client, post) == 200
+      for (code, action) in [("M1", "restore"), ("ASL", "withhold"), ("NONE", "withhold")] {
+        for member in [ann.client, max, college.dean] {
+          expect ann.act_on(code, member, action) == "403 forbidden"
+        }
+
+        expect ann.act_on(code, ada, action) == "404 not_found"
+      }
+    }
+
+    expect ann.act_on("M1", rita, "approve") == "400 bad_request"
+    expect ann.act_at(none, rita, "withhold") == "400 bad_request"
+  })
+}
+
+test "faculty see nothing of a withholding, which a correction sets aside" {
+  with_server(() => {
+    Campus { college, max, ann, .. } = open_with_electives()
+    rita = college.registrar
+    (his, hers) = (ann.version(max), ann.version(ann.client))
+    expect ann.act_on("M1", rita, "withhold") == "200"
+    expect ann.version(max) == his and ann.pages(max) == [""]
+    expect outcome(ann.send(rita, about_course("M1", "restore").put("version", hers)))
+      == "409 case_changed"
+
+    expect ann.act_at(his, max, "approve") == "200"
+    expect ann.lines()[0] == "M1 4/0/1 withheld (withheld)" and ann.awarded() == "11.00"
+
+    expect rita.put(ann.path, five_courses().replace("About M1", "Limits")).status() == 200
+    expect ann.lines()[0] == "M1 0/5/0"
+    history = ann.history()
+    expect history.int_at("items.size") == 4
+    expect history.text_at("items.2.combination.target") == "CALC"
+    expect history.text_at("items.3.course.code") == "M1"
+    for at in 2..4 { expect history.text_at("items.{at}.action") == "set_aside" }
+    expect ann.pages(max) == ["M1 CALC approve", "M1 CALC set_aside"]
+  })
+}
+
+test "a withholding outlasts a correction to other courses, but not its own course's removal" {
+  with_server(() => {
+    Campus { college, ann, .. } = open_with_electives()
+    rita = college.registrar
+    expect ann.act_on("REM", rita, "withhold") == "200"
+    namesake = old_course("REM").replace("STATE", "CITY")
+    expect rita.put(ann.path, application([old_course("REM", grade: "C"), namesake])).status()
+      == 200
+    expect ann.lines() == ["REM 0/0/3 withheld (withheld)", "REM 0/3/0"]
+
+    expect rita.put(ann.path, application([namesake])).status() == 200
+    expect rita.put(ann.path, five_courses()).status() == 200
+    expect ann.lines()[2] == "REM 0/3/0" and ann.history().int_at("items.size") == 2
   })
 }
 
@@ -1473,6 +1611,9 @@ fn set_up_student(name: Str) -> Customer {
   expect student.act(college.math, "refuse") == 200
   expect student.act(student.client, "appeal") == 200
   expect student.act(college.dean, "grant") == 200
+  for action in ["withhold", "restore", "withhold"] {
+    expect student.act_on("W1", college.registrar, action) == "200"
+  }
 
   expect college.math.post("/precedents", ruling("OTHER", "MATH-150")).status() == 201
 
@@ -1492,6 +1633,7 @@ fn set_up_student(name: Str) -> Customer {
       "POST /precedents/*",
       "GET /cases",
       "PUT /cases/:student",
+      "POST /cases/:student/electives",
       "POST /cases/:student/statement",
       "/departments/*",
       "/appeals",
@@ -1563,6 +1705,7 @@ test "another student can't tell that I have a case" {
     bo = college.admit("bo", [old_course("M1", first_half)])
     ann = college.admit_secretly(edit worlds, [bo.client, anonymous()], is_posted)
     expect ann.act(bo.client, "refer", "M1", "ENGL-100") == 404
+    expect ann.act_on("S1", bo.client, "restore") == "404 not_found"
     expect bo.act(bo.client, "refer", "M1", "ENGL-100") == 200
     expect college.english.post("/precedents", ruling("W2", "ENGL-100")).status() == 201
   })
@@ -1579,6 +1722,7 @@ test "a department with no match in my case can't tell that I have one" {
       _ = college.admit("bo", [old_course("W1", "essays"), old_course("W2", "citation")])
       ann = college.admit_secretly(edit worlds, [college.english], is_posted)
       expect ann.act(college.english, "approve", "M1", "ENGL-100") == 404
+      expect ann.act_on("S1", college.english, "restore") == "404 not_found"
       expect college.english.post("/precedents", ruling("W3", "ENGL-100")).status() == 201
     },
     except: ["POST /precedents"],
@@ -1604,6 +1748,7 @@ test "a department with a match in my case can't tell what else is in it" {
           corrected = three_courses(m1_grade: "D").replace("H1", "H2").replace(`"F"`, `"A"`)
           expect college.registrar.put(ann.path, corrected).status() == 200
           expect ann.act_on_m1(max, "approve") == 200
+          expect ann.act_on("A1", college.registrar, "withhold") == "200"
           ann.case()
         },
       )
@@ -1611,6 +1756,7 @@ test "a department with a match in my case can't tell what else is in it" {
       expect ann.act(ann.client, "refer", "A1", "DRAW") == 200
       expect ann.act(ada, "request_syllabus", "A1", "DRAW") == 200
       expect ann.act(ada, "approve", "H2", "DRAW") == 409
+      expect ann.act_on("A1", ada, "restore") == "403 forbidden"
       worlds.also_get(["", "/history?limit=1", "/statement"].map(part => "{ann.path}{part}"))
       worlds.also_get(["/departments/ART/questions"])
     },

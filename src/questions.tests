@@ -8,7 +8,11 @@ fn suggested(transcript: Transcript, known: Str = "NONE") -> List<Text> {
   var state = State()
   new = Course { title: "New", department: "ANY", credits: 4, topics: ["a", "b", "c", "d"] }
   state.catalog.put("T", new)
-  Gaps(transcript, credit.tally(transcript, [], [], Policy { electives: none }), [])
+  Gaps(
+    transcript,
+    credit.tally(transcript, [], [], Policy { electives: none, withholdings: Map() }),
+    [],
+  )
     .suggestions(state, Set(), [combination(known, "T")])
     .map(each => "{each.combination.courses.join("+")} {each.priority.coverage}")
 }

@@ -69,8 +69,8 @@ spec fn is_in_history(
   any id: Text {
     state.history.row((reader.owner, id))?.read(reader) is some(entry)
       and entry.by == member
-      and entry.combination == combination
-      and entry.action is :refuse | :revoke
+      and entry.step is :review(refused, :refuse | :revoke)
+      and refused == combination
   }
 }
 
@@ -96,8 +96,8 @@ fn by_ruling(state: State, member: Text, reader: Reader, combination: Combinatio
     stored = row.value()
     entry = stored.read(reader) else panic("a row is kept under its student's id")
     if entry.by == member
-        and entry.combination == combination
-        and entry.action is :refuse | :revoke {
+        and entry.step is :review(refused, :refuse | :revoke)
+        and refused == combination {
       prove state.history.row((reader.owner, row.key().1)) == stored
       return true
     }

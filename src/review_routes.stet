@@ -1,5 +1,6 @@
-// People act on a combination in a case, and each action is kept in its history.
+// People act on a combination or an old course in a case, and each action is kept in its history.
 import error
+import format { Flat }
 import json { Json }
 import unicode
 import server/http { Request, Response, SignedIn }
@@ -8,16 +9,21 @@ import ./access { File }
 import ./assessment
 import ./combinations { Combination, SentCombination }
 import ./duties
+import ./entries { Entry, SubjectFields }
 import ./paging { Page, Wanted }
 import ./queues
-import ./reviews { Action, Entry, Note, Status }
+import ./reviews { Action, Note, Status }
 import ./state { database }
+import ./terms { Code }
+import ./transcript { CourseId }
+import ./withholdings
 
 // Nothing can be referred once a case has this many reviews, which limits what a student can store.
 const most_reviews = 200
 
 pub fn add_routes(edit router: http.Router<Text>) {
   router.write("POST /cases/:student/actions", act)
+  router.write("POST /cases/:student/electives", act_on_course)
   router.read("GET /cases/:student/history", history)
 }
 
@@ -30,16 +36,20 @@ data SentAction is Json {
 
 data Outcome is Json { combination: Combination, status: Status }
 
-fn act(caller: SignedIn<Text>, request: Request, student: Str, sent: SentAction) -> Response {
-  (combination, action, note) = (sent.combination.sorted(), sent.action, sent.note)
-  if action.needs_note and unicode.trim(note).is_empty() {
+fn must_have_note(note: Str) {
+  if unicode.trim(note).is_empty() {
     fail error.bad_request("that action needs a note", code: "needs_note")
   }
+}
+
+fn act(caller: SignedIn<Text>, request: Request, student: Str, sent: SentAction) -> Response {
+  (combination, action, note) = (sent.combination.sorted(), sent.action, sent.note)
+  if action.needs_note { must_have_note(note) }
 
   database.write(request, caller, (state, tx) => {
     viewer = access.writer_for(state, tx)
     file = viewer.file_of(state, student)
-    viewer.must_act_as(action.party, state, student, combination.target)
+    viewer.must_act_as(action.party, state, student, :combination(combination))
     if action.party is :dean { viewer.must_not_have_refused(state, file, combination) }
     if not state.catalog.has(combination.target) {
       fail error.bad_request("that course isn't in the catalog", code: "unknown_course")
@@ -49,7 +59,7 @@ fn act(caller: SignedIn<Text>, request: Request, student: Str, sent: SentAction)
     status = status_after(file, combination, action)
     case.reviews[combination] = status
     state.save_case(tx, student, case)
-    state.record(edit tx, student, combination, action, note)
+    state.record(edit tx, student, :review(combination, action), note)
     queues.update(edit state, student, assessment.assess(state, case).matches)
     http.json_of(200, Outcome { combination, status })
   })
@@ -75,11 +85,55 @@ fn status_after(file: File, combination: Combination, action: Action) -> Status 
     else fail error.conflict("that action isn't open for this match", code: "wrong_status")
 }
 
+data SentCourseAction is Json {
+  institution: Code,
+  code: Code,
+  action: withholdings.Action,
+  note: Note = "",
+  version: Text?,
+}
+
+data CourseOutcome is Json { institution: Code, code: Code, status: withholdings.Status? }
+
+fn act_on_course(
+  caller: SignedIn<Text>,
+  request: Request,
+  student: Str,
+  sent: SentCourseAction,
+) -> Response {
+  SentCourseAction { institution, code, action, note, version } = sent
+  course = CourseId { institution, code }
+  if action.needs_note { must_have_note(note) }
+
+  database.write(request, caller, (state, tx) => {
+    viewer = access.writer_for(state, tx)
+    file = viewer.file_of(state, student)
+    viewer.must_act_as(action.party, state, student, :course(course))
+    var case = file.open_case(version)
+    if not case.transcript.any(each => each.id() == course and each.earned() > 0) {
+      fail error.bad_request("the student hasn't passed that course", code: "not_passed")
+    }
+
+    if case.withholdings.get(course) != action.was {
+      fail error.conflict("that action isn't open for this course", code: "wrong_status")
+    }
+
+    match action.becomes {
+      some(status) => case.withholdings[course] = status
+      none => case.withholdings.retain((other, _) => other != course)
+    }
+
+    state.save_case(tx, student, case)
+    state.record(edit tx, student, :withholding(course, action), note)
+    http.json_of(200, CourseOutcome { institution, code, status: action.becomes })
+  })
+}
+
 data EntryReply is Json {
   by: Text,
   at: Moment,
-  combination: Combination,
-  action: Action,
+  subject: Flat<SubjectFields>,
+  action: Text,
   note: Text,
 }
 
@@ -92,8 +146,8 @@ fn history(
   database.read(request, state => {
     page = access.viewer_for(state, caller).file_of(state, student).history(state, wanted)
     items = page.items.map(entry => {
-      Entry { by, at, combination, action, note } = entry
-      EntryReply { by, at, combination, action, note }
+      Entry { by, at, step, note } = entry
+      EntryReply { by, at, subject: step.subject().fields(), action: step.action_name(), note }
     })
 
     Page { items, next: page.next }

@@ -15,7 +15,7 @@ pub table Status | is_open: Bool | is_accepted: Bool {
 pub type Reviews = Map<Combination, Status>
 
 // Who takes an action. An applicant is the student, or a registrar on their behalf.
-pub type Party = applicant | department | dean | service
+pub type Party = applicant | department | dean | registrar | service
 
 pub table Action   | party: Party | needs_note: Bool {
   refer            | :applicant   | false
@@ -68,6 +68,3 @@ claim every action: Action {
 
 // A reason, a request or the text of a syllabus.
 pub type Note = Text where it.char_count() <= 20_000, "can have at most 20,000 characters"
-
-// A line in a case's history.
-pub data Entry { by: Text, at: Moment, combination: Combination, action: Action, note: Note }

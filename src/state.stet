@@ -7,10 +7,11 @@ import ./cases { Case }
 import ./catalog { Course, Program }
 import ./combinations { Combination }
 import ./duties
+import ./entries { Entry, Step }
 import ./precedents { Precedent }
 import ./questions { Priority }
 import ./refusals
-import ./reviews { Action, Entry, Note, Status }
+import ./reviews { Note, Status }
 import ./terms { Code }
 import ./topics
 
@@ -126,15 +127,8 @@ pub fn State.precedents_under(self, institution: Text, code: Text) -> List<(Text
   @precedents.all_with_key(it => it.first_course, (institution, code)).to_list()
 }
 
-pub fn State.record(
-  edit self,
-  edit tx: Tx,
-  student: Str,
-  combination: Combination,
-  action: Action,
-  note: Note,
-) {
-  entry = Entry { by: tx.user_id, at: tx.now, combination, action, note }
+pub fn State.record(edit self, edit tx: Tx, student: Str, step: Step, note: Note) {
+  entry = Entry { by: tx.user_id, at: tx.now, step, note }
   @history.insert((student, tx.new_id()), Private(student, entry))
 }
 

@@ -4,6 +4,7 @@ import ./cases { Statement }
 import ./credit { Accepted }
 import ./elective_credit { Policy }
 import ./precedents { Scope, Verdict }
+import ./reviews { Action }
 import ./samples { combination, old_course }
 import ./transcript { Transcript }
 
@@ -31,7 +32,11 @@ fn posted_case(precedent_id: Text?) -> Case {
     precedent: precedent_id,
   }
 
-  total = credit.tally(open_case().transcript, [accepted], [], Policy { electives: none })
+  total = credit.tally(open_case().transcript, [accepted], [], Policy {
+    electives: none,
+    withholdings: Map(),
+  })
+
   statement = Statement { posted_by: "rita", posted_at: Moment.epoch(), matches: [], credit: total }
 
   Case { ..open_case(), statement }
@@ -60,7 +65,7 @@ fn college(open: Case) -> State {
   before.precedents.put("lapsed", precedent(last_year: 2023))
   for student in ["ann", "dora", "mia"] { before.save(student, open) }
   before.save("bo", posted_case("current"))
-  before.record(edit setting_up, "ann", combination("M1", "STAT"), :refer, "")
+  before.record(edit setting_up, "ann", :review(combination("M1", "STAT"), :refer), "")
   before
 }
 
@@ -144,7 +149,7 @@ test "a dean can't decide an appeal if the history has their refusal of it" {
   (member, student, action) = (each("dora", "max"), each("ann", "mia"), each(Action.all))
   var before = college(reviewed_case(:appealed))
   var tx = saved_state.fake_tx(member, Moment.epoch() + 1h)
-  before.record(edit tx, student, combination("M1", "STAT"), action, "")
+  before.record(edit tx, student, :review(combination("M1", "STAT"), action), "")
   is_own = member == "dora" and student == "ann" and action is :refuse | :revoke
   expect may_decide(before) == if is_own { "" } else { "dora" }
 }

@@ -54,6 +54,11 @@ pub data CourseId is Json { institution: Code, code: Code }
 
 pub fn OldCourse.id(self) -> CourseId { CourseId { institution: @institution, code: @code } }
 
+// Whether a correction to a transcript leaves it as it was.
+pub fn CourseId.is_unchanged(self, was: Transcript, now: Transcript) -> Bool {
+  was.all(course => course.id() != self or now.has(course))
+}
+
 pub type EarnedCredits = Credits where 0 <= it <= 100
 
 pub fn OldCourse.earned(self) -> EarnedCredits {
