@@ -87,9 +87,13 @@ in `elective`, and in `courses` it has a line for each old course, with what's `
 |-|-|-|-|
 | `withhold`, with a note | registrar | no status | `withheld` |
 | `restore` | registrar | `withheld` | no status |
+| `appeal`, with a note | student or registrar | `withheld` | `appealed` |
+| `grant`, `deny` | dean | `appealed` | `granted`, `denied` |
 
-A dean can't decide an appeal against their own refusal, whether that was an action or a precedent. The
-appeal waits for another dean, so a college with one dean then has to appoint a second.
+Their history entries and appeals have a `course` in place of a `combination`.
+
+A dean can't decide an appeal against their own refusal, whether that was an action, a precedent or a
+withholding. The appeal waits for another dean, so a college with one dean then has to appoint a second.
 
 An action or a posting may also send the `version` of the case that its sender read. If they'd now be
 shown anything different, it gets 409 `case_changed`, and nothing is saved.

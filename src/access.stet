@@ -7,7 +7,6 @@ import server/store
 import ./assessment { Assessment }
 import ./audit
 import ./cases { Case, Statement }
-import ./combinations { Combination }
 import ./entries { Entry, Subject }
 import ./paging { Wanted }
 import ./precedents { Precedent }
@@ -88,10 +87,10 @@ pub fn Viewer.must_act_as(self, party: Party, state: State, student: Str, subjec
 }
 
 // An appeal is for a second opinion.
-pub fn Viewer.must_not_have_refused(self, state: State, file: File, combination: Combination) {
-  claim fails == refusals.is_refuser(state, @id, file.reader, file.case.transcript, combination)
+pub fn Viewer.must_not_have_refused(self, state: State, file: File, subject: Subject) {
+  claim fails == refusals.is_refuser(state, @id, file.reader, file.case.transcript, subject)
 
-  if refusals.has_refused(state, @id, file.reader, file.case.transcript, combination) {
+  if refusals.has_refused(state, @id, file.reader, file.case.transcript, subject) {
     fail error.forbidden("that was your own refusal, so another dean has to hear its appeal")
   }
 }

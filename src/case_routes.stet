@@ -76,7 +76,7 @@ fn put(caller: SignedIn<Text>, request: Request, student: Str, sent: Application
     state.save_case(tx, student, case)
     for step in set_aside { state.record(edit tx, student, step, "") }
     file = viewer.file_of(state, student)
-    queues.update(edit state, student, file.assessment.matches)
+    queues.update(edit state, student, file.assessment.matches, case.withholdings)
     http.json_of(if is_new { 201 } else { 200 }, describe(file))
   })
 }

@@ -37,6 +37,11 @@ pub fn Case.stage(self) -> Stage {
   if @statement is none { :open } else { :posted }
 }
 
+pub fn Case.has_appeal(self) -> Bool {
+  @reviews.any((_, status) => status is :appealed)
+    or @withholdings.any((_, status) => status is :appealed)
+}
+
 // Replaces the transcript, and sets aside the reviews and withholdings that were about a course
 // that's now gone or different, since they were made on the wrong facts. Returns those steps.
 pub fn Case.correct(edit self, take transcript: Transcript) -> List<Step> {

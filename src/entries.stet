@@ -36,6 +36,11 @@ pub fn Step.action_name(self) -> Str {
   }
 }
 
+// Whether an appeal about its subject would be against it.
+pub fn Step.is_refusal(self) -> Bool {
+  self is :review(_, :refuse | :revoke) | :withholding(_, :withhold)
+}
+
 pub data Entry { by: Text, at: Moment, step: Step, note: Note }
 
 pub Entry is store.Row {

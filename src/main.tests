@@ -1527,7 +1527,7 @@ test "faculty see nothing of a withholding, which a correction sets aside" {
     (his, hers) = (ann.version(max), ann.version(ann.client))
     expect ann.act_on("M1", rita, "withhold") == "200"
     expect ann.version(max) == his and ann.pages(max) == [""]
-    expect outcome(ann.send(rita, about_course("M1", "restore").put("version", hers)))
+    expect outcome(ann.send(ann.client, about_course("M1", "appeal").put("version", hers)))
       == "409 case_changed"
 
     expect ann.act_at(his, max, "approve") == "200"
@@ -1557,6 +1557,174 @@ test "a withholding outlasts a correction to other courses, but not its own cour
     expect rita.put(ann.path, application([namesake])).status() == 200
     expect rita.put(ann.path, five_courses()).status() == 200
     expect ann.lines()[2] == "REM 0/3/0" and ann.history().int_at("items.size") == 2
+  })
+}
+
+// Rita has withheld REM, and Ann has appealed.
+fn open_with_appeal() -> Campus {
+  campus = open_with_electives()
+  expect campus.ann.act_on("REM", campus.college.registrar, "withhold") == "200"
+  expect campus.ann.act_on("REM", campus.ann.client, "appeal") == "200"
+  campus
+}
+
+fn College.appeals(self) -> Int { @dean.get("/appeals").int_at("items.size") }
+
+test "a withholding stands while it's appealed, holds up the statement, and is decided once" {
+  (decision, line, awarded) =
+    each(("grant", "REM 0/3/0 (granted)", "12.00"), ("deny", "REM 0/0/3 withheld (denied)", "9.00"))
+
+  with_server(() => {
+    Campus { college, max, ann, .. } = open_with_appeal()
+    rita = college.registrar
+    expect ann.lines()[2] == "REM 0/0/3 withheld (appealed)" and ann.awarded() == "9.00"
+    expect college.dean.get("/appeals").json_at("items.0")
+      == json.object()
+        .put("student", id_of(ann.client))
+        .object("course", json.object().put("institution", "STATE").put("code", "REM"))
+        .put("status", "appealed")
+        .finish()
+    expect outcome(ann.post(rita, without_waiting)) == "409 appeal_pending"
+    expect college.queue() == ["M1 CALC asked"]
+    expect ann.act_on("REM", rita, "restore") == "409 wrong_status"
+    for outsider in [ann.client, max, rita] {
+      expect ann.act_on("REM", outsider, decision) == "403 forbidden"
+    }
+
+    expect ann.act_on("REM", college.dean, decision) == "200"
+    expect ann.lines()[2] == line and ann.awarded() == awarded and college.appeals() == 0
+    for action in ["withhold", "restore", "appeal"] {
+      expect ann.act_on("REM", rita, action) == "409 wrong_status"
+    }
+
+    for action in ["grant", "deny"] {
+      expect ann.act_on("REM", college.dean, action) == "409 wrong_status"
+    }
+
+    expect ann.post(rita, without_waiting).json_at("credit.awarded") == awarded
+    expect ann.lines()[2] == line
+  })
+}
+
+test "a dean doesn't hear an appeal about a course that they ever withheld" {
+  since = each("nothing", "restored", "corrected")
+  with_server(() => {
+    Campus { college, ann, .. } = open_with_electives()
+    (rita, rex) = (college.registrar, hire(college.registrar, "rex", `{"role":"registrar"}`))
+    bo = college.admit("bo", [old_course("REM")])
+    expect ann.act_on("REM", rita, "withhold") == "200"
+    if since == "restored" { expect ann.act_on("REM", rita, "restore") == "200" }
+    if since == "corrected" {
+      expect rex.put(ann.path, five_courses().replace("About REM", "Review")).status() == 200
+    }
+
+    if since != "nothing" { expect ann.act_on("REM", rex, "withhold") == "200" }
+    expect ann.act_on("ASL", rex, "withhold") == "200"
+      and bo.act_on("REM", rex, "withhold") == "200"
+    for (student, code) in [(ann, "REM"), (ann, "ASL"), (bo, "REM")] {
+      expect student.act_on(code, rex, "appeal") == "200"
+    }
+
+    expect appoint(rex, rita, as_dean) == 200
+    for decision in ["grant", "deny"] {
+      expect outcome(ann.send(rita, about_course("REM", decision).put("version", "old")))
+        == "403 forbidden"
+    }
+
+    expect ann.act_on("ASL", rita, "grant") == "200" and bo.act_on("REM", rita, "grant") == "200"
+    expect college.appeals() == 1
+    expect ann.act_on("REM", college.dean, "grant") == "200" and ann.awarded() == "12.00"
+  })
+}
+
+test "a dean or a registrar may appeal in their own case, but not decide it" {
+  with_server(() => {
+    Campus { college, max, ann, .. } = open_with_electives()
+    rita = college.registrar
+    for (code, post) in [("ASL", `{"role":"registrar"}`), ("REM", as_dean)] {
+      expect appoint(rita, ann.client, post) == 200 and ann.act_on(code, rita, "withhold") == "200"
+      expect outcome(ann.send(ann.client, about_course(code, "appeal", ""))) == "400 needs_note"
+      for other in [max, college.dean] {
+        expect ann.act_on(code, other, "appeal") == "403 forbidden"
+      }
+
+      expect ann.act_on(code, ann.client, "appeal") == "200"
+      expect ann.act_on(code, ann.client, "grant") == "403 forbidden"
+    }
+  })
+}
+
+test "a grant lifts neither the minimum grade nor the limit" {
+  with_server(() => {
+    Campus { college, ann, .. } = open_with_appeal()
+    for action in ["withhold", "appeal"] {
+      expect ann.act_on("FILM", college.registrar, action) == "200"
+    }
+
+    for code in ["REM", "FILM"] { expect ann.act_on(code, college.dean, "grant") == "200" }
+    college.offer_electives("10")
+    expect ann.lines()[2..4] == ["REM 0/1/2 over_limit (granted)", "FILM 0/0/3 low_grade (granted)"]
+  })
+}
+
+test "an appeal about a course stays in the queue through other changes, until it's set aside" {
+  with_server(() => {
+    Campus { college, max, ann, .. } = open_with_appeal()
+    rita = college.registrar
+    expect ann.act_on_m1(max, "refuse") == 200 and ann.act_on_m1(ann.client, "appeal") == 200
+    expect college.appeals() == 2
+    college.offer_electives(none)
+    scenarios.wait(5s)
+    expect college.appeals() == 2
+    expect rita.put(ann.path, five_courses().replace("About M1", "Limits")).status() == 200
+    expect college.appeals() == 1
+
+    expect rita.put(ann.path, five_courses().replace("About REM", "Review")).status() == 200
+    expect college.appeals() == 0 and ann.post(rita, without_waiting).status() == 201
+  })
+}
+
+test "an action on a course is checked in the same order as any other" {
+  with_server(() => {
+    Campus { college, ada, ann, .. } = open_with_electives()
+    rita = college.registrar
+    expect outcome(ann.send(ada, about_course("H1", "withhold", ""))) == "400 needs_note"
+    outdated = about_course("H1", "restore").put("version", "old").finish()
+    path = "{ann.path}/electives"
+    expect [ada, college.dean, rita].map(member => outcome(member.post(path, outdated)))[..]
+      == ["404 not_found", "403 forbidden", "409 case_changed"]
+    expect outcome(rita.post(path, outdated.replace("old", ann.version(rita)))) == "400 not_passed"
+
+    current = about_course("REM", "withhold").put("version", ann.version(rita)).finish()
+    retrying = rita.with_header("idempotency-key", "k")
+    for _ in 0..2 { expect outcome(retrying.post(path, current)) == "200" }
+    expect ann.history().int_at("items.size") == 1
+
+    expect ann.post(rita, without_waiting).status() == 201
+    expect outcome(rita.post(path, outdated)) == "409 posted"
+  })
+}
+
+test "of a restoring, an appeal and a posting at once, each is heard only if it still may be" {
+  with_server(() => {
+    Campus { college, ann, .. } = open_with_electives()
+    rita = college.registrar
+    expect ann.act_on("REM", rita, "withhold") == "200"
+    outcomes = simulate(only: [], () => tasks.map_index(3, i => match i {
+      0 => ann.act_on("REM", rita, "restore")
+      1 => ann.act_on("REM", ann.client, "appeal")
+      else => outcome(ann.post(rita, without_waiting))
+    }))
+
+    expect [
+      "200, 409 wrong_status, 201",
+      "200, 409 posted, 201",
+      "409 wrong_status, 200, 409 appeal_pending",
+      "409 posted, 409 posted, 201",
+    ].has(outcomes.join(", "))
+
+    expect ann.awarded() == if outcomes[0] == "200" { "12.00" } else { "9.00" }
+    expect college.appeals() == if outcomes[1] == "200" { 1 } else { 0 }
   })
 }
 
@@ -1615,6 +1783,10 @@ fn set_up_student(name: Str) -> Customer {
     expect student.act_on("W1", college.registrar, action) == "200"
   }
 
+  expect student.act_on("W1", student.client, "appeal") == "200"
+  expect student.act_on("W1", college.dean, "deny") == "200"
+  expect student.act_on("S1", college.registrar, "withhold") == "200"
+
   expect college.math.post("/precedents", ruling("OTHER", "MATH-150")).status() == 201
 
   _ = hire(college.registrar, "{name}3", `{"role":"faculty","department":"ART"}`)
@@ -1633,7 +1805,6 @@ fn set_up_student(name: Str) -> Customer {
       "POST /precedents/*",
       "GET /cases",
       "PUT /cases/:student",
-      "POST /cases/:student/electives",
       "POST /cases/:student/statement",
       "/departments/*",
       "/appeals",
@@ -1749,6 +1920,7 @@ test "a department with a match in my case can't tell what else is in it" {
           expect college.registrar.put(ann.path, corrected).status() == 200
           expect ann.act_on_m1(max, "approve") == 200
           expect ann.act_on("A1", college.registrar, "withhold") == "200"
+          expect ann.act_on("A1", ann.client, "appeal") == "200"
           ann.case()
         },
       )

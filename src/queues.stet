@@ -3,6 +3,7 @@
 // The queues are only a copy of what each case's assessment says, and no decision rests on them. A
 // change to a case updates its rows at once. A change that may affect many cases marks them as
 // stale, and they're updated in the background.
+import format { Flat }
 import json { Json }
 import server/http { Request, SignedIn }
 import server/jobs
@@ -13,12 +14,13 @@ import server/verbs { Verbs }
 import ./access { Desk }
 import ./assessment
 import ./cases { Match, Stage }
-import ./combinations { Combination }
+import ./entries { SubjectFields }
 import ./paging { Page, Wanted }
 import ./questions { Priority }
 import ./reviews { Status }
 import ./state { database, State, Waiting }
 import ./terms { Code }
+import ./withholdings { Withholdings }
 
 // Raise this when a release changes which questions a case has, or their order, so that the rows
 // that were saved before it are worked out again.
@@ -33,7 +35,12 @@ pub fn add_routes(edit router: http.Router<Text>) {
   })
 }
 
-data Listed is Json { student: Text, combination: Combination, status: Status, priority: Priority? }
+data Listed is Json {
+  student: Text,
+  subject: Flat<SubjectFields>,
+  status: Status,
+  priority: Priority?,
+}
 
 fn list_questions(
   caller: SignedIn<Text>,
@@ -56,30 +63,41 @@ fn list_appeals(caller: SignedIn<Text>, request: Request, wanted: Wanted) -> Pag
 fn list(state: State, desk: Desk, wanted: Wanted) -> Page<Listed> {
   rows = state.waiting.all_by(it => it.turn).under(desk.name())
   paging.reply(rows.page(wanted.from, wanted.limit, ((student, _), stored) => {
-    Waiting { combination, status, priority } = desk.read(stored)
-    Listed { student, combination, status, priority }
+    Waiting { subject, status, priority } = desk.read(stored)
+    Listed { student, subject: subject.fields(), status, priority }
   }))
 }
 
 // A row is a question that only its department's desk can read, or an appeal that only the deans'
 // can.
-spec fn is_filed(stored: Private<Waiting>, matches: [Match]) -> Bool {
-  any each in matches {
-    row = Waiting { combination: each.combination, status: each.status, priority: each.priority }
+spec fn is_filed(stored: Private<Waiting>, matches: [Match], holds: Withholdings) -> Bool {
+  is_match = any each in matches {
+    row = Waiting {
+      subject: :combination(each.combination),
+      status: each.status,
+      priority: each.priority,
+    }
+
     match each.status {
       :asked | :needs_syllabus => stored == Private(each.department, row)
       :appealed => stored == Private(access.deans, row)
       :approved | :refused | :granted | :denied => false
     }
   }
+
+  is_match or any course, status in holds {
+    row = Waiting { subject: :course(course), status: :appealed, priority: none }
+    status is :appealed and stored == Private(access.deans, row)
+  }
 }
 
-// Replaces a student's rows with those of `matches` that are waiting for someone.
-pub fn update(edit state: State, student: Str, matches: [Match]) {
+// Replaces a student's rows with those of their matches and withholdings that are waiting for
+// someone.
+pub fn update(edit state: State, student: Str, matches: [Match], holds: Withholdings) {
   claim every key: (Text, Int) {
     if state.waiting.row(key) is some(stored) {
       if key.0 == student {
-        is_filed(stored, matches)
+        is_filed(stored, matches, holds)
       } else {
         (old state).waiting.row(key) == stored
       }
@@ -96,7 +114,15 @@ pub fn update(edit state: State, student: Str, matches: [Match]) {
       continue
     }
 
-    state.waiting.insert((student, at), Private(desk, Waiting { combination, status, priority }))
+    row = Waiting { subject: :combination(combination), status, priority }
+    state.waiting.insert((student, at), Private(desk, row))
+  }
+
+  // These come last, since a department sees its rows' numbers in its cursors.
+  for at, course in holds.keys() {
+    if holds[course] is not :appealed { continue }
+    row = Waiting { subject: :course(course), status: :appealed, priority: none }
+    state.waiting.insert((student, matches.size + at), Private(access.deans, row))
   }
 
   state.stale.remove(student)
@@ -121,5 +147,5 @@ fn adopt_edition(edit state: State, tx: Tx) {
 fn refresh(edit state: State, edit _tx: Tx, student: Str) {
   stored = state.cases.get(student) else panic("no case is removed")
   case = stored.read(private_rows.read_as(student)) else panic("a case is its student's")
-  update(edit state, student, assessment.assess(state, case).matches)
+  update(edit state, student, assessment.assess(state, case).matches, case.withholdings)
 }

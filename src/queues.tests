@@ -11,11 +11,12 @@ test "questions that an earlier release saved are worked out again" {
   state.posts.put("rita", :registrar)
   state.save_case(tx, "ann", Case { program: "BSC", transcript })
   lecture_alone = Match { combination: combination("C1", "T"), department: "ANY", status: :asked }
-  update(edit state, "ann", [lecture_alone])
+  update(edit state, "ann", [lecture_alone], Map())
   expect state.queues_edition != edition
 
   adopt_edition(edit state, tx)
   for student in state.stale.all().keys() { refresh(edit state, edit tx, student) }
   first = state.waiting.get(("ann", 0))?.read(private_rows.read_as("ANY"))
-  expect first?.combination == combination("C1 C1L", "T") and state.queues_edition == edition
+  expect first?.subject == :combination(combination("C1 C1L", "T"))
+    and state.queues_edition == edition
 }

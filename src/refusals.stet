@@ -3,8 +3,9 @@
 import server/private_rows { Reader }
 import ./cases { Case }
 import ./combinations { Combination }
+import ./entries { Subject }
 import ./state { State }
-import ./transcript { Transcript }
+import ./transcript { CourseId, Transcript }
 
 // Whether each appeal that `member` ends by this change is against someone else's refusal. A
 // correction that sets one aside doesn't decide it.
@@ -16,36 +17,56 @@ pub spec fn gives_second_opinions(
   now: Case,
 ) -> Bool {
   opaque
-  every combination: Combination {
+  of_refusals = every combination: Combination {
     if was.reviews.get(combination) is some(:appealed)
         and now.reviews.get(combination) is some(status)
         and status is not :appealed {
-      not is_refuser(state, member, reader, was.transcript, combination)
+      not is_refuser(state, member, reader, was.transcript, :combination(combination))
     }
   }
+
+  of_withholdings = every course: CourseId {
+    if was.withholdings.get(course) is some(:appealed)
+        and now.withholdings.get(course) is some(status)
+        and status is not :appealed {
+      not is_refuser(state, member, reader, was.transcript, :course(course))
+    }
+  }
+
+  of_refusals and of_withholdings
 }
 
 pub fn is_impartial(state: State, member: Text, reader: Reader, was: Case, now: Case) -> Bool {
   claim result == gives_second_opinions(state, member, reader, was, now)
 
-  now.reviews.all((combination, status) => {
+  of_refusals = now.reviews.all((combination, status) => {
     is_decided = was.reviews.get(combination) is some(:appealed) and status is not :appealed
-    not (is_decided and has_refused(state, member, reader, was.transcript, combination))
+    not (is_decided
+      and has_refused(state, member, reader, was.transcript, :combination(combination)))
   })
+
+  of_withholdings = now.withholdings.all((course, status) => {
+    is_decided = was.withholdings.get(course) is some(:appealed) and status is not :appealed
+    not (is_decided and has_refused(state, member, reader, was.transcript, :course(course)))
+  })
+
+  of_refusals and of_withholdings
 }
 
-// Whether `member` ever refused a combination to the student whose rows `reader` reads.
+// Whether `member` ever refused a combination to the student whose rows `reader` reads, or withheld
+// a course from them.
 pub fn has_refused(
   state: State,
   member: Text,
   reader: Reader,
   transcript: Transcript,
-  combination: Combination,
+  subject: Subject,
 ) -> Bool {
-  claim result == is_refuser(state, member, reader, transcript, combination)
+  claim result == is_refuser(state, member, reader, transcript, subject)
 
-  by_ruling(state, member, reader, combination)
-    or by_precedent(state, member, transcript, combination)
+  by_ruling(state, member, reader, subject)
+    or (subject is :combination(combination)
+      and by_precedent(state, member, transcript, combination))
 }
 
 pub spec fn is_refuser(
@@ -53,24 +74,20 @@ pub spec fn is_refuser(
   member: Text,
   reader: Reader,
   transcript: Transcript,
-  combination: Combination,
+  subject: Subject,
 ) -> Bool {
   opaque
-  is_in_history(state, member, reader, combination)
-    or is_in_precedent(state, member, transcript, combination)
+  is_in_history(state, member, reader, subject)
+    or (subject is :combination(combination)
+      and is_in_precedent(state, member, transcript, combination))
 }
 
-spec fn is_in_history(
-  state: State,
-  member: Text,
-  reader: Reader,
-  combination: Combination,
-) -> Bool {
+spec fn is_in_history(state: State, member: Text, reader: Reader, subject: Subject) -> Bool {
   any id: Text {
     state.history.row((reader.owner, id))?.read(reader) is some(entry)
       and entry.by == member
-      and entry.step is :review(refused, :refuse | :revoke)
-      and refused == combination
+      and entry.step.subject() == subject
+      and entry.step is :review(_, :refuse | :revoke) | :withholding(_, :withhold)
   }
 }
 
@@ -89,15 +106,13 @@ spec fn is_in_precedent(
   }
 }
 
-fn by_ruling(state: State, member: Text, reader: Reader, combination: Combination) -> Bool {
-  claim result == is_in_history(state, member, reader, combination)
+fn by_ruling(state: State, member: Text, reader: Reader, subject: Subject) -> Bool {
+  claim result == is_in_history(state, member, reader, subject)
 
   for row in state.history.all().under(reader.owner) {
     stored = row.value()
     entry = stored.read(reader) else panic("a row is kept under its student's id")
-    if entry.by == member
-        and entry.step is :review(refused, :refuse | :revoke)
-        and refused == combination {
+    if entry.by == member and entry.step.is_refusal() and entry.step.subject() == subject {
       prove state.history.row((reader.owner, row.key().1)) == stored
       return true
     }

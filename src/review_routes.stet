@@ -50,7 +50,10 @@ fn act(caller: SignedIn<Text>, request: Request, student: Str, sent: SentAction)
     viewer = access.writer_for(state, tx)
     file = viewer.file_of(state, student)
     viewer.must_act_as(action.party, state, student, :combination(combination))
-    if action.party is :dean { viewer.must_not_have_refused(state, file, combination) }
+    if action.party is :dean {
+      viewer.must_not_have_refused(state, file, :combination(combination))
+    }
+
     if not state.catalog.has(combination.target) {
       fail error.bad_request("that course isn't in the catalog", code: "unknown_course")
     }
@@ -60,7 +63,7 @@ fn act(caller: SignedIn<Text>, request: Request, student: Str, sent: SentAction)
     case.reviews[combination] = status
     state.save_case(tx, student, case)
     state.record(edit tx, student, :review(combination, action), note)
-    queues.update(edit state, student, assessment.assess(state, case).matches)
+    queues.update(edit state, student, assessment.assess(state, case).matches, case.withholdings)
     http.json_of(200, Outcome { combination, status })
   })
 }
@@ -109,6 +112,7 @@ fn act_on_course(
     viewer = access.writer_for(state, tx)
     file = viewer.file_of(state, student)
     viewer.must_act_as(action.party, state, student, :course(course))
+    if action.party is :dean { viewer.must_not_have_refused(state, file, :course(course)) }
     var case = file.open_case(version)
     if not case.transcript.any(each => each.id() == course and each.earned() > 0) {
       fail error.bad_request("the student hasn't passed that course", code: "not_passed")
@@ -125,6 +129,9 @@ fn act_on_course(
 
     state.save_case(tx, student, case)
     state.record(edit tx, student, :withholding(course, action), note)
+
+    // A withholding changes no match, so the case needn't be assessed again.
+    queues.update(edit state, student, file.assessment.matches, case.withholdings)
     http.json_of(200, CourseOutcome { institution, code, status: action.becomes })
   })
 }

@@ -7,7 +7,7 @@ import ./cases { Case }
 import ./catalog { Course, Program }
 import ./combinations { Combination }
 import ./duties
-import ./entries { Entry, Step }
+import ./entries { Entry, Step, Subject }
 import ./precedents { Precedent }
 import ./questions { Priority }
 import ./refusals
@@ -62,7 +62,18 @@ pub CaseIndexes is store.Indexes<Text, Private<Case>> {
 }
 
 // A row in a queue (queues.stet). An appeal has no priority.
-pub data Waiting { combination: Combination, status: Status, priority: Priority? }
+pub data Waiting { subject: Subject, status: Status, priority: Priority? }
+
+pub Waiting is store.Row {
+  version = 2
+  fn upgrade(take old: WaitingV1) -> Waiting {
+    Waiting { subject: :combination(old.combination), status: old.status, priority: old.priority }
+  }
+}
+
+// A row from before a course could be withheld.
+data WaitingV1 { combination: Combination, status: Status, priority: Priority? }
+pub WaitingV1 is store.Row
 
 // Each queue has its most useful rows first, and those that wait for a syllabus last.
 pub data WaitingIndexes { turn: store.Index<(Text, Int, Int, Int, Int)> }
@@ -225,7 +236,9 @@ pub State is saved_state.Stored {
     // A posted case is final, so posting it would end an appeal without a dean.
     appeals_heard = cases.all_changes(before.cases, (student, _, later) => {
       case = later?.read(private_rows.read_as(student)) else return true
-      case.statement is none or case.reviews.all((_, status) => status is not :appealed)
+      case.statement is none
+        or (case.reviews.all((_, status) => status is not :appealed)
+          and case.withholdings.all((_, status) => status is not :appealed))
     })
 
     kept_appeals_heard = tx.keeps_rule("no statement is posted during an appeal", appeals_heard)

@@ -7,6 +7,7 @@ import ./precedents { Scope, Verdict }
 import ./reviews { Action }
 import ./samples { combination, old_course }
 import ./transcript { Transcript }
+import ./withholdings
 
 const everyone: List<Text> = ["", "ann", "bo", "dora", "eve", "max", "mia", "rita"]
 
@@ -163,6 +164,22 @@ test "a dean can't decide an appeal if they wrote a precedent that refuses it" {
   expect may_decide(before) == if is_own { "" } else { "dora" }
 }
 
+fn held_case(status: withholdings.Status?) -> Case {
+  var case = open_case()
+  if status is some(held) { case.withholdings[old_course("M1").id()] = held }
+  case
+}
+
+test "a dean can't decide an appeal if the history has them withholding its course" {
+  (member, student, code) = (each("dora", "rita"), each("ann", "mia"), each("M1", "M2"))
+  (action, decided) = (each(withholdings.Action.all), held_case(each(:granted, :denied)))
+  var before = college(held_case(:appealed))
+  var tx = saved_state.fake_tx(member, Moment.epoch() + 1h)
+  before.record(edit tx, student, :withholding(old_course(code).id(), action), "")
+  is_own = member == "dora" and student == "ann" and code == "M1" and action is :withhold
+  expect allowed_in(before, state => state.save("ann", decided)).has("dora") == not is_own
+}
+
 test "only the department reverses its ruling, and nobody turns it back into a question" {
   expect may_review("ann", :approved, was: :refused) == ["max", "mia"]
   expect may_review("ann", :refused, was: :approved) == ["max", "mia"]
@@ -192,5 +209,12 @@ test "nobody posts a statement while an appeal waits" {
   open = Case { ..open_case(), reviews: Map.of_pairs([(combination("M1", "OTHER"), status)]) }
   posted = Case { ..open, statement: posted_case("current").statement }
   expect allowed_from(open, state => state.save("ann", posted)).join(" ")
+    == if status is :appealed { "" } else { "rita" }
+}
+
+test "nobody posts a statement while a withholding is appealed" {
+  status = each(withholdings.Status.all)
+  posted = Case { ..held_case(status), statement: posted_case("current").statement }
+  expect allowed_from(held_case(status), state => state.save("ann", posted)).join(" ")
     == if status is :appealed { "" } else { "rita" }
 }

@@ -46,7 +46,7 @@ fn post(caller: SignedIn<Text>, request: Request, student: Str, posting: Posting
     file = viewer.file_of(state, student)
     var case = file.open_case(posting.version)
     Assessment { matches, credit } = file.assessment
-    if case.reviews.any((_, status) => status is :appealed) {
+    if case.has_appeal() {
       fail error.conflict("a dean has yet to decide an appeal", code: "appeal_pending")
     }
 
@@ -58,7 +58,7 @@ fn post(caller: SignedIn<Text>, request: Request, student: Str, posting: Posting
     statement = Statement { posted_by: tx.user_id, posted_at: tx.now, matches: settled, credit }
     case.statement = statement
     state.save_case(tx, student, case)
-    queues.update(edit state, student, settled)
+    queues.update(edit state, student, settled, case.withholdings)
     Created(describe(student, case.program, statement)).respond()
   })
 }

@@ -4,6 +4,9 @@ import ./transcript { CourseId }
 
 pub table Status | is_withheld: Bool {
   withheld       | true
+  appealed       | true
+  granted        | false
+  denied         | true
 }
 
 // A course that has no status isn't here.
@@ -12,5 +15,8 @@ pub type Withholdings = Map<CourseId, Status>
 pub table Action | party: Party | needs_note: Bool | was: Status? | becomes: Status? {
   withhold       | :registrar   | true             | none         | :withheld
   restore        | :registrar   | false            | :withheld    | none
+  appeal         | :applicant   | true             | :withheld    | :appealed
+  grant          | :dean        | false            | :appealed    | :granted
+  deny           | :dean        | false            | :appealed    | :denied
   set_aside      | :service     | false            | none         | none  // when it's corrected
 }
