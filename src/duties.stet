@@ -2,29 +2,39 @@
 // access.stet, so that one slip can't get past both.
 import ./cases { Case }
 import ./combinations { Combination }
+import ./entries { Subject }
 import ./reviews { Party, Reviews, Status }
 import ./state { State }
+import ./transcript { CourseId }
+import ./withholdings
 
 // Whether `member` may save `student`'s case as it is `now`. `earlier` is none for a new case.
 pub fn allow(state: State, member: Str, student: Str, earlier: Case?, now: Case) -> Bool {
   manages = member != student and state.posts.get(member) is some(:registrar)
-  was = earlier else return manages and now.reviews.is_empty()
+  was = earlier else return manages and now.reviews.is_empty() and now.withholdings.is_empty()
   (manages or (was.transcript == now.transcript and was.program == now.program))
     and may_review(state, member, student, was.reviews, now.reviews)
     and keeps_reviews(was, now)
+    and may_withhold(state, member, student, was, now)
 }
 
 fn may_review(state: State, member: Str, student: Str, was: Reviews, now: Reviews) -> Bool {
   claim result == every combination: Combination {
     if now.get(combination) is some(status) and was.get(combination) != status {
-      is_party(state, changed_by(was.get(combination), status), member, student, combination.target)
+      is_party(
+        state,
+        changed_by(was.get(combination), status),
+        member,
+        student,
+        :combination(combination),
+      )
     }
   }
 
   now.all((combination, status) => {
     earlier = was.get(combination)
     earlier == status
-      or is_party(state, changed_by(earlier, status), member, student, combination.target)
+      or is_party(state, changed_by(earlier, status), member, student, :combination(combination))
   })
 }
 
@@ -43,7 +53,7 @@ pub table changed_by(was: Status?, now: Status) -> Party? {
   _               | :asked                               => :applicant
 }
 
-fn is_party(state: State, party: Party?, member: Str, student: Str, target: Str) -> Bool {
+fn is_party(state: State, party: Party?, member: Str, student: Str, subject: Subject) -> Bool {
   post = state.posts.get(member)
   match party {
     some(:dean) => member != student and post is some(:dean)
@@ -51,7 +61,8 @@ fn is_party(state: State, party: Party?, member: Str, student: Str, target: Str)
     some(:applicant) => member == student or post is some(:registrar)
     some(:department) => member != student
       and post is some(:faculty(department))
-      and state.catalog.get(target)?.department == department
+      and subject is :combination(combination)
+      and state.catalog.get(combination.target)?.department == department
     some(:service) | none => false
   }
 }
@@ -68,6 +79,39 @@ fn keeps_reviews(was: Case, now: Case) -> Bool {
   was.reviews.all((combination, _) => {
     now.reviews.has(combination) == combination.is_unchanged(was.transcript, now.transcript)
   })
+}
+
+fn may_withhold(state: State, member: Str, student: Str, was: Case, now: Case) -> Bool {
+  claim result
+    == every course: CourseId { may_change_course(state, member, student, was, now, course) }
+
+  was.withholdings.all((course, _) => may_change_course(state, member, student, was, now, course))
+    and now.withholdings.all(
+      (course, _) => may_change_course(state, member, student, was, now, course)
+    )
+}
+
+// A course that's corrected loses its status, and any other's is changed only by the right party.
+fn may_change_course(
+  state: State,
+  member: Str,
+  student: Str,
+  was: Case,
+  now: Case,
+  course: CourseId,
+) -> Bool {
+  (earlier, later) = (was.withholdings.get(course), now.withholdings.get(course))
+  if not course.is_unchanged(was.transcript, now.transcript) { return later is none }
+  earlier == later
+    or is_party(state, course_changed_by(earlier, later), member, student, :course(course))
+}
+
+table course_changed_by(was: withholdings.Status?, now: withholdings.Status?) -> Party? {
+  none            | some(:withheld)                 => :registrar
+  some(:withheld) | none                            => :registrar
+  some(:withheld) | some(:appealed)                 => :applicant
+  some(:appealed) | some(:granted) or some(:denied) => :dean
+  _               | _                               => none
 }
 
 // Whatever my post, all that I can do to my own case is to ask or to appeal. I can't erase a
@@ -101,4 +145,33 @@ pub proof fn only_a_dean_ends_an_appeal(
   require was.reviews.get(about) is some(:appealed | :granted | :denied)
   claim now.reviews.get(about) == was.reviews.get(about)
     or (was.reviews.get(about) is some(:appealed) and state.posts.row(member) is some(:dean))
+}
+
+// Whatever my post, I can't lift my own withholding. All that I can do is to appeal it.
+pub proof fn nobody_restores_their_own_course(
+  state: State,
+  me: Str,
+  was: Case,
+  now: Case,
+  about: CourseId,
+) {
+  require allow(state, me, me, was, now)
+  claim now.withholdings.get(about) == was.withholdings.get(about)
+    or (was.withholdings.get(about), now.withholdings.get(about))
+      is (some(:withheld), some(:appealed))
+}
+
+// The registrar who withheld my course can't end my appeal, or undo the dean's decision.
+pub proof fn only_a_dean_ends_an_appeal_about_a_course(
+  state: State,
+  member: Str,
+  me: Str,
+  was: Case,
+  now: Case,
+  about: CourseId,
+) {
+  require allow(state, member, me, was, now), now.transcript == was.transcript
+  require was.withholdings.get(about) is some(:appealed | :granted | :denied)
+  claim now.withholdings.get(about) == was.withholdings.get(about)
+    or (was.withholdings.get(about) is some(:appealed) and state.posts.row(member) is some(:dean))
 }

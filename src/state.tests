@@ -170,6 +170,37 @@ fn held_case(status: withholdings.Status?) -> Case {
   case
 }
 
+test "each change to a withholding comes from the right person" {
+  statuses: List<withholdings.Status?> = [none, :withheld, :appealed, :granted, :denied]
+  (was, now) = (each(statuses), each(statuses))
+  if was == now { return }
+  expected = match (was, now) {
+    (none, some(:withheld)) | (some(:withheld), none) => "rita"
+    (some(:withheld), some(:appealed)) => "ann rita"
+    (some(:appealed), some(:granted | :denied)) => "dora"
+    else => ""
+  }
+
+  expect allowed_from(held_case(was), state => state.save("ann", held_case(now))).join(" ")
+    == expected
+}
+
+test "nobody withholds or restores their own course, or opens a case with one withheld" {
+  (was, now) = each((open_case(), held_case(:withheld)), (held_case(:withheld), open_case()))
+  var before = college(was)
+  before.posts.put("ann", :registrar)
+  expect allowed_in(before, state => state.save("ann", now)) == ["rita"]
+  expect allowed(state => state.save("new", held_case(:withheld))) == []
+}
+
+test "a withholding is removed when its course is corrected" {
+  held = held_case(each(withholdings.Status.all))
+  transcript: Transcript = [old_course("M1", grade: :d)]
+  expect allowed_from(held, state => state.save("ann", Case { ..open_case(), transcript }))
+    == ["rita"]
+  expect allowed_from(held, state => state.save("ann", Case { ..held, transcript })) == []
+}
+
 test "a dean can't decide an appeal if the history has them withholding its course" {
   (member, student, code) = (each("dora", "rita"), each("ann", "mia"), each("M1", "M2"))
   (action, decided) = (each(withholdings.Action.all), held_case(each(:granted, :denied)))
@@ -177,7 +208,8 @@ test "a dean can't decide an appeal if the history has them withholding its cour
   var tx = saved_state.fake_tx(member, Moment.epoch() + 1h)
   before.record(edit tx, student, :withholding(old_course(code).id(), action), "")
   is_own = member == "dora" and student == "ann" and code == "M1" and action is :withhold
-  expect allowed_in(before, state => state.save("ann", decided)).has("dora") == not is_own
+  expect allowed_in(before, state => state.save("ann", decided)).join(" ")
+    == if is_own { "" } else { "dora" }
 }
 
 test "only the department reverses its ruling, and nobody turns it back into a question" {
