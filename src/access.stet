@@ -133,7 +133,7 @@ pub fn Viewer.file_of(self, state: State, student: Str) -> File {
   }
 
   claim if succeeds and result.case.statement is none {
-    audit.holds(state, result.case.transcript, result.case.reviews, result.assessment.credit)
+    audit.holds(state, result.case, result.assessment.credit)
       and assessment.shows_reviews(result.assessment.matches, result.case.reviews)
   }
 

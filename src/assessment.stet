@@ -85,10 +85,7 @@ spec fn follows_review(shown: Match, reviews: Reviews) -> Bool {
 }
 
 pub fn assess(state: State, case: Case) -> Assessment {
-  claim if case.statement is none {
-    audit.holds(state, case.transcript, case.reviews, result.credit)
-  }
-
+  claim if case.statement is none { audit.holds(state, case, result.credit) }
   claim if case.statement is none { shows_reviews(result.matches, case.reviews) }
   claim if case.statement is none {
     every each in result.matches { is_routed(state, each) }

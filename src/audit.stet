@@ -1,14 +1,28 @@
 // The check that a statement has to pass before it's saved (state.stet). It tests the credit
 // against the stored rows, and doesn't assess the case again, which would repeat any slip in that.
 import ./assessment
+import ./cases { Case }
 import ./credit { Credit, Line }
+import ./elective_credit { Policy }
 import ./reviews { Reviews }
 import ./state { State }
 import ./terms { are_distinct }
 import ./transcript { Transcript }
 
 // What has to be true of any credit that's shown or posted.
-pub spec fn holds(state: State, transcript: Transcript, reviews: Reviews, credit: Credit) -> Bool {
+pub spec fn holds(state: State, case: Case, credit: Credit) -> Bool {
+  program = state.programs.row(case.program) else return false
+  policy = Policy { electives: program.electives, withholdings: case.withholdings }
+  has_sound_awards(state, case.transcript, case.reviews, credit)
+    and credit.accounts_for(case.transcript, policy)
+}
+
+spec fn has_sound_awards(
+  state: State,
+  transcript: Transcript,
+  reviews: Reviews,
+  credit: Credit,
+) -> Bool {
   opaque
   no_course_is_spent_twice = every course in transcript {
     credit.awards.count(line => line.combination.includes(course)) <= 1
@@ -34,8 +48,37 @@ pub spec fn holds(state: State, transcript: Transcript, reviews: Reviews, credit
     and every each in credit.requirements { each.is_within(credit.awards) }
 }
 
-pub fn passes(state: State, transcript: Transcript, reviews: Reviews, credit: Credit) -> Bool {
-  claim result == holds(state, transcript, reviews, credit)
+pub fn passes(state: State, case: Case, credit: Credit) -> Bool {
+  claim result == holds(state, case, credit)
+
+  program = state.programs.get(case.program) else return false
+  policy = Policy { electives: program.electives, withholdings: case.withholdings }
+  awards_pass(state, case.transcript, case.reviews, credit)
+    and lines_pass(case.transcript, policy, credit)
+}
+
+fn lines_pass(transcript: Transcript, policy: Policy, credit: Credit) -> Bool {
+  claim result == credit.accounts_for(transcript, policy)
+
+  lines = credit.courses else return false
+  if lines.size != transcript.size { return false }
+  for place, course in transcript {
+    own = lines[place]
+    if not own.accounts_for(course) or not own.keeps_to(policy, course, credit.awarded) {
+      return false
+    }
+
+    if own.in_award != 0 and not credit.awards.any(line => line.combination.includes(course)) {
+      return false
+    }
+  }
+
+  lines.sum(line => line.in_award) == credit.awards.sum(line => line.credits)
+    and credit.elective == lines.sum(line => line.elective)
+}
+
+fn awards_pass(state: State, transcript: Transcript, reviews: Reviews, credit: Credit) -> Bool {
+  claim result == has_sound_awards(state, transcript, reviews, credit)
 
   uses_courses_once(transcript, credit.awards)
     and adds_up(transcript, credit)

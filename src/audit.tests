@@ -1,6 +1,7 @@
 // The assessment never makes a bad statement, so these are made by hand, each with one fault.
-import ./catalog { Course }
+import ./catalog { Course, Electives, Program }
 import ./credit { Progress }
+import ./elective_credit { CourseLine, Reason }
 import ./precedents { Precedent, Scope, Verdict }
 import ./reviews { Status }
 import ./samples { combination, old_course }
@@ -45,7 +46,7 @@ fn credit_of(take awards: List<Line>) -> Credit {
 
 fn passes_if_approved(claimed: Credit) -> Bool {
   approvals = Map.of(claimed.awards, line => (line.combination, Status.approved))
-  passes(college(), taken(), approvals, claimed)
+  awards_pass(college(), taken(), approvals, claimed)
 }
 
 fn may_award(take awards: List<Line>) -> Bool { passes_if_approved(credit_of(awards)) }
@@ -84,7 +85,7 @@ fn may_cite(cited: Size, oldest_first: [Precedent], review: Status? = none) -> B
   var state = college(), own = Reviews()
   for at, precedent in oldest_first { state.precedents.put("P{at}", precedent) }
   if review is some(status) { own[combination("M1", "BIG")] = status }
-  passes(state, taken(), own, credit_of([award("M1", "BIG", 3, "P{cited}")]))
+  awards_pass(state, taken(), own, credit_of([award("M1", "BIG", 3, "P{cited}")]))
 }
 
 test "a cited precedent has to accept that combination for this student" {
@@ -116,4 +117,83 @@ test "a precedent can't be cited if a newer one applies" {
 test "a precedent can't be cited against a ruling for this student" {
   review = each(Status.all)
   expect may_cite(0, [ruling(:equivalent)], review) == (review is :asked | :needs_syllabus)
+}
+
+// M1 is approved for SMALL, and M2 is withheld.
+fn may_post(
+  claimed: Credit,
+  electives: Electives? = Electives { minimum_grade: :b, up_to: 5 },
+) -> Bool {
+  var state = college(), case = Case { program: "BSC", transcript: taken() }
+  state.programs.put("BSC", Program { title: "Science", requirements: [], electives })
+  case.reviews[combination("M1", "SMALL")] = :approved
+  case.withholdings[old_course("M2").id()] = :withheld
+  passes(state, case, claimed)
+}
+
+fn course_line(
+  code: Str,
+  in_award: Credits,
+  elective: Credits,
+  lost: Credits,
+  reason: Reason? = none,
+) -> CourseLine {
+  CourseLine { institution: "STATE", code, in_award, elective, lost, reason, status: none }
+}
+
+fn fair_lines() -> List<CourseLine> {
+  [
+    course_line("M1", 2, 1, 0),
+    course_line("M2", 0, 0, 3, :withheld),
+    course_line("M3", 0, 2, 1, :over_limit),
+    course_line("X", 0, 0, 0),
+  ]
+}
+
+// The fair account, but for the `changed` lines. Its totals follow them.
+fn account_with(changed: [CourseLine]) -> Credit {
+  lines = fair_lines().map(line => changed.first_where(each => each.code == line.code) else line)
+  elective = lines.sum(line => line.elective)
+  Credit { ..credit_of([award("M1", "SMALL", 2)]), awarded: 2 + elective, elective, courses: lines }
+}
+
+test "each credit that was earned has to be accounted for exactly once" {
+  fair = account_with([])
+  expect may_post(fair)
+  unfair = each(
+    Credit { ..fair, courses: none },
+    Credit { ..fair, courses: copy fair_lines()[..3] },
+    Credit { ..fair, courses: fair_lines().reversed() },
+    Credit { ..fair, elective: 2 },
+    account_with([course_line("M2", 0, 0, 2, :withheld)]),
+    account_with([course_line("M2", 0, 0, 4, :withheld)]),
+    account_with([course_line("M2", 0, 0, 3)]),
+    account_with([course_line("M1", 2, 1, 0, :over_limit)]),
+    account_with([course_line("M1", 1, 1, 1, :over_limit)]),
+    account_with([course_line("M1", 0, 3, 0), course_line("M3", 2, 0, 1, :over_limit)]),
+    account_with([
+      course_line("M1", 2, 2, -1, :over_limit),
+      course_line("M3", 0, 1, 2, :over_limit),
+    ]),
+  )
+
+  expect not may_post(unfair)
+}
+
+test "elective credit has to keep to the grade, the limit and the withholdings" {
+  fair = account_with([])
+  expect not may_post(fair, none)
+  expect not may_post(fair, Electives { minimum_grade: :b_plus, up_to: 5 })
+  expect not may_post(fair, Electives { minimum_grade: :b, up_to: 4.99 })
+  expect not may_post(account_with([
+    course_line("M2", 0, 2, 1, each(:withheld, :over_limit)),
+    course_line("M3", 0, 0, 3, :over_limit),
+  ]))
+}
+
+test "a loss has to have its true reason" {
+  reason = each(Reason.all)
+  expect may_post(account_with([course_line("M2", 0, 0, 3, reason)])) == (reason is :withheld)
+  expect may_post(account_with([course_line("M3", 0, 2, 1, reason)])) == (reason is :over_limit)
+  expect not may_post(account_with([course_line("M3", 0, 1, 2, reason)]))
 }

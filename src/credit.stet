@@ -49,6 +49,21 @@ pub spec fn Progress.is_within(self, awards: [Line]) -> Bool {
   @counted <= awards.sum(line => if line.requirement == @name { line.credits } else { 0 })
 }
 
+// Each old course has a line that accounts for all of its credits, and keeps to the policy. The
+// lines add up to the awards and the electives, and only a course that's in an award pays for one.
+pub spec fn Credit.accounts_for(self, transcript: Transcript, policy: Policy) -> Bool {
+  opaque
+  lines = @courses else return false
+  lines.size == transcript.size
+    and lines.sum(line => line.in_award) == @awards.sum(line => line.credits)
+    and @elective == lines.sum(line => line.elective)
+    and every place, course in transcript {
+      lines[place].accounts_for(course)
+        and lines[place].keeps_to(policy, course, @awarded)
+        and (lines[place].in_award == 0 or @awards.any(line => line.combination.includes(course)))
+    }
+}
+
 pub fn tally(
   transcript: Transcript,
   accepted: [Accepted],
@@ -68,6 +83,7 @@ pub fn tally(
   claim result.elective == result.awarded - result.awards.sum(line => line.credits)
   claim result.awarded <= result.earned
   claim every each in result.requirements { each.is_within(result.awards) }
+  claim result.accounts_for(transcript, policy)
 
   chosen = fit.choose(accepted.map(each => each.offer(transcript)), requirements)
   var account = Ledger(transcript), awards = List<Line>()
@@ -82,7 +98,7 @@ pub fn tally(
     invariant awards.sum(line => line.credits) == account.awards.sum(award => award.credits)
     invariant every place, course in transcript {
       awards.count(line => line.combination.includes(course))
-        <= ledger.times_spent(account.awards, place)
+        == ledger.times_spent(account.awards, place)
     }
 
     Accepted { combination, course, precedent } = accepted[pick.offer]
@@ -97,7 +113,7 @@ pub fn tally(
 
     prove every place, old_course in transcript {
       ledger.times_spent(account.awards, place)
-        >= ledger.times_spent(earlier, place) + if combination.includes(old_course) { 1 } else { 0 }
+        == ledger.times_spent(earlier, place) + if combination.includes(old_course) { 1 } else { 0 }
     }
 
     awards.push(Line {

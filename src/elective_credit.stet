@@ -3,7 +3,7 @@
 import json { Json }
 import ./catalog { Electives }
 import ./terms { Code, Credits }
-import ./transcript { OldCourse }
+import ./transcript { CourseId, OldCourse }
 import ./withholdings { Status, Withholdings }
 
 pub type Reason = no_electives | low_grade | withheld | over_limit
@@ -22,6 +22,33 @@ pub data CourseLine is Json {
 
 // What decides one student's elective credit.
 pub data Policy { electives: Electives?, withholdings: Withholdings }
+
+// Whether each credit that the course earned is in just one place, and any loss has a reason. This
+// and `keeps_to` judge `account`, so they share none of its helpers.
+pub fn CourseLine.accounts_for(self, course: OldCourse) -> Bool {
+  @institution == course.institution
+    and @code == course.code
+    and @in_award >= 0
+    and @elective >= 0
+    and @lost >= 0
+    and @in_award + @elective + @lost == course.earned()
+    and (@reason is none) == (@lost == 0)
+}
+
+// Whether it has elective credit only if its course may, and any reason is the first that's true of
+// a student who's `awarded` that much in all.
+pub fn CourseLine.keeps_to(self, policy: Policy, course: OldCourse, awarded: Credits) -> Bool {
+  offered = policy.electives else return @elective == 0 and @reason is none | some(:no_electives)
+  status = policy.withholdings.get(CourseId { institution: course.institution, code: course.code })
+  if course.grade.rank < offered.minimum_grade.rank {
+    @elective == 0 and @reason is none | some(:low_grade)
+  } else if status is some(:withheld | :appealed | :denied) {
+    @elective == 0 and @reason is none | some(:withheld)
+  } else {
+    (@elective == 0 or awarded <= offered.up_to)
+      and (@reason is none or (@reason is some(:over_limit) and awarded >= offered.up_to))
+  }
+}
 
 fn Policy.is_below_minimum(self, course: OldCourse) -> Bool {
   @electives is some(offered) and course.grade.rank < offered.minimum_grade.rank
@@ -51,6 +78,20 @@ fn Policy.bar(self, course: OldCourse) -> Reason? {
 
 // `drawn` has what the awards took from each course of the transcript.
 pub fn Policy.account(self, transcript: [OldCourse], drawn: [Credits]) -> List<CourseLine> {
+  proved require drawn.size == transcript.size
+  proved require every place, course in transcript { 0 <= drawn[place] <= course.earned() }
+  claim result.size == transcript.size
+  claim every place, course in transcript {
+    result[place].in_award == drawn[place] and result[place].accounts_for(course)
+  }
+
+  claim every place, course in transcript {
+    result[place].keeps_to(self, course, drawn.sum() + result.sum(line => line.elective))
+  }
+
+  claim result.sum(line => line.in_award) == drawn.sum()
+  claim drawn.sum() + result.sum(line => line.elective) <= transcript.sum(course => course.earned())
+
   var room: Credits = if @electives is some(offered) {
     max(offered.up_to - drawn.sum(), 0)
   } else {

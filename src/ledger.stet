@@ -29,6 +29,13 @@ pub type Ledger {
       == if times_spent(@awards, place) == 0 { @transcript[place].earned() } else { 0 }
   }
 
+  // What's awarded is just what was drawn, from courses that were spent and had that much.
+  claim @drawn.size == @transcript.size
+  claim @drawn.sum() == @awards.sum(award => award.credits)
+  claim every place in 0..@transcript.size {
+    0 <= @drawn[place] <= @transcript[place].earned() - @unspent[place]
+  }
+
 pub spec fn times_spent(awards: [Award], place: Int) -> Int {
   claim result >= 0
 
@@ -66,7 +73,12 @@ pub fn Ledger.award(edit self, places: [Size], target: Code, worth: CourseCredit
   for done, place in places {
     invariant paid == earned_at(@transcript, places[..done])
     invariant paid + @unspent.sum() == (old @unspent).sum()
-    invariant @unspent.size == @transcript.size
+    invariant @unspent.size == @transcript.size and @drawn.size == @transcript.size
+    invariant @drawn.sum() == (old @drawn).sum() + min(worth, paid)
+    invariant every other in 0..@drawn.size {
+      0 <= @drawn[other] <= @transcript[other].earned() - @unspent[other]
+    }
+
     invariant every other in 0..@unspent.size {
       if places[..done].has(other) {
         @unspent[other] == 0

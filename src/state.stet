@@ -224,9 +224,7 @@ pub State is saved_state.Stored {
     is_audited = cases.all_changes(before.cases, (student, _, later) => {
       case = later?.read(private_rows.read_as(student)) else return true
       statement = case.statement else return true
-      is_registrar
-        and tx.user_id != student
-        and audit.passes(before, case.transcript, case.reviews, statement.credit)
+      is_registrar and tx.user_id != student and audit.passes(before, case, statement.credit)
     })
 
     kept_is_audited =

@@ -62,6 +62,7 @@ fn college(open: Case) -> State {
   before.posts.put("mia", :faculty("MATH"))
   before.posts.put("eve", :faculty("ENGL"))
   before.catalog.put("STAT", statistics())
+  before.programs.put("BSC", Program { title: "Science", requirements: [] })
   before.precedents.put("current", precedent())
   before.precedents.put("lapsed", precedent(last_year: 2023))
   for student in ["ann", "dora", "mia"] { before.save(student, open) }
