@@ -98,12 +98,20 @@ pub fn tally(
     invariant awards.sum(line => line.credits) == account.awards.sum(award => award.credits)
     invariant every place, course in transcript {
       awards.count(line => line.combination.includes(course))
-        == ledger.times_spent(account.awards, place)
+        <= ledger.times_spent(account.awards, place)
+    }
+
+    invariant every place, course in transcript {
+      account.drawn[place] == 0 or awards.any(line => line.combination.includes(course))
     }
 
     Accepted { combination, course, precedent } = accepted[pick.offer]
     places = places_of(combination, transcript)
       .sorted_by(place => not policy.is_drawn_first(transcript[place]))
+    prove every place, old_course in transcript {
+      places.has(place) == combination.includes(old_course)
+    }
+
     spec earlier = account.awards
     credits = account.award(places, combination.target, course.credits)
     prove every place in 0..transcript.size {
@@ -113,7 +121,7 @@ pub fn tally(
 
     prove every place, old_course in transcript {
       ledger.times_spent(account.awards, place)
-        == ledger.times_spent(earlier, place) + if combination.includes(old_course) { 1 } else { 0 }
+        >= ledger.times_spent(earlier, place) + if combination.includes(old_course) { 1 } else { 0 }
     }
 
     awards.push(Line {

@@ -26,12 +26,13 @@ pub data Policy { electives: Electives?, withholdings: Withholdings }
 // Whether each credit that the course earned is in just one place, and any loss has a reason. This
 // and `keeps_to` judge `account`, so they share none of its helpers.
 pub fn CourseLine.accounts_for(self, course: OldCourse) -> Bool {
+  earned = course.earned()
   @institution == course.institution
     and @code == course.code
-    and @in_award >= 0
-    and @elective >= 0
-    and @lost >= 0
-    and @in_award + @elective + @lost == course.earned()
+    and 0 <= @in_award <= earned
+    and 0 <= @elective <= earned
+    and 0 <= @lost <= earned
+    and @in_award + @elective + @lost == earned
     and (@reason is none) == (@lost == 0)
 }
 
@@ -99,11 +100,24 @@ pub fn Policy.account(self, transcript: [OldCourse], drawn: [Credits]) -> List<C
   }
 
   var lines = List<CourseLine>()
+  spec var given: Credits = 0
   for place, course in transcript {
+    invariant lines.size == place and room >= 0
+    invariant lines.sum(line => line.in_award) == drawn[..place].sum()
+    invariant given == lines.sum(line => line.elective) and given >= 0
+    invariant drawn[..place].sum() + given <= transcript[..place].sum(each => each.earned())
+    invariant if @electives is some(offered) { room + given == max(offered.up_to - drawn.sum(), 0) }
+    invariant every at, line in lines {
+      line.in_award == drawn[at] and line.accounts_for(transcript[at])
+    }
+
+    invariant every at, line in lines { line.keeps_to(self, transcript[at], drawn.sum() + given) }
+
     left = course.earned() - drawn[place]
     bar = @bar(course)
     elective: Credits = if bar is none { min(left, room) } else { 0 }
     room -= elective
+    spec given += elective
     lines.push(CourseLine {
       institution: course.institution,
       code: course.code,

@@ -66,6 +66,9 @@ pub fn Ledger.award(edit self, places: [Size], target: Code, worth: CourseCredit
   claim result == min(worth, earned_at(@transcript, places))
   claim @awards == old @awards + [Award { places: copy places, target, credits: result }]
   claim @transcript == old @transcript
+  claim every place in 0..@transcript.size {
+    places.has(place) or @drawn[place] == (old @drawn)[place]
+  }
 
   if @awards.any(award => award.target == target) { panic("a new course is awarded only once") }
 
@@ -75,6 +78,10 @@ pub fn Ledger.award(edit self, places: [Size], target: Code, worth: CourseCredit
     invariant paid + @unspent.sum() == (old @unspent).sum()
     invariant @unspent.size == @transcript.size and @drawn.size == @transcript.size
     invariant @drawn.sum() == (old @drawn).sum() + min(worth, paid)
+    invariant every other in 0..@drawn.size {
+      places.has(other) or @drawn[other] == (old @drawn)[other]
+    }
+
     invariant every other in 0..@drawn.size {
       0 <= @drawn[other] <= @transcript[other].earned() - @unspent[other]
     }

@@ -74,7 +74,10 @@ fn status_after(file: File, combination: Combination, action: Action) -> Status 
     duties.changed_by(file.case.reviews.get(combination), result) == action.party
   }
 
-  // Faculty aren't told what was passed. A course that wasn't is in no match, so is refused below.
+  // A department's refusal is always the same, so it says nothing of what the student passed.
+  claim if action.party is :department and fails refusal { identical(refusal, not_open()) }
+
+  // Courses that weren't passed are in no match, so a department's action is refused below.
   if action.party is not :department and combination.locate(file.case.transcript) is none {
     fail error.bad_request("the student hasn't passed those courses", code: "not_passed")
   }
@@ -84,8 +87,11 @@ fn status_after(file: File, combination: Combination, action: Action) -> Status 
   }
 
   current = file.assessment.matches.first_where(each => each.combination == combination)
-  reviews.next_status(current?.status, action)
-    else fail error.conflict("that action isn't open for this match", code: "wrong_status")
+  reviews.next_status(current?.status, action) else fail not_open()
+}
+
+fn not_open() -> error.Error {
+  error.conflict("that action isn't open for this match", code: "wrong_status")
 }
 
 data SentCourseAction is Json {
