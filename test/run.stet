@@ -1,6 +1,7 @@
 // Takes the largest case that the limits allow through the built server, from its transcript to its
 // statement, and checks that the statement outlasts a kill. It also opens cases whose courses have
-// thousands of precedents, and has a department read and rule on its part of them.
+// thousands of precedents, and has a department read and rule on its part of them. In another, all
+// 100 courses are withheld and appealed.
 import exec
 import json { Json }
 import random
@@ -68,7 +69,8 @@ fn fill_catalog(registrar: web.Client, edit rng: random.Rng) {
   }
 
   program = json.object().put("title", "Everything").put("requirements", requirements)
-  send(registrar, "PUT", "/programs/ALL", program)
+  electives = json.object().put("minimum_grade", "C").put("up_to", 1_000)
+  send(registrar, "PUT", "/programs/ALL", program.object("electives", electives))
 }
 
 data OldCourse is Json {
@@ -151,8 +153,47 @@ fn pile_up(
 
 data Question is Json { status: Text }
 data Queue is Json { items: List<Question> }
-data Credit is Json { awarded: F64 }
+data Credit is Json { awarded: F64, elective: F64 }
 data Statement is Json { credit: Credit }
+
+fn act_on_course(member: web.Client, student: Str, code: Str, action: Str) {
+  body = json.object().put("institution", "STATE").put("code", code).put("action", action)
+  send(member, "POST", "/cases/{student}/electives", body.put("note", "é".repeat(20_000)))
+}
+
+// The courses have no topics, so that there's little to assess for each of these 500 actions.
+fn withhold_everything(registrar: web.Client, dean: web.Client) {
+  (id, student) = enter("/join", "bo")
+  for title in ["Wrong", "Corrected"] {
+    transcript = List.filled_by(100, n => OldCourse {
+      institution: "STATE",
+      code: "HELD-{n}",
+      title,
+      credits: 100,
+      year: 2024,
+      grade: "B",
+      topics: [],
+    })
+
+    body = json.object().put("program", "ALL").put("transcript", transcript)
+    send(registrar, "PUT", "/cases/{id}", body)
+    for course in transcript {
+      act_on_course(registrar, id, course.code, "withhold")
+      act_on_course(student, id, course.code, "appeal")
+    }
+  }
+
+  appeals = dean.get_json<Queue>("/appeals?limit=200").items.size
+  if appeals != 100 { panic("the queue has {appeals} appeals, and not 100") }
+  for n in 0..100 {
+    act_on_course(dean, id, "HELD-{n}", if n < 50 { "deny" } else { "grant" })
+  }
+
+  elective = registrar.post_json<Statement>("/cases/{id}/statement", `{}`).credit.elective
+  if elective != 1_000 {
+    panic("the statement has {elective} elective credits, and not 1,000")
+  }
+}
 
 fn main() {
   var server = start(), rng = random.new(1)
@@ -161,6 +202,8 @@ fn main() {
   (id, student) = enter("/join", "ann")
   post = json.object().put("role", "faculty").put("department", "ALL")
   send(registrar, "PUT", "/members/{professor_id}/post", post)
+  (dean_id, dean) = enter("/join", "dora")
+  send(registrar, "PUT", "/members/{dean_id}/post", json.object().put("role", "dean"))
   fill_catalog(registrar, edit rng)
 
   // A correction and an action each assess the case twice, here with every course still unspent.
@@ -171,6 +214,10 @@ fn main() {
     "/cases/{id}/actions",
     about(["OLD-1", "OLD-2", "OLD-3"], 0).put("action", "refer"),
   )
+
+  act_on_course(registrar, id, "OLD-0", "withhold")
+  act_on_course(student, id, "OLD-0", "appeal")
+  act_on_course(dean, id, "OLD-0", "deny")
 
   // Pairs earn the most, so besides that referral, each old course is in three pairs.
   asked = professor.get_json<Queue>("/departments/ALL/questions?limit=200").items.size
@@ -186,11 +233,13 @@ fn main() {
   pile_up(registrar, professor, "ACCEPTED", "equivalent", last_year: 2024, action: "revoke")
   pile_up(registrar, professor, "REFUSED", "not_equivalent", last_year: 2024, action: "reconsider")
   pile_up(registrar, professor, "LAPSED", "equivalent", last_year: 2023, action: "refuse")
+  withhold_everything(registrar, dean)
 
   _ = exec.stop(server, :kill, 0s)
   server = start()
-  awarded = student.get_json<Statement>("/cases/{id}/statement").credit.awarded
+  Credit { awarded, elective } = student.get_json<Statement>("/cases/{id}/statement").credit
   if awarded != 300 { panic("the statement has {awarded} credits, and not 300") }
+  if elective != 0 { panic("the awards left {elective} credits, and not 0") }
 
   // On Windows, :term is a kill.
   stopped = exec.stop(server, :term, 10s)
