@@ -16,7 +16,8 @@ None.
 7. No other student sees my case.
 8. A candidate is left out only because suggestions ranked ahead of it have filled one of the two
    limits: three for an old course, or four for a new one.
-9. A suggestion earns me nothing until it's approved.
+9. A suggestion earns me nothing until it's approved. Its courses may be elective credit meanwhile, as
+   they would be without it.
 10. Faculty are never shown an old course, a match or a note of mine that's in none of their
     department's matches, apart from the moment that a queue takes to catch up.
 11. A decision that names a version is saved only if its sender would still be shown that version.

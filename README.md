@@ -3,7 +3,8 @@
 An HTTP service that decides what a transfer student's courses are worth at their new college. It
 applies the departments' precedents, compares topic lists for the other courses, and queues the most
 useful matches for faculty first. A dean hears appeals. The accepted combinations are fitted to the
-degree's requirements, and the registrar posts the result as a final statement.
+degree's requirements, what's left may be elective credit, and the registrar posts the result as a final
+statement.
 
 ## Running it
 
@@ -13,6 +14,9 @@ degree's requirements, and the registrar posts the result as a final statement.
 Those two settings add a registrar, unless that name has been used. It listens on `HOST` and `PORT`
 (127.0.0.1:8080), and saves its data in the folder `DATA` (data/). To serve it under a host name, list
 that in `HOSTS`.
+
+It opens data from before there was elective credit. Take a backup first, since those builds can't open
+what this one writes.
 
 In another shell, this takes two old courses through to one new one:
 
@@ -116,14 +120,26 @@ that breaks them.
 that's posted:
 
 - Each award is for courses that the student passed, and earns the lesser of what they earned and what
-  the new course is worth. The awards never add up to more than the student earned, and a requirement
-  counts no more than the awards that go to it.
+  the new course is worth. The awards and the electives never add up to more than the student earned, and
+  a requirement counts no more than the awards that go to it.
 - No old course is in two awards, and no new course is awarded twice. Those two are checked on every
   call: if the search chose a course twice, the request would fail. That it never does is only tested.
-- A suggestion earns nothing until it's approved. An award was either approved or granted for that
+- A suggestion gets no award until it's approved. An award was either approved or granted for that
   student, or cites a precedent that accepts its combination. That precedent is in force, the student's
   courses are within its years and have its minimum grade, no newer one applies, and the student has no
   ruling or appeal of their own that outranks it.
+- Each credit that was earned is accounted for exactly once. Every old course has a line, whose
+  `in_award`, `elective` and `lost` add up to what it earned. The lines add up to the awards and to the
+  elective total, and only a course that's in an award has anything `in_award`.
+- No elective credit is given for a course that's withheld or below the minimum grade, none under a
+  program without `electives`, and none that takes `awarded` past `up_to`.
+- Every loss has a reason, which is the first that's true. A course is `over_limit` only once `awarded`
+  has reached `up_to`.
+
+How the awards' credits are shared among their courses, which courses get the electives when there isn't
+room for all, a line's `status`, and that electives and withholding change no award, are only tested,
+against handing out half a credit at a time. That an older statement reads as it did is tested on a store
+that the older build wrote.
 
 The order of the grades is only tested. So is that a later precedent counts as newer, that what's
 accepted gets awarded, and that an award counts only toward a requirement that lists its course. That the
@@ -135,11 +151,14 @@ are known to meet. A large case can still miss its best fit, and `is_best_fit` i
 - Only a course's department approves it, refuses it or asks for a syllabus. Only a dean decides an
   appeal, and nobody changes that decision. A ruling or an appeal is set aside when a registrar corrects
   one of its courses, and only then.
-- Nobody decides an appeal if that student's history has them refusing or revoking its combination, or if
-  they wrote a precedent that refuses it for the student's years and grades, even a retired one. That
-  covers refusals that were saved before the rule. That the history has every refusal, and that an entry or
-  a precedent names its real author, is only tested.
-- No statement is posted while an appeal waits.
+- Only a registrar withholds or restores a course, and never their own. Only the student or a registrar
+  appeals that, and only a dean decides the appeal, for good. A correction to the course, and to no
+  other, clears its status.
+- Nobody decides an appeal if that student's history has them refusing or revoking its combination or
+  withholding its course, or if they wrote a precedent that refuses it for the student's years and
+  grades, even a retired one. That covers refusals that were saved before the rule. That the history has
+  every refusal and withholding, and that an entry or a precedent names its real author, is only tested.
+- No statement is posted while an appeal waits, about a combination or a course.
 - Nobody rules on their own case, changes their own transcript, posts their own statement, or makes or
   retires a precedent that applies to their own open case.
 - Only the faculty of the new course's department add or retire a precedent, so no exception becomes one
@@ -159,6 +178,8 @@ That the right person's request is accepted, and does what it asked, is only tes
   old course that isn't in one of them, and no credit. Its history has only entries about those matches,
   and its statement is refused. Everyone else who may open a case gets all of its courses, matches and
   credit.
+- When a department's action is refused for its courses or their status, the refusal is always the same,
+  so it doesn't say whether the student passed them.
 - A department's queue is opened only for its faculty, a registrar or a dean, and the appeals only for a
   registrar or a dean. When a case's rows are updated, each question is filed for its match's department
   and each appeal for the deans. An open case's match has the department of its new course.
