@@ -2,7 +2,10 @@
 
 ## Open questions about the spec
 
-None.
+- Should a dean's decision be able to lead to a precedent? The ticket says that whoever decides a match
+  may add `precedent`, but rules 4 and 5 keep precedents for the department. So a `grant` or a `deny` that
+  has one gets 403, and nothing is saved. The dean can decide without it, and the department can then
+  make the precedent.
 
 ## Rules that must always hold
 
@@ -26,6 +29,8 @@ None.
     with a reason.
 14. I get no elective credit for a course that's withheld or below the minimum grade, and none that takes
     me past `up_to`.
+15. My decision and the precedent that I asked for with it are both saved, or neither is.
+16. A precedent that I make with a decision is listed, applied and retired like any other.
 
 ## Other rules
 
@@ -38,7 +43,8 @@ Transcripts
 - Changing or removing a course in a transcript sets aside that student's rulings, referrals,
   withholding and appeals about it. The history says so.
 - Registrars can't change their own case or post. They're trusted to appoint the right people.
-- A registrar with an open case may edit the catalog and programs. Another registrar posts that case.
+- A registrar with an open case may edit the catalog and programs, including their `electives`. Another
+  registrar posts that case.
 - Nothing is deleted: no account, course, program, case or precedent.
 
 Rulings
@@ -62,6 +68,17 @@ Rulings
   even if a correction has since set that aside. So it does if they wrote a `not_equivalent` precedent
   about it whose years and grade cover the student's courses, even one that's retired or replaced. The
   appeal stays in the queue for another dean, and still holds up the statement.
+
+A precedent with a decision
+
+- A bad `precedent`, or one on an action that decides nothing, gets 400 before the action's other errors,
+  even `needs_note`.
+- Its years and grade needn't cover the student. Their own decision stands either way, cites no
+  precedent, and outlasts this one's retirement. Their history gets one entry, which doesn't mention it.
+- Its sender has to be someone who could make it by `POST /precedents`. So the whole request gets 403 if
+  they're a dean, or if the precedent would apply to their own open case. Those are refusals of access,
+  and come before `posted` and `case_changed`.
+- An action on an old course gets 400 if it has a `precedent`, even a null one, as for any unknown field.
 
 What faculty see
 
