@@ -49,14 +49,13 @@ fn Viewer.teaches(self, state: State, course: Str) -> Bool {
   @post is some(:faculty(department)) and state.catalog.get(course)?.department == department
 }
 
-pub fn Viewer.must_teach(self, state: State, course: Str) {
-  if not @teaches(state, course) {
+// Only its department makes or retires a precedent. Doing so for one that applies to one's own open
+// case would be a way to judge it.
+pub fn Viewer.must_have_say_over(self, state: State, precedent: Precedent) {
+  if not @teaches(state, precedent.combination.target) {
     fail error.forbidden("only the faculty of that course's department may do that")
   }
-}
 
-// Making or retiring a precedent that applies to one's own open case would be a way to judge it.
-pub fn Viewer.must_have_no_stake_in(self, state: State, precedent: Precedent) {
   if not state.cases.has(@id) { return }
   own = @file_of(state, @id).case
   if own.statement is none and precedent.applies_to(own.transcript) {

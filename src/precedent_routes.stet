@@ -56,7 +56,16 @@ fn show(_: SignedIn<Text>, id: Str) -> PrecedentReply {
   describe(id, error.found(database.state().precedents.get(id)))
 }
 
-// The scope has no defaults, so that a ruling never reaches further than its department said.
+// A scope as a client writes it. It has no defaults, so that a ruling never reaches further than
+// its department said.
+pub data SentScope is Json { first_year: Year, last_year: Year, minimum_grade: Grade }
+
+pub fn SentScope.checked(self) -> Scope {
+  SentScope { first_year, last_year, minimum_grade } = self
+  if first_year > last_year { fail error.bad_request("the first year is after the last") }
+  Scope { first_year, last_year, minimum_grade }
+}
+
 data NewPrecedent is Json {
   combination: SentCombination,
   verdict: Verdict,
@@ -67,33 +76,29 @@ data NewPrecedent is Json {
 
 fn create(caller: SignedIn<Text>, request: Request, sent: NewPrecedent) -> Response {
   NewPrecedent { combination, verdict, first_year, last_year, minimum_grade } = sent
-  if first_year > last_year { fail error.bad_request("the first year is after the last") }
+  scope = SentScope { first_year, last_year, minimum_grade }.checked()
 
   database.write(request, caller, (state, tx) => {
-    viewer = access.writer_for(state, tx)
-    viewer.must_teach(state, combination.target)
-    precedent = Precedent {
-      combination: combination.sorted(),
-      verdict,
-      scope: Scope { first_year, last_year, minimum_grade },
-      author: tx.user_id,
-    }
-
-    viewer.must_have_no_stake_in(state, precedent)
-    id = tx.new_id()
-    state.precedents.insert(id, precedent)
-    reassess(edit state, tx, precedent.combination)
+    precedent = Precedent { combination: combination.sorted(), verdict, scope, author: tx.user_id }
+    access.writer_for(state, tx).must_have_say_over(state, precedent)
+    id = add(edit state, edit tx, precedent)
     Created(describe(id, precedent)).respond()
   })
+}
+
+// Saves a new precedent, and returns its id.
+pub fn add(edit state: State, edit tx: Tx, precedent: Precedent) -> Text {
+  id = tx.new_id()
+  state.precedents.insert(id, precedent)
+  reassess(edit state, tx, precedent.combination)
+  id
 }
 
 // The row is kept, since posted statements may cite it.
 fn retire(caller: SignedIn<Text>, request: Request, id: Str) -> Response {
   database.write(request, caller, (state, tx) => {
     stated = error.found(state.precedents.get(id))
-    viewer = access.writer_for(state, tx)
-    viewer.must_teach(state, stated.combination.target)
-    viewer.must_have_no_stake_in(state, stated)
+    access.writer_for(state, tx).must_have_say_over(state, stated)
     precedent = Precedent { ..stated, is_retired: true }
     state.precedents.put(id, precedent)
     reassess(edit state, tx, precedent.combination)
