@@ -66,7 +66,7 @@ student's id, which they get from `GET /me`.
 | `GET /cases?stage=open` or `posted` | registrar, dean | |
 | `GET /cases/:student`, and its `/history` | the student, registrar, dean, and faculty with a match in it | A case shows its `matches`, its `credit` so far and a `version`. Faculty see only their department's part |
 | `GET /cases/:student/statement` | the student, registrar, dean | |
-| `POST /cases/:student/actions` | see below | Takes a `combination`, an `action` and a `note` |
+| `POST /cases/:student/actions` | see below | Takes a `combination`, an `action` and a `note`. A department's decision may add a `precedent` |
 | `POST /cases/:student/electives` | see below | Takes an old course's `institution` and `code`, an `action` and a `note` |
 | `GET /departments/:code/questions` | the department, registrar, dean | Most useful first |
 | `GET /appeals` | dean, registrar | |
@@ -102,8 +102,11 @@ withholding. The appeal waits for another dean, so a college with one dean then 
 An action or a posting may also send the `version` of the case that its sender read. If they'd now be
 shown anything different, it gets 409 `case_changed`, and nothing is saved.
 
-An action is about one student. To make a precedent of it, the department sends the same combination
-to `POST /precedents`, with its years and grade.
+An action is about one student. To make a precedent of its decision too, the department adds years and a
+grade, as in `"precedent":{"first_year":2022,"last_year":2025,"minimum_grade":"C"}`. The verdict is
+`equivalent` for `approve` or `reconsider`, and `not_equivalent` for `refuse` or `revoke`. The reply then
+has the new id in `precedent`. Both are saved, or neither is. Only the department makes precedents, so a
+dean's `grant` or `deny` that has one gets 403. Any other action that has one gets 400.
 
 Codes are capital letters, digits and hyphens. Grades are `A+` to `D-`, `P` and `F`. Lists take
 `limit` and `from`, which is the last page's `next`. An error is `{"error": code, "message": text}`.

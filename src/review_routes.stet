@@ -11,6 +11,8 @@ import ./combinations { Combination, SentCombination }
 import ./duties
 import ./entries { Entry, SubjectFields }
 import ./paging { Page, Wanted }
+import ./precedent_routes { SentScope }
+import ./precedents { Precedent }
 import ./queues
 import ./reviews { Action, Note, Status }
 import ./state { database }
@@ -32,9 +34,18 @@ data SentAction is Json {
   action: Action,
   note: Note = "",
   version: Text?,
+  precedent: SentScope?,
 }
 
-data Outcome is Json { combination: Combination, status: Status }
+// `precedent` is the id of the one that was made with the action.
+data Outcome is Json { combination: Combination, status: Status, precedent: Text? }
+
+// The precedent that an action asks for, if any.
+fn SentAction.precedent_by(self, author: Str) -> Precedent? {
+  scope = (try @precedent).checked()
+  verdict = @action.verdict else fail error.bad_request("only a decision can be made a precedent")
+  Precedent { combination: @combination.sorted(), verdict, scope, author }
+}
 
 fn must_have_note(note: Str) {
   if unicode.trim(note).is_empty() {
@@ -44,6 +55,7 @@ fn must_have_note(note: Str) {
 
 fn act(caller: SignedIn<Text>, request: Request, student: Str, sent: SentAction) -> Response {
   (combination, action, note) = (sent.combination.sorted(), sent.action, sent.note)
+  precedent = sent.precedent_by(caller.id)
   if action.needs_note { must_have_note(note) }
 
   database.write(request, caller, (state, tx) => {
@@ -54,6 +66,9 @@ fn act(caller: SignedIn<Text>, request: Request, student: Str, sent: SentAction)
       viewer.must_not_have_refused(state, file, :combination(combination))
     }
 
+    // A dean is refused here, since an exception needs the department's approval to be reused.
+    if precedent is some(wanted) { viewer.must_have_say_over(state, wanted) }
+
     if not state.catalog.has(combination.target) {
       fail error.bad_request("that course isn't in the catalog", code: "unknown_course")
     }
@@ -63,8 +78,9 @@ fn act(caller: SignedIn<Text>, request: Request, student: Str, sent: SentAction)
     case.reviews[combination] = status
     state.save_case(tx, student, case)
     state.record(edit tx, student, :review(combination, action), note)
+    id = precedent.map(wanted => precedent_routes.add(edit state, edit tx, wanted))
     queues.update(edit state, student, assessment.assess(state, case).matches, case.withholdings)
-    http.json_of(200, Outcome { combination, status })
+    http.json_of(200, Outcome { combination, status, precedent: id })
   })
 }
 

@@ -1,5 +1,6 @@
 // The steps by which a combination is decided for one student.
 import ./combinations { Combination }
+import ./precedents { Verdict }
 
 pub table Status | is_open: Bool | is_accepted: Bool {
   asked          | true          | false
@@ -17,18 +18,19 @@ pub type Reviews = Map<Combination, Status>
 // Who takes an action. An applicant is the student, or a registrar on their behalf.
 pub type Party = applicant | department | dean | registrar | service
 
-pub table Action   | party: Party | needs_note: Bool {
-  refer            | :applicant   | false
-  send_syllabus    | :applicant   | true
-  appeal           | :applicant   | true
-  request_syllabus | :department  | false
-  approve          | :department  | false
-  refuse           | :department  | false
-  reconsider       | :department  | false
-  revoke           | :department  | true
-  grant            | :dean        | false
-  deny             | :dean        | false
-  set_aside        | :service     | false  // when a transcript is corrected
+// `verdict` is that of a precedent that's made with the action, and none if it decides nothing.
+pub table Action   | party: Party | needs_note: Bool | verdict: Verdict? {
+  refer            | :applicant   | false            | none
+  send_syllabus    | :applicant   | true             | none
+  appeal           | :applicant   | true             | none
+  request_syllabus | :department  | false            | none
+  approve          | :department  | false            | :equivalent
+  refuse           | :department  | false            | :not_equivalent
+  reconsider       | :department  | false            | :equivalent
+  revoke           | :department  | true             | :not_equivalent
+  grant            | :dean        | false            | :equivalent
+  deny             | :dean        | false            | :not_equivalent
+  set_aside        | :service     | false            | none  // when a transcript is corrected
 }
 
 // Returns none if the action isn't open from there. `status` is none for a combination that isn't
