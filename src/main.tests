@@ -1988,6 +1988,44 @@ test "a professor can't decide their own case by making a precedent of someone e
   })
 }
 
+test "when two professors decide at once, only the one who's heard makes a precedent" {
+  with_server(() => {
+    Cohort { college, max, ann, bob, .. } = open_cohort()
+    mia = hire(college.registrar, "mia", `{"role":"faculty","department":"MATH"}`)
+    replies = simulate(only: [], () => tasks.map_index(2, i => {
+      if i == 0 { ann.decide(max, "approve") } else { ann.decide(mia, "refuse") }
+    }))
+
+    expect replies.map(outcome).sorted() == ["200", "409 wrong_status"]
+    (heard, standing) = if replies[0].status() == 200 {
+      (0, "approved 4.00")
+    } else {
+      (1, "refused 0.00")
+    }
+
+    expect college.precedents() == 1 and ann.entries() == 1 and ann.standing() == standing
+    expect bob.standing() == "{standing} by {replies[heard].text_at("precedent")}"
+  })
+}
+
+test "whatever fails, a decision and its precedent are both saved or neither is" {
+  with_server(() => {
+    cohort = open_cohort()
+    Cohort { college, max, ann, cat, dev, .. } = cohort
+    retrying = max.with_header("idempotency-key", "k")
+    first = simulate(() => ann.decide(retrying, "approve"))
+    if first.end is :status(200) or not cohort.is_untouched() {
+      expect ann.standing() == "approved 4.00" and college.precedents() == 1
+    }
+
+    id = ann.decide(retrying, "approve").text_at("precedent")
+    expect cohort.standings()
+      == ["approved 4.00", "approved 4.00 by {id}", still_asked, still_asked]
+    expect college.precedents() == 1 and ann.entries() == 1
+    expect college.comes_to_ask_about([cat, dev])
+  })
+}
+
 // This runs many times, each with a different crash, power loss or disk fault.
 test "whatever fails, an acknowledged ruling is kept, and a retry doesn't repeat it" {
   with_server(() => {
@@ -2022,6 +2060,8 @@ fn with_college(scene: fn()) {
   })
 }
 
+const long_ago = `{"first_year":2000,"last_year":2001,"minimum_grade":"C"}`
+
 // A student whose case has been through each kind of step, and is still open. The next tests find
 // every route by themselves. If one can't make a request work, send that route one here.
 fn set_up_student(name: Str) -> Customer {
@@ -2039,6 +2079,12 @@ fn set_up_student(name: Str) -> Customer {
   expect student.act(college.math, "refuse") == 200
   expect student.act(student.client, "appeal") == 200
   expect student.act(college.dean, "grant") == 200
+
+  // This precedent is for years that cover nobody, so the next student is asked the same.
+  expect student.act(student.client, "refer", "W1", "MATH-150") == 200
+  approval = about("W1", "MATH-150").put("action", "approve").raw("precedent", long_ago).finish()
+  expect college.math.post("{student.path}/actions", approval).status() == 200
+
   for action in ["withhold", "restore", "withhold"] {
     expect student.act_on("W1", college.registrar, action) == "200"
   }
@@ -2188,6 +2234,11 @@ test "a department with a match in my case can't tell what else is in it" {
       expect ann.act(ann.client, "refer", "A1", "DRAW") == 200
       expect ann.act(ada, "request_syllabus", "A1", "DRAW") == 200
       expect ann.act(ada, "approve", "H2", "DRAW") == 409
+      for (courses, status) in [("M1", 409), ("H2", 409), ("A1", 200)] {
+        approval = about(courses, "DRAW").put("action", "approve").raw("precedent", the_scope)
+        expect ada.post("{ann.path}/actions", approval.finish()).status() == status
+      }
+
       expect ann.act_on("A1", ada, "restore") == "403 forbidden"
       worlds.also_get(["", "/history?limit=1", "/statement"].map(part => "{ann.path}{part}"))
       worlds.also_get(["/departments/ART/questions"])
