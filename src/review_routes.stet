@@ -43,7 +43,8 @@ data Outcome is Json { combination: Combination, status: Status, precedent: Text
 // The precedent that an action asks for, if any.
 fn SentAction.precedent_by(self, author: Str) -> Precedent? {
   scope = (try @precedent).checked()
-  verdict = @action.verdict else fail error.bad_request("only a decision can be made a precedent")
+  verdict = reviews.verdict_of(@action)
+    else fail error.bad_request("only a decision can be made a precedent")
   Precedent { combination: @combination.sorted(), verdict, scope, author }
 }
 

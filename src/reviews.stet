@@ -18,19 +18,25 @@ pub type Reviews = Map<Combination, Status>
 // Who takes an action. An applicant is the student, or a registrar on their behalf.
 pub type Party = applicant | department | dean | registrar | service
 
-// `verdict` is that of a precedent that's made with the action, and none if it decides nothing.
-pub table Action   | party: Party | needs_note: Bool | verdict: Verdict? {
-  refer            | :applicant   | false            | none
-  send_syllabus    | :applicant   | true             | none
-  appeal           | :applicant   | true             | none
-  request_syllabus | :department  | false            | none
-  approve          | :department  | false            | :equivalent
-  refuse           | :department  | false            | :not_equivalent
-  reconsider       | :department  | false            | :equivalent
-  revoke           | :department  | true             | :not_equivalent
-  grant            | :dean        | false            | :equivalent
-  deny             | :dean        | false            | :not_equivalent
-  set_aside        | :service     | false            | none  // when a transcript is corrected
+pub table Action   | party: Party | needs_note: Bool {
+  refer            | :applicant   | false
+  send_syllabus    | :applicant   | true
+  appeal           | :applicant   | true
+  request_syllabus | :department  | false
+  approve          | :department  | false
+  refuse           | :department  | false
+  reconsider       | :department  | false
+  revoke           | :department  | true
+  grant            | :dean        | false
+  deny             | :dean        | false
+  set_aside        | :service     | false  // when a transcript is corrected
+}
+
+// The verdict of a precedent that's made with an action, or none if the action decides nothing.
+pub table verdict_of(action: Action) -> Verdict? {
+  :approve or :reconsider or :grant => :equivalent
+  :refuse or :revoke or :deny       => :not_equivalent
+  _                                 => none
 }
 
 // Returns none if the action isn't open from there. `status` is none for a combination that isn't
