@@ -4,6 +4,8 @@ import format { Flat }
 import json { Json }
 import unicode
 import server/http { Request, Response, SignedIn }
+import server/private_rows
+import server/saved_state { Tx }
 import server/verbs { Verbs }
 import ./access { File }
 import ./assessment
@@ -15,7 +17,7 @@ import ./precedent_routes { SentScope }
 import ./precedents { Precedent }
 import ./queues
 import ./reviews { Action, Note, Status }
-import ./state { database }
+import ./state { database, State }
 import ./terms { Code }
 import ./transcript { CourseId }
 import ./withholdings
@@ -42,6 +44,20 @@ data Outcome is Json { combination: Combination, status: Status, precedent: Text
 
 // The precedent that an action asks for, if any.
 fn SentAction.precedent_by(self, author: Str) -> Precedent? {
+  claim fails
+    == (@precedent is some(sent)
+      and (sent.first_year > sent.last_year or reviews.verdict_of(@action) is none))
+  claim if succeeds { (result is none) == (@precedent is none) }
+  claim if succeeds and result is some(made) and @precedent is some(sent) {
+    made.combination == @combination.sorted()
+      and made.verdict == reviews.verdict_of(@action)
+      and made.scope.first_year == sent.first_year
+      and made.scope.last_year == sent.last_year
+      and made.scope.minimum_grade == sent.minimum_grade
+      and made.author == author
+      and not made.is_retired
+  }
+
   scope = (try @precedent).checked()
   verdict = reviews.verdict_of(@action)
     else fail error.bad_request("only a decision can be made a precedent")
@@ -55,34 +71,64 @@ fn must_have_note(note: Str) {
 }
 
 fn act(caller: SignedIn<Text>, request: Request, student: Str, sent: SentAction) -> Response {
-  (combination, action, note) = (sent.combination.sorted(), sent.action, sent.note)
   precedent = sent.precedent_by(caller.id)
-  if action.needs_note { must_have_note(note) }
+  if sent.action.needs_note { must_have_note(sent.note) }
 
   database.write(request, caller, (state, tx) => {
-    viewer = access.writer_for(state, tx)
-    file = viewer.file_of(state, student)
-    viewer.must_act_as(action.party, state, student, :combination(combination))
-    if action.party is :dean {
-      viewer.must_not_have_refused(state, file, :combination(combination))
-    }
-
-    // A dean is refused here, since an exception needs the department's approval to be reused.
-    if precedent is some(wanted) { viewer.must_have_say_over(state, wanted) }
-
-    if not state.catalog.has(combination.target) {
-      fail error.bad_request("that course isn't in the catalog", code: "unknown_course")
-    }
-
-    var case = file.open_case(sent.version)
-    status = status_after(file, combination, action)
-    case.reviews[combination] = status
-    state.save_case(tx, student, case)
-    state.record(edit tx, student, :review(combination, action), note)
-    id = precedent.map(wanted => precedent_routes.add(edit state, edit tx, wanted))
-    queues.update(edit state, student, assessment.assess(state, case).matches, case.withholdings)
-    http.json_of(200, Outcome { combination, status, precedent: id })
+    http.json_of(200, take_action(edit state, edit tx, student, sent, precedent))
   })
+}
+
+// If this fails, the store saves none of it.
+fn take_action(
+  edit state: State,
+  edit tx: Tx,
+  student: Str,
+  sent: SentAction,
+  precedent: Precedent?,
+) -> Outcome {
+  // The student's own decision is saved, whatever the precedent covers, and their case stays open.
+  claim if succeeds {
+    state.cases.row(student)?.read(private_rows.read_as(student)) is some(saved)
+      and saved.reviews.get(sent.combination.sorted()) == result.status
+      and saved.statement is none
+  }
+
+  // So is the precedent that was asked for, and no other.
+  claim if succeeds {
+    match (precedent, result.precedent) {
+      (some(wanted), some(id)) => (old state).precedents.row(id) is none
+        and state.precedents.row(id) == wanted
+        and state.precedents.differs_only_at((old state).precedents, id)
+      (none, none) => identical(state.precedents, (old state).precedents)
+      else => false
+    }
+  }
+
+  // An exception that a dean makes stays one student's.
+  claim if sent.action is :grant | :deny and precedent is not none { fails }
+
+  (combination, action) = (sent.combination.sorted(), sent.action)
+  viewer = access.writer_for(state, tx)
+  file = viewer.file_of(state, student)
+  viewer.must_act_as(action.party, state, student, :combination(combination))
+  if action.party is :dean {
+    viewer.must_not_have_refused(state, file, :combination(combination))
+  }
+
+  if precedent is some(wanted) { viewer.must_have_say_over(state, wanted) }
+  if not state.catalog.has(combination.target) {
+    fail error.bad_request("that course isn't in the catalog", code: "unknown_course")
+  }
+
+  var case = file.open_case(sent.version)
+  status = status_after(file, combination, action)
+  case.reviews[combination] = status
+  state.save_case(tx, student, case)
+  state.record(edit tx, student, :review(combination, action), sent.note)
+  id = precedent.map(wanted => precedent_routes.add(edit state, edit tx, wanted))
+  queues.update(edit state, student, assessment.assess(state, case).matches, case.withholdings)
+  Outcome { combination, status, precedent: id }
 }
 
 fn status_after(file: File, combination: Combination, action: Action) -> Status {

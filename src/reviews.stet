@@ -63,6 +63,14 @@ claim every status: Status?, action: Action {
   }
 }
 
+// A precedent's verdict is that of the decision that it's made with, and other steps have none.
+claim every status: Status?, action: Action {
+  if next_status(status, action) is some(next) {
+    (verdict_of(action) is some(:equivalent)) == next.is_accepted
+      and (verdict_of(action) is some(:not_equivalent)) == (next is :refused | :denied)
+  }
+}
+
 // Every refusal can be appealed, only a dean ends an appeal, and the dean's word is final.
 claim next_status(:refused, :appeal) == :appealed
 
