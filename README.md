@@ -96,6 +96,11 @@ in `elective`, and in `courses` it has a line for each old course, with what's `
 
 Their history entries and appeals have a `course` in place of a `combination`.
 
+The fit takes no account of electives, so its choice between two accepted matches can cost a student some
+elective credit. Say that a 4-credit A and a 3-credit C- are both accepted for one 5-credit course, and
+electives need a C. The fit awards the A, and the C- is lost, for a total of 4. Awarding the C- would have
+left the A as elective credit, for a total of 7.
+
 A dean can't decide an appeal against their own refusal, whether that was an action, a precedent or a
 withholding. The appeal waits for another dean, so a college with one dean then has to appoint a second.
 

@@ -1432,6 +1432,21 @@ test "an award draws first on a course that could have no elective credit" {
   })
 }
 
+// This is README.md's example.
+test "the fit's choice between two accepted matches can cost elective credit" {
+  with_server(() => {
+    Campus { college, max, ann, .. } = open_with_electives()
+    courses = [old_course("ASL", grade: "A", credits: 4), old_course("FILM", grade: "C-")]
+    expect college.registrar.put(ann.path, application(courses)).status() == 200
+    for (code, awarded) in [("FILM", "7.00"), ("ASL", "4.00")] {
+      expect ann.act(ann.client, "refer", code, "LOGIC") == 200
+      expect ann.act(max, "approve", code, "LOGIC") == 200 and ann.awarded() == awarded
+    }
+
+    expect ann.lines() == ["ASL 4/0/0", "FILM 0/0/3 low_grade"]
+  })
+}
+
 test "a statement keeps its elective credit, whatever becomes of the program" {
   with_server(() => {
     Campus { college, ann, .. } = open_with_electives()
