@@ -177,5 +177,6 @@ Limits
 - A page ends early once it has about 1 MB, as a history with long notes may.
 - A request has at most 2 MB, which the longest transcript can exceed if its topics aren't in ASCII.
 - A change has about a second, or it gets 422 and isn't saved. A correction or an action reaches that if
-  100 unspent courses each share half of their topics with about 10,000 new ones.
+  100 unspent courses each share half of their topics with about 10,000 new ones. An action
+  with a `precedent` reaches it about a third sooner if its sender's own open case is that large too.
 - Nothing more can be referred once people have acted on 200 combinations in a case.

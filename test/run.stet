@@ -195,6 +195,21 @@ fn withhold_everything(registrar: web.Client, dean: web.Client) {
   }
 }
 
+data Decided is Json { precedent: Text }
+data Precedent is Json { verdict: Text }
+
+// Makes a precedent of the largest combination, with the widest scope and the longest note.
+fn refuse_as_precedent(registrar: web.Client, professor: web.Client, student: Str) {
+  courses: List<Text> = ["OLD-4", "OLD-5", "OLD-6", "OLD-7"]
+  send(registrar, "POST", "/cases/{student}/actions", about(courses, 0).put("action", "refer"))
+  scope = json.object().put("first_year", 1900).put("last_year", 9999).put("minimum_grade", "F")
+  refusal = about(courses, 0).put("action", "refuse").put("note", "é".repeat(20_000))
+  body = refusal.object("precedent", scope).finish()
+  made = professor.post_json<Decided>("/cases/{student}/actions", body).precedent
+  verdict = professor.get_json<Precedent>("/precedents/{made}").verdict
+  if verdict != "not_equivalent" { panic("the precedent is {verdict}") }
+}
+
 fn main() {
   var server = start(), rng = random.new(1)
   (_, registrar) = enter("/login", "rita")
@@ -223,6 +238,7 @@ fn main() {
   asked = professor.get_json<Queue>("/departments/ALL/questions?limit=200").items.size
   if asked != 151 { panic("the queue has {asked} questions, and not 151") }
 
+  refuse_as_precedent(registrar, professor, id)
   add_precedents(professor)
 
   referral = about(["OLD-0", "OLD-50"], 0).put("action", "refer").put("note", "é".repeat(20_000))
