@@ -2075,6 +2075,7 @@ fn with_college(scene: fn()) {
   })
 }
 
+// It covers nobody, so each student is asked the same question.
 const long_ago = `{"first_year":2000,"last_year":2001,"minimum_grade":"C"}`
 
 // A student whose case has been through each kind of step, and is still open. The next tests find
@@ -2091,15 +2092,11 @@ fn set_up_student(name: Str) -> Customer {
   student = college.admit(name, [old_course("M1", first_half), old_course("W1"), own_course])
   expect student.act(college.math, "request_syllabus") == 200
   expect student.act(student.client, "send_syllabus", note: "{name}'s syllabus") == 200
-  expect student.act(college.math, "refuse") == 200
+  refusal = about("M1", "MATH-110").put("action", "refuse").put("note", "Because.")
+  for_all = refusal.raw("precedent", long_ago).finish()
+  expect college.math.post("{student.path}/actions", for_all).status() == 200
   expect student.act(student.client, "appeal") == 200
   expect student.act(college.dean, "grant") == 200
-
-  // This precedent is for years that cover nobody, so the next student is asked the same.
-  expect student.act(student.client, "refer", "W1", "MATH-150") == 200
-  approval = about("W1", "MATH-150").put("action", "approve").raw("precedent", long_ago).finish()
-  expect college.math.post("{student.path}/actions", approval).status() == 200
-
   for action in ["withhold", "restore", "withhold"] {
     expect student.act_on("W1", college.registrar, action) == "200"
   }
