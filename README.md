@@ -176,6 +176,9 @@ are known to meet. A large case can still miss its best fit, and `is_best_fit` i
 - A case never changes once its statement is posted, history is never rewritten, and no course, program,
   case or precedent is removed.
 
+That the right person's request is accepted is only tested. So is that it does what it asked, except for
+what follows.
+
 **A precedent with a decision.** It's proved that an action that succeeds puts its status in the student's
 case, and adds the precedent that it asked for and no other. That has the action's combination, the years
 and grade that were sent, and the decision's verdict. An action that asks for none changes no precedent,
@@ -183,8 +186,7 @@ and a dean's decision that asks for one is refused. The rules above cover these 
 
 That a refused request saves nothing, and that a crash keeps both or neither, rests on the store, and is
 only tested. So is that the route passes on what was sent, and that the precedent is then listed and
-reaches the queues. For every other request, and for accepting this one, it's only tested that the right
-person gets what they asked for.
+reaches the queues.
 
 **Who sees what.** It's proved that:
 
