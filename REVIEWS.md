@@ -1,0 +1,75 @@
+# Reviews
+
+## 2027-01-09, of 8b02671
+
+Two bugs, both in the pages of a department's queue. I found no wrong credit, and no way to act in
+someone else's place.
+
+### What I tried
+
+All of it ran against the built server.
+
+- 15,000 random steps on small cases, checked against a model written from README.md and NOTES.md: matches,
+  suggestions, priorities, the best fit, electives, corrections, what faculty see, queues and restarts.
+  They agreed throughout.
+- Strangers and wrong roles, bad `precedent` fields, odd text, numbers and cursors, and repeated keys.
+- Two professors and a posting at once, a kill among decisions with precedents, a restart while the queues
+  catch up, a second server on the same data, a journal cut short, and data from the first release.
+- 500 open cases, fits of 15 to 40 courses, and 100 old courses against up to 10,000 new ones.
+
+### Bugs
+
+**1. A professor who works through the queue a page at a time misses questions.**
+
+- Input: MATH has CALC and CALC2 (topic "limits") and STAT (topic "means"), of 4 credits each, and Ann's
+  program requires 12 credits of those. She took M1 ("limits") and M2 ("means"), of 4 credits each. Max reads
+  `GET /departments/MATH/questions?limit=2`, which has M1 for CALC, M1 for CALC2, and a `next`. He approves
+  M1 for CALC, and asks for the page `from` that `next`.
+- Right answer: M2 for STAT, as he gets if he doesn't approve first. It was waiting all along, with the same
+  priority, and he hasn't been shown it. README.md says that `next` leads to the following page.
+- What it did: `{"items":[]}` with no `next`, so the queue looks finished. The question shows only if he starts
+  again from the top. With 60 students, many tied priorities and the default page size, approving each
+  page before reading the next missed 34 of 960 questions.
+
+**2. A queue's cursor tells a department about a student's matches in other departments.**
+
+- Input: the same, before any approval. ART has DRAW, and Ann also took A1, A2 and A3, which are in no MATH
+  match. She refers each of them for DRAW in turn. After each, Max reads
+  `GET /departments/MATH/questions?limit=1`.
+- Right answer: the same reply each time, as his `version` of her case is. Faculty see only their department's
+  part, and README.md said that the routes give nothing away by a count or an id.
+- What it did: `next` changed each time. Decoded from base64, it ends in `a0`, and then `a1 01`, `a1 02` and
+  `a1 03`. So Max can count her referrals to ART, and see when she makes one. It doesn't name the courses.
+
+### For the owner to decide
+
+I saw each of these. Most are written down or look deliberate, but each could hurt a user.
+
+1. **An ordinary transcript can miss its best fit, and then be posted for good.** I drew 40 degrees with
+   overlapping requirements at each size, and sent each transcript in six orders. `is_best_fit` was false for
+   18 at 15 courses, and 38 at 20. Another order beat the first for 1 at 20 courses, 3 at 30 and 13 at 40.
+   The widest gap in credits toward the degree was 60 against 61 at 20 courses, and 122 against 126 at 40.
+2. **An approval can lower a student's total.** In README.md's example, the student has 7 credits with the C-
+   approved, and 4 once the A is approved too. The student can't withdraw it.
+3. **Any difference in a course sets its rulings aside, even the order of its topics.** Sending `["y","x"]` in
+   place of `["x","y"]` removed a dean's grant and its award. That referral was then in no queue, and only the
+   history told of it.
+4. **A professor can read any passed course that they can name, in every open case.** An ART precedent for the
+   year 1900 about a maths course put a student who hadn't spent that course in ART's queue, and showed her
+   grade. A `not_equivalent` one showed a spent course too, given the student's id. The precedent is public.
+5. **A student may get no chance to appeal.** A statement can be posted straight after a `revoke`, and the
+   appeal then gets `posted`.
+6. **Staff can gain in their own cases.** A registrar lowered their own program's `minimum_grade`, and went from
+   0 credits to 3. A professor's precedent, made just before their case was opened, gave them an award.
+7. **A dean can't add a `precedent`,** though the ticket says "whoever decides". It gets 403. This is still the
+   open question in NOTES.md.
+8. **A journal that's cut short after a crash opens without warning.** After a kill, I cut state.1 in half, and
+   the server started with 5 of its 20 cases. After a clean stop, it refuses to start. That's the store's own
+   behavior, and README.md mentions backups only for an upgrade.
+9. **Open cases slow down catalog edits, even those that change nothing.** 1,000 edits took 0.6 s with no case, and
+   26 to 30 s with 500 cases under overlapping requirements. With one case of 100 courses, each sharing half of
+   its topics with 2,000 new ones, 200 edits took 55 s.
+10. **The one-second limit can come sooner than NOTES.md says.** That 100-course case got 422 for a correction and
+    a referral at 5,000 new courses, though not at 7,000 in another run. It could still be opened and posted.
+11. **A repeated `Idempotency-Key` doesn't always get the first reply.** It gets 409 `already_done` if that reply
+    was over 1 MB, or if the sender's post has been saved since, even unchanged. Nothing is done twice.
