@@ -144,24 +144,26 @@ that's posted:
 - Every loss has a reason, which is the first that's true. A course is `over_limit` only once `awarded`
   has reached `up_to`.
 
-How the awards' credits are shared among their courses, which courses get the electives when there isn't
-room for all, a line's `status`, and that electives and withholding change no award, are only tested,
-against handing out half a credit at a time. That an older statement reads as it did is tested on a store
-that the older build wrote.
+These are only tested:
 
-The order of the grades is only tested. So is that a later precedent counts as newer, that what's
-accepted gets awarded, and that an award counts only toward a requirement that lists its course. That the
-fit is the best one is tested against trying every choice on small cases, and on degrees that 40 courses
-are known to meet. A large case can still miss its best fit, and `is_best_fit` is false if it may have.
+- What's accepted gets awarded, and counts only toward a requirement that lists its course.
+- Grades compare in the right order, and a later precedent counts as newer.
+- Awards draw on their courses, and electives are given, in the order that NOTES.md says.
+- A line shows the right `status`, and electives and withholding change no award.
+- A statement from before there was elective credit reads as it did.
+- The fit is the best one when `is_best_fit` is true.
+
+With overlapping requirements, even 20 courses often get `is_best_fit` false. The student may then have a
+few credits less than the best fit would give.
 
 **Who decides.** This is proved of whatever is saved:
 
 - Only a course's department approves it, refuses it or asks for a syllabus. Only a dean decides an
-  appeal, and nobody changes that decision. A ruling or an appeal is set aside when a registrar corrects
-  one of its courses, and only then.
+  appeal, and nobody can reverse that decision.
 - Only a registrar withholds or restores a course, and never their own. Only the student or a registrar
-  appeals that, and only a dean decides the appeal, for good. A correction to the course, and to no
-  other, clears its status.
+  appeals that.
+- A ruling, a withholding, an appeal or a dean's decision is set aside when a registrar changes or removes
+  one of its old courses, and only then. Any change counts, even to a title or the order of the topics.
 - Nobody decides an appeal if that student's history has them refusing or revoking its combination or
   withholding its course, or if they wrote a precedent that refuses it for the student's years and
   grades, even a retired one. That covers refusals that were saved before the rule. That the history has
@@ -176,17 +178,16 @@ are known to meet. A large case can still miss its best fit, and `is_best_fit` i
 - A case never changes once its statement is posted, history is never rewritten, and no course, program,
   case or precedent is removed.
 
-That the right person's request is accepted is only tested. So is that it does what it asked, except for
-what follows.
+That the right person's request is accepted is only tested. So is that it does what it asked, such as
+that `approve` saves an approval and not a refusal.
 
-**A precedent with a decision.** It's proved that an action that succeeds puts its status in the student's
-case, and adds the precedent that it asked for and no other. That has the action's combination, the years
-and grade that were sent, and the decision's verdict. An action that asks for none changes no precedent,
-and a dean's decision that asks for one is refused. The rules above cover these precedents too.
+**A precedent with a decision.** It's proved that an action that succeeds saves the status that it replies
+with, and adds the precedent that it asked for and no other. The precedent has the action's combination and
+verdict, and the years and grade that were sent. An action that asks for none changes no precedent, and a
+dean's decision that asks for one is refused. The rules above cover these precedents too.
 
-That a refused request saves nothing, and that a crash keeps both or neither, rests on the store, and is
-only tested. So is that the route passes on what was sent, and that the precedent is then listed and
-reaches the queues.
+It's only tested that a refused request saves nothing, that a crash keeps both the decision and its
+precedent or neither, that the route passes on what was sent, and that the precedent is then listed.
 
 **Who sees what.** It's proved that:
 
@@ -199,24 +200,27 @@ reaches the queues.
 - When a department's action is refused for its courses or their status, the refusal is always the same,
   so it doesn't say whether the student passed them.
 - A department's queue is opened only for its faculty, a registrar or a dean, and the appeals only for a
-  registrar or a dean. When a case's rows are updated, each question is filed for its match's department
-  and each appeal for the deans. An open case's match has the department of its new course.
+  registrar or a dean. Updating the queues never gives a question to another department than its match's,
+  or an appeal to anyone but the deans. In an open case, a match has the department of its new course.
 
-That the routes pass on the real caller, send faculty only their part, and give nothing away by a count,
-an id, a version or the list of cases, is only tested. So is that the history's pages are full and miss
-nothing. The tests compare what outsiders are sent with and without a student's case, and what a
-department is sent when the rest of the case differs. A queue can lag for a moment, as NOTES.md says.
+It's only tested that the routes pass on the real caller and send faculty only their part, that an id, a
+version or the list of cases gives nothing away, and that the history's pages are full and miss nothing.
+One leak is known: a queue's `next` lets a department count a student's matches in other departments
+([REVIEWS.md](REVIEWS.md)).
 
 **Versions.** It's proved that the check before a decision passes exactly when the case is open, and any
 version that it's given is that of what the sender would be shown now. That each action and posting gives
 it the version that was sent is only tested. So is that a version, which is a SHA-256 hash, changes exactly
 when the rest of the reply does.
 
-**Suggestions.** Once the candidates have been found and scored, it's proved for any number of them that
-neither limit is exceeded, and that one is left out only if suggestions that are at least as useful have
-filled a limit. What that rests on is checked on every call, such as that only a full shortlist is cut.
-Finding and scoring the candidates, leaving out what's already in the case and the order of ties are only
-tested, against ranking every candidate, with up to 100 old courses or 1,000 new ones.
+**Suggestions.** It's proved that the choice among the candidates puts an old course in at most three
+suggestions, and a new one in at most four. A candidate is left out only if suggestions that are at least as
+useful have filled one of those limits. The proof relies on a few checks that run on every call, and that
+fail the request if they don't hold. Comparing topics, finding and scoring the candidates, leaving out what's
+already in the case, breaking ties and adding the chosen ones to the case are only tested.
 
-Also only tested: the topic comparison, a question's priority, the order of the queues and their catching
-up, and recovery from crashes and disk faults.
+**Queues.** That every question and appeal reaches its queue, in the right order, is only tested. A queue
+can lag for a moment, as NOTES.md says. Its later pages can also skip a question if the case changes
+meanwhile (REVIEWS.md), so read it from the top again after deciding some.
+
+Recovery from crashes and disk faults is only tested.
