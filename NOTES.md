@@ -1,12 +1,5 @@
 # Notes
 
-## Open questions about the spec
-
-- Should a dean's decision be able to lead to a precedent? The ticket says that whoever decides a match
-  may add `precedent`, but rules 4 and 5 keep precedents for the department. So a `grant` or a `deny` that
-  has one gets 403, and nothing is saved. The dean can decide without it, and the department can then
-  make the precedent.
-
 ## Rules that must always hold
 
 1. None of my old courses is in two awards.
