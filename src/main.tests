@@ -2041,6 +2041,90 @@ test "whatever fails, a decision and its precedent are both saved or neither is"
   })
 }
 
+// Adds a new course. `topics` has spaces between them.
+fn College.offer(self, code: Str, credits: Int, topics: Str = "", department: Str = "MATH") {
+  course = json.object()
+    .put("title", code)
+    .put("department", department)
+    .put("credits", credits)
+    .put("topics", topics.words().map(topic => Text(topic)))
+  expect @registrar.put("/courses/{code}", course.finish()).status() == 200
+}
+
+// Each requirement is its credits and its courses. Any electives need a C, up to 60.
+fn College.set_degree(self, wanted: [(Credits, Str)], has_electives: Bool = false) {
+  requirements = wanted.map(((credits, courses)) => Requirement {
+    name: courses,
+    credits,
+    courses: courses.words().map(code => Code(code)),
+  })
+
+  var degree = json.encode(Program { title: "Science", requirements })
+  if has_electives {
+    degree = with_electives(degree, `{"minimum_grade":"C","up_to":60}`)
+  }
+
+  expect @registrar.put("/programs/BSC", degree).status() == 200
+}
+
+// Makes a precedent that accepts a combination at any grade.
+fn College.accept(self, courses: Str, target: Str) {
+  _ = make_precedent(@math, ruling(courses, target).replace(`"C"`, `"F"`))
+}
+
+fn College.correct(self, student: Student, courses: [Text]) {
+  expect @registrar.put(student.path, application(courses)).status() == 200
+}
+
+test "mending a course's title sets nothing aside, but changing its grade does" {
+  with_server(() => {
+    college = open_college()
+    college.offer("CALC", 4, "limits")
+    college.set_degree([(4, "CALC")], has_electives: true)
+    college.accept("M1", "CALC")
+    m1 = old_course("M1", "limits", credits: 4).replace("About M1", "Calculus")
+    ann = college.admit("ann", [m1.replace("Calculus", "Calculsu")])
+    expect ann.act_on_m1(college.math, "revoke") == 200
+    expect ann.act_on("M1", college.registrar, "withhold") == "200"
+
+    college.correct(ann, [m1])
+    expect ann.case().text_at("transcript.0.title") == "Calculus"
+    expect ann.matches() == ["M1 CALC refused"] and ann.lines() == ["M1 0/0/4 withheld (withheld)"]
+    expect ann.awarded() == "0.00" and ann.entries() == 2
+
+    college.correct(ann, [m1.replace(`"B"`, `"A"`)])
+    expect ann.awarded() == "4.00" and ann.entries() == 4
+    for at in 2..4 {
+      expect ann.history().text_at("items.{at}.action") == "set_aside"
+    }
+  })
+}
+
+test "a dean's grant outlasts another spelling of its course's topics, but not another topic" {
+  with_server(() => {
+    college = open_college()
+    college.offer("CALC", 4, "limits")
+    college.set_degree([(4, "CALC")])
+    m1 = old_course("M1", "x y", credits: 4)
+    ann = college.admit("ann", [m1])
+    expect ann.act_on_m1(ann.client, "refer") == 200
+    expect ann.act_on_m1(college.math, "refuse") == 200
+    expect ann.act_on_m1(ann.client, "appeal") == 200
+    expect ann.act_on_m1(college.dean, "grant") == 200
+
+    college.correct(ann, [m1.replace(`["x","y"]`, `["y"," X","x"]`)])
+    for _ in 0..2 {
+      expect ann.case().json_at("transcript.0.topics") == `["y"," X","x"]`
+      expect ann.matches() == ["M1 CALC granted"] and ann.awarded() == "4.00"
+      kill()
+      start([])
+    }
+
+    college.correct(ann, [old_course("M1", "x z", credits: 4)])
+    expect ann.matches().is_empty() and ann.awarded() == "0.00"
+  })
+}
+
 // This runs many times, each with a different crash, power loss or disk fault.
 test "whatever fails, an acknowledged ruling is kept, and a retry doesn't repeat it" {
   with_server(() => {
