@@ -35,6 +35,8 @@ pub fn Combination.competes_with(self, other: Combination) -> Bool {
 
 // Whether a correction to a transcript leaves each of its old courses as it was.
 pub fn Combination.is_unchanged(self, was: Transcript, now: Transcript) -> Bool {
+  claim result == every course in was { not @includes(course) or course.stands_in(now) }
+
   was.all(course => not @includes(course) or now.has(course))
 }
 

@@ -1,5 +1,6 @@
 // The courses that a student took elsewhere.
 import json { Json }
+import unicode
 import ./terms { Code, CourseCredits, Credits, Title, Topics, are_distinct }
 
 // A pass without a letter ranks below every passing letter, so it can't stand in for one.
@@ -54,8 +55,26 @@ pub data CourseId is Json { institution: Code, code: Code }
 
 pub fn OldCourse.id(self) -> CourseId { CourseId { institution: @institution, code: @code } }
 
+// Whether a transcript has this course with the facts that a decision about it rests on.
+pub spec fn OldCourse.stands_in(self, transcript: [OldCourse]) -> Bool {
+  any other in transcript {
+    (other.institution, other.code) == (@institution, @code)
+      and (other.credits, other.year, other.grade) == (@credits, @year, @grade)
+      and other.teaches_all(@topics)
+      and @teaches_all(other.topics)
+  }
+}
+
+spec fn OldCourse.teaches_all(self, wanted: Topics) -> Bool {
+  every topic in wanted {
+    any own in @topics { unicode.name_key(own) == unicode.name_key(topic) }
+  }
+}
+
 // Whether a correction to a transcript leaves it as it was.
 pub fn CourseId.is_unchanged(self, was: Transcript, now: Transcript) -> Bool {
+  claim result == every course in was { course.id() != self or course.stands_in(now) }
+
   was.all(course => course.id() != self or now.has(course))
 }
 
