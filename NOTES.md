@@ -24,6 +24,8 @@
     me past `up_to`.
 15. My decision and the precedent that I asked for with it are both saved, or neither is.
 16. A precedent that I make with a decision is listed, applied and retired like any other.
+17. A decision about my course stands until that course is removed, or its credits, year, grade or topics
+    really change. Only those whose job it is can reverse it meanwhile.
 
 ## Other rules
 
@@ -33,8 +35,10 @@ Transcripts
   college's units, and lists a repeated course once. A course can't be from a future year.
 - An F earns nothing and is never matched. A P earns its credits, but meets only a minimum grade of P
   or F.
-- Changing or removing a course in a transcript sets aside that student's rulings, referrals,
-  withholding and appeals about it. The history says so.
+- Removing a course from a transcript, or changing its credits, year, grade or set of topics, sets aside
+  that student's rulings, referrals, withholding and appeals about it. The history says so. Topics compare
+  as they do for suggestions, and their order and repeats don't count. Any other correction is saved and
+  shown as it was sent, and sets nothing aside.
 - Registrars can't change their own case or post. They're trusted to appoint the right people.
 - A registrar with an open case may edit the catalog and programs, including their `electives`. Another
   registrar posts that case.

@@ -162,8 +162,9 @@ few credits less than the best fit would give.
   appeal, and nobody can reverse that decision.
 - Only a registrar withholds or restores a course, and never their own. Only the student or a registrar
   appeals that.
-- A ruling, a withholding, an appeal or a dean's decision is set aside when a registrar changes or removes
-  one of its old courses, and only then. Any change counts, even to a title or the order of the topics.
+- A ruling, a withholding, an appeal or a dean's decision is set aside when a registrar removes one of
+  its old courses, or changes its credits, year, grade or set of topics, and only then. A new title doesn't
+  count, and nor do the topics' order, repeats, case or spaces at their ends.
 - Nobody decides an appeal if that student's history has them refusing or revoking its combination or
   withholding its course, or if they wrote a precedent that refuses it for the student's years and
   grades, even a retired one. That covers refusals that were saved before the rule. That the history has

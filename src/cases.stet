@@ -43,7 +43,7 @@ pub fn Case.has_appeal(self) -> Bool {
 }
 
 // Replaces the transcript, and sets aside the reviews and withholdings that were about a course
-// that's now gone or different, since they were made on the wrong facts. Returns those steps.
+// that's now gone or has other facts, since they were made on the wrong ones. Returns those steps.
 pub fn Case.correct(edit self, take transcript: Transcript) -> List<Step> {
   claim @transcript == old transcript and @program == old @program
   claim identical(@statement, old @statement)
@@ -57,7 +57,7 @@ pub fn Case.correct(edit self, take transcript: Transcript) -> List<Step> {
     @withholdings.get(course) == if is_intact { (old @withholdings).get(course) } else { none }
   }
 
-  changed = @transcript.filter(course => not transcript.has(course))
+  changed = @transcript.filter(course => not course.is_kept_in(transcript))
   outdated = @reviews.keys().filter(each => changed.any(course => each.includes(course)))
   @reviews.retain((combination, _) => not outdated.has(combination))
   lifted = changed.map(course => course.id()).filter(course => @withholdings.has(course))

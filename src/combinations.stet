@@ -33,11 +33,11 @@ pub fn Combination.competes_with(self, other: Combination) -> Bool {
     or (@institution == other.institution and @courses.any(code => other.courses.has(code)))
 }
 
-// Whether a correction to a transcript leaves each of its old courses as it was.
+// Whether a correction to a transcript leaves the facts of each of its old courses as they were.
 pub fn Combination.is_unchanged(self, was: Transcript, now: Transcript) -> Bool {
   claim result == every course in was { not @includes(course) or course.stands_in(now) }
 
-  was.all(course => not @includes(course) or now.has(course))
+  was.all(course => not @includes(course) or course.is_kept_in(now))
 }
 
 // The credits that a student earned in its old courses.

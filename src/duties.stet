@@ -91,7 +91,7 @@ fn may_withhold(state: State, member: Str, student: Str, was: Case, now: Case) -
     )
 }
 
-// A course that's corrected loses its status, and any other's is changed only by the right party.
+// A course whose facts change loses its status, and any other's is changed only by the right party.
 fn may_change_course(
   state: State,
   member: Str,

@@ -1171,7 +1171,8 @@ fn Campus.disturb(self, edit rng: random.Rng) {
     3 => { _ = make_precedent(teacher, ruling(courses, target)) }
     4 => { _ = make_precedent(teacher, lapsed(ruling(courses, target))) }
     5 => {
-      retitled = three_courses().replace("About {["M1", "A1", "H1"][rng.below(3)]}", "Other")
+      retitled = three_courses(m1_grade: ["A", "B"][rng.below(2)])
+        .replace("About {["M1", "A1", "H1"][rng.below(3)]}", "Other")
       expect rita.put(ann.path, retitled).status() == 200
     }
     6 => {
@@ -1549,7 +1550,7 @@ test "faculty see nothing of a withholding, which a correction sets aside" {
     expect ann.act_at(his, max, "approve") == "200"
     expect ann.lines()[0] == "M1 4/0/1 withheld (withheld)" and ann.awarded() == "11.00"
 
-    expect rita.put(ann.path, five_courses().replace("About M1", "Limits")).status() == 200
+    expect rita.put(ann.path, five_courses().replace(`"B"`, `"A"`)).status() == 200
     expect ann.lines()[0] == "M1 0/5/0"
     history = ann.history()
     expect history.int_at("items.size") == 4
@@ -1631,7 +1632,7 @@ test "a dean doesn't hear an appeal about a course that they ever withheld" {
     expect ann.act_on("REM", rita, "withhold") == "200"
     if since == "restored" { expect ann.act_on("REM", rita, "restore") == "200" }
     if since == "corrected" {
-      expect rex.put(ann.path, five_courses().replace("About REM", "Review")).status() == 200
+      expect rex.put(ann.path, five_courses().replace(`"C"`, `"A"`)).status() == 200
     }
 
     if since != "nothing" { expect ann.act_on("REM", rex, "withhold") == "200" }
@@ -1692,10 +1693,10 @@ test "an appeal about a course stays in the queue through other changes, until i
     college.offer_electives(none)
     scenarios.wait(5s)
     expect college.appeals() == 2
-    expect rita.put(ann.path, five_courses().replace("About M1", "Limits")).status() == 200
+    expect rita.put(ann.path, five_courses().replace(`"B"`, `"A"`)).status() == 200
     expect college.appeals() == 1
 
-    expect rita.put(ann.path, five_courses().replace("About REM", "Review")).status() == 200
+    expect rita.put(ann.path, five_courses().replace(`"C"`, `"A"`)).status() == 200
     expect college.appeals() == 0 and ann.post(rita, without_waiting).status() == 201
   })
 }

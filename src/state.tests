@@ -6,7 +6,7 @@ import ./elective_credit { Policy }
 import ./precedents { Scope, Verdict }
 import ./reviews { Action }
 import ./samples { combination, old_course }
-import ./transcript { Transcript }
+import ./transcript { OldCourse, Transcript }
 import ./withholdings
 
 const everyone: List<Text> = ["", "ann", "bo", "dora", "eve", "max", "mia", "rita"]
@@ -227,6 +227,32 @@ test "a ruling is removed when its course is corrected, and only then" {
     == ["rita"]
   expect allowed_from(ruled, state => state.save("ann", Case { ..ruled, transcript })) == []
   expect allowed_from(ruled, state => state.save("ann", open_case())) == []
+}
+
+test "a correction takes a decision away if its course's facts change, and never otherwise" {
+  m1 = old_course("M1", topics: "x é")
+  (corrected, stands) = each(
+    (OldCourse { ..m1, title: "Mended" }, true),
+    (OldCourse { ..m1, topics: ["E\u{301}", " X ", "x"] }, true),
+    (OldCourse { ..m1, topics: ["x", "e"] }, false),
+    (OldCourse { ..m1, topics: ["x"] }, false),
+    (OldCourse { ..m1, topics: ["x", "é", "y"] }, false),
+    (OldCourse { ..m1, credits: 3.01 }, false),
+    (OldCourse { ..m1, year: 2023 }, false),
+    (OldCourse { ..m1, grade: :b_plus }, false),
+    (OldCourse { ..m1, code: "M2" }, false),
+    (OldCourse { ..m1, institution: "CITY" }, false),
+  )
+
+  decided = Case { ..each(reviewed_case(:granted), held_case(:denied)), transcript: [m1] }
+  transcript: Transcript = [old_course("OTHER"), corrected]
+  (kept, cleared) = (Case { ..decided, transcript }, Case { ..open_case(), transcript })
+  (right, wrong) = if stands { (kept, cleared) } else { (cleared, kept) }
+  expect allowed_from(decided, state => state.save("ann", right)) == ["rita"]
+  expect allowed_from(decided, state => state.save("ann", wrong)) == []
+
+  var case = copy decided
+  expect case.correct(transcript).is_empty() == stands and case == right
 }
 
 test "a statement is posted by a registrar, rests on rulings that apply, and is final" {

@@ -9,7 +9,29 @@ import ./transcript { OldCourse }
 const least_coverage = 50
 
 // Topics are the same if they differ only in case, or in spaces at their ends.
-pub fn keys(topics: Topics) -> Set<Text> { Set.of(topics.map(topic => unicode.name_key(topic))) }
+pub fn keys(topics: Topics) -> Set<Text> {
+  claim every topic in topics { result.has(unicode.name_key(topic)) }
+  claim every key in result {
+    any topic in topics { unicode.name_key(topic) == key }
+  }
+
+  Set.of(topics.map(topic => unicode.name_key(topic)))
+}
+
+pub spec fn are_among(topics: Topics, others: Topics) -> Bool {
+  every topic in topics {
+    any other in others { unicode.name_key(other) == unicode.name_key(topic) }
+  }
+}
+
+// Their order and repeats don't count.
+pub fn are_the_same(first: Topics, second: Topics) -> Bool {
+  claim result == (are_among(first, second) and are_among(second, first))
+
+  if first == second { return true }
+  (ones, others) = (keys(first), keys(second))
+  ones.has_all(others) and others.has_all(ones)
+}
 
 // Some old courses, and for each topic, the positions of those that taught it.
 pub type Pool { pub readonly courses: List<OldCourse>, teachers: Map<Text, List<Size>> }

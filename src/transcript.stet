@@ -1,7 +1,7 @@
 // The courses that a student took elsewhere.
 import json { Json }
-import unicode
 import ./terms { Code, CourseCredits, Credits, Title, Topics, are_distinct }
+import ./topics
 
 // A pass without a letter ranks below every passing letter, so it can't stand in for one.
 pub table Grade | rank: Int {
@@ -60,22 +60,27 @@ pub spec fn OldCourse.stands_in(self, transcript: [OldCourse]) -> Bool {
   any other in transcript {
     (other.institution, other.code) == (@institution, @code)
       and (other.credits, other.year, other.grade) == (@credits, @year, @grade)
-      and other.teaches_all(@topics)
-      and @teaches_all(other.topics)
+      and topics.are_among(@topics, other.topics)
+      and topics.are_among(other.topics, @topics)
   }
 }
 
-spec fn OldCourse.teaches_all(self, wanted: Topics) -> Bool {
-  every topic in wanted {
-    any own in @topics { unicode.name_key(own) == unicode.name_key(topic) }
-  }
+pub fn OldCourse.is_kept_in(self, transcript: Transcript) -> Bool {
+  claim result == @stands_in(transcript)
+
+  transcript.any(other => {
+    other.institution == @institution
+      and other.code == @code
+      and (other.credits, other.year, other.grade) == (@credits, @year, @grade)
+      and topics.are_the_same(other.topics, @topics)
+  })
 }
 
-// Whether a correction to a transcript leaves it as it was.
+// Whether a correction to a transcript leaves its facts as they were.
 pub fn CourseId.is_unchanged(self, was: Transcript, now: Transcript) -> Bool {
   claim result == every course in was { course.id() != self or course.stands_in(now) }
 
-  was.all(course => course.id() != self or now.has(course))
+  was.all(course => course.id() != self or course.is_kept_in(now))
 }
 
 pub type EarnedCredits = Credits where 0 <= it <= 100

@@ -164,13 +164,13 @@ fn act_on_course(member: web.Client, student: Str, code: Str, action: Str) {
 // The courses have no topics, so that there's little to assess for each of these 500 actions.
 fn withhold_everything(registrar: web.Client, dean: web.Client) {
   (id, student) = enter("/join", "bo")
-  for title in ["Wrong", "Corrected"] {
+  for year in [2023, 2024] {
     transcript = List.filled_by(100, n => OldCourse {
       institution: "STATE",
       code: "HELD-{n}",
-      title,
+      title: "Held",
       credits: 100,
-      year: 2024,
+      year,
       grade: "B",
       topics: [],
     })
