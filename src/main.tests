@@ -9,6 +9,7 @@ import server/two_worlds
 import ./cases { Match }
 import ./catalog { Program, Requirement }
 import ./combinations { Combination }
+import ./credit { Line }
 import ./elective_credit { CourseLine }
 import ./questions { Priority }
 import ./terms { Code, Credits }
@@ -2123,6 +2124,76 @@ test "a dean's grant outlasts another spelling of its course's topics, but not a
 
     college.correct(ann, [old_course("M1", "x z", credits: 4)])
     expect ann.matches().is_empty() and ann.awarded() == "0.00"
+  })
+}
+
+// CHEM is worth 5 credits, and Ann took a lecture and a lab for it.
+fn College.admit_chemist(self) -> Student {
+  @offer("CHEM", 5, "atoms bonds")
+  @set_degree([(5, "CHEM")])
+  @admit("ann", [
+    old_course("LEC", "atoms bonds", credits: 4),
+    old_course("LAB", "atoms", credits: 1),
+  ])
+}
+
+test "a small award leaves open the questions about a better one" {
+  with_server(() => {
+    college = open_college()
+    ann = college.admit_chemist()
+    expect ann.act(college.math, "approve", "LAB", "CHEM") == 200 and ann.awarded() == "1.00"
+    expect college.priorities() == ["LAB+LEC (4, 100, 5)", "LEC (3, 100, 4)"]
+    expect outcome(ann.post(college.registrar)) == "409 questions_open"
+
+    expect ann.act(college.math, "approve", "LEC", "CHEM") == 200 and ann.awarded() == "4.00"
+    expect college.priorities() == ["LAB+LEC (1, 100, 5)"]
+    expect ann.act(college.math, "approve", "LAB LEC", "CHEM") == 200 and ann.awarded() == "5.00"
+    expect college.queue().is_empty()
+  })
+}
+
+test "the best award leaves no question about a smaller one" {
+  with_server(() => {
+    college = open_college()
+    ann = college.admit_chemist()
+    expect ann.act(college.math, "approve", "LAB LEC", "CHEM") == 200
+    expect college.queue().is_empty() and ann.post(college.registrar).status() == 201
+  })
+}
+
+// A precedent accepts M1 for GEN, though it has the topics of CALC.
+fn College.admit_with_m1_spent(self, wanted: [(Credits, Str)]) -> Student {
+  @offer("CALC", 4, "limits")
+  @offer("GEN", 4)
+  @set_degree(wanted)
+  @accept("M1", "GEN")
+  @admit("ann", [old_course("M1", "limits", credits: 4)])
+}
+
+// Each award, as its courses and its target.
+fn Student.awards(self) -> List<Text> {
+  json.decode<List<Line>>(@case().json_at("credit.awards")).map(line => {
+    "{line.combination.courses.join("+")} {line.combination.target}"
+  })
+}
+
+test "a course that's spent outside the degree is suggested for a requirement" {
+  with_server(() => {
+    college = open_college()
+    ann = college.admit_with_m1_spent([(4, "CALC")])
+    expect ann.awards() == ["M1 GEN"] and ann.matches() == ["M1 GEN approved", "M1 CALC asked"]
+    expect college.priorities() == ["M1 (4, 100, 4)"]
+
+    expect ann.act_on_m1(college.math, "approve") == 200 and ann.awards() == ["M1 CALC"]
+    expect ann.case().json_at("credit.requirements.0.counted") == "4.00"
+  })
+}
+
+test "a course that meets one requirement isn't suggested for another, which would add nothing" {
+  with_server(() => {
+    college = open_college()
+    ann = college.admit_with_m1_spent([(4, "CALC"), (4, "GEN")])
+    expect ann.matches() == ["M1 GEN approved"] and college.queue().is_empty()
   })
 }
 
