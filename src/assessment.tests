@@ -1,6 +1,7 @@
 // Checks a case's matches and suggestions against a slow, plain reading of the rules in NOTES.md.
 import random
 import ./catalog { Course, Program, Requirement }
+import ./credit { Line }
 import ./precedents { Scope, Verdict }
 import ./questions { Priority }
 import ./samples { old_course }
@@ -98,15 +99,12 @@ fn is_for_this_student(precedent: Precedent) -> Bool {
   precedent.scope.last_year == 2024 and precedent.scope.minimum_grade is :c
 }
 
-// Every candidate, most useful first. The fit, which gave `so_far`, has tests of its own.
-fn World.candidates(self, so_far: Credit) -> List<(Combination, Priority)> {
-  unspent = @case.transcript.filter(course => {
-    course.grade is not :f and not so_far.awards.any(line => line.combination.includes(course))
-  })
-
-  var groups = unspent.map(course => List.filled(1, course))
-  for at, first in unspent {
-    for second in unspent[..at] { groups.push([first, second]) }
+// What the topics or a precedent point to, and nobody has yet ruled on or referred.
+fn World.unheard(self) -> List<Combination> {
+  passed = @case.transcript.filter(course => course.grade is not :f)
+  var groups = passed.map(course => List.filled(1, course))
+  for at, first in passed {
+    for second in passed[..at] { groups.push([first, second]) }
   }
 
   var found = Set<Combination>()
@@ -121,14 +119,20 @@ fn World.candidates(self, so_far: Credit) -> List<(Combination, Priority)> {
     if precedent.verdict is :equivalent { found.add(precedent.combination) }
   }
 
+  found.keys().filter(combination => {
+    not @case.reviews.has(combination)
+      and not in_force.any(each => each.combination == combination and is_for_this_student(each))
+  })
+}
+
+// Every candidate, most useful first. The fit, which gave `so_far`, has tests of its own.
+fn World.candidates(self, so_far: Credit) -> List<(Combination, Priority)> {
   var ranked = List<(Combination, Priority)>()
-  for combination in found {
-    courses = unspent.filter(course => combination.includes(course))
-    is_in_case = @case.reviews.has(combination)
-      or in_force.any(each => each.combination == combination and is_for_this_student(each))
-    is_awarded = so_far.awards.any(line => line.combination.target == combination.target)
-    if is_in_case or is_awarded or courses.size < combination.courses.size { continue }
-    ranked.push((combination, @priority(courses, combination.target, so_far)))
+  for combination in @unheard() {
+    courses = @case.transcript.filter(course => combination.includes(course))
+    priority = @priority(courses, combination.target, so_far)
+    is_free = not so_far.awards.any(line => is_replaced(line, courses, combination.target))
+    if is_free or priority.degree_credits > 0 { ranked.push((combination, priority)) }
   }
 
   ranked.sorted_by(
@@ -139,14 +143,39 @@ fn World.candidates(self, so_far: Credit) -> List<(Combination, Priority)> {
   )
 }
 
+fn is_replaced(award: Line, courses: [OldCourse], target: Str) -> Bool {
+  award.combination.target == target or courses.any(course => award.combination.includes(course))
+}
+
+fn counted(awards: [Line], requirements: [Requirement]) -> Credits {
+  requirements.sum(each => {
+    min(
+      awards.filter(line => line.requirement == each.name).sum(line => line.credits),
+      each.credits,
+    )
+  })
+}
+
+// Its degree credits come from trying it in each requirement, in place of the awards in its way.
 fn World.priority(self, courses: [OldCourse], target: Str, so_far: Credit) -> Priority {
   new = @state.course(target)
   credits = min(courses.sum(course => course.credits), new.credits)
+  requirements = (@state.programs.get("BSC") else panic("it was drawn")).requirements
   var degree_credits: Credits = 0
-  for at, requirement in (@state.programs.get("BSC") else panic("it was drawn")).requirements {
+  for requirement in requirements {
     if not requirement.courses.has(target) { continue }
-    missing = requirement.credits - so_far.requirements[at].counted
-    degree_credits = max(degree_credits, min(credits, missing))
+    var awards = so_far.awards.filter(line => not is_replaced(line, courses, target))
+    combination = combine(courses, target)
+    awards.push(Line {
+      combination,
+      title: "",
+      credits,
+      requirement: requirement.name,
+      precedent: none,
+    })
+
+    gain = counted(awards, requirements) - counted(so_far.awards, requirements)
+    degree_credits = max(degree_credits, gain)
   }
 
   coverage = if new.topics.is_empty() { 0 } else { 100 * covered(courses, new) / new.topics.size }
@@ -293,11 +322,26 @@ test "a referred question is ranked by its topics and by what approving it would
   standing = assess(world.state, world.case)
   for (combination, priority) in world.open_reviews(standing.matches) {
     courses = world.case.transcript.filter(course => combination.includes(course))
-    plain = world.priority(courses, combination.target, standing.credit)
-    expect priority.coverage == plain.coverage and priority.credits == plain.credits
+    expect priority == world.priority(courses, combination.target, standing.credit)
 
     gain = world.gain_from_approving(combination)
     expect 0 <= priority.degree_credits <= gain
     if world.is_rigid(standing) { expect priority.degree_credits == gain }
   }
+}
+
+// A statement can be posted once nothing is asked. Moving the other awards is no part of a match's
+// worth, so this looks only where none could move.
+test "the questions don't run out while a match could still add to the degree" (seed: u64) {
+  var rng = random.new(seed)
+  var world = draw(edit rng, old_count: 4, new_count: 3)
+  world.draw_rulings(edit rng, 3)
+  var standing = assess(world.state, world.case)
+  while rng.choice(standing.matches.filter(each => each.status.is_open)) is some(question) {
+    world.case.reviews[question.combination] = if rng.below(2) == 0 { :approved } else { :refused }
+    standing = assess(world.state, world.case)
+  }
+
+  if not world.is_rigid(standing) { return }
+  for combination in world.unheard() { expect world.gain_from_approving(combination) == 0 }
 }
