@@ -102,19 +102,20 @@ Versions
 
 Questions
 
-- Suggestions are only about old courses that aren't spent, and new ones that aren't awarded. Among
-  those, the candidates are:
+- The candidates for a suggestion are:
   - a single course that covers at least half of the new course's topics;
   - a pair from one institution that covers at least half, if each adds one of those topics that the
     other lacks, or if each has at least one of them and their credits together are no more than the
     new course's;
   - a combination that a precedent accepts only for other years or grades.
 - A combination that a precedent or a person's action has already put in the case is no candidate.
+- One whose new course is awarded, or that has a spent old course, is a candidate only if its
+  `degree_credits` is above 0. It's then ranked, limited and waited for like any other.
 - Topics have to be the same, apart from case and spaces at their ends.
 - The most useful match is the one that would add the most credits to an unmet requirement, then the
   one with the most topic coverage, and then the one that would earn the most credits.
 - What a match would add is reckoned with the other awards left where they are. If it would replace
-  some, as a referral may, what they count toward the degree is taken off.
+  some, what they count toward the degree is taken off.
 - The candidates are gone through most useful first. Ties go by institution, then by the sorted old
   course codes, and then by the new course's code. Each is suggested, unless one of its old courses
   is already in three suggestions, or its new course in four. So a refusal brings up the next best.
@@ -174,6 +175,7 @@ Limits
 - A page ends early once it has about 1 MB, as a history with long notes may.
 - A request has at most 2 MB, which the longest transcript can exceed if its topics aren't in ASCII.
 - A change has about a second, or it gets 422 and isn't saved. A correction or an action reaches that if
-  100 unspent courses each share half of their topics with about 10,000 new ones. An action
-  with a `precedent` reaches it about a third sooner if its sender's own open case is that large too.
+  100 courses each share half of their topics with 4,000 to 10,000 new ones, depending on the machine. For
+  a spent course, it's mostly those in unmet requirements that count. An action with a `precedent` reaches
+  it about a third sooner if its sender's own open case is that large too.
 - Nothing more can be referred once people have acted on 200 combinations in a case.

@@ -27,12 +27,6 @@ pub fn Combination.includes(self, course: OldCourse) -> Bool {
   course.institution == @institution and @courses.has(course.code)
 }
 
-// Whether they share an old course or the new one, so that only one of them can be awarded.
-pub fn Combination.competes_with(self, other: Combination) -> Bool {
-  @target == other.target
-    or (@institution == other.institution and @courses.any(code => other.courses.has(code)))
-}
-
 // Whether a correction to a transcript leaves the facts of each of its old courses as they were.
 pub fn Combination.is_unchanged(self, was: Transcript, now: Transcript) -> Bool {
   claim result == every course in was { not @includes(course) or course.stands_in(now) }

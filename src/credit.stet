@@ -166,7 +166,7 @@ fn Accepted.offer(self, transcript: Transcript) -> Offer {
   }
 }
 
-pub fn progress(requirement: Requirement, awards: [Line]) -> Progress {
+fn progress(requirement: Requirement, awards: [Line]) -> Progress {
   claim result.is_within(awards)
 
   sent = awards.sum(line => if line.requirement == requirement.name { line.credits } else { 0 })

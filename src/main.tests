@@ -379,7 +379,7 @@ test "nobody is asked about what a precedent settles, but they are about a near 
     college = open_college()
     expect college.math.post("/precedents", ruling("M1", "MATH-150")).status() == 201
     ann = college.admit("ann", [old_course("M1", first_half), old_course("S1", "sampling")])
-    expect ann.matches() == ["M1 MATH-150 approved"]
+    expect ann.matches() == ["M1 MATH-150 approved", "M1 MATH-110 asked"]  // which is required
     expect college.admit("bo", [old_course("M1", grade: "D")]).matches() == ["M1 MATH-150 asked"]
   })
 }
@@ -844,9 +844,9 @@ test "a referral that would meet a requirement comes first, though an elective h
   with_server(() => {
     college = open_chemistry()
     expect college.math.post("/precedents", ruling("C1", "MATH-150")).status() == 201
-    ann = college.admit("ann", [old_course("C1", "atoms bonds"), old_course("C2", "gases acids")])
+    ann = college.admit("ann", [old_course("C1"), old_course("C2", "gases acids")])
     expect ann.act(ann.client, "refer", "C1 C2", "CHEM") == 200
-    expect college.priorities() == ["C1+C2 (4, 100, 4)", "C2 (3, 50, 3)"]
+    expect college.priorities() == ["C1+C2 (4, 50, 4)", "C2 (3, 50, 3)"]
 
     expect ann.act(college.math, "approve", "C1 C2", "CHEM") == 200
     expect ann.case().json_at("credit.requirements.0.counted") == "4.00"

@@ -24,7 +24,7 @@ import ./withholdings { Withholdings }
 
 // Raise this when a release changes which questions a case has, or their order, so that the rows
 // that were saved before it are worked out again.
-const edition = 2
+const edition = 3
 
 pub fn add_routes(edit router: http.Router<Text>) {
   router.read("GET /departments/:department/questions", list_questions)

@@ -12,6 +12,7 @@ test "questions that an earlier release saved are worked out again" {
   state.save_case(tx, "ann", Case { program: "BSC", transcript })
   lecture_alone = Match { combination: combination("C1", "T"), department: "ANY", status: :asked }
   update(edit state, "ann", [lecture_alone], Map())
+  state.queues_edition = each(0, 2)
   expect state.queues_edition != edition
 
   adopt_edition(edit state, tx)

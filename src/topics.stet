@@ -96,14 +96,20 @@ pub fn Pool.compare(self, courses: [Course]) -> Comparison {
   Comparison { new_courses, old_credits: @courses.map(course => course.credits), masks }
 }
 
-// Calls `propose` for each new course that the old ones at `first` and `second` are a candidate
-// for, with its position, the credits that they'd earn and their coverage. For a single course,
-// `first` and `second` are the same.
-pub fn Comparison.each_proposal(self, first: Size, second: Size, propose: fn(Size, Credits, Int)) {
+// Calls `propose` for each new course `among` those positions that the old ones at `first` and
+// `second` cover well enough, with its position, the credits that they'd earn and their coverage.
+// For a single course, `first` and `second` are the same.
+pub fn Comparison.each_proposal(
+  self,
+  first: Size,
+  second: Size,
+  among: [Size],
+  propose: fn(Size, Credits, Int),
+) {
   (ones, others) = (@masks[first], @masks[second])
   together = @old_credits[first] + if first == second { 0 } else { @old_credits[second] }
-  for at, new in @new_courses {
-    (one, other) = (ones[at], others[at])
+  for at in among {
+    (new, one, other) = (@new_courses[at], ones[at], others[at])
     if first != second and not complement(one, other, together <= new.credits) { continue }
     coverage = percent(one | other, new.topic_count)
     if coverage >= least_coverage { propose(at, min(together, new.credits), coverage) }

@@ -7,7 +7,7 @@ fn proposed(courses: [OldCourse]) -> Int? {
   var found: Int? = none
   Pool(copy courses)
     .compare([new])
-    .each_proposal(0, courses.size - 1, (_, _, coverage) => { found = coverage })
+    .each_proposal(0, courses.size - 1, [0], (_, _, coverage) => { found = coverage })
 
   found
 }
