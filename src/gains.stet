@@ -34,7 +34,7 @@ pub fn Target.is_wanted(self) -> Bool { @room > 0 }
 // want.
 pub type Loss { awards: List<Size>, pub readonly counted: Credits, reopened: List<(Size, Credits)> }
 
-pub fn Loss.has_awards(self) -> Bool { not @awards.is_empty() }
+pub inline fn Loss.has_awards(self) -> Bool { not @awards.is_empty() }
 
 pub fn Gains.new(awards: [Line], requirements: [Requirement]) -> Gains {
   var missing = requirements.map(requirement => Credits(requirement.credits))

@@ -18,7 +18,7 @@ pub data Priority is Json { degree_credits: Credits, coverage: Int, credits: Cre
 pub Priority is Ordered
 
 // One number that has the same order, and is quicker to compare and smaller to keep.
-fn Priority.score(self) -> Int {
+inline fn Priority.score(self) -> Int {
   require 0 <= @coverage <= 100 and 0 <= @credits <= 100
 
   (@degree_credits.units * 101 + @coverage) * 10_001 + @credits.units
@@ -78,10 +78,9 @@ pub fn Gaps.suggestions(
   var related = Set.of(open_misses.map(combination => Text(combination.target)))
   for topic in @passed.topics() {
     is_unspent = @unspent_topics.has(topic)
-    for row in state.catalog.all_with_key(it => it.topic, topic) {
-      code = row.key()
+    state.catalog.scan_ids_by(it => it.topic, topic, code => {
       if is_unspent or @gains.target(code).is_wanted() { related.add(code) }
-    }
+    })
   }
 
   targets = related.keys().sorted()

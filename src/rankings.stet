@@ -1,10 +1,9 @@
 // One group's best candidates, in order (shortlists.stet).
-import sorted
 
 // A candidate for the new course at the position `target`. A higher score is more useful.
 pub data Lead { score: Int, target: Size }
 
-fn Lead.is_ahead_of(self, other: Lead) -> Bool {
+inline fn Lead.is_ahead_of(self, other: Lead) -> Bool {
   @score > other.score or (@score == other.score and @target < other.target)
 }
 
@@ -21,8 +20,7 @@ pub spec fn Ranking.covers(self, lead: Lead, length: Int) -> Bool {
   @leads.has(lead) or @leads.count(each => each.score >= lead.score) >= length
 }
 
-// Keeps at least the best `length` of the leads whose targets aren't `known`. They're in order of
-// target.
+// Keeps the best `length` of the leads whose targets aren't `known`. They're in order of target.
 pub fn Ranking.best_of(leads: [Lead], length: Size, targets: [Text], known: Set<Text>) -> Ranking {
   require length > 0
   claim every lead in leads {
@@ -31,36 +29,31 @@ pub fn Ranking.best_of(leads: [Lead], length: Size, targets: [Text], known: Set<
     }
   }
 
-  // `smallest` makes no claim about its items, so it only proposes where to cut.
-  count = length + known.size
-  is_cut = leads.size > count
-  var best = if is_cut {
-    last = sorted.smallest(leads, count, (a, b) => a.is_ahead_of(b))[count - 1]
-    leads.filter(lead => lead.score >= last.score and not last.is_ahead_of(lead))
-  } else {
-    copy leads
-  }
-
-  best.retain(lead => not known.has(targets[lead.target]))
-  if is_cut and best.size < length { panic("only a full list is cut") }
-  if any at in 1..best.size { best[at - 1].target >= best[at].target } {
-    panic("leads come in the order of their targets")
-  }
-
-  prove every later in 0..best.size {
-    every at in 0..later { best[at].target < best[later].target }
-  }
-
-  prove best.all_distinct(lead => lead.target)
-  best.sort_with((a, b) => a.is_ahead_of(b))
-  prove best.all_distinct(lead => lead.target)
-  prove every lead in leads {
-    if targets.get(lead.target) is some(target) and not known.has(target) {
-      best.has(lead) or (best.size >= length and every kept in best { kept.score >= lead.score })
+  var best = Ranking { leads: [] }, cutoff: Int? = none, least_target: Size = 0
+  for done, lead in leads {
+    invariant best.leads.size <= length
+    invariant every kept in best.leads { kept.target < least_target }
+    invariant if cutoff is some(score) {
+      best.leads.size == length and every kept in best.leads { kept.score >= score }
     }
+
+    invariant every seen in leads[..done] {
+      if targets.get(seen.target) is some(target) and not known.has(target) {
+        best.leads.has(seen) or (cutoff is some(score) and seen.score <= score)
+      }
+    }
+
+    if cutoff is some(score) and lead.score <= score { continue }
+    if known.has(targets[lead.target]) { continue }
+    if lead.target < least_target { panic("leads come in the order of their targets") }
+    least_target = lead.target + 1
+    best.insert(lead)
+    if best.leads.size < length { continue }
+    cutoff = best.keep_first(length)
   }
 
-  Ranking { leads: copy best[..] }  // A copy has no spare room, and thousands of these are kept.
+  // A copy has no spare room, and thousands of these are kept.
+  Ranking { leads: copy best.leads[..] }
 }
 
 fn Ranking.insert(edit self, lead: Lead) {
@@ -69,6 +62,18 @@ fn Ranking.insert(edit self, lead: Lead) {
   claim every each: Lead { @leads.has(each) == (each == lead or (old @leads).has(each)) }
 
   @leads.insert(@leads.partition_point(each => each.is_ahead_of(lead)), lead)
+}
+
+// Returns the lowest score that's kept.
+fn Ranking.keep_first(edit self, length: Size) -> Int {
+  require 0 < length <= @leads.size
+  claim @leads.size == length
+  claim every each in @leads { each.score >= result and (old @leads).has(each) }
+  claim every each in old @leads { @leads.has(each) or each.score <= result }
+  claim any each in @leads { each.score == result }
+
+  @leads.truncate(length)
+  @leads[length - 1].score
 }
 
 // Each lead of `other` is inserted by itself, so that should be the shorter one.

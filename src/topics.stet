@@ -61,7 +61,7 @@ fn Pool.masks(self, wanted: Set<Text>) -> List<u64> {
   masks
 }
 
-fn percent(mask: u64, topic_count: Size) -> Int {
+inline fn percent(mask: u64, topic_count: Size) -> Int {
   if topic_count == 0 { 0 } else { 100 * mask.count_ones() / topic_count }
 }
 
@@ -118,6 +118,6 @@ pub fn Comparison.each_proposal(
 
 // Whether each of two courses adds something to the other: a topic, or else credits, if the new
 // course `has_room` for those of both. That's how a lab goes with its lecture.
-fn complement(first: u64, second: u64, has_room: Bool) -> Bool {
+inline fn complement(first: u64, second: u64, has_room: Bool) -> Bool {
   if has_room { first != 0 and second != 0 } else { first & ~second != 0 and second & ~first != 0 }
 }
