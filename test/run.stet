@@ -6,6 +6,7 @@ import exec
 import json { Json }
 import random
 import settings
+import tasks
 import unix
 import web
 
@@ -106,12 +107,13 @@ fn about(courses: List<Text>, target: Int) -> json.Writer {
 }
 
 // Each old course is worth its 3 credits alone, and is also in several wasteful groups of four.
+// They're sent ten at a time, or each would wait for the one before it to be applied to the case.
 fn add_precedents(professor: web.Client) {
-  for n in 0..400 {
+  _ = tasks.map_index(400, max_tasks: 10, n => {
     courses = List.filled_by(if n < 100 { 1 } else { 4 }, i => "OLD-{(n + i * (n / 100)) % 100}")
     precedent = about(courses, n).put("verdict", "equivalent").put("minimum_grade", "C")
     send(professor, "POST", "/precedents", precedent.put("first_year", 2020).put("last_year", 2024))
-  }
+  })
 }
 
 data Match is Json { combination: json.RawJson }
