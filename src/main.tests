@@ -2197,6 +2197,58 @@ test "a course that meets one requirement isn't suggested for another, which wou
   })
 }
 
+const math_queue = "/departments/MATH/questions"
+
+// MATH is asked about M1 for CALC, M1 for CALC2 and M2 for STAT, all with the same priority.
+fn College.admit_with_three_questions(self, other_courses: [Text] = []) -> Student {
+  for (code, topic) in [("CALC", "limits"), ("CALC2", "limits"), ("STAT", "means")] {
+    @offer(code, 4, topic)
+  }
+
+  @set_degree([(12, "CALC CALC2 STAT")])
+  @admit(
+    "ann",
+    [old_course("M1", "limits", credits: 4), old_course("M2", "means", credits: 4)] + other_courses,
+  )
+}
+
+test "a queue's next page has the question that was waiting, though another has been decided" {
+  with_server(() => {
+    college = open_college()
+    ann = college.admit_with_three_questions()
+    first = college.math.get("{math_queue}?limit=2")
+    expect summary(first, "items", "status") == ["M1 CALC asked", "M1 CALC2 asked"]
+
+    expect ann.act_on_m1(college.math, "approve") == 200
+    if each(false, true) {
+      kill()
+      start([])
+    }
+
+    second = college.math.get("{math_queue}?limit=2&from={first.text_at("next")}")
+    expect summary(second, "items", "status") == ["M2 STAT asked"]
+  })
+}
+
+test "the appeals' next page has the one that was waiting, though another has been decided" {
+  with_server(() => {
+    Campus { college, ann, .. } = open_with_electives()
+    for code in ["ASL", "REM"] {
+      expect ann.act_on(code, college.registrar, "withhold") == "200"
+      expect ann.act_on(code, ann.client, "appeal") == "200"
+    }
+
+    first = college.dean.get("/appeals?limit=1")
+    expect first.text_at("items.0.course.code") == "ASL"
+    expect ann.act_on("ASL", college.dean, "deny") == "200"
+    expect college.registrar.put(ann.path, five_courses().replace("limits", "other")).status()
+      == 200
+
+    second = college.dean.get("/appeals?limit=1&from={first.text_at("next")}")
+    expect second.int_at("items.size") == 1 and second.text_at("items.0.course.code") == "REM"
+  })
+}
+
 // This runs many times, each with a different crash, power loss or disk fault.
 test "whatever fails, an acknowledged ruling is kept, and a retry doesn't repeat it" {
   with_server(() => {
