@@ -2249,6 +2249,31 @@ test "the appeals' next page has the one that was waiting, though another has be
   })
 }
 
+// The replies to Max, as he reads MATH's questions one at a time.
+fn College.queue_pages(self) -> List<Text> {
+  var pages = List<Text>(), from = ""
+  loop {
+    page = @math.get("{math_queue}?limit=1&from={from}")
+    pages.push(page.body)
+    if not page.body.contains(`"next":`) { return pages }
+    from = page.text_at("next")
+  }
+}
+
+test "a queue's pages don't tell of referrals to another department" {
+  with_server(() => {
+    college = open_college()
+    college.offer("DRAW", 3, department: "ART")
+    drawings = ["A1", "A2", "A3"]
+    ann = college.admit_with_three_questions(drawings.map(code => old_course(code)))
+    pages = college.queue_pages()
+    expect pages.size == 3
+    for code in drawings {
+      expect ann.act(ann.client, "refer", code, "DRAW") == 200 and college.queue_pages() == pages
+    }
+  })
+}
+
 // This runs many times, each with a different crash, power loss or disk fault.
 test "whatever fails, an acknowledged ruling is kept, and a retry doesn't repeat it" {
   with_server(() => {
