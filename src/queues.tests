@@ -1,5 +1,7 @@
+import random
 import ./cases { Case }
 import ./catalog { Course, Program }
+import ./combinations { Combination }
 import ./samples { combination, old_course }
 import ./transcript { Transcript }
 
@@ -20,4 +22,89 @@ test "questions that an earlier release saved are worked out again" {
   first = state.waiting.get(("ann", 0))?.read(private_rows.read_as("ANY"))
   expect first?.subject == :combination(combination("C1 C1L", "T"))
     and state.queues_edition == edition
+}
+
+const students: List<Text> = ["ann", "bo", "cy"]
+
+// There are few priorities, so that most of them tie.
+fn draw_matches(edit rng: random.Rng, department: Code) -> List<Match> {
+  var matches = List<Match>()
+  for institution in ["CITY", "STATE"] {
+    for (courses, target) in [("M1", "A"), ("M1", "B"), ("M1 M2", "A"), ("M1-M2", "A")] {
+      if rng.below(3) == 0 { continue }
+      status = [Status.asked, :asked, :needs_syllabus, :appealed, :approved][rng.below(5)]
+      priority = Priority { degree_credits: 3, coverage: [50, 50, 100][rng.below(3)], credits: 3 }
+      matches.push(Match {
+        combination: Combination { ..combination(courses, "{department}-{target}"), institution },
+        department,
+        status,
+        priority: if status.is_open { priority } else { none },
+      })
+    }
+  }
+
+  matches
+}
+
+// Has MATH's matches in any order, among others that are drawn.
+fn save_among_others(edit state: State, edit rng: random.Rng, student: Str, math: [Match]) {
+  var matches = math + draw_matches(edit rng, "ART"), holds = Withholdings()
+  rng.shuffle(edit matches)
+  for _ in 0..4 {
+    holds[old_course("M{rng.below(3)}").id()] = if rng.below(4) == 0 {
+      :withheld
+    } else {
+      :appealed
+    }
+  }
+
+  update(edit state, student, matches, holds)
+}
+
+// One page of a department's queue, or of the appeals, as a dean reads it.
+fn page_of(state: State, name: Str, from: Str, limit: Int) -> Page<Listed> {
+  var staffed = copy state
+  staffed.posts.put("dora", :dean)
+  dean = access.writer_for(staffed, saved_state.fake_tx("dora", Moment.epoch()))
+  desk = if name == access.deans { dean.deans_desk() } else { dean.department_desk(name) }
+  list(staffed, desk, Wanted { from, limit })
+}
+
+fn rows_of(page: Page<Listed>) -> List<Text> { page.items.map(item => json.encode(item)) }
+
+test "what waits unchanged is on exactly one page, whatever happens between them" (seed: u64) {
+  var rng = random.new(seed), state = State()
+  name = if rng.below(2) == 0 { "MATH" } else { access.deans }
+  for student in students {
+    save_among_others(edit state, edit rng, student, draw_matches(edit rng, "MATH"))
+  }
+
+  var unchanged = rows_of(page_of(state, name, "", 200)), shown = List<Text>(), from = ""
+  loop {
+    page = page_of(state, name, from, 1 + rng.below(4))
+    shown.append(rows_of(page))
+    from = page.next else break
+    save_among_others(edit state, edit rng, students[rng.below(3)], draw_matches(edit rng, "MATH"))
+    waiting = rows_of(page_of(state, name, "", 200))
+    unchanged.retain(row => waiting.has(row))
+  }
+
+  for row in unchanged { expect shown.count(each => each == row) == 1 }
+}
+
+test "a department's pages depend on nothing but its own questions" (seed: u64) {
+  var rng = random.new(seed), one = State(), other = State()
+  for student in students {
+    math = draw_matches(edit rng, "MATH")
+    save_among_others(edit one, edit rng, student, math)
+    save_among_others(edit other, edit rng, student, math.filter(each => each.status.is_open))
+  }
+
+  var from = ""
+  loop {
+    limit = 1 + rng.below(4)
+    page = page_of(one, "MATH", from, limit)
+    expect json.encode(page) == json.encode(page_of(other, "MATH", from, limit))
+    from = page.next else break
+  }
 }
