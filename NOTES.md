@@ -26,6 +26,8 @@
 16. A precedent that I make with a decision is listed, applied and retired like any other.
 17. A decision about my course stands until that course is removed, or its credits, year, grade or topics
     really change. Only those whose job it is can reverse it meanwhile.
+18. A question or an appeal that waits unchanged is shown to me exactly once as I page through my queue.
+19. My queue's pages depend on nothing but my department's questions.
 
 ## Other rules
 
@@ -120,6 +122,9 @@ Questions
   course codes, and then by the new course's code. Each is suggested, unless one of its old courses
   is already in three suggestions, or its new course in four. So a refusal brings up the next best.
 - A department's queue has the most useful questions first, and those that wait for a syllabus last.
+  Ties go by student's id, and then as for candidates, whether they were suggested or referred. Appeals go
+  in that order too, and a student's appeals about a course come after their others.
+- A `from` that isn't one of that queue's cursors gets its first page.
 - After a change to the catalog, a program or a precedent, or an upgrade that changes these rules, the
   queues take a moment to catch up. Meanwhile one may still list a question that has just stopped being
   its department's. The case and its history never lag.

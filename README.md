@@ -107,6 +107,10 @@ withholding. The appeal waits for another dean, so a college with one dean then 
 An action or a posting may also send the `version` of the case that its sender read. If they'd now be
 shown anything different, it gets 409 `case_changed`, and nothing is saved.
 
+Following a queue's `next` to the end shows each question or appeal exactly once, if it stayed there with
+the same status and priority. One that arrives or changes meanwhile may be missed or repeated, so start
+again from the top to see those.
+
 An action is about one student. To make a precedent of its decision too, the department adds years and a
 grade, as in `"precedent":{"first_year":2022,"last_year":2025,"minimum_grade":"C"}`. The verdict is
 `equivalent` for `approve` or `reconsider`, and `not_equivalent` for `refuse` or `revoke`. The reply then
@@ -206,8 +210,6 @@ precedent or neither, that the route passes on what was sent, and that the prece
 
 It's only tested that the routes pass on the real caller and send faculty only their part, that an id, a
 version or the list of cases gives nothing away, and that the history's pages are full and miss nothing.
-One leak is known: a queue's `next` lets a department count a student's matches in other departments
-([REVIEWS.md](REVIEWS.md)).
 
 **Versions.** It's proved that the check before a decision passes exactly when the case is open, and any
 version that it's given is that of what the sender would be shown now. That each action and posting gives
@@ -220,8 +222,8 @@ useful have filled one of those limits. The proof relies on a few checks that ru
 fail the request if they don't hold. Comparing topics, finding and scoring the candidates, leaving out what's
 already in the case, breaking ties and adding the chosen ones to the case are only tested.
 
-**Queues.** That every question and appeal reaches its queue, in the right order, is only tested. A queue
-can lag for a moment, as NOTES.md says. Its later pages can also skip a question if the case changes
-meanwhile (REVIEWS.md), so read it from the top again after deciding some.
+**Queues.** That every question and appeal reaches its queue, in the right order, is only tested. So is
+that its pages show what waits unchanged exactly once, and depend on nothing but that department's questions.
+A queue can lag for a moment, as NOTES.md says.
 
 Recovery from crashes and disk faults is only tested.

@@ -20,6 +20,7 @@ import ./questions { Priority }
 import ./reviews { Status }
 import ./state { database, State, Waiting }
 import ./terms { Code }
+import ./turns { Turn }
 import ./withholdings { Withholdings }
 
 // Raise this when a release changes which questions a case has, or their order, so that the rows
@@ -60,12 +61,22 @@ fn list_appeals(caller: SignedIn<Text>, request: Request, wanted: Wanted) -> Pag
   )
 }
 
+// The store's own cursors would have a row's number, which counts its student's other matches and
+// changes with them. As with those, a `from` that's no cursor gets the first page.
 fn list(state: State, desk: Desk, wanted: Wanted) -> Page<Listed> {
-  rows = state.waiting.all_by(it => it.turn).under(desk.name())
-  paging.reply(rows.page(wanted.from, wanted.limit, ((student, _), stored) => {
-    Waiting { subject, status, priority } = desk.read(stored)
-    Listed { student, subject: subject.fields(), status, priority }
-  }))
+  var rows = state.waiting.all_by(it => it.turn).under(desk.name())
+  if Turn.from_cursor(wanted.from, desk.name()) is some(turn) {
+    rows = rows.after((desk.name(), turn))
+  }
+
+  page = rows.page("", wanted.limit, ((student, _), stored) => (Text(student), desk.read(stored)))
+  last = if page.next is none { none } else { page.items.last() }
+  Page {
+    items: page.items.map(((student, row)) => {
+      Listed { student, subject: row.subject.fields(), status: row.status, priority: row.priority }
+    }),
+    next: last.map(((student, row)) => Turn(student, row).cursor(desk.name())),
+  }
 }
 
 // A row is a question that only its department's desk can read, or an appeal that only the deans'
@@ -118,7 +129,6 @@ pub fn update(edit state: State, student: Str, matches: [Match], holds: Withhold
     state.waiting.insert((student, at), Private(desk, row))
   }
 
-  // These come last, since a department sees its rows' numbers in its cursors.
   for at, course in holds.keys() {
     if holds[course] is not :appealed { continue }
     row = Waiting { subject: :course(course), status: :appealed, priority: none }

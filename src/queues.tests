@@ -2,6 +2,7 @@ import random
 import ./cases { Case }
 import ./catalog { Course, Program }
 import ./combinations { Combination }
+import ./entries { Subject }
 import ./samples { combination, old_course }
 import ./transcript { Transcript }
 
@@ -106,5 +107,44 @@ test "a department's pages depend on nothing but its own questions" (seed: u64) 
     page = page_of(one, "MATH", from, limit)
     expect json.encode(page) == json.encode(page_of(other, "MATH", from, limit))
     from = page.next else break
+  }
+}
+
+test "ties go by student and then by subject, and appeals about a course come last" {
+  var state = State()
+  ordered = [
+    combination("M1", "A"),
+    combination("M1", "B"),
+    combination("M1 M2", "A"),
+    combination("M1-M2", "A"),
+  ]
+  matches = ordered.reversed()
+    .map(combination => Match { combination, department: "MATH", status: :appealed })
+  holds =
+    Map.of_pairs(["M2", "A1"].map(code => (old_course(code).id(), withholdings.Status.appealed)))
+  for student in ["bo", "ann"] { update(edit state, student, matches, holds) }
+
+  subjects = ordered.map(combination => Subject.combination(combination))
+    + ["A1", "M2"].map(code => Subject.course(old_course(code).id()))
+  expected = ["ann", "bo"].flat_map(student => subjects.map(subject => {
+    Listed { student, subject: subject.fields(), status: :appealed, priority: none }
+  }))
+
+  expect json.encode(page_of(state, access.deans, "", 200).items) == json.encode(expected)
+}
+
+test "a cursor from another queue, or one that was made up, shows only the reader's own rows" {
+  var rng = random.new(1), state = State()
+  for student in students {
+    save_among_others(edit state, edit rng, student, draw_matches(edit rng, "MATH"))
+  }
+
+  all = rows_of(page_of(state, "MATH", "", 200))
+  others = page_of(state, "ART", "", 3).next else panic("ART has more than three questions")
+  for bad in [others, "x", "W10", "é"] { expect rows_of(page_of(state, "MATH", bad, 200)) == all }
+
+  for (rank, expected) in [(Int.min_value(), all), (Int.max_value(), List<Text>())] {
+    far = Turn { rank: (rank, 0, 0, 0), student: "\u{0}".repeat(40_000), subject: (0, "", "", "") }
+    expect rows_of(page_of(state, "MATH", far.cursor("MATH"), 200)) == expected
   }
 }

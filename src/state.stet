@@ -14,6 +14,7 @@ import ./refusals
 import ./reviews { Note, Status }
 import ./terms { Code }
 import ./topics
+import ./turns { Turn }
 
 // A member who has no post is a student.
 pub type Post = registrar | dean | faculty(Code)
@@ -75,16 +76,12 @@ pub Waiting is store.Row {
 data WaitingV1 { combination: Combination, status: Status, priority: Priority? }
 pub WaitingV1 is store.Row
 
-// Each queue has its most useful rows first, and those that wait for a syllabus last.
-pub data WaitingIndexes { turn: store.Index<(Text, Int, Int, Int, Int)> }
+// `turn` has each queue in order, under its desk's name.
+pub data WaitingIndexes { turn: store.Index<(Text, Turn)> }
 
 pub WaitingIndexes is store.Indexes<(Text, Int), Private<Waiting>> {
-  fn add_keys(edit self, _key: (Text, Int), stored: Private<Waiting>) {
-    row = stored.read_for_index(@turn)
-    priority = row.priority else Priority { degree_credits: 0, coverage: 0, credits: 0 }
-    Priority { degree_credits, coverage, credits } = priority
-    is_held_up = row.status is :needs_syllabus
-    @turn.add((stored.owner, Int(is_held_up), -degree_credits.units, -coverage, -credits.units))
+  fn add_keys(edit self, key: (Text, Int), stored: Private<Waiting>) {
+    @turn.add((stored.owner, Turn(key.0, stored.read_for_index(@turn))))
   }
 }
 
