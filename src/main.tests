@@ -2274,6 +2274,43 @@ test "a queue's pages don't tell of referrals to another department" {
   })
 }
 
+// CALC is required, electives need a C, and precedents accept each of these for CALC.
+fn open_with_rivals(accepted: [Str]) -> College {
+  college = open_college()
+  college.offer("CALC", 4)
+  college.set_degree([(4, "CALC")], has_electives: true)
+  for courses in accepted { college.accept(courses, "CALC") }
+  college
+}
+
+test "of two equal matches, the award goes to the one that couldn't be elective credit" {
+  (low, high) = each(("M1", "M2"), ("M2", "M1"))
+  with_server(() => {
+    college = open_with_rivals(["M1", "M2"])
+    ann = college.admit("ann", ["M1", "M2"].map(code => {
+      old_course(code, grade: if code == low { "D" } else { "B" }, credits: 4)
+    }))
+
+    expect ann.awards() == ["{low} CALC"] and ann.lines().has("{high} 0/4/0")
+    expect ann.awarded() == "8.00"
+
+    expect ann.act_on(high, college.registrar, "withhold") == "200"
+    expect ann.awards() == ["{low} CALC"] and ann.awarded() == "4.00"
+  })
+}
+
+test "spending low grades comes before using few courses, but only if there are electives" {
+  with_server(() => {
+    college = open_with_rivals(["M1 M2", "M3"])
+    halves = ["M1", "M2"].map(code => old_course(code, grade: "D", credits: 2))
+    ann = college.admit("ann", halves + [old_course("M3", credits: 4)])
+    expect ann.awards() == ["M1+M2 CALC"] and ann.awarded() == "8.00"
+
+    college.set_degree([(4, "CALC")])
+    expect ann.awards() == ["M3 CALC"] and ann.awarded() == "4.00"
+  })
+}
+
 // This runs many times, each with a different crash, power loss or disk fault.
 test "whatever fails, an acknowledged ruling is kept, and a retry doesn't repeat it" {
   with_server(() => {
