@@ -137,3 +137,41 @@ test "withholding a course never raises a total, or costs more than that course"
     expect awarded - course.credits <= stricter.credit().awarded <= awarded
   }
 }
+
+// Its matches compete for two new courses, and their credits often tie.
+fn draw_rivals(seed: u64) -> World {
+  var rng = random.new(seed), accepted = List<Accepted>()
+  transcript = List.filled_by(5, n => {
+    old_course(
+      "C{n}",
+      2 * half * (1 + rng.below(3)),
+      grade: [Grade.b, :c, :c_minus, :pass][rng.below(4)],
+    )
+  })
+
+  for _ in 0..6 {
+    courses = Set.of(List.filled_by(1 + rng.below(2), _ => transcript[rng.below(5)].code)).keys()
+    (target, credits) = [("X", Credits(2)), ("Y", Credits(3))][rng.below(2)]
+    accepted.push(Accepted {
+      combination: Combination { institution: "STATE", courses: courses.sorted(), target },
+      course: Course { title: "New", department: "ANY", credits, topics: [] },
+      precedent: none,
+    })
+  }
+
+  electives = Electives { minimum_grade: :c, up_to: draw_halves(edit rng, 16) }
+  World { transcript, accepted, policy: Policy { electives, withholdings: Map() } }
+}
+
+test "no choice of matches that awards as much would give the student more in all" (seed: u64) {
+  world = draw_rivals(seed)
+  chosen = world.credit()
+  for first in world.accepted {
+    for second in world.accepted {
+      other = World { ..world, accepted: [first, second] }.credit()
+      if other.awards.sum(line => line.credits) == chosen.awards.sum(line => line.credits) {
+        expect other.awarded <= chosen.awarded
+      }
+    }
+  }
+}
