@@ -135,16 +135,17 @@ The fit
 - A match earns the lesser of what its old courses earned and what the new course is worth. One old
   course is never split between two new ones, and what's left of it can only be elective credit.
 - A new course is awarded once, and counts toward at most one requirement, even in part.
-- The fit prefers the most credits toward requirements, then the most credits in all, and then the
-  fewest old courses.
+- The fit prefers the most credits toward requirements, then the most credits in awards, then the most
+  credits spent from courses below the program's minimum grade for electives, and then the fewest old
+  courses. An award spends the lesser of its credits and what its courses below that grade earned.
 - Its search has a limit, which 20 courses can reach if the degree's requirements overlap. The case
   then gets the best fit that was found, with `is_best_fit` false. That fit is usually the best too, but
   may not be.
 
 Elective credit
 
-- Awards, requirements, `unused`, suggestions and priorities take no account of electives or of
-  withholding. Elective credit counts toward no requirement.
+- Awards, requirements, `unused`, suggestions and priorities take no account of withholding or `up_to`. The
+  minimum grade affects them only by breaking the fit's ties. Elective credit counts toward no requirement.
 - An award draws first on those of its courses that are withheld or below the program's minimum grade,
   and then on the others. Each group goes in the transcript's order. Grades compare as for precedents.
 - What's left of a course is elective credit, unless the course is withheld or below that grade. An open,

@@ -96,8 +96,8 @@ in `elective`, and in `courses` it has a line for each old course, with what's `
 
 Their history entries and appeals have a `course` in place of a `combination`.
 
-The fit takes no account of electives, so its choice between two accepted matches can cost a student some
-elective credit. Say that a 4-credit A and a 3-credit C- are both accepted for one 5-credit course, and
+If two fits count and award as much, the student gets the one that spends more credits from grades that are
+too low for electives. But a larger award comes first, and that can cost some elective credit. Say that a 4-credit A and a 3-credit C- are both accepted for one 5-credit course, and
 electives need a C. The fit awards the A, and the C- is lost, for a total of 4. Awarding the C- would have
 left the A as elective credit, for a total of 7.
 
@@ -153,7 +153,7 @@ These are only tested:
 - What's accepted gets awarded, and counts only toward a requirement that lists its course.
 - Grades compare in the right order, and a later precedent counts as newer.
 - Awards draw on their courses, and electives are given, in the order that NOTES.md says.
-- A line shows the right `status`, and electives and withholding change no award.
+- A line shows the right `status`, and withholding and `up_to` change no award.
 - A statement from before there was elective credit reads as it did.
 - The fit is the best one when `is_best_fit` is true.
 

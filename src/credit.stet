@@ -85,7 +85,7 @@ pub fn tally(
   claim every each in result.requirements { each.is_within(result.awards) }
   claim result.accounts_for(transcript, policy)
 
-  chosen = fit.choose(accepted.map(each => each.offer(transcript)), requirements)
+  chosen = fit.choose(accepted.map(each => each.offer(transcript, policy)), requirements)
   var account = Ledger(transcript), awards = List<Line>()
   for pick in chosen.picks {
     invariant account.transcript == transcript
@@ -158,12 +158,12 @@ pub fn worth(combination: Combination, course: Course, transcript: Transcript) -
   min(course.credits, places_of(combination, transcript).sum(place => transcript[place].earned()))
 }
 
-fn Accepted.offer(self, transcript: Transcript) -> Offer {
-  Offer {
-    places: places_of(@combination, transcript),
-    target: @combination.target,
-    credits: worth(@combination, @course, transcript),
-  }
+fn Accepted.offer(self, transcript: Transcript, policy: Policy) -> Offer {
+  places = places_of(@combination, transcript)
+  credits = worth(@combination, @course, transcript)
+  low = places.filter(place => policy.is_below_minimum(transcript[place]))
+  low_credits = min(credits, low.sum(place => transcript[place].earned()))
+  Offer { places, target: @combination.target, credits, low_credits }
 }
 
 fn progress(requirement: Requirement, awards: [Line]) -> Progress {

@@ -120,12 +120,21 @@ test "each course's line is what the rules give it" (seed: u64) {
   expect total.awarded + lines.sum(line => line.lost) == total.earned
 }
 
-test "electives and withholding change no award, and take nothing from the awards" (seed: u64) {
+test "electives take nothing from the awards" (seed: u64) {
   world = draw(seed)
   plain = World { ..world, policy: Policy { electives: none, withholdings: Map() } }.credit()
+  expect world.credit().awards.sum(line => line.credits) == plain.awarded
+}
+
+test "withholding and the limit on electives change no award" (seed: u64) {
+  world = if seed % 2 == 0 { draw(seed) } else { draw_rivals(seed) }
   total = world.credit()
-  expect total.awards == plain.awards and total.unused == plain.unused
-  expect total.awarded >= plain.awarded
+  electives = world.policy.electives.map(offered => Electives { ..offered, up_to: 1_000 })
+  for withheld in world.transcript {
+    holds = Map.of_pairs([(withheld.id(), Status.withheld)])
+    other = World { ..world, policy: Policy { electives, withholdings: holds } }.credit()
+    expect total.awards == other.awards and total.unused == other.unused
+  }
 }
 
 test "withholding a course never raises a total, or costs more than that course" (seed: u64) {

@@ -51,7 +51,7 @@ pub fn CourseLine.keeps_to(self, policy: Policy, course: OldCourse, awarded: Cre
   }
 }
 
-fn Policy.is_below_minimum(self, course: OldCourse) -> Bool {
+pub fn Policy.is_below_minimum(self, course: OldCourse) -> Bool {
   @electives is some(offered) and course.grade.rank < offered.minimum_grade.rank
 }
 

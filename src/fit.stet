@@ -11,7 +11,8 @@ import ./catalog { Requirement }
 import ./terms { Code, Credits }
 
 // An accepted combination: the old courses' places in the transcript, and what they would earn.
-pub data Offer { places: List<Size>, target: Code, credits: Credits }
+// `low_credits` is how much of that would come from grades that are too low for elective credit.
+pub data Offer { places: List<Size>, target: Code, credits: Credits, low_credits: Credits }
 
 // An offer to take, and the one requirement that it counts toward, if any. Both are positions.
 pub data Pick { offer: Size, requirement: Size? }
@@ -23,7 +24,8 @@ pub data Fit { picks: List<Pick>, is_best: Bool }
 const usual_effort = 100_000
 
 // Returns the picks that count the most credits toward requirements, and of those, the ones that
-// award the most credits and then use the fewest old courses. No two share an old or a new course.
+// award the most credits, then spend the most low credits, and then use the fewest old courses. No
+// two share an old or a new course.
 pub fn choose(offers: [Offer], requirements: [Requirement], effort: Int = usual_effort) -> Fit {
   by_offer = steps_for(offers, requirements)
   steps = by_offer.sorted_by(step => (step.requirements, -step.credits))
@@ -85,7 +87,13 @@ type Resource = old_course(Size) | new_course(Text)
 // in order, and the room that they could still fill in each requirement.
 data Outlook { taken: List<Size>, room: List<Credits> }
 
-data Score { counted: Credits = 0, awarded: Credits = 0, minus_courses_used: Int = 0 }
+data Score {
+  counted: Credits = 0,
+  awarded: Credits = 0,
+  low_credits: Credits = 0,
+  minus_courses_used: Int = 0,
+}
+
 Score is Ordered
 
 // Plans share their earlier picks, which are linked from last to first.
@@ -97,6 +105,7 @@ data Partial { score: Score = Score {}, last_link: Size? = none }
 data Step {
   offer: Size,
   credits: Credits,
+  low_credits: Credits,
   course_count: Size,
   requirements: List<Size>,
   needs: List<Size>,
@@ -127,6 +136,7 @@ fn Step.advance(
       var after = Outlook { taken: (passed.taken + @contested).sorted(), room: passed.room }
       var score = partial.score
       score.awarded += @credits
+      score.low_credits += @low_credits
       score.minus_courses_used -= @course_count
       if requirement is some(at) {
         counted = min(@credits, outlook.room[at])
@@ -163,6 +173,7 @@ fn steps_for(offers: [Offer], requirements: [Requirement]) -> List<Step> {
     steps.push(Step {
       offer: at,
       credits: offer.credits,
+      low_credits: offer.low_credits,
       course_count: offer.places.size,
       requirements: homes[offer.target],
       needs,

@@ -1,7 +1,7 @@
 import random
 
 fn offer(places: [Size], target: Str, credits: Credits = 3) -> Offer {
-  Offer { places: copy places, target, credits }
+  Offer { places: copy places, target, credits, low_credits: 0 }
 }
 
 fn requirement(credits: Credits, courses: Str) -> Requirement {
@@ -22,10 +22,14 @@ test "a course that suits two requirements goes to the one that needs it" {
 expect choose([], [requirement(3, "X")]) == Fit { picks: [], is_best: true }
 
 // What some picks are worth, in order of importance, or none if they aren't allowed.
-fn worth(picks: [Pick], offers: [Offer], wanted: [Requirement]) -> (Credits, Credits, Int)? {
+fn worth(
+  picks: [Pick],
+  offers: [Offer],
+  wanted: [Requirement],
+) -> (Credits, Credits, Credits, Int)? {
   var places = Set<Size>(), targets = Set<Text>(), sent = List<Credits>.filled(wanted.size, 0)
   for pick in picks {
-    Offer { places: used, target, credits } = offers[pick.offer]
+    Offer { places: used, target, credits, .. } = offers[pick.offer]
     if not targets.add(target) { return none }
     for place in used {
       if not places.add(place) { return none }
@@ -38,7 +42,8 @@ fn worth(picks: [Pick], offers: [Offer], wanted: [Requirement]) -> (Credits, Cre
   }
 
   counted = List.filled_by(wanted.size, at => min(sent[at], wanted[at].credits)).sum()
-  (counted, picks.sum(pick => offers[pick.offer].credits), -places.size)
+  taken = picks.map(pick => offers[pick.offer])
+  (counted, taken.sum(each => each.credits), taken.sum(each => each.low_credits), -places.size)
 }
 
 // Tries everything that could be done with the offers from `next` on.
@@ -47,7 +52,7 @@ fn most_worth(
   next: Size,
   offers: [Offer],
   wanted: [Requirement],
-) -> (Credits, Credits, Int)? {
+) -> (Credits, Credits, Credits, Int)? {
   so_far = try worth(picks, offers, wanted)
   if next == offers.size { return so_far }
 
@@ -71,7 +76,9 @@ fn draw(
   var rng = random.new(seed), offers = List<Offer>(), wanted = List<Requirement>()
   for _ in 0..count {
     places = Set.of([Size(rng.below(courses)), Size(rng.below(courses))][..1 + rng.below(2)]).keys()
-    offers.push(offer(places, "T{rng.below(courses)}", Credits.units(50 + 50 * rng.below(8))))
+    drawn = offer(places, "T{rng.below(courses)}", Credits.units(50 + 50 * rng.below(8)))
+    low_credits = [0, 0.5, drawn.credits][rng.below(3)]
+    offers.push(Offer { ..drawn, low_credits })
   }
 
   for _ in 0..requirements {
@@ -193,7 +200,7 @@ test "40 courses that are just enough for a degree meet all of its requirements"
   credits: List<Credits> = if each(false, true) { [3, 3, 4] } else { [3] }
   (offers, wanted) = just_enough(u64(each(0..25)), credits, has_decoys: each(false, true))
   required = wanted.sum(each => each.credits)
-  expect worth(choose(offers, wanted).picks, offers, wanted) == (required, required, -40)
+  expect worth(choose(offers, wanted).picks, offers, wanted) == (required, required, 0, -40)
 }
 
 // Each course earns 3 credits alone, and only 5 with any of many others.

@@ -116,6 +116,7 @@ fn Plan.change(edit self, pick: Pick, holder: Pick?, times: Int) {
   step = @steps[pick.offer]
   for need in step.needs { @holders[need] = holder }
   @score.awarded += step.credits * times
+  @score.low_credits += step.low_credits * times
   @score.minus_courses_used -= step.course_count * times
   at = pick.requirement else return
   missing = max(@room[at], 0)
