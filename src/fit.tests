@@ -203,6 +203,21 @@ test "40 courses that are just enough for a degree meet all of its requirements"
   expect worth(choose(offers, wanted).picks, offers, wanted) == (required, required, 0, -40)
 }
 
+test "a search that's cut short still spends a low grade in place of its equal" {
+  set_time_limit(120s)
+  (plain, wanted) = just_enough(u64(each(0..10)), [3, 3, 4], has_decoys: false)
+  twins = plain.first_items(15).map(each => {
+    Offer { ..each, places: [each.places[0] + 40], low_credits: each.credits }
+  })
+
+  offers = if each(false, true) { plain + twins } else { twins + plain }
+  fit = choose(offers, wanted)
+  required = wanted.sum(each => each.credits)
+  expect not fit.is_best
+  expect worth(fit.picks, offers, wanted)
+    == (required, required, twins.sum(each => each.credits), -40)
+}
+
 // Each course earns 3 credits alone, and only 5 with any of many others.
 test "a tangle that's too large to search still doesn't waste courses on pairs" {
   var rng = random.new(1), offers = List<Offer>()

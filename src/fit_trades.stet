@@ -20,7 +20,25 @@ fn improve(picks: [Pick], steps: [Step], requirements: [Requirement], tries: Int
     if plan.score > best_score { (best, best_score) = (plan.picks(), plan.score) }
   }
 
-  tidy(best, steps, requirements)
+  tidy(spend_low_grades(best, steps, requirements), steps, requirements)
+}
+
+// Low credits don't steer the trades, which leave ties to chance. So this tries each offer that has
+// some in place of the picks in its way, and keeps it if the plan is better for it.
+fn spend_low_grades(picks: [Pick], steps: [Step], requirements: [Requirement]) -> List<Pick> {
+  var plan = Plan(steps, requirements)
+  for pick in picks { plan.add(pick) }
+  for step in steps {
+    if step.low_credits == 0 { continue }
+    var rivals = List<Pick>()
+    before = plan.score
+    plan.make_way(step.offer, edit rivals)
+    pick = Pick { offer: step.offer, requirement: step.requirements.max_by(at => plan.room[at]) }
+    plan.add(pick)
+    if plan.score <= before { plan.undo([pick], rivals) }
+  }
+
+  plan.picks()
 }
 
 // Trades can leave a pick in a requirement that's met without it, or leave out an offer that's
@@ -84,15 +102,23 @@ fn Plan.try_trade(edit self, trade: [Pick], most_loss: F64) {
   before = @score
   var rivals = List<Pick>()
   for pick in trade {
-    while @rival_of(pick.offer) is some(rival) {
-      @remove(rival)
-      rivals.push(rival)
-    }
-
+    @make_way(pick.offer, edit rivals)
     @add(pick)
   }
 
   if before.weight() - @score.weight() <= most_loss { return }
+  @undo(trade, rivals)
+}
+
+// Moves the picks that are in an offer's way to `rivals`.
+fn Plan.make_way(edit self, offer: Size, edit rivals: List<Pick>) {
+  while @rival_of(offer) is some(rival) {
+    @remove(rival)
+    rivals.push(rival)
+  }
+}
+
+fn Plan.undo(edit self, trade: [Pick], rivals: [Pick]) {
   for pick in trade { @remove(pick) }
   for rival in rivals { @add(rival) }
 }
