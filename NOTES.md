@@ -138,9 +138,9 @@ The fit
 - The fit prefers the most credits toward requirements, then the most credits in awards, then the most
   credits spent from courses below the program's minimum grade for electives, and then the fewest old
   courses. An award spends the lesser of its credits and what its courses below that grade earned.
-- Its search has a limit, which 20 courses can reach if the degree's requirements overlap. The case
-  then gets the best fit that was found, with `is_best_fit` false. That fit is usually the best too, but
-  may not be.
+- Its search has a limit, which a case can reach if the degree's requirements overlap, or if many matches
+  compete for the same courses. It then gets the best fit that was found, with `is_best_fit` false, which
+  may be well short of the best.
 
 Elective credit
 

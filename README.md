@@ -83,6 +83,9 @@ student's id, which they get from `GET /me`.
 | `appeal`, with a note | student or registrar | `refused` | `appealed` |
 | `grant`, `deny` | dean | `appealed` | `granted`, `denied` |
 
+A match that would replace an award is suggested too, if it would add credits toward the degree once that
+award's are taken off. So approving a lab leaves open the question about its lecture.
+
 A program's `electives` turn what the awards leave into elective credit. A case's `credit` has that total
 in `elective`, and in `courses` it has a line for each old course, with what's `in_award`, `elective` and
 `lost`, and the `reason` for any loss. These actions keep a course from being elective credit:
@@ -157,8 +160,10 @@ These are only tested:
 - A statement from before there was elective credit reads as it did.
 - The fit is the best one when `is_best_fit` is true.
 
-With overlapping requirements, even 20 courses often get `is_best_fit` false. The student may then have a
-few credits less than the best fit would give.
+A case gets `is_best_fit` false if its search runs out, as it can when requirements overlap, even at 20 courses,
+or when many matches compete for the same courses. The student may then get much less than the best fit would
+give. A review measured up to 6 credits less at 40 courses, 14 at 60 and 29 at 100, with no requirements
+overlapping.
 
 **Who decides.** This is proved of whatever is saved:
 
@@ -219,8 +224,9 @@ when the rest of the reply does.
 **Suggestions.** It's proved that the choice among the candidates puts an old course in at most three
 suggestions, and a new one in at most four. A candidate is left out only if suggestions that are at least as
 useful have filled one of those limits. The proof relies on a few checks that run on every call, and that
-fail the request if they don't hold. Comparing topics, finding and scoring the candidates, leaving out what's
-already in the case, breaking ties and adding the chosen ones to the case are only tested.
+fail the request if they don't hold. Comparing topics, finding and scoring the candidates, reckoning what one
+would add in place of an award, leaving out what's already in the case, breaking ties and adding the chosen
+ones to the case are only tested.
 
 **Queues.** That every question and appeal reaches its queue, in the right order, is only tested. So is
 that its pages show what waits unchanged exactly once, and depend on nothing but that department's questions.

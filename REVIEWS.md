@@ -1,5 +1,8 @@
 # Reviews
 
+These have been fixed since: both bugs and item 3 of the first review, and items 1, 2 and 5 of the second. The
+owner has settled item 7 of the first, and the 403 stays.
+
 ## 2027-01-09, of 8b02671
 
 Two bugs, both in the pages of a department's queue. I found no wrong credit, and no way to act in
