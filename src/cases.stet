@@ -48,12 +48,12 @@ pub fn Case.correct(edit self, take transcript: Transcript) -> List<Step> {
   claim @transcript == old transcript and @program == old @program
   claim identical(@statement, old @statement)
   claim every combination: Combination {
-    is_intact = combination.is_unchanged(old @transcript, @transcript)
+    is_intact = combination.stands(old @transcript, @transcript)
     @reviews.get(combination) == if is_intact { (old @reviews).get(combination) } else { none }
   }
 
   claim every course: CourseId {
-    is_intact = course.is_unchanged(old @transcript, @transcript)
+    is_intact = course.stands(old @transcript, @transcript)
     @withholdings.get(course) == if is_intact { (old @withholdings).get(course) } else { none }
   }
 

@@ -28,8 +28,12 @@ pub fn Combination.includes(self, course: OldCourse) -> Bool {
 }
 
 // Whether a correction to a transcript leaves the facts of each of its old courses as they were.
+pub spec fn Combination.stands(self, was: Transcript, now: Transcript) -> Bool {
+  every course in was { not @includes(course) or course.stands_in(now) }
+}
+
 pub fn Combination.is_unchanged(self, was: Transcript, now: Transcript) -> Bool {
-  claim result == every course in was { not @includes(course) or course.stands_in(now) }
+  claim result == @stands(was, now)
 
   was.all(course => not @includes(course) or course.is_kept_in(now))
 }

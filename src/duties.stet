@@ -9,13 +9,29 @@ import ./transcript { CourseId }
 import ./withholdings
 
 // Whether `member` may save `student`'s case as it is `now`. `earlier` is none for a new case.
+pub spec fn permit(state: State, member: Str, student: Str, earlier: Case?, now: Case) -> Bool {
+  may_edit(state, member, student, earlier, now)
+    and if earlier is some(was) {
+      keeps_standing_reviews(was, now)
+        and keeps_to_withholding_roles(state, member, student, was, now)
+    }
+}
+
+// The same, for the store to check. Comparing topics takes memory, so a proof can't tell that this
+// returns, and goes by `permit`.
 pub fn allow(state: State, member: Str, student: Str, earlier: Case?, now: Case) -> Bool {
+  claim result == permit(state, member, student, earlier, now)
+
+  if not may_edit(state, member, student, earlier, now) { return false }
+  was = earlier else return true
+  keeps_reviews(was, now) and may_withhold(state, member, student, was, now)
+}
+
+fn may_edit(state: State, member: Str, student: Str, earlier: Case?, now: Case) -> Bool {
   manages = member != student and state.posts.get(member) is some(:registrar)
   was = earlier else return manages and now.reviews.is_empty() and now.withholdings.is_empty()
   (manages or (was.transcript == now.transcript and was.program == now.program))
     and may_review(state, member, student, was.reviews, now.reviews)
-    and keeps_reviews(was, now)
-    and may_withhold(state, member, student, was, now)
 }
 
 fn may_review(state: State, member: Str, student: Str, was: Reviews, now: Reviews) -> Bool {
@@ -69,26 +85,42 @@ fn is_party(state: State, party: Party?, member: Str, student: Str, subject: Sub
 
 // Whether the reviews that remain are just those whose courses haven't changed. Removing any other
 // refusal would let a precedent overrule it.
-fn keeps_reviews(was: Case, now: Case) -> Bool {
-  claim result == every combination: Combination {
+spec fn keeps_standing_reviews(was: Case, now: Case) -> Bool {
+  every combination: Combination {
     if was.reviews.has(combination) {
-      now.reviews.has(combination) == combination.is_unchanged(was.transcript, now.transcript)
+      now.reviews.has(combination) == combination.stands(was.transcript, now.transcript)
     }
   }
+}
+
+fn keeps_reviews(was: Case, now: Case) -> Bool {
+  claim result == keeps_standing_reviews(was, now)
 
   was.reviews.all((combination, _) => {
     now.reviews.has(combination) == combination.is_unchanged(was.transcript, now.transcript)
   })
 }
 
-fn may_withhold(state: State, member: Str, student: Str, was: Case, now: Case) -> Bool {
-  claim result
-    == every course: CourseId { may_change_course(state, member, student, was, now, course) }
+spec fn keeps_to_withholding_roles(
+  state: State,
+  member: Str,
+  student: Str,
+  was: Case,
+  now: Case,
+) -> Bool {
+  every course: CourseId {
+    is_intact = course.stands(was.transcript, now.transcript)
+    may_change_course(state, member, student, was, now, course, is_intact)
+  }
+}
 
-  was.withholdings.all((course, _) => may_change_course(state, member, student, was, now, course))
-    and now.withholdings.all(
-      (course, _) => may_change_course(state, member, student, was, now, course)
-    )
+fn may_withhold(state: State, member: Str, student: Str, was: Case, now: Case) -> Bool {
+  claim result == keeps_to_withholding_roles(state, member, student, was, now)
+
+  (was.withholdings.keys() + now.withholdings.keys()).all(course => {
+    is_intact = course.is_unchanged(was.transcript, now.transcript)
+    may_change_course(state, member, student, was, now, course, is_intact)
+  })
 }
 
 // A course whose facts change loses its status, and any other's is changed only by the right party.
@@ -99,9 +131,10 @@ fn may_change_course(
   was: Case,
   now: Case,
   course: CourseId,
+  is_intact: Bool,
 ) -> Bool {
   (earlier, later) = (was.withholdings.get(course), now.withholdings.get(course))
-  if not course.is_unchanged(was.transcript, now.transcript) { return later is none }
+  if not is_intact { return later is none }
   earlier == later
     or is_party(state, course_changed_by(earlier, later), member, student, :course(course))
 }
@@ -123,7 +156,7 @@ pub proof fn nobody_judges_their_own_case(
   now: Case,
   about: Combination,
 ) {
-  require allow(state, me, me, was, now)
+  require permit(state, me, me, was, now)
   claim now.transcript == was.transcript
   claim now.reviews.get(about) == was.reviews.get(about)
     or (was.reviews.get(about), now.reviews.get(about)) is (
@@ -141,7 +174,7 @@ pub proof fn only_a_dean_ends_an_appeal(
   now: Case,
   about: Combination,
 ) {
-  require allow(state, member, me, was, now), now.transcript == was.transcript
+  require permit(state, member, me, was, now), now.transcript == was.transcript
   require was.reviews.get(about) is some(:appealed | :granted | :denied)
   claim now.reviews.get(about) == was.reviews.get(about)
     or (was.reviews.get(about) is some(:appealed) and state.posts.row(member) is some(:dean))
@@ -155,7 +188,7 @@ pub proof fn nobody_restores_their_own_course(
   now: Case,
   about: CourseId,
 ) {
-  require allow(state, me, me, was, now)
+  require permit(state, me, me, was, now)
   claim now.withholdings.get(about) == was.withholdings.get(about)
     or (was.withholdings.get(about), now.withholdings.get(about))
       is (some(:withheld), some(:appealed))
@@ -170,7 +203,7 @@ pub proof fn only_a_dean_ends_an_appeal_about_a_course(
   now: Case,
   about: CourseId,
 ) {
-  require allow(state, member, me, was, now), now.transcript == was.transcript
+  require permit(state, member, me, was, now), now.transcript == was.transcript
   require was.withholdings.get(about) is some(:appealed | :granted | :denied)
   claim now.withholdings.get(about) == was.withholdings.get(about)
     or (was.withholdings.get(about) is some(:appealed) and state.posts.row(member) is some(:dean))

@@ -142,7 +142,7 @@ pub fn State.record(edit self, edit tx: Tx, student: Str, step: Step, note: Note
 
 // Each caller has to prove that what it changes is its user's to change.
 pub fn State.save_case(edit self, tx: Tx, student: Str, take case: Case) {
-  proved require duties.allow(
+  proved require duties.permit(
     self,
     tx.user_id,
     student,

@@ -57,6 +57,10 @@ pub fn OldCourse.id(self) -> CourseId { CourseId { institution: @institution, co
 
 // Whether a transcript has this course with the facts that a decision about it rests on.
 pub spec fn OldCourse.stands_in(self, transcript: [OldCourse]) -> Bool {
+  opaque
+
+  claim if transcript.has(self) { result }
+
   any other in transcript {
     (other.institution, other.code) == (@institution, @code)
       and (other.credits, other.year, other.grade) == (@credits, @year, @grade)
@@ -77,8 +81,12 @@ pub fn OldCourse.is_kept_in(self, transcript: Transcript) -> Bool {
 }
 
 // Whether a correction to a transcript leaves its facts as they were.
+pub spec fn CourseId.stands(self, was: Transcript, now: Transcript) -> Bool {
+  every course in was { course.id() != self or course.stands_in(now) }
+}
+
 pub fn CourseId.is_unchanged(self, was: Transcript, now: Transcript) -> Bool {
-  claim result == every course in was { course.id() != self or course.stands_in(now) }
+  claim result == @stands(was, now)
 
   was.all(course => course.id() != self or course.is_kept_in(now))
 }
