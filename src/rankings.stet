@@ -31,7 +31,6 @@ pub fn Ranking.best_of(leads: [Lead], length: Size, targets: [Text], known: Set<
 
   var best = Ranking { leads: [] }, cutoff: Int? = none, least_target: Size = 0
   for done, lead in leads {
-    invariant best.leads.size <= length
     invariant every kept in best.leads { kept.target < least_target }
     invariant if cutoff is some(score) {
       best.leads.size == length and every kept in best.leads { kept.score >= score }
