@@ -173,7 +173,8 @@ overlapping.
   appeals that.
 - A ruling, a withholding, an appeal or a dean's decision is set aside when a registrar removes one of
   its old courses, or changes its credits, year, grade or set of topics, and only then. A new title doesn't
-  count, and nor do the topics' order, repeats, case or spaces at their ends.
+  count, and nor do the topics' order and repeats. That their case and the spaces at their ends don't is only
+  tested.
 - Nobody decides an appeal if that student's history has them refusing or revoking its combination or
   withholding its course, or if they wrote a precedent that refuses it for the student's years and
   grades, even a retired one. That covers refusals that were saved before the rule. That the history has

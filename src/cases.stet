@@ -6,7 +6,7 @@ import ./entries { Step }
 import ./questions { Priority }
 import ./reviews { Status }
 import ./terms { Code }
-import ./transcript { CourseId, Transcript }
+import ./transcript { CourseId, Transcript, changed_courses }
 import ./withholdings { Withholdings }
 
 // `reviews` has what people have done about this student's combinations. It's no precedent.
@@ -57,8 +57,13 @@ pub fn Case.correct(edit self, take transcript: Transcript) -> List<Step> {
     @withholdings.get(course) == if is_intact { (old @withholdings).get(course) } else { none }
   }
 
-  changed = @transcript.filter(course => not course.is_kept_in(transcript))
+  changed = changed_courses(@transcript, transcript)
   outdated = @reviews.keys().filter(each => changed.any(course => each.includes(course)))
+  prove every combination: Combination {
+    changed.any(course => combination.includes(course))
+      != combination.stands(@transcript, transcript)
+  }
+
   @reviews.retain((combination, _) => not outdated.has(combination))
   lifted = changed.map(course => course.id()).filter(course => @withholdings.has(course))
   @withholdings.retain((course, _) => not lifted.has(course))

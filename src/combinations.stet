@@ -32,12 +32,6 @@ pub spec fn Combination.stands(self, was: Transcript, now: Transcript) -> Bool {
   every course in was { not @includes(course) or course.stands_in(now) }
 }
 
-pub fn Combination.is_unchanged(self, was: Transcript, now: Transcript) -> Bool {
-  claim result == @stands(was, now)
-
-  was.all(course => not @includes(course) or course.is_kept_in(now))
-}
-
 // The credits that a student earned in its old courses.
 pub spec fn Combination.earned_in(self, transcript: [OldCourse]) -> Credits {
   transcript.sum(course => {

@@ -5,7 +5,7 @@ import ./combinations { Combination }
 import ./entries { Subject }
 import ./reviews { Party, Reviews, Status }
 import ./state { State }
-import ./transcript { CourseId }
+import ./transcript { CourseId, changed_courses }
 import ./withholdings
 
 // Whether `member` may save `student`'s case as it is `now`. `earlier` is none for a new case.
@@ -96,8 +96,9 @@ spec fn keeps_standing_reviews(was: Case, now: Case) -> Bool {
 fn keeps_reviews(was: Case, now: Case) -> Bool {
   claim result == keeps_standing_reviews(was, now)
 
+  changed = changed_courses(was.transcript, now.transcript)
   was.reviews.all((combination, _) => {
-    now.reviews.has(combination) == combination.is_unchanged(was.transcript, now.transcript)
+    now.reviews.has(combination) == changed.all(course => not combination.includes(course))
   })
 }
 
@@ -117,8 +118,9 @@ spec fn keeps_to_withholding_roles(
 fn may_withhold(state: State, member: Str, student: Str, was: Case, now: Case) -> Bool {
   claim result == keeps_to_withholding_roles(state, member, student, was, now)
 
+  changed = changed_courses(was.transcript, now.transcript)
   (was.withholdings.keys() + now.withholdings.keys()).all(course => {
-    is_intact = course.is_unchanged(was.transcript, now.transcript)
+    is_intact = changed.all(each => each.id() != course)
     may_change_course(state, member, student, was, now, course, is_intact)
   })
 }

@@ -69,7 +69,7 @@ pub spec fn OldCourse.stands_in(self, transcript: [OldCourse]) -> Bool {
   }
 }
 
-pub fn OldCourse.is_kept_in(self, transcript: Transcript) -> Bool {
+fn OldCourse.is_kept_in(self, transcript: Transcript) -> Bool {
   claim result == @stands_in(transcript)
 
   transcript.any(other => {
@@ -85,10 +85,13 @@ pub spec fn CourseId.stands(self, was: Transcript, now: Transcript) -> Bool {
   every course in was { course.id() != self or course.stands_in(now) }
 }
 
-pub fn CourseId.is_unchanged(self, was: Transcript, now: Transcript) -> Bool {
-  claim result == @stands(was, now)
+// The courses that a correction removes, or whose facts it changes. Comparing topics can be slow,
+// so call this once, and not for each decision.
+pub fn changed_courses(was: Transcript, now: Transcript) -> List<OldCourse> {
+  claim every course in result { was.has(course) and not course.stands_in(now) }
+  claim every course in was { course.stands_in(now) or result.has(course) }
 
-  was.all(course => course.id() != self or course.is_kept_in(now))
+  was.filter(course => not course.is_kept_in(now))
 }
 
 pub type EarnedCredits = Credits where 0 <= it <= 100
