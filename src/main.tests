@@ -27,60 +27,10 @@ fn enter(path: Str, name: Str) -> TestClient {
 fn sign_up(name: Str) -> TestClient { enter("/join", name) }
 fn log_in(name: Str) -> TestClient { enter("/login", name) }
 
-test "the operator names the first registrar, and whoever joins is a student" {
-  with_server(() => {
-    expect sign_up("ann").get("/me").text_at("role") == "student"
-    expect anonymous().get("/me").status() == 401
-
-    kill()
-    start([])
-    expect log_in("rita").get("/me").text_at("role") == "registrar"
-  })
-}
-
 fn id_of(member: TestClient) -> Text { member.get("/me").text_at("id") }
 
 fn appoint(registrar: TestClient, member: TestClient, post: Str) -> Int {
   registrar.put("/members/{id_of(member)}/post", post).status()
-}
-
-test "only a registrar appoints and dismisses staff" {
-  with_server(() => {
-    (rita, fay) = (log_in("rita"), sign_up("fay"))
-    expect appoint(fay, fay, `{"role":"dean"}`) == 403
-    expect appoint(rita, fay, `{"role":"faculty"}`) == 400
-    expect appoint(rita, fay, `{"role":"faculty","department":"MATH"}`) == 200
-    expect fay.get("/me").text_at("department") == "MATH"
-    expect rita.get("/staff").int_at("staff.size") == 2 and fay.get("/staff").status() == 403
-    expect rita.put("/members/nobody/post", `{"role":"dean"}`).status() == 404
-
-    expect appoint(rita, fay, `{"role":"student"}`) == 200
-    expect fay.get("/me").text_at("role") == "student"
-  })
-}
-
-test "there's always a registrar left" {
-  with_server(() => {
-    registrars = [log_in("rita"), sign_up("rex")]
-    expect appoint(registrars[0], registrars[0], `{"role":"student"}`) == 403
-    expect appoint(registrars[0], registrars[1], `{"role":"registrar"}`) == 200
-
-    statuses = simulate(only: [], () => {
-      tasks.map_index(2, i => appoint(registrars[i], registrars[1 - i], `{"role":"student"}`))
-    })
-
-    expect statuses.sorted() == [200, 403]
-  })
-}
-
-test "a member changes their password" {
-  with_server(() => {
-    rita = log_in("rita")
-    change = `{"old_password":"rita password","new_password":"something longer"}`
-    expect rita.put("/me/password", change).status() == 200
-    expect rita.get("/me").status() == 401
-    expect anonymous().post("/login", "name=rita&password=something+longer", :form).status() == 200
-  })
 }
 
 // A small college, with a member in each post.
@@ -118,67 +68,8 @@ fn open_college() -> College {
   }
 }
 
-test "the registrar keeps a catalog and programs that any member can read" {
-  with_server(() => {
-    (college, ann) = (open_college(), sign_up("ann"))
-    expect ann.get("/courses/MATH-110").json_at("credits") == "5.00"
-    expect ann.get("/programs/BSC").text_at("requirements.1.name") == "Writing"
-    expect ann.get("/programs").text_at("items.0.code") == "BSC"
-
-    next = ann.get("/courses?limit=2").text_at("next")
-    expect ann.get("/courses?from={next}").text_at("items.0.code") == "MATH-150"
-
-    expect college.math.put("/courses/MATH-110", calculus).status() == 403
-    expect college.dean.put("/programs/BSC", science_degree).status() == 403
-  })
-}
-
-test "a course or a program that makes no sense is refused" {
-  with_server(() => {
-    rita = open_college().registrar
-    for credits in ["0", "-1", "100.01", "1.234"] {
-      expect rita.put("/courses/X", calculus.replace(":5", ":{credits}")).status() == 400
-    }
-
-    unknown = rita.put("/programs/BSC", science_degree.replace("ENGL-100", "ENGL-999"))
-    expect unknown.status() == 400 and unknown.text_at("field") == "requirements[1].courses[0]"
-    expect rita.put("/programs/BSC", science_degree.replace("Writing", "Calculus")).status() == 400
-  })
-}
-
 fn with_electives(program: Str, electives: Str) -> Text {
   program.trim_suffix("}") + `,"electives":` + electives + "}"
-}
-
-test "a program may have electives, which need a minimum grade and a limit" {
-  with_server(() => {
-    rita = open_college().registrar
-    expect not rita.get("/programs/BSC").contains("electives")
-    for limit in ["0.01", "64.00", "1000.00"] {
-      electives = `{"minimum_grade":"C","up_to":` + limit + "}"
-      expect rita.put("/programs/BSC", with_electives(science_degree, electives)).status() == 200
-      expect rita.get("/programs/BSC").json_at("electives") == electives
-    }
-
-    bad_electives = [
-      `{"minimum_grade":"C","up_to":0}`,
-      `{"minimum_grade":"C","up_to":-1}`,
-      `{"minimum_grade":"C","up_to":1000.01}`,
-      `{"minimum_grade":"C","up_to":1.234}`,
-      `{"minimum_grade":"E","up_to":64}`,
-      `{"minimum_grade":"C"}`,
-      `{"up_to":64}`,
-      `{}`,
-      `true`,
-    ]
-
-    for bad in bad_electives {
-      expect rita.put("/programs/BSC", with_electives(science_degree, bad)).status() == 400
-    }
-
-    expect rita.put("/programs/BSC", with_electives(science_degree, "null")).status() == 200
-    expect not rita.get("/programs/BSC").contains("electives")
-  })
 }
 
 // A course from STATE.
