@@ -106,40 +106,6 @@ fn College.admit(self, name: Str, courses: [Text]) -> Student {
   Student { client, path }
 }
 
-test "the registrar enters a transcript, which other students can't see" {
-  with_server(() => {
-    college = open_college()
-    ann = college.admit("ann", [old_course("M1", grade: "B+")])
-    expect ann.case().text_at("transcript.0.grade") == "B+"
-    expect college.dean.get(ann.path).status() == 200
-    expect college.dean.get("/cases").int_at("items.size") == 1
-    expect sign_up("bo").get(ann.path).status() == 404 and ann.client.get("/cases").status() == 403
-
-    better = application([old_course("M1", grade: "A")])
-    expect ann.client.put(ann.path, better).status() == 403
-    expect college.registrar.put("/cases/{id_of(college.registrar)}", better).status() == 403
-    expect college.registrar.put(ann.path, better).status() == 200
-    expect ann.case().text_at("transcript.0.grade") == "A"
-  })
-}
-
-test "a transcript that makes no sense is refused" {
-  with_server(() => {
-    (rita, path) = (open_college().registrar, "/cases/{id_of(sign_up("ann"))}")
-    bad_applications = [
-      application([]),
-      application([old_course("M1"), old_course("M1", year: 2025)]),
-      application([old_course("m1")]),
-      application([old_course("M1", year: 2028)]),
-      application([old_course("M1", grade: "E")]),
-      application([old_course("M1")]).replace("BSC", "BA"),
-    ]
-
-    for bad in bad_applications { expect rita.put(path, bad).status() == 400 }
-    expect rita.put("/cases/nobody", application([old_course("M1")])).status() == 404
-  })
-}
-
 // `courses` has spaces between its codes.
 fn about(courses: Str, target: Str) -> json.Writer {
   codes = courses.words().map(code => Text(code))
@@ -161,72 +127,7 @@ fn ruling(courses: Str, target: Str, verdict: Str = "equivalent") -> Text {
     .finish()
 }
 
-test "only a course's department makes or retires a precedent for it" {
-  with_server(() => {
-    (college, ann) = (open_college(), sign_up("ann"))
-    pair = ruling("M2 M1", "MATH-110")
-    id = college.math.post("/precedents", pair).text_at("id")
-    for outsider in [ann, college.english, college.dean, college.registrar] {
-      expect outsider.post("/precedents", pair).status() == 403
-      expect outsider.post("/precedents/{id}/retire", "").status() == 403
-    }
-
-    expect college.math.post("/precedents", pair.replace("2020", "2025")).status() == 400
-    expect college.math.post("/precedents", ruling("M1 M1", "MATH-110")).status() == 400
-    expect ann.get("/precedents").int_at("items.size") == 1
-    expect ann.get("/precedents/{id}").json_at("combination.courses") == `["M1","M2"]`
-
-    expect college.math.post("/precedents/{id}/retire", "").json_at("is_retired") == "true"
-  })
-}
-
 fn Student.awarded(self) -> Text { @case().json_at("credit.awarded") }
-
-test "two old courses equal one new one, and aren't spent again" {
-  with_server(() => {
-    college = open_college()
-    id = college.math.post("/precedents", ruling("M1 M2", "MATH-110")).text_at("id")
-    expect college.math.post("/precedents", ruling("M1", "MATH-150")).status() == 201
-
-    ann = college.admit("ann", [old_course("M1"), old_course("M2"), old_course("X", grade: "F")])
-    case = ann.case()
-    expect case.int_at("matches.size") == 2 and case.int_at("credit.awards.size") == 1
-    expect case.json_at("credit.earned") == "6.00" and case.json_at("credit.awarded") == "5.00"
-    expect case.text_at("credit.awards.0.precedent") == id
-    expect case.text_at("credit.awards.0.requirement") == "Calculus"
-    expect case.json_at("credit.requirements.0.counted") == "5.00"
-    expect case.json_at("credit.unused") == `[{"institution":"STATE","code":"X"}]`
-
-    // Without the pair's precedent, M1 is free for the other.
-    expect college.math.post("/precedents/{id}/retire", "").status() == 200
-    expect ann.case().text_at("credit.awards.0.combination.target") == "MATH-150"
-  })
-}
-
-test "a precedent gives nothing outside its years and grades, and no more than was earned" {
-  with_server(() => {
-    college = open_college()
-    expect college.math.post("/precedents", ruling("M1", "MATH-110")).status() == 201
-    expect college.admit("ann", [old_course("M1", year: 2020, grade: "C")]).awarded() == "3.00"
-    expect college.admit("bo", [old_course("M1", year: 2019)]).awarded() == "0.00"
-    expect college.admit("cy", [old_course("M1", year: 2025)]).awarded() == "0.00"
-    expect college.admit("di", [old_course("M1", grade: "C-")]).awarded() == "0.00"
-  })
-}
-
-test "the newest precedent that applies wins" {
-  with_server(() => {
-    college = open_college()
-    ann = college.admit("ann", [old_course("M1", year: 2020)])
-    bo = college.admit("bo", [old_course("M1", year: 2024)])
-    expect college.math.post("/precedents", ruling("M1", "MATH-150")).status() == 201
-
-    since_2023 = ruling("M1", "MATH-150", "not_equivalent").replace("2020", "2023")
-    expect college.math.post("/precedents", since_2023).status() == 201
-    expect ann.awarded() == "3.00" and bo.awarded() == "0.00"
-    expect bo.case().text_at("matches.0.status") == "refused"
-  })
-}
 
 // Each item of the list at `list`, as its courses, its target and then its `field`.
 fn summary(reply: Reply, list: Str, field: Str) -> List<Text> {
@@ -339,26 +240,6 @@ test "only the department rules, and nobody rules on their own case" {
   })
 }
 
-test "a professor can't decide their own case by making or retiring a precedent" {
-  with_server(() => {
-    college = open_college()
-    ann = college.admit("ann", [old_course("M1", first_half)])
-    expect appoint(college.registrar, ann.client, `{"role":"faculty","department":"MATH"}`) == 200
-    acceptance = ruling("M1", "MATH-110")
-    expect ann.client.post("/precedents", acceptance).status() == 403
-
-    expect college.math.post("/precedents", acceptance).status() == 201
-    id = college.math.post("/precedents", ruling("M1", "MATH-110", "not_equivalent")).text_at("id")
-    expect ann.client.post("/precedents/{id}/retire", "").status() == 403
-    expect ann.awarded() == "0.00"
-
-    // She may rule on other years, and on any once her own statement is posted.
-    expect ann.client.post("/precedents", acceptance.replace("2024", "2023")).status() == 201
-    expect ann.post(college.registrar).json_at("credit.awarded") == "0.00"
-    expect ann.client.post("/precedents/{id}/retire", "").status() == 200
-  })
-}
-
 test "a student refers courses that they passed, up to a quota" {
   with_server(() => {
     codes = List.filled_by(21, n => "C{n}")
@@ -378,27 +259,6 @@ test "a student refers courses that they passed, up to a quota" {
 
     outdated = about("C0", "MATH-110").put("action", "refer").put("version", "old").finish()
     expect ann.client.post("{ann.path}/actions", outdated).text_at("error") == "case_changed"
-  })
-}
-
-test "an exception is for one student, until the department makes a precedent of it" {
-  with_server(() => {
-    college = open_college()
-    courses = [old_course("M1", first_half)]
-    (ann, bo) = (college.admit("ann", courses), college.admit("bo", courses))
-    expect ann.act(college.math, "approve") == 200
-    expect bo.act(college.math, "request_syllabus") == 200
-    expect bo.awarded() == "0.00" and college.admit("cy", courses).awarded() == "0.00"
-    expect college.math.get("/precedents").int_at("items.size") == 0
-
-    expect college.math.post("/precedents", ruling("M1", "MATH-110")).status() == 201
-    expect bo.matches() == ["M1 MATH-110 approved"]
-
-    // A ruling on one student outlasts a later precedent.
-    refusal = ruling("M1", "MATH-110", "not_equivalent")
-    expect college.math.post("/precedents", refusal).status() == 201
-    expect ann.awarded() == "3.00" and bo.awarded() == "0.00"
-    expect bo.act(college.math, "reconsider") == 200 and bo.awarded() == "3.00"
   })
 }
 

@@ -124,3 +124,140 @@ pub fn College.set_degree(
   degree = SentProgram { title: "Science", requirements, electives }
   expect @registrar.put("/programs/{code}", json.encode(degree)).status() == 200
 }
+
+// Transcripts
+
+pub data SentCourse is Json {
+  institution: Text = "CC",
+  code: Text,
+  title: Text,
+  credits: Credits,
+  year: Int,
+  grade: Text,
+  topics: List<Text>,
+}
+
+// `topics` has spaces between them.
+pub fn old_course(
+  code: Str,
+  topics: Str = "",
+  year: Int = 2024,
+  grade: Str = "B",
+  credits: Credits = 3,
+) -> SentCourse {
+  SentCourse { code, title: "About {code}", credits, year, grade, topics: words(topics) }
+}
+
+// `path` is that of their case.
+pub data Student { client: TestClient, path: Text }
+
+// They have no case until a registrar sends a transcript.
+pub fn student(client: TestClient) -> Student { Student { client, path: "/cases/{id_of(client)}" } }
+
+pub fn Student.send_transcript(
+  self,
+  member: TestClient,
+  courses: [SentCourse],
+  program: Str = "BSC",
+) -> Reply {
+  body = json.object()
+    .put("program", program)
+    .raw_list("transcript", courses.map(course => json.encode(course)))
+  member.put(@path, body.finish())
+}
+
+pub fn College.admit(self, name: Str, courses: [SentCourse]) -> Student {
+  admitted = student(sign_up(name))
+  expect admitted.send_transcript(@registrar, courses).status() == 201
+  admitted
+}
+
+pub fn College.correct(self, admitted: Student, courses: [SentCourse]) {
+  expect admitted.send_transcript(@registrar, courses).status() == 200
+}
+
+// Precedents
+
+// `courses` has spaces between its codes.
+pub fn about(courses: Str, target: Str) -> json.Writer {
+  combination = json.object().put("institution", "CC").put("courses", words(courses))
+  json.object().object("combination", combination.put("target", target))
+}
+
+// The body of a new precedent.
+pub fn ruling(
+  courses: Str,
+  target: Str,
+  verdict: Str = "equivalent",
+  first_year: Int = 2020,
+  last_year: Int = 2024,
+  minimum_grade: Str = "C",
+) -> Text {
+  about(courses, target)
+    .put("verdict", verdict)
+    .put("first_year", first_year)
+    .put("last_year", last_year)
+    .put("minimum_grade", minimum_grade)
+    .finish()
+}
+
+// Returns the new precedent's id.
+pub fn make_precedent(author: TestClient, body: Str) -> Text {
+  made = author.post("/precedents", body)
+  expect made.status() == 201
+  made.text_at("id")
+}
+
+pub fn retire(member: TestClient, id: Str) -> Reply { member.post("/precedents/{id}/retire", "") }
+
+pub fn College.precedents(self) -> Int { @dean.get("/precedents").int_at("items.size") }
+
+// Decisions
+
+// `precedent` is JSON. Whatever is none is left out.
+pub fn Student.act(
+  self,
+  member: TestClient,
+  action: Str,
+  courses: Str = "M1",
+  target: Str = "CALC",
+  note: Str? = "Because.",
+  version: Text? = none,
+  precedent: Str? = none,
+) -> Reply {
+  var body = about(courses, target).put("action", action)
+  if note is some(text) { body = body.put("note", text) }
+  if version is some(named) { body = body.put("version", named) }
+  if precedent is some(wanted) { body = body.raw("precedent", wanted) }
+  member.post("{@path}/actions", body.finish())
+}
+
+data SentPosting is Json { drop_open_questions: Bool?, version: Text? }
+
+// Posts their statement.
+pub fn Student.post(
+  self,
+  member: TestClient,
+  drops_questions: Bool? = none,
+  version: Text? = none,
+) -> Reply {
+  member.post("{@path}/statement", json.encode(SentPosting {
+    drop_open_questions: drops_questions,
+    version,
+  }))
+}
+
+// Reading replies
+
+// Each item of the list at `list`, as its courses, its target and then its `field`.
+pub fn summary(reply: Reply, list: Str, field: Str) -> List<Text> {
+  List.filled_by(reply.int_at("{list}.size"), at => {
+    courses = json.decode<List<Text>>(reply.json_at("{list}.{at}.combination.courses"))
+    target = reply.text_at("{list}.{at}.combination.target")
+    "{courses.join("+")} {target} {reply.text_at("{list}.{at}.{field}")}"
+  })
+}
+
+pub fn Student.case(self) -> Reply { @client.get(@path) }
+pub fn Student.matches(self) -> List<Text> { summary(@case(), "matches", "status") }
+pub fn Student.awarded(self) -> Text { @case().json_at("credit.awarded") }
