@@ -203,65 +203,6 @@ fn Student.act(
 
 fn Student.history(self) -> Reply { @client.get("{@path}/history") }
 
-test "faculty ask for a syllabus, read it and approve" {
-  with_server(() => {
-    college = open_college()
-    ann = college.admit("ann", [old_course("M1", first_half)])
-    expect ann.act(ann.client, "send_syllabus") == 409
-    expect ann.act(college.math, "request_syllabus") == 200
-    expect ann.matches() == ["M1 MATH-110 needs_syllabus"]
-
-    expect ann.act(ann.client, "send_syllabus", note: " ") == 400
-    expect ann.act(ann.client, "send_syllabus", note: "Week 1: limits") == 200
-    expect college.math.get("{ann.path}/history").text_at("items.1.note") == "Week 1: limits"
-    expect ann.act(college.math, "approve") == 200 and ann.awarded() == "3.00"
-
-    expect ann.act(college.math, "refuse") == 409
-    expect ann.act(college.math, "revoke") == 200 and ann.awarded() == "0.00"
-  })
-}
-
-test "only the department rules, and nobody rules on their own case" {
-  with_server(() => {
-    college = open_college()
-    ann = college.admit("ann", [old_course("M1", first_half)])
-    expect college.english.get(ann.path).status() == 404
-    expect ann.act(ann.client, "refer", target: "ENGL-100") == 200
-    expect college.english.get(ann.path).status() == 200
-
-    for outsider in [ann.client, college.english, college.dean, college.registrar] {
-      expect ann.act(outsider, "approve") == 403 and ann.act(outsider, "set_aside") == 403
-    }
-
-    expect appoint(college.registrar, ann.client, `{"role":"faculty","department":"MATH"}`) == 200
-    expect ann.act(ann.client, "approve") == 403
-    expect appoint(college.registrar, college.math, `{"role":"student"}`) == 200
-    expect ann.act(college.math, "approve") == 404
-  })
-}
-
-test "a student refers courses that they passed, up to a quota" {
-  with_server(() => {
-    codes = List.filled_by(21, n => "C{n}")
-    ann = open_college()
-      .admit("ann", codes.map(code => old_course(code)) + [old_course("X", grade: "F")])
-    for bad in ["X", "C1 X", "C1 NONE"] { expect ann.act(ann.client, "refer", bad) == 400 }
-    expect ann.act(ann.client, "refer", "C1", "NONE") == 400
-
-    var statuses = List<Int>()
-    for i, first in codes {
-      for second in codes[..i] {
-        statuses.push(ann.act(ann.client, "refer", "{first} {second}"))
-      }
-    }
-
-    expect statuses == List.filled(200, 200) + List.filled(10, 409)
-
-    outdated = about("C0", "MATH-110").put("action", "refer").put("version", "old").finish()
-    expect ann.client.post("{ann.path}/actions", outdated).text_at("error") == "case_changed"
-  })
-}
-
 test "correcting a course sets aside the rulings on it, and keeps the others" {
   with_server(() => {
     college = open_college()
@@ -274,20 +215,6 @@ test "correcting a course sets aside the rulings on it, and keeps the others" {
     expect college.registrar.put(ann.path, corrected).status() == 200
     expect ann.matches() == ["W1 ENGL-100 approved", "M1 MATH-110 asked"]
     expect summary(ann.history(), "items", "action")[2] == "M1 MATH-110 set_aside"
-  })
-}
-
-test "when two professors rule at once, only one is heard" {
-  with_server(() => {
-    college = open_college()
-    mia = hire(college.registrar, "mia", `{"role":"faculty","department":"MATH"}`)
-    ann = college.admit("ann", [old_course("M1", first_half)])
-    statuses = simulate(only: [], () => tasks.map_index(2, i => {
-      if i == 0 { ann.act(college.math, "approve") } else { ann.act(mia, "refuse") }
-    }))
-
-    expect statuses.sorted() == [200, 409] and ann.history().int_at("items.size") == 1
-    expect ann.awarded() == if statuses[0] == 200 { "3.00" } else { "0.00" }
   })
 }
 
@@ -391,64 +318,6 @@ const without_waiting = `{"drop_open_questions":true}`
 
 fn Student.post(self, member: TestClient, body: Str = `{}`) -> Reply {
   member.post("{@path}/statement", body)
-}
-
-test "a statement waits for appeals, and for questions unless the registrar drops them" {
-  with_server(() => {
-    college = open_college()
-    rita = college.registrar
-    ann = college.admit("ann", [old_course("M1", first_half), old_course("W1", "essays")])
-    expect ann.client.get("{ann.path}/statement").status() == 404
-    expect ann.act(college.math, "refuse") == 200 and ann.act(ann.client, "appeal") == 200
-    expect ann.post(rita, without_waiting).text_at("error") == "appeal_pending"
-    expect ann.act(college.dean, "grant") == 200
-    expect ann.post(rita).text_at("error") == "questions_open"
-    for outsider in [ann.client, college.math, college.dean] {
-      expect ann.post(outsider, without_waiting).status() == 403
-    }
-
-    expect ann.post(rita, without_waiting).json_at("credit.awarded") == "3.00"
-    expect ann.matches() == ["M1 MATH-110 granted"] and college.queue("ENGL").is_empty()
-    expect rita.get("/cases").int_at("items.size") == 0
-    expect rita.get("/cases?stage=posted").int_at("items.size") == 1
-  })
-}
-
-test "nothing changes a posted statement" {
-  with_server(() => {
-    college = open_college()
-    rita = college.registrar
-    id = college.math.post("/precedents", ruling("M1", "MATH-150")).text_at("id")
-    ann = college.admit("ann", [old_course("M1"), old_course("M2")])
-    posted = ann.post(rita)
-    expect posted.status() == 201 and posted.json_at("credit.awarded") == "3.00"
-
-    expect ann.post(rita).text_at("error") == "posted"
-    expect rita.put(ann.path, application([old_course("M3")])).text_at("error") == "posted"
-    expect ann.act(ann.client, "refer", "M2") == 409
-    expect ann.act(college.math, "revoke", target: "MATH-150") == 409
-
-    expect college.math.post("/precedents/{id}/retire", "").status() == 200
-    expect college.math.post("/precedents", ruling("M2", "MATH-110")).status() == 201
-    expect rita.put("/courses/MATH-150", statistics.replace(":3", ":1")).status() == 200
-    kill()
-    start([])
-    expect ann.client.get("{ann.path}/statement").body == posted.body
-    expect ann.case().json_at("credit") == posted.json_at("credit")
-  })
-}
-
-test "an appeal that races the statement either stops it or is refused" {
-  with_server(() => {
-    college = open_college()
-    ann = college.admit("ann", [old_course("M1", first_half)])
-    expect ann.act(college.math, "refuse") == 200
-    statuses = simulate(only: [], () => tasks.map_index(2, i => {
-      if i == 0 { ann.act(ann.client, "appeal") } else { ann.post(college.registrar).status() }
-    }))
-
-    expect statuses == [200, 409] or statuses == [409, 201]
-  })
 }
 
 // The first 30 courses meet the ten subjects between them, which leaves the last 10 as electives.
@@ -2059,33 +1928,6 @@ test "spending low grades comes before using few courses, but only if there are 
 
     college.set_degree([(4, "CALC")])
     expect ann.awards() == ["M3 CALC"] and ann.awarded() == "4.00"
-  })
-}
-
-// This runs many times, each with a different crash, power loss or disk fault.
-test "whatever fails, an acknowledged ruling is kept, and a retry doesn't repeat it" {
-  with_server(() => {
-    college = open_college()
-    ann = college.admit("ann", [old_course("M1", first_half), old_course("W1", "essays")])
-    (math, english) = (
-      college.math.with_header("idempotency-key", "k"),
-      college.english.with_header("idempotency-key", "k"),
-    )
-    approval = about("M1", "MATH-110").put("action", "approve").finish()
-    (approved, _) = simulate(
-      () => (
-        math.post("{ann.path}/actions", approval),
-        english.post("/precedents", ruling("W1", "ENGL-100")),
-      )
-    )
-
-    if approved.end is :status(200) { expect ann.matches().has("M1 MATH-110 approved") }
-
-    expect math.post("{ann.path}/actions", approval).status() == 200
-    expect english.post("/precedents", ruling("W1", "ENGL-100")).status() == 201
-    expect ann.awarded() == "6.00" and ann.history().int_at("items.size") == 1
-    expect ann.client.get("/precedents").int_at("items.size") == 1
-    expect becomes_true(5m, () => college.queue().is_empty() and college.queue("ENGL").is_empty())
   })
 }
 

@@ -249,6 +249,15 @@ pub fn Student.post(
 
 // Reading replies
 
+// A reply's status, and its error's code if it has one.
+pub fn outcome(reply: Reply) -> Text {
+  if reply.status() < 400 {
+    "{reply.status()}"
+  } else {
+    "{reply.status()} {reply.text_at("error")}"
+  }
+}
+
 // Each item of the list at `list`, as its courses, its target and then its `field`.
 pub fn summary(reply: Reply, list: Str, field: Str) -> List<Text> {
   List.filled_by(reply.int_at("{list}.size"), at => {
@@ -261,3 +270,10 @@ pub fn summary(reply: Reply, list: Str, field: Str) -> List<Text> {
 pub fn Student.case(self) -> Reply { @client.get(@path) }
 pub fn Student.matches(self) -> List<Text> { summary(@case(), "matches", "status") }
 pub fn Student.awarded(self) -> Text { @case().json_at("credit.awarded") }
+
+pub fn Student.history(self) -> Reply { @client.get("{@path}/history") }
+pub fn Student.entries(self) -> Int { @history().int_at("items.size") }
+
+pub fn College.queue(self, department: Str = "MATH") -> List<Text> {
+  summary(@registrar.get("/departments/{department}/questions"), "items", "status")
+}
