@@ -8,10 +8,8 @@ import server/scenarios { Reply, TestClient, anonymous, as_user, becomes_true, k
 import server/two_worlds
 import ./cases { Match }
 import ./catalog { Program, Requirement }
-import ./combinations { Combination }
 import ./credit { Line }
 import ./elective_credit { CourseLine }
-import ./questions { Priority }
 import ./terms { Code, Credits }
 
 with scenarios
@@ -142,51 +140,6 @@ fn Student.matches(self) -> List<Text> { summary(@case(), "matches", "status") }
 
 const first_half = "limits derivatives"
 const second_half = "integrals series"
-
-test "courses without a ruling go to the right departments, with the most useful first" {
-  with_server(() => {
-    ann = open_college().admit("ann", [
-      old_course("S1", "Sampling regression"),
-      old_course("M1", first_half),
-      old_course("M2", second_half),
-      old_course("W1", "essays citation"),
-      old_course("W2", "essays citation", grade: "F"),
-      old_course("P1", "pottery"),
-    ])
-
-    expect summary(ann.case(), "matches", "department") == [
-      "M1+M2 MATH-110 MATH",
-      "W1 ENGL-100 ENGL",
-      "M1 MATH-110 MATH",
-      "M2 MATH-110 MATH",
-      "S1 MATH-150 MATH",
-    ]
-
-    expect ann.awarded() == "0.00"
-  })
-}
-
-test "nobody is asked about what a precedent settles, but they are about a near miss" {
-  with_server(() => {
-    college = open_college()
-    expect college.math.post("/precedents", ruling("M1", "MATH-150")).status() == 201
-    ann = college.admit("ann", [old_course("M1", first_half), old_course("S1", "sampling")])
-    expect ann.matches() == ["M1 MATH-150 approved", "M1 MATH-110 asked"]  // which is required
-    expect college.admit("bo", [old_course("M1", grade: "D")]).matches() == ["M1 MATH-150 asked"]
-  })
-}
-
-test "an old course is in at most three suggestions at a time" {
-  with_server(() => {
-    college = open_college()
-    for n in 1..=4 {
-      expect college.registrar.put("/courses/CALC-{n}", calculus).status() == 200
-    }
-
-    expect college.admit("ann", [old_course("M1", first_half)]).matches()
-      == ["M1 MATH-110 asked", "M1 CALC-1 asked", "M1 CALC-2 asked"]
-  })
-}
 
 // Has `member` act on this student's case, and returns the HTTP status.
 fn Student.act(
@@ -346,132 +299,7 @@ test "a degree with free electives is met by 40 courses that are enough for it" 
   })
 }
 
-const all_chemistry = "atoms bonds gases acids"
-
-// CHEM is worth 4 credits, and alone meets the degree's requirement.
-fn open_chemistry() -> College {
-  college = open_college()
-  course = `{"title":"Chemistry","department":"MATH","credits":4,`
-    + `"topics":["atoms","bonds","gases","acids"]}`
-  degree = `{"title":"Science","requirements":[{"name":"Lab","credits":4,"courses":["CHEM"]}]}`
-  expect college.registrar.put("/courses/CHEM", course).status() == 200
-  expect college.registrar.put("/programs/BSC", degree).status() == 200
-  college
-}
-
-data Queued is Json { combination: Combination, priority: Priority }
-
 fn brief(credits: Credits) -> Text { credits.text().without_trailing_zeros() }
-
-// Each question in the queue, as its courses, its degree credits, its coverage and its credits.
-fn College.priorities(self) -> List<Text> {
-  json.decode<List<Queued>>(@math.get("/departments/MATH/questions").json_at("items")).map(item => {
-    Priority { degree_credits, coverage, credits } = item.priority
-    "{item.combination.courses.join("+")} ({brief(degree_credits)}, {coverage}, {brief(credits)})"
-  })
-}
-
-test "a lecture is suggested with its lab, and earns nothing until it's approved" {
-  with_server(() => {
-    college = open_chemistry()
-    lab = old_course("C1L", "atoms bonds", credits: 1)
-    ann = college.admit("ann", [old_course("C1", all_chemistry), lab])
-    expect college.priorities() == ["C1+C1L (4, 100, 4)", "C1 (3, 100, 3)", "C1L (1, 50, 1)"]
-    expect ann.awarded() == "0.00"
-
-    expect ann.act(college.math, "approve", "C1 C1L", "CHEM") == 200
-    expect college.queue().is_empty()
-    posted = ann.post(college.registrar)
-    expect posted.json_at("credit.awarded") == "4.00" and posted.json_at("credit.earned") == "4.00"
-  })
-}
-
-test "a lab that adds no topic isn't paired if it has too many credits, or none of the topics" {
-  (topics, credits, expected) = each(
-    ("atoms bonds", Credits(2), "C1 (3, 100, 3); C1L (2, 50, 2)"),
-    ("safety", Credits(1), "C1 (3, 100, 3)"),
-  )
-
-  with_server(() => {
-    college = open_chemistry()
-    lab = old_course("C1L", topics, credits: credits)
-    _ = college.admit("ann", [old_course("C1", all_chemistry), lab])
-    expect college.priorities().join("; ") == expected
-  })
-}
-
-fn lectures_and_labs() -> List<Text> {
-  [
-    old_course("C1L", "atoms bonds", credits: 1),
-    old_course("C1", "atoms bonds"),
-    old_course("C2L", "gases acids", credits: 1),
-    old_course("C2", "gases acids"),
-  ]
-}
-
-fn every_order(courses: [Text]) -> List<List<Text>> {
-  if courses.is_empty() { return [[]] }
-  courses.flat_map(last => {
-    every_order(courses.filter(course => course != last)).map(others => others + [last])
-  })
-}
-
-test "the most useful pair is asked about first, in any order of the transcript" {
-  with_server(() => {
-    college = open_chemistry()
-    ann = college.admit("ann", lectures_and_labs())
-    orders = every_order(lectures_and_labs())
-    expect orders.size == 24
-    for courses in orders {
-      expect college.registrar.put(ann.path, application(courses)).status() == 200
-      expect college.priorities()
-        == ["C1+C2 (4, 100, 4)", "C1+C2L (4, 100, 4)", "C1L+C2 (4, 100, 4)", "C1+C1L (4, 50, 4)"]
-    }
-  })
-}
-
-test "a refusal brings up the next most useful pair" {
-  with_server(() => {
-    college = open_chemistry()
-    ann = college.admit("ann", lectures_and_labs())
-    expect ann.act(college.math, "refuse", "C1 C2", "CHEM") == 200
-    expect college.priorities()
-      == ["C1+C2L (4, 100, 4)", "C1L+C2 (4, 100, 4)", "C1+C1L (4, 50, 4)", "C2+C2L (4, 50, 4)"]
-  })
-}
-
-test "a pair that earns more comes before one that covers more" {
-  with_server(() => {
-    college = open_chemistry()
-    workshop = old_course("W", "gases acids", credits: 0.5)
-    _ = college.admit("ann", [old_course("C1", "atoms bonds"), old_course("C2", "gases"), workshop])
-    expect college.priorities()
-      == ["C1+C2 (4, 75, 4)", "C1+W (3.5, 100, 3.5)", "C2+W (3.5, 50, 3.5)", "C1 (3, 50, 3)"]
-  })
-}
-
-test "labs that cover everything don't crowd out the lecture" {
-  with_server(() => {
-    college = open_chemistry()
-    labs = ["L1", "L2", "L3"].map(code => old_course(code, all_chemistry, credits: 1))
-    _ = college.admit("ann", labs + [old_course("C1", "atoms bonds gases", credits: 4)])
-    expect college.priorities()
-      == ["C1 (4, 75, 4)", "L1+L2 (2, 100, 2)", "L1+L3 (2, 100, 2)", "L2+L3 (2, 100, 2)"]
-  })
-}
-
-test "a referral that would meet a requirement comes first, though an elective has its course" {
-  with_server(() => {
-    college = open_chemistry()
-    expect college.math.post("/precedents", ruling("C1", "MATH-150")).status() == 201
-    ann = college.admit("ann", [old_course("C1"), old_course("C2", "gases acids")])
-    expect ann.act(ann.client, "refer", "C1 C2", "CHEM") == 200
-    expect college.priorities() == ["C1+C2 (4, 50, 4)", "C2 (3, 50, 3)"]
-
-    expect ann.act(college.math, "approve", "C1 C2", "CHEM") == 200
-    expect ann.case().json_at("credit.requirements.0.counted") == "4.00"
-  })
-}
 
 // Ann's only match is M1 for CALC, which is a question for Max in MATH. Ada teaches in ART.
 data Campus { college: College, max: TestClient, ada: TestClient, ann: Student }
@@ -1747,73 +1575,10 @@ test "a dean's grant outlasts another spelling of its course's topics, but not a
   })
 }
 
-// CHEM is worth 5 credits, and Ann took a lecture and a lab for it.
-fn College.admit_chemist(self) -> Student {
-  @offer("CHEM", 5, "atoms bonds")
-  @set_degree([(5, "CHEM")])
-  @admit("ann", [
-    old_course("LEC", "atoms bonds", credits: 4),
-    old_course("LAB", "atoms", credits: 1),
-  ])
-}
-
-test "a small award leaves open the questions about a better one" {
-  with_server(() => {
-    college = open_college()
-    ann = college.admit_chemist()
-    expect ann.act(college.math, "approve", "LAB", "CHEM") == 200 and ann.awarded() == "1.00"
-    expect college.priorities() == ["LAB+LEC (4, 100, 5)", "LEC (3, 100, 4)"]
-    expect outcome(ann.post(college.registrar)) == "409 questions_open"
-
-    expect ann.act(college.math, "approve", "LEC", "CHEM") == 200 and ann.awarded() == "4.00"
-    expect college.priorities() == ["LAB+LEC (1, 100, 5)"]
-    expect ann.act(college.math, "approve", "LAB LEC", "CHEM") == 200 and ann.awarded() == "5.00"
-    expect college.queue().is_empty()
-  })
-}
-
-test "the best award leaves no question about a smaller one" {
-  with_server(() => {
-    college = open_college()
-    ann = college.admit_chemist()
-    expect ann.act(college.math, "approve", "LAB LEC", "CHEM") == 200
-    expect college.queue().is_empty() and ann.post(college.registrar).status() == 201
-  })
-}
-
-// A precedent accepts M1 for GEN, though it has the topics of CALC.
-fn College.admit_with_m1_spent(self, wanted: [(Credits, Str)]) -> Student {
-  @offer("CALC", 4, "limits")
-  @offer("GEN", 4)
-  @set_degree(wanted)
-  @accept("M1", "GEN")
-  @admit("ann", [old_course("M1", "limits", credits: 4)])
-}
-
 // Each award, as its courses and its target.
 fn Student.awards(self) -> List<Text> {
   json.decode<List<Line>>(@case().json_at("credit.awards")).map(line => {
     "{line.combination.courses.join("+")} {line.combination.target}"
-  })
-}
-
-test "a course that's spent outside the degree is suggested for a requirement" {
-  with_server(() => {
-    college = open_college()
-    ann = college.admit_with_m1_spent([(4, "CALC")])
-    expect ann.awards() == ["M1 GEN"] and ann.matches() == ["M1 GEN approved", "M1 CALC asked"]
-    expect college.priorities() == ["M1 (4, 100, 4)"]
-
-    expect ann.act_on_m1(college.math, "approve") == 200 and ann.awards() == ["M1 CALC"]
-    expect ann.case().json_at("credit.requirements.0.counted") == "4.00"
-  })
-}
-
-test "a course that meets one requirement isn't suggested for another, which would add nothing" {
-  with_server(() => {
-    college = open_college()
-    ann = college.admit_with_m1_spent([(4, "CALC"), (4, "GEN")])
-    expect ann.matches() == ["M1 GEN approved"] and college.queue().is_empty()
   })
 }
 

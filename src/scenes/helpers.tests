@@ -7,6 +7,7 @@
 // change to the API.
 import json { Json }
 import server/scenarios { Reply, TestClient, anonymous, as_user, kill, start }
+import ../credit { Line }
 import ../main
 import ../terms { Credits }
 
@@ -123,6 +124,18 @@ pub fn College.set_degree(
   electives = up_to.map(limit => SentElectives { minimum_grade: "C", up_to: limit })
   degree = SentProgram { title: "Science", requirements, electives }
   expect @registrar.put("/programs/{code}", json.encode(degree)).status() == 200
+}
+
+// Offers a course in MATH, and makes it the degree's only requirement.
+pub fn College.require_only(
+  self,
+  code: Str,
+  credits: Int,
+  topics: Str = "",
+  up_to: Credits? = none,
+) {
+  @offer(code, credits, topics)
+  @set_degree([(Credits(credits), code)], up_to)
 }
 
 // Transcripts
@@ -270,6 +283,15 @@ pub fn summary(reply: Reply, list: Str, field: Str) -> List<Text> {
 pub fn Student.case(self) -> Reply { @client.get(@path) }
 pub fn Student.matches(self) -> List<Text> { summary(@case(), "matches", "status") }
 pub fn Student.awarded(self) -> Text { @case().json_at("credit.awarded") }
+
+// Each award, as its courses and its target.
+pub fn Student.awards(self) -> List<Text> {
+  json.decode<List<Line>>(@case().json_at("credit.awards")).map(line => {
+    "{line.combination.courses.join("+")} {line.combination.target}"
+  })
+}
+
+pub fn brief(credits: Credits) -> Text { credits.text().without_trailing_zeros() }
 
 pub fn Student.history(self) -> Reply { @client.get("{@path}/history") }
 pub fn Student.entries(self) -> Int { @history().int_at("items.size") }
