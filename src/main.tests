@@ -344,12 +344,6 @@ fn make_precedent(author: TestClient, body: Str) -> Text {
 // It's for 2000 to 2001, and so doesn't apply to Ann.
 fn lapsed(precedent: Str) -> Text { precedent.replace("2020", "2000").replace("2024", "2001") }
 
-fn course_codes(case: Reply) -> List<Text> {
-  List.filled_by(case.int_at("transcript.size"), at => case.text_at("transcript.{at}.code"))
-}
-
-fn has_credit(case: Reply) -> Bool { case.body.contains(`"credit":`) }
-
 // The actions on each page of Ann's history, when `reader` asks for one at a time.
 fn Student.pages(self, reader: TestClient) -> List<Text> {
   var pages = List<Text>(), from = ""
@@ -359,96 +353,6 @@ fn Student.pages(self, reader: TestClient) -> List<Text> {
     if not page.body.contains(`"next":`) { return pages }
     from = page.text_at("next")
   }
-}
-
-test "a department is shown only its own matches, with their old courses and their history" {
-  with_server(() => {
-    Campus { college, max, ada, ann } = open_campus()
-    expect ann.act_on_m1(max, "refuse") == 200 and ann.act_on_m1(ann.client, "appeal") == 200
-    expect ada.get(ann.path).status() == 404
-
-    _ = make_precedent(ada, lapsed(ruling("A1", "DRAW")))
-    art = ada.get(ann.path)
-    expect course_codes(art) == ["A1"] and summary(art, "matches", "status") == ["A1 DRAW asked"]
-    expect art.json_at("matches.0") == ann.case().json_at("matches.1") and not has_credit(art)
-    expect art.text_at("student") == id_of(ann.client)
-    expect art.text_at("stage") == "open" and art.text_at("program") == "BSC"
-    expect ann.pages(ada) == [""]
-
-    expect ann.act(ada, "approve", "A1", "DRAW") == 200
-    math = max.get(ann.path)
-    expect course_codes(math) == ["M1"] and not has_credit(math)
-    expect summary(math, "matches", "status") == ["M1 CALC appealed"]
-    expect ann.pages(max) == ["M1 CALC refuse", "M1 CALC appeal"]
-    expect ann.pages(ada) == ["A1 DRAW approve"]
-
-    for reader in [ann.client, college.registrar, college.dean] {
-      whole = reader.get(ann.path)
-      expect course_codes(whole) == ["M1", "A1", "H1"] and whole.int_at("matches.size") == 2
-      expect whole.json_at("credit.awarded") == "3.00" and ann.pages(reader).size == 3
-    }
-  })
-}
-
-test "a department's courses keep the transcript's order, and a namesake from elsewhere is hidden" {
-  with_server(() => {
-    Campus { college, ada, ann, .. } = open_campus()
-    namesake = old_course("A1").replace("STATE", "CITY")
-    courses = application([old_course("Z1"), namesake, old_course("M1"), old_course("A1")])
-    expect college.registrar.put(ann.path, courses).status() == 200
-    for referred in ["A1", "A1 Z1"] { expect ann.act(ann.client, "refer", referred, "DRAW") == 200 }
-
-    art = ada.get(ann.path)
-    expect course_codes(art) == ["Z1", "A1"] and not art.contains("CITY")
-  })
-}
-
-test "a department isn't shown a note to another about a course that they both have" {
-  with_server(() => {
-    Campus { max, ada, ann, .. } = open_campus()
-    expect ann.act(ann.client, "refer", "M1", "DRAW") == 200 and ann.act_on_m1(max, "refuse") == 200
-    expect ann.pages(ada) == ["M1 DRAW refer"] and ann.pages(max) == ["M1 CALC refuse"]
-  })
-}
-
-test "the history of a match that's gone is shown only to those who see everything" {
-  with_server(() => {
-    Campus { college, max, ann, .. } = open_campus()
-    expect ann.act(ann.client, "refer", "A1", "CALC") == 200
-    expect college.registrar.put(ann.path, application([old_course("M1", "limits")])).status()
-      == 200
-    expect ann.pages(max) == [""]
-    expect ann.pages(college.dean) == ["A1 CALC refer", "A1 CALC set_aside"]
-  })
-}
-
-test "faculty aren't shown a statement, or any more of a case once it's posted" {
-  with_server(() => {
-    Campus { college, max, ada, ann } = open_campus()
-    statement = "{ann.path}/statement"
-    expect max.get(statement).status() == 403
-    expect ann.act_on_m1(max, "approve") == 200 and ann.post(college.registrar).status() == 201
-
-    math = max.get(ann.path)
-    expect math.text_at("stage") == "posted" and course_codes(math) == ["M1"]
-    expect not has_credit(math) and max.get(statement).status() == 403
-    for part in ["", "/history", "/statement"] {
-      expect ada.get("{ann.path}{part}").status() == 404
-    }
-
-    expect ann.client.get(statement).json_at("credit.awarded") == "3.00"
-  })
-}
-
-test "a professor sees all of their own case" {
-  with_server(() => {
-    Campus { college, max, ann, .. } = open_campus()
-    expect appoint(college.registrar, ann.client, `{"role":"faculty","department":"ART"}`) == 200
-    expect ann.act_on_m1(max, "approve") == 200
-    expect ann.case().body == college.registrar.get(ann.path).body and ann.awarded() == "3.00"
-    expect ann.pages(ann.client) == ["M1 CALC approve"]
-    expect ann.post(college.registrar).body == ann.client.get("{ann.path}/statement").body
-  })
 }
 
 fn Student.version(self, reader: TestClient) -> Text { reader.get(@path).text_at("version") }
@@ -489,24 +393,6 @@ fn Student.act_at(
 fn Student.post_at(self, version: Str, member: TestClient, drops_questions: Bool = false) -> Text {
   body = json.object().put("version", version).put("drop_open_questions", drops_questions)
   outcome(@post(member, body.finish()))
-}
-
-test "a department's action doesn't tell it whether a course was passed, failed or never taken" {
-  with_server(() => {
-    Campus { max, ann, .. } = open_campus()
-    for action in ["request_syllabus", "approve", "refuse", "reconsider", "revoke"] {
-      replies = ["H1", "A1", "NONE", "H1 M1"].map(courses => {
-        body = about(courses, "CALC").put("action", action).put("note", "Because.")
-        max.post("{ann.path}/actions", body.finish())
-      })
-
-      expect replies.all(reply => outcome(reply) == "409 wrong_status")
-      expect replies.all(reply => reply.body == replies[0].body)
-    }
-
-    expect ann.act_at(none, ann.client, "refer", "H1") == "400 not_passed"
-    expect ann.act_at(none, log_in("dora"), "grant", "H1") == "400 not_passed"
-  })
 }
 
 test "an approval of a grade that has since been corrected isn't saved" {
@@ -1885,64 +1771,6 @@ test "a department with a match in my case can't tell what else is in it" {
     },
     except: ["POST /precedents"],
   )
-}
-
-test "each part of a case, and each queue, is shown to just the right people" {
-  with_server(() => {
-    college = open_college()
-    ann = college.admit("ann", [old_course("M1", first_half)])
-    members = [
-      ("ann", ann.client),
-      ("bo", sign_up("bo")),
-      ("math", college.math),
-      ("english", college.english),
-      ("dean", college.dean),
-      ("registrar", college.registrar),
-    ]
-
-    expect readers(members, "/departments/MATH/questions") == "math dean registrar"
-    expect readers(members, "/departments/ENGL/questions") == "english dean registrar"
-    expect readers(members, "/departments/deans/questions") == ""
-    for path in ["/appeals", "/cases"] { expect readers(members, path) == "dean registrar" }
-
-    expect ann.act(college.math, "approve") == 200 and ann.post(college.registrar).status() == 201
-    for part in ["", "/history"] {
-      expect readers(members, "{ann.path}{part}") == "ann math dean registrar"
-    }
-
-    expect readers(members, "{ann.path}/statement") == "ann dean registrar"
-  })
-}
-
-fn readers(members: [(Str, TestClient)], path: Str) -> Text {
-  members
-    .filter(((_, member)) => member.get(path).status() == 200)
-    .map(((name, _)) => name)
-    .join(" ")
-}
-
-test "a dismissed registrar can't see a case again by repeating a request" {
-  with_server(() => {
-    college = open_college()
-    rex = hire(college.registrar, "rex", `{"role":"registrar"}`).with_header("idempotency-key", "k")
-    (path, body) = ("/cases/{id_of(sign_up("ann"))}", application([old_course("M1")]))
-    for _ in 0..2 { expect rex.put(path, body).contains("About M1") }
-    expect appoint(college.registrar, rex, `{"role":"student"}`) == 200
-    expect not rex.put(path, body).contains("About M1")
-  })
-}
-
-test "another student can't tell a posted statement from none" {
-  with_server(() => {
-    college = open_college()
-    (ann, bo) = (college.admit("ann", [old_course("M1")]), college.admit("bo", [old_course("M1")]))
-    expect ann.post(college.registrar).status() == 201
-    for part in ["", "/history", "/statement"] {
-      expect ann.client.get("{ann.path}{part}").status() == 200
-      peek = bo.client.get("{ann.path}{part}")
-      expect peek.status() == 404 and peek.body == bo.client.get("/cases/nobody{part}").body
-    }
-  })
 }
 
 // This fails if a generated request breaks a rule in state.stet, causes a panic or gets a 500.

@@ -189,6 +189,18 @@ pub fn College.correct(self, admitted: Student, courses: [SentCourse]) {
   expect admitted.send_transcript(@registrar, courses).status() == 200
 }
 
+pub fn three_courses() -> List<SentCourse> {
+  [old_course("M1", "limits"), old_course("A1"), old_course("H1", grade: "F")]
+}
+
+// Ann's only match is M1 for CALC, which is all that her degree needs.
+pub fn College.admit_with_one_question(self) -> Student {
+  @require_only("CALC", 3, "limits")
+  ann = @admit("ann", three_courses())
+  expect ann.matches() == ["M1 CALC asked"]
+  ann
+}
+
 // Precedents
 
 // `courses` has spaces between its codes.
@@ -280,6 +292,22 @@ pub fn summary(reply: Reply, list: Str, field: Str) -> List<Text> {
   })
 }
 
+// The `field` of each item of the list at `list`.
+pub fn fields(reply: Reply, list: Str, field: Str) -> List<Text> {
+  List.filled_by(reply.int_at("{list}.size"), at => reply.text_at("{list}.{at}.{field}"))
+}
+
+// Follows `next` from a list's first page to its last.
+pub fn pages(reader: TestClient, path: Str, limit: Int = 1) -> List<Reply> {
+  var replies = List<Reply>(), from = ""
+  loop {
+    page = reader.get("{path}?limit={limit}&from={from}")
+    replies.push(page)
+    if not page.body.contains(`"next":`) { return replies }
+    from = page.text_at("next")
+  }
+}
+
 pub fn Student.case(self) -> Reply { @client.get(@path) }
 pub fn Student.matches(self) -> List<Text> { summary(@case(), "matches", "status") }
 pub fn Student.awarded(self) -> Text { @case().json_at("credit.awarded") }
@@ -295,6 +323,11 @@ pub fn brief(credits: Credits) -> Text { credits.text().without_trailing_zeros()
 
 pub fn Student.history(self) -> Reply { @client.get("{@path}/history") }
 pub fn Student.entries(self) -> Int { @history().int_at("items.size") }
+
+// The actions on each page of their history, when `reader` asks for one at a time.
+pub fn Student.history_pages(self, reader: TestClient) -> List<Text> {
+  pages(reader, "{@path}/history").map(page => summary(page, "items", "action").join("; "))
+}
 
 pub fn College.queue(self, department: Str = "MATH") -> List<Text> {
   summary(@registrar.get("/departments/{department}/questions"), "items", "status")
