@@ -1,6 +1,5 @@
 // These tests run the real server on a simulated network, disk and clock.
 import json { Json }
-import random
 import tasks
 import server/access_test { Customer }
 import server/request_search
@@ -341,9 +340,6 @@ fn make_precedent(author: TestClient, body: Str) -> Text {
   made.text_at("id")
 }
 
-// It's for 2000 to 2001, and so doesn't apply to Ann.
-fn lapsed(precedent: Str) -> Text { precedent.replace("2020", "2000").replace("2024", "2001") }
-
 // The actions on each page of Ann's history, when `reader` asks for one at a time.
 fn Student.pages(self, reader: TestClient) -> List<Text> {
   var pages = List<Text>(), from = ""
@@ -356,17 +352,6 @@ fn Student.pages(self, reader: TestClient) -> List<Text> {
 }
 
 fn Student.version(self, reader: TestClient) -> Text { reader.get(@path).text_at("version") }
-
-test "a correction's reply has the version that the registrar would read" {
-  with_server(() => {
-    Campus { college, ann, .. } = open_campus()
-    rita = college.registrar
-    first = ann.version(rita)
-    second = rita.put(ann.path, three_courses(m1_grade: "A")).text_at("version")
-    expect second != first and second == ann.version(rita)
-    expect rita.put(ann.path, three_courses()).text_at("version") == first
-  })
-}
 
 // A reply's status, and its error's code if it has one.
 fn outcome(reply: Reply) -> Text {
@@ -388,160 +373,6 @@ fn Student.act_at(
   var body = about(courses, "CALC").put("action", action).put("note", "Because.")
   if version is some(named) { body = body.put("version", named) }
   outcome(member.post("{@path}/actions", body.finish()))
-}
-
-fn Student.post_at(self, version: Str, member: TestClient, drops_questions: Bool = false) -> Text {
-  body = json.object().put("version", version).put("drop_open_questions", drops_questions)
-  outcome(@post(member, body.finish()))
-}
-
-test "an approval of a grade that has since been corrected isn't saved" {
-  with_server(() => {
-    Campus { college, max, ann, .. } = open_campus()
-    seen = ann.version(max)
-    expect college.registrar.put(ann.path, three_courses(m1_grade: "D-")).status() == 200
-    expect ann.act_at(seen, max, "approve") == "409 case_changed"
-    expect ann.history().int_at("items.size") == 0 and ann.awarded() == "0.00"
-
-    expect ann.act_at(ann.version(max), max, "approve") == "200" and ann.awarded() == "3.00"
-  })
-}
-
-test "a version outlasts a restart, and a change that its reader can't see" {
-  with_server(() => {
-    Campus { college, max, ann, .. } = open_campus()
-    (his, hers) = (ann.version(max), ann.version(ann.client))
-    retitled = three_courses().replace("About H1", "History")
-    expect college.registrar.put(ann.path, retitled).status() == 200
-    kill()
-    start([])
-    expect ann.version(ann.client) != hers and ann.version(max) == his
-
-    retrying = max.with_header("idempotency-key", "k")
-    for _ in 0..2 { expect ann.act_at(his, retrying, "approve") == "200" }
-    expect ann.act_at(his, max, "approve") == "409 case_changed"
-    expect ann.act_at(none, max, "approve") == "409 wrong_status"
-  })
-}
-
-test "a statement isn't posted on the strength of a precedent that has since been retired" {
-  with_server(() => {
-    Campus { college, max, ann, .. } = open_campus()
-    rita = college.registrar
-    id = make_precedent(max, ruling("M1", "CALC").replace("2024", "2026"))
-    seen = rita.get(ann.path)
-    version = seen.text_at("version")
-    expect seen.json_at("credit.awarded") == "3.00"
-    expect max.post("/precedents/{id}/retire", "").status() == 200
-    for drops in [false, true] {
-      expect ann.post_at(version, rita, drops) == "409 case_changed"
-    }
-
-    expect ann.case().text_at("stage") == "open"
-
-    posted = ann.post(rita, without_waiting)
-    expect posted.status() == 201 and posted.json_at("credit.awarded") == "0.00"
-    expect ann.post_at(version, rita) == "409 posted"
-  })
-}
-
-test "a version is checked after access and posting, and before what the case allows" {
-  with_server(() => {
-    Campus { college, max, ada, ann } = open_campus()
-    (rita, dean) = (college.registrar, college.dean)
-    expect ann.act_at("old", ada, "approve") == "404 not_found"
-    expect ann.act_at("old", dean, "approve") == "403 forbidden"
-    expect ann.post_at("old", dean) == "403 forbidden"
-
-    expect ann.act_at("", rita, "refer", "H1") == "409 case_changed"
-    expect ann.act_at(ann.version(rita), rita, "refer", "H1") == "400 not_passed"
-    expect ann.post_at(ann.version(rita), rita) == "409 questions_open"
-    expect ann.act_at(ann.version(rita), max, "refuse") == "409 case_changed"
-    expect ann.act_at(ann.version(max), max, "refuse") == "200"
-    expect ann.act_at(ann.version(ann.client), ann.client, "appeal") == "200"
-    expect ann.post_at("old", rita) == "409 case_changed"
-    expect ann.post_at(ann.version(rita), rita) == "409 appeal_pending"
-
-    expect ann.act_at(ann.version(dean), dean, "grant") == "200"
-    expect ann.post_at(ann.version(rita), rita) == "201"
-    expect ann.act_at("old", max, "revoke") == "409 posted"
-  })
-}
-
-test "a decision that races a change is saved only against what its sender read" {
-  with_server(() => {
-    Campus { college, max, ann, .. } = open_campus()
-    rita = college.registrar
-    expect ann.act_on_m1(max, "approve") == 200
-    (his, hers) = (ann.version(max), ann.version(rita))
-    outcomes = simulate(only: [], () => tasks.map_index(3, i => match i {
-      0 => ann.act_at(his, max, "revoke")
-      1 => ann.post_at(hers, rita, drops_questions: true)
-      else => outcome(rita.put(ann.path, three_courses(m1_grade: "D-")))
-    }))
-
-    // Whichever comes first stops the others, except that a correction can follow a ruling.
-    expect [
-      "200, 409 case_changed, 200",
-      "409 posted, 201, 409 posted",
-      "409 case_changed, 409 case_changed, 200",
-    ].has(outcomes.join(", "))
-
-    expect ann.awarded() == if outcomes[1] == "201" { "3.00" } else { "0.00" }
-  })
-}
-
-// Makes a change that may or may not affect what someone is shown of Ann's case, or may be refused.
-fn Campus.disturb(self, edit rng: random.Rng) {
-  (rita, ann) = (@college.registrar, @ann)
-  (teacher, target) = if rng.below(2) == 0 { (@max, "CALC") } else { (@ada, "DRAW") }
-  courses = ["M1", "A1", "A1 M1"][rng.below(3)]
-  match rng.below(8) {
-    0 => {
-      _ = ann.act(ann.client, ["refer", "appeal"][rng.below(2)], courses, target)
-    }
-    1 | 2 => {
-      _ = ann.act(teacher, ["approve", "refuse", "revoke"][rng.below(3)], courses, target)
-    }
-    3 => { _ = make_precedent(teacher, ruling(courses, target)) }
-    4 => { _ = make_precedent(teacher, lapsed(ruling(courses, target))) }
-    5 => {
-      retitled = three_courses(m1_grade: ["A", "B"][rng.below(2)])
-        .replace("About {["M1", "A1", "H1"][rng.below(3)]}", "Other")
-      expect rita.put(ann.path, retitled).status() == 200
-    }
-    6 => {
-      course = rita.get("/courses/{target}")
-      changed = course.body.replace(course.json_at("credits"), "{2 + rng.below(3)}")
-      expect rita.put("/courses/{target}", changed).status() == 200
-    }
-    else => {
-      kill()
-      start([])
-    }
-  }
-}
-
-test "two replies have the same version exactly when the rest of them is the same" {
-  var rng = random.new(each(1, 2, 3))
-  with_server(() => {
-    campus = open_campus()
-    var (rests, versions) = (Map<Text, Text>(), Map<Text, Text>())
-    for _ in 0..30 {
-      for reader in [campus.ann.client, campus.max, campus.ada] {
-        case = reader.get(campus.ann.path)
-        if case.status() == 404 { continue }
-        version = case.text_at("version")
-        rest = case.body.replace(version, "")
-        expect rests.get_or_insert("{reader.name} {version}", rest) == rest
-        expect versions.get_or_insert("{reader.name} {rest}", version) == version
-      }
-
-      campus.disturb(edit rng)
-    }
-
-    expect versions.size > 10
-  })
 }
 
 const as_dean = `{"role":"dean"}`

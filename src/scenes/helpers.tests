@@ -161,6 +161,16 @@ pub fn old_course(
   SentCourse { code, title: "About {code}", credits, year, grade, topics: words(topics) }
 }
 
+// The same transcript, with a change to one of its courses.
+pub fn changed(
+  take courses: List<SentCourse>,
+  code: Str,
+  change: fn(edit SentCourse),
+) -> List<SentCourse> {
+  change(edit courses[courses.find_where(course => course.code == code) else panic("no {code}")])
+  courses
+}
+
 // `path` is that of their case.
 pub data Student { client: TestClient, path: Text }
 
@@ -311,6 +321,7 @@ pub fn pages(reader: TestClient, path: Str, limit: Int = 1) -> List<Reply> {
 pub fn Student.case(self) -> Reply { @client.get(@path) }
 pub fn Student.matches(self) -> List<Text> { summary(@case(), "matches", "status") }
 pub fn Student.awarded(self) -> Text { @case().json_at("credit.awarded") }
+pub fn Student.version(self, reader: TestClient) -> Text { reader.get(@path).text_at("version") }
 
 // Each award, as its courses and its target.
 pub fn Student.awards(self) -> List<Text> {
