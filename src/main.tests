@@ -7,7 +7,6 @@ import server/scenarios { Reply, TestClient, anonymous, as_user, becomes_true, k
 import server/two_worlds
 import ./cases { Match }
 import ./catalog { Program, Requirement }
-import ./credit { Line }
 import ./elective_credit { CourseLine }
 import ./terms { Code, Credits }
 
@@ -272,32 +271,6 @@ fn Student.post(self, member: TestClient, body: Str = `{}`) -> Reply {
   member.post("{@path}/statement", body)
 }
 
-// The first 30 courses meet the ten subjects between them, which leaves the last 10 as electives.
-test "a degree with free electives is met by 40 courses that are enough for it" {
-  with_server(() => {
-    college = open_college()
-    codes = List.filled_by(40, n => Code("C{n}"))
-    var subjects = List.filled_by(10, at => {
-      Requirement { name: "Subject {at}", credits: 9, courses: [codes[at]] }
-    })
-
-    for n, code in codes {
-      expect college.registrar.put("/courses/{code}", statistics).status() == 200
-      expect college.math.post("/precedents", ruling(code, code)).status() == 201
-      if n < 30 { subjects[n % 10].courses.push_unique(code) }
-      subjects[n / 2 % 10].courses.push_unique(code)
-    }
-
-    electives = Requirement { name: "Electives", credits: 30, courses: codes }
-    degree = Program { title: "Arts", requirements: [electives] + subjects }
-    expect college.registrar.put("/programs/BSC", json.encode(degree)).status() == 200
-
-    posted = college.admit("ann", codes.map(code => old_course(code))).post(college.registrar)
-    counted = List.filled_by(11, at => posted.json_at("credit.requirements.{at}.counted"))
-    expect counted.join(" ") == "30.00" + " 9.00".repeat(10)
-  })
-}
-
 fn brief(credits: Credits) -> Text { credits.text().without_trailing_zeros() }
 
 // Ann's only match is M1 for CALC, which is a question for Max in MATH. Ada teaches in ART.
@@ -511,62 +484,6 @@ fn Student.lines(self) -> List<Text> {
   })
 }
 
-fn totals(reply: Reply) -> Text {
-  "{reply.json_at("credit.elective")} of {reply.json_at("credit.awarded")}"
-}
-
-test "what no award takes is elective credit, which counts toward no requirement" {
-  with_server(() => {
-    Campus { max, ann, .. } = open_with_electives()
-    expect ann.matches() == ["M1 CALC asked"]
-    expect ann.case().json_at("matches.0.priority.degree_credits") == "4.00"
-    expect ann.lines() == ["M1 0/5/0", "ASL 0/4/0", "REM 0/3/0", "FILM 0/0/3 low_grade", "H1 0/0/0"]
-    expect ann.case().json_at("credit.courses.4")
-      == `{"institution":"STATE","code":"H1","in_award":0.00,"elective":0.00,"lost":0.00}`
-    expect totals(ann.case()) == "12.00 of 12.00"
-    expect ann.case().json_at("credit.requirements.0.counted") == "0.00"
-
-    expect ann.act_on_m1(max, "approve") == 200
-    case = ann.case()
-    expect ann.lines()[0] == "M1 4/1/0" and totals(case) == "8.00 of 12.00"
-    expect case.json_at("credit.requirements.0.counted") == "4.00"
-    expect List.filled_by(case.int_at("credit.unused.size"), at => {
-      case.text_at("credit.unused.{at}.code")
-    }) == ["ASL", "REM", "FILM", "H1"]
-  })
-}
-
-test "a refused question doesn't stop elective credit" {
-  with_server(() => {
-    Campus { max, ann, .. } = open_with_electives()
-    expect ann.act_on_m1(max, "refuse") == 200 and ann.lines()[0] == "M1 0/5/0"
-  })
-}
-
-test "electives stop at the program's limit, which never cuts an award" {
-  with_server(() => {
-    Campus { college, max, ann, .. } = open_with_electives()
-    expect ann.act_on_m1(max, "approve") == 200
-    college.offer_electives("7.5")
-    expect ann.lines()[..4]
-      == ["M1 4/1/0", "ASL 0/2.5/1.5 over_limit", "REM 0/0/3 over_limit", "FILM 0/0/3 low_grade"]
-    expect totals(ann.case()) == "3.50 of 7.50"
-
-    college.offer_electives("3")
-    expect ann.lines()[0] == "M1 4/0/1 over_limit" and totals(ann.case()) == "0.00 of 4.00"
-
-    college.offer_electives(none)
-    expect totals(ann.case()) == "0.00 of 4.00"
-    expect ann.lines() == [
-      "M1 4/0/1 no_electives",
-      "ASL 0/0/4 no_electives",
-      "REM 0/0/3 no_electives",
-      "FILM 0/0/3 no_electives",
-      "H1 0/0/0",
-    ]
-  })
-}
-
 fn about_course(code: Str, action: Str, note: Str = "Because.") -> json.Writer {
   json.object()
     .put("institution", "STATE")
@@ -582,51 +499,6 @@ fn Student.send(self, member: TestClient, take body: json.Writer) -> Reply {
 // Has `member` act on an old course, and returns the outcome.
 fn Student.act_on(self, code: Str, member: TestClient, action: Str) -> Text {
   outcome(@send(member, about_course(code, action)))
-}
-
-test "an award draws first on a course that could have no elective credit" {
-  with_server(() => {
-    Campus { college, max, ann, .. } = open_with_electives()
-    expect ann.act(ann.client, "refer", "ASL FILM", "LOGIC") == 200
-    expect ann.act(max, "approve", "ASL FILM", "LOGIC") == 200
-    expect ann.lines()[..4] == ["M1 0/5/0", "ASL 2/2/0", "REM 0/0/3 over_limit", "FILM 3/0/0"]
-    expect totals(ann.case()) == "7.00 of 12.00"
-
-    expect ann.act_on("ASL", college.registrar, "withhold") == "200"
-    expect ann.lines()[..4]
-      == ["M1 0/5/0", "ASL 4/0/0 (withheld)", "REM 0/2/1 over_limit", "FILM 1/0/2 low_grade"]
-    expect totals(ann.case()) == "7.00 of 12.00"
-  })
-}
-
-// This is README.md's example.
-test "the fit's choice between two accepted matches can cost elective credit" {
-  with_server(() => {
-    Campus { college, max, ann, .. } = open_with_electives()
-    courses = [old_course("ASL", grade: "A", credits: 4), old_course("FILM", grade: "C-")]
-    expect college.registrar.put(ann.path, application(courses)).status() == 200
-    for (code, awarded) in [("FILM", "7.00"), ("ASL", "4.00")] {
-      expect ann.act(ann.client, "refer", code, "LOGIC") == 200
-      expect ann.act(max, "approve", code, "LOGIC") == 200 and ann.awarded() == awarded
-    }
-
-    expect ann.lines() == ["ASL 4/0/0", "FILM 0/0/3 low_grade"]
-  })
-}
-
-test "a statement keeps its elective credit, whatever becomes of the program" {
-  with_server(() => {
-    Campus { college, ann, .. } = open_with_electives()
-    posted = ann.post(college.registrar, without_waiting)
-    expect totals(posted) == "12.00 of 12.00" and posted.int_at("credit.courses.size") == 5
-
-    college.offer_electives(none)
-    expect ann.act_on("REM", college.registrar, "withhold") == "409 posted"
-    kill()
-    start([])
-    expect ann.client.get("{ann.path}/statement").body == posted.body
-    expect ann.case().json_at("credit") == posted.json_at("credit")
-  })
 }
 
 test "a registrar withholds a course, and restores it" {
@@ -1292,13 +1164,6 @@ test "a dean's grant outlasts another spelling of its course's topics, but not a
   })
 }
 
-// Each award, as its courses and its target.
-fn Student.awards(self) -> List<Text> {
-  json.decode<List<Line>>(@case().json_at("credit.awards")).map(line => {
-    "{line.combination.courses.join("+")} {line.combination.target}"
-  })
-}
-
 const math_queue = "/departments/MATH/questions"
 
 // MATH is asked about M1 for CALC, M1 for CALC2 and M2 for STAT, all with the same priority.
@@ -1373,43 +1238,6 @@ test "a queue's pages don't tell of referrals to another department" {
     for code in drawings {
       expect ann.act(ann.client, "refer", code, "DRAW") == 200 and college.queue_pages() == pages
     }
-  })
-}
-
-// CALC is required, electives need a C, and precedents accept each of these for CALC.
-fn open_with_rivals(accepted: [Str]) -> College {
-  college = open_college()
-  college.offer("CALC", 4)
-  college.set_degree([(4, "CALC")], has_electives: true)
-  for courses in accepted { college.accept(courses, "CALC") }
-  college
-}
-
-test "of two equal matches, the award goes to the one that couldn't be elective credit" {
-  (low, high) = each(("M1", "M2"), ("M2", "M1"))
-  with_server(() => {
-    college = open_with_rivals(["M1", "M2"])
-    ann = college.admit("ann", ["M1", "M2"].map(code => {
-      old_course(code, grade: if code == low { "D" } else { "B" }, credits: 4)
-    }))
-
-    expect ann.awards() == ["{low} CALC"] and ann.lines().has("{high} 0/4/0")
-    expect ann.awarded() == "8.00"
-
-    expect ann.act_on(high, college.registrar, "withhold") == "200"
-    expect ann.awards() == ["{low} CALC"] and ann.awarded() == "4.00"
-  })
-}
-
-test "spending low grades comes before using few courses, but only if there are electives" {
-  with_server(() => {
-    college = open_with_rivals(["M1 M2", "M3"])
-    halves = ["M1", "M2"].map(code => old_course(code, grade: "D", credits: 2))
-    ann = college.admit("ann", halves + [old_course("M3", credits: 4)])
-    expect ann.awards() == ["M1+M2 CALC"] and ann.awarded() == "8.00"
-
-    college.set_degree([(4, "CALC")])
-    expect ann.awards() == ["M3 CALC"] and ann.awarded() == "4.00"
   })
 }
 

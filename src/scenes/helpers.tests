@@ -8,6 +8,7 @@
 import json { Json }
 import server/scenarios { Reply, TestClient, anonymous, as_user, kill, start }
 import ../credit { Line }
+import ../elective_credit { CourseLine }
 import ../main
 import ../terms { Credits }
 
@@ -112,7 +113,7 @@ data SentProgram is Json {
 // `up_to`, the degree has electives, which need a C.
 pub fn College.set_degree(
   self,
-  wanted: [(Credits, Str)],
+  wanted: [(Credits, Text)],
   up_to: Credits? = none,
   code: Str = "BSC",
 ) {
@@ -135,7 +136,7 @@ pub fn College.require_only(
   up_to: Credits? = none,
 ) {
   @offer(code, credits, topics)
-  @set_degree([(Credits(credits), code)], up_to)
+  @set_degree([(Credits(credits), Text(code))], up_to)
 }
 
 // Transcripts
@@ -211,6 +212,23 @@ pub fn College.admit_with_one_question(self) -> Student {
   ann
 }
 
+pub fn five_courses() -> List<SentCourse> {
+  [
+    old_course("M1", "limits", credits: 5),
+    old_course("ASL", grade: "A", credits: 4),
+    old_course("REM", grade: "C"),
+    old_course("FILM", grade: "C-"),
+    old_course("H1", grade: "F"),
+  ]
+}
+
+// Ann earned 15 credits, and her only match is M1 for CALC. Her degree needs that course's 4
+// credits, and has electives up to 12.
+pub fn College.admit_with_electives(self) -> Student {
+  @require_only("CALC", 4, "limits", up_to: 12)
+  @admit("ann", five_courses())
+}
+
 // Precedents
 
 // `courses` has spaces between its codes.
@@ -265,6 +283,32 @@ pub fn Student.act(
   if version is some(named) { body = body.put("version", named) }
   if precedent is some(wanted) { body = body.raw("precedent", wanted) }
   member.post("{@path}/actions", body.finish())
+}
+
+data SentCourseAction is Json {
+  institution: Text,
+  code: Text,
+  action: Text,
+  note: Text,
+  version: Text?,
+}
+
+pub fn Student.act_on_course(
+  self,
+  member: TestClient,
+  action: Str,
+  code: Str,
+  institution: Str = "CC",
+  note: Str = "Because.",
+  version: Text? = none,
+) -> Reply {
+  member.post("{@path}/electives", json.encode(SentCourseAction {
+    institution,
+    code,
+    action,
+    note,
+    version,
+  }))
 }
 
 data SentPosting is Json { drop_open_questions: Bool?, version: Text? }
@@ -327,6 +371,16 @@ pub fn Student.version(self, reader: TestClient) -> Text { reader.get(@path).tex
 pub fn Student.awards(self) -> List<Text> {
   json.decode<List<Line>>(@case().json_at("credit.awards")).map(line => {
     "{line.combination.courses.join("+")} {line.combination.target}"
+  })
+}
+
+// Each old course's line, as its code, in_award/elective/lost, any reason, and any status.
+pub fn Student.lines(self) -> List<Text> {
+  json.decode<List<CourseLine>>(@case().json_at("credit.courses")).map(line => {
+    var text = "{line.code} {brief(line.in_award)}/{brief(line.elective)}/{brief(line.lost)}"
+    if line.reason is some(reason) { text += " {reason.name}" }
+    if line.status is some(status) { text += " ({status.name})" }
+    text
   })
 }
 

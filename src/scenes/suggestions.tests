@@ -201,7 +201,7 @@ test "the best award leaves no question about a smaller one" {
 }
 
 // A precedent accepts M1 for GEN, though it has the topics of CALC.
-fn College.admit_with_m1_spent(self, wanted: [(Credits, Str)]) -> Student {
+fn College.admit_with_m1_spent(self, wanted: [(Credits, Text)]) -> Student {
   @offer("CALC", 4, "limits")
   @offer("GEN", 4)
   @set_degree(wanted)
