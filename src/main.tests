@@ -169,40 +169,6 @@ test "correcting a course sets aside the rulings on it, and keeps the others" {
   })
 }
 
-test "a dean hears an appeal once, and granting it sets no precedent" {
-  (decision, credits) = each(("grant", "3.00"), ("deny", "0.00"))
-  with_server(() => {
-    college = open_college()
-    courses = [old_course("M1", first_half)]
-    ann = college.admit("ann", courses)
-    expect ann.act(ann.client, "appeal") == 409
-    expect ann.act(college.math, "refuse") == 200 and ann.act(college.dean, decision) == 409
-    expect ann.act(ann.client, "appeal") == 200
-    for outsider in [ann.client, college.math, college.registrar] {
-      expect ann.act(outsider, decision) == 403
-    }
-
-    expect ann.act(college.dean, decision) == 200 and ann.awarded() == credits
-    expect ann.act(ann.client, "appeal") == 409 and ann.act(college.math, "revoke") == 409
-    expect college.admit("bo", courses).matches() == ["M1 MATH-110 asked"]
-    expect college.dean.get("/precedents").int_at("items.size") == 0
-  })
-}
-
-test "a precedent's refusal can be appealed, but not to oneself" {
-  with_server(() => {
-    college = open_college()
-    refusal = ruling("M1", "MATH-110", "not_equivalent")
-    expect college.math.post("/precedents", refusal).status() == 201
-    ann = college.admit("ann", [old_course("M1")])
-    expect ann.act(ann.client, "appeal") == 200
-
-    expect appoint(college.registrar, ann.client, `{"role":"dean"}`) == 200
-    expect ann.act(ann.client, "grant") == 403
-    expect ann.act(college.dean, "grant") == 200 and ann.matches() == ["M1 MATH-110 granted"]
-  })
-}
-
 fn College.queue(self, department: Str = "MATH") -> List<Text> {
   summary(@registrar.get("/departments/{department}/questions"), "items", "status")
 }
@@ -346,99 +312,6 @@ fn Student.act_at(
   var body = about(courses, "CALC").put("action", action).put("note", "Because.")
   if version is some(named) { body = body.put("version", named) }
   outcome(member.post("{@path}/actions", body.finish()))
-}
-
-const as_dean = `{"role":"dean"}`
-
-test "a dean doesn't hear an appeal against their own refusal, which waits for another" {
-  rulings = each("refuse", "approve revoke")
-  with_server(() => {
-    Campus { college, max, ann, .. } = open_campus()
-    for action in rulings.words() { expect ann.act_on_m1(max, action) == 200 }
-    expect ann.act_on_m1(ann.client, "appeal") == 200
-    expect appoint(college.registrar, max, as_dean) == 200
-    for decision in ["grant", "deny"] {
-      expect ann.act_on_m1(max, decision) == 403
-      expect ann.act_at("old", max, decision) == "403 forbidden"
-    }
-
-    expect summary(max.get("/appeals"), "items", "status") == ["M1 CALC appealed"]
-    expect outcome(ann.post(college.registrar)) == "409 appeal_pending"
-    expect ann.act_on_m1(college.dean, "grant") == 200 and ann.awarded() == "3.00"
-  })
-}
-
-// It refuses M1 for CALC from 2020 to 2026, at any grade.
-fn standing_refusal() -> Text {
-  ruling("M1", "CALC", "not_equivalent").replace("2024", "2026").replace(`"C"`, `"F"`)
-}
-
-test "a dean doesn't hear an appeal against their own precedent, even once it's retired" {
-  is_retired = each(false, true)
-  with_server(() => {
-    Campus { college, max, ann, .. } = open_campus()
-    id = make_precedent(max, standing_refusal())
-    expect ann.act_on_m1(ann.client, "appeal") == 200
-    if is_retired {
-      expect max.post("/precedents/{id}/retire", "").status() == 200
-    }
-
-    expect appoint(college.registrar, max, as_dean) == 200
-    kill()
-    start([])
-    expect ann.act_on_m1(max, "deny") == 403
-  })
-}
-
-test "a refusal still counts once it has been reconsidered or set aside" {
-  is_corrected = each(false, true)
-  with_server(() => {
-    Campus { college, max, ann, .. } = open_campus()
-    rita = college.registrar
-    mia = hire(rita, "mia", `{"role":"faculty","department":"MATH"}`)
-    expect ann.act_on_m1(max, "refuse") == 200
-    if is_corrected {
-      expect rita.put(ann.path, three_courses(m1_grade: "A")).status() == 200
-      expect ann.act_on_m1(mia, "refuse") == 200
-    } else {
-      expect ann.act_on_m1(max, "reconsider") == 200 and ann.act_on_m1(mia, "revoke") == 200
-    }
-
-    expect ann.act_on_m1(ann.client, "appeal") == 200 and appoint(rita, max, as_dean) == 200
-    expect ann.act_on_m1(max, "deny") == 403
-  })
-}
-
-test "a dean hears an appeal if all that they refused was for other courses, grades or students" {
-  with_server(() => {
-    Campus { college, max, ann, .. } = open_campus()
-    rita = college.registrar
-    mia = hire(rita, "mia", `{"role":"faculty","department":"MATH"}`)
-    expect college.admit("bo", [old_course("M1", "limits")]).act_on_m1(max, "refuse") == 200
-    expect ann.act(ann.client, "refer", "A1 M1", "CALC") == 200
-    expect ann.act(max, "refuse", "A1 M1", "CALC") == 200
-    expect ann.act_on_m1(max, "approve") == 200 and ann.act_on_m1(mia, "revoke") == 200
-
-    refusal = standing_refusal()
-    _ = make_precedent(mia, refusal)
-    _ = make_precedent(max, refusal.replace(`"F"`, `"B+"`))
-    _ = make_precedent(max, refusal.replace("M1", "A1"))
-    _ = make_precedent(max, refusal.replace("CALC", "MATH-110"))
-    _ = make_precedent(max, ruling("M1", "CALC"))
-    expect ann.act_on_m1(ann.client, "appeal") == 200 and appoint(rita, max, as_dean) == 200
-    expect ann.act_on_m1(max, "deny") == 200
-  })
-}
-
-test "a dean hears an appeal against a colleague's refusal, though they refused other years" {
-  with_server(() => {
-    Campus { college, max, ann, .. } = open_campus()
-    mia = hire(college.registrar, "mia", `{"role":"faculty","department":"MATH"}`)
-    _ = make_precedent(max, standing_refusal().replace("2020", "2000").replace("2026", "2001"))
-    expect ann.act_on_m1(mia, "refuse") == 200 and ann.act_on_m1(ann.client, "appeal") == 200
-    expect appoint(college.registrar, max, as_dean) == 200
-    expect ann.act_on_m1(max, "deny") == 200
-  })
 }
 
 // Ann earned 15 credits, and her only match is M1 for CALC, which is a question for Max.
@@ -624,103 +497,6 @@ fn open_with_appeal() -> Campus {
 }
 
 fn College.appeals(self) -> Int { @dean.get("/appeals").int_at("items.size") }
-
-test "a withholding stands while it's appealed, holds up the statement, and is decided once" {
-  (decision, line, awarded) =
-    each(("grant", "REM 0/3/0 (granted)", "12.00"), ("deny", "REM 0/0/3 withheld (denied)", "9.00"))
-
-  with_server(() => {
-    Campus { college, max, ann, .. } = open_with_appeal()
-    rita = college.registrar
-    expect ann.lines()[2] == "REM 0/0/3 withheld (appealed)" and ann.awarded() == "9.00"
-    expect college.dean.get("/appeals").json_at("items.0")
-      == json.object()
-        .put("student", id_of(ann.client))
-        .object("course", json.object().put("institution", "STATE").put("code", "REM"))
-        .put("status", "appealed")
-        .finish()
-    expect outcome(ann.post(rita, without_waiting)) == "409 appeal_pending"
-    expect college.queue() == ["M1 CALC asked"]
-    expect ann.act_on("REM", rita, "restore") == "409 wrong_status"
-    for outsider in [ann.client, max, rita] {
-      expect ann.act_on("REM", outsider, decision) == "403 forbidden"
-    }
-
-    expect ann.act_on("REM", college.dean, decision) == "200"
-    expect ann.lines()[2] == line and ann.awarded() == awarded and college.appeals() == 0
-    for action in ["withhold", "restore", "appeal"] {
-      expect ann.act_on("REM", rita, action) == "409 wrong_status"
-    }
-
-    for action in ["grant", "deny"] {
-      expect ann.act_on("REM", college.dean, action) == "409 wrong_status"
-    }
-
-    expect ann.post(rita, without_waiting).json_at("credit.awarded") == awarded
-    expect ann.lines()[2] == line
-  })
-}
-
-test "a dean doesn't hear an appeal about a course that they ever withheld" {
-  since = each("nothing", "restored", "corrected")
-  with_server(() => {
-    Campus { college, ann, .. } = open_with_electives()
-    (rita, rex) = (college.registrar, hire(college.registrar, "rex", `{"role":"registrar"}`))
-    bo = college.admit("bo", [old_course("REM")])
-    expect ann.act_on("REM", rita, "withhold") == "200"
-    if since == "restored" { expect ann.act_on("REM", rita, "restore") == "200" }
-    if since == "corrected" {
-      expect rex.put(ann.path, five_courses().replace(`"C"`, `"A"`)).status() == 200
-    }
-
-    if since != "nothing" { expect ann.act_on("REM", rex, "withhold") == "200" }
-    expect ann.act_on("ASL", rex, "withhold") == "200"
-      and bo.act_on("REM", rex, "withhold") == "200"
-    for (student, code) in [(ann, "REM"), (ann, "ASL"), (bo, "REM")] {
-      expect student.act_on(code, rex, "appeal") == "200"
-    }
-
-    expect appoint(rex, rita, as_dean) == 200
-    for decision in ["grant", "deny"] {
-      expect outcome(ann.send(rita, about_course("REM", decision).put("version", "old")))
-        == "403 forbidden"
-    }
-
-    expect ann.act_on("ASL", rita, "grant") == "200" and bo.act_on("REM", rita, "grant") == "200"
-    expect college.appeals() == 1
-    expect ann.act_on("REM", college.dean, "grant") == "200" and ann.awarded() == "12.00"
-  })
-}
-
-test "a dean or a registrar may appeal in their own case, but not decide it" {
-  with_server(() => {
-    Campus { college, max, ann, .. } = open_with_electives()
-    rita = college.registrar
-    for (code, post) in [("ASL", `{"role":"registrar"}`), ("REM", as_dean)] {
-      expect appoint(rita, ann.client, post) == 200 and ann.act_on(code, rita, "withhold") == "200"
-      expect outcome(ann.send(ann.client, about_course(code, "appeal", ""))) == "400 needs_note"
-      for other in [max, college.dean] {
-        expect ann.act_on(code, other, "appeal") == "403 forbidden"
-      }
-
-      expect ann.act_on(code, ann.client, "appeal") == "200"
-      expect ann.act_on(code, ann.client, "grant") == "403 forbidden"
-    }
-  })
-}
-
-test "a grant lifts neither the minimum grade nor the limit" {
-  with_server(() => {
-    Campus { college, ann, .. } = open_with_appeal()
-    for action in ["withhold", "appeal"] {
-      expect ann.act_on("FILM", college.registrar, action) == "200"
-    }
-
-    for code in ["REM", "FILM"] { expect ann.act_on(code, college.dean, "grant") == "200" }
-    college.offer_electives("10")
-    expect ann.lines()[2..4] == ["REM 0/1/2 over_limit (granted)", "FILM 0/0/3 low_grade (granted)"]
-  })
-}
 
 test "an appeal about a course stays in the queue through other changes, until it's set aside" {
   with_server(() => {

@@ -311,6 +311,12 @@ pub fn Student.act_on_course(
   }))
 }
 
+// The registrar withholds a course, and the student appeals.
+pub fn College.withhold_and_appeal(self, admitted: Student, code: Str) {
+  expect admitted.act_on_course(@registrar, "withhold", code).status() == 200
+  expect admitted.act_on_course(admitted.client, "appeal", code).status() == 200
+}
+
 data SentPosting is Json { drop_open_questions: Bool?, version: Text? }
 
 // Posts their statement.
@@ -397,3 +403,5 @@ pub fn Student.history_pages(self, reader: TestClient) -> List<Text> {
 pub fn College.queue(self, department: Str = "MATH") -> List<Text> {
   summary(@registrar.get("/departments/{department}/questions"), "items", "status")
 }
+
+pub fn College.appeals(self) -> Int { @dean.get("/appeals").int_at("items.size") }
