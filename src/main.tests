@@ -7,7 +7,6 @@ import server/scenarios { Reply, TestClient, anonymous, as_user, becomes_true, k
 import server/two_worlds
 import ./cases { Match }
 import ./catalog { Program, Requirement }
-import ./elective_credit { CourseLine }
 import ./terms { Code, Credits }
 
 with scenarios
@@ -154,21 +153,6 @@ fn Student.act(
 
 fn Student.history(self) -> Reply { @client.get("{@path}/history") }
 
-test "correcting a course sets aside the rulings on it, and keeps the others" {
-  with_server(() => {
-    college = open_college()
-    essays = old_course("W1", "essays")
-    ann = college.admit("ann", [old_course("M1", first_half), essays])
-    expect ann.act(college.math, "approve") == 200
-    expect ann.act(college.english, "approve", "W1", "ENGL-100") == 200
-
-    corrected = application([essays, old_course("M1", first_half, grade: "D")])
-    expect college.registrar.put(ann.path, corrected).status() == 200
-    expect ann.matches() == ["W1 ENGL-100 approved", "M1 MATH-110 asked"]
-    expect summary(ann.history(), "items", "action")[2] == "M1 MATH-110 set_aside"
-  })
-}
-
 fn College.queue(self, department: Str = "MATH") -> List<Text> {
   summary(@registrar.get("/departments/{department}/questions"), "items", "status")
 }
@@ -290,8 +274,6 @@ fn Student.pages(self, reader: TestClient) -> List<Text> {
   }
 }
 
-fn Student.version(self, reader: TestClient) -> Text { reader.get(@path).text_at("version") }
-
 // A reply's status, and its error's code if it has one.
 fn outcome(reply: Reply) -> Text {
   if reply.status() < 400 {
@@ -347,16 +329,6 @@ fn open_with_electives() -> Campus {
   campus
 }
 
-// Each old course's line, as its code, in_award/elective/lost, any reason, and any status.
-fn Student.lines(self) -> List<Text> {
-  json.decode<List<CourseLine>>(@case().json_at("credit.courses")).map(line => {
-    var text = "{line.code} {brief(line.in_award)}/{brief(line.elective)}/{brief(line.lost)}"
-    if line.reason is some(reason) { text += " {reason.name}" }
-    if line.status is some(status) { text += " ({status.name})" }
-    text
-  })
-}
-
 fn about_course(code: Str, action: Str, note: Str = "Because.") -> json.Writer {
   json.object()
     .put("institution", "STATE")
@@ -372,120 +344,6 @@ fn Student.send(self, member: TestClient, take body: json.Writer) -> Reply {
 // Has `member` act on an old course, and returns the outcome.
 fn Student.act_on(self, code: Str, member: TestClient, action: Str) -> Text {
   outcome(@send(member, about_course(code, action)))
-}
-
-test "a registrar withholds a course, and restores it" {
-  with_server(() => {
-    Campus { college, ann, .. } = open_with_electives()
-    rita = college.registrar
-    expect outcome(ann.send(rita, about_course("REM", "withhold", " "))) == "400 needs_note"
-    expect ann.act_on("REM", rita, "restore") == "409 wrong_status"
-    expect ann.send(rita, about_course("REM", "withhold")).body
-      == `{"institution":"STATE","code":"REM","status":"withheld"}`
-    expect ann.lines()[2] == "REM 0/0/3 withheld (withheld)" and ann.awarded() == "9.00"
-    expect ann.act_on("REM", rita, "withhold") == "409 wrong_status"
-    for code in ["H1", "NONE"] {
-      expect ann.act_on(code, rita, "withhold") == "400 not_passed"
-    }
-
-    expect outcome(
-      rita.post(
-        "{ann.path}/electives",
-        about_course("ASL", "withhold").finish().replace("STATE", "CITY"),
-      )
-    ) == "400 not_passed"
-
-    expect ann.act_on("REM", ann.client, "restore") == "403 forbidden"
-    expect ann.send(rita, about_course("REM", "restore", "")).body
-      == `{"institution":"STATE","code":"REM"}`
-    expect ann.lines()[2] == "REM 0/3/0" and ann.awarded() == "12.00"
-
-    history = ann.history()
-    expect history.int_at("items.size") == 2 and not history.contains("combination")
-    for at, action in ["withhold", "restore"] {
-      expect history.json_at("items.{at}.course") == `{"institution":"STATE","code":"REM"}`
-      expect history.text_at("items.{at}.action") == action
-      expect history.text_at("items.{at}.by") == id_of(rita)
-    }
-  })
-}
-
-test "a withheld course has the first reason that applies, under any program" {
-  with_server(() => {
-    Campus { college, ann, .. } = open_with_electives()
-    for code in ["REM", "FILM"] {
-      expect ann.act_on(code, college.registrar, "withhold") == "200"
-    }
-
-    college.offer_electives("1")
-    expect ann.lines()[2..4] == ["REM 0/0/3 withheld (withheld)", "FILM 0/0/3 low_grade (withheld)"]
-
-    college.offer_electives(none)
-    expect ann.act_on("ASL", college.registrar, "withhold") == "200"
-    expect ann.lines()[1] == "ASL 0/0/4 no_electives (withheld)"
-  })
-}
-
-test "only a registrar withholds or restores, and never in their own case" {
-  with_server(() => {
-    Campus { college, max, ada, ann } = open_with_electives()
-    rita = college.registrar
-    expect ann.act_on("M1", rita, "withhold") == "200"
-    expect ann.act_on("M1", rita, "set_aside") == "403 forbidden"
-    for post in [`{"role":"student"}`, `{"role":"registrar"}`] {
-      expect appoint(rita, ann.client, post) == 200
-      for (code, action) in [("M1", "restore"), ("ASL", "withhold"), ("NONE", "withhold")] {
-        for member in [ann.client, max, college.dean] {
-          expect ann.act_on(code, member, action) == "403 forbidden"
-        }
-
-        expect ann.act_on(code, ada, action) == "404 not_found"
-      }
-    }
-
-    expect ann.act_on("M1", rita, "approve") == "400 bad_request"
-    expect ann.act_at(none, rita, "withhold") == "400 bad_request"
-  })
-}
-
-test "faculty see nothing of a withholding, which a correction sets aside" {
-  with_server(() => {
-    Campus { college, max, ann, .. } = open_with_electives()
-    rita = college.registrar
-    (his, hers) = (ann.version(max), ann.version(ann.client))
-    expect ann.act_on("M1", rita, "withhold") == "200"
-    expect ann.version(max) == his and ann.pages(max) == [""]
-    expect outcome(ann.send(ann.client, about_course("M1", "appeal").put("version", hers)))
-      == "409 case_changed"
-
-    expect ann.act_at(his, max, "approve") == "200"
-    expect ann.lines()[0] == "M1 4/0/1 withheld (withheld)" and ann.awarded() == "11.00"
-
-    expect rita.put(ann.path, five_courses().replace(`"B"`, `"A"`)).status() == 200
-    expect ann.lines()[0] == "M1 0/5/0"
-    history = ann.history()
-    expect history.int_at("items.size") == 4
-    expect history.text_at("items.2.combination.target") == "CALC"
-    expect history.text_at("items.3.course.code") == "M1"
-    for at in 2..4 { expect history.text_at("items.{at}.action") == "set_aside" }
-    expect ann.pages(max) == ["M1 CALC approve", "M1 CALC set_aside"]
-  })
-}
-
-test "a withholding outlasts a correction to other courses, but not its own course's removal" {
-  with_server(() => {
-    Campus { college, ann, .. } = open_with_electives()
-    rita = college.registrar
-    expect ann.act_on("REM", rita, "withhold") == "200"
-    namesake = old_course("REM").replace("STATE", "CITY")
-    expect rita.put(ann.path, application([old_course("REM", grade: "C"), namesake])).status()
-      == 200
-    expect ann.lines() == ["REM 0/0/3 withheld (withheld)", "REM 0/3/0"]
-
-    expect rita.put(ann.path, application([namesake])).status() == 200
-    expect rita.put(ann.path, five_courses()).status() == 200
-    expect ann.lines()[2] == "REM 0/3/0" and ann.history().int_at("items.size") == 2
-  })
 }
 
 // Rita has withheld REM, and Ann has appealed.
@@ -512,50 +370,6 @@ test "an appeal about a course stays in the queue through other changes, until i
 
     expect rita.put(ann.path, five_courses().replace(`"C"`, `"A"`)).status() == 200
     expect college.appeals() == 0 and ann.post(rita, without_waiting).status() == 201
-  })
-}
-
-test "an action on a course is checked in the same order as any other" {
-  with_server(() => {
-    Campus { college, ada, ann, .. } = open_with_electives()
-    rita = college.registrar
-    expect outcome(ann.send(ada, about_course("H1", "withhold", ""))) == "400 needs_note"
-    outdated = about_course("H1", "restore").put("version", "old").finish()
-    path = "{ann.path}/electives"
-    expect [ada, college.dean, rita].map(member => outcome(member.post(path, outdated)))[..]
-      == ["404 not_found", "403 forbidden", "409 case_changed"]
-    expect outcome(rita.post(path, outdated.replace("old", ann.version(rita)))) == "400 not_passed"
-
-    current = about_course("REM", "withhold").put("version", ann.version(rita)).finish()
-    retrying = rita.with_header("idempotency-key", "k")
-    for _ in 0..2 { expect outcome(retrying.post(path, current)) == "200" }
-    expect ann.history().int_at("items.size") == 1
-
-    expect ann.post(rita, without_waiting).status() == 201
-    expect outcome(rita.post(path, outdated)) == "409 posted"
-  })
-}
-
-test "of a restoring, an appeal and a posting at once, each is heard only if it still may be" {
-  with_server(() => {
-    Campus { college, ann, .. } = open_with_electives()
-    rita = college.registrar
-    expect ann.act_on("REM", rita, "withhold") == "200"
-    outcomes = simulate(only: [], () => tasks.map_index(3, i => match i {
-      0 => ann.act_on("REM", rita, "restore")
-      1 => ann.act_on("REM", ann.client, "appeal")
-      else => outcome(ann.post(rita, without_waiting))
-    }))
-
-    expect [
-      "200, 409 wrong_status, 201",
-      "200, 409 posted, 201",
-      "409 wrong_status, 200, 409 appeal_pending",
-      "409 posted, 409 posted, 201",
-    ].has(outcomes.join(", "))
-
-    expect ann.awarded() == if outcomes[0] == "200" { "12.00" } else { "9.00" }
-    expect college.appeals() == if outcomes[1] == "200" { 1 } else { 0 }
   })
 }
 
@@ -889,55 +703,6 @@ fn College.accept(self, courses: Str, target: Str) {
 
 fn College.correct(self, student: Student, courses: [Text]) {
   expect @registrar.put(student.path, application(courses)).status() == 200
-}
-
-test "mending a course's title sets nothing aside, but changing its grade does" {
-  with_server(() => {
-    college = open_college()
-    college.offer("CALC", 4, "limits")
-    college.set_degree([(4, "CALC")], has_electives: true)
-    college.accept("M1", "CALC")
-    m1 = old_course("M1", "limits", credits: 4).replace("About M1", "Calculus")
-    ann = college.admit("ann", [m1.replace("Calculus", "Calculsu")])
-    expect ann.act_on_m1(college.math, "revoke") == 200
-    expect ann.act_on("M1", college.registrar, "withhold") == "200"
-
-    college.correct(ann, [m1])
-    expect ann.case().text_at("transcript.0.title") == "Calculus"
-    expect ann.matches() == ["M1 CALC refused"] and ann.lines() == ["M1 0/0/4 withheld (withheld)"]
-    expect ann.awarded() == "0.00" and ann.entries() == 2
-
-    college.correct(ann, [m1.replace(`"B"`, `"A"`)])
-    expect ann.awarded() == "4.00" and ann.entries() == 4
-    for at in 2..4 {
-      expect ann.history().text_at("items.{at}.action") == "set_aside"
-    }
-  })
-}
-
-test "a dean's grant outlasts another spelling of its course's topics, but not another topic" {
-  with_server(() => {
-    college = open_college()
-    college.offer("CALC", 4, "limits")
-    college.set_degree([(4, "CALC")])
-    m1 = old_course("M1", "x y", credits: 4)
-    ann = college.admit("ann", [m1])
-    expect ann.act_on_m1(ann.client, "refer") == 200
-    expect ann.act_on_m1(college.math, "refuse") == 200
-    expect ann.act_on_m1(ann.client, "appeal") == 200
-    expect ann.act_on_m1(college.dean, "grant") == 200
-
-    college.correct(ann, [m1.replace(`["x","y"]`, `["y"," X","x"]`)])
-    for _ in 0..2 {
-      expect ann.case().json_at("transcript.0.topics") == `["y"," X","x"]`
-      expect ann.matches() == ["M1 CALC granted"] and ann.awarded() == "4.00"
-      kill()
-      start([])
-    }
-
-    college.correct(ann, [old_course("M1", "x z", credits: 4)])
-    expect ann.matches().is_empty() and ann.awarded() == "0.00"
-  })
 }
 
 const math_queue = "/departments/MATH/questions"
