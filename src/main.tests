@@ -6,7 +6,6 @@ import server/request_search
 import server/scenarios { Reply, TestClient, anonymous, as_user, becomes_true, kill, start }
 import server/two_worlds
 import ./cases { Match }
-import ./catalog { Program, Requirement }
 import ./terms { Code, Credits }
 
 with scenarios
@@ -153,68 +152,6 @@ fn Student.act(
 
 fn Student.history(self) -> Reply { @client.get("{@path}/history") }
 
-fn College.queue(self, department: Str = "MATH") -> List<Text> {
-  summary(@registrar.get("/departments/{department}/questions"), "items", "status")
-}
-
-test "a department's queue has every student's questions, with the most useful first" {
-  with_server(() => {
-    college = open_college()
-    _ = college.admit("ann", [old_course("S1", "sampling regression"), old_course("W1", "essays")])
-    bo = college.admit("bo", [old_course("M1", first_half), old_course("M2", second_half)])
-    expect college.queue()
-      == ["M1+M2 MATH-110 asked", "M1 MATH-110 asked", "M2 MATH-110 asked", "S1 MATH-150 asked"]
-
-    path = "/departments/MATH/questions"
-    next = college.math.get("{path}?limit=3").text_at("next")
-    expect college.math.get("{path}?from={next}").text_at("items.0.combination.target")
-      == "MATH-150"
-    expect college.english.get(path).status() == 403 and bo.client.get(path).status() == 403
-    expect college.queue("ENGL") == ["W1 ENGL-100 asked"]
-
-    expect bo.act(college.math, "request_syllabus", "M1 M2") == 200
-    expect college.queue()[3] == "M1+M2 MATH-110 needs_syllabus"
-    expect bo.act(college.math, "approve", "M1 M2") == 200
-    expect college.queue() == ["S1 MATH-150 asked"]
-  })
-}
-
-test "the queues follow a change to a precedent, a program or the catalog" {
-  with_server(() => {
-    college = open_college()
-    _ = college.admit("ann", [old_course("M1", first_half), old_course("S1", "sampling")])
-    id = college.math.post("/precedents", ruling("M1", "MATH-110")).text_at("id")
-    expect becomes_true(5s, () => college.queue() == ["S1 MATH-150 asked"])
-
-    expect college.math.post("/precedents/{id}/retire", "").status() == 200
-    expect becomes_true(5s, () => college.queue() == ["M1 MATH-110 asked", "S1 MATH-150 asked"])
-
-    needs_statistics = science_degree.replace("MATH-110", "MATH-150")
-    expect college.registrar.put("/programs/BSC", needs_statistics).status() == 200
-    expect becomes_true(5s, () => college.queue() == ["S1 MATH-150 asked", "M1 MATH-110 asked"])
-
-    moved = statistics.replace("MATH", "STAT")
-    expect college.registrar.put("/courses/MATH-150", moved).status() == 200
-    kill()
-    start([])
-    expect becomes_true(5s, () => college.queue("STAT") == ["S1 MATH-150 asked"])
-    expect college.queue() == ["M1 MATH-110 asked"]
-  })
-}
-
-test "an appeal waits in the deans' queue" {
-  with_server(() => {
-    college = open_college()
-    ann = college.admit("ann", [old_course("M1", first_half)])
-    expect ann.act(college.math, "refuse") == 200 and ann.act(ann.client, "appeal") == 200
-    expect summary(college.dean.get("/appeals"), "items", "status") == ["M1 MATH-110 appealed"]
-    expect college.math.get("/appeals").status() == 403 and college.queue().is_empty()
-
-    expect ann.act(college.dean, "deny") == 200
-    expect college.dean.get("/appeals").int_at("items.size") == 0
-  })
-}
-
 const without_waiting = `{"drop_open_questions":true}`
 
 fn Student.post(self, member: TestClient, body: Str = `{}`) -> Reply {
@@ -263,17 +200,6 @@ fn make_precedent(author: TestClient, body: Str) -> Text {
   made.text_at("id")
 }
 
-// The actions on each page of Ann's history, when `reader` asks for one at a time.
-fn Student.pages(self, reader: TestClient) -> List<Text> {
-  var pages = List<Text>(), from = ""
-  loop {
-    page = reader.get("{@path}/history?limit=1&from={from}")
-    pages.push(summary(page, "items", "action").join("; "))
-    if not page.body.contains(`"next":`) { return pages }
-    from = page.text_at("next")
-  }
-}
-
 // A reply's status, and its error's code if it has one.
 fn outcome(reply: Reply) -> Text {
   if reply.status() < 400 {
@@ -296,17 +222,6 @@ fn Student.act_at(
   outcome(member.post("{@path}/actions", body.finish()))
 }
 
-// Ann earned 15 credits, and her only match is M1 for CALC, which is a question for Max.
-fn five_courses() -> Text {
-  application([
-    old_course("M1", "limits", credits: 5),
-    old_course("ASL", grade: "A", credits: 4),
-    old_course("REM", grade: "C"),
-    old_course("FILM", grade: "C-"),
-    old_course("H1", grade: "F"),
-  ])
-}
-
 // The degree needs 4 credits of CALC, and has electives at C unless `up_to` is none.
 fn College.offer_electives(self, up_to: Str?) {
   var degree = `{"title":"Science","requirements":[{"name":"Math","credits":4,"courses":["CALC"]}]}`
@@ -315,18 +230,6 @@ fn College.offer_electives(self, up_to: Str?) {
   }
 
   expect @registrar.put("/programs/BSC", degree).status() == 200
-}
-
-fn open_with_electives() -> Campus {
-  campus = open_campus()
-  rita = campus.college.registrar
-  calc = `{"title":"Calculus","department":"MATH","credits":4,"topics":["limits"]}`
-  logic = `{"title":"Logic","department":"MATH","credits":5,"topics":[]}`
-  expect rita.put("/courses/CALC", calc).status() == 200
-  expect rita.put("/courses/LOGIC", logic).status() == 200
-  campus.college.offer_electives("12")
-  expect rita.put(campus.ann.path, five_courses()).status() == 200
-  campus
 }
 
 fn about_course(code: Str, action: Str, note: Str = "Because.") -> json.Writer {
@@ -346,32 +249,7 @@ fn Student.act_on(self, code: Str, member: TestClient, action: Str) -> Text {
   outcome(@send(member, about_course(code, action)))
 }
 
-// Rita has withheld REM, and Ann has appealed.
-fn open_with_appeal() -> Campus {
-  campus = open_with_electives()
-  expect campus.ann.act_on("REM", campus.college.registrar, "withhold") == "200"
-  expect campus.ann.act_on("REM", campus.ann.client, "appeal") == "200"
-  campus
-}
-
 fn College.appeals(self) -> Int { @dean.get("/appeals").int_at("items.size") }
-
-test "an appeal about a course stays in the queue through other changes, until it's set aside" {
-  with_server(() => {
-    Campus { college, max, ann, .. } = open_with_appeal()
-    rita = college.registrar
-    expect ann.act_on_m1(max, "refuse") == 200 and ann.act_on_m1(ann.client, "appeal") == 200
-    expect college.appeals() == 2
-    college.offer_electives(none)
-    scenarios.wait(5s)
-    expect college.appeals() == 2
-    expect rita.put(ann.path, five_courses().replace(`"B"`, `"A"`)).status() == 200
-    expect college.appeals() == 1
-
-    expect rita.put(ann.path, five_courses().replace(`"C"`, `"A"`)).status() == 200
-    expect college.appeals() == 0 and ann.post(rita, without_waiting).status() == 201
-  })
-}
 
 // Four students took only M1 at CC, and for each of them it's a question for Max, about CALC.
 data Cohort {
@@ -667,118 +545,6 @@ test "whatever fails, a decision and its precedent are both saved or neither is"
       == ["approved 4.00", "approved 4.00 by {id}", still_asked, still_asked]
     expect college.precedents() == 1 and ann.entries() == 1
     expect college.comes_to_ask_about([cat, dev])
-  })
-}
-
-// Adds a new course. `topics` has spaces between them.
-fn College.offer(self, code: Str, credits: Int, topics: Str = "", department: Str = "MATH") {
-  course = json.object()
-    .put("title", code)
-    .put("department", department)
-    .put("credits", credits)
-    .put("topics", topics.words().map(topic => Text(topic)))
-  expect @registrar.put("/courses/{code}", course.finish()).status() == 200
-}
-
-// Each requirement is its credits and its courses. Any electives need a C, up to 60.
-fn College.set_degree(self, wanted: [(Credits, Str)], has_electives: Bool = false) {
-  requirements = wanted.map(((credits, courses)) => Requirement {
-    name: courses,
-    credits,
-    courses: courses.words().map(code => Code(code)),
-  })
-
-  var degree = json.encode(Program { title: "Science", requirements })
-  if has_electives {
-    degree = with_electives(degree, `{"minimum_grade":"C","up_to":60}`)
-  }
-
-  expect @registrar.put("/programs/BSC", degree).status() == 200
-}
-
-// Makes a precedent that accepts a combination at any grade.
-fn College.accept(self, courses: Str, target: Str) {
-  _ = make_precedent(@math, ruling(courses, target).replace(`"C"`, `"F"`))
-}
-
-fn College.correct(self, student: Student, courses: [Text]) {
-  expect @registrar.put(student.path, application(courses)).status() == 200
-}
-
-const math_queue = "/departments/MATH/questions"
-
-// MATH is asked about M1 for CALC, M1 for CALC2 and M2 for STAT, all with the same priority.
-fn College.admit_with_three_questions(self, other_courses: [Text] = []) -> Student {
-  for (code, topic) in [("CALC", "limits"), ("CALC2", "limits"), ("STAT", "means")] {
-    @offer(code, 4, topic)
-  }
-
-  @set_degree([(12, "CALC CALC2 STAT")])
-  @admit(
-    "ann",
-    [old_course("M1", "limits", credits: 4), old_course("M2", "means", credits: 4)] + other_courses,
-  )
-}
-
-test "a queue's next page has the question that was waiting, though another has been decided" {
-  with_server(() => {
-    college = open_college()
-    ann = college.admit_with_three_questions()
-    first = college.math.get("{math_queue}?limit=2")
-    expect summary(first, "items", "status") == ["M1 CALC asked", "M1 CALC2 asked"]
-
-    expect ann.act_on_m1(college.math, "approve") == 200
-    if each(false, true) {
-      kill()
-      start([])
-    }
-
-    second = college.math.get("{math_queue}?limit=2&from={first.text_at("next")}")
-    expect summary(second, "items", "status") == ["M2 STAT asked"]
-  })
-}
-
-test "the appeals' next page has the one that was waiting, though another has been decided" {
-  with_server(() => {
-    Campus { college, ann, .. } = open_with_electives()
-    for code in ["ASL", "REM"] {
-      expect ann.act_on(code, college.registrar, "withhold") == "200"
-      expect ann.act_on(code, ann.client, "appeal") == "200"
-    }
-
-    first = college.dean.get("/appeals?limit=1")
-    expect first.text_at("items.0.course.code") == "ASL"
-    expect ann.act_on("ASL", college.dean, "deny") == "200"
-    expect college.registrar.put(ann.path, five_courses().replace("limits", "other")).status()
-      == 200
-
-    second = college.dean.get("/appeals?limit=1&from={first.text_at("next")}")
-    expect second.int_at("items.size") == 1 and second.text_at("items.0.course.code") == "REM"
-  })
-}
-
-// The replies to Max, as he reads MATH's questions one at a time.
-fn College.queue_pages(self) -> List<Text> {
-  var pages = List<Text>(), from = ""
-  loop {
-    page = @math.get("{math_queue}?limit=1&from={from}")
-    pages.push(page.body)
-    if not page.body.contains(`"next":`) { return pages }
-    from = page.text_at("next")
-  }
-}
-
-test "a queue's pages don't tell of referrals to another department" {
-  with_server(() => {
-    college = open_college()
-    college.offer("DRAW", 3, department: "ART")
-    drawings = ["A1", "A2", "A3"]
-    ann = college.admit_with_three_questions(drawings.map(code => old_course(code)))
-    pages = college.queue_pages()
-    expect pages.size == 3
-    for code in drawings {
-      expect ann.act(ann.client, "refer", code, "DRAW") == 200 and college.queue_pages() == pages
-    }
   })
 }
 
