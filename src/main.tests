@@ -5,7 +5,6 @@ import server/access_test { Customer }
 import server/request_search
 import server/scenarios { Reply, TestClient, anonymous, as_user, becomes_true, kill, start }
 import server/two_worlds
-import ./cases { Match }
 import ./terms { Code, Credits }
 
 with scenarios
@@ -60,10 +59,6 @@ fn open_college() -> College {
     math: hire(registrar, "max", `{"role":"faculty","department":"MATH"}`),
     english: hire(registrar, "eve", `{"role":"faculty","department":"ENGL"}`),
   }
-}
-
-fn with_electives(program: Str, electives: Str) -> Text {
-  program.trim_suffix("}") + `,"electives":` + electives + "}"
 }
 
 // A course from STATE.
@@ -121,8 +116,6 @@ fn ruling(courses: Str, target: Str, verdict: Str = "equivalent") -> Text {
     .finish()
 }
 
-fn Student.awarded(self) -> Text { @case().json_at("credit.awarded") }
-
 // Each item of the list at `list`, as its courses, its target and then its `field`.
 fn summary(reply: Reply, list: Str, field: Str) -> List<Text> {
   List.filled_by(reply.int_at("{list}.size"), at => {
@@ -149,8 +142,6 @@ fn Student.act(
   body = about(courses, target).put("action", action).put("note", note).finish()
   member.post("{@path}/actions", body).status()
 }
-
-fn Student.history(self) -> Reply { @client.get("{@path}/history") }
 
 const without_waiting = `{"drop_open_questions":true}`
 
@@ -222,16 +213,6 @@ fn Student.act_at(
   outcome(member.post("{@path}/actions", body.finish()))
 }
 
-// The degree needs 4 credits of CALC, and has electives at C unless `up_to` is none.
-fn College.offer_electives(self, up_to: Str?) {
-  var degree = `{"title":"Science","requirements":[{"name":"Math","credits":4,"courses":["CALC"]}]}`
-  if up_to is some(limit) {
-    degree = with_electives(degree, `{"minimum_grade":"C","up_to":` + limit + "}")
-  }
-
-  expect @registrar.put("/programs/BSC", degree).status() == 200
-}
-
 fn about_course(code: Str, action: Str, note: Str = "Because.") -> json.Writer {
   json.object()
     .put("institution", "STATE")
@@ -249,304 +230,7 @@ fn Student.act_on(self, code: Str, member: TestClient, action: Str) -> Text {
   outcome(@send(member, about_course(code, action)))
 }
 
-fn College.appeals(self) -> Int { @dean.get("/appeals").int_at("items.size") }
-
-// Four students took only M1 at CC, and for each of them it's a question for Max, about CALC.
-data Cohort {
-  college: College,
-  max: TestClient,
-  ann: Student,
-  bob: Student,
-  cat: Student,
-  dev: Student,
-}
-
-fn College.admit_from_cc(self, name: Str, year: Int, grade: Str) -> Student {
-  @admit(name, [old_course("M1", "limits", year, grade, credits: 5).replace("STATE", "CC")])
-}
-
-fn open_cohort() -> Cohort {
-  college = open_college()
-  calc = `{"title":"Calculus","department":"MATH","credits":4,"topics":["limits"]}`
-  expect college.registrar.put("/courses/CALC", calc).status() == 200
-  college.offer_electives(none)
-  Cohort {
-    max: college.math,
-    ann: college.admit_from_cc("ann", 2024, "B"),
-    bob: college.admit_from_cc("bob", 2022, "C"),
-    cat: college.admit_from_cc("cat", 2021, "A"),
-    dev: college.admit_from_cc("dev", 2025, "C-"),
-    college,
-  }
-}
-
-const m1_for_calc = `{"institution":"CC","courses":["M1"],"target":"CALC"}`
 const the_scope = `{"first_year":2022,"last_year":2025,"minimum_grade":"C"}`
-
-// Has `member` act on M1 for CALC. `precedent` is JSON, and is left out if it's none.
-fn Student.decide(
-  self,
-  member: TestClient,
-  action: Str,
-  precedent: Str? = the_scope,
-  note: Str = "Because.",
-  version: Text? = none,
-) -> Reply {
-  var body = json.object().raw("combination", m1_for_calc)
-  body = body.put("action", action).put("note", note)
-  if precedent is some(scope) { body = body.raw("precedent", scope) }
-
-  if version is some(named) { body = body.put("version", named) }
-  member.post("{@path}/actions", body.finish())
-}
-
-// The status of the student's only match, what they're awarded, and any precedent that it cites.
-fn Student.standing(self) -> Text {
-  case = @case()
-  [only] = json.decode<List<Match>>(case.json_at("matches")) else panic("not just one match")
-  cited = only.precedent.map(id => " by {id}") else ""
-  "{only.status.name} {case.json_at("credit.awarded")}{cited}"
-}
-
-fn Cohort.standings(self) -> List<Text> {
-  [@ann.standing(), @bob.standing(), @cat.standing(), @dev.standing()]
-}
-
-fn Student.entries(self) -> Int { @history().int_at("items.size") }
-fn College.precedents(self) -> Int { @dean.get("/precedents").int_at("items.size") }
-
-// Whether MATH's queue comes to have just these students.
-fn College.comes_to_ask_about(self, students: [Student]) -> Bool {
-  expected = students.map(student => id_of(student.client)).sorted()
-  becomes_true(5m, () => {
-    queue = @registrar.get("/departments/MATH/questions")
-    listed = List.filled_by(queue.int_at("items.size"), at => queue.text_at("items.{at}.student"))
-    listed.sorted() == expected
-  })
-}
-
-const still_asked = "asked 0.00"
-
-test "an approval becomes a precedent, which is listed, applied and retired like any other" {
-  is_restarted = each(false, true)
-  with_server(() => {
-    cohort = open_cohort()
-    Cohort { college, max, ann, bob, cat, dev } = cohort
-    expect cohort.standings() == List.filled(4, Text(still_asked))
-    approval = ann.decide(max, "approve")
-    expect approval.status() == 200 and approval.text_at("status") == "approved"
-    id = approval.text_at("precedent")
-    if is_restarted {
-      kill()
-      start([])
-    }
-
-    stated = json.object()
-      .put("id", id)
-      .raw("combination", m1_for_calc)
-      .put("verdict", "equivalent")
-      .put("first_year", 2022)
-      .put("last_year", 2025)
-      .put("minimum_grade", "C")
-      .put("author", id_of(max))
-      .put("is_retired", false)
-      .finish()
-    expect bob.client.get("/precedents/{id}").body == stated
-    expect bob.client.get("/precedents").json_at("items") == "[{stated}]"
-    expect cohort.standings()
-      == ["approved 4.00", "approved 4.00 by {id}", still_asked, still_asked]
-    expect college.comes_to_ask_about([cat, dev])
-    expect ann.entries() == 1 and bob.entries() == 0
-
-    expect max.post("/precedents/{id}/retire", "").status() == 200
-    expect cohort.standings() == ["approved 4.00", still_asked, still_asked, still_asked]
-    expect college.comes_to_ask_about([bob, cat, dev])
-  })
-}
-
-fn Cohort.verdict(self, id: Str) -> Text { @max.get("/precedents/{id}").text_at("verdict") }
-
-test "a refusal becomes a precedent, and reconsidering it makes a newer one" {
-  with_server(() => {
-    cohort = open_cohort()
-    Cohort { college, max, ann, .. } = cohort
-    first = ann.decide(max, "refuse").text_at("precedent")
-    expect cohort.verdict(first) == "not_equivalent"
-    expect cohort.standings()
-      == ["refused 0.00", "refused 0.00 by {first}", still_asked, still_asked]
-
-    second = ann.decide(max, "reconsider").text_at("precedent")
-    expect cohort.verdict(second) == "equivalent" and college.precedents() == 2
-    expect cohort.standings()
-      == ["approved 4.00", "approved 4.00 by {second}", still_asked, still_asked]
-  })
-}
-
-test "revoking what a precedent gave can make a precedent that refuses it" {
-  with_server(() => {
-    cohort = open_cohort()
-    Cohort { max, ann, bob, .. } = cohort
-    expect ann.decide(max, "approve").status() == 200
-    revoked = bob.decide(max, "revoke", `{"first_year":2022,"last_year":2022,"minimum_grade":"F"}`)
-    expect cohort.verdict(revoked.text_at("precedent")) == "not_equivalent"
-    expect cohort.standings() == ["approved 4.00", "refused 0.00", still_asked, still_asked]
-  })
-}
-
-test "a decision stands though the precedent that's made with it doesn't cover its student" {
-  with_server(() => {
-    cohort = open_cohort()
-    by_precedent =
-      "approved 4.00 by {cohort.cat.decide(cohort.max, "approve").text_at("precedent")}"
-    expect cohort.standings() == [by_precedent, by_precedent, "approved 4.00", still_asked]
-  })
-}
-
-fn Cohort.is_untouched(self) -> Bool {
-  @college.precedents() == 0 and @ann.entries() == 0 and @standings().all(it => it == still_asked)
-}
-
-test "a bad precedent gets 400 before any other error, as does one that goes with no decision" {
-  with_server(() => {
-    cohort = open_cohort()
-    Cohort { college, max, ann, bob, .. } = cohort
-    backwards = `{"first_year":2025,"last_year":2022,"minimum_grade":"C"}`
-    bad_scopes: List<Text> = [
-      backwards,
-      `{"first_year":2022,"last_year":2025}`,
-      `{"first_year":2022,"minimum_grade":"C"}`,
-      `{"last_year":2025,"minimum_grade":"C"}`,
-      the_scope.replace("2022", "1899"),
-      the_scope.replace("2025", "10000"),
-      the_scope.replace(`"C"`, `"E"`),
-      the_scope.replace(`"C"`, `"C","verdict":"not_equivalent"`),
-      `[2022,2025,"C"]`,
-      `true`,
-    ]
-
-    // Without a precedent, the dean would get 403 and Bob 404.
-    for member in [max, college.dean, bob.client] {
-      for bad in bad_scopes { expect ann.decide(member, "approve", bad).status() == 400 }
-      for action in ["refer", "request_syllabus", "send_syllabus", "appeal", "set_aside"] {
-        expect outcome(ann.decide(member, action, note: "")) == "400 bad_request"
-      }
-    }
-
-    alone = max.post("/precedents", ruling("M1", "CALC").replace("2020", "2025"))
-    expect ann.decide(max, "revoke", backwards, note: "", version: "x").body == alone.body
-
-    withholding = about_course("M1", "withhold").finish().replace("STATE", "CC")
-    for precedent in [the_scope, "null"] {
-      body = withholding.trim_suffix("}") + `,"precedent":` + precedent + "}"
-      expect college.registrar.post("{ann.path}/electives", body).status() == 400
-    }
-
-    expect cohort.is_untouched()
-    expect college.registrar.post("{ann.path}/electives", withholding).status() == 200
-  })
-}
-
-test "a refused action makes no precedent, and nor does one that doesn't ask for it" {
-  precedent: Str? = each(none, some("null"))
-  with_server(() => {
-    cohort = open_cohort()
-    Cohort { college, max, ann, bob, dev, .. } = cohort
-    expect outcome(ann.decide(max, "approve", version: "x")) == "409 case_changed"
-    expect outcome(ann.decide(max, "reconsider")) == "409 wrong_status"
-    expect outcome(ann.decide(max, "revoke", note: "")) == "400 needs_note"
-    expect outcome(ann.decide(college.registrar, "approve")) == "403 forbidden"
-    expect outcome(ann.decide(college.english, "approve")) == "404 not_found"
-    expect cohort.is_untouched()
-
-    expect ann.decide(max, "approve", precedent).body
-      == `{"combination":` + m1_for_calc + `,"status":"approved"}`
-    expect dev.decide(max, "refuse", precedent).status() == 200
-    expect dev.post(college.registrar).status() == 201
-    expect outcome(dev.decide(max, "reconsider")) == "409 posted"
-    expect college.precedents() == 0 and bob.standing() == still_asked
-  })
-}
-
-test "repeating a decision's idempotency key makes no second precedent" {
-  with_server(() => {
-    Cohort { college, max, ann, .. } = open_cohort()
-    retrying = max.with_header("idempotency-key", "k")
-    id = ann.decide(retrying, "approve").text_at("precedent")
-    expect ann.decide(retrying, "approve").text_at("precedent") == id and college.precedents() == 1
-  })
-}
-
-test "a dean's decision can't be made a precedent, and isn't saved if it asks to be" {
-  (decision, standing) = each(("grant", "granted 4.00"), ("deny", "denied 0.00"))
-  with_server(() => {
-    Cohort { college, max, ann, bob, .. } = open_cohort()
-    expect ann.decide(max, "refuse", none).status() == 200
-    expect ann.decide(ann.client, "appeal", none).status() == 200
-    expect outcome(ann.decide(college.dean, decision)) == "403 forbidden"
-    expect outcome(ann.decide(college.dean, decision, version: "x")) == "403 forbidden"
-    expect ann.standing() == "appealed 0.00" and ann.entries() == 2 and college.appeals() == 1
-
-    expect ann.decide(college.dean, decision, "null").status() == 200
-    expect ann.standing() == standing and bob.standing() == still_asked
-    expect college.precedents() == 0
-  })
-}
-
-test "a professor can't decide their own case by making a precedent of someone else's" {
-  action = each("approve", "refuse")
-  with_server(() => {
-    cohort = open_cohort()
-    Cohort { college, ann, bob, .. } = cohort
-    expect appoint(college.registrar, bob.client, `{"role":"faculty","department":"MATH"}`) == 200
-    expect outcome(ann.decide(bob.client, action)) == "403 forbidden"
-    expect outcome(ann.decide(bob.client, action, version: "x")) == "403 forbidden"
-    expect cohort.is_untouched()
-
-    // He may rule on other years, and on any once his own statement is posted.
-    expect ann.decide(bob.client, action, the_scope.replace("2022", "2023")).status() == 200
-    expect bob.standing() == still_asked
-    expect bob.post(college.registrar, without_waiting).status() == 201
-    expect cohort.cat.decide(bob.client, action).status() == 200 and bob.awarded() == "0.00"
-  })
-}
-
-test "when two professors decide at once, only the one who's heard makes a precedent" {
-  with_server(() => {
-    Cohort { college, max, ann, bob, .. } = open_cohort()
-    mia = hire(college.registrar, "mia", `{"role":"faculty","department":"MATH"}`)
-    replies = simulate(only: [], () => tasks.map_index(2, i => {
-      if i == 0 { ann.decide(max, "approve") } else { ann.decide(mia, "refuse") }
-    }))
-
-    expect replies.map(outcome).sorted() == ["200", "409 wrong_status"]
-    (heard, standing) = if replies[0].status() == 200 {
-      (0, "approved 4.00")
-    } else {
-      (1, "refused 0.00")
-    }
-
-    expect college.precedents() == 1 and ann.entries() == 1 and ann.standing() == standing
-    expect bob.standing() == "{standing} by {replies[heard].text_at("precedent")}"
-  })
-}
-
-test "whatever fails, a decision and its precedent are both saved or neither is" {
-  with_server(() => {
-    cohort = open_cohort()
-    Cohort { college, max, ann, cat, dev, .. } = cohort
-    retrying = max.with_header("idempotency-key", "k")
-    first = simulate(() => ann.decide(retrying, "approve"))
-    if first.end is :status(200) or not cohort.is_untouched() {
-      expect ann.standing() == "approved 4.00" and college.precedents() == 1
-    }
-
-    id = ann.decide(retrying, "approve").text_at("precedent")
-    expect cohort.standings()
-      == ["approved 4.00", "approved 4.00 by {id}", still_asked, still_asked]
-    expect college.precedents() == 1 and ann.entries() == 1
-    expect college.comes_to_ask_about([cat, dev])
-  })
-}
 
 fn with_college(scene: fn()) {
   with_server(() => {

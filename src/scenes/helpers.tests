@@ -254,6 +254,15 @@ pub fn ruling(
     .finish()
 }
 
+// The `precedent` of an action.
+pub fn scope(first_year: Int = 2022, last_year: Int = 2025, minimum_grade: Str = "C") -> Text {
+  json.object()
+    .put("first_year", first_year)
+    .put("last_year", last_year)
+    .put("minimum_grade", minimum_grade)
+    .finish()
+}
+
 // Returns the new precedent's id.
 pub fn make_precedent(author: TestClient, body: Str) -> Text {
   made = author.post("/precedents", body)
