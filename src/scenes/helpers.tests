@@ -232,7 +232,7 @@ pub fn College.admit_with_electives(self) -> Student {
 // Precedents
 
 // `courses` has spaces between its codes.
-pub fn about(courses: Str, target: Str) -> json.Writer {
+fn about(courses: Str, target: Str) -> json.Writer {
   combination = json.object().put("institution", "CC").put("courses", words(courses))
   json.object().object("combination", combination.put("target", target))
 }
