@@ -5,7 +5,7 @@ import server/request_search
 import server/scenarios { TestClient, anonymous }
 import server/two_worlds
 import ./scenes/helpers {
-  College, SentCourse, Student, changed, first_half, hire, log_in, make_precedent, old_course,
+  College, SentCourse, Student, changed, first_half, log_in, make_precedent, old_course,
   open_college, outcome, ruling, scope, sign_up, student, three_courses, with_college, with_server,
 }
 
@@ -26,7 +26,6 @@ fn set_up_student(name: Str) -> Customer {
     dean: log_in("dora"),
     math: log_in("max"),
     english: log_in("eve"),
-    art: log_in("ada"),
   }
 
   own_course = SentCourse { ..old_course("S1", "sampling"), title: "{name} S1" }
@@ -49,7 +48,7 @@ fn set_up_student(name: Str) -> Customer {
 
   _ = make_precedent(college.math, ruling("OTHER", "STAT"))
 
-  _ = hire(college.registrar, "{name}3", "faculty", "ART")
+  _ = college.hire("{name}3", "faculty", "ART")
 
   change = "\{\"old_password\":\"{name} password\",\"new_password\":\"{name} password\"}"
   expect admitted.client.put("/me/password", change).status() == 200

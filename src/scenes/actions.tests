@@ -1,9 +1,7 @@
 // The actions by which a match is referred and decided.
 import tasks
 import server/scenarios { becomes_true }
-import ./helpers {
-  appoint, first_half, hire, make_precedent, old_course, outcome, ruling, with_college,
-}
+import ./helpers { appoint, first_half, make_precedent, old_course, outcome, ruling, with_college }
 
 with scenarios
 
@@ -65,7 +63,7 @@ test "a student refers courses that they passed, up to a quota" {
 
 test "when two professors rule at once, only one is heard" {
   with_college(college => {
-    mia = hire(college.registrar, "mia", "faculty", "MATH")
+    mia = college.hire("mia", "faculty", "MATH")
     ann = college.admit("ann", [old_course("M1", first_half)])
     statuses = simulate(only: [], () => tasks.map_index(2, i => {
       if i == 0 {

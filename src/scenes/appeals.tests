@@ -2,8 +2,8 @@
 import json
 import server/scenarios
 import ./helpers {
-  appoint, changed, first_half, five_courses, hire, id_of, make_precedent, old_course, outcome,
-  restart, retire, ruling, summary, three_courses, with_college,
+  appoint, changed, first_half, five_courses, id_of, make_precedent, old_course, outcome, restart,
+  retire, ruling, summary, three_courses, with_college,
 }
 
 with scenarios
@@ -162,7 +162,7 @@ test "a refusal still counts once it has been reconsidered or set aside" {
   with_college(college => {
     ann = college.admit_with_one_question()
     rita = college.registrar
-    mia = hire(rita, "mia", "faculty", "MATH")
+    mia = college.hire("mia", "faculty", "MATH")
     expect ann.act(college.math, "refuse").status() == 200
     if is_corrected {
       college.correct(ann, changed(three_courses(), "M1", m1 => m1.grade = "A"))
@@ -182,7 +182,7 @@ test "a dean hears an appeal if all that they refused was for other courses, gra
   with_college(college => {
     ann = college.admit_with_one_question()
     rita = college.registrar
-    mia = hire(rita, "mia", "faculty", "MATH")
+    mia = college.hire("mia", "faculty", "MATH")
     expect college.admit("bo", [old_course("M1", "limits")]).act(college.math, "refuse").status()
       == 200
     expect ann.act(ann.client, "refer", "A1 M1").status() == 200
@@ -204,7 +204,7 @@ test "a dean hears an appeal if all that they refused was for other courses, gra
 test "a dean hears an appeal against a colleague's refusal, though they refused other years" {
   with_college(college => {
     ann = college.admit_with_one_question()
-    mia = hire(college.registrar, "mia", "faculty", "MATH")
+    mia = college.hire("mia", "faculty", "MATH")
     _ = make_precedent(college.math, refusal(first_year: 2000, last_year: 2001))
     expect ann.act(mia, "refuse").status() == 200 and ann.act(ann.client, "appeal").status() == 200
     expect appoint(college.registrar, college.math, "dean").status() == 200
@@ -216,7 +216,7 @@ test "a dean doesn't hear an appeal about a course that they ever withheld" {
   since = each("nothing", "restored", "corrected")
   with_college(college => {
     ann = college.admit_with_electives()
-    (rita, rex) = (college.registrar, hire(college.registrar, "rex", "registrar"))
+    (rita, rex) = (college.registrar, college.hire("rex", "registrar"))
     bo = college.admit("bo", [old_course("REM")])
     expect ann.act_on_course(rita, "withhold", "REM").status() == 200
     if since == "restored" {

@@ -4,8 +4,8 @@ import tasks
 import server/scenarios { becomes_true }
 import ../cases { Match }
 import ./helpers {
-  College, Student, appoint, fields, hire, id_of, old_course, outcome, restart, retire, ruling,
-  scope, with_college,
+  College, Student, appoint, fields, id_of, old_course, outcome, restart, retire, ruling, scope,
+  with_college,
 }
 
 with scenarios
@@ -239,7 +239,7 @@ test "a professor can't decide their own case by making a precedent of someone e
 test "when two professors decide at once, only the one who's heard makes a precedent" {
   with_college(college => {
     [ann, bob, _, _] = college.admit_classmates()
-    mia = hire(college.registrar, "mia", "faculty", "MATH")
+    mia = college.hire("mia", "faculty", "MATH")
     replies = simulate(only: [], () => tasks.map_index(2, i => {
       if i == 0 {
         ann.act(college.math, "approve", precedent: scope())

@@ -51,42 +51,42 @@ pub fn appoint(
 
 // The college
 
-// Its staff are Rita, Dora, Max, Eve and Ada, in this order.
+// Its staff are Rita, Dora, Max, Eve and Ada, in this order. A post is a stranger's until it's
+// filled.
 pub data College {
   registrar: TestClient,
-  dean: TestClient,
-  math: TestClient,
-  english: TestClient,
-  art: TestClient,
+  dean: TestClient = TestClient {},
+  math: TestClient = TestClient {},
+  english: TestClient = TestClient {},
+  art: TestClient = TestClient {},
 }
 
 // Each half of CALC's topics.
 pub const first_half = "limits derivatives"
 pub const second_half = "integrals series"
 
+// Keep the catalog ahead of the staff. In the other order, main.tests's search of requests took
+// four times as long.
 pub fn open_college() -> College {
-  registrar = log_in("rita")
-  college = College {
-    registrar,
-    dean: hire(registrar, "dora", "dean"),
-    math: hire(registrar, "max", "faculty", "MATH"),
-    english: hire(registrar, "eve", "faculty", "ENGL"),
-    art: hire(registrar, "ada", "faculty", "ART"),
-  }
-
+  var college = College { registrar: log_in("rita") }
   college.offer("CALC", 5, "{first_half} {second_half}")
   college.offer("STAT", 3, "sampling regression")
   college.offer("WRIT", 3, "essays citation", department: "ENGL")
   college.offer("DRAW", 3, "line", department: "ART")
   college.set_degree([(5, "CALC"), (3, "WRIT")])
+
+  college.dean = college.hire("dora", "dean")
+  college.math = college.hire("max", "faculty", "MATH")
+  college.english = college.hire("eve", "faculty", "ENGL")
+  college.art = college.hire("ada", "faculty", "ART")
   college
 }
 
 pub fn with_college(scene: fn(College)) { with_server(() => scene(open_college())) }
 
-pub fn hire(registrar: TestClient, name: Str, role: Str, department: Text? = none) -> TestClient {
+pub fn College.hire(self, name: Str, role: Str, department: Text? = none) -> TestClient {
   member = sign_up(name)
-  expect appoint(registrar, member, role, department).status() == 200
+  expect appoint(@registrar, member, role, department).status() == 200
   member
 }
 

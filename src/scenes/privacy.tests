@@ -1,7 +1,7 @@
 // Who is shown what of a case. main.tests also tries each route as each kind of outsider.
 import server/scenarios { Reply, TestClient }
 import ./helpers {
-  SentCourse, appoint, fields, first_half, hire, id_of, make_precedent, old_course, outcome, ruling,
+  SentCourse, appoint, fields, first_half, id_of, make_precedent, old_course, outcome, ruling,
   sign_up, student, summary, with_college,
 }
 
@@ -55,7 +55,7 @@ test "another student can't tell a posted statement from none" {
 
 test "a dismissed registrar can't see a case again by repeating a request" {
   with_college(college => {
-    rex = hire(college.registrar, "rex", "registrar").with_header("idempotency-key", "k")
+    rex = college.hire("rex", "registrar").with_header("idempotency-key", "k")
     (ann, courses) = (student(sign_up("ann")), [old_course("M1")])
     for _ in 0..2 {
       expect ann.send_transcript(rex, courses).contains("About M1")
