@@ -112,7 +112,7 @@ fn College.admit_secretly(
     courses = [old_course("M1", first_half), old_course("S1", "sampling")]
     expect ann.send_transcript(@registrar, courses).status() == 201
     expect ann.act(@math, "refuse").status() == 200
-      and ann.act(ann.client, "appeal").status() == 200
+    expect ann.act(ann.client, "appeal").status() == 200
     if is_posted {
       expect ann.act(@dean, "grant").status() == 200
       expect ann.post(@registrar, drops_questions: true).status() == 201
@@ -172,7 +172,7 @@ test "a department with a match in my case can't tell what else is in it" {
         [college.art],
         () => {
           expect ann.act(college.math, "refuse").status() == 200
-            and ann.act(ann.client, "appeal").status() == 200
+          expect ann.act(ann.client, "appeal").status() == 200
           ann.case()
         },
         () => {

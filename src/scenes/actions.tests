@@ -31,7 +31,7 @@ test "only the department rules, and nobody rules on their own case" {
 
     for outsider in [ann.client, college.english, college.dean, college.registrar] {
       expect ann.act(outsider, "approve").status() == 403
-        and ann.act(outsider, "set_aside").status() == 403
+      expect ann.act(outsider, "set_aside").status() == 403
     }
 
     expect appoint(college.registrar, ann.client, "faculty", "MATH").status() == 200

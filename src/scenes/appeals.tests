@@ -15,7 +15,7 @@ test "a dean hears an appeal once, and granting it sets no precedent" {
     ann = college.admit("ann", courses)
     expect ann.act(ann.client, "appeal").status() == 409
     expect ann.act(college.math, "refuse").status() == 200
-      and ann.act(college.dean, decision).status() == 409
+    expect ann.act(college.dean, decision).status() == 409
     expect ann.act(ann.client, "appeal").status() == 200
     for outsider in [ann.client, college.math, college.registrar] {
       expect ann.act(outsider, decision).status() == 403
@@ -23,7 +23,7 @@ test "a dean hears an appeal once, and granting it sets no precedent" {
 
     expect ann.act(college.dean, decision).status() == 200 and ann.awarded() == credits
     expect ann.act(ann.client, "appeal").status() == 409
-      and ann.act(college.math, "revoke").status() == 409
+    expect ann.act(college.math, "revoke").status() == 409
     expect college.admit("bo", courses).matches() == ["M1 CALC asked"]
     expect college.precedents() == 0
   })
@@ -85,7 +85,7 @@ test "a dean or a registrar may appeal in their own case, but not decide it" {
     rita = college.registrar
     for (code, role) in [("ASL", "registrar"), ("REM", "dean")] {
       expect appoint(rita, ann.client, role).status() == 200
-        and ann.act_on_course(rita, "withhold", code).status() == 200
+      expect ann.act_on_course(rita, "withhold", code).status() == 200
       expect outcome(ann.act_on_course(ann.client, "appeal", code, note: "")) == "400 needs_note"
       for other in [college.math, college.dean] {
         expect outcome(ann.act_on_course(other, "appeal", code)) == "403 forbidden"
@@ -169,11 +169,11 @@ test "a refusal still counts once it has been reconsidered or set aside" {
       expect ann.act(mia, "refuse").status() == 200
     } else {
       expect ann.act(college.math, "reconsider").status() == 200
-        and ann.act(mia, "revoke").status() == 200
+      expect ann.act(mia, "revoke").status() == 200
     }
 
     expect ann.act(ann.client, "appeal").status() == 200
-      and appoint(rita, college.math, "dean").status() == 200
+    expect appoint(rita, college.math, "dean").status() == 200
     expect ann.act(college.math, "deny").status() == 403
   })
 }
@@ -183,12 +183,12 @@ test "a dean hears an appeal if all that they refused was for other courses, gra
     ann = college.admit_with_one_question()
     rita = college.registrar
     mia = college.hire("mia", "faculty", "MATH")
-    expect college.admit("bo", [old_course("M1", "limits")]).act(college.math, "refuse").status()
-      == 200
+    bo = college.admit("bo", [old_course("M1", "limits")])
+    expect bo.act(college.math, "refuse").status() == 200
     expect ann.act(ann.client, "refer", "A1 M1").status() == 200
     expect ann.act(college.math, "refuse", "A1 M1").status() == 200
     expect ann.act(college.math, "approve").status() == 200
-      and ann.act(mia, "revoke").status() == 200
+    expect ann.act(mia, "revoke").status() == 200
 
     _ = make_precedent(mia, refusal())
     _ = make_precedent(college.math, refusal(minimum_grade: "B+"))
@@ -196,7 +196,7 @@ test "a dean hears an appeal if all that they refused was for other courses, gra
     _ = make_precedent(college.math, refusal(target: "STAT"))
     _ = make_precedent(college.math, ruling("M1", "CALC"))
     expect ann.act(ann.client, "appeal").status() == 200
-      and appoint(rita, college.math, "dean").status() == 200
+    expect appoint(rita, college.math, "dean").status() == 200
     expect ann.act(college.math, "deny").status() == 200
   })
 }
@@ -224,9 +224,8 @@ test "a dean doesn't hear an appeal about a course that they ever withheld" {
     }
 
     if since == "corrected" {
-      expect ann.send_transcript(rex, changed(five_courses(), "REM", rem => rem.grade = "A"))
-          .status()
-        == 200
+      regraded = changed(five_courses(), "REM", rem => rem.grade = "A")
+      expect ann.send_transcript(rex, regraded).status() == 200
     }
 
     if since != "nothing" {
@@ -234,7 +233,7 @@ test "a dean doesn't hear an appeal about a course that they ever withheld" {
     }
 
     expect ann.act_on_course(rex, "withhold", "ASL").status() == 200
-      and bo.act_on_course(rex, "withhold", "REM").status() == 200
+    expect bo.act_on_course(rex, "withhold", "REM").status() == 200
     for (appellant, code) in [(ann, "REM"), (ann, "ASL"), (bo, "REM")] {
       expect appellant.act_on_course(rex, "appeal", code).status() == 200
     }
@@ -245,9 +244,9 @@ test "a dean doesn't hear an appeal about a course that they ever withheld" {
     }
 
     expect ann.act_on_course(rita, "grant", "ASL").status() == 200
-      and bo.act_on_course(rita, "grant", "REM").status() == 200
+    expect bo.act_on_course(rita, "grant", "REM").status() == 200
     expect college.appeals() == 1
     expect ann.act_on_course(college.dean, "grant", "REM").status() == 200
-      and ann.awarded() == "12.00"
+    expect ann.awarded() == "12.00"
   })
 }

@@ -232,7 +232,7 @@ test "a professor can't decide their own case by making a precedent of someone e
     expect bob.standing() == still_asked
     expect bob.post(college.registrar, drops_questions: true).status() == 201
     expect cat.act(bob.client, action, precedent: scope()).status() == 200
-      and bob.awarded() == "0.00"
+    expect bob.awarded() == "0.00"
   })
 }
 

@@ -37,7 +37,7 @@ test "the fit's choice between two accepted matches can cost elective credit" {
     for (code, awarded) in [("FILM", "7.00"), ("ASL", "4.00")] {
       expect ann.act(ann.client, "refer", code, "LOGIC").status() == 200
       expect ann.act(college.math, "approve", code, "LOGIC").status() == 200
-        and ann.awarded() == awarded
+      expect ann.awarded() == awarded
     }
 
     expect ann.lines() == ["ASL 4/0/0", "FILM 0/0/3 low_grade"]

@@ -32,7 +32,7 @@ test "each part of a case, and each queue, is shown to just the right people" {
     for path in ["/appeals", "/cases"] { expect readers(members, path) == "dean registrar" }
 
     expect ann.act(college.math, "approve").status() == 200
-      and ann.post(college.registrar).status() == 201
+    expect ann.post(college.registrar).status() == 201
     for part in ["", "/history"] {
       expect readers(members, "{ann.path}{part}") == "ann math dean registrar"
     }
@@ -74,7 +74,7 @@ test "a department is shown only its own matches, with their old courses and the
   with_college(college => {
     ann = college.admit_with_one_question()
     expect ann.act(college.math, "refuse").status() == 200
-      and ann.act(ann.client, "appeal").status() == 200
+    expect ann.act(ann.client, "appeal").status() == 200
     expect college.art.get(ann.path).status() == 404
 
     _ = make_precedent(college.art, ruling("A1", "DRAW", first_year: 2000, last_year: 2001))
@@ -118,7 +118,7 @@ test "a department isn't shown a note to another about a course that they both h
   with_college(college => {
     ann = college.admit_with_one_question()
     expect ann.act(ann.client, "refer", "M1", "DRAW").status() == 200
-      and ann.act(college.math, "refuse").status() == 200
+    expect ann.act(college.math, "refuse").status() == 200
     expect ann.history_pages(college.art) == ["M1 DRAW refer"]
       and ann.history_pages(college.math) == ["M1 CALC refuse"]
   })
@@ -140,7 +140,7 @@ test "faculty aren't shown a statement, or any more of a case once it's posted" 
     statement = "{ann.path}/statement"
     expect college.math.get(statement).status() == 403
     expect ann.act(college.math, "approve").status() == 200
-      and ann.post(college.registrar).status() == 201
+    expect ann.post(college.registrar).status() == 201
 
     math = college.math.get(ann.path)
     expect math.text_at("stage") == "posted" and course_codes(math) == ["M1"]

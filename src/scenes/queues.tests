@@ -20,7 +20,7 @@ test "a department's queue has every student's questions, with the most useful f
     expect college.math.get("{math_queue}?from={next}").text_at("items.0.combination.target")
       == "STAT"
     expect college.english.get(math_queue).status() == 403
-      and bo.client.get(math_queue).status() == 403
+    expect bo.client.get(math_queue).status() == 403
     expect college.queue("ENGL") == ["W1 WRIT asked"]
 
     expect bo.act(college.math, "request_syllabus", "M1 M2").status() == 200
@@ -53,7 +53,7 @@ test "an appeal waits in the deans' queue" {
   with_college(college => {
     ann = college.admit("ann", [old_course("M1", first_half)])
     expect ann.act(college.math, "refuse").status() == 200
-      and ann.act(ann.client, "appeal").status() == 200
+    expect ann.act(ann.client, "appeal").status() == 200
     expect summary(college.dean.get("/appeals"), "items", "status") == ["M1 CALC appealed"]
     expect college.math.get("/appeals").status() == 403 and college.queue().is_empty()
 
@@ -68,7 +68,7 @@ test "an appeal about a course stays in the queue through other changes, until i
     college.withhold_and_appeal(ann, "REM")
     rita = college.registrar
     expect ann.act(college.math, "refuse").status() == 200
-      and ann.act(ann.client, "appeal").status() == 200
+    expect ann.act(ann.client, "appeal").status() == 200
     expect college.appeals() == 2
     college.set_degree([(4, "CALC")])
     scenarios.wait(5s)

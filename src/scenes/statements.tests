@@ -11,7 +11,7 @@ test "a statement waits for appeals, and for questions unless the registrar drop
     ann = college.admit("ann", [old_course("M1", first_half), old_course("W1", "essays")])
     expect ann.client.get("{ann.path}/statement").status() == 404
     expect ann.act(college.math, "refuse").status() == 200
-      and ann.act(ann.client, "appeal").status() == 200
+    expect ann.act(ann.client, "appeal").status() == 200
     expect ann.post(rita, drops_questions: true).text_at("error") == "appeal_pending"
     expect ann.act(college.dean, "grant").status() == 200
     expect ann.post(rita).text_at("error") == "questions_open"

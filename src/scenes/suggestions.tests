@@ -179,15 +179,15 @@ test "a small award leaves open the questions about a better one" {
   with_college(college => {
     ann = college.admit_chemist()
     expect ann.act(college.math, "approve", "LAB", "CHEM").status() == 200
-      and ann.awarded() == "1.00"
+    expect ann.awarded() == "1.00"
     expect college.priorities() == ["LAB+LEC (4, 100, 5)", "LEC (3, 100, 4)"]
     expect outcome(ann.post(college.registrar)) == "409 questions_open"
 
     expect ann.act(college.math, "approve", "LEC", "CHEM").status() == 200
-      and ann.awarded() == "4.00"
+    expect ann.awarded() == "4.00"
     expect college.priorities() == ["LAB+LEC (1, 100, 5)"]
     expect ann.act(college.math, "approve", "LAB LEC", "CHEM").status() == 200
-      and ann.awarded() == "5.00"
+    expect ann.awarded() == "5.00"
     expect college.queue().is_empty()
   })
 }

@@ -30,7 +30,7 @@ test "an approval of a grade that has since been corrected isn't saved" {
     expect ann.entries() == 0 and ann.awarded() == "0.00"
 
     expect ann.act(college.math, "approve", version: ann.version(college.math)).status() == 200
-      and ann.awarded() == "3.00"
+    expect ann.awarded() == "3.00"
   })
 }
 
