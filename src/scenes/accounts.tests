@@ -53,3 +53,18 @@ test "a member changes their password" {
     expect anonymous().post("/login", "name=rita&password=something+longer", :form).status() == 200
   })
 }
+
+test "logging out ends only that session, and for good" {
+  with_server(() => {
+    (first, second) = (sign_up("ann"), log_in("ann"))
+    expect first.post("/logout", "").status() == 204
+    for _ in 0..2 {
+      expect first.get("/me").status() == 401 and second.get("/me").status() == 200
+      restart()
+    }
+  })
+}
+
+test "the health check needs no token" {
+  with_server(() => { expect anonymous().get("/healthz").status() == 200 })
+}

@@ -1,7 +1,10 @@
 // The actions by which a match is referred and decided.
+import random
 import tasks
 import server/scenarios { becomes_true }
-import ./helpers { appoint, first_half, make_precedent, old_course, outcome, ruling, with_college }
+import ./helpers {
+  appoint, fields, first_half, make_precedent, old_course, outcome, pages, ruling, with_college,
+}
 
 with scenarios
 
@@ -94,5 +97,58 @@ test "whatever fails, an acknowledged ruling is kept, and a retry doesn't repeat
     _ = make_precedent(english, ruling("W1", "WRIT"))
     expect ann.awarded() == "6.00" and ann.entries() == 1 and college.precedents() == 1
     expect becomes_true(5m, () => college.queue().is_empty() and college.queue("ENGL").is_empty())
+  })
+}
+
+test "an unknown course is reported before an old version, and before a posted statement" {
+  with_college(college => {
+    ann = college.admit_with_only_m1()
+    outdated = ann.act(ann.client, "refer", target: "NONE", version: "old")
+    expect outcome(outdated) == "400 unknown_course"
+
+    expect ann.post(college.registrar, drops_questions: true).status() == 201
+    expect outcome(ann.act(ann.client, "refer", target: "NONE")) == "400 unknown_course"
+    expect outcome(ann.act(ann.client, "refer")) == "409 posted"
+  })
+}
+
+test "a referral has at most four courses, and a note of at most 20,000 characters" {
+  with_college(college => {
+    ann = college.admit_with_only_m1()
+    college.correct(ann, List.filled_by(100, n => old_course("C{n}")))
+    expect ann.act(ann.client, "refer", "C0 C1 C2 C3 C4").status() == 400
+    for (length, status) in [(20_001, 400), (20_000, 200)] {
+      referral = ann.act(ann.client, "refer", "C0 C1 C2 C3", note: "é".repeat(length))
+      expect referral.status() == status
+    }
+  })
+}
+
+// It's drawn at random, so that the store can't compress it.
+fn long_note(edit rng: random.Rng) -> Text {
+  alphabet = "abcdefghijklmnopqrstuvwxyzABCDEFGHIJKLMNOPQRSTUVWXYZ0123456789"
+  var note = ""
+  for _ in 0..20_000 { note.push(alphabet[rng.below(alphabet.size)]) }
+  note
+}
+
+test "a history of long notes comes in shorter pages, which have each entry once and in order" {
+  set_time_limit(120s)
+  with_college(college => {
+    ann = college.admit_with_only_m1()
+    var rng = random.new(1), notes = List<Text>()
+    for _ in 0..40 {
+      for (member, action) in [(college.math, "request_syllabus"), (ann.client, "send_syllabus")] {
+        note = long_note(edit rng)
+        expect ann.act(member, action, note: note).status() == 200
+        notes.push(note)
+      }
+    }
+
+    for reader in [ann.client, college.math] {
+      history = pages(reader, "{ann.path}/history", limit: 200)
+      expect history.size > 1 and history[0].int_at("items.size") < 80
+      expect history.flat_map(page => fields(page, "items", "note")) == notes
+    }
   })
 }

@@ -1,7 +1,7 @@
 // The new courses and the programs, which the registrar keeps.
 import json
 import server/scenarios
-import ./helpers { sign_up, with_college }
+import ./helpers { id_of, sign_up, with_college }
 
 with scenarios
 
@@ -77,5 +77,29 @@ test "a program may have electives, which need a minimum grade and a limit" {
 
     expect rita.put("/programs/BSC", program(electives: "null")).status() == 200
     expect not rita.get("/programs/BSC").contains("electives")
+  })
+}
+
+test "a course that moves to another department keeps its rulings, which that one takes over" {
+  with_college(college => {
+    ann = college.admit_with_only_m1()
+    expect ann.act(college.math, "approve").status() == 200
+    college.offer("CALC", 4, "limits", department: "ART")
+    expect ann.matches() == ["M1 CALC approved"] and ann.awarded() == "4.00"
+    expect ann.case().text_at("matches.0.department") == "ART"
+
+    expect college.math.get(ann.path).status() == 404
+    expect ann.act(college.math, "revoke").status() == 404
+    expect ann.history_pages(college.art) == ["M1 CALC approve"]
+    expect college.art.get("{ann.path}/history").text_at("items.0.by") == id_of(college.math)
+    expect ann.act(college.art, "revoke").status() == 200 and ann.awarded() == "0.00"
+  })
+}
+
+test "a page has 1 to 200 items" {
+  with_college(college => {
+    for (limit, status) in [(0, 400), (200, 200), (201, 400)] {
+      expect college.math.get("/courses?limit={limit}").status() == status
+    }
   })
 }

@@ -1,8 +1,8 @@
 // A correction sets aside the decisions about a course whose facts it changes, and no others.
 import server/scenarios
 import ./helpers {
-  SentCourse, changed, first_half, five_courses, make_precedent, old_course, outcome, restart,
-  ruling, summary, with_college,
+  SentCourse, changed, first_half, five_courses, make_precedent, old_course, only_m1, outcome,
+  restart, ruling, summary, with_college,
 }
 
 with scenarios
@@ -100,5 +100,19 @@ test "a withholding outlasts a correction to other courses, but not its own cour
     college.correct(ann, [namesake])
     college.correct(ann, five_courses())
     expect ann.lines()[2] == "REM 0/3/0" and ann.entries() == 2
+  })
+}
+
+test "an approval outlasts a move to a program that doesn't need it" {
+  with_college(college => {
+    ann = college.admit_with_only_m1()
+    expect ann.act(college.math, "approve").status() == 200
+    college.set_degree([], code: "BA")
+    expect ann.send_transcript(college.registrar, only_m1(), program: "BA").status() == 200
+
+    expect ann.case().text_at("program") == "BA"
+    expect ann.matches() == ["M1 CALC approved"] and ann.awarded() == "4.00"
+    expect not ann.case().json_at("credit.awards.0").contains("requirement")
+    expect ann.history_pages(ann.client) == ["M1 CALC approve"]
   })
 }

@@ -200,6 +200,16 @@ pub fn College.correct(self, admitted: Student, courses: [SentCourse]) {
   expect admitted.send_transcript(@registrar, courses).status() == 200
 }
 
+pub fn only_m1() -> List<SentCourse> { [old_course("M1", "limits", credits: 4)] }
+
+// Ann took only M1, which is a question about CALC. Both are worth the 4 credits that she needs.
+pub fn College.admit_with_only_m1(self) -> Student {
+  @require_only("CALC", 4, "limits")
+  ann = @admit("ann", only_m1())
+  expect ann.matches() == ["M1 CALC asked"]
+  ann
+}
+
 pub fn three_courses() -> List<SentCourse> {
   [old_course("M1", "limits"), old_course("A1"), old_course("H1", grade: "F")]
 }

@@ -1,7 +1,8 @@
 // A department's precedents, and the cases that they apply to.
-import server/scenarios
+import server/scenarios { becomes_true }
 import ./helpers {
-  appoint, first_half, make_precedent, old_course, retire, ruling, sign_up, with_college,
+  appoint, first_half, make_precedent, old_course, only_m1, outcome, retire, ruling, sign_up,
+  student, with_college,
 }
 
 with scenarios
@@ -105,5 +106,31 @@ test "a professor can't decide their own case by making or retiring a precedent"
     _ = make_precedent(ann.client, ruling("M1", "CALC", last_year: 2023))
     expect ann.post(college.registrar).json_at("credit.awarded") == "0.00"
     expect retire(ann.client, id).status() == 200
+  })
+}
+
+test "a precedent answers a request for a syllabus, which is open again once it's retired" {
+  with_college(college => {
+    ann = college.admit_with_only_m1()
+    expect ann.act(college.math, "request_syllabus").status() == 200
+    id = make_precedent(college.math, ruling("M1", "CALC"))
+    expect ann.matches() == ["M1 CALC approved"] and ann.case().text_at("matches.0.precedent") == id
+    expect becomes_true(5s, () => college.queue().is_empty())
+    expect outcome(ann.act(ann.client, "send_syllabus")) == "409 wrong_status"
+
+    expect retire(college.math, id).status() == 200
+    expect ann.matches() == ["M1 CALC needs_syllabus"] and ann.awarded() == "0.00"
+    expect becomes_true(5s, () => college.queue() == ["M1 CALC needs_syllabus"])
+  })
+}
+
+test "a precedent applies to its author if it came before their case, and they can't retire it" {
+  with_college(college => {
+    _ = college.admit_with_only_m1()
+    id = make_precedent(college.math, ruling("M1", "CALC"))
+    author = student(college.math)
+    expect author.send_transcript(college.registrar, only_m1()).status() == 201
+    expect author.awarded() == "4.00" and author.case().text_at("credit.awards.0.precedent") == id
+    expect retire(author.client, id).status() == 403
   })
 }

@@ -1,6 +1,8 @@
 // The registrar opens a case from a student's transcript.
 import server/scenarios
-import ./helpers { SentCourse, Student, old_course, sign_up, student, with_college }
+import ./helpers {
+  SentCourse, Student, changed, old_course, only_m1, outcome, sign_up, student, with_college,
+}
 
 with scenarios
 
@@ -36,5 +38,24 @@ test "a transcript that makes no sense is refused" {
 
     nobody = Student { ..ann, path: "/cases/nobody" }
     expect nobody.send_transcript(rita, [old_course("M1")]).status() == 404
+  })
+}
+
+test "an unknown program is reported before a future year" {
+  with_college(college => {
+    (rita, ann) = (college.registrar, college.admit_with_only_m1())
+    early = changed(only_m1(), "M1", m1 => m1.year = 9999)
+    expect outcome(ann.send_transcript(rita, early)) == "400 future_year"
+    expect outcome(ann.send_transcript(rita, early, program: "NONE")) == "400 unknown_program"
+  })
+}
+
+test "a transcript has at most 100 courses" {
+  with_college(college => {
+    ann = college.admit_with_only_m1()
+    for (count, status) in [(101, 400), (100, 200)] {
+      courses = List.filled_by(count, n => old_course("C{n}"))
+      expect ann.send_transcript(college.registrar, courses).status() == status
+    }
   })
 }
