@@ -87,7 +87,7 @@ pub fn Viewer.must_act_as(self, party: Party, state: State, student: Str, subjec
 
 // An appeal is for a second opinion.
 pub fn Viewer.must_not_have_refused(self, state: State, file: File, subject: Subject) {
-  claim fails == refusals.is_refuser(state, @id, file.reader, file.case.transcript, subject)
+  claim fails == refusals.has_refused_spec(state, @id, file.reader, file.case.transcript, subject)
 
   if refusals.has_refused(state, @id, file.reader, file.case.transcript, subject) {
     fail error.forbidden("that was your own refusal, so another dean has to hear its appeal")
@@ -132,7 +132,7 @@ pub fn Viewer.file_of(self, state: State, student: Str) -> File {
   }
 
   claim if succeeds and result.case.statement is none {
-    audit.holds(state, result.case, result.assessment.credit)
+    audit.passes_spec(state, result.case, result.assessment.credit)
       and assessment.shows_reviews(result.assessment.matches, result.case.reviews)
   }
 

@@ -42,7 +42,7 @@ spec fn is_applicable(
 
 // Whether a combination is accepted for this student by the precedent that's cited, or by their own
 // ruling if none is.
-pub spec fn is_accepted(
+pub spec fn is_accepted_spec(
   state: State,
   transcript: Transcript,
   reviews: Reviews,
@@ -85,7 +85,7 @@ spec fn follows_review(shown: Match, reviews: Reviews) -> Bool {
 }
 
 pub fn assess(state: State, case: Case) -> Assessment {
-  claim if case.statement is none { audit.holds(state, case, result.credit) }
+  claim if case.statement is none { audit.passes_spec(state, case, result.credit) }
   claim if case.statement is none { shows_reviews(result.matches, case.reviews) }
   claim if case.statement is none {
     every each in result.matches { is_routed(state, each) }
@@ -103,7 +103,7 @@ pub fn assess(state: State, case: Case) -> Assessment {
 
   prove every _, each in matches {
     if each.status.is_accepted {
-      is_accepted(state, case.transcript, case.reviews, each.combination, each.precedent)
+      is_accepted_spec(state, case.transcript, case.reviews, each.combination, each.precedent)
     }
   }
 
@@ -113,7 +113,7 @@ pub fn assess(state: State, case: Case) -> Assessment {
     credit.tally(case.transcript, accepted(state, matches.values()), program.requirements, policy)
 
   prove every line in so_far.awards {
-    is_accepted(state, case.transcript, case.reviews, line.combination, line.precedent)
+    is_accepted_spec(state, case.transcript, case.reviews, line.combination, line.precedent)
   }
 
   gaps = Gaps(case.transcript, so_far, program.requirements)

@@ -10,55 +10,24 @@ import ./terms { are_distinct }
 import ./transcript { Transcript }
 
 // What has to be true of any credit that's shown or posted.
-pub spec fn holds(state: State, case: Case, credit: Credit) -> Bool {
+pub spec fn passes_spec(state: State, case: Case, credit: Credit) -> Bool {
   program = state.programs.row(case.program) else return false
   policy = Policy { electives: program.electives, withholdings: case.withholdings }
-  has_sound_awards(state, case.transcript, case.reviews, credit)
-    and credit.accounts_for(case.transcript, policy)
-}
-
-spec fn has_sound_awards(
-  state: State,
-  transcript: Transcript,
-  reviews: Reviews,
-  credit: Credit,
-) -> Bool {
-  opaque
-  no_course_is_spent_twice = every course in transcript {
-    credit.awards.count(line => line.combination.includes(course)) <= 1
-  }
-
-  each_award_is_accepted = every line in credit.awards {
-    assessment.is_accepted(state, transcript, reviews, line.combination, line.precedent)
-  }
-
-  each_award_was_earned = every line in credit.awards {
-    line.combination.is_passed_in(transcript)
-      and state.catalog.row(line.combination.target) is some(course)
-      and line.credits == min(course.credits, line.combination.earned_in(transcript))
-  }
-
-  no_course_is_spent_twice
-    and each_award_is_accepted
-    and each_award_was_earned
-    and credit.awards.all_distinct(line => line.combination.target)
-    and credit.earned == transcript.sum(course => course.earned())
-    and credit.elective == credit.awarded - credit.awards.sum(line => line.credits)
-    and credit.awarded <= credit.earned
-    and every each in credit.requirements { each.is_within(credit.awards) }
+  has_sound_awards_spec(state, case.transcript, case.reviews, credit)
+    and credit.is_accounted_for_spec(case.transcript, policy)
 }
 
 pub fn passes(state: State, case: Case, credit: Credit) -> Bool {
-  claim result == holds(state, case, credit)
+  claim result == passes_spec(state, case, credit)
 
   program = state.programs.get(case.program) else return false
   policy = Policy { electives: program.electives, withholdings: case.withholdings }
-  awards_pass(state, case.transcript, case.reviews, credit)
-    and lines_pass(case.transcript, policy, credit)
+  has_sound_awards(state, case.transcript, case.reviews, credit)
+    and is_accounted_for(case.transcript, policy, credit)
 }
 
-fn lines_pass(transcript: Transcript, policy: Policy, credit: Credit) -> Bool {
-  claim result == credit.accounts_for(transcript, policy)
+fn is_accounted_for(transcript: Transcript, policy: Policy, credit: Credit) -> Bool {
+  claim result == credit.is_accounted_for_spec(transcript, policy)
 
   lines = credit.courses else return false
   if lines.size != transcript.size { return false }
@@ -77,13 +46,49 @@ fn lines_pass(transcript: Transcript, policy: Policy, credit: Credit) -> Bool {
     and credit.elective == lines.sum(line => line.elective)
 }
 
-fn awards_pass(state: State, transcript: Transcript, reviews: Reviews, credit: Credit) -> Bool {
-  claim result == has_sound_awards(state, transcript, reviews, credit)
+spec fn has_sound_awards_spec(
+  state: State,
+  transcript: Transcript,
+  reviews: Reviews,
+  credit: Credit,
+) -> Bool {
+  opaque
+  no_course_is_spent_twice = every course in transcript {
+    credit.awards.count(line => line.combination.includes(course)) <= 1
+  }
+
+  each_award_is_accepted = every line in credit.awards {
+    assessment.is_accepted_spec(state, transcript, reviews, line.combination, line.precedent)
+  }
+
+  each_award_was_earned = every line in credit.awards {
+    line.combination.is_passed_in(transcript)
+      and state.catalog.row(line.combination.target) is some(course)
+      and line.credits == min(course.credits, line.combination.earned_in(transcript))
+  }
+
+  no_course_is_spent_twice
+    and each_award_is_accepted
+    and each_award_was_earned
+    and credit.awards.all_distinct(line => line.combination.target)
+    and credit.earned == transcript.sum(course => course.earned())
+    and credit.elective == credit.awarded - credit.awards.sum(line => line.credits)
+    and credit.awarded <= credit.earned
+    and every each in credit.requirements { each.is_within(credit.awards) }
+}
+
+fn has_sound_awards(
+  state: State,
+  transcript: Transcript,
+  reviews: Reviews,
+  credit: Credit,
+) -> Bool {
+  claim result == has_sound_awards_spec(state, transcript, reviews, credit)
 
   uses_courses_once(transcript, credit.awards)
     and adds_up(transcript, credit)
     and credit.awards.all(line => has_right_amount(state, transcript, line))
-    and credit.awards.all(line => is_backed(state, transcript, reviews, line))
+    and credit.awards.all(line => is_accepted(state, transcript, reviews, line))
 }
 
 fn uses_courses_once(transcript: Transcript, awards: [Line]) -> Bool {
@@ -113,9 +118,9 @@ fn has_right_amount(state: State, transcript: Transcript, line: Line) -> Bool {
 }
 
 // Whether it rests on a ruling for this student, or on a precedent that nothing outranks.
-fn is_backed(state: State, transcript: Transcript, reviews: Reviews, line: Line) -> Bool {
+fn is_accepted(state: State, transcript: Transcript, reviews: Reviews, line: Line) -> Bool {
   claim result
-    == assessment.is_accepted(state, transcript, reviews, line.combination, line.precedent)
+    == assessment.is_accepted_spec(state, transcript, reviews, line.combination, line.precedent)
 
   combination = line.combination
   review = reviews.get(combination)

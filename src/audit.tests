@@ -46,7 +46,7 @@ fn credit_of(take awards: List<Line>) -> Credit {
 
 fn passes_if_approved(claimed: Credit) -> Bool {
   approvals = Map.of(claimed.awards, line => (line.combination, Status.approved))
-  awards_pass(college(), taken(), approvals, claimed)
+  has_sound_awards(college(), taken(), approvals, claimed)
 }
 
 fn may_award(take awards: List<Line>) -> Bool { passes_if_approved(credit_of(awards)) }
@@ -85,7 +85,7 @@ fn may_cite(cited: Size, oldest_first: [Precedent], review: Status? = none) -> B
   var state = college(), own = Reviews()
   for at, precedent in oldest_first { state.precedents.put("P{at}", precedent) }
   if review is some(status) { own[combination("M1", "BIG")] = status }
-  awards_pass(state, taken(), own, credit_of([award("M1", "BIG", 3, "P{cited}")]))
+  has_sound_awards(state, taken(), own, credit_of([award("M1", "BIG", 3, "P{cited}")]))
 }
 
 test "a cited precedent has to accept that combination for this student" {

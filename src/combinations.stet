@@ -29,7 +29,7 @@ pub fn Combination.includes(self, course: OldCourse) -> Bool {
 
 // Whether a correction to a transcript leaves the facts of each of its old courses as they were.
 pub spec fn Combination.stands(self, was: Transcript, now: Transcript) -> Bool {
-  every course in was { not @includes(course) or course.stands_in(now) }
+  every course in was { not @includes(course) or course.stands_in_spec(now) }
 }
 
 // The credits that a student earned in its old courses.

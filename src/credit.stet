@@ -51,7 +51,7 @@ pub spec fn Progress.is_within(self, awards: [Line]) -> Bool {
 
 // Each old course has a line that accounts for all of its credits, and keeps to the policy. The
 // lines add up to the awards and the electives, and only a course that's in an award pays for one.
-pub spec fn Credit.accounts_for(self, transcript: Transcript, policy: Policy) -> Bool {
+pub spec fn Credit.is_accounted_for_spec(self, transcript: Transcript, policy: Policy) -> Bool {
   opaque
   lines = @courses else return false
   lines.size == transcript.size
@@ -83,7 +83,7 @@ pub fn tally(
   claim result.elective == result.awarded - result.awards.sum(line => line.credits)
   claim result.awarded <= result.earned
   claim every each in result.requirements { each.is_within(result.awards) }
-  claim result.accounts_for(transcript, policy)
+  claim result.is_accounted_for_spec(transcript, policy)
 
   chosen = fit.choose(accepted.map(each => each.offer(transcript, policy)), requirements)
   var account = Ledger(transcript), awards = List<Line>()

@@ -9,22 +9,28 @@ import ./transcript { CourseId, changed_courses }
 import ./withholdings
 
 // Whether `member` may save `student`'s case as it is `now`. `earlier` is none for a new case.
-pub spec fn permit(state: State, member: Str, student: Str, earlier: Case?, now: Case) -> Bool {
+pub spec fn may_save_spec(
+  state: State,
+  member: Str,
+  student: Str,
+  earlier: Case?,
+  now: Case,
+) -> Bool {
   may_edit(state, member, student, earlier, now)
     and if earlier is some(was) {
-      keeps_standing_reviews(was, now)
-        and keeps_to_withholding_roles(state, member, student, was, now)
+      keeps_standing_reviews_spec(was, now)
+        and keeps_to_withholding_roles_spec(state, member, student, was, now)
     }
 }
 
 // The same, for the store to check. Comparing topics takes memory, so a proof can't tell that this
-// returns, and goes by `permit`.
-pub fn allow(state: State, member: Str, student: Str, earlier: Case?, now: Case) -> Bool {
-  claim result == permit(state, member, student, earlier, now)
+// returns, and goes by the spec.
+pub fn may_save(state: State, member: Str, student: Str, earlier: Case?, now: Case) -> Bool {
+  claim result == may_save_spec(state, member, student, earlier, now)
 
   if not may_edit(state, member, student, earlier, now) { return false }
   was = earlier else return true
-  keeps_reviews(was, now) and may_withhold(state, member, student, was, now)
+  keeps_standing_reviews(was, now) and keeps_to_withholding_roles(state, member, student, was, now)
 }
 
 fn may_edit(state: State, member: Str, student: Str, earlier: Case?, now: Case) -> Bool {
@@ -85,7 +91,7 @@ fn is_party(state: State, party: Party?, member: Str, student: Str, subject: Sub
 
 // Whether the reviews that remain are just those whose courses haven't changed. Removing any other
 // refusal would let a precedent overrule it.
-spec fn keeps_standing_reviews(was: Case, now: Case) -> Bool {
+spec fn keeps_standing_reviews_spec(was: Case, now: Case) -> Bool {
   every combination: Combination {
     if was.reviews.has(combination) {
       now.reviews.has(combination) == combination.stands(was.transcript, now.transcript)
@@ -93,8 +99,8 @@ spec fn keeps_standing_reviews(was: Case, now: Case) -> Bool {
   }
 }
 
-fn keeps_reviews(was: Case, now: Case) -> Bool {
-  claim result == keeps_standing_reviews(was, now)
+fn keeps_standing_reviews(was: Case, now: Case) -> Bool {
+  claim result == keeps_standing_reviews_spec(was, now)
 
   changed = changed_courses(was.transcript, now.transcript)
   was.reviews.all((combination, _) => {
@@ -102,7 +108,7 @@ fn keeps_reviews(was: Case, now: Case) -> Bool {
   })
 }
 
-spec fn keeps_to_withholding_roles(
+spec fn keeps_to_withholding_roles_spec(
   state: State,
   member: Str,
   student: Str,
@@ -115,8 +121,14 @@ spec fn keeps_to_withholding_roles(
   }
 }
 
-fn may_withhold(state: State, member: Str, student: Str, was: Case, now: Case) -> Bool {
-  claim result == keeps_to_withholding_roles(state, member, student, was, now)
+fn keeps_to_withholding_roles(
+  state: State,
+  member: Str,
+  student: Str,
+  was: Case,
+  now: Case,
+) -> Bool {
+  claim result == keeps_to_withholding_roles_spec(state, member, student, was, now)
 
   changed = changed_courses(was.transcript, now.transcript)
   (was.withholdings.keys() + now.withholdings.keys()).all(course => {
@@ -158,7 +170,7 @@ pub proof fn nobody_judges_their_own_case(
   now: Case,
   about: Combination,
 ) {
-  require permit(state, me, me, was, now)
+  require may_save_spec(state, me, me, was, now)
   claim now.transcript == was.transcript
   claim now.reviews.get(about) == was.reviews.get(about)
     or (was.reviews.get(about), now.reviews.get(about)) is (
@@ -176,7 +188,7 @@ pub proof fn only_a_dean_ends_an_appeal(
   now: Case,
   about: Combination,
 ) {
-  require permit(state, member, me, was, now), now.transcript == was.transcript
+  require may_save_spec(state, member, me, was, now), now.transcript == was.transcript
   require was.reviews.get(about) is some(:appealed | :granted | :denied)
   claim now.reviews.get(about) == was.reviews.get(about)
     or (was.reviews.get(about) is some(:appealed) and state.posts.row(member) is some(:dean))
@@ -190,7 +202,7 @@ pub proof fn nobody_restores_their_own_course(
   now: Case,
   about: CourseId,
 ) {
-  require permit(state, me, me, was, now)
+  require may_save_spec(state, me, me, was, now)
   claim now.withholdings.get(about) == was.withholdings.get(about)
     or (was.withholdings.get(about), now.withholdings.get(about))
       is (some(:withheld), some(:appealed))
@@ -205,7 +217,7 @@ pub proof fn only_a_dean_ends_an_appeal_about_a_course(
   now: Case,
   about: CourseId,
 ) {
-  require permit(state, member, me, was, now), now.transcript == was.transcript
+  require may_save_spec(state, member, me, was, now), now.transcript == was.transcript
   require was.withholdings.get(about) is some(:appealed | :granted | :denied)
   claim now.withholdings.get(about) == was.withholdings.get(about)
     or (was.withholdings.get(about) is some(:appealed) and state.posts.row(member) is some(:dean))

@@ -9,7 +9,7 @@ import ./transcript { CourseId, Transcript }
 
 // Whether each appeal that `member` ends by this change is against someone else's refusal. A
 // correction that sets one aside doesn't decide it.
-pub spec fn gives_second_opinions(
+pub spec fn gives_second_opinions_spec(
   state: State,
   member: Text,
   reader: Reader,
@@ -21,7 +21,7 @@ pub spec fn gives_second_opinions(
     if was.reviews.get(combination) is some(:appealed)
         and now.reviews.get(combination) is some(status)
         and status is not :appealed {
-      not is_refuser(state, member, reader, was.transcript, :combination(combination))
+      not has_refused_spec(state, member, reader, was.transcript, :combination(combination))
     }
   }
 
@@ -29,15 +29,21 @@ pub spec fn gives_second_opinions(
     if was.withholdings.get(course) is some(:appealed)
         and now.withholdings.get(course) is some(status)
         and status is not :appealed {
-      not is_refuser(state, member, reader, was.transcript, :course(course))
+      not has_refused_spec(state, member, reader, was.transcript, :course(course))
     }
   }
 
   of_refusals and of_withholdings
 }
 
-pub fn is_impartial(state: State, member: Text, reader: Reader, was: Case, now: Case) -> Bool {
-  claim result == gives_second_opinions(state, member, reader, was, now)
+pub fn gives_second_opinions(
+  state: State,
+  member: Text,
+  reader: Reader,
+  was: Case,
+  now: Case,
+) -> Bool {
+  claim result == gives_second_opinions_spec(state, member, reader, was, now)
 
   of_refusals = now.reviews.all((combination, status) => {
     is_decided = was.reviews.get(combination) is some(:appealed) and status is not :appealed
@@ -55,21 +61,7 @@ pub fn is_impartial(state: State, member: Text, reader: Reader, was: Case, now: 
 
 // Whether `member` ever refused a combination to the student whose rows `reader` reads, or withheld
 // a course from them.
-pub fn has_refused(
-  state: State,
-  member: Text,
-  reader: Reader,
-  transcript: Transcript,
-  subject: Subject,
-) -> Bool {
-  claim result == is_refuser(state, member, reader, transcript, subject)
-
-  by_ruling(state, member, reader, subject)
-    or (subject is :combination(combination)
-      and by_precedent(state, member, transcript, combination))
-}
-
-pub spec fn is_refuser(
+pub spec fn has_refused_spec(
   state: State,
   member: Text,
   reader: Reader,
@@ -77,12 +69,31 @@ pub spec fn is_refuser(
   subject: Subject,
 ) -> Bool {
   opaque
-  is_in_history(state, member, reader, subject)
+  refused_by_ruling_spec(state, member, reader, subject)
     or (subject is :combination(combination)
-      and is_in_precedent(state, member, transcript, combination))
+      and refused_by_precedent_spec(state, member, transcript, combination))
 }
 
-spec fn is_in_history(state: State, member: Text, reader: Reader, subject: Subject) -> Bool {
+pub fn has_refused(
+  state: State,
+  member: Text,
+  reader: Reader,
+  transcript: Transcript,
+  subject: Subject,
+) -> Bool {
+  claim result == has_refused_spec(state, member, reader, transcript, subject)
+
+  refused_by_ruling(state, member, reader, subject)
+    or (subject is :combination(combination)
+      and refused_by_precedent(state, member, transcript, combination))
+}
+
+spec fn refused_by_ruling_spec(
+  state: State,
+  member: Text,
+  reader: Reader,
+  subject: Subject,
+) -> Bool {
   any id: Text {
     state.history.row((reader.owner, id))?.read(reader) is some(entry)
       and entry.by == member
@@ -91,7 +102,22 @@ spec fn is_in_history(state: State, member: Text, reader: Reader, subject: Subje
   }
 }
 
-spec fn is_in_precedent(
+fn refused_by_ruling(state: State, member: Text, reader: Reader, subject: Subject) -> Bool {
+  claim result == refused_by_ruling_spec(state, member, reader, subject)
+
+  for row in state.history.all().under(reader.owner) {
+    stored = row.value()
+    entry = stored.read(reader) else panic("a row is kept under its student's id")
+    if entry.by == member and entry.step.is_refusal() and entry.step.subject() == subject {
+      prove state.history.row((reader.owner, row.key().1)) == stored
+      return true
+    }
+  }
+
+  false
+}
+
+spec fn refused_by_precedent_spec(
   state: State,
   member: Text,
   transcript: Transcript,
@@ -106,28 +132,13 @@ spec fn is_in_precedent(
   }
 }
 
-fn by_ruling(state: State, member: Text, reader: Reader, subject: Subject) -> Bool {
-  claim result == is_in_history(state, member, reader, subject)
-
-  for row in state.history.all().under(reader.owner) {
-    stored = row.value()
-    entry = stored.read(reader) else panic("a row is kept under its student's id")
-    if entry.by == member and entry.step.is_refusal() and entry.step.subject() == subject {
-      prove state.history.row((reader.owner, row.key().1)) == stored
-      return true
-    }
-  }
-
-  false
-}
-
-fn by_precedent(
+fn refused_by_precedent(
   state: State,
   member: Text,
   transcript: Transcript,
   combination: Combination,
 ) -> Bool {
-  claim result == is_in_precedent(state, member, transcript, combination)
+  claim result == refused_by_precedent_spec(state, member, transcript, combination)
 
   written = state.precedents.all_with_key(it => it.refusal, (member, combination.target)).to_list()
   written.any(((_, each)) => each.combination == combination and each.covers(transcript))

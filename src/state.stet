@@ -142,7 +142,7 @@ pub fn State.record(edit self, edit tx: Tx, student: Str, step: Step, note: Note
 
 // Each caller has to prove that what it changes is its user's to change.
 pub fn State.save_case(edit self, tx: Tx, student: Str, take case: Case) {
-  proved require duties.permit(
+  proved require duties.may_save_spec(
     self,
     tx.user_id,
     student,
@@ -151,7 +151,7 @@ pub fn State.save_case(edit self, tx: Tx, student: Str, take case: Case) {
   )
 
   proved require if @cases.row(student)?.read(private_rows.read_as(student)) is some(was) {
-    refusals.gives_second_opinions(self, tx.user_id, private_rows.read_as(student), was, case)
+    refusals.gives_second_opinions_spec(self, tx.user_id, private_rows.read_as(student), was, case)
   }
 
   @cases.put(student, Private(student, case))
@@ -205,7 +205,7 @@ pub State is saved_state.Stored {
     right_people = cases.all_changes(before.cases, (student, earlier, later) => {
       reader = private_rows.read_as(student)
       case = later?.read(reader) else return true
-      duties.allow(before, tx.user_id, student, earlier?.read(reader), case)
+      duties.may_save(before, tx.user_id, student, earlier?.read(reader), case)
     })
 
     // This one is proved where a case is saved, in `save_case`.
@@ -243,7 +243,7 @@ pub State is saved_state.Stored {
       reader = private_rows.read_as(student)
       was = earlier?.read(reader) else return true
       now = later?.read(reader) else return true
-      refusals.is_impartial(before, tx.user_id, reader, was, now)
+      refusals.gives_second_opinions(before, tx.user_id, reader, was, now)
     })
 
     // This one is proved in `save_case` too.

@@ -56,7 +56,7 @@ pub data CourseId is Json { institution: Code, code: Code }
 pub fn OldCourse.id(self) -> CourseId { CourseId { institution: @institution, code: @code } }
 
 // Whether a transcript has this course with the facts that a decision about it rests on.
-pub spec fn OldCourse.stands_in(self, transcript: [OldCourse]) -> Bool {
+pub spec fn OldCourse.stands_in_spec(self, transcript: [OldCourse]) -> Bool {
   opaque
 
   claim if transcript.has(self) { result }
@@ -69,8 +69,8 @@ pub spec fn OldCourse.stands_in(self, transcript: [OldCourse]) -> Bool {
   }
 }
 
-fn OldCourse.is_kept_in(self, transcript: Transcript) -> Bool {
-  claim result == @stands_in(transcript)
+fn OldCourse.stands_in(self, transcript: Transcript) -> Bool {
+  claim result == @stands_in_spec(transcript)
 
   transcript.any(other => {
     other.institution == @institution
@@ -82,16 +82,16 @@ fn OldCourse.is_kept_in(self, transcript: Transcript) -> Bool {
 
 // Whether a correction to a transcript leaves its facts as they were.
 pub spec fn CourseId.stands(self, was: Transcript, now: Transcript) -> Bool {
-  every course in was { course.id() != self or course.stands_in(now) }
+  every course in was { course.id() != self or course.stands_in_spec(now) }
 }
 
 // The courses that a correction removes, or whose facts it changes. Comparing topics can be slow,
 // so call this once, and not for each decision.
 pub fn changed_courses(was: Transcript, now: Transcript) -> List<OldCourse> {
-  claim every course in result { was.has(course) and not course.stands_in(now) }
-  claim every course in was { course.stands_in(now) or result.has(course) }
+  claim every course in result { was.has(course) and not course.stands_in_spec(now) }
+  claim every course in was { course.stands_in_spec(now) or result.has(course) }
 
-  was.filter(course => not course.is_kept_in(now))
+  was.filter(course => not course.stands_in(now))
 }
 
 pub type EarnedCredits = Credits where 0 <= it <= 100
