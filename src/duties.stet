@@ -16,11 +16,11 @@ pub spec fn may_save_spec(
   earlier: Case?,
   now: Case,
 ) -> Bool {
-  may_edit(state, member, student, earlier, now)
-    and if earlier is some(was) {
-      keeps_standing_reviews_spec(was, now)
-        and keeps_to_withholding_roles_spec(state, member, student, was, now)
-    }
+  was = earlier else return may_open(state, member, student, now)
+  may_correct(state, member, student, was, now)
+    and may_review(state, member, student, was.reviews, now.reviews)
+    and keeps_standing_reviews_spec(was, now)
+    and keeps_to_withholding_roles_spec(state, member, student, was, now)
 }
 
 // The same, for the store to check. Comparing topics takes memory, so a proof can't tell that this
@@ -28,16 +28,24 @@ pub spec fn may_save_spec(
 pub fn may_save(state: State, member: Str, student: Str, earlier: Case?, now: Case) -> Bool {
   claim result == may_save_spec(state, member, student, earlier, now)
 
-  if not may_edit(state, member, student, earlier, now) { return false }
-  was = earlier else return true
-  keeps_standing_reviews(was, now) and keeps_to_withholding_roles(state, member, student, was, now)
+  was = earlier else return may_open(state, member, student, now)
+  may_correct(state, member, student, was, now)
+    and may_review(state, member, student, was.reviews, now.reviews)
+    and keeps_standing_reviews(was, now)
+    and keeps_to_withholding_roles(state, member, student, was, now)
 }
 
-fn may_edit(state: State, member: Str, student: Str, earlier: Case?, now: Case) -> Bool {
-  manages = member != student and state.posts.get(member) is some(:registrar)
-  was = earlier else return manages and now.reviews.is_empty() and now.withholdings.is_empty()
-  (manages or (was.transcript == now.transcript and was.program == now.program))
-    and may_review(state, member, student, was.reviews, now.reviews)
+fn manages(state: State, member: Str, student: Str) -> Bool {
+  member != student and state.posts.get(member) is some(:registrar)
+}
+
+fn may_open(state: State, member: Str, student: Str, new: Case) -> Bool {
+  manages(state, member, student) and new.reviews.is_empty() and new.withholdings.is_empty()
+}
+
+fn may_correct(state: State, member: Str, student: Str, was: Case, now: Case) -> Bool {
+  manages(state, member, student)
+    or (was.transcript == now.transcript and was.program == now.program)
 }
 
 fn may_review(state: State, member: Str, student: Str, was: Reviews, now: Reviews) -> Bool {
@@ -108,6 +116,7 @@ fn keeps_standing_reviews(was: Case, now: Case) -> Bool {
   })
 }
 
+// A course whose facts change loses its status, and any other's is changed only by the right party.
 spec fn keeps_to_withholding_roles_spec(
   state: State,
   member: Str,
@@ -116,8 +125,11 @@ spec fn keeps_to_withholding_roles_spec(
   now: Case,
 ) -> Bool {
   every course: CourseId {
-    is_intact = course.stands(was.transcript, now.transcript)
-    may_change_course(state, member, student, was, now, course, is_intact)
+    if course.stands(was.transcript, now.transcript) {
+      may_change_withholding(state, member, student, was, now, course)
+    } else {
+      not now.withholdings.has(course)
+    }
   }
 }
 
@@ -132,23 +144,23 @@ fn keeps_to_withholding_roles(
 
   changed = changed_courses(was.transcript, now.transcript)
   (was.withholdings.keys() + now.withholdings.keys()).all(course => {
-    is_intact = changed.all(each => each.id() != course)
-    may_change_course(state, member, student, was, now, course, is_intact)
+    if changed.all(each => each.id() != course) {
+      may_change_withholding(state, member, student, was, now, course)
+    } else {
+      not now.withholdings.has(course)
+    }
   })
 }
 
-// A course whose facts change loses its status, and any other's is changed only by the right party.
-fn may_change_course(
+fn may_change_withholding(
   state: State,
   member: Str,
   student: Str,
   was: Case,
   now: Case,
   course: CourseId,
-  is_intact: Bool,
 ) -> Bool {
   (earlier, later) = (was.withholdings.get(course), now.withholdings.get(course))
-  if not is_intact { return later is none }
   earlier == later
     or is_party(state, course_changed_by(earlier, later), member, student, :course(course))
 }
