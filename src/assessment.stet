@@ -112,8 +112,8 @@ pub fn assess(state: State, case: Case) -> Assessment {
   so_far =
     credit.tally(case.transcript, accepted(state, matches.values()), program.requirements, policy)
 
-  prove every line in so_far.awards {
-    is_accepted_spec(state, case.transcript, case.reviews, line.combination, line.precedent)
+  prove every award in so_far.awards {
+    is_accepted_spec(state, case.transcript, case.reviews, award.combination, award.precedent)
   }
 
   gaps = Gaps(case.transcript, so_far, program.requirements)

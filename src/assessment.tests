@@ -1,7 +1,7 @@
 // Checks a case's matches and suggestions against a slow, plain reading of the rules in NOTES.md.
 import random
 import ./catalog { Course, Program, Requirement }
-import ./credit { Line }
+import ./credit { Award }
 import ./precedents { Scope, Verdict }
 import ./questions { Priority }
 import ./samples { old_course }
@@ -131,7 +131,7 @@ fn World.candidates(self, so_far: Credit) -> List<(Combination, Priority)> {
   for combination in @unheard() {
     courses = @case.transcript.filter(course => combination.includes(course))
     priority = @priority(courses, combination.target, so_far)
-    is_free = not so_far.awards.any(line => is_replaced(line, courses, combination.target))
+    is_free = not so_far.awards.any(award => is_replaced(award, courses, combination.target))
     if is_free or priority.degree_credits > 0 { ranked.push((combination, priority)) }
   }
 
@@ -143,14 +143,14 @@ fn World.candidates(self, so_far: Credit) -> List<(Combination, Priority)> {
   )
 }
 
-fn is_replaced(award: Line, courses: [OldCourse], target: Str) -> Bool {
+fn is_replaced(award: Award, courses: [OldCourse], target: Str) -> Bool {
   award.combination.target == target or courses.any(course => award.combination.includes(course))
 }
 
-fn counted(awards: [Line], requirements: [Requirement]) -> Credits {
+fn counted(awards: [Award], requirements: [Requirement]) -> Credits {
   requirements.sum(each => {
     min(
-      awards.filter(line => line.requirement == each.name).sum(line => line.credits),
+      awards.filter(award => award.requirement == each.name).sum(award => award.credits),
       each.credits,
     )
   })
@@ -164,9 +164,9 @@ fn World.priority(self, courses: [OldCourse], target: Str, so_far: Credit) -> Pr
   var degree_credits: Credits = 0
   for requirement in requirements {
     if not requirement.courses.has(target) { continue }
-    var awards = so_far.awards.filter(line => not is_replaced(line, courses, target))
+    var awards = so_far.awards.filter(award => not is_replaced(award, courses, target))
     combination = combine(courses, target)
-    awards.push(Line {
+    awards.push(Award {
       combination,
       title: "",
       credits,
@@ -279,9 +279,9 @@ test "what's accepted is awarded, unless another award has one of its courses" (
     expect matches.filter(each => each.combination == combination).map(each => each.status)
       == [status]
     if status is not :approved | :granted { continue }
-    expect credit.awards.any(line => {
-      line.combination.target == combination.target
-        or combination.courses.any(code => line.combination.courses.has(code))
+    expect credit.awards.any(award => {
+      award.combination.target == combination.target
+        or combination.courses.any(code => award.combination.courses.has(code))
     })
   }
 }
@@ -304,9 +304,9 @@ fn World.gain_from_approving(self, combination: Combination) -> Credits {
 fn World.is_rigid(self, standing: Assessment) -> Bool {
   requirements = (@state.programs.get("BSC") else panic("it was drawn")).requirements
   awards = standing.credit.awards
-  standing.matches.count(each => each.status.is_accepted) == awards.size and awards.all(line => {
+  standing.matches.count(each => each.status.is_accepted) == awards.size and awards.all(award => {
     requirements.all(each => {
-      not each.courses.has(line.combination.target) or line.requirement == each.name
+      not each.courses.has(award.combination.target) or award.requirement == each.name
     })
   })
 }

@@ -2,7 +2,7 @@
 // against the stored rows, and doesn't assess the case again, which would repeat any slip in that.
 import ./assessment
 import ./cases { Case }
-import ./credit { Credit, Line }
+import ./credit { Credit, Award }
 import ./elective_credit { Policy }
 import ./reviews { Reviews }
 import ./state { State }
@@ -37,12 +37,12 @@ fn is_accounted_for(transcript: Transcript, policy: Policy, credit: Credit) -> B
       return false
     }
 
-    if own.in_award != 0 and not credit.awards.any(line => line.combination.includes(course)) {
+    if own.in_award != 0 and not credit.awards.any(award => award.combination.includes(course)) {
       return false
     }
   }
 
-  lines.sum(line => line.in_award) == credit.awards.sum(line => line.credits)
+  lines.sum(line => line.in_award) == credit.awards.sum(award => award.credits)
     and credit.elective == lines.sum(line => line.elective)
 }
 
@@ -54,25 +54,25 @@ spec fn has_sound_awards_spec(
 ) -> Bool {
   opaque
   no_course_is_spent_twice = every course in transcript {
-    credit.awards.count(line => line.combination.includes(course)) <= 1
+    credit.awards.count(award => award.combination.includes(course)) <= 1
   }
 
-  each_award_is_accepted = every line in credit.awards {
-    assessment.is_accepted_spec(state, transcript, reviews, line.combination, line.precedent)
+  each_award_is_accepted = every award in credit.awards {
+    assessment.is_accepted_spec(state, transcript, reviews, award.combination, award.precedent)
   }
 
-  each_award_was_earned = every line in credit.awards {
-    line.combination.is_passed_in(transcript)
-      and state.catalog.row(line.combination.target) is some(course)
-      and line.credits == min(course.credits, line.combination.earned_in(transcript))
+  each_award_was_earned = every award in credit.awards {
+    award.combination.is_passed_in(transcript)
+      and state.catalog.row(award.combination.target) is some(course)
+      and award.credits == min(course.credits, award.combination.earned_in(transcript))
   }
 
   no_course_is_spent_twice
     and each_award_is_accepted
     and each_award_was_earned
-    and credit.awards.all_distinct(line => line.combination.target)
+    and credit.awards.all_distinct(award => award.combination.target)
     and credit.earned == transcript.sum(course => course.earned())
-    and credit.elective == credit.awarded - credit.awards.sum(line => line.credits)
+    and credit.elective == credit.awarded - credit.awards.sum(award => award.credits)
     and credit.awarded <= credit.earned
     and every each in credit.requirements { each.is_within(credit.awards) }
 }
@@ -87,44 +87,47 @@ fn has_sound_awards(
 
   uses_courses_once(transcript, credit.awards)
     and adds_up(transcript, credit)
-    and credit.awards.all(line => has_right_amount(state, transcript, line))
-    and credit.awards.all(line => is_accepted(state, transcript, reviews, line))
+    and credit.awards.all(award => has_right_amount(state, transcript, award))
+    and credit.awards.all(award => is_accepted(state, transcript, reviews, award))
 }
 
-fn uses_courses_once(transcript: Transcript, awards: [Line]) -> Bool {
-  transcript.all(course => awards.count(line => line.combination.includes(course)) <= 1)
-    and are_distinct(awards.map(line => line.combination.target))
+fn uses_courses_once(transcript: Transcript, awards: [Award]) -> Bool {
+  transcript.all(course => awards.count(award => award.combination.includes(course)) <= 1)
+    and are_distinct(awards.map(award => award.combination.target))
 }
 
 fn adds_up(transcript: Transcript, credit: Credit) -> Bool {
   credit.earned == transcript.sum(course => course.earned())
-    and credit.elective == credit.awarded - credit.awards.sum(line => line.credits)
+    and credit.elective == credit.awarded - credit.awards.sum(award => award.credits)
     and credit.awarded <= credit.earned
     and credit.requirements.all(each => {
-      each.counted
-        <= credit.awards.sum(line => if line.requirement == each.name { line.credits } else { 0 })
+      each.counted <= credit.awards.sum(award => if award.requirement == each.name {
+        award.credits
+      } else {
+        0
+      })
     })
 }
 
-fn has_right_amount(state: State, transcript: Transcript, line: Line) -> Bool {
+fn has_right_amount(state: State, transcript: Transcript, award: Award) -> Bool {
   claim result
-    == (line.combination.is_passed_in(transcript)
-      and state.catalog.row(line.combination.target) is some(course)
-      and line.credits == min(course.credits, line.combination.earned_in(transcript)))
+    == (award.combination.is_passed_in(transcript)
+      and state.catalog.row(award.combination.target) is some(course)
+      and award.credits == min(course.credits, award.combination.earned_in(transcript)))
 
-  new = state.catalog.get(line.combination.target) else return false
-  earned = transcript.sum(each => if line.combination.includes(each) { each.earned() } else { 0 })
-  line.combination.locate(transcript) is not none and line.credits == min(new.credits, earned)
+  new = state.catalog.get(award.combination.target) else return false
+  earned = transcript.sum(each => if award.combination.includes(each) { each.earned() } else { 0 })
+  award.combination.locate(transcript) is not none and award.credits == min(new.credits, earned)
 }
 
 // Whether it rests on a ruling for this student, or on a precedent that nothing outranks.
-fn is_accepted(state: State, transcript: Transcript, reviews: Reviews, line: Line) -> Bool {
+fn is_accepted(state: State, transcript: Transcript, reviews: Reviews, award: Award) -> Bool {
   claim result
-    == assessment.is_accepted_spec(state, transcript, reviews, line.combination, line.precedent)
+    == assessment.is_accepted_spec(state, transcript, reviews, award.combination, award.precedent)
 
-  combination = line.combination
+  combination = award.combination
   review = reviews.get(combination)
-  id = line.precedent else return review?.is_accepted == true
+  id = award.precedent else return review?.is_accepted == true
   cited = state.precedents.get(id) else return false
   rivals = state.precedents_under(combination.institution, combination.courses[0])
   is_replaced = rivals.any(((other, rival)) => {

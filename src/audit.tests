@@ -20,8 +20,8 @@ fn taken() -> Transcript {
   [old_course("M1"), old_course("M2"), old_course("M3"), old_course("X", grade: :f)]
 }
 
-fn award(courses: Str, target: Str, credits: Credits, precedent: Text? = none) -> Line {
-  Line {
+fn award(courses: Str, target: Str, credits: Credits, precedent: Text? = none) -> Award {
+  Award {
     combination: combination(courses, target),
     title: "",
     credits,
@@ -30,8 +30,8 @@ fn award(courses: Str, target: Str, credits: Credits, precedent: Text? = none) -
   }
 }
 
-fn credit_of(take awards: List<Line>) -> Credit {
-  awarded = awards.sum(line => line.credits)
+fn credit_of(take awards: List<Award>) -> Credit {
+  awarded = awards.sum(each => each.credits)
   Credit {
     earned: 9,
     awarded,
@@ -45,11 +45,11 @@ fn credit_of(take awards: List<Line>) -> Credit {
 }
 
 fn passes_if_approved(claimed: Credit) -> Bool {
-  approvals = Map.of(claimed.awards, line => (line.combination, Status.approved))
+  approvals = Map.of(claimed.awards, each => (each.combination, Status.approved))
   has_sound_awards(college(), taken(), approvals, claimed)
 }
 
-fn may_award(take awards: List<Line>) -> Bool { passes_if_approved(credit_of(awards)) }
+fn may_award(take awards: List<Award>) -> Bool { passes_if_approved(credit_of(awards)) }
 
 test "no old course is spent twice, and no new one awarded twice" {
   expect may_award([]) and may_award([award("M1 M2", "BIG", 5), award("M3", "SMALL", 2)])
@@ -66,7 +66,8 @@ test "an award is of passed courses, for the lesser of their credits and its new
 }
 
 test "the totals have to agree with the transcript and the awards" {
-  fair = credit_of([Line { ..award("M1", "BIG", 3), requirement: "Math" }, award("M2", "SMALL", 2)])
+  fair =
+    credit_of([Award { ..award("M1", "BIG", 3), requirement: "Math" }, award("M2", "SMALL", 2)])
   expect not passes_if_approved(Credit { ..fair, earned: 12 })
   expect not passes_if_approved(Credit { ..fair, awarded: 6 })
 

@@ -11,8 +11,8 @@ import ./transcript { CourseId, Transcript }
 // `precedent` is none if it was accepted for this student alone.
 pub data Accepted { combination: Combination, course: Course, precedent: Text? }
 
-// `requirement` is none if it counts toward none.
-pub data Line is Json {
+// The credit that an accepted match earns. `requirement` is none if it counts toward none.
+pub data Award is Json {
   combination: Combination,
   title: Text,
   credits: Credits,
@@ -28,16 +28,16 @@ pub data Credit is Json {
   earned: Credits,
   awarded: Credits,
   elective: Credits?,
-  awards: List<Line>,
+  awards: List<Award>,
   requirements: List<Progress>,
   unused: List<CourseId>,
   courses: List<CourseLine>?,
   is_best_fit: Bool,
 }
 
-// A line is made of courses that were passed, and earns the lesser of what they earned and what its
-// new course is worth.
-pub spec fn Line.is_award_of(self, accepted: Accepted, transcript: Transcript) -> Bool {
+// An award is made of courses that were passed, and earns the lesser of what they earned and what
+// its new course is worth.
+pub spec fn Award.is_made_of(self, accepted: Accepted, transcript: Transcript) -> Bool {
   @combination == accepted.combination
     and @precedent == accepted.precedent
     and @combination.is_passed_in(transcript)
@@ -45,8 +45,8 @@ pub spec fn Line.is_award_of(self, accepted: Accepted, transcript: Transcript) -
 }
 
 // A requirement counts no more than the awards that were sent to it.
-pub spec fn Progress.is_within(self, awards: [Line]) -> Bool {
-  @counted <= awards.sum(line => if line.requirement == @name { line.credits } else { 0 })
+pub spec fn Progress.is_within(self, awards: [Award]) -> Bool {
+  @counted <= awards.sum(award => if award.requirement == @name { award.credits } else { 0 })
 }
 
 // Each old course has a line that accounts for all of its credits, and keeps to the policy. The
@@ -55,12 +55,12 @@ pub spec fn Credit.is_accounted_for_spec(self, transcript: Transcript, policy: P
   opaque
   lines = @courses else return false
   lines.size == transcript.size
-    and lines.sum(line => line.in_award) == @awards.sum(line => line.credits)
+    and lines.sum(line => line.in_award) == @awards.sum(award => award.credits)
     and @elective == lines.sum(line => line.elective)
     and every place, course in transcript {
       lines[place].accounts_for(course)
         and lines[place].keeps_to(policy, course, @awarded)
-        and (lines[place].in_award == 0 or @awards.any(line => line.combination.includes(course)))
+        and (lines[place].in_award == 0 or @awards.any(award => award.combination.includes(course)))
     }
 }
 
@@ -71,38 +71,38 @@ pub fn tally(
   policy: Policy,
 ) -> Credit {
   claim every course in transcript {
-    result.awards.count(line => line.combination.includes(course)) <= 1
+    result.awards.count(award => award.combination.includes(course)) <= 1
   }
 
-  claim result.awards.all_distinct(line => line.combination.target)
-  claim every line in result.awards {
-    any each in accepted { line.is_award_of(each, transcript) }
+  claim result.awards.all_distinct(award => award.combination.target)
+  claim every award in result.awards {
+    any each in accepted { award.is_made_of(each, transcript) }
   }
 
   claim result.earned == transcript.sum(course => course.earned())
-  claim result.elective == result.awarded - result.awards.sum(line => line.credits)
+  claim result.elective == result.awarded - result.awards.sum(award => award.credits)
   claim result.awarded <= result.earned
   claim every each in result.requirements { each.is_within(result.awards) }
   claim result.is_accounted_for_spec(transcript, policy)
 
   chosen = fit.choose(accepted.map(each => each.offer(transcript, policy)), requirements)
-  var account = Ledger(transcript), awards = List<Line>()
+  var account = Ledger(transcript), awards = List<Award>()
   for pick in chosen.picks {
     invariant account.transcript == transcript
-    invariant every line in awards {
-      any each in accepted { line.is_award_of(each, transcript) }
+    invariant every award in awards {
+      any each in accepted { award.is_made_of(each, transcript) }
     }
 
-    invariant awards.size == account.awards.size
-    invariant every at, line in awards { line.combination.target == account.awards[at].target }
-    invariant awards.sum(line => line.credits) == account.awards.sum(award => award.credits)
+    invariant awards.size == account.debits.size
+    invariant every at, award in awards { award.combination.target == account.debits[at].target }
+    invariant awards.sum(award => award.credits) == account.debits.sum(debit => debit.credits)
     invariant every place, course in transcript {
-      awards.count(line => line.combination.includes(course))
-        <= ledger.times_spent(account.awards, place)
+      awards.count(award => award.combination.includes(course))
+        <= ledger.times_spent(account.debits, place)
     }
 
     invariant every place, course in transcript {
-      account.drawn[place] == 0 or awards.any(line => line.combination.includes(course))
+      account.drawn[place] == 0 or awards.any(award => award.combination.includes(course))
     }
 
     Accepted { combination, course, precedent } = accepted[pick.offer]
@@ -112,19 +112,19 @@ pub fn tally(
       places.has(place) == combination.includes(old_course)
     }
 
-    spec earlier = account.awards
+    spec earlier = account.debits
     credits = account.award(places, combination.target, course.credits)
     prove every place in 0..transcript.size {
-      ledger.times_spent(account.awards, place)
+      ledger.times_spent(account.debits, place)
         == ledger.times_spent(earlier, place) + places.count(spent => spent == place)
     }
 
     prove every place, old_course in transcript {
-      ledger.times_spent(account.awards, place)
+      ledger.times_spent(account.debits, place)
         >= ledger.times_spent(earlier, place) + if combination.includes(old_course) { 1 } else { 0 }
     }
 
-    awards.push(Line {
+    awards.push(Award {
       combination,
       title: course.title,
       credits,
@@ -137,11 +137,11 @@ pub fn tally(
   elective = courses.sum(line => line.elective)
   Credit {
     earned: transcript.sum(course => course.earned()),
-    awarded: awards.sum(line => line.credits) + elective,
+    awarded: awards.sum(award => award.credits) + elective,
     elective,
     requirements: requirements.map(requirement => progress(requirement, awards)),
     unused: transcript
-      .filter(course => not awards.any(line => line.combination.includes(course)))
+      .filter(course => not awards.any(award => award.combination.includes(course)))
       .map(course => course.id()),
     awards,
     courses,
@@ -166,10 +166,10 @@ fn Accepted.offer(self, transcript: Transcript, policy: Policy) -> Offer {
   Offer { places, target: @combination.target, credits, low_credits }
 }
 
-fn progress(requirement: Requirement, awards: [Line]) -> Progress {
+fn progress(requirement: Requirement, awards: [Award]) -> Progress {
   claim result.is_within(awards)
 
-  sent = awards.sum(line => if line.requirement == requirement.name { line.credits } else { 0 })
+  sent = awards.sum(award => if award.requirement == requirement.name { award.credits } else { 0 })
   Progress {
     name: requirement.name,
     required: requirement.credits,

@@ -64,7 +64,7 @@ fn World.is_withheld(self, course: OldCourse) -> Bool {
   @policy.withholdings.get(course.id()) is some(:withheld | :appealed | :denied)
 }
 
-fn World.expected_lines(self, awards: [Line]) -> List<CourseLine> {
+fn World.expected_lines(self, awards: [Award]) -> List<CourseLine> {
   var lines = @transcript.map(course => CourseLine {
     institution: course.institution,
     code: course.code,
@@ -123,7 +123,7 @@ test "each course's line is what the rules give it" (seed: u64) {
 test "electives take nothing from the awards" (seed: u64) {
   world = draw(seed)
   plain = World { ..world, policy: Policy { electives: none, withholdings: Map() } }.credit()
-  expect world.credit().awards.sum(line => line.credits) == plain.awarded
+  expect world.credit().awards.sum(award => award.credits) == plain.awarded
 }
 
 test "withholding and the limit on electives change no award" (seed: u64) {
@@ -178,7 +178,7 @@ test "no choice of matches that awards as much would give the student more in al
   for first in world.accepted {
     for second in world.accepted {
       other = World { ..world, accepted: [first, second] }.credit()
-      if other.awards.sum(line => line.credits) == chosen.awards.sum(line => line.credits) {
+      if other.awards.sum(award => award.credits) == chosen.awards.sum(award => award.credits) {
         expect other.awarded <= chosen.awarded
       }
     }

@@ -5,7 +5,7 @@
 // their new one (a Target) is worked out once.
 import ./catalog { Requirement }
 import ./combinations { Combination }
-import ./credit { Line }
+import ./credit { Award }
 import ./terms { Code, Credits }
 import ./transcript { CourseId }
 
@@ -36,7 +36,7 @@ pub type Loss { awards: List<Size>, pub readonly counted: Credits, reopened: Lis
 
 pub inline fn Loss.has_awards(self) -> Bool { not @awards.is_empty() }
 
-pub fn Gains.new(awards: [Line], requirements: [Requirement]) -> Gains {
+pub fn Gains.new(awards: [Award], requirements: [Requirement]) -> Gains {
   var missing = requirements.map(requirement => Credits(requirement.credits))
   var stakes = List<Stake>(), spenders = Map<CourseId, Size>(), targets = Map<Text, Target>()
   for at, award in awards {

@@ -3,43 +3,44 @@
 import ./terms { Code, CourseCredits, Credits }
 import ./transcript { EarnedCredits, OldCourse }
 
-// `places` are the positions in the transcript of the courses that paid for it.
-pub data Award { places: List<Size>, target: Code, credits: Credits }
+// What the ledger keeps of an award. `places` are the positions in the transcript of the courses
+// that paid for it.
+pub data Debit { places: List<Size>, target: Code, credits: Credits }
 
 pub type Ledger {
   pub readonly transcript: List<OldCourse>,
-  pub readonly awards: List<Award>,
+  pub readonly debits: List<Debit>,
   pub readonly drawn: List<Credits>,  // by place, what an award took
   unspent: List<EarnedCredits>,       // by place
 }
   // No incoming credit is spent twice.
-  claim every place in 0..@transcript.size { times_spent(@awards, place) <= 1 }
+  claim every place in 0..@transcript.size { times_spent(@debits, place) <= 1 }
 
   // No new course is awarded twice.
-  claim @awards.all_distinct(award => award.target)
+  claim @debits.all_distinct(debit => debit.target)
 
   // Awarded credits never exceed those earned, for one award or in all.
-  claim every award in @awards { award.credits <= earned_at(@transcript, award.places) }
-  claim @awards.sum(award => award.credits) + @unspent.sum()
+  claim every debit in @debits { debit.credits <= earned_at(@transcript, debit.places) }
+  claim @debits.sum(debit => debit.credits) + @unspent.sum()
     <= @transcript.sum(course => course.earned())
 
   claim @unspent.size == @transcript.size
   claim every place in 0..@transcript.size {
     @unspent[place]
-      == if times_spent(@awards, place) == 0 { @transcript[place].earned() } else { 0 }
+      == if times_spent(@debits, place) == 0 { @transcript[place].earned() } else { 0 }
   }
 
   // What's awarded is just what was drawn, from courses that were spent and had that much.
   claim @drawn.size == @transcript.size
-  claim @drawn.sum() == @awards.sum(award => award.credits)
+  claim @drawn.sum() == @debits.sum(debit => debit.credits)
   claim every place in 0..@transcript.size {
     0 <= @drawn[place] <= @transcript[place].earned() - @unspent[place]
   }
 
-pub spec fn times_spent(awards: [Award], place: Int) -> Int {
+pub spec fn times_spent(debits: [Debit], place: Int) -> Int {
   claim result >= 0
 
-  awards.sum(award => award.places.count(spent => spent == place))
+  debits.sum(debit => debit.places.count(spent => spent == place))
 }
 
 pub spec fn earned_at(transcript: [OldCourse], places: [Size]) -> Credits {
@@ -47,11 +48,11 @@ pub spec fn earned_at(transcript: [OldCourse], places: [Size]) -> Credits {
 }
 
 pub fn Ledger.new(transcript: [OldCourse]) -> Ledger {
-  claim result.transcript == transcript and result.awards.is_empty()
+  claim result.transcript == transcript and result.debits.is_empty()
 
   Ledger {
     transcript: copy transcript,
-    awards: [],
+    debits: [],
     drawn: transcript.map(_ => Credits(0)),
     unspent: transcript.map(course => course.earned()),
   }
@@ -64,13 +65,13 @@ pub fn Ledger.can_spend(self, place: Size) -> Bool { @unspent[place] > 0 }
 // spent, or if `target` is already awarded.
 pub fn Ledger.award(edit self, places: [Size], target: Code, worth: CourseCredits) -> Credits {
   claim result == min(worth, earned_at(@transcript, places))
-  claim @awards == old @awards + [Award { places: copy places, target, credits: result }]
+  claim @debits == old @debits + [Debit { places: copy places, target, credits: result }]
   claim @transcript == old @transcript
   claim every place in 0..@transcript.size {
     places.has(place) or @drawn[place] == (old @drawn)[place]
   }
 
-  if @awards.any(award => award.target == target) { panic("a new course is awarded only once") }
+  if @debits.any(debit => debit.target == target) { panic("a new course is awarded only once") }
 
   var paid: Credits = 0
   for done, place in places {
@@ -103,6 +104,6 @@ pub fn Ledger.award(edit self, places: [Size], target: Code, worth: CourseCredit
   }
 
   credits = min(worth, paid)
-  @awards.push(Award { places: copy places, target, credits })
+  @debits.push(Debit { places: copy places, target, credits })
   credits
 }

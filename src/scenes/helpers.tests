@@ -7,7 +7,7 @@
 // change to the API.
 import json { Json }
 import server/scenarios { Reply, TestClient, anonymous, as_user, kill, start }
-import ../credit { Line }
+import ../credit { Award }
 import ../elective_credit { CourseLine }
 import ../main
 import ../terms { Credits }
@@ -394,8 +394,8 @@ pub fn Student.version(self, reader: TestClient) -> Text { reader.get(@path).tex
 
 // Each award, as its courses and its target.
 pub fn Student.awards(self) -> List<Text> {
-  json.decode<List<Line>>(@case().json_at("credit.awards")).map(line => {
-    "{line.combination.courses.join("+")} {line.combination.target}"
+  json.decode<List<Award>>(@case().json_at("credit.awards")).map(award => {
+    "{award.combination.courses.join("+")} {award.combination.target}"
   })
 }
 
