@@ -2,7 +2,7 @@
 // the others stayed where they are.
 //
 // A case can have millions of candidates, so what depends only on their old courses (a Loss) or on
-// their new one (a Target) is worked out once.
+// their new one (a Demand) is worked out once.
 import ./catalog { Requirement }
 import ./combinations { Combination }
 import ./credit { Award }
@@ -14,13 +14,13 @@ pub type Gains {
   stakes: List<Stake>,     // by award
   missing: List<Credits>,  // by requirement, and below 0 if it has more than it needs
   spenders: Map<CourseId, Size>,
-  targets: Map<Text, Target>,
+  demands: Map<Text, Demand>,
 }
 
 data Stake { requirement: Size?, credits: Credits }
 
-// Where a new course stands.
-pub type Target {
+// What the degree wants of a new course, and any award that it already has.
+pub type Demand {
   award: Size? = none,
   requirements: u64 = 0,  // a bit for each that lists it, of at most 50
   room: Credits = 0,      // the most that one of those still wants
@@ -28,7 +28,7 @@ pub type Target {
 
 // Whether it's in an unmet requirement. No match for any other adds anything, since it could only
 // put back what it replaced.
-pub fn Target.is_wanted(self) -> Bool { @room > 0 }
+pub fn Demand.is_wanted(self) -> Bool { @room > 0 }
 
 // What giving up some awards would take off the degree, and what their requirements would then
 // want.
@@ -38,30 +38,30 @@ pub inline fn Loss.has_awards(self) -> Bool { not @awards.is_empty() }
 
 pub fn Gains.new(awards: [Award], requirements: [Requirement]) -> Gains {
   var missing = requirements.map(requirement => Credits(requirement.credits))
-  var stakes = List<Stake>(), spenders = Map<CourseId, Size>(), targets = Map<Text, Target>()
+  var stakes = List<Stake>(), spenders = Map<CourseId, Size>(), demands = Map<Text, Demand>()
   for at, award in awards {
     Combination { institution, courses, target } = award.combination
     requirement = requirements.find_where(each => award.requirement == each.name)
     if requirement is some(home) { missing[home] -= award.credits }
     stakes.push(Stake { requirement, credits: award.credits })
     for code in courses { spenders[CourseId { institution, code }] = at }
-    targets[target] = Target { award: at }
+    demands[target] = Demand { award: at }
   }
 
   for at, requirement in requirements {
     for course in requirement.courses {
-      edit target = targets.get_or_insert(course, Target {})
-      target.requirements |= bit(at)
-      target.room = max(target.room, missing[at])
+      edit demand = demands.get_or_insert(course, Demand {})
+      demand.requirements |= bit(at)
+      demand.room = max(demand.room, missing[at])
     }
   }
 
-  Gains { stakes, missing, spenders, targets }
+  Gains { stakes, missing, spenders, demands }
 }
 
 fn bit(requirement: Size) -> u64 { u64(1) << requirement }
 
-pub fn Gains.target(self, code: Str) -> Target { @targets.get(code) else Target {} }
+pub fn Gains.demand_for(self, target: Str) -> Demand { @demands.get(target) else Demand {} }
 
 // The loss of the awards that have any of these old courses.
 pub fn Gains.loss_from(self, institution: Code, courses: [Code]) -> Loss {
@@ -89,27 +89,27 @@ fn Gains.loss_of(self, take awards: List<Size>) -> Loss {
 }
 
 // The degree credits of a match that earns `credits`, and whose old courses would cause `loss`.
-pub fn Gains.of(self, loss: Loss, target: Target, credits: Credits) -> Credits {
-  if not target.is_wanted() { return 0 }
-  if target.award is some(rival) and not loss.awards.has(rival) {
-    return @loss_of(loss.awards + [rival]).gain(target, credits)
+pub fn Gains.of(self, loss: Loss, demand: Demand, credits: Credits) -> Credits {
+  if not demand.is_wanted() { return 0 }
+  if demand.award is some(rival) and not loss.awards.has(rival) {
+    return @loss_of(loss.awards + [rival]).gain(demand, credits)
   }
 
-  loss.gain(target, credits)
+  loss.gain(demand, credits)
 }
 
 // The same, or none if it would replace an award and add nothing, so that it's not worth a
 // question.
-pub inline fn Gains.of_candidate(self, loss: Loss, target: Target, credits: Credits) -> Credits? {
-  if not loss.has_awards() and target.award is none { return min(credits, target.room) }
-  gain = @of(loss, target, credits)
+pub inline fn Gains.of_candidate(self, loss: Loss, demand: Demand, credits: Credits) -> Credits? {
+  if not loss.has_awards() and demand.award is none { return min(credits, demand.room) }
+  gain = @of(loss, demand, credits)
   if gain > 0 { gain } else { none }
 }
 
-fn Loss.gain(self, target: Target, credits: Credits) -> Credits {
-  var room = target.room
+fn Loss.gain(self, demand: Demand, credits: Credits) -> Credits {
+  var room = demand.room
   for (requirement, wanted) in @reopened {
-    if target.requirements & bit(requirement) != 0 { room = max(room, wanted) }
+    if demand.requirements & bit(requirement) != 0 { room = max(room, wanted) }
   }
 
   max(min(credits, room) - @counted, 0)

@@ -5,7 +5,7 @@ import ./combinations { Combination }
 import ./credit { Credit }
 import ./gains { Gains }
 import ./rankings { Lead }
-import ./shortlists { Group, Shortlists, Source }
+import ./shortlists { Group, Shortlists }
 import ./state { State }
 import ./terms { Credits }
 import ./topics { Pool }
@@ -55,7 +55,7 @@ pub fn Gaps.question(self, state: State, combination: Combination) -> Question {
   course = state.course(combination.target)
   credits = credit.worth(combination, course, @transcript)
   loss = @gains.loss_from(combination.institution, combination.courses)
-  degree_credits = @gains.of(loss, @gains.target(combination.target), credits)
+  degree_credits = @gains.of(loss, @gains.demand_for(combination.target), credits)
   coverage = @passed.coverage(combination, course.topics)
   Question { combination, priority: Priority { degree_credits, coverage, credits } }
 }
@@ -63,7 +63,7 @@ pub fn Gaps.question(self, state: State, combination: Combination) -> Question {
 fn Gaps.is_candidate(self, state: State, combination: Combination) -> Bool {
   credits = credit.worth(combination, state.course(combination.target), @transcript)
   loss = @gains.loss_from(combination.institution, combination.courses)
-  @gains.of_candidate(loss, @gains.target(combination.target), credits) is not none
+  @gains.of_candidate(loss, @gains.demand_for(combination.target), credits) is not none
 }
 
 // Returns new questions, most useful first. They come from topic lists, and from `near_misses`,
@@ -79,32 +79,31 @@ pub fn Gaps.suggestions(
   for topic in @passed.topics() {
     is_unspent = @unspent_topics.has(topic)
     state.catalog.scan_ids_by(it => it.topic, topic, code => {
-      if is_unspent or @gains.target(code).is_wanted() { related.add(code) }
+      if is_unspent or @gains.demand_for(code).is_wanted() { related.add(code) }
     })
   }
 
   targets = related.keys().sorted()
-  sources = @passed.courses.map(each => Source { institution: each.institution, code: each.code })
-  var lists = Shortlists(targets, sources, known)
+  var lists = Shortlists(targets, @passed.courses.map(course => course.id()), known)
   @add_topic_matches(edit lists, state, targets)
   for combination in open_misses {
     score = @question(state, combination).priority.score()
-    target = targets.partition_point(code => code < combination.target)
-    lists.add(Group.of(combination), [Lead { score, target }])
+    position = targets.partition_point(code => code < combination.target)
+    lists.add(Group.of(combination), [Lead { score, position }])
   }
 
   lists.choose().map(chosen => {
     Group { institution, courses } = chosen.group
-    @question(state, Combination { institution, courses, target: targets[chosen.lead.target] })
+    @question(state, Combination { institution, courses, target: targets[chosen.lead.position] })
   })
 }
 
 // Adds the candidates of each passed course, and of each pair of them from one institution.
-fn Gaps.add_topic_matches(self, edit lists: Shortlists, state: State, codes: [Text]) {
-  comparison = @passed.compare(codes.map(code => state.course(code)))
-  targets = codes.map(code => @gains.target(code))
-  all = List.filled_by(codes.size, at => Size(at))
-  wanted = all.filter(at => targets[at].is_wanted())
+fn Gaps.add_topic_matches(self, edit lists: Shortlists, state: State, targets: [Text]) {
+  comparison = @passed.compare(targets.map(code => state.course(code)))
+  demands = targets.map(code => @gains.demand_for(code))
+  all = List.filled_by(targets.size, at => Size(at))
+  wanted = all.filter(at => demands[at].is_wanted())
   var leads = List<Lead>()
   for second, later in @passed.courses {
     for first, earlier in @passed.courses[..=second] {
@@ -118,9 +117,9 @@ fn Gaps.add_topic_matches(self, edit lists: Shortlists, state: State, codes: [Te
 
       leads.clear()
       among = if loss.has_awards() { wanted } else { all }
-      comparison.each_proposal(first, second, among, (target, credits, coverage) => {
-        degree_credits = @gains.of_candidate(loss, targets[target], credits) else return
-        leads.push(Lead { score: Priority { degree_credits, coverage, credits }.score(), target })
+      comparison.each_proposal(first, second, among, (position, credits, coverage) => {
+        degree_credits = @gains.of_candidate(loss, demands[position], credits) else return
+        leads.push(Lead { score: Priority { degree_credits, coverage, credits }.score(), position })
       })
 
       lists.add(Group { institution: later.institution, courses }, leads)

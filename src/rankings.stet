@@ -1,17 +1,18 @@
 // One group's best candidates, in order (shortlists.stet).
 
-// A candidate for the new course at the position `target`. A higher score is more useful.
-pub data Lead { score: Int, target: Size }
+// A candidate for the new course that's at `position` in a list of targets. A higher score is more
+// useful.
+pub data Lead { score: Int, position: Size }
 
 inline fn Lead.is_ahead_of(self, other: Lead) -> Bool {
-  @score > other.score or (@score == other.score and @target < other.target)
+  @score > other.score or (@score == other.score and @position < other.position)
 }
 
 pub type Ranking { pub readonly leads: List<Lead> }
   // The best is first, and no new course is there twice.
   claim every later in 0..@leads.size {
     every at in 0..later {
-      @leads[at].is_ahead_of(@leads[later]) and @leads[at].target != @leads[later].target
+      @leads[at].is_ahead_of(@leads[later]) and @leads[at].position != @leads[later].position
     }
   }
 
@@ -20,32 +21,32 @@ pub spec fn Ranking.covers(self, lead: Lead, length: Int) -> Bool {
   @leads.has(lead) or @leads.count(each => each.score >= lead.score) >= length
 }
 
-// Keeps the best `length` of the leads whose targets aren't `known`. They're in order of target.
+// Keeps the best `length` of the leads whose targets aren't `known`. They're in order of position.
 pub fn Ranking.best_of(leads: [Lead], length: Size, targets: [Text], known: Set<Text>) -> Ranking {
   require length > 0
   claim every lead in leads {
-    if targets.get(lead.target) is some(target) and not known.has(target) {
+    if targets.get(lead.position) is some(target) and not known.has(target) {
       result.covers(lead, length)
     }
   }
 
-  var best = Ranking { leads: [] }, cutoff: Int? = none, least_target: Size = 0
+  var best = Ranking { leads: [] }, cutoff: Int? = none, least_position: Size = 0
   for done, lead in leads {
-    invariant every kept in best.leads { kept.target < least_target }
+    invariant every kept in best.leads { kept.position < least_position }
     invariant if cutoff is some(score) {
       best.leads.size == length and every kept in best.leads { kept.score >= score }
     }
 
     invariant every seen in leads[..done] {
-      if targets.get(seen.target) is some(target) and not known.has(target) {
+      if targets.get(seen.position) is some(target) and not known.has(target) {
         best.leads.has(seen) or (cutoff is some(score) and seen.score <= score)
       }
     }
 
     if cutoff is some(score) and lead.score <= score { continue }
-    if known.has(targets[lead.target]) { continue }
-    if lead.target < least_target { panic("leads come in the order of their targets") }
-    least_target = lead.target + 1
+    if known.has(targets[lead.position]) { continue }
+    if lead.position < least_position { panic("leads come in the order of their targets") }
+    least_position = lead.position + 1
     best.insert(lead)
     if best.leads.size < length { continue }
     cutoff = best.keep_first(length)
@@ -56,7 +57,7 @@ pub fn Ranking.best_of(leads: [Lead], length: Size, targets: [Text], known: Set<
 }
 
 fn Ranking.insert(edit self, lead: Lead) {
-  proved require every each in @leads { each.target != lead.target }
+  proved require every each in @leads { each.position != lead.position }
   claim @leads.size == old @leads.size + 1
   claim every each: Lead { @leads.has(each) == (each == lead or (old @leads).has(each)) }
 
@@ -84,7 +85,10 @@ pub fn Ranking.merged_with(self, other: Ranking) -> Ranking {
   var merged = copy self
   for lead in other.leads {
     if merged.leads.has(lead) { continue }
-    if merged.leads.any(each => each.target == lead.target) { panic("a candidate has one score") }
+    if merged.leads.any(each => each.position == lead.position) {
+      panic("a candidate has one score")
+    }
+
     merged.insert(lead)
   }
 
@@ -117,8 +121,8 @@ pub fn Ranking.take_first(edit self) -> Lead {
   @leads.remove(0)
 }
 
-pub fn Ranking.remove_target(edit self, target: Size) {
-  claim @leads == (old @leads).filter(each => each.target != target)
+pub fn Ranking.remove_position(edit self, position: Size) {
+  claim @leads == (old @leads).filter(each => each.position != position)
 
-  @leads.retain(each => each.target != target)
+  @leads.retain(each => each.position != position)
 }

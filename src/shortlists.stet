@@ -9,6 +9,7 @@ part shortlist_lemmas
 import ./combinations { Combination, CourseCodes }
 import ./rankings { Lead, Ranking }
 import ./terms { Code }
+import ./transcript { CourseId }
 
 // How many suggestions one course can be part of at a time.
 const most_per_old_course = 3
@@ -24,40 +25,37 @@ pub fn Group.of(combination: Combination) -> Group {
 
 pub data Candidate { group: Group, lead: Lead }
 
-// An old course's institution and code.
-pub data Source { institution: Code, code: Code }
-
-fn Group.uses(self, source: Source) -> Bool {
-  @institution == source.institution and @courses.has(source.code)
+fn Group.uses(self, course: CourseId) -> Bool {
+  @institution == course.institution and @courses.has(course.code)
 }
 
-fn Group.source(self, code: Code) -> Source { Source { institution: @institution, code } }
+fn Group.course_id(self, code: Code) -> CourseId { CourseId { institution: @institution, code } }
 
 pub type Shortlists {
   targets: [Text],
-  sources: List<Source>,
+  old_courses: List<CourseId>,
   length: Size,
   known: Map<Group, Set<Text>>,
   lists: Map<Group, Ranking> = Map(),
 }
   // While a group's courses have room, it passes over a new course only if that one is full. Each
   // suggestion has an old course, so there are only enough suggestions to fill so many.
-  claim @length >= @sources.size * 3 / 4 + 3
+  claim @length >= @old_courses.size * 3 / 4 + 3
 
-// `targets` are the new courses' codes, in order, and `sources` are the old courses that the groups
+// `targets` are the new courses' codes, in order, and `old_courses` are those that the groups
 // will be made of. What's `known` is never chosen.
 pub fn Shortlists.new(
   targets: [Text],
-  take sources: List<Source>,
+  take old_courses: List<CourseId>,
   known: [Combination],
 ) -> Shortlists {
-  most_full = sources.size * most_per_old_course / most_per_new_course
+  most_full = old_courses.size * most_per_old_course / most_per_new_course
   var by_group = Map<Group, Set<Text>>()
   for each in known {
     by_group.get_or_insert(Group.of(each), Set()).add(each.target)
   }
 
-  Shortlists { targets, sources, length: most_full + most_per_old_course, known: by_group }
+  Shortlists { targets, old_courses, length: most_full + most_per_old_course, known: by_group }
 }
 
 // Whether a candidate is on its group's shortlist, or is behind a full one.
@@ -65,10 +63,10 @@ pub spec fn Shortlists.covers(self, candidate: Candidate) -> Bool {
   @lists.get(candidate.group) is some(list) and list.covers(candidate.lead, @length)
 }
 
-// `leads` are in the order of their targets. A candidate may be added again, with the same score.
+// `leads` are in the order of their positions. A candidate may be added again, with the same score.
 pub fn Shortlists.add(edit self, group: Group, leads: [Lead]) {
   claim every lead in leads {
-    if @targets.get(lead.target) is some(target) and @known.get(group)?.has(target) != true {
+    if @targets.get(lead.position) is some(target) and @known.get(group)?.has(target) != true {
       @covers(Candidate { group, lead })
     }
   }
@@ -86,32 +84,33 @@ pub fn Shortlists.add(edit self, group: Group, leads: [Lead]) {
 
 // Whether a candidate is suggested, or else suggestions that are at least as useful fill a limit.
 pub spec fn is_settled(candidate: Candidate, chosen: [Candidate]) -> Bool {
-  is_blocked(candidate.group, candidate.lead.target, scoring(chosen, candidate.lead.score))
+  is_blocked(candidate.group, candidate.lead.position, scoring(chosen, candidate.lead.score))
 }
 
 spec fn scoring(chosen: [Candidate], least: Int) -> [Candidate] {
   chosen.filter(each => each.lead.score >= least)
 }
 
-spec fn is_blocked(group: Group, target: Int, ahead: [Candidate]) -> Bool {
-  ahead.count(each => each.group == group and each.lead.target == target) >= 1
-    or ahead.count(each => each.lead.target == target) >= 4
-    or any code in group.courses { times_used(ahead, group.source(code)) >= 3 }
+spec fn is_blocked(group: Group, position: Int, ahead: [Candidate]) -> Bool {
+  ahead.count(each => each.group == group and each.lead.position == position) >= 1
+    or ahead.count(each => each.lead.position == position) >= 4
+    or any code in group.courses { times_used(ahead, group.course_id(code)) >= 3 }
 }
 
-spec fn times_used(chosen: [Candidate], source: Source) -> Int {
-  chosen.count(each => each.group.uses(source))
+spec fn times_used(chosen: [Candidate], course: CourseId) -> Int {
+  chosen.count(each => each.group.uses(course))
 }
 
 pub spec fn keeps_limits(chosen: [Candidate]) -> Bool {
-  (every source: Source { times_used(chosen, source) <= 3 })
-    and every target: Size { chosen.count(each => each.lead.target == target) <= 4 }
+  (every course: CourseId { times_used(chosen, course) <= 3 })
+    and every position: Size { chosen.count(each => each.lead.position == position) <= 4 }
 }
 
-data Waiting { group: Group, list: Ranking }
+// What's left of one group's ranking, while the suggestions are being chosen.
+data Shortlist { group: Group, list: Ranking }
 
-spec fn is_waiting(candidate: Candidate, waiting: [Waiting]) -> Bool {
-  any each in waiting {
+spec fn is_listed(candidate: Candidate, remaining: [Shortlist]) -> Bool {
+  any each in remaining {
     each.group == candidate.group and each.list.leads.has(candidate.lead)
   }
 }
@@ -124,14 +123,14 @@ pub fn Shortlists.choose(take self) -> List<Candidate> {
   }
 
   spec whole = self
-  var waiting = List<Waiting>()
-  for group, list in take @lists { waiting.push(Waiting { group, list }) }
-  waiting.sort_with((a, b) => a.group < b.group)
-  spec listed = waiting
+  var remaining = List<Shortlist>()
+  for group, list in take @lists { remaining.push(Shortlist { group, list }) }
+  remaining.sort_with((a, b) => a.group < b.group)
+  spec listed = remaining
   prove every each in listed { whole.lists.get(each.group) == each.list }
 
-  chosen = choose_from(waiting)
-  if not chosen.all(each => @sources.has(each.group.source(each.group.courses[0]))) {
+  chosen = choose_from(remaining)
+  if not chosen.all(each => @old_courses.has(each.group.course_id(each.group.courses[0]))) {
     panic("the lists' length allows for every old course")
   }
 
@@ -139,99 +138,101 @@ pub fn Shortlists.choose(take self) -> List<Candidate> {
     if whole.covers(candidate) { is_settled(candidate, chosen) }
   } by {
     if whole.lists.get(candidate.group) is some(list) {
-      shortlist_is_long_enough(candidate, list, whole.length, whole.sources, chosen)
+      shortlist_is_long_enough(candidate, list, whole.length, whole.old_courses, chosen)
     }
   }
 
   chosen
 }
 
-// `waiting` keeps only the candidates that the limits still allow.
-fn choose_from(take waiting: List<Waiting>) -> List<Candidate> {
+// `remaining` keeps only the candidates that the limits still allow.
+fn choose_from(take remaining: List<Shortlist>) -> List<Candidate> {
   claim keeps_limits(result)
-  claim every each in result { is_waiting(each, old waiting) }
+  claim every each in result { is_listed(each, old remaining) }
   claim every each: Candidate {
-    if is_waiting(each, old waiting) { is_settled(each, result) }
+    if is_listed(each, old remaining) { is_settled(each, result) }
   }
 
   var chosen = List<Candidate>()
   loop {
     invariant every each: Candidate {
-      if is_waiting(each, waiting) { is_waiting(each, old waiting) and may_follow(each, chosen) }
+      if is_listed(each, remaining) { is_listed(each, old remaining) and may_follow(each, chosen) }
     }
 
     invariant every each: Candidate {
-      if is_waiting(each, old waiting) { is_waiting(each, waiting) or is_settled(each, chosen) }
+      if is_listed(each, old remaining) { is_listed(each, remaining) or is_settled(each, chosen) }
     }
 
-    best = take_best(edit waiting) else return chosen
+    best = take_best(edit remaining) else return chosen
     proof choosing_one_more(chosen, best)
     chosen.push(best)
-    drop_crowded_out(edit waiting, chosen, best)
+    drop_crowded_out(edit remaining, chosen, best)
   }
 }
 
-fn take_best(edit waiting: List<Waiting>) -> Candidate? {
-  claim if result is some(best) { is_waiting(best, old waiting) }
+fn take_best(edit remaining: List<Shortlist>) -> Candidate? {
+  claim if result is some(best) { is_listed(best, old remaining) }
   claim every each: Candidate {
-    if is_waiting(each, waiting) { is_waiting(each, old waiting) }
+    if is_listed(each, remaining) { is_listed(each, old remaining) }
   }
 
   claim every each: Candidate {
-    if is_waiting(each, old waiting) {
+    if is_listed(each, old remaining) {
       result is some(best)
         and each.lead.score <= best.lead.score
-        and (each == best or is_waiting(each, waiting))
+        and (each == best or is_listed(each, remaining))
     }
   }
 
-  waiting.retain(each => not each.list.leads.is_empty())
-  at = try waiting.find_max_by(each => each.list.leads[0].score)
-  lead = waiting[at].list.take_first()
-  Candidate { group: waiting[at].group, lead }
+  remaining.retain(each => not each.list.leads.is_empty())
+  at = try remaining.find_max_by(each => each.list.leads[0].score)
+  lead = remaining[at].list.take_first()
+  Candidate { group: remaining[at].group, lead }
 }
 
 // Whether `latest` has filled a limit that it shares with a candidate.
 spec fn is_crowded_out(candidate: Candidate, chosen: [Candidate], latest: Candidate) -> Bool {
-  target = latest.lead.target
-  (candidate.lead.target == target and chosen.count(each => each.lead.target == target) >= 4)
+  position = latest.lead.position
+  (candidate.lead.position == position
+      and chosen.count(each => each.lead.position == position) >= 4)
     or any code in latest.group.courses {
-      candidate.group.uses(latest.group.source(code))
-        and times_used(chosen, latest.group.source(code)) >= 3
+      candidate.group.uses(latest.group.course_id(code))
+        and times_used(chosen, latest.group.course_id(code)) >= 3
     }
 }
 
-fn drop_crowded_out(edit waiting: List<Waiting>, chosen: [Candidate], latest: Candidate) {
+fn drop_crowded_out(edit remaining: List<Shortlist>, chosen: [Candidate], latest: Candidate) {
   claim every each: Candidate {
-    is_waiting(each, waiting)
-      == (is_waiting(each, old waiting) and not is_crowded_out(each, chosen, latest))
+    is_listed(each, remaining)
+      == (is_listed(each, old remaining) and not is_crowded_out(each, chosen, latest))
   }
 
-  target = latest.lead.target
-  if chosen.count(each => each.lead.target == target) >= most_per_new_course {
-    drop_target(edit waiting, target)
+  position = latest.lead.position
+  if chosen.count(each => each.lead.position == position) >= most_per_new_course {
+    drop_new_course(edit remaining, position)
   }
 
   for code in latest.group.courses {
-    source = latest.group.source(code)
-    if chosen.count(each => each.group.uses(source)) >= most_per_old_course {
-      drop_source(edit waiting, source)
+    course = latest.group.course_id(code)
+    if chosen.count(each => each.group.uses(course)) >= most_per_old_course {
+      drop_old_course(edit remaining, course)
     }
   }
 }
 
-fn drop_target(edit waiting: List<Waiting>, target: Size) {
+fn drop_new_course(edit remaining: List<Shortlist>, position: Size) {
   claim every each: Candidate {
-    is_waiting(each, waiting) == (is_waiting(each, old waiting) and each.lead.target != target)
+    is_listed(each, remaining)
+      == (is_listed(each, old remaining) and each.lead.position != position)
   }
 
-  for edit each in waiting { each.list.remove_target(target) }
+  for edit each in remaining { each.list.remove_position(position) }
 }
 
-fn drop_source(edit waiting: List<Waiting>, source: Source) {
+fn drop_old_course(edit remaining: List<Shortlist>, course: CourseId) {
   claim every each: Candidate {
-    is_waiting(each, waiting) == (is_waiting(each, old waiting) and not each.group.uses(source))
+    is_listed(each, remaining) == (is_listed(each, old remaining) and not each.group.uses(course))
   }
 
-  waiting.retain(each => not each.group.uses(source))
+  remaining.retain(each => not each.group.uses(course))
 }
