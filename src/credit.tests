@@ -17,14 +17,17 @@ fn draw_grade(edit rng: random.Rng) -> Grade { Grade.all[rng.below(Grade.all.siz
 
 // Each code may be at two institutions, and the transcript isn't in the order of the codes.
 fn draw(seed: u64) -> World {
-  var rng = random.new(seed), courses = List<OldCourse>(), holds = Withholdings()
+  var rng = random.new(seed), courses = List<OldCourse>(), withholdings = Withholdings()
   for n in 0..1 + rng.below(10) {
     course = OldCourse {
       ..old_course("C{n / 2}", draw_halves(edit rng, 4), grade: draw_grade(edit rng)),
       institution: if n % 2 == 0 { "STATE" } else { "CITY" },
     }
 
-    if rng.below(3) == 0 { holds[course.id()] = Status.all[rng.below(Status.all.size)] }
+    if rng.below(3) == 0 {
+      withholdings[course.id()] = Status.all[rng.below(Status.all.size)]
+    }
+
     courses.push(course)
   }
 
@@ -50,7 +53,7 @@ fn draw(seed: u64) -> World {
   rng.shuffle(edit courses)
   offered = Electives { minimum_grade: draw_grade(edit rng), up_to: draw_halves(edit rng, 16) }
   electives = if rng.below(5) == 0 { none } else { some(offered) }
-  World { transcript: courses, accepted, policy: Policy { electives, withholdings: holds } }
+  World { transcript: courses, accepted, policy: Policy { electives, withholdings: withholdings } }
 }
 
 fn World.credit(self) -> Credit { tally(@transcript, @accepted, [], @policy) }
@@ -131,8 +134,8 @@ test "withholding and the limit on electives change no award" (seed: u64) {
   total = world.credit()
   electives = world.policy.electives.map(offered => Electives { ..offered, up_to: 1_000 })
   for withheld in world.transcript {
-    holds = Map.of_pairs([(withheld.id(), Status.withheld)])
-    other = World { ..world, policy: Policy { electives, withholdings: holds } }.credit()
+    withholdings = Map.of_pairs([(withheld.id(), Status.withheld)])
+    other = World { ..world, policy: Policy { electives, withholdings: withholdings } }.credit()
     expect total.awards == other.awards and total.unused == other.unused
   }
 }

@@ -27,15 +27,15 @@ const usual_effort = 100_000
 // award the most credits, then spend the most low credits, and then use the fewest old courses. No
 // two share an old or a new course.
 pub fn choose(offers: [Offer], requirements: [Requirement], effort: Int = usual_effort) -> Fit {
-  by_offer = steps_for(offers, requirements)
-  steps = by_offer.sorted_by(step => (step.requirements, -step.credits))
-  (fit, score) = search(rivals_together(steps), requirements, effort)
+  by_offer = items_for(offers, requirements)
+  items = by_offer.sorted_by(item => (item.requirements, -item.credits))
+  (fit, score) = search(rivals_together(items), requirements, effort)
   if fit.is_best { return fit }
 
   // A search that drops plans favors the offers that it meets first, which may waste old courses.
   // So try again with those first that count toward the degree and earn most for each old course.
-  thrifty = steps.sorted_by(step => {
-    (step.requirements.is_empty(), -F64(step.credits.units) / F64(step.course_count))
+  thrifty = items.sorted_by(item => {
+    (item.requirements.is_empty(), -F64(item.credits.units) / F64(item.course_count))
   })
 
   (other_fit, other_score) = search(thrifty, requirements, effort)
@@ -45,18 +45,18 @@ pub fn choose(offers: [Offer], requirements: [Requirement], effort: Int = usual_
   Fit { picks: improve(better.picks, by_offer, requirements, effort), is_best: false }
 }
 
-fn search(take steps: List<Step>, requirements: [Requirement], effort: Int) -> (Fit, Score) {
-  mark_contested(edit steps)
-  var supply = List<Credits>.filled(requirements.size, 0)  // what the steps to come could add
-  for step in steps {
-    for requirement in step.requirements { supply[requirement] += step.credits }
+fn search(take items: List<Item>, requirements: [Requirement], effort: Int) -> (Fit, Score) {
+  mark_contested(edit items)
+  var supply = List<Credits>.filled(requirements.size, 0)  // what the items to come could add
+  for item in items {
+    for requirement in item.requirements { supply[requirement] += item.credits }
   }
 
   room = List.filled_by(requirements.size, at => min(requirements[at].credits, supply[at]))
   var plans: List<(Outlook, Partial)> = [(Outlook { taken: [], room }, Partial {})]
   var trail = List<Link>(), is_best = true
-  var effort_left = effort, moves_left = steps.sum(step => step.most_moves())
-  for step in steps {
+  var effort_left = effort, moves_left = items.sum(item => item.most_moves())
+  for item in items {
     width = max(effort_left / moves_left, 1)
     if plans.size > width {
       plans.sort_with((a, b) => a.1.score > b.1.score)
@@ -64,10 +64,10 @@ fn search(take steps: List<Step>, requirements: [Requirement], effort: Int) -> (
       is_best = false
     }
 
-    effort_left -= plans.size * step.most_moves()
-    moves_left -= step.most_moves()
-    for requirement in step.requirements { supply[requirement] -= step.credits }
-    plans = step.advance(plans, supply, edit trail)
+    effort_left -= plans.size * item.most_moves()
+    moves_left -= item.most_moves()
+    for requirement in item.requirements { supply[requirement] -= item.credits }
+    plans = item.advance(plans, supply, edit trail)
   }
 
   [(_, best)] = plans else panic("plans that have no offers left are merged into one")
@@ -100,9 +100,9 @@ Score is Ordered
 data Link { pick: Pick, previous: Size? }
 data Partial { score: Score = Score {}, last_link: Size? = none }
 
-// An offer in the order of the search. Resources are numbered here, and `contested` are those of
-// its own that a later step also needs.
-data Step {
+// An offer as the search sees it. Resources are numbered here, and `contested` are those of
+// its own that a later item also needs.
+data Item {
   offer: Size,
   credits: Credits,
   low_credits: Credits,
@@ -112,10 +112,10 @@ data Step {
   contested: List<Size>,
 }
 
-fn Step.most_moves(self) -> Int { max(@requirements.size, 1) + 1 }
+fn Item.most_moves(self) -> Int { max(@requirements.size, 1) + 1 }
 
-// Extends each plan in each way that might be best. `supply` is what the later steps could add.
-fn Step.advance(
+// Extends each plan in each way that might be best. `supply` is what the later items could add.
+fn Item.advance(
   self,
   plans: [(Outlook, Partial)],
   supply: [Credits],
@@ -152,9 +152,9 @@ fn Step.advance(
   next.map((outlook, partial) => (outlook, partial))
 }
 
-// The requirements that it could count toward. It's left as an elective only if they're all met,
+// The requirements that it could count toward. It's left in no requirement only if they're all met,
 // since whatever it fills now is worth as much as anything that it displaces later.
-fn Step.homes(self, outlook: Outlook) -> List<Size?> {
+fn Item.homes(self, outlook: Outlook) -> List<Size?> {
   unmet = @requirements.filter(at => outlook.room[at] > 0)
   if unmet.is_empty() { [none] } else { unmet.map(at => some(at)) }
 }
@@ -164,13 +164,13 @@ fn keep_better(edit plans: Map<Outlook, Partial>, outlook: Outlook, partial: Par
   if partial.score > kept.score { kept = partial }
 }
 
-fn steps_for(offers: [Offer], requirements: [Requirement]) -> List<Step> {
+fn items_for(offers: [Offer], requirements: [Requirement]) -> List<Item> {
   homes = accepting(offers, requirements)
-  var numbers = Map<Resource, Size>(), steps = List<Step>()
+  var numbers = Map<Resource, Size>(), items = List<Item>()
   for at, offer in offers {
     var needs: List<Size> = [number_of(edit numbers, :new_course(offer.target))]
     for place in offer.places { needs.push(number_of(edit numbers, :old_course(place))) }
-    steps.push(Step {
+    items.push(Item {
       offer: at,
       credits: offer.credits,
       low_credits: offer.low_credits,
@@ -181,14 +181,14 @@ fn steps_for(offers: [Offer], requirements: [Requirement]) -> List<Step> {
     })
   }
 
-  steps
+  items
 }
 
-fn mark_contested(edit steps: List<Step>) {
+fn mark_contested(edit items: List<Item>) {
   var wanted_later = Set<Size>()
-  for at in reverse 0..steps.size {
-    steps[at].contested = steps[at].needs.filter(need => wanted_later.has(need))
-    wanted_later.extend(steps[at].needs)
+  for at in reverse 0..items.size {
+    items[at].contested = items[at].needs.filter(need => wanted_later.has(need))
+    wanted_later.extend(items[at].needs)
   }
 }
 
@@ -209,20 +209,20 @@ fn accepting(offers: [Offer], requirements: [Requirement]) -> Map<Text, List<Siz
   found
 }
 
-// Walks depth first from each step to those that need one of the same resources, so that few
+// Walks depth first from each item to those that need one of the same resources, so that few
 // resources are undecided at once. The order only affects how much effort the best fit takes.
-fn rivals_together(steps: [Step]) -> List<Step> {
+fn rivals_together(items: [Item]) -> List<Item> {
   var waiting = Map<Size, List<Size>>()  // by resource
-  for at, step in steps {
-    for need in step.needs { waiting.get_or_insert(need, []).push(at) }
+  for at, item in items {
+    for need in item.needs { waiting.get_or_insert(need, []).push(at) }
   }
 
-  var ordered = List<Step>(), seen = Set<Size>()
-  var stack = List.filled_by(steps.size, at => Size(at)).reversed()
+  var ordered = List<Item>(), seen = Set<Size>()
+  var stack = List.filled_by(items.size, at => Size(at)).reversed()
   while stack.pop() is some(at) {
     if not seen.add(at) { continue }
-    ordered.push(steps[at])
-    for need in steps[at].needs {
+    ordered.push(items[at])
+    for need in items[at].needs {
       if waiting.swap_remove(need) is some(rivals) { stack.append(rivals.reversed()) }
     }
   }

@@ -8,7 +8,7 @@ fn requirement(credits: Credits, courses: Str) -> Requirement {
   Requirement { name: "any", credits, courses: courses.words().map(code => Code(code)) }
 }
 
-test "a required course beats two electives that would earn more" {
+test "a required course beats two others that would earn more" {
   offers = [offer([0], "X"), offer([1], "Y"), offer([0, 1], "Z", 5)]
   expect choose(offers, [requirement(5, "Z")]).picks == [Pick { offer: 2, requirement: 0 }]
   expect choose(offers, []).picks.map(pick => pick.offer) == [0, 1]
@@ -118,9 +118,9 @@ test "trades never make a fit worse, and leave nothing idle that could count" (
   tries: u8,
 ) {
   (offers, wanted) = draw(seed, count: 12, courses: 8, requirements: 3)
-  steps = steps_for(offers, wanted)
-  start = search(steps, wanted, effort: 1).0.picks
-  picks = improve(start, steps, wanted, tries)
+  items = items_for(offers, wanted)
+  start = search(items, wanted, effort: 1).0.picks
+  picks = improve(start, items, wanted, tries)
   expect worth(picks, offers, wanted) is some(now)
     and worth(start, offers, wanted) is some(before)
     and now >= before
@@ -165,9 +165,9 @@ test "a typical transcript of 40 courses gets its best fit" {
   expect choose(offers, wanted).is_best
 }
 
-// A degree that 40 courses can meet exactly: 30 of them in twelve subjects, and the rest as free
-// electives. A course suits about one other subject too. With `has_decoys`, a third of them also
-// have a match that suits other subjects and not their own.
+// A degree that 40 courses can meet exactly: 30 of them in twelve subjects, and the rest in a
+// requirement that takes any course. A course suits about one other subject too. With `has_decoys`,
+// a third of them also have a match that suits other subjects and not their own.
 fn just_enough(
   seed: u64,
   credits: [Credits],

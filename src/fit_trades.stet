@@ -6,13 +6,13 @@
 part of fit
 
 // Returns picks that are at least as good as `picks`. The same input always gives the same ones.
-// `steps` are in the order of their offers.
-fn improve(picks: [Pick], steps: [Step], requirements: [Requirement], tries: Int) -> List<Pick> {
-  var plan = Plan(steps, requirements), rng = random.new(0)
+// `items` are in the order of their offers.
+fn improve(picks: [Pick], items: [Item], requirements: [Requirement], tries: Int) -> List<Pick> {
+  var plan = Plan(items, requirements), rng = random.new(0)
   for pick in picks { plan.add(pick) }
 
   // A twelfth of an average offer did best on the degrees that fit.tests draws.
-  usual_loss = F64(steps.sum(step => step.credits).units) / F64(steps.size) / 12
+  usual_loss = F64(items.sum(item => item.credits).units) / F64(items.size) / 12
   var best = copy picks, best_score = plan.score
   for _ in 0..tries {
     trade = plan.draw_trade(edit rng)
@@ -20,20 +20,20 @@ fn improve(picks: [Pick], steps: [Step], requirements: [Requirement], tries: Int
     if plan.score > best_score { (best, best_score) = (plan.picks(), plan.score) }
   }
 
-  tidy(spend_low_grades(best, steps, requirements), steps, requirements)
+  tidy(spend_low_grades(best, items, requirements), items, requirements)
 }
 
 // Low credits don't steer the trades, which leave ties to chance. So this tries each offer that has
 // some in place of the picks in its way, and keeps it if the plan is better for it.
-fn spend_low_grades(picks: [Pick], steps: [Step], requirements: [Requirement]) -> List<Pick> {
-  var plan = Plan(steps, requirements)
+fn spend_low_grades(picks: [Pick], items: [Item], requirements: [Requirement]) -> List<Pick> {
+  var plan = Plan(items, requirements)
   for pick in picks { plan.add(pick) }
-  for step in steps {
-    if step.low_credits == 0 { continue }
+  for item in items {
+    if item.low_credits == 0 { continue }
     var rivals = List<Pick>()
     before = plan.score
-    plan.make_way(step.offer, edit rivals)
-    pick = Pick { offer: step.offer, requirement: step.requirements.max_by(at => plan.room[at]) }
+    plan.make_way(item.offer, edit rivals)
+    pick = Pick { offer: item.offer, requirement: item.requirements.max_by(at => plan.room[at]) }
     plan.add(pick)
     if plan.score <= before { plan.undo([pick], rivals) }
   }
@@ -42,9 +42,9 @@ fn spend_low_grades(picks: [Pick], steps: [Step], requirements: [Requirement]) -
 }
 
 // Trades can leave a pick in a requirement that's met without it, or leave out an offer that's
-// free. This gives each of those a requirement that still has room, or else makes it an elective.
-fn tidy(picks: [Pick], steps: [Step], requirements: [Requirement]) -> List<Pick> {
-  var plan = Plan(steps, requirements), spare = List<Size>()
+// free. This gives each of those a requirement that still has room, if there is one.
+fn tidy(picks: [Pick], items: [Item], requirements: [Requirement]) -> List<Pick> {
+  var plan = Plan(items, requirements), spare = List<Size>()
   for pick in picks {
     if pick.requirement is some(at) and plan.room[at] > 0 {
       plan.add(pick)
@@ -53,9 +53,9 @@ fn tidy(picks: [Pick], steps: [Step], requirements: [Requirement]) -> List<Pick>
     }
   }
 
-  for offer in spare + steps.map(step => step.offer) {
+  for offer in spare + items.map(item => item.offer) {
     if plan.rival_of(offer) is not none { continue }
-    requirement = steps[offer].requirements.filter(at => plan.room[at] > 0).first()
+    requirement = items[offer].requirements.filter(at => plan.room[at] > 0).first()
     plan.add(Pick { offer, requirement })
   }
 
@@ -63,19 +63,19 @@ fn tidy(picks: [Pick], steps: [Step], requirements: [Requirement]) -> List<Pick>
 }
 
 type Plan {
-  steps: [Step],              // by offer
+  items: [Item],              // by offer
   suiting: List<List<Size>>,  // by requirement, the offers that could count toward it
   holders: List<Pick?>,       // by resource
   room: List<Credits>,        // by requirement, and below 0 if it has more than it needs
   score: Score = Score {},
 }
 
-fn Plan.new(steps: [Step], requirements: [Requirement]) -> Plan {
-  resources = Set.of(steps.flat_map(step => step.needs))
+fn Plan.new(items: [Item], requirements: [Requirement]) -> Plan {
+  resources = Set.of(items.flat_map(item => item.needs))
   Plan {
-    steps,
+    items,
     suiting: List.filled_by(requirements.size, at => {
-      steps.filter(step => step.requirements.has(at)).map(step => step.offer)
+      items.filter(item => item.requirements.has(at)).map(item => item.offer)
     }),
     holders: List<Pick?>.filled(resources.size, none),
     room: requirements.map(requirement => Credits(requirement.credits)),
@@ -89,10 +89,10 @@ fn Plan.picks(self) -> List<Pick> {
 // Sends an offer to one of its requirements, and another to the requirement that loses a pick by
 // that. The two never need the same resource.
 fn Plan.draw_trade(self, edit rng: random.Rng) -> List<Pick> {
-  first = @steps[rng.below(@steps.size)]
+  first = @items[rng.below(@items.size)]
   moved = Pick { offer: first.offer, requirement: rng.choice(first.requirements) }
   vacated = @holders[first.needs[0]]?.requirement else return [moved]
-  second = @steps[@suiting[vacated][rng.below(@suiting[vacated].size)]]
+  second = @items[@suiting[vacated][rng.below(@suiting[vacated].size)]]
   if second.needs.any(need => first.needs.has(need)) { return [moved] }
   [moved, Pick { offer: second.offer, requirement: vacated }]
 }
@@ -125,7 +125,7 @@ fn Plan.undo(edit self, trade: [Pick], rivals: [Pick]) {
 
 // A pick that holds something that this offer needs.
 fn Plan.rival_of(self, offer: Size) -> Pick? {
-  for need in @steps[offer].needs {
+  for need in @items[offer].needs {
     if @holders[need] is some(holder) { return holder }
   }
 
@@ -139,13 +139,13 @@ fn Plan.add(edit self, pick: Pick) { @change(pick, holder: pick, times: 1) }
 fn Plan.remove(edit self, pick: Pick) { @change(pick, holder: none, times: -1) }
 
 fn Plan.change(edit self, pick: Pick, holder: Pick?, times: Int) {
-  step = @steps[pick.offer]
-  for need in step.needs { @holders[need] = holder }
-  @score.awarded += step.credits * times
-  @score.low_credits += step.low_credits * times
-  @score.minus_courses_used -= step.course_count * times
+  item = @items[pick.offer]
+  for need in item.needs { @holders[need] = holder }
+  @score.awarded += item.credits * times
+  @score.low_credits += item.low_credits * times
+  @score.minus_courses_used -= item.course_count * times
   at = pick.requirement else return
   missing = max(@room[at], 0)
-  @room[at] -= step.credits * times
+  @room[at] -= item.credits * times
   @score.counted += missing - max(@room[at], 0)
 }

@@ -81,7 +81,7 @@ fn list(state: State, desk: Desk, wanted: Wanted) -> Page<Listed> {
 
 // A row is a question that only its department's desk can read, or an appeal that only the deans'
 // can.
-spec fn is_filed(stored: Private<Waiting>, matches: [Match], holds: Withholdings) -> Bool {
+spec fn is_filed(stored: Private<Waiting>, matches: [Match], withholdings: Withholdings) -> Bool {
   is_match = any each in matches {
     row = Waiting {
       subject: :combination(each.combination),
@@ -96,7 +96,7 @@ spec fn is_filed(stored: Private<Waiting>, matches: [Match], holds: Withholdings
     }
   }
 
-  is_match or any course, status in holds {
+  is_match or any course, status in withholdings {
     row = Waiting { subject: :course(course), status: :appealed, priority: none }
     status is :appealed and stored == Private(access.deans, row)
   }
@@ -104,11 +104,11 @@ spec fn is_filed(stored: Private<Waiting>, matches: [Match], holds: Withholdings
 
 // Replaces a student's rows with those of their matches and withholdings that are waiting for
 // someone.
-pub fn update(edit state: State, student: Str, matches: [Match], holds: Withholdings) {
+pub fn update(edit state: State, student: Str, matches: [Match], withholdings: Withholdings) {
   claim every key: (Text, Int) {
     if state.waiting.row(key) is some(stored) {
       if key.0 == student {
-        is_filed(stored, matches, holds)
+        is_filed(stored, matches, withholdings)
       } else {
         (old state).waiting.row(key) == stored
       }
@@ -129,8 +129,8 @@ pub fn update(edit state: State, student: Str, matches: [Match], holds: Withhold
     state.waiting.insert((student, at), Private(desk, row))
   }
 
-  for at, course in holds.keys() {
-    if holds[course] is not :appealed { continue }
+  for at, course in withholdings.keys() {
+    if withholdings[course] is not :appealed { continue }
     row = Waiting { subject: :course(course), status: :appealed, priority: none }
     state.waiting.insert((student, matches.size + at), Private(access.deans, row))
   }

@@ -49,17 +49,17 @@ fn draw_matches(edit rng: random.Rng, department: Code) -> List<Match> {
 
 // Has MATH's matches in any order, among others that are drawn.
 fn save_among_others(edit state: State, edit rng: random.Rng, student: Str, math: [Match]) {
-  var matches = math + draw_matches(edit rng, "ART"), holds = Withholdings()
+  var matches = math + draw_matches(edit rng, "ART"), withheld = Withholdings()
   rng.shuffle(edit matches)
   for _ in 0..4 {
-    holds[old_course("M{rng.below(3)}").id()] = if rng.below(4) == 0 {
+    withheld[old_course("M{rng.below(3)}").id()] = if rng.below(4) == 0 {
       :withheld
     } else {
       :appealed
     }
   }
 
-  update(edit state, student, matches, holds)
+  update(edit state, student, matches, withheld)
 }
 
 // One page of a department's queue, or of the appeals, as a dean reads it.
@@ -120,9 +120,9 @@ test "ties go by student and then by subject, and appeals about a course come la
   ]
   matches = ordered.reversed()
     .map(combination => Match { combination, department: "MATH", status: :appealed })
-  holds =
+  withheld =
     Map.of_pairs(["M2", "A1"].map(code => (old_course(code).id(), withholdings.Status.appealed)))
-  for student in ["bo", "ann"] { update(edit state, student, matches, holds) }
+  for student in ["bo", "ann"] { update(edit state, student, matches, withheld) }
 
   subjects = ordered.map(combination => Subject.combination(combination))
     + ["A1", "M2"].map(code => Subject.course(old_course(code).id()))

@@ -5,8 +5,9 @@ import ./helpers { College, make_precedent, old_course, ruling, with_college }
 
 with scenarios
 
-// The first 30 courses meet the ten subjects between them, which leaves the last 10 as electives.
-test "a degree with free electives is met by 40 courses that are enough for it" {
+// The first 30 courses meet the ten subjects between them, which leaves the last 10 for the
+// requirement that takes any course.
+test "a degree with a free choice of courses is met by 40 courses that are enough for it" {
   with_college(college => {
     codes = List.filled_by(40, n => "C{n}")
     var subjects = List.filled_by(10, at => List.filled(1, codes[at]))
