@@ -105,24 +105,22 @@ fn Gaps.add_topic_matches(self, edit lists: Shortlists, state: State, targets: [
   all = List.filled_by(targets.size, at => Size(at))
   wanted = all.filter(at => demands[at].is_wanted())
   var leads = List<Lead>()
-  for second, later in @passed.courses {
-    for first, earlier in @passed.courses[..=second] {
-      if earlier.institution != later.institution { continue }
-      courses = Set.of([earlier.code, later.code]).keys().sorted()
-      loss = @gains.loss_from(later.institution, courses)
+  for selection in @passed.selections() {
+    positions = selection.positions()
+    institution = @passed.courses[positions[0]].institution
+    courses = positions.map(at => @passed.courses[at].code).sorted()
+    loss = @gains.loss_from(institution, courses)
 
-      // Spent courses can add nothing if the degree would lose all that they earned.
-      earned = later.earned() + if first == second { 0 } else { earlier.earned() }
-      if loss.counted >= earned { continue }
+    // Spent courses can add nothing if the degree would lose all that they earned.
+    if loss.counted >= positions.sum(at => @passed.courses[at].earned()) { continue }
 
-      leads.clear()
-      among = if loss.has_awards() { wanted } else { all }
-      comparison.each_proposal(first, second, among, (position, credits, coverage) => {
-        degree_credits = @gains.of_candidate(loss, demands[position], credits) else return
-        leads.push(Lead { score: Priority { degree_credits, coverage, credits }.score(), position })
-      })
+    leads.clear()
+    among = if loss.has_awards() { wanted } else { all }
+    comparison.each_proposal(selection, among, (position, credits, coverage) => {
+      degree_credits = @gains.of_candidate(loss, demands[position], credits) else return
+      leads.push(Lead { score: Priority { degree_credits, coverage, credits }.score(), position })
+    })
 
-      lists.add(Group { institution: later.institution, courses }, leads)
-    }
+    lists.add(Group { institution, courses }, leads)
   }
 }

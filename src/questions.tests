@@ -1,6 +1,6 @@
 import ./catalog { Course }
 import ./elective_credit { Policy }
-import ./samples { combination, old_course }
+import ./samples { combination, old_course, taught }
 import ./transcript { OldCourse }
 
 // Each suggestion for a course of 4 credits about a, b, c and d, as its courses and their coverage.
@@ -16,8 +16,6 @@ fn suggested(transcript: Transcript, known: Str = "NONE") -> List<Text> {
     .suggestions(state, Set(), [combination(known, "T")])
     .map(each => "{each.combination.courses.join("+")} {each.priority.coverage}")
 }
-
-fn taught(code: Str, topics: Str) -> OldCourse { old_course(code, topics: topics) }
 
 test "a student who passed nothing has no suggestions" {
   expect suggested([old_course("M1", grade: :f, topics: "a b c d")]).is_empty()

@@ -21,6 +21,8 @@ pub fn old_course(
   }
 }
 
+pub fn taught(code: Str, topics: Str) -> OldCourse { old_course(code, topics: topics) }
+
 // `courses` has spaces between its codes.
 pub fn combination(courses: Str, target: Str) -> Combination {
   Combination { institution: "STATE", courses: courses.words().map(code => Code(code)), target }

@@ -47,6 +47,30 @@ pub fn Pool.new(take courses: List<OldCourse>) -> Pool {
 
 pub fn Pool.topics(self) -> List<Text> { @teachers.keys() }
 
+// Some courses of a pool that may be proposed together, by their positions.
+pub type Selection = single(Size) | pair(Size, Size)
+
+pub fn Selection.positions(self) -> List<Size> {
+  match self {
+    :single(only) => [only]
+    :pair(first, second) => [first, second]
+  }
+}
+
+// Each course, and each pair of them from one institution.
+pub fn Pool.selections(self) -> List<Selection> {
+  var selections = List<Selection>()
+  for at, course in @courses {
+    for other, earlier in @courses[..at] {
+      if earlier.institution == course.institution { selections.push(:pair(other, at)) }
+    }
+
+    selections.push(:single(at))
+  }
+
+  selections
+}
+
 // For each course, a bit for each of `wanted` that it taught. There are at most 50 of those.
 fn Pool.masks(self, wanted: Set<Text>) -> List<u64> {
   var masks = List.filled(@courses.size, u64(0)), bit: u64 = 1
@@ -96,23 +120,33 @@ pub fn Pool.compare(self, courses: [Course]) -> Comparison {
   Comparison { new_courses, old_credits: @courses.map(course => course.credits), masks }
 }
 
-// Calls `propose` for each new course `among` those positions that the old ones at `first` and
-// `second` cover well enough, with its position, the credits that they'd earn and their coverage.
-// For a single course, `first` and `second` are the same.
+// Calls `propose` for each new course `among` those positions that the selected old ones cover well
+// enough, with its position, the credits that they'd earn and their coverage.
 pub fn Comparison.each_proposal(
   self,
-  first: Size,
-  second: Size,
+  selection: Selection,
   among: [Size],
   propose: fn(Size, Credits, Int),
 ) {
-  (ones, others) = (@masks[first], @masks[second])
-  together = @old_credits[first] + if first == second { 0 } else { @old_credits[second] }
-  for at in among {
-    (new, one, other) = (@new_courses[at], ones[at], others[at])
-    if first != second and not complement(one, other, together <= new.credits) { continue }
-    coverage = percent(one | other, new.topic_count)
-    if coverage >= least_coverage { propose(at, min(together, new.credits), coverage) }
+  match selection {
+    :single(only) => {
+      (masks, credits) = (@masks[only], @old_credits[only])
+      for at in among {
+        new = @new_courses[at]
+        coverage = percent(masks[at], new.topic_count)
+        if coverage >= least_coverage { propose(at, min(credits, new.credits), coverage) }
+      }
+    }
+    :pair(first, second) => {
+      (ones, others) = (@masks[first], @masks[second])
+      together = @old_credits[first] + @old_credits[second]
+      for at in among {
+        (new, one, other) = (@new_courses[at], ones[at], others[at])
+        if not complement(one, other, together <= new.credits) { continue }
+        coverage = percent(one | other, new.topic_count)
+        if coverage >= least_coverage { propose(at, min(together, new.credits), coverage) }
+      }
+    }
   }
 }
 

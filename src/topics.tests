@@ -1,18 +1,17 @@
-import ./samples { combination, old_course }
+import ./samples { combination, old_course, taught }
 
 // The coverage with which one course, or two together, are proposed for a course of 4 credits about
 // a, b, c and d.
 fn proposed(courses: [OldCourse]) -> Int? {
   new = Course { title: "New", department: "ANY", credits: 4, topics: ["a", "B ", "c", "d", "D"] }
+  selection: Selection = if courses.size == 1 { :single(0) } else { :pair(0, 1) }
   var found: Int? = none
   Pool(copy courses)
     .compare([new])
-    .each_proposal(0, courses.size - 1, [0], (_, _, coverage) => { found = coverage })
+    .each_proposal(selection, [0], (_, _, coverage) => { found = coverage })
 
   found
 }
-
-fn taught(code: Str, topics: Str) -> OldCourse { old_course(code, topics: topics) }
 
 test "a course has to cover half of the topics, in any case" {
   expect proposed([taught("M1", "A b x y z")]) == 50
