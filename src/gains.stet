@@ -88,22 +88,27 @@ fn Gains.loss_of(self, take awards: List<Size>) -> Loss {
   Loss { awards, counted, reopened }
 }
 
-// The degree credits of a match that earns `credits`, and whose old courses would cause `loss`.
-pub fn Gains.of(self, loss: Loss, demand: Demand, credits: Credits) -> Credits {
+// The degree credits of a match that earns `credits`. It's none if the match would replace an award
+// and add nothing, so that it's no candidate for a suggestion.
+pub fn Gains.of_combination(self, combination: Combination, credits: Credits) -> Credits? {
+  Combination { institution, courses, target } = combination
+  @of(@loss_from(institution, courses), @demand_for(target), credits)
+}
+
+// The same, for a caller that has worked out its old courses' `loss` and its new one's `demand`.
+pub inline fn Gains.of(self, loss: Loss, demand: Demand, credits: Credits) -> Credits? {
+  if not loss.has_awards() and demand.award is none { return min(credits, demand.room) }
+  gain = @of_replacing(loss, demand, credits)
+  if gain > 0 { gain } else { none }
+}
+
+fn Gains.of_replacing(self, loss: Loss, demand: Demand, credits: Credits) -> Credits {
   if not demand.is_wanted() { return 0 }
   if demand.award is some(rival) and not loss.awards.has(rival) {
     return @loss_of(loss.awards + [rival]).gain(demand, credits)
   }
 
   loss.gain(demand, credits)
-}
-
-// The same, or none if it would replace an award and add nothing, so that it's not worth a
-// question.
-pub inline fn Gains.of_candidate(self, loss: Loss, demand: Demand, credits: Credits) -> Credits? {
-  if not loss.has_awards() and demand.award is none { return min(credits, demand.room) }
-  gain = @of(loss, demand, credits)
-  if gain > 0 { gain } else { none }
 }
 
 fn Loss.gain(self, demand: Demand, credits: Credits) -> Credits {

@@ -50,20 +50,14 @@ pub fn Gaps.new(transcript: Transcript, so_far: Credit, requirements: [Requireme
   }
 }
 
-// Ranks any combination in the case.
+// Ranks any combination in the case, even one that's no candidate, which adds nothing to the
+// degree.
 pub fn Gaps.question(self, state: State, combination: Combination) -> Question {
   course = state.course(combination.target)
   credits = credit.worth(combination, course, @transcript)
-  loss = @gains.loss_from(combination.institution, combination.courses)
-  degree_credits = @gains.of(loss, @gains.demand_for(combination.target), credits)
+  degree_credits = @gains.of_combination(combination, credits) else 0
   coverage = @passed.coverage(combination, course.topics)
   Question { combination, priority: Priority { degree_credits, coverage, credits } }
-}
-
-fn Gaps.is_candidate(self, state: State, combination: Combination) -> Bool {
-  credits = credit.worth(combination, state.course(combination.target), @transcript)
-  loss = @gains.loss_from(combination.institution, combination.courses)
-  @gains.of_candidate(loss, @gains.demand_for(combination.target), credits) is not none
 }
 
 // Returns new questions, most useful first. They come from topic lists, and from `near_misses`,
@@ -74,7 +68,11 @@ pub fn Gaps.suggestions(
   near_misses: Set<Combination>,
   known: [Combination],
 ) -> List<Question> {
-  open_misses = near_misses.filter(combination => @is_candidate(state, combination))
+  open_misses = near_misses.filter(combination => {
+    credits = credit.worth(combination, state.course(combination.target), @transcript)
+    @gains.of_combination(combination, credits) is not none
+  })
+
   var related = Set.of(open_misses.map(combination => Text(combination.target)))
   for topic in @passed.topics() {
     is_unspent = @unspent_topics.has(topic)
@@ -117,7 +115,7 @@ fn Gaps.add_topic_matches(self, edit lists: Shortlists, state: State, targets: [
     leads.clear()
     among = if loss.has_awards() { wanted } else { all }
     comparison.each_proposal(selection, among, (position, credits, coverage) => {
-      degree_credits = @gains.of_candidate(loss, demands[position], credits) else return
+      degree_credits = @gains.of(loss, demands[position], credits) else return
       leads.push(Lead { score: Priority { degree_credits, coverage, credits }.score(), position })
     })
 
