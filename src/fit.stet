@@ -212,9 +212,9 @@ fn accepting(offers: [Offer], requirements: [Requirement]) -> Map<Text, List<Siz
 // Walks depth first from each item to those that need one of the same resources, so that few
 // resources are undecided at once. The order only affects how much effort the best fit takes.
 fn rivals_together(items: [Item]) -> List<Item> {
-  var waiting = Map<Size, List<Size>>()  // by resource
+  var needing = Map<Size, List<Size>>()  // by resource
   for at, item in items {
-    for need in item.needs { waiting.get_or_insert(need, []).push(at) }
+    for need in item.needs { needing.get_or_insert(need, []).push(at) }
   }
 
   var ordered = List<Item>(), seen = Set<Size>()
@@ -223,7 +223,7 @@ fn rivals_together(items: [Item]) -> List<Item> {
     if not seen.add(at) { continue }
     ordered.push(items[at])
     for need in items[at].needs {
-      if waiting.swap_remove(need) is some(rivals) { stack.append(rivals.reversed()) }
+      if needing.swap_remove(need) is some(rivals) { stack.append(rivals.reversed()) }
     }
   }
 

@@ -8,6 +8,18 @@ part of fit
 // Returns picks that are at least as good as `picks`. The same input always gives the same ones.
 // `items` are in the order of their offers.
 fn improve(picks: [Pick], items: [Item], requirements: [Requirement], tries: Int) -> List<Pick> {
+  traded = trade_at_random(picks, items, requirements, tries)
+  with_low_grades = spend_low_grades(traded, items, requirements)
+  place_spare_offers(with_low_grades, items, requirements)
+}
+
+// Returns the best plan that the trades pass through.
+fn trade_at_random(
+  picks: [Pick],
+  items: [Item],
+  requirements: [Requirement],
+  tries: Int,
+) -> List<Pick> {
   var plan = Plan(items, requirements), rng = random.new(0)
   for pick in picks { plan.add(pick) }
 
@@ -20,7 +32,7 @@ fn improve(picks: [Pick], items: [Item], requirements: [Requirement], tries: Int
     if plan.score > best_score { (best, best_score) = (plan.picks(), plan.score) }
   }
 
-  tidy(spend_low_grades(best, items, requirements), items, requirements)
+  best
 }
 
 // Low credits don't steer the trades, which leave ties to chance. So this tries each offer that has
@@ -43,7 +55,7 @@ fn spend_low_grades(picks: [Pick], items: [Item], requirements: [Requirement]) -
 
 // Trades can leave a pick in a requirement that's met without it, or leave out an offer that's
 // free. This gives each of those a requirement that still has room, if there is one.
-fn tidy(picks: [Pick], items: [Item], requirements: [Requirement]) -> List<Pick> {
+fn place_spare_offers(picks: [Pick], items: [Item], requirements: [Requirement]) -> List<Pick> {
   var plan = Plan(items, requirements), spare = List<Size>()
   for pick in picks {
     if pick.requirement is some(at) and plan.room[at] > 0 {
@@ -132,7 +144,10 @@ fn Plan.rival_of(self, offer: Size) -> Pick? {
   none
 }
 
-// This only steers the trades. The best plan is still chosen by its whole score.
+// One number for how good a plan is, so that a trade's loss has a size. The requirements come
+// first, so a credit that's merely awarded has to weigh less than one that counts toward them, but
+// it can't weigh nothing, or the trades would throw awards away. A quarter is a rule of thumb,
+// since this only steers the trades, and the best plan is still chosen by its whole score.
 fn Score.weight(self) -> F64 { F64(@counted.units) + F64(@awarded.units) / 4 }
 
 fn Plan.add(edit self, pick: Pick) { @change(pick, holder: pick, times: 1) }

@@ -58,8 +58,6 @@ pub fn Ledger.new(transcript: [OldCourse]) -> Ledger {
   }
 }
 
-pub fn Ledger.can_spend(self, place: Size) -> Bool { @unspent[place] > 0 }
-
 // Uses up the courses at `places` for `target`, which is worth `worth`, and returns what that
 // earns, which it draws from them in that order. It panics if one of them was failed or is already
 // spent, or if `target` is already awarded.

@@ -6,6 +6,8 @@ fn three_courses() -> Ledger {
   Ledger([old_course("M1", 2.5), old_course("M2", 3), old_course("M3", grade: :f)])
 }
 
+fn Ledger.can_spend(self, place: Size) -> Bool { @unspent[place] > 0 }
+
 test "an award is the lesser of what was earned and what the new course is worth" {
   (worth, expected): (CourseCredits, Credits) = each((5, 5), (5.5, 5.5), (6, 5.5))
   var ledger = three_courses()
