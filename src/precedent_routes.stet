@@ -2,14 +2,13 @@
 import error
 import json { Json }
 import server/http { Created, Reply, Request, Response, SignedIn }
-import server/saved_state { Tx }
 import server/verbs { Verbs }
 import ./access
+import ./changes
 import ./combinations { Combination, SentCombination }
 import ./paging { Page, Wanted }
-import ./precedents { Precedent, Scope, Verdict }
-import ./queues
-import ./state { database, State }
+import ./precedents { Precedent, Scope, SentScope, Verdict }
+import ./state { database }
 import ./transcript { Grade, Year }
 
 pub fn add_routes(edit router: http.Router<Text>) {
@@ -56,16 +55,6 @@ fn show(_: SignedIn<Text>, id: Str) -> PrecedentReply {
   describe(id, error.found(database.state().precedents.get(id)))
 }
 
-// A scope as a client writes it. It has no defaults, so that a ruling never reaches further than
-// its department said.
-pub data SentScope is Json { first_year: Year, last_year: Year, minimum_grade: Grade }
-
-pub fn SentScope.checked(self) -> Scope {
-  SentScope { first_year, last_year, minimum_grade } = self
-  if first_year > last_year { fail error.bad_request("the first year is after the last") }
-  Scope { first_year, last_year, minimum_grade }
-}
-
 data NewPrecedent is Json {
   combination: SentCombination,
   verdict: Verdict,
@@ -81,33 +70,16 @@ fn create(caller: SignedIn<Text>, request: Request, sent: NewPrecedent) -> Respo
   database.write(request, caller, (state, tx) => {
     precedent = Precedent { combination: combination.sorted(), verdict, scope, author: tx.user_id }
     access.writer_for(state, tx).must_have_say_over(state, precedent)
-    id = add(edit state, edit tx, precedent)
+    id = changes.add_precedent(edit state, edit tx, precedent)
     Created(describe(id, precedent)).respond()
   })
 }
 
-// Saves a new precedent, and returns its id.
-pub fn add(edit state: State, edit tx: Tx, precedent: Precedent) -> Text {
-  id = tx.new_id()
-  state.precedents.insert(id, precedent)
-  reassess(edit state, tx, precedent.combination)
-  id
-}
-
-// The row is kept, since posted statements may cite it.
 fn retire(caller: SignedIn<Text>, request: Request, id: Str) -> Response {
   database.write(request, caller, (state, tx) => {
     stated = error.found(state.precedents.get(id))
     access.writer_for(state, tx).must_have_say_over(state, stated)
-    precedent = Precedent { ..stated, is_retired: true }
-    state.precedents.put(id, precedent)
-    reassess(edit state, tx, precedent.combination)
+    precedent = changes.retire_precedent(edit state, tx, id, stated)
     http.json_of(200, describe(id, precedent))
   })
-}
-
-// Only a student who took the combination's first course can be affected by a precedent about it.
-fn reassess(edit state: State, tx: Tx, combination: Combination) {
-  first = (combination.institution, combination.courses[0])
-  queues.mark_stale(edit state, tx, state.cases.all_with_key(it => it.old_course, first).keys())
 }

@@ -1,4 +1,6 @@
 // A department's standing ruling, which is reused for each student that it covers.
+import error
+import json { Json }
 import ./combinations { Combination }
 import ./transcript { Grade, OldCourse, Year }
 
@@ -7,6 +9,16 @@ pub type Verdict = equivalent | not_equivalent
 // The years are those in which the old courses were taken.
 pub data Scope { first_year: Year, last_year: Year, minimum_grade: Grade }
   where first_year <= last_year
+
+// A scope as a client writes it. It has no defaults, so that a ruling never reaches further than
+// its department said.
+pub data SentScope is Json { first_year: Year, last_year: Year, minimum_grade: Grade }
+
+pub fn SentScope.checked(self) -> Scope {
+  SentScope { first_year, last_year, minimum_grade } = self
+  if first_year > last_year { fail error.bad_request("the first year is after the last") }
+  Scope { first_year, last_year, minimum_grade }
+}
 
 pub data Precedent {
   combination: Combination,

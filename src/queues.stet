@@ -16,6 +16,7 @@ import ./assessment
 import ./cases { Match, Stage }
 import ./entries { SubjectFields }
 import ./paging { Page, Wanted }
+import ./precedents { Precedent }
 import ./questions { Priority }
 import ./reviews { Status }
 import ./state { database, State, Waiting }
@@ -143,6 +144,12 @@ pub fn mark_stale(edit state: State, tx: Tx, students: [Text]) {
   for student in students {
     if not state.stale.has(student) { state.stale.insert(student, tx.now) }
   }
+}
+
+// Only a student who took its combination's first course can be affected by a precedent.
+pub fn mark_stale_for_precedent(edit state: State, tx: Tx, precedent: Precedent) {
+  first = (precedent.combination.institution, precedent.combination.courses[0])
+  mark_stale(edit state, tx, state.cases.all_with_key(it => it.old_course, first).keys())
 }
 
 pub fn mark_all_stale(edit state: State, tx: Tx) {

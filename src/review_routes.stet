@@ -9,12 +9,12 @@ import server/saved_state { Tx }
 import server/verbs { Verbs }
 import ./access { File }
 import ./assessment
+import ./changes
 import ./combinations { Combination, SentCombination }
 import ./duties
 import ./entries { Entry, SubjectFields }
 import ./paging { Page, Wanted }
-import ./precedent_routes { SentScope }
-import ./precedents { Precedent }
+import ./precedents { Precedent, SentScope }
 import ./queues
 import ./reviews { Action, Note, Status }
 import ./state { database, State }
@@ -126,7 +126,7 @@ fn take_action(
   case.reviews[combination] = status
   state.save_case(tx, student, case)
   state.record(edit tx, student, :review(combination, action), sent.note)
-  id = precedent.map(wanted => precedent_routes.add(edit state, edit tx, wanted))
+  id = precedent.map(wanted => changes.add_precedent(edit state, edit tx, wanted))
   queues.update(edit state, student, assessment.assess(state, case).matches, case.withholdings)
   Outcome { combination, status, precedent: id }
 }
