@@ -71,7 +71,7 @@ pub fn Viewer.must_oversee(self) {
   }
 }
 
-pub fn Viewer.must_act_as(self, party: Party, state: State, student: Str, subject: Subject) {
+fn Viewer.must_act_as(self, party: Party, state: State, student: Str, subject: Subject) {
   is_party = match party {
     :applicant => @id == student or @post is some(:registrar)
     :department => @id != student
@@ -86,7 +86,7 @@ pub fn Viewer.must_act_as(self, party: Party, state: State, student: Str, subjec
 }
 
 // An appeal is for a second opinion.
-pub fn Viewer.must_not_have_refused(self, state: State, file: File, subject: Subject) {
+fn Viewer.must_not_have_refused(self, state: State, file: File, subject: Subject) {
   claim fails == refusals.has_refused_spec(state, @id, file.reader, file.case.transcript, subject)
 
   if refusals.has_refused(state, @id, file.reader, file.case.transcript, subject) {
@@ -147,6 +147,20 @@ pub fn Viewer.file_of(self, state: State, student: Str) -> File {
   }
 
   File { reader, only_for, case, assessment: standing }
+}
+
+// The same, for an action about `subject` that only `party` may take.
+pub fn Viewer.file_to_act_on(
+  self,
+  state: State,
+  student: Str,
+  party: Party,
+  subject: Subject,
+) -> File {
+  file = @file_of(state, student)
+  @must_act_as(party, state, student, subject)
+  if party is :dean { @must_not_have_refused(state, file, subject) }
+  file
 }
 
 pub fn File.view(self) -> View {

@@ -4,13 +4,13 @@ import format { Flat }
 import json { Json }
 import time
 import server/http { Request, Response, SignedIn }
+import server/saved_state { Tx }
 import server/verbs { Verbs }
 import ./access { File }
 import ./cases { Case, Stage }
-import ./entries { Step }
+import ./changes
 import ./paging { Page, Wanted }
-import ./queues
-import ./state { database }
+import ./state { database, State }
 import ./terms { Code }
 import ./transcript { Transcript }
 import ./views { View }
@@ -50,33 +50,30 @@ data Application is Json { program: Code, transcript: Transcript }
 
 fn put(caller: SignedIn<Text>, request: Request, student: Str, sent: Application) -> Response {
   database.write(request, caller, (state, tx) => {
-    viewer = access.writer_for(state, tx)
-    viewer.must_manage(student)
-    _ = error.found(tx.members.get(student))
-    if not state.programs.has(sent.program) {
-      fail error.bad_request("there's no such program", code: "unknown_program")
-    }
-
-    if sent.transcript.any(course => course.year > time.date(tx.now).year) {
-      fail error.bad_request("a course can't have been taken in a future year", code: "future_year")
-    }
-
-    is_new = not state.cases.has(student)
-    var case = Case { program: sent.program, transcript: sent.transcript }
-    var set_aside = List<Step>()
-    if not is_new {
-      case = Case {
-        ..viewer.file_of(state, student).open_case(version: none),
-        program: sent.program,
-      }
-
-      set_aside = case.correct(sent.transcript)
-    }
-
-    state.save_case(tx, student, case)
-    for step in set_aside { state.record(edit tx, student, step, "") }
-    file = viewer.file_of(state, student)
-    queues.update(edit state, student, file.assessment.matches, case.withholdings)
-    http.json_of(if is_new { 201 } else { 200 }, describe(file))
+    status: u16 = if state.cases.has(student) { 200 } else { 201 }
+    http.json_of(status, describe(open_or_correct(edit state, edit tx, student, sent)))
   })
+}
+
+fn open_or_correct(edit state: State, edit tx: Tx, student: Str, sent: Application) -> File {
+  viewer = access.writer_for(state, tx)
+  viewer.must_manage(student)
+  _ = error.found(tx.members.get(student))
+  if not state.programs.has(sent.program) {
+    fail error.bad_request("there's no such program", code: "unknown_program")
+  }
+
+  if sent.transcript.any(course => course.year > time.date(tx.now).year) {
+    fail error.bad_request("a course can't have been taken in a future year", code: "future_year")
+  }
+
+  if not state.cases.has(student) {
+    opened = Case { program: sent.program, transcript: sent.transcript }
+    return changes.save_case(edit state, edit tx, student, opened)
+  }
+
+  var case = viewer.file_of(state, student).open_case(version: none)
+  case.program = sent.program
+  set_aside = case.correct(sent.transcript)
+  changes.save_case(edit state, edit tx, student, case, set_aside)
 }

@@ -14,6 +14,7 @@ import ./accounts
 import ./access
 import ./case_routes
 import ./catalog_routes
+import ./changes
 import ./precedent_routes
 import ./queues
 import ./review_routes
@@ -28,6 +29,9 @@ claim never uses private_rows.read_as except [
   queues.refresh,
   state.State.rules,
 ]
+
+// No route can save a case and forget its queues.
+claim never uses state.State.put_case except [changes.save_case, changes.save_withholding]
 
 fn add_routes(edit router: http.Router<Text>) {
   accounts.add_routes(edit router)

@@ -12,7 +12,7 @@ test "questions that an earlier release saved are worked out again" {
   state.programs.put("BSC", Program { title: "Science", requirements: [] })
   transcript: Transcript = [old_course("C1", topics: "a"), old_course("C1L", 1, topics: "a")]
   state.posts.put("rita", :registrar)
-  state.save_case(tx, "ann", Case { program: "BSC", transcript })
+  state.put_case(tx, "ann", Case { program: "BSC", transcript })
   lecture_alone = Match { combination: combination("C1", "T"), department: "ANY", status: :asked }
   update(edit state, "ann", [lecture_alone], Map())
   state.queues_edition = each(0, 2)

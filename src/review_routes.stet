@@ -9,13 +9,13 @@ import server/saved_state { Tx }
 import server/verbs { Verbs }
 import ./access { File }
 import ./assessment
+import ./cases { Case }
 import ./changes
 import ./combinations { Combination, SentCombination }
 import ./duties
 import ./entries { Entry, SubjectFields }
 import ./paging { Page, Wanted }
 import ./precedents { Precedent, SentScope }
-import ./queues
 import ./reviews { Action, Note, Status }
 import ./state { database, State }
 import ./terms { Code }
@@ -110,12 +110,7 @@ fn take_action(
 
   (combination, action) = (sent.combination.sorted(), sent.action)
   viewer = access.writer_for(state, tx)
-  file = viewer.file_of(state, student)
-  viewer.must_act_as(action.party, state, student, :combination(combination))
-  if action.party is :dean {
-    viewer.must_not_have_refused(state, file, :combination(combination))
-  }
-
+  file = viewer.file_to_act_on(state, student, action.party, :combination(combination))
   if precedent is some(wanted) { viewer.must_have_say_over(state, wanted) }
   if not state.catalog.has(combination.target) {
     fail error.bad_request("that course isn't in the catalog", code: "unknown_course")
@@ -124,10 +119,17 @@ fn take_action(
   var case = file.open_case(sent.version)
   status = status_after(file, combination, action)
   case.reviews[combination] = status
-  state.save_case(tx, student, case)
-  state.record(edit tx, student, :review(combination, action), sent.note)
+
+  // The precedent comes first, so that the case is assessed with it.
   id = precedent.map(wanted => changes.add_precedent(edit state, edit tx, wanted))
-  queues.update(edit state, student, assessment.assess(state, case).matches, case.withholdings)
+  _ = changes.save_case(
+    edit state,
+    edit tx,
+    student,
+    case,
+    [:review(combination, action)],
+    sent.note,
+  )
   Outcome { combination, status, precedent: id }
 }
 
@@ -173,36 +175,56 @@ fn act_on_course(
   student: Str,
   sent: SentCourseAction,
 ) -> Response {
-  SentCourseAction { institution, code, action, note, version } = sent
-  course = CourseId { institution, code }
-  if action.needs_note { must_have_note(note) }
+  if sent.action.needs_note { must_have_note(sent.note) }
 
   database.write(request, caller, (state, tx) => {
-    viewer = access.writer_for(state, tx)
-    file = viewer.file_of(state, student)
-    viewer.must_act_as(action.party, state, student, :course(course))
-    if action.party is :dean { viewer.must_not_have_refused(state, file, :course(course)) }
-    var case = file.open_case(version)
-    if not case.transcript.any(each => each.id() == course and each.earned() > 0) {
-      fail error.bad_request("the student hasn't passed that course", code: "not_passed")
-    }
-
-    if case.withholdings.get(course) != action.was {
-      fail error.conflict("that action isn't open for this course", code: "wrong_status")
-    }
-
-    match action.becomes {
-      some(status) => case.withholdings[course] = status
-      none => case.withholdings.retain((other, _) => other != course)
-    }
-
-    state.save_case(tx, student, case)
-    state.record(edit tx, student, :withholding(course, action), note)
-
-    // A withholding changes no match, so the case needn't be assessed again.
-    queues.update(edit state, student, file.assessment.matches, case.withholdings)
-    http.json_of(200, CourseOutcome { institution, code, status: action.becomes })
+    http.json_of(200, take_course_action(edit state, edit tx, student, sent))
   })
+}
+
+fn take_course_action(
+  edit state: State,
+  edit tx: Tx,
+  student: Str,
+  sent: SentCourseAction,
+) -> CourseOutcome {
+  SentCourseAction { institution, code, action, note, version } = sent
+  course = CourseId { institution, code }
+  file = access.writer_for(state, tx).file_to_act_on(state, student, action.party, :course(course))
+
+  var case = file.open_case(version)
+  status = course_status_after(case, course, action)
+  match status {
+    some(next) => case.withholdings[course] = next
+    none => case.withholdings.retain((other, _) => other != course)
+  }
+
+  changes.save_withholding(
+    edit state,
+    edit tx,
+    student,
+    file,
+    case,
+    :withholding(course, action),
+    note,
+  )
+  CourseOutcome { institution, code, status }
+}
+
+fn course_status_after(
+  case: Case,
+  course: CourseId,
+  action: withholdings.Action,
+) -> withholdings.Status? {
+  if not case.transcript.any(each => each.id() == course and each.earned() > 0) {
+    fail error.bad_request("the student hasn't passed that course", code: "not_passed")
+  }
+
+  if case.withholdings.get(course) != action.was {
+    fail error.conflict("that action isn't open for this course", code: "wrong_status")
+  }
+
+  action.becomes
 }
 
 data EntryReply is Json {

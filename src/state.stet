@@ -102,7 +102,7 @@ pub type State {
   // By id, which is from oldest to newest.
   pub precedents: store.Table<Text, Precedent, store.InMemory, PrecedentIndexes> = store.Table(),
 
-  // By student. Only `save_case` changes a case.
+  // By student. Only `put_case` changes a case.
   pub readonly cases: store.Table<Text, Private<Case>, store.InMemory, CaseIndexes> = store.Table(),
   pub history: store.Table<(Text, Text), Private<Entry>> = store.Table(),
   pub stale: store.Table<Text, Moment, store.InMemory, StaleIndexes> = store.Table(),
@@ -140,8 +140,9 @@ pub fn State.record(edit self, edit tx: Tx, student: Str, step: Step, note: Note
   @history.insert((student, tx.new_id()), Private(student, entry))
 }
 
-// Each caller has to prove that what it changes is its user's to change.
-pub fn State.save_case(edit self, tx: Tx, student: Str, take case: Case) {
+// Each caller has to prove that what it changes is its user's to change. A route saves a case
+// through changes.stet, which also updates its history and the queues.
+pub fn State.put_case(edit self, tx: Tx, student: Str, take case: Case) {
   proved require duties.may_save_spec(
     self,
     tx.user_id,
@@ -208,7 +209,7 @@ pub State is saved_state.Stored {
       duties.may_save(before, tx.user_id, student, earlier?.read(reader), case)
     })
 
-    // This one is proved where a case is saved, in `save_case`.
+    // This one is proved where a case is saved, in `put_case`.
     tx.guard_rule("each part of a case is changed only by those whose job it is", right_people)
 
     is_final = cases.all_old_rows(before.cases, stored => {
@@ -246,7 +247,7 @@ pub State is saved_state.Stored {
       refusals.gives_second_opinions(before, tx.user_id, reader, was, now)
     })
 
-    // This one is proved in `save_case` too.
+    // This one is proved in `put_case` too.
     tx.guard_rule("nobody decides an appeal against their own refusal", second_opinion)
 
     only_added = history.all_old_rows(before.history, _ => false)

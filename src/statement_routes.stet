@@ -2,13 +2,14 @@
 import error
 import json { Json }
 import server/http { Created, Reply, Request, Response, SignedIn }
+import server/saved_state { Tx }
 import server/verbs { Verbs }
-import ./access
+import ./access { File }
 import ./assessment { Assessment }
 import ./cases { Statement }
+import ./changes
 import ./credit { Credit }
-import ./queues
-import ./state { database }
+import ./state { database, State }
 import ./terms { Code }
 
 pub fn add_routes(edit router: http.Router<Text>) {
@@ -24,15 +25,14 @@ data StatementReply is Json {
   credit: Credit,
 }
 
-fn describe(student: Str, program: Code, statement: Statement) -> StatementReply {
-  Statement { posted_by, posted_at, credit, .. } = statement
-  StatementReply { student, program, posted_by, posted_at, credit }
+fn describe(student: Str, file: File) -> StatementReply {
+  Statement { posted_by, posted_at, credit, .. } = file.statement()
+  StatementReply { student, program: file.case.program, posted_by, posted_at, credit }
 }
 
 fn show(caller: SignedIn<Text>, request: Request, student: Str) -> StatementReply {
   database.read(request, state => {
-    file = access.viewer_for(state, caller).file_of(state, student)
-    describe(student, file.case.program, file.statement())
+    describe(student, access.viewer_for(state, caller).file_of(state, student))
   })
 }
 
@@ -41,24 +41,31 @@ data Posting is Json { drop_open_questions: Bool = false, version: Text? }
 
 fn post(caller: SignedIn<Text>, request: Request, student: Str, posting: Posting) -> Response {
   database.write(request, caller, (state, tx) => {
-    viewer = access.writer_for(state, tx)
-    viewer.must_manage(student)
-    file = viewer.file_of(state, student)
-    var case = file.open_case(posting.version)
-    Assessment { matches, credit } = file.assessment
-    if case.has_appeal() {
-      fail error.conflict("a dean has yet to decide an appeal", code: "appeal_pending")
-    }
-
-    if matches.any(each => each.status.is_open) and not posting.drop_open_questions {
-      fail error.conflict("a department has yet to answer a question", code: "questions_open")
-    }
-
-    settled = matches.filter(each => not each.status.is_open)
-    statement = Statement { posted_by: tx.user_id, posted_at: tx.now, matches: settled, credit }
-    case.statement = statement
-    state.save_case(tx, student, case)
-    queues.update(edit state, student, settled, case.withholdings)
-    Created(describe(student, case.program, statement)).respond()
+    Created(post_statement(edit state, edit tx, student, posting)).respond()
   })
+}
+
+fn post_statement(
+  edit state: State,
+  edit tx: Tx,
+  student: Str,
+  posting: Posting,
+) -> StatementReply {
+  viewer = access.writer_for(state, tx)
+  viewer.must_manage(student)
+  file = viewer.file_of(state, student)
+
+  var case = file.open_case(posting.version)
+  Assessment { matches, credit } = file.assessment
+  if case.has_appeal() {
+    fail error.conflict("a dean has yet to decide an appeal", code: "appeal_pending")
+  }
+
+  if matches.any(each => each.status.is_open) and not posting.drop_open_questions {
+    fail error.conflict("a department has yet to answer a question", code: "questions_open")
+  }
+
+  settled = matches.filter(each => not each.status.is_open)
+  case.statement = Statement { posted_by: tx.user_id, posted_at: tx.now, matches: settled, credit }
+  describe(student, changes.save_case(edit state, edit tx, student, case))
 }
