@@ -1,4 +1,4 @@
-// The check that a statement has to pass before it's saved (state.stet). It tests the credit
+// The check that a statement has to pass before it's saved (state_rules.stet). It tests the credit
 // against the stored rows, and doesn't assess the case again, which would repeat any slip in that.
 import ./assessment
 import ./cases { Case }

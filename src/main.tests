@@ -201,7 +201,8 @@ test "a department with a match in my case can't tell what else is in it" {
   )
 }
 
-// This fails if a generated request breaks a rule in state.stet, causes a panic or gets a 500.
+// This fails if a generated request breaks a rule in state_rules.stet, causes a panic or gets
+// a 500.
 test "no sequence of requests breaks a rule" (seed: request_search.Seed) {
   set_time_limit(5m)
   request_search.run(with_precedent, seed, set_up_student)

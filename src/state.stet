@@ -1,4 +1,6 @@
-// The stored data, and the rules that every change to it has to pass.
+// The stored data. state_rules.stet has the rules that every change to it has to pass.
+part state_rules
+
 import server/private_rows { Private }
 import server/saved_state { Tx }
 import server/store
@@ -156,130 +158,4 @@ pub fn State.put_case(edit self, tx: Tx, student: Str, take case: Case) {
   }
 
   @cases.put(student, Private(student, case))
-}
-
-pub State is saved_state.Stored {
-  keeps_members = true
-
-  fn rules(before: State, after: State, edit tx: Tx) {
-    // A new table won't compile until it's listed here.
-    State {
-      posts,
-      catalog,
-      programs,
-      cases,
-      precedents,
-      history,
-      waiting: _,
-      stale: _,
-      queues_edition: _,
-    } = after
-
-    // A registrar whom the operator names has a role, and is added by a change that has no caller.
-    is_registrar = before.posts.get(tx.user_id) is some(:registrar)
-    appointed = posts.all_changes(before.posts, (member, _, _) => {
-      if member == tx.user_id { tx.role >= 1 and tx.caller_id.is_empty() } else { is_registrar }
-    })
-
-    kept_appointed = tx.keeps_rule("only a registrar appoints staff", appointed)
-    proved require kept_appointed
-
-    same_offer = catalog.all_changes(before.catalog, (_, _, _) => false)
-      and programs.all_changes(before.programs, (_, _, _) => false)
-    kept_offer =
-      tx.keeps_rule("only a registrar edits the catalog or a program", is_registrar or same_offer)
-    proved require kept_offer
-
-    // Rulings and cases refer to these by their codes.
-    still_there = catalog.all_changes(before.catalog, (_, _, course) => course is not none)
-      and programs.all_changes(before.programs, (_, _, program) => program is not none)
-    kept_still_there = tx.keeps_rule("no course or program is removed", still_there)
-    proved require kept_still_there
-
-    own_case = cases.all_changes(before.cases, (student, _, case) => {
-      case is some(saved) and saved.owner == student
-    })
-
-    kept_own_case = tx.keeps_rule("a case belongs to its student, and is never removed", own_case)
-    proved require kept_own_case
-
-    right_people = cases.all_changes(before.cases, (student, earlier, later) => {
-      reader = private_rows.read_as(student)
-      case = later?.read(reader) else return true
-      duties.may_save(before, tx.user_id, student, earlier?.read(reader), case)
-    })
-
-    // This one is proved where a case is saved, in `put_case`.
-    tx.guard_rule("each part of a case is changed only by those whose job it is", right_people)
-
-    is_final = cases.all_old_rows(before.cases, stored => {
-      stored.read(private_rows.read_as(stored.owner))?.statement is none
-    })
-
-    kept_is_final = tx.keeps_rule("a case never changes once its statement is posted", is_final)
-    proved require kept_is_final
-
-    is_audited = cases.all_changes(before.cases, (student, _, later) => {
-      case = later?.read(private_rows.read_as(student)) else return true
-      statement = case.statement else return true
-      is_registrar and tx.user_id != student and audit.passes(before, case, statement.credit)
-    })
-
-    kept_is_audited =
-      tx.keeps_rule("a registrar posts a statement, which passes its audit", is_audited)
-    proved require kept_is_audited
-
-    // A posted case is final, so posting it would end an appeal without a dean.
-    appeals_heard = cases.all_changes(before.cases, (student, _, later) => {
-      case = later?.read(private_rows.read_as(student)) else return true
-      case.statement is none
-        or (case.reviews.all((_, status) => status is not :appealed)
-          and case.withholdings.all((_, status) => status is not :appealed))
-    })
-
-    kept_appeals_heard = tx.keeps_rule("no statement is posted during an appeal", appeals_heard)
-    proved require kept_appeals_heard
-
-    second_opinion = cases.all_changes(before.cases, (student, earlier, later) => {
-      reader = private_rows.read_as(student)
-      was = earlier?.read(reader) else return true
-      now = later?.read(reader) else return true
-      refusals.gives_second_opinions(before, tx.user_id, reader, was, now)
-    })
-
-    // This one is proved in `put_case` too.
-    tx.guard_rule("nobody decides an appeal against their own refusal", second_opinion)
-
-    only_added = history.all_old_rows(before.history, _ => false)
-    kept_only_added = tx.keeps_rule("history is never rewritten", only_added)
-    proved require kept_only_added
-
-    by_department = precedents.all_changes(before.precedents, (_, _, precedent) => {
-      precedent is some(saved)
-        and before.posts.get(tx.user_id) is some(:faculty(department))
-        and before.catalog.get(saved.combination.target)?.department == department
-    })
-
-    kept_by_department =
-      tx.keeps_rule("only its department makes or retires a precedent", by_department)
-    proved require kept_by_department
-
-    impartial = precedents.all_changes(before.precedents, (_, earlier, later) => {
-      precedent = (earlier else later) else return true
-      stored = before.cases.get(tx.user_id) else return true
-      own = stored.read(private_rows.read_as(tx.user_id)) else return true
-      own.statement is not none or not precedent.applies_to(own.transcript)
-    })
-
-    kept_impartial =
-      tx.keeps_rule("nobody makes or retires a precedent for their own case", impartial)
-    proved require kept_impartial
-
-    as_stated = precedents.all_changes(before.precedents, (_, earlier, later) => {
-      earlier is not some(stated) or later == Precedent { ..stated, is_retired: true }
-    })
-
-    kept_as_stated = tx.keeps_rule("a precedent can be retired, but not reworded", as_stated)
-    proved require kept_as_stated
-  }
 }
