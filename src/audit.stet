@@ -2,7 +2,7 @@
 // against the stored rows, and doesn't assess the case again, which would repeat any slip in that.
 import ./assessment
 import ./cases { Case }
-import ./credit { Credit, Award }
+import ./credit { Award, Credit }
 import ./elective_credit { Policy }
 import ./reviews { Reviews }
 import ./state { State }
@@ -101,11 +101,8 @@ fn adds_up(transcript: Transcript, credit: Credit) -> Bool {
     and credit.elective == credit.awarded - credit.awards.sum(award => award.credits)
     and credit.awarded <= credit.earned
     and credit.requirements.all(each => {
-      each.counted <= credit.awards.sum(award => if award.requirement == each.name {
-        award.credits
-      } else {
-        0
-      })
+      sent = credit.awards.sum(it => if it.requirement == each.name { it.credits } else { 0 })
+      each.counted <= sent
     })
 }
 

@@ -17,7 +17,7 @@ import ./reviews { Note }
 import ./state { State }
 
 // Saves a case, adds `steps` to its history and updates its rows in the queues. Returns its File as
-// the sender would now read it.
+// the sender would now read it, and fails if the change leaves them no part in it.
 //
 // It's inline so that each route has to prove what `State.put_case` requires.
 pub inline fn save_case(

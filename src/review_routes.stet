@@ -13,7 +13,7 @@ import ./cases { Case }
 import ./changes
 import ./combinations { Combination, SentCombination }
 import ./duties
-import ./entries { Entry, SubjectFields }
+import ./entries { Entry, Step, SubjectFields }
 import ./paging { Page, Wanted }
 import ./precedents { Precedent, SentScope }
 import ./reviews { Action, Note, Status }
@@ -122,14 +122,8 @@ fn take_action(
 
   // The precedent comes first, so that the case is assessed with it.
   id = precedent.map(wanted => changes.add_precedent(edit state, edit tx, wanted))
-  _ = changes.save_case(
-    edit state,
-    edit tx,
-    student,
-    case,
-    [:review(combination, action)],
-    sent.note,
-  )
+  step = Step.review(combination, action)
+  _ = changes.save_case(edit state, edit tx, student, case, [step], sent.note)
   Outcome { combination, status, precedent: id }
 }
 
@@ -199,15 +193,8 @@ fn take_course_action(
     none => case.withholdings.retain((other, _) => other != course)
   }
 
-  changes.save_withholding(
-    edit state,
-    edit tx,
-    student,
-    file,
-    case,
-    :withholding(course, action),
-    note,
-  )
+  step = Step.withholding(course, action)
+  changes.save_withholding(edit state, edit tx, student, file, case, step, note)
   CourseOutcome { institution, code, status }
 }
 
